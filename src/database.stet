@@ -1,5 +1,6 @@
 // The tables. Every statement in the program is checked against them.
 import server/db
+import server/idempotency_sql
 import server/session_sql
 
 pub type Migrations {}
@@ -11,6 +12,7 @@ pub Migrations is db.Schema {
     // Another app has another id, so neither starts on the other's database.
     db.app_id("4f078c6e0dffc9b6"),
     session_sql.create_table,
+    idempotency_sql.create_table,
     db.step(
       "create_account",
       """
@@ -18,6 +20,15 @@ pub Migrations is db.Schema {
           name text primary key,
           role text not null check (role in ('coach', 'secretary')),
           password_hash text not null)
+        """,
+    ),
+    db.step(
+      "create_club",
+      """
+        create table club (id bigserial primary key, name text not null unique);
+        alter table account
+          add column club_id bigint references club,
+          add constraint coach_has_club check ((role = 'coach') = (club_id is not null))
         """,
     ),
   ]

@@ -11,10 +11,12 @@ import server/session { Sessions }
 import server/session_sql
 import ./access { Role }
 import ./accounts
+import ./clubs
 import ./database
 
 fn add_routes(edit router: http.Router<Text>) {
   accounts.add_routes(edit router)
+  clubs.add_routes(edit router)
   router.health("/healthz", () => true)
 }
 

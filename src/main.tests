@@ -21,6 +21,27 @@ fn log_in(name: Str, password: Str) -> Reply {
   anonymous().post("/session", json.object().put("name", name).put("password", password).finish())
 }
 
+fn signed_in(name: Str) -> TestClient {
+  as_user(name).with_login(log_in(name, password_of(name)), token_at: "token")
+}
+
+fn named(name: Str) -> Text { json.object().put("name", name).finish() }
+
+fn new_coach(name: Str, club_id: Int) -> Text {
+  json.object()
+    .put("name", name)
+    .put("password", password_of(name))
+    .put("club_id", club_id)
+    .finish()
+}
+
+// Adds a club and its coach, and signs the coach in.
+fn add_coach(secretary: TestClient, name: Str) -> TestClient {
+  club_id = secretary.post("/clubs", named("{name}'s club")).int_at("id")
+  expect secretary.post("/coaches", new_coach(name, club_id)).status() == 201
+  signed_in(name)
+}
+
 // ## Signing in
 
 test "the secretary signs in with the password in the settings" {
@@ -38,5 +59,77 @@ test "a restart with another password replaces the secretary's" {
     start(["SECRETARY_PASSWORD=a different password"])
     expect log_in("secretary", password_of("secretary")).status() == 401
     expect log_in("secretary", "a different password").status() == 201
+  })
+}
+
+test "a session outlasts a restart, and ends when its owner signs out" {
+  with_server(() => {
+    secretary = signed_in("secretary")
+    kill()
+    start([])
+    expect secretary.get("/clubs").status() == 200 and anonymous().get("/clubs").status() == 401
+    expect secretary.delete("/session").status() == 204
+    expect secretary.get("/clubs").status() == 401
+  })
+}
+
+test "a coach's new password ends their other sessions" {
+  with_server(() => {
+    secretary = signed_in("secretary")
+    (ann, spare) = (add_coach(secretary, "ann"), signed_in("ann"))
+    change = `{"old_password":"the password of ann","new_password":"known only to ann"}`
+    expect ann.put("/password", change.replace("of ann", "of bo")).status() == 403
+    expect secretary.put("/password", change.replace("of ann", "of secretary")).status() == 403
+
+    renewed = as_user("ann").with_login(ann.put("/password", change), token_at: "token")
+    expect renewed.get("/clubs").status() == 200 and spare.get("/clubs").status() == 401
+    expect log_in("ann", password_of("ann")).status() == 401
+    expect log_in("ann", "known only to ann").status() == 201
+  })
+}
+
+// ## Clubs and coaches
+
+test "only the secretary manages clubs and coaches" {
+  with_server(() => {
+    secretary = signed_in("secretary")
+    ann = add_coach(secretary, "ann")
+    expect ann.post("/clubs", named("Harriers")).status() == 403
+    expect ann.post("/coaches", new_coach("bo", 1)).status() == 403
+    expect ann.get("/coaches").status() == 403 and ann.delete("/coaches/ann").status() == 403
+    expect secretary.get("/coaches").json_at("items") == `[{"name":"ann","club_id":1}]`
+  })
+}
+
+test "a club or a coach needs a name of their own" {
+  with_server(() => {
+    secretary = signed_in("secretary")
+    _ = add_coach(secretary, "ann")
+    expect secretary.post("/clubs", named("ann's club")).status() == 409
+    for name in ["", " Harriers", "a\nb"] {
+      expect secretary.post("/clubs", named(name)).status() == 400
+    }
+
+    for name in ["ann", "secretary"] {
+      expect secretary.post("/coaches", new_coach(name, 1)).status() == 409
+    }
+
+    for name in ["", "Bo", "..", "key:1"] {
+      expect secretary.post("/coaches", new_coach(name, 1)).status() == 400
+    }
+
+    expect secretary.post("/coaches", new_coach("bo", 99)).status() == 404
+  })
+}
+
+test "a removed coach stays signed out, even if their name is used again" {
+  with_server(() => {
+    secretary = signed_in("secretary")
+    (ann, spare) = (add_coach(secretary, "ann"), signed_in("ann"))
+    expect secretary.delete("/coaches/secretary").status() == 404
+    expect secretary.delete("/coaches/ann").status() == 204
+    expect ann.get("/clubs").status() == 401
+    expect secretary.post("/coaches", new_coach("ann", 1)).status() == 201
+    expect spare.get("/clubs").status() == 401
   })
 }
