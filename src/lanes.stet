@@ -1,0 +1,80 @@
+// The lane draw. A heat's athletes are split by rank into groups, and each group draws among lanes
+// of its own. Group 0 is the fastest, and has the centre of the track. Each later group is two
+// athletes, who have the next lane out on either side. Ranks count from 0, and lanes from 1.
+import random { Rng }
+
+pub type LaneCount = Int where 1 <= it <= 20
+
+// An odd number of lanes needs an odd number in the centre, to leave as many on either side.
+fn centre_size(lanes: LaneCount) -> Int {
+  (if lanes >= 7 { 4 } else { 2 }) - lanes % 2
+}
+
+pub fn group_of_rank(rank: Int, lanes: LaneCount) -> Int {
+  if rank < centre_size(lanes) { 0 } else { (rank - centre_size(lanes)) / 2 + 1 }
+}
+
+// The rank group that a lane is set aside for.
+pub fn group_of_lane(lane: Int, lanes: LaneCount) -> Int {
+  require 1 <= lane <= lanes
+
+  side = (lanes - centre_size(lanes)) / 2
+  if lane <= side { side + 1 - lane } else { max(lane - (lanes - side), 0) }
+}
+
+// Twice a lane's distance from the middle of the track, which makes it a whole number.
+spec fn off_centre(lane: Int, lanes: Int) -> Int { max(2 * lane - lanes - 1, lanes + 1 - 2 * lane) }
+
+// Whatever is drawn, a faster athlete is only further from the centre than a slower one if they're
+// in the same rank group.
+pub proof fn faster_groups_are_more_central(
+  lanes: LaneCount,
+  fast: Int,
+  slow: Int,
+  fast_lane: Int,
+  slow_lane: Int,
+) {
+  require 0 <= fast < slow < lanes, 1 <= fast_lane <= lanes, 1 <= slow_lane <= lanes
+  require group_of_lane(fast_lane, lanes) == group_of_rank(fast, lanes)
+  require group_of_lane(slow_lane, lanes) == group_of_rank(slow, lanes)
+  claim group_of_rank(fast, lanes) == group_of_rank(slow, lanes)
+    or off_centre(fast_lane, lanes) < off_centre(slow_lane, lanes)
+}
+
+// Whether this gives each rank a different lane, from those of its own group.
+pub spec fn is_draw(drawn: [Int], lanes: LaneCount) -> Bool {
+  drawn.size == lanes
+    and every rank, lane in drawn {
+      1 <= lane <= lanes and group_of_lane(lane, lanes) == group_of_rank(rank, lanes)
+    }
+    and every rank in 0..lanes {
+      every earlier in 0..rank { drawn[earlier] != drawn[rank] }
+    }
+}
+
+// Returns a lane for each rank of a full heat. A smaller heat leaves the last ones empty.
+pub fn draw(lanes: LaneCount, edit rng: Rng) -> List<Int> {
+  claim is_draw(result, lanes)
+
+  var drawn = List.filled_by(lanes, rank => from_centre(rank, lanes))
+
+  // This is a Fisher-Yates shuffle of each group.
+  for rank in 0..lanes {
+    invariant is_draw(drawn, lanes)
+
+    first = first_in_group(rank, lanes)
+    drawn.swap(rank, first + rng.below(rank - first + 1))
+  }
+
+  drawn
+}
+
+// Counts the lanes outward from the middle, as in 4, 5, 3, 6, 2, 7, 1, 8.
+fn from_centre(rank: Int, lanes: LaneCount) -> Int {
+  middle = (lanes + 1) / 2
+  if rank % 2 == 0 { middle - rank / 2 } else { middle + (rank + 1) / 2 }
+}
+
+fn first_in_group(rank: Int, lanes: LaneCount) -> Int {
+  if rank < centre_size(lanes) { 0 } else { rank - (rank - centre_size(lanes)) % 2 }
+}
