@@ -1,0 +1,107 @@
+// Seeds one event: ranks its athletes, deals them into heats and draws their lanes.
+import random { Rng }
+import ./heats
+import ./lanes { LaneCount }
+import ./marks { Mark }
+
+pub data Entrant { athlete_id: Int, club_id: Int, mark: Mark }
+pub data Seeded { entrant: Entrant, heat: Int, lane: Int }
+
+// Returns the athletes in seed order. `luck` decides the ties and the lane draws.
+pub fn seed(entrants: [Entrant], lane_count: LaneCount, luck: u64) -> List<Seeded> {
+  spec heat_count = heats.count_for(entrants.size, lane_count)
+
+  // Everyone who entered is there once, and nobody else is.
+  claim is_permutation(result.map(seeded => seeded.entrant), entrants)
+
+  // Nobody is seeded behind a slower athlete.
+  claim is_in_seed_order(result.map(seeded => seeded.entrant))
+
+  // Each has the heat that serpentine order gives to their seed position.
+  claim every at, seeded in result { seeded.heat == heats.serpentine(at, heat_count) }
+
+  // Each has a lane of the rank group that they're in, by how many are ahead of them in their heat.
+  claim every at, seeded in result {
+    1 <= seeded.lane <= lane_count
+      and lanes.group_of_lane(seeded.lane, lane_count)
+        == lanes.group_of_rank(heats.dealt_to(seeded.heat, at, heat_count), lane_count)
+  }
+
+  // No lane is used twice in a heat.
+  claim every at, seeded in result {
+    every ahead in result[..at] { ahead.heat != seeded.heat or ahead.lane != seeded.lane }
+  }
+
+  // Heat sizes differ by at most one.
+  claim every a in 1..=heat_count {
+    every b in 1..=heat_count { heat_size(result, a) <= heat_size(result, b) + 1 }
+  }
+
+  var rng = random.new(luck)
+  ranked = rank(entrants, edit rng)
+  sheet = place(ranked, lane_count, edit rng)
+  proof heat_sizes_are_even(sheet, heat_count)
+  sheet
+}
+
+pub spec fn is_in_seed_order(ranked: [Entrant]) -> Bool {
+  every at in 0..ranked.size {
+    every ahead in 0..at { ranked[ahead].mark.sort_key() <= ranked[at].mark.sort_key() }
+  }
+}
+
+spec fn heat_size(sheet: [Seeded], heat: Int) -> Int { sheet.count(seeded => seeded.heat == heat) }
+
+// The shuffle orders identical marks by lot, so that entering early is no advantage.
+fn rank(entrants: [Entrant], edit rng: Rng) -> List<Entrant> {
+  claim is_permutation(result, entrants)
+  claim is_in_seed_order(result)
+
+  var ranked = copy entrants
+  rng.shuffle(edit ranked)
+  ranked.sort_by(entrant => entrant.mark.sort_key())
+  ranked
+}
+
+fn place(ranked: [Entrant], lane_count: LaneCount, edit rng: Rng) -> List<Seeded> {
+  claim result.map(seeded => seeded.entrant) == ranked
+
+  heat_count = heats.count_for(ranked.size, lane_count)
+  var draws = List<List<Int>>()
+  for _ in 0..heat_count { draws.push(lanes.draw(lane_count, edit rng)) }
+
+  List.filled_by(ranked.size, at => {
+    heat = heats.heat_of(at, heat_count)
+    Seeded { entrant: ranked[at], heat, lane: draws[heat - 1][heats.rank_in_heat(at, heat_count)] }
+  })
+}
+
+proof fn heat_sizes_are_even(sheet: [Seeded], heat_count: Int) {
+  require every at, seeded in sheet { seeded.heat == heats.serpentine(at, heat_count) }
+  claim every a in 1..=heat_count {
+    every b in 1..=heat_count { heat_size(sheet, a) <= heat_size(sheet, b) + 1 }
+  }
+
+  prove every heat in 1..=heat_count {
+    heat_size(sheet, heat) == heats.dealt_to(heat, sheet.size, heat_count)
+  } by {
+    heat_size_is_dealt(sheet, heat, heat_count)
+  }
+
+  prove every a in 1..=heat_count {
+    every b in 1..=heat_count {
+      heats.dealt_to(a, sheet.size, heat_count) <= heats.dealt_to(b, sheet.size, heat_count) + 1
+    }
+  } by {
+    heats.sizes_differ_by_at_most_one(a, b, sheet.size, heat_count)
+  }
+}
+
+proof fn heat_size_is_dealt(sheet: [Seeded], heat: Int, heat_count: Int) {
+  require every at, seeded in sheet { seeded.heat == heats.serpentine(at, heat_count) }
+  claim heat_size(sheet, heat) == heats.dealt_to(heat, sheet.size, heat_count)
+
+  if sheet.size > 0 {
+    heat_size_is_dealt(sheet[..sheet.size - 1], heat, heat_count)
+  }
+}

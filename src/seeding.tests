@@ -1,0 +1,47 @@
+// Athlete 1 is the fastest, and each is from a club of their own.
+fn field_of(size: Size) -> List<Entrant> {
+  List
+    .filled_by(size, at => Entrant { athlete_id: at + 1, club_id: at, mark: :time(1000 + at) })
+    .reversed()
+}
+
+fn athletes_in(sheet: [Seeded], heat: Int) -> List<Int> {
+  sheet.filter(seeded => seeded.heat == heat).map(seeded => seeded.entrant.athlete_id)
+}
+
+expect seed([], 8, 0).is_empty()
+
+test "twenty athletes make three heats on eight lanes" (luck: u64) {
+  sheet = seed(field_of(20), 8, luck)
+  expect athletes_in(sheet, 1) == [1, 6, 7, 12, 13, 18, 19]
+  expect athletes_in(sheet, 2) == [2, 5, 8, 11, 14, 17, 20]
+  expect athletes_in(sheet, 3) == [3, 4, 9, 10, 15, 16]
+
+  expect sheet[..12].all(seeded => 3 <= seeded.lane <= 6)
+  expect sheet[12..18].all(seeded => seeded.lane is 2 | 7)
+  expect sheet[18..].all(seeded => seeded.lane is 1 | 8)
+}
+
+test "an athlete with no time is seeded last" (luck: u64) {
+  newcomer = Entrant { athlete_id: 99, club_id: 99, mark: :no_time }
+  expect seed([newcomer] + field_of(4), 8, luck)[4].entrant == newcomer
+}
+
+test "identical marks are ordered by lot" {
+  tied = field_of(3).map(entrant => Entrant { ..entrant, mark: :time(1100) })
+  var firsts = Map<Int, Int>()
+  for luck in 0..3000 {
+    firsts.increment(seed(tied, 8, u64(luck))[0].entrant.athlete_id)
+  }
+
+  expect firsts.size == 3 and firsts.all((_, count) => 900 <= count <= 1100)
+}
+
+test "any field gets a lane for each athlete" (
+  entrants: List<Entrant>,
+  lane_count: LaneCount,
+  luck: u64,
+) {
+  sheet = seed(entrants, lane_count, luck)
+  expect Set.of(sheet.map(seeded => (seeded.heat, seeded.lane))).size == entrants.size
+}
