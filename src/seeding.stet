@@ -1,5 +1,6 @@
 // Seeds one event: ranks its athletes, deals them into heats and draws their lanes.
 import random { Rng }
+import ./clubmates
 import ./heats
 import ./lanes { LaneCount }
 import ./marks { Mark }
@@ -38,7 +39,7 @@ pub fn seed(entrants: [Entrant], lane_count: LaneCount, luck: u64) -> List<Seede
   }
 
   var rng = random.new(luck)
-  ranked = rank(entrants, edit rng)
+  ranked = separate_clubmates(rank(entrants, edit rng), lane_count, edit rng)
   sheet = place(ranked, lane_count, edit rng)
   proof heat_sizes_are_even(sheet, heat_count)
   sheet
@@ -61,6 +62,35 @@ fn rank(entrants: [Entrant], edit rng: Rng) -> List<Entrant> {
   rng.shuffle(edit ranked)
   ranked.sort_by(entrant => entrant.mark.sort_key())
   ranked
+}
+
+fn separate_clubmates(ranked: [Entrant], lane_count: LaneCount, edit rng: Rng) -> List<Entrant> {
+  claim is_permutation(result, ranked)
+
+  // Each seed position keeps its mark, whatever the search proposes.
+  claim result.size == ranked.size
+    and every at, entrant in result { entrant.mark == ranked[at].mark }
+
+  wanted = clubmates.arrange(
+    ranked.map(entrant => entrant.club_id),
+    ranked.map(entrant => entrant.mark.sort_key()),
+    heats.count_for(ranked.size, lane_count),
+    edit rng,
+  )
+
+  var order = copy ranked
+  for at in 0..order.size {
+    invariant is_permutation(order, ranked)
+    invariant order.size == ranked.size
+      and every i, entrant in order { entrant.mark == ranked[i].mark }
+
+    (mark, club_id) = (order[at].mark, wanted[at])
+    offset = order[at..].find_where(other => other.mark == mark and other.club_id == club_id)
+      else panic("the search only exchanges identical marks")
+    order.swap(at, at + offset)
+  }
+
+  order
 }
 
 fn place(ranked: [Entrant], lane_count: LaneCount, edit rng: Rng) -> List<Seeded> {

@@ -37,6 +37,19 @@ test "identical marks are ordered by lot" {
   expect firsts.size == 3 and firsts.all((_, count) => 900 <= count <= 1100)
 }
 
+// Serpentine order would put the first and the fourth in heat 1.
+test "clubmates are separated if a mark is identical, and not if it's a hundredth apart" (
+  luck: u64,
+) {
+  var field = [(1, 1, 1080), (2, 2, 1090), (3, 3, 1100), (4, 1, 1100)].map(
+    ((athlete_id, club_id, time)) => Entrant { athlete_id, club_id, mark: :time(time) }
+  )
+  expect athletes_in(seed(field, 2, luck), 1) == [1, 3]
+
+  field[3].mark = :time(1101)
+  expect athletes_in(seed(field, 2, luck), 1) == [1, 4]
+}
+
 test "any field gets a lane for each athlete" (
   entrants: List<Entrant>,
   lane_count: LaneCount,
