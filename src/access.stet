@@ -1,9 +1,12 @@
 // Who is calling, and which rows they may reach. A statement takes each table from one of these
 // functions, so a handler can't forget whose rows it's allowed.
+import error
 import sql { Row }
-import server/http
+import server/db { Tx }
+import server/http { SignedIn }
 import server/row_ids
 import server/tables
+import server/verbs
 
 // ## Callers
 
@@ -12,6 +15,21 @@ pub type Role = coach | secretary
 pub Role is Row
 
 pub type Secretary = http.Staff<Text>
+
+// Only `admit` makes one, so its club is always the caller's. The secretary has no club, and
+// gets 403.
+pub check Coach { pub readonly club_id: Int }
+
+pub Coach is verbs.Caller<Text> {
+  checks = ["coach"]
+
+  fn admit(take by: SignedIn<Text>, _given: (), edit tx: Tx) -> Coach {
+    club_id = tx.one<Int>("""
+      select club_id from {accounts()} where name = {by.id} and club_id is not null
+      """)
+    Coach { club_id: club_id else fail error.forbidden("Only a coach may do that.") }
+  }
+}
 
 // ## Accounts and clubs
 
@@ -37,3 +55,21 @@ pub Clubs is row_ids.Table {
 pub fn clubs() -> sql.Rows<Clubs> { Clubs.rows().read_only() }
 
 pub fn editable_clubs(_: Secretary) -> sql.Writable<Clubs, sql.Everyone> { Clubs.rows() }
+
+// ## Athletes
+
+pub type Athletes {}
+
+Athletes is tables.Shared {
+  name = "athlete"
+  fixed = ["club_id"]
+}
+
+pub Athletes is row_ids.Table {
+  Key = Int
+  fn column() -> row_ids.Column { Athletes.whole().ids_in("id") }
+}
+
+pub fn own_athletes(coach: Coach) -> sql.Writable<Athletes, sql.Everyone> {
+  Athletes.rows().restrict_to("club_id = {coach.club_id}")
+}

@@ -36,6 +36,7 @@ fn find_ties(marks: [Int]) -> List<Tie> {
     if run.size > 1 {
       for at in start..end { ties.push(Tie { at, start, end }) }
     }
+
     start = end
   }
 
@@ -44,10 +45,10 @@ fn find_ties(marks: [Int]) -> List<Tie> {
 
 // Clubs and heats are numbered from 0 here.
 type Layout {
-  clubs: List<Int>,           // at each seed position
-  heats: List<Int>,           // of each seed position
-  members: List<List<Int>>,   // how many each club has in each heat
-  pairs: Int = 0,             // of clubmates who share a heat
+  clubs: List<Int>,          // at each seed position
+  heats: List<Int>,          // of each seed position
+  members: List<List<Int>>,  // how many each club has in each heat
+  pairs: Int = 0,            // of clubmates who share a heat
 }
 
 fn Layout.new(clubs: [Int], club_count: Size, heat_count: Size) -> Layout {
@@ -56,6 +57,7 @@ fn Layout.new(clubs: [Int], club_count: Size, heat_count: Size) -> Layout {
     heats: List.filled_by(clubs.size, at => heats.heat_of(at, heat_count) - 1),
     members: List.filled(club_count, List.filled(heat_count, 0)),
   }
+
   for at in 0..clubs.size { layout.join(at) }
   layout
 }

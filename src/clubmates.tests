@@ -6,6 +6,7 @@ fn pairs_in(clubs: [Int], heat_count: Int) -> Int {
       pairs += dealt.count(earlier => earlier == (order[at], club))
       dealt.push((order[at], club))
     }
+
     order.reverse()
   }
 
@@ -37,8 +38,8 @@ test "clubmates are parted by a tie, and only by a tie" (luck: u64) {
   expect arranged([7, 8, 8, 7], [1, 2, 3, 4], 2, luck) == [7, 8, 8, 7]
 }
 
-// Heat 1 has clubs 1, 1 and 3. The first tie can part club 1, but that brings club 3 together, until
-// the second tie is exchanged too.
+// Heat 1 has clubs 1, 1 and 3. The first tie can part club 1, but that brings club 3 together,
+// until the second tie is exchanged too.
 test "it finds exchanges that only help together" (luck: u64) {
   (clubs, marks) = ([1, 2, 3, 1, 3, 4], [1, 2, 3, 3, 4, 4])
   expect pairs_in(clubs, 2) == 1

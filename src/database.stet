@@ -31,5 +31,16 @@ pub Migrations is db.Schema {
           add constraint coach_has_club check ((role = 'coach') = (club_id is not null))
         """,
     ),
+    db.step(
+      "create_athlete",
+      """
+        create table athlete (
+          id bigserial primary key,
+          club_id bigint not null references club,
+          name text not null,
+          unique (club_id, id));
+        create index athlete_by_name on athlete (club_id, name, id)
+        """,
+    ),
   ]
 }

@@ -11,12 +11,14 @@ import server/session { Sessions }
 import server/session_sql
 import ./access { Role }
 import ./accounts
+import ./athletes
 import ./clubs
 import ./database
 
 fn add_routes(edit router: http.Router<Text>) {
   accounts.add_routes(edit router)
   clubs.add_routes(edit router)
+  athletes.add_routes(edit router)
   router.health("/healthz", () => true)
 }
 

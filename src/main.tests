@@ -133,3 +133,21 @@ test "a removed coach stays signed out, even if their name is used again" {
     expect spare.get("/clubs").status() == 401
   })
 }
+
+// ## Athletes
+
+test "a coach sees and renames only their own club's athletes" {
+  with_server(() => {
+    secretary = signed_in("secretary")
+    (ann, bo) = (add_coach(secretary, "ann"), add_coach(secretary, "bo"))
+    id = ann.post("/athletes", named("Zoe Bud")).int_at("id")
+    expect ann.put("/athletes/{id}", named("Zoë Budd")).status() == 200
+    expect bo.put("/athletes/{id}", named("Someone Else")).status() == 404
+    expect bo.get("/athletes").int_at("items.size") == 0
+    expect secretary.post("/athletes", named("No Club")).status() == 403
+
+    // A club's coaches share its athletes.
+    expect secretary.post("/coaches", new_coach("cy", 1)).status() == 201
+    expect signed_in("cy").get("/athletes").text_at("items.0.name") == "Zoë Budd"
+  })
+}
