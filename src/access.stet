@@ -73,3 +73,33 @@ pub Athletes is row_ids.Table {
 pub fn own_athletes(coach: Coach) -> sql.Writable<Athletes, sql.Everyone> {
   Athletes.rows().restrict_to("club_id = {coach.club_id}")
 }
+
+// ## Meets and events
+
+pub type Meets {}
+Meets is tables.Shared { name = "meet" }
+
+pub Meets is row_ids.Table {
+  Key = Int
+  fn column() -> row_ids.Column { Meets.whole().ids_in("id") }
+}
+
+pub fn meets() -> sql.Rows<Meets> { Meets.rows().read_only() }
+
+pub fn editable_meets(_: Secretary) -> sql.Writable<Meets, sql.Everyone> { Meets.rows() }
+
+pub type Events {}
+
+Events is tables.Shared {
+  name = "event"
+  fixed = ["meet_id"]
+}
+
+pub Events is row_ids.Table {
+  Key = Int
+  fn column() -> row_ids.Column { Events.whole().ids_in("id") }
+}
+
+pub fn events() -> sql.Rows<Events> { Events.rows().read_only() }
+
+pub fn editable_events(_: Secretary) -> sql.Writable<Events, sql.Everyone> { Events.rows() }

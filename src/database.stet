@@ -42,5 +42,18 @@ pub Migrations is db.Schema {
         create index athlete_by_name on athlete (club_id, name, id)
         """,
     ),
+    db.step(
+      "create_meet",
+      """
+        create table meet (id bigserial primary key, name text not null, day date not null);
+        create index meet_by_day on meet (day, id);
+        create table event (
+          id bigserial primary key,
+          meet_id bigint not null references meet,
+          name text not null,
+          lanes bigint not null check (lanes between 1 and 20),
+          unique (meet_id, name))
+        """,
+    ),
   ]
 }

@@ -14,11 +14,13 @@ import ./accounts
 import ./athletes
 import ./clubs
 import ./database
+import ./meets
 
 fn add_routes(edit router: http.Router<Text>) {
   accounts.add_routes(edit router)
   clubs.add_routes(edit router)
   athletes.add_routes(edit router)
+  meets.add_routes(edit router)
   router.health("/healthz", () => true)
 }
 

@@ -151,3 +151,31 @@ test "a coach sees and renames only their own club's athletes" {
     expect signed_in("cy").get("/athletes").text_at("items.0.name") == "Zoë Budd"
   })
 }
+
+// ## Meets and events
+
+// Adds a meet with one event, and returns the event's path.
+fn add_event(secretary: TestClient, lanes: Int = 8) -> Text {
+  meet = secretary.post("/meets", `{"name":"County Open","day":"2027-03-06"}`).int_at("id")
+  details = json.object().put("name", "100 m").put("lanes", lanes).finish()
+  "/events/{secretary.post("/meets/{meet}/events", details).int_at("id")}"
+}
+
+test "the secretary adds meets and events, and coaches see them" {
+  with_server(() => {
+    secretary = signed_in("secretary")
+    ann = add_coach(secretary, "ann")
+    _ = add_event(secretary, 6)
+    expect secretary.post("/meets/1/events", named("200 m")).int_at("lanes") == 8
+    expect ann.get("/meets").text_at("items.0.day") == "2027-03-06"
+    expect ann.get("/meets/1/events").int_at("items.0.lanes") == 6
+    expect ann.get("/meets/2/events").status() == 404
+
+    expect ann.post("/meets", `{"name":"Ann's Open","day":"2027-03-06"}`).status() == 403
+    expect ann.post("/meets/1/events", named("400 m")).status() == 403
+    expect secretary.post("/meets/1/events", named("100 m")).status() == 409
+    expect secretary.post("/meets/2/events", named("100 m")).status() == 404
+    expect secretary.post("/meets/1/events", `{"name":"400 m","lanes":0}`).status() == 400
+    expect secretary.post("/meets/1/events", `{"name":"400 m","lanes":21}`).status() == 400
+  })
+}

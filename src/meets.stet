@@ -1,0 +1,53 @@
+// The meets and their events, which the secretary adds.
+import error
+import json { Json }
+import sql { Row }
+import time { Date }
+import server/db { Page, Tx }
+import server/http { Created, SignedIn }
+import server/owned
+import server/row
+import server/row_ids { Id }
+import server/verbs { Verbs }
+import ./access { Events, Meets, Secretary }
+import ./lanes { LaneCount }
+import ./names { Name }
+
+pub fn add_routes(edit router: http.Router<Text>) {
+  router.read("GET /meets", list_meets)
+  router.change("POST /meets", add_meet)
+  router.query("GET /meets/:id/events", list_events)
+  router.change("POST /meets/:id/events", add_event)
+}
+
+pub data Meet is Json, Row { id: Id<Meets>, name: Text, day: Date }
+data NewMeet is Json { name: Name, day: Date }
+
+fn list_meets(_: SignedIn<Text>, paging: owned.Wanted<500>) -> Page<Meet> {
+  db.page<Meet>(access.meets(), "day desc, id desc", paging.page())
+}
+
+fn add_meet(secretary: Secretary, edit tx: Tx, new: NewMeet) -> Created<Meet> {
+  Created(row.required(tx.execute_one<Meet>("""
+    insert into {access.editable_meets(secretary)} (name, day) values ({new.name}, {new.day})
+    returning *
+    """)))
+}
+
+pub data Event is Json, Row { id: Id<Events>, meet_id: Int, name: Text, lanes: Int }
+data EventDetails is Json { name: Name, lanes: LaneCount = 8 }
+
+fn list_events(_: SignedIn<Text>, edit tx: Tx, id: Int, paging: owned.Wanted<500>) -> Page<Event> {
+  _ = error.found(tx.find<Meet>(access.meets(), id))
+  tx.page<Event>(access.events().where("meet_id = {id}"), "id", paging.page())
+}
+
+fn add_event(secretary: Secretary, edit tx: Tx, id: Int, details: EventDetails) -> Created<Event> {
+  _ = error.found(tx.find<Meet>(access.meets(), id))
+  added = tx.execute_one<Event>("""
+    insert into {access.editable_events(secretary)} (meet_id, name, lanes)
+    values ({id}, {details.name}, {details.lanes})
+    on conflict (meet_id, name) do nothing returning *
+    """)
+  Created(added else fail error.conflict("The meet has an event of that name.", code: "name_taken"))
+}
