@@ -8,4 +8,4 @@ limits src/main.stet
   // One file says which rows a statement can reach. Plain SQL can reach any.
   only src/access may use server/tables
   only src/accounts may use src/access.accounts
-  nobody may use db.unchecked
+  only src/locked_field may use db.unchecked

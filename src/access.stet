@@ -7,6 +7,7 @@ import server/http { SignedIn }
 import server/row_ids
 import server/tables
 import server/verbs
+import ./field { Actor }
 
 // ## Callers
 
@@ -16,19 +17,35 @@ pub Role is Row
 
 pub type Secretary = http.Staff<Text>
 
-// Only `admit` makes one, so its club is always the caller's. The secretary has no club, and
-// gets 403.
+// A coach or the secretary. Only `admit` makes one, so a coach's club is always the caller's.
+pub check User { pub readonly actor: Actor }
+
+pub User is verbs.Caller<Text> {
+  checks = ["account"]
+
+  fn admit(take by: SignedIn<Text>, _given: (), edit tx: Tx) -> User {
+    User { actor: find_actor(edit tx, by) }
+  }
+}
+
+// The secretary has no club, and gets 403 from a route that takes this.
 pub check Coach { pub readonly club_id: Int }
 
 pub Coach is verbs.Caller<Text> {
   checks = ["coach"]
 
   fn admit(take by: SignedIn<Text>, _given: (), edit tx: Tx) -> Coach {
-    club_id = tx.one<Int>("""
-      select club_id from {accounts()} where name = {by.id} and club_id is not null
-      """)
-    Coach { club_id: club_id else fail error.forbidden("Only a coach may do that.") }
+    :coach(club_id) = find_actor(edit tx, by) else fail error.forbidden("Only a coach may do that.")
+    Coach { club_id }
   }
+}
+
+fn find_actor(edit tx: Tx, caller: SignedIn<Text>) -> Actor {
+  if caller.role == Int(Role.secretary) { return :secretary }
+  club_id = tx.one<Int>("""
+    select club_id from {accounts()} where name = {caller.id} and club_id is not null
+    """)
+  :coach(club_id else fail error.new(401, "That account has been removed."))
 }
 
 // ## Accounts and clubs
@@ -74,6 +91,13 @@ pub fn own_athletes(coach: Coach) -> sql.Writable<Athletes, sql.Everyone> {
   Athletes.rows().restrict_to("club_id = {coach.club_id}")
 }
 
+pub fn visible_athletes(user: User) -> sql.Rows<Athletes> {
+  match user.actor {
+    :coach(club_id) => Athletes.rows().where("club_id = {club_id}").read_only()
+    :secretary => Athletes.rows().read_only()
+  }
+}
+
 // ## Meets and events
 
 pub type Meets {}
@@ -103,3 +127,16 @@ pub Events is row_ids.Table {
 pub fn events() -> sql.Rows<Events> { Events.rows().read_only() }
 
 pub fn editable_events(_: Secretary) -> sql.Writable<Events, sql.Everyone> { Events.rows() }
+
+// ## Entries
+// These are only for reading, since every change goes through locked_field.stet.
+
+pub type Entries {}
+Entries is tables.Shared { name = "entry" }
+
+pub fn visible_entries(user: User) -> sql.Rows<Entries> {
+  match user.actor {
+    :coach(club_id) => Entries.rows().where("club_id = {club_id}").read_only()
+    :secretary => Entries.rows().read_only()
+  }
+}

@@ -1,5 +1,6 @@
 // The tables. Every statement in the program is checked against them.
 import server/db
+import server/db_group
 import server/idempotency_sql
 import server/session_sql
 
@@ -13,6 +14,7 @@ pub Migrations is db.Schema {
     db.app_id("4f078c6e0dffc9b6"),
     session_sql.create_table,
     idempotency_sql.create_table,
+    db_group.create_table,
     db.step(
       "create_account",
       """
@@ -53,6 +55,19 @@ pub Migrations is db.Schema {
           name text not null,
           lanes bigint not null check (lanes between 1 and 20),
           unique (meet_id, name))
+        """,
+    ),
+    db.step(
+      "create_entry",
+      """
+        create table entry (
+          event_id bigint not null references event,
+          athlete_id bigint not null,
+          club_id bigint not null,
+          mark text not null,
+          primary key (event_id, athlete_id),
+          constraint entered_by_own_club
+            foreign key (club_id, athlete_id) references athlete (club_id, id))
         """,
     ),
   ]

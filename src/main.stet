@@ -14,6 +14,7 @@ import ./accounts
 import ./athletes
 import ./clubs
 import ./database
+import ./entries
 import ./meets
 
 fn add_routes(edit router: http.Router<Text>) {
@@ -21,6 +22,7 @@ fn add_routes(edit router: http.Router<Text>) {
   clubs.add_routes(edit router)
   athletes.add_routes(edit router)
   meets.add_routes(edit router)
+  entries.add_routes(edit router)
   router.health("/healthz", () => true)
 }
 

@@ -179,3 +179,51 @@ test "the secretary adds meets and events, and coaches see them" {
     expect secretary.post("/meets/1/events", `{"name":"400 m","lanes":21}`).status() == 400
   })
 }
+
+// ## Entries
+
+fn mark(text: Str) -> Text { json.object().put("mark", text).finish() }
+
+// Adds an athlete and enters them. Returns their entry's path.
+fn enter(coach: TestClient, event: Str, name: Str, time: Str) -> Text {
+  entry = "{event}/entries/{coach.post("/athletes", named(name)).int_at("id")}"
+  expect coach.put(entry, mark(time)).status() == 204
+  entry
+}
+
+test "a coach enters a mark, corrects it and withdraws it" {
+  with_server(() => {
+    secretary = signed_in("secretary")
+    (ann, event) = (add_coach(secretary, "ann"), add_event(secretary))
+    entry = enter(ann, event, "Zoe", "12.4")
+    expect ann.get("{event}/entries").text_at("entries.0.mark") == "12.40"
+
+    expect ann.put(entry, mark("12.31")).status() == 204
+    for bad in [mark("fast"), mark("12.345"), "\{}"] { expect ann.put(entry, bad).status() == 400 }
+    expect ann.get("{event}/entries").int_at("entries.size") == 1
+    expect ann.get("{event}/entries").text_at("entries.0.mark") == "12.31"
+
+    expect ann.put("/events/99/entries/1", mark("12.31")).status() == 404
+    expect ann.put("{event}/entries/99", mark("12.31")).status() == 404
+    expect ann.delete(entry).status() == 204 and ann.delete(entry).status() == 404
+    expect ann.get("{event}/entries").int_at("entries.size") == 0
+  })
+}
+
+test "a coach sees and changes only their own club's entries" {
+  with_server(() => {
+    secretary = signed_in("secretary")
+    (ann, bo, event) =
+      (add_coach(secretary, "ann"), add_coach(secretary, "bo"), add_event(secretary))
+    (zoe, _) = (enter(ann, event, "Zoe", "12.40"), enter(bo, event, "Yan", "NT"))
+    expect bo.get("{event}/entries").int_at("entries.size") == 1
+    expect not bo.get("{event}/entries").contains("Zoe")
+    expect bo.put(zoe, mark("19.99")).status() == 404 and bo.delete(zoe).status() == 404
+
+    // The secretary sees them all and can scratch any, but enters no marks.
+    expect secretary.get("{event}/entries").int_at("entries.size") == 2
+    expect secretary.put(zoe, mark("19.99")).status() == 403
+    expect secretary.delete(zoe).status() == 204
+    expect bo.put(zoe, mark("19.99")).status() == 404
+  })
+}

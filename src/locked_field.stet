@@ -1,0 +1,52 @@
+// The one way to change an event or its entries. Each change locks the event's whole field, so
+// those to one event take turns. The claims here are proved for every change that the program
+// makes.
+import error
+import server/db { Tx }
+import server/db_group
+import ./field { Actor, Entry, Event, Field }
+
+fn tables(edit field: Field, edit tables: db_group.Tables) {
+  tables.required_row("event (id)", edit field.event)
+  tables.rows("entry (event_id, athlete_id)", edit field.entries)
+}
+
+// Fails with 404 if there's no such event.
+pub fn update(
+  edit tx: Tx,
+  event_id: Int,
+  actor: Actor,
+  change: pure fn(edit Field, Actor) fails error.Error,
+) {
+  unloaded = Field { event: Event { name: "", lanes: 1 } }
+  _ = db_group.update(
+    edit tx,
+    db_group.key(["{event_id}"]),
+    unloaded,
+    tables,
+    _ => true,
+    field => { keep_rules(edit field, actor, change) },
+  )
+}
+
+fn keep_rules(
+  edit field: Field,
+  actor: Actor,
+  change: pure fn(edit Field, Actor) fails error.Error,
+) {
+  // A coach neither changes nor removes another club's entry, and adds none in its name.
+  claim every id: Int {
+    if succeeds
+        and actor is :coach(club_id)
+        and field.entries.get(id) != (old field).entries.get(id) {
+      is_own_or_absent((old field).entries.get(id), club_id)
+        and is_own_or_absent(field.entries.get(id), club_id)
+    }
+  }
+
+  change(edit field, actor)
+}
+
+spec fn is_own_or_absent(entry: Entry?, club_id: Int) -> Bool {
+  entry is none or entry?.club_id == club_id
+}
