@@ -8,6 +8,7 @@ import server/row_ids
 import server/tables
 import server/verbs
 import ./field { Actor }
+import ./marks { Mark }
 
 // ## Callers
 
@@ -139,4 +140,32 @@ pub fn visible_entries(user: User) -> sql.Rows<Entries> {
     :coach(club_id) => Entries.rows().where("club_id = {club_id}").read_only()
     :secretary => Entries.rows().read_only()
   }
+}
+
+type Places {}
+Places is tables.Shared { name = "place" }
+
+// An athlete's line on a heat sheet.
+pub data Starter is Row {
+  event_id: Int,
+  heat: Int,
+  lane: Int,
+  seed: Int,
+  athlete_id: Int,
+  athlete: Text,
+  club: Text,
+  mark: Mark,
+}
+
+pub fn all_starters(_: Secretary) -> sql.Rows<Starter> { starters() }
+
+fn starters() -> sql.Rows<Starter> {
+  """
+    select place.event_id, heat, lane, seed, place.athlete_id, athlete.name as athlete,
+      club.name as club, mark
+    from {Places.rows()}
+      join {Entries.rows()} using (event_id, athlete_id)
+      join {Athletes.rows()} on athlete.id = entry.athlete_id
+      join {Clubs.rows()} on club.id = entry.club_id
+    """
 }

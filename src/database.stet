@@ -70,5 +70,23 @@ pub Migrations is db.Schema {
             foreign key (club_id, athlete_id) references athlete (club_id, id))
         """,
     ),
+    db.step(
+      "create_place",
+      """
+        alter table event
+          add column status text not null default 'open'
+            check (status in ('open', 'seeded', 'published')),
+          add column revision bigint not null default 0;
+        create table place (
+          event_id bigint not null,
+          athlete_id bigint not null,
+          seed bigint not null,
+          heat bigint not null,
+          lane bigint not null,
+          primary key (event_id, athlete_id),
+          foreign key (event_id, athlete_id) references entry,
+          constraint lane_used_once unique (event_id, heat, lane) deferrable initially deferred)
+        """,
+    ),
   ]
 }

@@ -9,6 +9,7 @@ import ./access { Coach, User }
 import ./locked_field
 import ./marks { Mark }
 import ./meets
+import ./seeding
 
 pub fn add_routes(edit router: http.Router<Text>) {
   router.query("GET /events/:id/entries", list_entries)
@@ -20,7 +21,7 @@ data ListedEntry is Json, Row { athlete_id: Int, athlete: Text, club: Text, mark
 data EntryList is Json { event: meets.Event, entries: List<ListedEntry> }
 
 fn list_entries(user: User, edit tx: Tx, id: Int) -> EntryList {
-  event = error.found(tx.find<meets.Event>(access.events(), id))
+  event = meets.find_event(edit tx, id)
   entries = tx.all<ListedEntry>("""
     select athlete_id, athlete.name as athlete, club.name as club, mark
     from {access.visible_entries(user)}
@@ -44,5 +45,11 @@ fn enter(coach: Coach, edit tx: Tx, id: Int, athlete_id: Int, new: NewEntry) {
 }
 
 fn scratch(user: User, edit tx: Tx, id: Int, athlete_id: Int) {
-  locked_field.update(edit tx, id, user.actor, (field, actor) => field.scratch(actor, athlete_id))
+  luck = seeding.fresh_luck()
+  locked_field.update(
+    edit tx,
+    id,
+    user.actor,
+    (field, actor) => field.scratch(actor, athlete_id, luck),
+  )
 }

@@ -1,19 +1,83 @@
 // An event's field, which is everyone who's entered in it, and each way that it can change. This is
 // plain code on plain values. locked_field.stet loads and saves it.
 import error
+import json { Json }
 import sql { Row }
+import ./heats
 import ./lanes { LaneCount }
 import ./marks { Mark }
+import ./seeding { Entrant, Seeded }
 
 const max_entries = 1000
 const max_per_club = 200
 
-pub data Event is Row { name: Text, lanes: LaneCount }
+// Entries are taken while an event is open. After that, its field only changes by scratches.
+pub type Status = open | seeded
+pub Status is Json
+pub Status is Row
+
+// `revision` counts the times that it's been seeded, so that officials can tell an old sheet.
+pub data Event is Row { name: Text, lanes: LaneCount, status: Status = :open, revision: Int = 0 }
 pub data Entry is Row { club_id: Int, mark: Mark }
+pub data Place is Row { seed: Int, heat: Int, lane: Int }  // Each counts from 1.
 
 pub data Field {
   event: Event,
   entries: Map<Int, Entry> = Map(),  // by athlete
+  places: Map<Int, Place> = Map(),   // by athlete
+}
+
+// An open event has no heats, and any other has heats that keep every rule of seeding.
+pub spec fn Field.keeps_rules(self) -> Bool {
+  if @event.status == :open {
+    @places.is_empty()
+  } else {
+    is_seeded(@entries, @places, @event.lanes)
+  }
+}
+
+spec fn is_seeded(
+  entries: Map<Int, Entry>,
+  places: Map<Int, Place>,
+  lane_count: LaneCount,
+) -> Bool {
+  places.size == entries.size
+    and every id, _ in entries { places.has(id) }
+    and every id, place in places {
+      entries.has(id) and fits_its_seed(place, entries.size, lane_count)
+    }
+    and every a, first in places {
+      every b, second in places {
+        a == b
+          or (first.seed != second.seed
+            and (first.heat != second.heat or first.lane != second.lane))
+      }
+    }
+    and every a, first in places {
+      every b, second in places {
+        if first.seed < second.seed
+            and entries.get(a) is some(ahead)
+            and entries.get(b) is some(behind) {
+          ahead.mark.sort_key() <= behind.mark.sort_key()
+        }
+      }
+    }
+}
+
+// The heat is the one that serpentine order gives, and the lane is one of its rank group's.
+spec fn fits_its_seed(place: Place, athletes: Size, lane_count: LaneCount) -> Bool {
+  heat_count = heats.count_for(athletes, lane_count)
+  1 <= place.seed <= athletes
+    and place.heat == heats.serpentine(place.seed - 1, heat_count)
+    and 1 <= place.lane <= lane_count
+    and lanes.group_of_lane(place.lane, lane_count)
+      == lanes.group_of_rank(heats.dealt_to(place.heat, place.seed - 1, heat_count), lane_count)
+}
+
+// The part of `keeps_rules` that's also checked on the stored rows, at each change.
+pub fn Field.has_place_for_each_entry(self) -> Bool {
+  if @event.status == :open { return @places.is_empty() }
+  @places.size == @entries.size and @entries.all((id, _) => @places.has(id))
 }
 
 // A coach acts for one club, and the secretary for the whole meet.
@@ -30,6 +94,7 @@ pub fn Field.enter(edit self, actor: Actor, athlete_id: Int, mark: Mark) {
   }
 
   :coach(club_id) = actor else fail error.forbidden()
+  @check_open()
   if @entries.get(athlete_id) is some(entry) {
     if entry.club_id != club_id { fail error.not_found() }
   } else if @entries.size >= max_entries {
@@ -41,8 +106,9 @@ pub fn Field.enter(edit self, actor: Actor, athlete_id: Int, mark: Mark) {
   @entries[athlete_id] = Entry { club_id, mark }
 }
 
-// Takes an athlete out of the event. Another club's athlete gets 404, as if they weren't entered.
-pub fn Field.scratch(edit self, actor: Actor, athlete_id: Int) {
+// Takes an athlete out of the event, and seeds it again if it had been seeded. Another club's
+// athlete gets 404, as if they weren't entered.
+pub fn Field.scratch(edit self, actor: Actor, athlete_id: Int, luck: u64) {
   claim if succeeds { not @entries.has(athlete_id) }
   claim every other: Int {
     other == athlete_id or @entries.get(other) == (old @entries).get(other)
@@ -51,4 +117,93 @@ pub fn Field.scratch(edit self, actor: Actor, athlete_id: Int) {
   entry = @entries.get(athlete_id) else fail error.not_found()
   if actor is :coach(club_id) and entry.club_id != club_id { fail error.not_found() }
   @entries.swap_remove(athlete_id)
+  if @event.status != :open { @draw(luck) }
+}
+
+// Closes the entries, and gives each a heat and a lane.
+pub fn Field.seed(edit self, luck: u64) {
+  @check_open()
+  if @entries.is_empty() {
+    fail error.conflict("Nobody is entered.", code: "no_entries")
+  }
+
+  @event.status = :seeded
+  @draw(luck)
+}
+
+fn Field.check_open(self) {
+  if @event.status != :open {
+    fail error.conflict("The event has been seeded.", code: "seeded")
+  }
+}
+
+fn Field.draw(edit self, luck: u64) {
+  @places = places_for(@entries, @event.lanes, luck)
+  @event.revision += 1
+}
+
+fn places_for(entries: Map<Int, Entry>, lane_count: LaneCount, luck: u64) -> Map<Int, Place> {
+  claim is_seeded(entries, result, lane_count)
+
+  entrants = entrants_of(entries)
+  sheet = seeding.seed(entrants, lane_count, luck)
+  spec ranked = sheet.map(seeded => seeded.entrant)
+  proof permutation_distinct(ranked, entrants, entrant => entrant.athlete_id)
+  prove sheet.size == entries.size
+  prove every entrant in ranked { is_entered(entrant, entries) }
+  prove every at, seeded in sheet {
+    seeded.entrant == ranked[at] and is_entered(ranked[at], entries)
+  }
+
+  prove every entrant in entrants { ranked.has(entrant) }
+  places = by_athlete(sheet)
+  prove every entrant in ranked { places.has(entrant.athlete_id) }
+  prove every id, _ in entries { places.has(id) }
+  prove every id, place in places { entries.get(id)?.mark == ranked[place.seed - 1].mark }
+  prove every _, place in places { fits_its_seed(place, entries.size, lane_count) }
+  places
+}
+
+spec fn is_entered(entrant: Entrant, entries: Map<Int, Entry>) -> Bool {
+  entries.get(entrant.athlete_id)?.mark == entrant.mark
+}
+
+fn entrants_of(entries: Map<Int, Entry>) -> List<Entrant> {
+  claim result.size == entries.size and result.all_distinct(entrant => entrant.athlete_id)
+  claim every entrant in result { is_entered(entrant, entries) }
+  claim every id, _ in entries {
+    any entrant in result { entrant.athlete_id == id }
+  }
+
+  entries.map((athlete_id, entry) => Entrant {
+    athlete_id,
+    club_id: entry.club_id,
+    mark: entry.mark,
+  })
+}
+
+fn by_athlete(sheet: [Seeded]) -> Map<Int, Place> {
+  proved require sheet.all_distinct(seeded => seeded.entrant.athlete_id)
+  claim records(result, sheet)
+
+  var places = Map<Int, Place>()
+  for at, seeded in sheet {
+    invariant records(places, sheet[..at])
+
+    places[seeded.entrant.athlete_id] = Place { seed: at + 1, heat: seeded.heat, lane: seeded.lane }
+  }
+
+  places
+}
+
+// Whether the places are the sheet's, each under its athlete's id.
+spec fn records(places: Map<Int, Place>, sheet: [Seeded]) -> Bool {
+  places.size == sheet.size
+    and every seeded in sheet { places.has(seeded.entrant.athlete_id) }
+    and every id, place in places {
+      1 <= place.seed <= sheet.size
+        and sheet[place.seed - 1].entrant.athlete_id == id
+        and sheet[place.seed - 1].heat == place.heat
+        and sheet[place.seed - 1].lane == place.lane
+    }
 }

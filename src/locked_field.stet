@@ -9,6 +9,7 @@ import ./field { Actor, Entry, Event, Field }
 fn tables(edit field: Field, edit tables: db_group.Tables) {
   tables.required_row("event (id)", edit field.event)
   tables.rows("entry (event_id, athlete_id)", edit field.entries)
+  tables.rows("place (event_id, athlete_id)", edit field.places)
 }
 
 // Fails with 404 if there's no such event.
@@ -24,7 +25,7 @@ pub fn update(
     db_group.key(["{event_id}"]),
     unloaded,
     tables,
-    _ => true,
+    Field.has_place_for_each_entry,
     field => { keep_rules(edit field, actor, change) },
   )
 }
@@ -34,6 +35,8 @@ fn keep_rules(
   actor: Actor,
   change: pure fn(edit Field, Actor) fails error.Error,
 ) {
+  claim if succeeds and (old field).keeps_rules() { field.keeps_rules() }
+
   // A coach neither changes nor removes another club's entry, and adds none in its name.
   claim every id: Int {
     if succeeds

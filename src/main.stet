@@ -15,6 +15,7 @@ import ./athletes
 import ./clubs
 import ./database
 import ./entries
+import ./events
 import ./meets
 
 fn add_routes(edit router: http.Router<Text>) {
@@ -23,6 +24,7 @@ fn add_routes(edit router: http.Router<Text>) {
   athletes.add_routes(edit router)
   meets.add_routes(edit router)
   entries.add_routes(edit router)
+  events.add_routes(edit router)
   router.health("/healthz", () => true)
 }
 

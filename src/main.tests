@@ -1,5 +1,5 @@
 // These tests run the real server beside an empty database, on a simulated network and clock.
-import json
+import json { Json }
 import keys { FakeKeys }
 import server/db { Schema }
 import server/scenarios { Reply, TestClient, anonymous, as_user, kill, start }
@@ -225,5 +225,95 @@ test "a coach sees and changes only their own club's entries" {
     expect secretary.put(zoe, mark("19.99")).status() == 403
     expect secretary.delete(zoe).status() == 204
     expect bo.put(zoe, mark("19.99")).status() == 404
+  })
+}
+
+// ## Seeding
+
+data ShownLane is Json { lane: Int, seed: Int, athlete: Text, club: Text, mark: Text }
+data ShownHeat is Json { heat: Int, lanes: List<ShownLane> }
+data ShownHeats is Json { heats: List<ShownHeat> }
+
+fn heats_of(secretary: TestClient, event: Str) -> List<ShownHeat> {
+  json.decode<ShownHeats>(secretary.get("{event}/heats").body).heats
+}
+
+// Each heat's athletes in seed order, as in "A D E | B C".
+fn line_up(secretary: TestClient, event: Str) -> Text {
+  heats_of(secretary, event)
+    .map(heat => heat.lanes.sorted_by(lane => lane.seed).map(lane => lane.athlete).join(" "))
+    .join(" | ")
+}
+
+// Enters athletes named A, B, C and so on, slowest first, where A is the fastest. Returns their
+// entries' paths in the order of their names.
+fn enter_field(coach: TestClient, event: Str, size: Int) -> List<Text> {
+  List
+    .filled_by(size, at => size - 1 - at)
+    .map(rank => enter(coach, event, "{Char(u8(65 + rank))}", "{58 + rank}.50"))
+    .reversed()
+}
+
+test "seeding deals the field into heats, with the fastest in the centre" {
+  with_server(() => {
+    secretary = signed_in("secretary")
+    (ann, event) = (add_coach(secretary, "ann"), add_event(secretary, 4))
+    expect secretary.post("{event}/seed", "").text_at("code") == "no_entries"
+    _ = enter_field(ann, event, 10)
+    expect ann.post("{event}/seed", "").status() == 403 and heats_of(secretary, event).is_empty()
+
+    expect secretary.post("{event}/seed", "").text_at("status") == "seeded"
+    expect line_up(secretary, event) == "A F G | B E H | C D I J"
+    for heat in heats_of(secretary, event) {
+      for lane in heat.lanes { expect (lane.lane is 2 | 3) == (lane.seed <= 6) }
+    }
+
+    expect ann.get("{event}/heats").status() == 403
+    expect secretary.post("/events/99/seed", "").status() == 404
+  })
+}
+
+test "seeding closes the entries, and isn't drawn again by a second request" {
+  with_server(() => {
+    secretary = signed_in("secretary")
+    (ann, event) = (add_coach(secretary, "ann"), add_event(secretary))
+    entries = enter_field(ann, event, 3)
+    late = ann.post("/athletes", named("Late")).int_at("id")
+    _ = secretary.post("{event}/seed", "")
+    before = secretary.get("{event}/heats").body
+
+    expect ann.put("{event}/entries/{late}", mark("50.00")).text_at("code") == "seeded"
+    expect ann.put(entries[2], mark("50.00")).text_at("code") == "seeded"
+    expect secretary.post("{event}/seed", "").text_at("code") == "seeded"
+    expect secretary.get("{event}/heats").body == before
+  })
+}
+
+test "clubmates with identical marks are put in different heats" {
+  with_server(() => {
+    secretary = signed_in("secretary")
+    (ann, bo, event) =
+      (add_coach(secretary, "ann"), add_coach(secretary, "bo"), add_event(secretary, 2))
+    _ = (enter(ann, event, "A", "11.00"), enter(bo, event, "B", "11.10"))
+    _ = (enter(bo, event, "C", "11.2"), enter(ann, event, "D", "11.20"))
+    _ = secretary.post("{event}/seed", "")
+    expect line_up(secretary, event) == "A C | B D"
+  })
+}
+
+test "a late scratch reseeds the event, down to its last athlete" {
+  with_server(() => {
+    secretary = signed_in("secretary")
+    (ann, event) = (add_coach(secretary, "ann"), add_event(secretary, 2))
+    entries = enter_field(ann, event, 5)
+    _ = secretary.post("{event}/seed", "")
+    expect line_up(secretary, event) == "A | B E | C D"
+
+    for (at, left) in [(1, "A E | C D"), (0, "C | D E"), (4, "C D"), (2, "D"), (3, "")] {
+      expect ann.delete(entries[at]).status() == 204
+      expect line_up(secretary, event) == left
+    }
+
+    expect secretary.get("{event}/heats").int_at("event.revision") == 6
   })
 }

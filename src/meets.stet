@@ -10,6 +10,7 @@ import server/row
 import server/row_ids { Id }
 import server/verbs { Verbs }
 import ./access { Events, Meets, Secretary }
+import ./field { Status }
 import ./lanes { LaneCount }
 import ./names { Name }
 
@@ -34,7 +35,19 @@ fn add_meet(secretary: Secretary, edit tx: Tx, new: NewMeet) -> Created<Meet> {
     """)))
 }
 
-pub data Event is Json, Row { id: Id<Events>, meet_id: Int, name: Text, lanes: Int }
+pub data Event is Json, Row {
+  id: Id<Events>,
+  meet_id: Int,
+  name: Text,
+  lanes: Int,
+  status: Status,
+  revision: Int,
+}
+
+pub fn find_event(edit tx: Tx, id: Int) -> Event {
+  error.found(tx.find<Event>(access.events(), id))
+}
+
 data EventDetails is Json { name: Name, lanes: LaneCount = 8 }
 
 fn list_events(_: SignedIn<Text>, edit tx: Tx, id: Int, paging: owned.Wanted<500>) -> Page<Event> {

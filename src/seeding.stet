@@ -8,6 +8,9 @@ import ./marks { Mark }
 pub data Entrant { athlete_id: Int, club_id: Int, mark: Mark }
 pub data Seeded { entrant: Entrant, heat: Int, lane: Int }
 
+// Nobody can foresee this, so nobody can time a scratch to get the lane that they want.
+pub fn fresh_luck() -> u64 { u64(Random.below(Int.max_value())) }
+
 // Returns the athletes in seed order. `luck` decides the ties and the lane draws.
 pub fn seed(entrants: [Entrant], lane_count: LaneCount, luck: u64) -> List<Seeded> {
   spec heat_count = heats.count_for(entrants.size, lane_count)

@@ -1,0 +1,51 @@
+// The secretary seeds an event, and looks over its heats.
+import json { Json }
+import sql { Row }
+import server/db { Tx }
+import server/http
+import server/verbs { Verbs }
+import ./access { Secretary }
+import ./locked_field
+import ./marks { Mark }
+import ./meets { Event }
+import ./seeding
+
+pub fn add_routes(edit router: http.Router<Text>) {
+  router.change("POST /events/:id/seed", seed)
+  router.query("GET /events/:id/heats", show_heats)
+}
+
+fn seed(_: Secretary, edit tx: Tx, id: Int) -> Event {
+  luck = seeding.fresh_luck()
+  locked_field.update(edit tx, id, :secretary, (field, _) => field.seed(luck))
+  meets.find_event(edit tx, id)
+}
+
+pub data Lane is Json, Row {
+  lane: Int,
+  seed: Int,
+  athlete_id: Int,
+  athlete: Text,
+  club: Text,
+  mark: Mark,
+}
+
+pub data Heat is Json { heat: Int, lanes: List<Lane> }
+data HeatList is Json { event: Event, heats: List<Heat> }
+
+fn show_heats(secretary: Secretary, edit tx: Tx, id: Int) -> HeatList {
+  event = meets.find_event(edit tx, id)
+  HeatList { event, heats: read_heats(edit tx, access.all_starters(secretary), id) }
+}
+
+data Starter is Row { heat: Int, lane: Lane }
+
+pub fn read_heats(edit tx: Tx, starters: sql.Rows<access.Starter>, event_id: Int) -> List<Heat> {
+  rows = tx.all<Starter>("""
+    select heat, lane, seed, athlete_id, athlete, club, mark from {starters}
+    where event_id = {event_id} order by heat, lane
+    """)
+  rows
+    .chunks_by(row => row.heat)
+    .map(run => Heat { heat: run[0].heat, lanes: run.map(row => row.lane) })
+}
