@@ -7,7 +7,7 @@ import server/http { SignedIn }
 import server/row_ids
 import server/tables
 import server/verbs
-import ./field { Actor }
+import ./field { Actor, Status }
 import ./marks { Mark }
 
 // ## Callers
@@ -168,4 +168,16 @@ fn starters() -> sql.Rows<Starter> {
       join {Athletes.rows()} on athlete.id = entry.athlete_id
       join {Clubs.rows()} on club.id = entry.club_id
     """
+}
+
+// ## What the public sees
+
+pub fn published_events() -> sql.Rows<Events> { events().where("status = {Status.published}") }
+
+pub fn published_meets() -> sql.Rows<Meets> {
+  meets().where("id in (select event.meet_id from {published_events()})")
+}
+
+pub fn published_starters() -> sql.Rows<Starter> {
+  starters().where("event_id in (select event.id from {published_events()})")
 }

@@ -1,4 +1,4 @@
-// The secretary seeds an event, and looks over its heats.
+// The secretary seeds an event, looks over its heats and publishes them.
 import json { Json }
 import sql { Row }
 import server/db { Tx }
@@ -13,11 +13,17 @@ import ./seeding
 pub fn add_routes(edit router: http.Router<Text>) {
   router.change("POST /events/:id/seed", seed)
   router.query("GET /events/:id/heats", show_heats)
+  router.change("POST /events/:id/publish", publish)
 }
 
 fn seed(_: Secretary, edit tx: Tx, id: Int) -> Event {
   luck = seeding.fresh_luck()
   locked_field.update(edit tx, id, :secretary, (field, _) => field.seed(luck))
+  meets.find_event(edit tx, id)
+}
+
+fn publish(_: Secretary, edit tx: Tx, id: Int) -> Event {
+  locked_field.update(edit tx, id, :secretary, (field, _) => field.publish())
   meets.find_event(edit tx, id)
 }
 

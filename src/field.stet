@@ -12,7 +12,7 @@ const max_entries = 1000
 const max_per_club = 200
 
 // Entries are taken while an event is open. After that, its field only changes by scratches.
-pub type Status = open | seeded
+pub type Status = open | seeded | published
 pub Status is Json
 pub Status is Row
 
@@ -129,6 +129,15 @@ pub fn Field.seed(edit self, luck: u64) {
 
   @event.status = :seeded
   @draw(luck)
+}
+
+// Makes the heat sheet public, along with each later reseed.
+pub fn Field.publish(edit self) {
+  if @event.status == :open {
+    fail error.conflict("The event hasn't been seeded.", code: "not_seeded")
+  }
+
+  @event.status = :published
 }
 
 fn Field.check_open(self) {

@@ -17,6 +17,7 @@ import ./database
 import ./entries
 import ./events
 import ./meets
+import ./sheets
 
 fn add_routes(edit router: http.Router<Text>) {
   accounts.add_routes(edit router)
@@ -25,6 +26,7 @@ fn add_routes(edit router: http.Router<Text>) {
   meets.add_routes(edit router)
   entries.add_routes(edit router)
   events.add_routes(edit router)
+  sheets.add_routes(edit router)
   router.health("/healthz", () => true)
 }
 

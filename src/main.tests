@@ -317,3 +317,72 @@ test "a late scratch reseeds the event, down to its last athlete" {
     expect secretary.get("{event}/heats").int_at("event.revision") == 6
   })
 }
+
+// ## Heat sheets
+
+test "nothing is public until the secretary publishes it" {
+  with_server(() => {
+    secretary = signed_in("secretary")
+    (ann, event) = (add_coach(secretary, "ann"), add_event(secretary))
+    _ = secretary.post("/meets/1/events", named("Long Hurdles"))
+    _ = enter(ann, event, "Zoe", "12.40")
+    expect secretary.post("{event}/publish", "").text_at("code") == "not_seeded"
+    _ = secretary.post("{event}/seed", "")
+    expect ann.post("{event}/publish", "").status() == 403
+
+    for visitor in [anonymous(), ann] {
+      expect not visitor.get("/").contains("County Open")
+      expect visitor.get("/meets/1/sheets").status() == 404
+      expect visitor.get("{event}/sheet").status() == 404
+    }
+
+    expect secretary.post("{event}/publish", "").text_at("status") == "published"
+    expect anonymous().get("/").body.contains(`<a href="/meets/1/sheets">County Open</a>`)
+    listing = anonymous().get("/meets/1/sheets")
+    expect listing.contains("{event}/sheet") and not listing.contains("Long Hurdles")
+    expect anonymous().get("{event}/sheet").contains("Zoe")
+  })
+}
+
+// Fails unless the public sheet has each athlete in the heat and the lane that were drawn.
+fn expect_sheet_to_match(secretary: TestClient, event: Str) {
+  tables = anonymous().get("{event}/sheet").body.split_text("<table>").map(part => copy part)
+  heats = heats_of(secretary, event)
+  expect tables.size == heats.size + 1
+  for heat in heats {
+    shown = tables[heat.heat]
+    expect shown.contains("Heat {heat.heat} of {heats.size}")
+    expect shown.count(`<td class="mark">`) == heat.lanes.size
+    for lane in heat.lanes {
+      expect shown.contains(">{lane.lane}</th><td>{lane.athlete}</td>")
+      expect shown.contains(">{lane.mark}</td><td class=\"seed\">{lane.seed}<")
+    }
+  }
+}
+
+test "a published sheet follows a late scratch" {
+  with_server(() => {
+    secretary = signed_in("secretary")
+    (ann, event) = (add_coach(secretary, "ann"), add_event(secretary))
+    entries = enter_field(ann, event, 9)
+    _ = (secretary.post("{event}/seed", ""), secretary.post("{event}/publish", ""))
+    expect anonymous().get("{event}/sheet").contains("9 athletes in 2 heats · Revision 1")
+    expect_sheet_to_match(secretary, event)
+
+    expect ann.delete(entries[0]).status() == 204
+    sheet = anonymous().get("{event}/sheet")
+    expect sheet.contains("8 athletes in 1 heat · Revision 2") and not sheet.contains("<td>A</td>")
+    expect_sheet_to_match(secretary, event)
+  })
+}
+
+test "a name can't put markup on a sheet" {
+  with_server(() => {
+    secretary = signed_in("secretary")
+    (ann, event) = (add_coach(secretary, "ann"), add_event(secretary))
+    _ = enter(ann, event, "<script>alert(1)</script>", "NT")
+    _ = (secretary.post("{event}/seed", ""), secretary.post("{event}/publish", ""))
+    sheet = anonymous().get("{event}/sheet").body
+    expect sheet.contains("&lt;script&gt;") and not sheet.contains("<script>")
+  })
+}

@@ -1,0 +1,114 @@
+// The public pages: the meets, each one's published events, and each event's heat sheet.
+import error
+import markup
+import server/db { Tx }
+import server/http { Anyone, Response }
+import server/page
+import server/verbs { Verbs }
+import ./access
+import ./events { Heat }
+import ./meets { Event, Meet }
+
+const style: Html = embed "style.html"
+
+pub fn add_routes(edit router: http.Router<Text>) {
+  router.query("GET /", show_meets)
+  router.query("GET /meets/:id/sheets", show_meet)
+  router.query("GET /events/:id/sheet", show_sheet)
+}
+
+fn show_meets(_: Anyone, edit tx: Tx) -> Response {
+  shown = tx.all<Meet>("select * from {access.published_meets()} order by day desc, id desc")
+  var items = List<Html>()
+  for meet in shown {
+    items.push("""
+      <li><a href="/meets/{meet.id}/sheets">{meet.name}</a> <span class="quiet">{meet.day}</span></li>
+      """)
+  }
+
+  list: Html = if shown.is_empty() {
+    "<p>None has been published yet.</p>"
+  } else {
+    "<ul>{items}</ul>"
+  }
+
+  respond("Heat sheets", "<h1>Heat sheets</h1>{list}")
+}
+
+fn show_meet(_: Anyone, edit tx: Tx, id: Int) -> Response {
+  meet = error.found(tx.find<Meet>(access.published_meets(), id))
+  var items = List<Html>()
+  for event in tx.all<Event>(
+    "select * from {access.published_events()} where meet_id = {id} order by id"
+  ) {
+    items.push("""
+      <li><a href="/events/{event.id}/sheet">{event.name}</a> <span class="quiet">Revision {event.revision}</span></li>
+      """)
+  }
+
+  respond(meet.name, """
+    <p><a href="/">All meets</a></p>
+    <h1>{meet.name}</h1>
+    <p>{meet.day}</p>
+    <ul>{items}</ul>
+    """)
+}
+
+fn show_sheet(_: Anyone, edit tx: Tx, id: Int) -> Response {
+  event = error.found(tx.find<Event>(access.published_events(), id))
+  meet = error.found(tx.find<Meet>(access.published_meets(), event.meet_id))
+  heats = events.read_heats(edit tx, access.published_starters(), id)
+  athletes = heats.sum(heat => heat.lanes.size)
+  tables = heats.map(heat => heat_table(heat, heats.size, event.lanes))
+  respond(
+    "{event.name}, {meet.name}",
+    """
+      <p><a href="/meets/{meet.id}/sheets">{meet.name}</a> · {meet.day}</p>
+      <h1>{event.name}</h1>
+      <p>{athletes.with_noun("athlete", "athletes")} in {heats.size.with_noun("heat", "heats")} · Revision {event.revision}</p>
+      {tables}
+      """,
+  )
+}
+
+// Empty lanes are listed too, so that a starter can check the sheet against the track.
+fn heat_table(heat: Heat, heat_count: Int, lane_count: Int) -> Html {
+  var rows = List<Html>()
+  for lane in 1..=lane_count {
+    cells: Html = match heat.lanes.first_where(taken => taken.lane == lane) {
+      some(taken) => """
+        <td>{taken.athlete}</td><td>{taken.club}</td><td class="mark">{taken.mark}</td><td class="seed">{taken.seed}</td>
+        """
+      none => `<td colspan="4" class="quiet">—</td>`
+    }
+
+    rows.push("""
+      <tr><th scope="row">{lane}</th>{cells}</tr>
+      """)
+  }
+
+  """
+    <table>
+    <caption>Heat {heat.heat} of {heat_count}</caption>
+    <thead><tr><th class="lane">Lane</th><th>Athlete</th><th>Club</th><th class="mark">Mark</th><th class="seed">Seed</th></tr></thead>
+    <tbody>{rows}</tbody>
+    </table>
+    """
+}
+
+// A scratch can change a sheet at any moment, so no cache may show one without asking again.
+fn respond(title: Str, content: Html) -> Response {
+  document: Html = """
+    <!doctype html>
+    <html lang="en">
+    <head>
+    <meta charset="utf-8">
+    <meta name="viewport" content="width=device-width, initial-scale=1">
+    <title>{title}</title>
+    {style}
+    </head>
+    <body>{content}</body>
+    </html>
+    """
+  page.html(200, document).header("cache-control", "no-cache")
+}
