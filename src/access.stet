@@ -113,11 +113,12 @@ pub fn meets() -> sql.Rows<Meets> { Meets.rows().read_only() }
 
 pub fn editable_meets(_: Secretary) -> sql.Writable<Meets, sql.Everyone> { Meets.rows() }
 
+// No statement may update the columns that seeding depends on. Only locked_field.stet changes them.
 pub type Events {}
 
 Events is tables.Shared {
   name = "event"
-  fixed = ["meet_id"]
+  fixed = ["meet_id", "lanes", "status", "revision"]
 }
 
 pub Events is row_ids.Table {

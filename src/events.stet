@@ -1,19 +1,23 @@
-// The secretary seeds an event, looks over its heats and publishes them.
+// The secretary seeds an event, looks over its heats, and publishes them or starts again.
 import json { Json }
 import sql { Row }
 import server/db { Tx }
 import server/http
 import server/verbs { Verbs }
 import ./access { Secretary }
+import ./lanes { LaneCount }
 import ./locked_field
 import ./marks { Mark }
 import ./meets { Event }
+import ./names { Name }
 import ./seeding
 
 pub fn add_routes(edit router: http.Router<Text>) {
   router.change("POST /events/:id/seed", seed)
   router.query("GET /events/:id/heats", show_heats)
   router.change("POST /events/:id/publish", publish)
+  router.change("POST /events/:id/reopen", reopen)
+  router.change("PUT /events/:id", set_details)
 }
 
 fn seed(_: Secretary, edit tx: Tx, id: Int) -> Event {
@@ -24,6 +28,24 @@ fn seed(_: Secretary, edit tx: Tx, id: Int) -> Event {
 
 fn publish(_: Secretary, edit tx: Tx, id: Int) -> Event {
   locked_field.update(edit tx, id, :secretary, (field, _) => field.publish())
+  meets.find_event(edit tx, id)
+}
+
+fn reopen(_: Secretary, edit tx: Tx, id: Int) -> Event {
+  locked_field.update(edit tx, id, :secretary, (field, _) => field.reopen())
+  meets.find_event(edit tx, id)
+}
+
+data Details is Json { name: Name, lanes: LaneCount }
+
+// If another of the meet's events has that name, the unique key refuses it with 409.
+fn set_details(_: Secretary, edit tx: Tx, id: Int, details: Details) -> Event {
+  locked_field.update(
+    edit tx,
+    id,
+    :secretary,
+    (field, _) => field.set_details(details.name, details.lanes),
+  )
   meets.find_event(edit tx, id)
 }
 

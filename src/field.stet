@@ -140,6 +140,18 @@ pub fn Field.publish(edit self) {
   @event.status = :published
 }
 
+// Takes entries again, and withdraws the heats and their sheet.
+pub fn Field.reopen(edit self) {
+  @event.status = :open
+  @places = Map()
+}
+
+pub fn Field.set_details(edit self, name: Str, lane_count: LaneCount) {
+  @check_open()
+  @event.name = name
+  @event.lanes = lane_count
+}
+
 fn Field.check_open(self) {
   if @event.status != :open {
     fail error.conflict("The event has been seeded.", code: "seeded")

@@ -386,3 +386,39 @@ test "a name can't put markup on a sheet" {
     expect sheet.contains("&lt;script&gt;") and not sheet.contains("<script>")
   })
 }
+
+// ## Starting again
+
+test "reopening withdraws the sheet, and lets a missed entry in" {
+  with_server(() => {
+    secretary = signed_in("secretary")
+    (ann, event) = (add_coach(secretary, "ann"), add_event(secretary))
+    _ = enter_field(ann, event, 3)
+    _ = (secretary.post("{event}/seed", ""), secretary.post("{event}/publish", ""))
+    expect ann.post("{event}/reopen", "").status() == 403
+    expect secretary.post("{event}/reopen", "").text_at("status") == "open"
+    expect anonymous().get("{event}/sheet").status() == 404
+      and heats_of(secretary, event).is_empty()
+
+    _ = enter(ann, event, "Late", "59.00")
+    expect secretary.post("{event}/seed", "").int_at("revision") == 2
+    expect line_up(secretary, event) == "A Late B C"
+    expect anonymous().get("{event}/sheet").status() == 404
+  })
+}
+
+test "an event's name and lanes can be changed until it's seeded" {
+  with_server(() => {
+    secretary = signed_in("secretary")
+    (ann, event) = (add_coach(secretary, "ann"), add_event(secretary))
+    _ = secretary.post("/meets/1/events", named("200 m"))
+    _ = enter_field(ann, event, 3)
+    expect ann.put(event, `{"name":"400 m","lanes":2}`).status() == 403
+    expect secretary.put(event, `{"name":"200 m","lanes":2}`).status() == 409
+    expect secretary.put(event, `{"name":"400 m","lanes":2}`).text_at("name") == "400 m"
+
+    _ = secretary.post("{event}/seed", "")
+    expect line_up(secretary, event) == "A | B C"
+    expect secretary.put(event, `{"name":"400 m","lanes":8}`).text_at("code") == "seeded"
+  })
+}

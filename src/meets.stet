@@ -48,18 +48,18 @@ pub fn find_event(edit tx: Tx, id: Int) -> Event {
   error.found(tx.find<Event>(access.events(), id))
 }
 
-data EventDetails is Json { name: Name, lanes: LaneCount = 8 }
+data NewEvent is Json { name: Name, lanes: LaneCount = 8 }
 
 fn list_events(_: SignedIn<Text>, edit tx: Tx, id: Int, paging: owned.Wanted<500>) -> Page<Event> {
   _ = error.found(tx.find<Meet>(access.meets(), id))
   tx.page<Event>(access.events().where("meet_id = {id}"), "id", paging.page())
 }
 
-fn add_event(secretary: Secretary, edit tx: Tx, id: Int, details: EventDetails) -> Created<Event> {
+fn add_event(secretary: Secretary, edit tx: Tx, id: Int, new: NewEvent) -> Created<Event> {
   _ = error.found(tx.find<Meet>(access.meets(), id))
   added = tx.execute_one<Event>("""
     insert into {access.editable_events(secretary)} (meet_id, name, lanes)
-    values ({id}, {details.name}, {details.lanes})
+    values ({id}, {new.name}, {new.lanes})
     on conflict (meet_id, name) do nothing returning *
     """)
   Created(added else fail error.conflict("The meet has an event of that name.", code: "name_taken"))
