@@ -1,6 +1,8 @@
 // These tests run the real server beside an empty database, on a simulated network and clock.
 import json { Json }
 import keys { FakeKeys }
+import tasks
+import server/access_test { Customer }
 import server/db { Schema }
 import server/scenarios { Reply, TestClient, anonymous, as_user, kill, start }
 import server/test_db
@@ -421,4 +423,97 @@ test "an event's name and lanes can be changed until it's seeded" {
     expect line_up(secretary, event) == "A | B C"
     expect secretary.put(event, `{"name":"400 m","lanes":8}`).text_at("code") == "seeded"
   })
+}
+
+// ## Several callers at once, and failures
+
+test "an entry that races with seeding is either seeded or refused" {
+  with_server(() => {
+    secretary = signed_in("secretary")
+    (ann, event) = (add_coach(secretary, "ann"), add_event(secretary, 2))
+    _ = enter(ann, event, "Early", "10.00")
+    ids = List.filled_by(3, at => ann.post("/athletes", named("Late {at}")).int_at("id"))
+
+    // With no faults, this only tries other orders of the requests.
+    statuses = simulate(only: [], () => tasks.map_index(4, at => {
+      if at == 3 { return secretary.post("{event}/seed", "").status() }
+      ann.put("{event}/entries/{ids[at]}", mark("11.00")).status()
+    }))
+
+    expect statuses[3] == 200 and statuses.count(status => status is 204 | 409) == 3
+    entered = 1 + statuses.count(status => status == 204)
+    expect ann.get("{event}/entries").int_at("entries.size") == entered
+    expect heats_of(secretary, event).sum(heat => heat.lanes.size) == entered
+  })
+}
+
+test "scratches at the same moment are all reseeded" {
+  with_server(() => {
+    secretary = signed_in("secretary")
+    (ann, event) = (add_coach(secretary, "ann"), add_event(secretary, 2))
+    entries = enter_field(ann, event, 7)
+    _ = (secretary.post("{event}/seed", ""), secretary.post("{event}/publish", ""))
+
+    scratches = [(ann, 0), (secretary, 0), (ann, 2), (secretary, 5)]
+    statuses = tasks.map(scratches, ((caller, at)) => caller.delete(entries[at]).status())
+    expect statuses.sorted() == [204, 204, 204, 404]
+    expect line_up(secretary, event) == "B G | D E"
+    expect secretary.get("{event}/heats").int_at("event.revision") == 4
+    expect_sheet_to_match(secretary, event)
+  })
+}
+
+test "a scratch that's retried after a lost reply or a crash reseeds once" {
+  set_time_limit(5m)
+  with_server(() => {
+    secretary = signed_in("secretary")
+    (ann, event) = (add_coach(secretary, "ann"), add_event(secretary, 2))
+    entries = enter_field(ann, event, 4)
+    _ = secretary.post("{event}/seed", "")
+
+    retrying = ann.with_header("idempotency-key", "k")
+    _ = simulate(() => retrying.delete(entries[0]))
+    expect retrying.delete(entries[0]).status() == 204
+    expect line_up(secretary, event) == "B | C D"
+    expect secretary.get("{event}/heats").int_at("event.revision") == 2
+  })
+}
+
+// ## Every route
+
+// Both clubs enter event 1, which is left open.
+fn set_up_club(name: Str) -> Customer {
+  secretary = signed_in("secretary")
+  coach = add_coach(secretary, name)
+  for athlete in ["{name} one", "{name} two"] { _ = enter(coach, "/events/1", athlete, "12.40") }
+  _ = coach.get("/athletes?after={coach.get("/athletes?limit=1").text_at("next")}")
+  Customer {
+    people: [coach],
+    staff: [secretary],
+    staff_only: ["/coaches/*", "PUT /events/:id", "/events/:id/heats", "/events/:id/reopen"],
+  }
+}
+
+fn with_event(scene: fn()) {
+  with_server(() => {
+    _ = add_event(signed_in("secretary"))
+    scene()
+  })
+}
+
+// This finds each route by itself, and fails if one club can see or change another's data.
+test "each route keeps clubs apart" {
+  set_time_limit(5m)
+  access_test.run(with_event, set_up_club, [
+    :shared("/clubs"),
+    :shared("/meets/*"),
+    :shared("GET /"),
+
+    // A published sheet is for everyone. "nothing is public until…" tests the others.
+    :untested("GET /events/:id/sheet"),
+
+    // These only work once, and the scenes above test that a coach is refused.
+    :untested("POST /events/:id/seed"),
+    :untested("POST /events/:id/publish"),
+  ])
 }
