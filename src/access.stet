@@ -74,6 +74,13 @@ pub fn clubs() -> sql.Rows<Clubs> { Clubs.rows().read_only() }
 
 pub fn editable_clubs(_: Secretary) -> sql.Writable<Clubs, sql.Everyone> { Clubs.rows() }
 
+// Has the changes that call this for one club take turns.
+pub fn lock_club(edit tx: Tx, coach: Coach) {
+  _ = tx.find_for_update<ClubKey>(Clubs.rows(), coach.club_id)
+}
+
+data ClubKey is Row { id: Int }
+
 // ## Athletes
 
 pub type Athletes {}

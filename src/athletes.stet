@@ -27,6 +27,7 @@ fn list_athletes(coach: Coach, edit tx: Tx, paging: owned.Wanted<500>) -> Page<A
 }
 
 fn add_athlete(coach: Coach, edit tx: Tx, details: Details) -> Created<Athlete> {
+  access.lock_club(edit tx, coach)
   athletes = access.own_athletes(coach)
   if row.required(tx.one<Int>("select count(*) from {athletes}")) >= max_per_club {
     fail error.conflict("A club can list {max_per_club} athletes.", code: "club_full")

@@ -42,9 +42,9 @@ fn main() {
   account.reserve_hash_memory()
   session.bearer_only()
 
-  // Transactions behave as if they ran one at a time, across all copies of the server. So what a
-  // handler has checked is still true when it commits.
-  var opened = db.open_from_settings(db.all_serializable())
+  // Many coaches change one event at once, and serializable transactions would keep undoing each
+  // other. So they wait their turn instead, and each rule that spans rows has to take a lock.
+  var opened = db.open_from_settings(db.all_read_committed())
   opened.migrate<database.Migrations>()
   with Db = opened { accounts.set_up_secretary() }
 

@@ -1,6 +1,7 @@
 // These tests run the real server beside an empty database, on a simulated network and clock.
 import json { Json }
 import keys { FakeKeys }
+import sql
 import tasks
 import server/access_test { Customer }
 import server/db { Schema }
@@ -14,9 +15,10 @@ with Keys, KeyChecks = FakeKeys.with_keys([("DATABASE_URL", "".bytes)])
 
 fn password_of(name: Str) -> Text { "the password of {name}" }
 
+const test_settings: [Str] = ["SECRETARY_PASSWORD=the password of secretary"]
+
 fn with_server(scene: fn()) {
-  settings = ["SECRETARY_PASSWORD={password_of("secretary")}"]
-  test_db.run(main, database.Migrations.steps, settings: settings, scene)
+  test_db.run(main, database.Migrations.steps, settings: test_settings, scene)
 }
 
 fn log_in(name: Str, password: Str) -> Reply {
@@ -461,6 +463,25 @@ test "scratches at the same moment are all reseeded" {
     expect secretary.get("{event}/heats").int_at("event.revision") == 4
     expect_sheet_to_match(secretary, event)
   })
+}
+
+test "a club's last free place goes to one athlete" {
+  nearly_full: [Sql] = [
+    "insert into club (name) values ('Harriers')",
+    "insert into athlete (club_id, name) select 1, n from generate_series(1, 9999) n",
+  ]
+  test_db.run(
+    main,
+    database.Migrations.steps,
+    settings: test_settings,
+    inserts: nearly_full,
+    () => {
+      expect signed_in("secretary").post("/coaches", new_coach("ann", 1)).status() == 201
+      ann = signed_in("ann")
+      statuses = tasks.map_index(3, at => ann.post("/athletes", named("Late {at}")).status())
+      expect statuses.sorted() == [201, 409, 409]
+    },
+  )
 }
 
 test "a scratch that's retried after a lost reply or a crash reseeds once" {
