@@ -6,6 +6,7 @@ import server/db { Tx }
 import server/http
 import server/verbs { Verbs }
 import ./access { Coach, User }
+import ./events
 import ./locked_field
 import ./marks { Mark }
 import ./meets
@@ -14,7 +15,9 @@ import ./seeding
 pub fn add_routes(edit router: http.Router<Text>) {
   router.query("GET /events/:id/entries", list_entries)
   router.change("PUT /events/:id/entries/:athlete_id", enter)
-  router.change("DELETE /events/:id/entries/:athlete_id", scratch)
+  router.with(events.seeding_options, group => {
+    group.change("DELETE /events/:id/entries/:athlete_id", scratch)
+  })
 }
 
 data ListedEntry is Json, Row { athlete_id: Int, athlete: Text, club: Text, mark: Mark }

@@ -12,8 +12,11 @@ import ./meets { Event }
 import ./names { Name }
 import ./seeding
 
+// For the routes that seed. The largest field takes 60 ms, and a slow machine could pass 250.
+pub const seeding_options = http.Options { cpu: 2s }
+
 pub fn add_routes(edit router: http.Router<Text>) {
-  router.change("POST /events/:id/seed", seed)
+  router.with(seeding_options, group => group.change("POST /events/:id/seed", seed))
   router.query("GET /events/:id/heats", show_heats)
   router.change("POST /events/:id/publish", publish)
   router.change("POST /events/:id/reopen", reopen)
