@@ -109,7 +109,10 @@ pub fn Field.enter(edit self, actor: Actor, athlete_id: Int, mark: Mark) {
 // Takes an athlete out of the event, and seeds it again if it had been seeded. Another club's
 // athlete gets 404, as if they weren't entered.
 pub fn Field.scratch(edit self, actor: Actor, athlete_id: Int, luck: u64) {
-  claim if succeeds { not @entries.has(athlete_id) }
+  claim if succeeds {
+    not @entries.has(athlete_id) and @event.status == old @event.status
+  }
+
   claim every other: Int {
     other == athlete_id or @entries.get(other) == (old @entries).get(other)
   }
@@ -122,6 +125,9 @@ pub fn Field.scratch(edit self, actor: Actor, athlete_id: Int, luck: u64) {
 
 // Closes the entries, and gives each a heat and a lane.
 pub fn Field.seed(edit self, luck: u64) {
+  claim succeeds == (old @event.status == :open and not (old @entries).is_empty())
+  claim if succeeds { @event.status == :seeded and @entries == old @entries }
+
   @check_open()
   if @entries.is_empty() {
     fail error.conflict("Nobody is entered.", code: "no_entries")
