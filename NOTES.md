@@ -12,3 +12,20 @@
 4. Nobody is seeded behind a slower athlete. Clubmates are separated only by exchanging athletes whose marks are identical.
 5. An athlete draws only from the lanes of their rank group, so the fastest get the centre lanes.
 6. A coach sees and changes only their own club's entries, and only the secretary seeds and publishes.
+
+## Other rules
+- A mark is a time, to the hundredth, of under 1,000 minutes. `11.2` and `11.20` are identical. Athletes with no time are seeded last, and count as having identical marks.
+- Identical marks are ordered by lot, and then exchanged to leave as few pairs of clubmates in a heat as the search can find.
+- An event has 1 to 20 lanes, and 8 unless it's given a number when it's added.
+- The fastest rank group has the middle four lanes, or the middle two on a track of six or fewer, and one fewer if the number of lanes is odd. Each later group is two athletes, who draw the next lane out on either side. A group that isn't full still draws from all of its lanes.
+- Seeding closes an event's entries. After that a new entry, a changed mark or a second seeding gets 409, until the secretary reopens it. An event with no entries can't be seeded.
+- A coach may scratch their own club's athlete at any time, and the secretary anyone. A scratched entry is deleted.
+- A published sheet shows a reseed at once. Its revision number rises with each draw. A reopened event has to be seeded and published again.
+- A coach learns their athletes' heats and lanes from the published sheet.
+- There's one secretary, who signs in as `secretary`, runs every meet and enters no marks. To change that password, restart with another SECRETARY_PASSWORD.
+- A club may have several coaches. For a forgotten password, the secretary removes the coach and adds them again, and the club keeps its entries.
+- A session lasts 30 days, or until it's been unused for 12 hours, its password changes or its coach is removed.
+- Another club's athlete or entry gets 404, as if it didn't exist.
+- A name has up to 100 characters. Two clubs can't share one, and nor can two events of a meet. Two athletes can.
+- A club can list 10,000 athletes, and enter 200 in an event. An event takes 1,000 entries.
+- Clubs, athletes, meets and events are never deleted, and clubs and meets can't be renamed.

@@ -1,3 +1,86 @@
 # Track Heat Seeder
 
-An HTTP service on Postgres that seeds a track meet's events into heats and lanes. SPEC.md describes it.
+An HTTP service for track meets, with its data in Postgres. Coaches enter their athletes' season marks. The meet secretary seeds each event: athletes are ranked by mark and dealt serpentine into heats, lanes are drawn by rank group, and clubmates are separated where identical marks allow it. A late scratch reseeds the event, and published heat sheets are web pages that anyone can read.
+
+## Running it
+
+Postgres 14 or later has to be installed.
+
+    export SECRETARY_PASSWORD='choose a long password'
+    stet run        # serves http://127.0.0.1:8080, on a development database
+
+`stet release` builds it for production, where DATABASE_URL names the database, HOST and PORT say where to listen, and HOSTS lists the site's names. Put it behind TLS. Any number of copies can share a database.
+
+## A first meet
+
+The secretary adds a club, its coach, a meet and an event. The coach enters two athletes, and the secretary seeds and publishes.
+
+    api=http://127.0.0.1:8080
+    sign_in() { curl -s $api/session --json "{\"name\": \"$1\", \"password\": \"$2\"}" | cut -d'"' -f4; }
+    as() { token=$1 method=$2 route=$3; curl -s -X $method $api$route -H "Authorization: Bearer $token" ${4:+--json} ${4:+"$4"}; echo; }
+
+    secretary=$(sign_in secretary "$SECRETARY_PASSWORD")
+    as $secretary POST /clubs '{"name": "Valley Harriers"}'
+    as $secretary POST /coaches '{"name": "ann", "password": "spikes and blocks", "club_id": 1}'
+    as $secretary POST /meets '{"name": "County Open", "day": "2027-03-06"}'
+    as $secretary POST /meets/1/events '{"name": "Women 400 m", "lanes": 8}'
+
+    ann=$(sign_in ann 'spikes and blocks')
+    as $ann POST /athletes '{"name": "Zoe Budd"}'
+    as $ann POST /athletes '{"name": "Mia Okafor"}'
+    as $ann PUT /events/1/entries/1 '{"mark": "58.42"}'
+    as $ann PUT /events/1/entries/2 '{"mark": "1:01.30"}'
+
+    as $secretary POST /events/1/seed
+    as $secretary POST /events/1/publish
+    as $ann DELETE /events/1/entries/2    # a late scratch
+
+The sheet is now at http://127.0.0.1:8080/events/1/sheet.
+
+## Routes
+
+| Who | Route | What it does |
+|-|-|-|
+| Anyone | `GET /`, `/meets/:id/sheets`, `/events/:id/sheet` | Web pages of what's published |
+| Anyone | `POST /session` with `name`, `password` | Signs in, and returns a bearer `token` |
+| Anyone | `GET /healthz` | Says that the server is ready |
+| Both roles | `DELETE /session` | Signs out |
+| Both roles | `GET /clubs`, `/meets`, `/meets/:id/events` | Lists them |
+| Both roles | `GET /events/:id/entries` | Lists the club's entries, or all of them for the secretary |
+| Both roles | `DELETE /events/:id/entries/:athlete_id` | Scratches an athlete, and reseeds if the event was seeded |
+| Coach | `PUT /password` with `old_password`, `new_password` | Changes it, and returns a new `token` |
+| Coach | `GET /athletes`, `POST /athletes` and `PUT /athletes/:id` with `name` | Lists, adds and renames the club's athletes |
+| Coach | `PUT /events/:id/entries/:athlete_id` with `mark` | Enters an athlete, or corrects their mark |
+| Secretary | `POST /clubs` with `name` | Adds a club |
+| Secretary | `GET /coaches`, `POST /coaches` with `name`, `password`, `club_id`, `DELETE /coaches/:name` | Lists, adds and removes coaches |
+| Secretary | `POST /meets` with `name`, `day` | Adds a meet |
+| Secretary | `POST /meets/:id/events` and `PUT /events/:id` with `name`, `lanes` | Adds an event, or corrects an open one |
+| Secretary | `POST /events/:id/seed` | Closes the entries, and draws the heats |
+| Secretary | `GET /events/:id/heats` | Shows the heats, published or not |
+| Secretary | `POST /events/:id/publish` | Makes the heat sheet public |
+| Secretary | `POST /events/:id/reopen` | Withdraws the heats, and takes entries again |
+
+Bodies are JSON. A mark is a time such as `"10.85"` or `"1:58.40"`, or `"NT"` for no time. Lists of clubs, coaches, athletes, meets and events come in pages of up to 500: pass a page's `next` as `?after=`. A change to a club, an athlete, a meet, an event or an entry can be retried safely with an `idempotency-key` header. NOTES.md has the rules that the spec leaves open.
+
+## What's proved, and what's tested
+
+**Proved,** for any field, any number of lanes and any draw:
+- Seeding puts every entered athlete in exactly one heat and one lane, in the fewest heats that will hold them, and uses no lane twice in a heat.
+- Heat sizes differ by at most one.
+- An athlete's heat is the one that serpentine order gives to their seed position.
+- Nobody is seeded behind a slower athlete, and separating clubmates leaves the same mark at every seed position.
+- Each athlete's lane is one of their rank group's, and a faster group's lanes are nearer the centre than a slower one's.
+- Every change that the server makes to an event keeps those rules, so a scratch leaves a seeded event correctly seeded, without that athlete.
+- A change that's made for one club never adds, alters or removes another club's entry.
+
+Those proofs are about an event as it's held in memory, for calls that finish. Locking, loading and saving it are only tested.
+
+**Checked at run time.** The database refuses a lane that's used twice in a heat, and an entry of another club's athlete. After each change, the stored rows are read back, and a seeded event has to have one place for each entry.
+
+**Only tested:**
+- How well clubmates are separated. It's a search, which matches an exhaustive one on a thousand fields of up to 12. On a larger field it may miss the best order, though it leaves no single exchange that would help.
+- That ties and lane draws are fair, and which lanes make up each group.
+- Sign-in, roles, finding a coach's club, and that a coach sees only their own club's entries.
+- Reading marks, and that the pages show what was drawn, and only once it's published.
+- Callers who act at the same time, and a scratch that's retried after a crash or a lost reply.
+- The largest event, of 1,000 entries, which test/largest_event.py runs through the built server.
