@@ -404,6 +404,8 @@ test "reopening withdraws the sheet, and lets a missed entry in" {
     expect anonymous().get("{event}/sheet").status() == 404
       and heats_of(secretary, event).is_empty()
 
+    expect anonymous().get("{event}/sheet").contains("<h1>Not published</h1>")
+
     _ = enter(ann, event, "Late", "59.00")
     expect secretary.post("{event}/seed", "").int_at("revision") == 2
     expect line_up(secretary, event) == "A Late B C"

@@ -12,9 +12,25 @@ import ./meets { Event, Meet }
 const style: Html = embed "style.html"
 
 pub fn add_routes(edit router: http.Router<Text>) {
-  router.query("GET /", show_meets)
-  router.query("GET /meets/:id/sheets", show_meet)
-  router.query("GET /events/:id/sheet", show_sheet)
+  router.with_errors(explain_missing, pages => {
+    pages.query("GET /", show_meets)
+    pages.query("GET /meets/:id/sheets", show_meet)
+    pages.query("GET /events/:id/sheet", show_sheet)
+  })
+}
+
+// A spectator may follow a link to a sheet that has since been withdrawn.
+fn explain_missing(_: http.Request, failure: error.Error) -> Response {
+  if failure.status != 404 { fail failure }
+  respond(
+    "Not published",
+    """
+      <p><a href="/">All meets</a></p>
+      <h1>Not published</h1>
+      <p>No heat sheet is published here at the moment.</p>
+      """,
+    status: 404,
+  )
 }
 
 fn show_meets(_: Anyone, edit tx: Tx) -> Response {
@@ -97,7 +113,7 @@ fn heat_table(heat: Heat, heat_count: Int, lane_count: Int) -> Html {
 }
 
 // A scratch can change a sheet at any moment, so no cache may show one without asking again.
-fn respond(title: Str, content: Html) -> Response {
+fn respond(title: Str, content: Html, status: u16 = 200) -> Response {
   document: Html = """
     <!doctype html>
     <html lang="en">
@@ -110,5 +126,5 @@ fn respond(title: Str, content: Html) -> Response {
     <body>{content}</body>
     </html>
     """
-  page.html(200, document).header("cache-control", "no-cache")
+  page.html(status, document).header("cache-control", "no-cache")
 }
