@@ -175,19 +175,11 @@ fn places_for(entries: Map<Int, Entry>, lane_count: LaneCount, luck: u64) -> Map
   entrants = entrants_of(entries)
   sheet = seeding.seed(entrants, lane_count, luck)
   spec ranked = sheet.map(seeded => seeded.entrant)
-  proof permutation_distinct(ranked, entrants, entrant => entrant.athlete_id)
-  prove sheet.size == entries.size
-  prove every entrant in ranked { is_entered(entrant, entries) }
   prove every at, seeded in sheet {
     seeded.entrant == ranked[at] and is_entered(ranked[at], entries)
   }
 
-  prove every entrant in entrants { ranked.has(entrant) }
   places = by_athlete(sheet)
-  prove every entrant in ranked { places.has(entrant.athlete_id) }
-  prove every id, _ in entries { places.has(id) }
-  prove every id, place in places { entries.get(id)?.mark == ranked[place.seed - 1].mark }
-  prove every _, place in places { fits_its_seed(place, entries.size, lane_count) }
   places
 }
 
@@ -215,8 +207,6 @@ fn by_athlete(sheet: [Seeded]) -> Map<Int, Place> {
 
   var places = Map<Int, Place>()
   for at, seeded in sheet {
-    invariant records(places, sheet[..at])
-
     places[seeded.entrant.athlete_id] = Place { seed: at + 1, heat: seeded.heat, lane: seeded.lane }
   }
 

@@ -60,6 +60,7 @@ pub fn draw(lanes: LaneCount, edit rng: Rng) -> List<Int> {
 
   // This is a Fisher-Yates shuffle of each group.
   for rank in 0..lanes {
+    // A swap within a group keeps the lanes distinct, and each in its group.
     invariant is_draw(drawn, lanes)
 
     first = first_in_group(rank, lanes)

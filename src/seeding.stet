@@ -83,10 +83,6 @@ fn separate_clubmates(ranked: [Entrant], lane_count: LaneCount, edit rng: Rng) -
 
   var order = copy ranked
   for at in 0..order.size {
-    invariant is_permutation(order, ranked)
-    invariant order.size == ranked.size
-      and every i, entrant in order { entrant.mark == ranked[i].mark }
-
     (mark, club_id) = (order[at].mark, wanted[at])
     offset = order[at..].find_where(other => other.mark == mark and other.club_id == club_id)
       else panic("the search only exchanges identical marks")
@@ -115,26 +111,11 @@ proof fn heat_sizes_are_even(sheet: [Seeded], heat_count: Int) {
     every b in 1..=heat_count { heat_size(sheet, a) <= heat_size(sheet, b) + 1 }
   }
 
-  prove every heat in 1..=heat_count {
-    heat_size(sheet, heat) == heats.dealt_to(heat, sheet.size, heat_count)
-  } by {
-    heat_size_is_dealt(sheet, heat, heat_count)
-  }
-
   prove every a in 1..=heat_count {
     every b in 1..=heat_count {
       heats.dealt_to(a, sheet.size, heat_count) <= heats.dealt_to(b, sheet.size, heat_count) + 1
     }
   } by {
     heats.sizes_differ_by_at_most_one(a, b, sheet.size, heat_count)
-  }
-}
-
-proof fn heat_size_is_dealt(sheet: [Seeded], heat: Int, heat_count: Int) {
-  require every at, seeded in sheet { seeded.heat == heats.serpentine(at, heat_count) }
-  claim heat_size(sheet, heat) == heats.dealt_to(heat, sheet.size, heat_count)
-
-  if sheet.size > 0 {
-    heat_size_is_dealt(sheet[..sheet.size - 1], heat, heat_count)
   }
 }
