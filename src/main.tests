@@ -1,50 +1,18 @@
 // These tests run the real server beside an empty database, on a simulated network and clock.
-import json { Json }
 import keys { FakeKeys }
 import sql
 import tasks
 import server/access_test { Customer }
-import server/db { Schema }
-import server/scenarios { Reply, TestClient, anonymous, as_user, kill, start }
-import server/test_db
+import server/scenarios { anonymous, as_user, kill, start }
+import ./scenes {
+  add_coach, add_event, enter, enter_field, expect_sheet_to_match, heats_of, line_up, log_in, mark,
+  named, new_coach, password_of, signed_in, with_rows, with_server,
+}
 
 with scenarios
 
 // The test database accepts any client, so its password is empty.
 with Keys, KeyChecks = FakeKeys.with_keys([("DATABASE_URL", "".bytes)])
-
-fn password_of(name: Str) -> Text { "the password of {name}" }
-
-const test_settings: [Str] = ["SECRETARY_PASSWORD=the password of secretary"]
-
-fn with_server(scene: fn()) {
-  test_db.run(main, database.Migrations.steps, settings: test_settings, scene)
-}
-
-fn log_in(name: Str, password: Str) -> Reply {
-  anonymous().post("/session", json.object().put("name", name).put("password", password).finish())
-}
-
-fn signed_in(name: Str) -> TestClient {
-  as_user(name).with_login(log_in(name, password_of(name)), token_at: "token")
-}
-
-fn named(name: Str) -> Text { json.object().put("name", name).finish() }
-
-fn new_coach(name: Str, club_id: Int) -> Text {
-  json.object()
-    .put("name", name)
-    .put("password", password_of(name))
-    .put("club_id", club_id)
-    .finish()
-}
-
-// Adds a club and its coach, and signs the coach in.
-fn add_coach(secretary: TestClient, name: Str) -> TestClient {
-  club_id = secretary.post("/clubs", named("{name}'s club")).int_at("id")
-  expect secretary.post("/coaches", new_coach(name, club_id)).status() == 201
-  signed_in(name)
-}
 
 // ## Signing in
 
@@ -158,13 +126,6 @@ test "a coach sees and renames only their own club's athletes" {
 
 // ## Meets and events
 
-// Adds a meet with one event, and returns the event's path.
-fn add_event(secretary: TestClient, lanes: Int = 8) -> Text {
-  meet = secretary.post("/meets", `{"name":"County Open","day":"2027-03-06"}`).int_at("id")
-  details = json.object().put("name", "100 m").put("lanes", lanes).finish()
-  "/events/{secretary.post("/meets/{meet}/events", details).int_at("id")}"
-}
-
 test "the secretary adds meets and events, and coaches see them" {
   with_server(() => {
     secretary = signed_in("secretary")
@@ -185,15 +146,6 @@ test "the secretary adds meets and events, and coaches see them" {
 }
 
 // ## Entries
-
-fn mark(text: Str) -> Text { json.object().put("mark", text).finish() }
-
-// Adds an athlete and enters them. Returns their entry's path.
-fn enter(coach: TestClient, event: Str, name: Str, time: Str) -> Text {
-  entry = "{event}/entries/{coach.post("/athletes", named(name)).int_at("id")}"
-  expect coach.put(entry, mark(time)).status() == 204
-  entry
-}
 
 test "a coach enters a mark, corrects it and withdraws it" {
   with_server(() => {
@@ -233,30 +185,6 @@ test "a coach sees and changes only their own club's entries" {
 }
 
 // ## Seeding
-
-data ShownLane is Json { lane: Int, seed: Int, athlete: Text, club: Text, mark: Text }
-data ShownHeat is Json { heat: Int, lanes: List<ShownLane> }
-data ShownHeats is Json { heats: List<ShownHeat> }
-
-fn heats_of(secretary: TestClient, event: Str) -> List<ShownHeat> {
-  json.decode<ShownHeats>(secretary.get("{event}/heats").body).heats
-}
-
-// Each heat's athletes in seed order, as in "A D E | B C".
-fn line_up(secretary: TestClient, event: Str) -> Text {
-  heats_of(secretary, event)
-    .map(heat => heat.lanes.sorted_by(lane => lane.seed).map(lane => lane.athlete).join(" "))
-    .join(" | ")
-}
-
-// Enters athletes named A, B, C and so on, slowest first, where A is the fastest. Returns their
-// entries' paths in the order of their names.
-fn enter_field(coach: TestClient, event: Str, size: Int) -> List<Text> {
-  List
-    .filled_by(size, at => size - 1 - at)
-    .map(rank => enter(coach, event, "{Char(u8(65 + rank))}", "{58 + rank}.50"))
-    .reversed()
-}
 
 test "seeding deals the field into heats, with the fastest in the centre" {
   with_server(() => {
@@ -346,22 +274,6 @@ test "nothing is public until the secretary publishes it" {
     expect listing.contains("{event}/sheet") and not listing.contains("Long Hurdles")
     expect anonymous().get("{event}/sheet").contains("Zoe")
   })
-}
-
-// Fails unless the public sheet has each athlete in the heat and the lane that were drawn.
-fn expect_sheet_to_match(secretary: TestClient, event: Str) {
-  tables = anonymous().get("{event}/sheet").body.split_text("<table>").map(part => copy part)
-  heats = heats_of(secretary, event)
-  expect tables.size == heats.size + 1
-  for heat in heats {
-    shown = tables[heat.heat]
-    expect shown.contains("Heat {heat.heat} of {heats.size}")
-    expect shown.count(`<td class="mark">`) == heat.lanes.size
-    for lane in heat.lanes {
-      expect shown.contains(">{lane.lane}</th><td>{lane.athlete}</td>")
-      expect shown.contains(">{lane.mark}</td><td class=\"seed\">{lane.seed}<")
-    }
-  }
 }
 
 test "a published sheet follows a late scratch" {
@@ -472,18 +384,12 @@ test "a club's last free place goes to one athlete" {
     "insert into club (name) values ('Harriers')",
     "insert into athlete (club_id, name) select 1, n from generate_series(1, 9999) n",
   ]
-  test_db.run(
-    main,
-    database.Migrations.steps,
-    settings: test_settings,
-    inserts: nearly_full,
-    () => {
-      expect signed_in("secretary").post("/coaches", new_coach("ann", 1)).status() == 201
-      ann = signed_in("ann")
-      statuses = tasks.map_index(3, at => ann.post("/athletes", named("Late {at}")).status())
-      expect statuses.sorted() == [201, 409, 409]
-    },
-  )
+  with_rows(nearly_full, () => {
+    expect signed_in("secretary").post("/coaches", new_coach("ann", 1)).status() == 201
+    ann = signed_in("ann")
+    statuses = tasks.map_index(3, at => ann.post("/athletes", named("Late {at}")).status())
+    expect statuses.sorted() == [201, 409, 409]
+  })
 }
 
 test "a scratch that's retried after a lost reply or a crash reseeds once" {
