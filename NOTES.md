@@ -20,7 +20,7 @@
 - The fastest rank group has the middle four lanes, or the middle two on a track of six or fewer, and one fewer if the number of lanes is odd. Each later group is two athletes, who draw the next lane out on either side. A group that isn't full still draws from all of its lanes.
 - Seeding closes an event's entries. After that a new entry, a changed mark or a second seeding gets 409, until the secretary reopens it. An event with no entries can't be seeded.
 - A coach may scratch their own club's athlete at any time, and the secretary anyone. A scratched entry is deleted.
-- A published sheet shows a reseed at once. Its revision number rises with each draw. A reopened event has to be seeded and published again.
+- A published sheet shows a reseed at once. Its revision number rises with each draw that's published, and is 0 before the first, so it gives away no earlier scratch. A reopened event has to be seeded and published again.
 - A coach learns their athletes' heats and lanes from the published sheet.
 - There's one secretary, who signs in as `secretary`, runs every meet and enters no marks. To change that password, restart with another SECRETARY_PASSWORD.
 - A club may have several coaches. For a forgotten password, the secretary removes the coach and adds them again, and the club keeps its entries.

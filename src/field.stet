@@ -16,7 +16,8 @@ pub type Status = open | seeded | published
 pub Status is Json
 pub Status is Row
 
-// `revision` counts the times that it's been seeded, so that officials can tell an old sheet.
+// `revision` counts the draws that have been published, so that officials can tell an old sheet.
+// Every coach sees it, so counting the others would give away another club's scratches.
 pub data Event is Row { name: Text, lanes: LaneCount, status: Status = :open, revision: Int = 0 }
 pub data Entry is Row { club_id: Int, mark: Mark }
 pub data Place is Row { seed: Int, heat: Int, lane: Int }  // Each counts from 1.
@@ -121,6 +122,7 @@ pub fn Field.scratch(edit self, actor: Actor, athlete_id: Int, luck: u64) {
   if actor is :coach(club_id) and entry.club_id != club_id { fail error.not_found() }
   @entries.swap_remove(athlete_id)
   if @event.status != :open { @draw(luck) }
+  if @event.status == :published { @event.revision += 1 }
 }
 
 // Closes the entries, and gives each a heat and a lane.
@@ -143,6 +145,7 @@ pub fn Field.publish(edit self) {
     fail error.conflict("The event hasn't been seeded.", code: "not_seeded")
   }
 
+  if @event.status == :seeded { @event.revision += 1 }
   @event.status = :published
 }
 
@@ -164,10 +167,7 @@ fn Field.check_open(self) {
   }
 }
 
-fn Field.draw(edit self, luck: u64) {
-  @places = places_for(@entries, @event.lanes, luck)
-  @event.revision += 1
-}
+fn Field.draw(edit self, luck: u64) { @places = places_for(@entries, @event.lanes, luck) }
 
 fn places_for(entries: Map<Int, Entry>, lane_count: LaneCount, luck: u64) -> Map<Int, Place> {
   claim is_seeded(entries, result, lane_count)

@@ -234,11 +234,13 @@ test "clubmates with identical marks are put in different heats" {
 }
 
 test "a late scratch reseeds the event, down to its last athlete" {
+  is_published = each(false, true)
   with_server(() => {
     secretary = signed_in("secretary")
     (ann, event) = (add_coach(secretary, "ann"), add_event(secretary, 2))
     entries = enter_field(ann, event, 5)
     _ = secretary.post("{event}/seed", "")
+    if is_published { _ = secretary.post("{event}/publish", "") }
     expect line_up(secretary, event) == "A | B E | C D"
 
     for (at, left) in [(1, "A E | C D"), (0, "C | D E"), (4, "C D"), (2, "D"), (3, "")] {
@@ -246,7 +248,8 @@ test "a late scratch reseeds the event, down to its last athlete" {
       expect line_up(secretary, event) == left
     }
 
-    expect secretary.get("{event}/heats").int_at("event.revision") == 6
+    expect secretary.get("{event}/heats").int_at("event.revision")
+      == if is_published { 6 } else { 0 }
   })
 }
 
@@ -319,9 +322,14 @@ test "reopening withdraws the sheet, and lets a missed entry in" {
     expect anonymous().get("{event}/sheet").contains("<h1>Not published</h1>")
 
     _ = enter(ann, event, "Late", "59.00")
-    expect secretary.post("{event}/seed", "").int_at("revision") == 2
+    expect secretary.post("{event}/seed", "").int_at("revision") == 1
     expect line_up(secretary, event) == "A Late B C"
     expect anonymous().get("{event}/sheet").status() == 404
+
+    // The new sheet has the next number, however often it's published.
+    for _ in 0..2 {
+      expect secretary.post("{event}/publish", "").int_at("revision") == 2
+    }
   })
 }
 
@@ -398,7 +406,7 @@ test "a scratch that's retried after a lost reply or a crash reseeds once" {
     secretary = signed_in("secretary")
     (ann, event) = (add_coach(secretary, "ann"), add_event(secretary, 2))
     entries = enter_field(ann, event, 4)
-    _ = secretary.post("{event}/seed", "")
+    _ = (secretary.post("{event}/seed", ""), secretary.post("{event}/publish", ""))
 
     retrying = ann.with_header("idempotency-key", "k")
     _ = simulate(() => retrying.delete(entries[0]))

@@ -1,0 +1,76 @@
+// Each of these scenes is played in two worlds, which differ only in Ann's entries. Then every
+// route is called in both, and Bo and the public have to be sent the same bytes.
+import keys { FakeKeys }
+import server/scenarios { anonymous }
+import server/two_worlds
+import ./scenes { add_coach, add_event, enter, mark, named, signed_in, with_server }
+
+with scenarios
+with Keys, KeyChecks = FakeKeys.with_keys([("DATABASE_URL", "".bytes)])
+
+test "nobody else can tell what a club has entered, until it's published" {
+  set_time_limit(5m)
+  steps: List<Text> = each([], ["seed"], ["seed", "reopen"])
+  two_worlds.run(with_server, worlds => {
+    secretary = signed_in("secretary")
+    (ann, bo, event) =
+      (add_coach(secretary, "ann"), add_coach(secretary, "bo"), add_event(secretary, 2))
+    _ = (enter(bo, event, "Yan", "12.40"), enter(bo, event, "Xi", "12.90"))
+    zoe = ann.post("/athletes", named("Zoe")).int_at("id")
+
+    // A third athlete makes a second heat, and moves both of Bo's.
+    _ = worlds.secretly(
+      owner: ann,
+      outsiders: [bo, anonymous()],
+      () => ann.put("{event}/entries/{zoe}", mark("11.95")),
+    )
+
+    for step in steps { expect secretary.post("{event}/{step}", "").status() == 200 }
+    expect bo.put("{event}/entries/{zoe}", mark("19.99")).status() == 404
+    expect bo.delete("{event}/entries/{zoe}").status() == 404
+  })
+}
+
+test "nobody else can tell that a club has scratched from an unpublished event" {
+  set_time_limit(5m)
+  (before, after): (List<Text>, List<Text>) =
+    each((["seed"], []), (["seed"], ["reopen"]), (["seed", "publish", "reopen", "seed"], []))
+  two_worlds.run(with_server, worlds => {
+    secretary = signed_in("secretary")
+    (ann, bo, event) =
+      (add_coach(secretary, "ann"), add_coach(secretary, "bo"), add_event(secretary, 2))
+    (zoe, _) = (enter(ann, event, "Zoe", "11.95"), enter(bo, event, "Yan", "12.40"))
+    for step in before { expect secretary.post("{event}/{step}", "").status() == 200 }
+    _ = worlds.secretly(owner: ann, outsiders: [bo, anonymous()], () => ann.delete(zoe))
+    for step in after { expect secretary.post("{event}/{step}", "").status() == 200 }
+  })
+}
+
+// On one lane, with no ties, there's nothing for luck to decide.
+test "a published sheet has no trace of other events, or of a scratch that came before it" {
+  set_time_limit(5m)
+  two_worlds.run(with_server, worlds => {
+    secretary = signed_in("secretary")
+    (ann, bo, event) =
+      (add_coach(secretary, "ann"), add_coach(secretary, "bo"), add_event(secretary, 1))
+    other = "/events/{secretary.post("/meets/1/events", named("200 m")).int_at("id")}"
+    _ = (enter(bo, event, "Yan", "12.40"), enter(bo, other, "Xi", "25.10"))
+    zoe = ann.post("/athletes", named("Zoe")).int_at("id")
+
+    _ = worlds.secretly_either(
+      owner: ann,
+      outsiders: [bo, anonymous()],
+      () => {
+        _ = ann.put("{event}/entries/{zoe}", mark("11.95"))
+        _ = ann.put("{other}/entries/{zoe}", mark("24.20"))
+        _ = secretary.post("{event}/seed", "")
+        ann.delete("{event}/entries/{zoe}")
+      },
+      () => secretary.post("{event}/seed", ""),
+    )
+
+    expect secretary.post("{other}/seed", "").status() == 200
+    expect secretary.post("{event}/publish", "").status() == 200
+    expect anonymous().get("{event}/sheet").contains("Yan")
+  })
+}
