@@ -4,6 +4,7 @@
 - **Which lanes belong to which rank group?** The spec doesn't say. On eight lanes, a heat's four fastest draw lanes 3 to 6, the next two draw 2 and 7, and the last two draw 1 and 8. That's used for races round a bend too, though some rule books favour the outer lanes there.
 - **May a published heat sheet show marks?** A coach sees only their own club's entries, but a heat sheet is for everyone. It shows each athlete's name, club and mark, as printed ones do. Until it's published, nothing of one club's is shown to another.
 - **How much should a late scratch change?** The event is seeded afresh, with a new draw, so anyone's heat and lane may change.
+- **Who should hear that an event is too large?** Refusing its 1,001st entry would tell that coach how many the other clubs had entered. So the entry is taken, and it's the secretary who is refused, at seeding.
 
 ## Rules that must always hold
 1. Every entered athlete is in exactly one heat and one lane, and no lane is used twice in a heat. That's still so after a scratch, and a scratched athlete is in none.
@@ -27,5 +28,5 @@
 - A session lasts 30 days, or until it's been unused for 12 hours, its password changes or its coach is removed.
 - Another club's athlete or entry gets 404, as if it didn't exist.
 - A name has up to 100 characters. Two clubs can't share one, and nor can two events of a meet. Two athletes can.
-- A club can list 10,000 athletes, and enter 200 in an event. An event takes 1,000 entries.
+- A club can list 10,000 athletes, and enter 200 in an event. An event can be seeded with 1,000 entries. With more, the secretary gets 409 until enough are scratched.
 - Clubs, athletes, meets and events are never deleted, and clubs and meets can't be renamed.

@@ -8,8 +8,10 @@ import ./lanes { LaneCount }
 import ./marks { Mark }
 import ./seeding { Entrant, Seeded }
 
-const max_entries = 1000
 const max_per_club = 200
+
+// Only seeding tests this. If an entry were refused, its coach would learn how many the others had.
+const max_seeded = 1000
 
 // Entries are taken while an event is open. After that, its field only changes by scratches.
 pub type Status = open | seeded | published
@@ -98,8 +100,6 @@ pub fn Field.enter(edit self, actor: Actor, athlete_id: Int, mark: Mark) {
   @check_open()
   if @entries.get(athlete_id) is some(entry) {
     if entry.club_id != club_id { fail error.not_found() }
-  } else if @entries.size >= max_entries {
-    fail error.conflict("An event can have {max_entries} entries.", code: "event_full")
   } else if @entries.count((_, entry) => entry.club_id == club_id) >= max_per_club {
     fail error.conflict("A club can have {max_per_club} entries in an event.", code: "club_full")
   }
@@ -127,12 +127,16 @@ pub fn Field.scratch(edit self, actor: Actor, athlete_id: Int, luck: u64) {
 
 // Closes the entries, and gives each a heat and a lane.
 pub fn Field.seed(edit self, luck: u64) {
-  claim succeeds == (old @event.status == :open and not (old @entries).is_empty())
+  claim succeeds == (old @event.status == :open and 1 <= (old @entries).size <= 1000)
   claim if succeeds { @event.status == :seeded and @entries == old @entries }
 
   @check_open()
   if @entries.is_empty() {
     fail error.conflict("Nobody is entered.", code: "no_entries")
+  }
+
+  if @entries.size > max_seeded {
+    fail error.conflict("An event can be seeded with {max_seeded} entries.", code: "event_full")
   }
 
   @event.status = :seeded

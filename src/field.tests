@@ -4,14 +4,17 @@ fn field_of(size: Int, per_club: Int) -> Field {
   field
 }
 
-test "a full event refuses a new entry, but still takes a correction" {
-  var field = field_of(1000, 100)
-  expect field.enter(:coach(99), 1000, :no_time) fails error.Error { status: 409, .. }
-  field.enter(:coach(0), 0, :no_time)
+test "an overfull event isn't seeded until someone is scratched" {
+  var field = field_of(1001, 100)
+  expect field.seed(0) fails error.Error { status: 409, code: "event_full", .. }
+  field.scratch(:secretary, 1000, 0)
+  field.seed(0)
+  expect field.places.size == 1000
 }
 
-test "one club can't fill an event" {
+test "a club with 200 entries can add no more, but can correct one" {
   var field = field_of(200, 200)
   expect field.enter(:coach(0), 200, :no_time) fails error.Error { status: 409, .. }
+  field.enter(:coach(0), 0, :no_time)
   field.enter(:coach(1), 200, :no_time)
 }

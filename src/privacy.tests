@@ -1,9 +1,10 @@
 // Each of these scenes is played in two worlds, which differ only in Ann's entries. Then every
 // route is called in both, and Bo and the public have to be sent the same bytes.
 import keys { FakeKeys }
+import sql
 import server/scenarios { anonymous }
 import server/two_worlds
-import ./scenes { add_coach, add_event, enter, mark, named, signed_in, with_server }
+import ./scenes { add_coach, add_event, enter, mark, named, signed_in, with_rows, with_server }
 
 with scenarios
 with Keys, KeyChecks = FakeKeys.with_keys([("DATABASE_URL", "".bytes)])
@@ -73,4 +74,34 @@ test "a published sheet has no trace of other events, or of a scratch that came 
     expect secretary.post("{event}/publish", "").status() == 200
     expect anonymous().get("{event}/sheet").contains("Yan")
   })
+}
+
+// Five other clubs have 999 entries between them.
+const nearly_full: [Sql] = [
+  "insert into meet (name, day) values ('County Open', '2027-03-06')",
+  "insert into event (meet_id, name, lanes) values (1, '100 m', 8)",
+  "insert into club (name) select 'Club ' || n from generate_series(1, 5) n",
+  "insert into athlete (club_id, name) select n % 5 + 1, n from generate_series(1, 999) n",
+  "insert into entry (event_id, athlete_id, club_id, mark) select 1, id, club_id, 'NT' from athlete",
+]
+
+test "a coach can't tell whether other clubs have filled an event" {
+  set_time_limit(5m)
+  two_worlds.run(
+    scene => with_rows(nearly_full, scene),
+    worlds => {
+      secretary = signed_in("secretary")
+      (ann, bo) = (add_coach(secretary, "ann"), add_coach(secretary, "bo"))
+      zoe = ann.post("/athletes", named("Zoe")).int_at("id")
+      yan = bo.post("/athletes", named("Yan")).int_at("id")
+      _ = worlds.secretly(
+        owner: ann,
+        outsiders: [bo],
+        () => ann.put("/events/1/entries/{zoe}", mark("11.95")),
+      )
+
+      _ = bo.put("/events/1/entries/{yan}", mark("12.40"))
+      expect bo.get("/events/1/entries").status() == 200
+    },
+  )
 }
