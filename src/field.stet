@@ -86,8 +86,22 @@ pub fn Field.has_place_for_each_entry(self) -> Bool {
 // A coach acts for one club, and the secretary for the whole meet.
 pub type Actor = coach(club_id: Int) | secretary
 
+pub spec fn Field.entries_for(self, club_id: Int) -> Int {
+  @entries.values().count(entry => entry.club_id == club_id)
+}
+
 // Enters an athlete for the coach's club, or corrects their mark.
 pub fn Field.enter(edit self, actor: Actor, athlete_id: Int, mark: Mark) {
+  // An open event takes any correction from the entry's club, and up to 200 entries from each.
+  claim succeeds
+    == (old @event.status == :open
+      and actor is :coach(club_id)
+      and match (old @entries).get(athlete_id) {
+        some(entry) => entry.club_id == club_id
+        none => (old self).entries_for(club_id) < 200
+      })
+
+  claim @event == old @event
   claim if succeeds {
     actor is :coach(club_id) and @entries.get(athlete_id) == some(Entry { club_id, mark })
   }
@@ -110,9 +124,13 @@ pub fn Field.enter(edit self, actor: Actor, athlete_id: Int, mark: Mark) {
 // Takes an athlete out of the event, and seeds it again if it had been seeded. Another club's
 // athlete gets 404, as if they weren't entered.
 pub fn Field.scratch(edit self, actor: Actor, athlete_id: Int, luck: u64) {
-  claim if succeeds {
-    not @entries.has(athlete_id) and @event.status == old @event.status
-  }
+  // The entry's club and the secretary can always scratch it, and nobody else can.
+  claim succeeds
+    == ((old @entries).get(athlete_id) is some(entry)
+      and (actor == :secretary or actor == :coach(entry.club_id)))
+
+  claim if succeeds { not @entries.has(athlete_id) }
+  claim @event == Event { ..old @event, revision: @event.revision }
 
   claim every other: Int {
     other == athlete_id or @entries.get(other) == (old @entries).get(other)
@@ -128,7 +146,8 @@ pub fn Field.scratch(edit self, actor: Actor, athlete_id: Int, luck: u64) {
 // Closes the entries, and gives each a heat and a lane.
 pub fn Field.seed(edit self, luck: u64) {
   claim succeeds == (old @event.status == :open and 1 <= (old @entries).size <= 1000)
-  claim if succeeds { @event.status == :seeded and @entries == old @entries }
+  claim if succeeds { @event == Event { ..old @event, status: :seeded } }
+  claim @entries == old @entries
 
   @check_open()
   if @entries.is_empty() {
@@ -145,6 +164,14 @@ pub fn Field.seed(edit self, luck: u64) {
 
 // Makes the heat sheet public, along with each later reseed.
 pub fn Field.publish(edit self) {
+  claim succeeds == (old @event.status != :open)
+  claim if succeeds {
+    @event == Event { ..old @event, status: :published, revision: @event.revision }
+  }
+
+  // What's published is the draw that the secretary saw.
+  claim @entries == old @entries and @places == old @places
+
   if @event.status == :open {
     fail error.conflict("The event hasn't been seeded.", code: "not_seeded")
   }
@@ -155,11 +182,21 @@ pub fn Field.publish(edit self) {
 
 // Takes entries again, and withdraws the heats and their sheet.
 pub fn Field.reopen(edit self) {
+  claim succeeds and @event == Event { ..old @event, status: :open }
+  claim @entries == old @entries and @places.is_empty()
+
   @event.status = :open
   @places = Map()
 }
 
 pub fn Field.set_details(edit self, name: Str, lane_count: LaneCount) {
+  claim succeeds == (old @event.status == :open)
+  claim if succeeds {
+    @event.name == name and @event == Event { ..old @event, name: @event.name, lanes: lane_count }
+  }
+
+  claim @entries == old @entries
+
   @check_open()
   @event.name = name
   @event.lanes = lane_count
