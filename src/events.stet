@@ -25,17 +25,17 @@ pub fn add_routes(edit router: http.Router<Text>) {
 
 fn seed(_: Secretary, edit tx: Tx, id: Int) -> Event {
   luck = seeding.fresh_luck()
-  locked_field.update(edit tx, id, :secretary, (field, _) => field.seed(luck))
+  locked_field.update(edit tx, id, :secretary, (field, actor) => field.seed(actor, luck))
   meets.find_event(edit tx, id)
 }
 
 fn publish(_: Secretary, edit tx: Tx, id: Int) -> Event {
-  locked_field.update(edit tx, id, :secretary, (field, _) => field.publish())
+  locked_field.update(edit tx, id, :secretary, (field, actor) => field.publish(actor))
   meets.find_event(edit tx, id)
 }
 
 fn reopen(_: Secretary, edit tx: Tx, id: Int) -> Event {
-  locked_field.update(edit tx, id, :secretary, (field, _) => field.reopen())
+  locked_field.update(edit tx, id, :secretary, (field, actor) => field.reopen(actor))
   meets.find_event(edit tx, id)
 }
 
@@ -47,7 +47,7 @@ fn set_details(_: Secretary, edit tx: Tx, id: Int, details: Details) -> Event {
     edit tx,
     id,
     :secretary,
-    (field, _) => field.set_details(details.name, details.lanes),
+    (field, actor) => field.set_details(actor, details.name, details.lanes),
   )
   meets.find_event(edit tx, id)
 }

@@ -86,6 +86,10 @@ pub fn Field.has_place_for_each_entry(self) -> Bool {
 // A coach acts for one club, and the secretary for the whole meet.
 pub type Actor = coach(club_id: Int) | secretary
 
+fn Actor.check_secretary(self) {
+  if self is not :secretary { fail error.forbidden() }
+}
+
 pub spec fn Field.entries_for(self, club_id: Int) -> Int {
   @entries.values().count(entry => entry.club_id == club_id)
 }
@@ -144,11 +148,13 @@ pub fn Field.scratch(edit self, actor: Actor, athlete_id: Int, luck: u64) {
 }
 
 // Closes the entries, and gives each a heat and a lane.
-pub fn Field.seed(edit self, luck: u64) {
-  claim succeeds == (old @event.status == :open and 1 <= (old @entries).size <= 1000)
+pub fn Field.seed(edit self, actor: Actor, luck: u64) {
+  claim succeeds
+    == (actor is :secretary and old @event.status == :open and 1 <= (old @entries).size <= 1000)
   claim if succeeds { @event == Event { ..old @event, status: :seeded } }
   claim @entries == old @entries
 
+  actor.check_secretary()
   @check_open()
   if @entries.is_empty() {
     fail error.conflict("Nobody is entered.", code: "no_entries")
@@ -163,8 +169,8 @@ pub fn Field.seed(edit self, luck: u64) {
 }
 
 // Makes the heat sheet public, along with each later reseed.
-pub fn Field.publish(edit self) {
-  claim succeeds == (old @event.status != :open)
+pub fn Field.publish(edit self, actor: Actor) {
+  claim succeeds == (actor is :secretary and old @event.status != :open)
   claim if succeeds {
     @event == Event { ..old @event, status: :published, revision: @event.revision }
   }
@@ -172,6 +178,7 @@ pub fn Field.publish(edit self) {
   // What's published is the draw that the secretary saw.
   claim @entries == old @entries and @places == old @places
 
+  actor.check_secretary()
   if @event.status == :open {
     fail error.conflict("The event hasn't been seeded.", code: "not_seeded")
   }
@@ -181,22 +188,28 @@ pub fn Field.publish(edit self) {
 }
 
 // Takes entries again, and withdraws the heats and their sheet.
-pub fn Field.reopen(edit self) {
-  claim succeeds and @event == Event { ..old @event, status: :open }
-  claim @entries == old @entries and @places.is_empty()
+pub fn Field.reopen(edit self, actor: Actor) {
+  claim succeeds == (actor is :secretary)
+  claim if succeeds {
+    @event == Event { ..old @event, status: :open } and @places.is_empty()
+  }
 
+  claim @entries == old @entries
+
+  actor.check_secretary()
   @event.status = :open
   @places = Map()
 }
 
-pub fn Field.set_details(edit self, name: Str, lane_count: LaneCount) {
-  claim succeeds == (old @event.status == :open)
+pub fn Field.set_details(edit self, actor: Actor, name: Str, lane_count: LaneCount) {
+  claim succeeds == (actor is :secretary and old @event.status == :open)
   claim if succeeds {
     @event.name == name and @event == Event { ..old @event, name: @event.name, lanes: lane_count }
   }
 
   claim @entries == old @entries
 
+  actor.check_secretary()
   @check_open()
   @event.name = name
   @event.lanes = lane_count

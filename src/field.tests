@@ -6,9 +6,9 @@ fn field_of(size: Int, per_club: Int) -> Field {
 
 test "an overfull event isn't seeded until someone is scratched" {
   var field = field_of(1001, 100)
-  expect field.seed(0) fails error.Error { status: 409, code: "event_full", .. }
+  expect field.seed(:secretary, 0) fails error.Error { status: 409, code: "event_full", .. }
   field.scratch(:secretary, 1000, 0)
-  field.seed(0)
+  field.seed(:secretary, 0)
   expect field.places.size == 1000
 }
 

@@ -47,7 +47,41 @@ fn keep_rules(
     }
   }
 
+  // A coach doesn't seed, publish or reopen an event, or change its name or its lanes.
+  claim if succeeds and actor is :coach(_) {
+    field.event == Event { ..(old field).event, revision: field.event.revision }
+  }
+
+  // The secretary may scratch an entry, but adds none and changes no mark.
+  claim if succeeds and actor is :secretary { only_scratches(old field, field) }
+
+  // Once an event is seeded, its name and lanes are fixed, and entries can only be scratched.
+  claim if succeeds and (old field).event.status != :open {
+    field.event.name == (old field).event.name
+      and field.event.lanes == (old field).event.lanes
+      and only_scratches(old field, field)
+  }
+
+  // It takes a scratch, or reopening the event, to change anyone's heat or lane.
+  claim if succeeds and (old field).event.status != :open and field.event.status != :open {
+    field.places == (old field).places or field.entries.size < (old field).entries.size
+  }
+
+  // The revision rises exactly when there's a new sheet to see, so two sheets never share one.
+  claim if succeeds {
+    field.event.revision == (old field).event.revision + Int(has_new_sheet(old field, field))
+  }
+
   change(edit field, actor)
+}
+
+spec fn only_scratches(before: Field, after: Field) -> Bool {
+  every id, entry in after.entries { before.entries.get(id) == some(entry) }
+}
+
+spec fn has_new_sheet(before: Field, after: Field) -> Bool {
+  after.event.status == :published
+    and (before.event.status != :published or after.entries.size != before.entries.size)
 }
 
 spec fn is_own_or_absent(entry: Entry?, club_id: Int) -> Bool {
