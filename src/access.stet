@@ -18,7 +18,8 @@ pub Role is Row
 
 pub type Secretary = http.Staff<Text>
 
-// A coach or the secretary. Only `admit` makes one, so a coach's club is always the caller's.
+// A coach or the secretary. Only this file makes one, and only from a caller who has been let in,
+// so a handler can't act for anyone but its caller.
 pub check User { pub readonly actor: Actor }
 
 pub User is verbs.Caller<Text> {
@@ -40,6 +41,10 @@ pub Coach is verbs.Caller<Text> {
     Coach { club_id }
   }
 }
+
+pub fn User.of_coach(coach: Coach) -> User { User { actor: :coach(coach.club_id) } }
+
+pub fn User.of_secretary(_: Secretary) -> User { User { actor: :secretary } }
 
 fn find_actor(edit tx: Tx, caller: SignedIn<Text>) -> Actor {
   if caller.role == Int(Role.secretary) { return :secretary }

@@ -42,17 +42,12 @@ fn enter(coach: Coach, edit tx: Tx, id: Int, athlete_id: Int, new: NewEntry) {
   _ = error.found(
     tx.one<Int>("select id from {access.own_athletes(coach)} where id = {athlete_id}")
   )
-  locked_field.update(edit tx, id, :coach(coach.club_id), (field, actor) => {
+  locked_field.update(edit tx, id, User.of_coach(coach), (field, actor) => {
     field.enter(actor, athlete_id, new.mark)
   })
 }
 
 fn scratch(user: User, edit tx: Tx, id: Int, athlete_id: Int) {
   luck = seeding.fresh_luck()
-  locked_field.update(
-    edit tx,
-    id,
-    user.actor,
-    (field, actor) => field.scratch(actor, athlete_id, luck),
-  )
+  locked_field.update(edit tx, id, user, (field, actor) => field.scratch(actor, athlete_id, luck))
 }

@@ -4,7 +4,7 @@ import sql { Row }
 import server/db { Tx }
 import server/http
 import server/verbs { Verbs }
-import ./access { Secretary }
+import ./access { Secretary, User }
 import ./lanes { LaneCount }
 import ./locked_field
 import ./marks { Mark }
@@ -23,30 +23,34 @@ pub fn add_routes(edit router: http.Router<Text>) {
   router.change("PUT /events/:id", set_details)
 }
 
-fn seed(_: Secretary, edit tx: Tx, id: Int) -> Event {
+fn seed(secretary: Secretary, edit tx: Tx, id: Int) -> Event {
   luck = seeding.fresh_luck()
-  locked_field.update(edit tx, id, :secretary, (field, actor) => field.seed(actor, luck))
+  user = User.of_secretary(secretary)
+  locked_field.update(edit tx, id, user, (field, actor) => field.seed(actor, luck))
   meets.find_event(edit tx, id)
 }
 
-fn publish(_: Secretary, edit tx: Tx, id: Int) -> Event {
-  locked_field.update(edit tx, id, :secretary, (field, actor) => field.publish(actor))
+fn publish(secretary: Secretary, edit tx: Tx, id: Int) -> Event {
+  user = User.of_secretary(secretary)
+  locked_field.update(edit tx, id, user, (field, actor) => field.publish(actor))
   meets.find_event(edit tx, id)
 }
 
-fn reopen(_: Secretary, edit tx: Tx, id: Int) -> Event {
-  locked_field.update(edit tx, id, :secretary, (field, actor) => field.reopen(actor))
+fn reopen(secretary: Secretary, edit tx: Tx, id: Int) -> Event {
+  user = User.of_secretary(secretary)
+  locked_field.update(edit tx, id, user, (field, actor) => field.reopen(actor))
   meets.find_event(edit tx, id)
 }
 
 data Details is Json { name: Name, lanes: LaneCount }
 
 // If another of the meet's events has that name, the unique key refuses it with 409.
-fn set_details(_: Secretary, edit tx: Tx, id: Int, details: Details) -> Event {
+fn set_details(secretary: Secretary, edit tx: Tx, id: Int, details: Details) -> Event {
+  user = User.of_secretary(secretary)
   locked_field.update(
     edit tx,
     id,
-    :secretary,
+    user,
     (field, actor) => field.set_details(actor, details.name, details.lanes),
   )
   meets.find_event(edit tx, id)

@@ -4,6 +4,7 @@
 import error
 import server/db { Tx }
 import server/db_group
+import ./access { User }
 import ./field { Actor, Entry, Event, Field }
 
 fn tables(edit field: Field, edit tables: db_group.Tables) {
@@ -16,7 +17,7 @@ fn tables(edit field: Field, edit tables: db_group.Tables) {
 pub fn update(
   edit tx: Tx,
   event_id: Int,
-  actor: Actor,
+  user: User,
   change: pure fn(edit Field, Actor) fails error.Error,
 ) {
   unloaded = Field { event: Event { name: "", lanes: 1 } }
@@ -26,7 +27,7 @@ pub fn update(
     unloaded,
     tables,
     Field.has_place_for_each_entry,
-    field => { keep_rules(edit field, actor, change) },
+    field => { keep_rules(edit field, user.actor, change) },
   )
 }
 
