@@ -17,6 +17,7 @@ import ./database
 import ./entries
 import ./events
 import ./meets
+import ./privacy
 import ./sheets
 
 fn add_routes(edit router: http.Router<Text>) {
