@@ -5,20 +5,24 @@ import random { Rng }
 
 pub type LaneCount = Int where 1 <= it <= 20
 
-// An odd number of lanes needs an odd number in the centre, to leave as many on either side.
-fn centre_size(lanes: LaneCount) -> Int {
-  (if lanes >= 7 { 4 } else { 2 }) - lanes % 2
+// The size of the fastest group, as NOTES.md gives it. The claims go by this table and the draw
+// goes by `centre_size`. Keep them apart, or one slip would change both.
+table middle_lanes(lanes: LaneCount) -> Int {
+  1 or 3 or 5                           => 1
+  2 or 4 or 6                           => 2
+  7 or 9 or 11 or 13 or 15 or 17 or 19  => 3
+  8 or 10 or 12 or 14 or 16 or 18 or 20 => 4
 }
 
 pub fn group_of_rank(rank: Int, lanes: LaneCount) -> Int {
-  if rank < centre_size(lanes) { 0 } else { (rank - centre_size(lanes)) / 2 + 1 }
+  if rank < middle_lanes(lanes) { 0 } else { (rank - middle_lanes(lanes)) / 2 + 1 }
 }
 
 // The rank group that a lane is set aside for.
 pub fn group_of_lane(lane: Int, lanes: LaneCount) -> Int {
   require 1 <= lane <= lanes
 
-  side = (lanes - centre_size(lanes)) / 2
+  side = (lanes - middle_lanes(lanes)) / 2
   if lane <= side { side + 1 - lane } else { max(lane - (lanes - side), 0) }
 }
 
@@ -76,6 +80,16 @@ fn from_centre(rank: Int, lanes: LaneCount) -> Int {
   if rank % 2 == 0 { middle - rank / 2 } else { middle + (rank + 1) / 2 }
 }
 
+// An odd number of lanes needs an odd number in the centre, to leave as many on either side.
+fn centre_size(lanes: LaneCount) -> Int {
+  (if lanes >= 7 { 4 } else { 2 }) - lanes % 2
+}
+
 fn first_in_group(rank: Int, lanes: LaneCount) -> Int {
+  // The shuffle takes in the whole group, and not just a part of it.
+  claim every earlier in 0..rank {
+    (earlier >= result) == (group_of_rank(earlier, lanes) == group_of_rank(rank, lanes))
+  }
+
   if rank < centre_size(lanes) { 0 } else { rank - (rank - centre_size(lanes)) % 2 }
 }

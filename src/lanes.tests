@@ -17,3 +17,44 @@ test "every draw is about as likely as any other" {
   expect counts.size == 96
   expect counts.all((_, count) => 850 <= count <= 1150)
 }
+
+// Every width of track, with the rank group that each lane is set aside for.
+const tracks: [Str] = [
+  "0",
+  "00",
+  "101",
+  "1001",
+  "21012",
+  "210012",
+  "2100012",
+  "21000012",
+  "321000123",
+  "3210000123",
+  "43210001234",
+  "432100001234",
+  "5432100012345",
+  "54321000012345",
+  "654321000123456",
+  "6543210000123456",
+  "76543210001234567",
+  "765432100001234567",
+  "8765432100012345678",
+  "87654321000012345678",
+]
+
+test "on every track, each rank draws all of its group's lanes and no others" {
+  track = tracks[each(0..20)]
+  groups = track.bytes.map(digit => Int(digit - '0'))
+  expect groups_across(track.size) == groups
+
+  var rng = random.new(1)
+  draws = List.filled_by(200, _ => draw(track.size, edit rng))
+
+  // Each group has as many athletes as lanes, so this is the group of each rank.
+  for rank, group in groups.sorted() {
+    expect group_of_rank(rank, track.size) == group
+    for at, lane_group in groups {
+      expect draws.any(drawn => drawn[rank] == at + 1) == (lane_group == group)
+    }
+  }
+}
