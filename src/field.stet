@@ -226,6 +226,11 @@ fn Field.draw(edit self, luck: u64) { @places = places_for(@entries, @event.lane
 fn places_for(entries: Map<Int, Entry>, lane_count: LaneCount, luck: u64) -> Map<Int, Place> {
   claim is_seeded(entries, result, lane_count)
 
+  // Seeding is given each athlete's real club and mark, and the caller's luck.
+  claim before seeding.seed(given, _, given_luck) {
+    given_luck == luck and every entrant in given { is_entered(entrant, entries) }
+  }
+
   entrants = entrants_of(entries)
   sheet = seeding.seed(entrants, lane_count, luck)
   spec ranked = sheet.map(seeded => seeded.entrant)
@@ -238,7 +243,7 @@ fn places_for(entries: Map<Int, Entry>, lane_count: LaneCount, luck: u64) -> Map
 }
 
 spec fn is_entered(entrant: Entrant, entries: Map<Int, Entry>) -> Bool {
-  entries.get(entrant.athlete_id)?.mark == entrant.mark
+  entries.get(entrant.athlete_id) == some(Entry { club_id: entrant.club_id, mark: entrant.mark })
 }
 
 fn entrants_of(entries: Map<Int, Entry>) -> List<Entrant> {

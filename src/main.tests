@@ -3,7 +3,7 @@ import keys { FakeKeys }
 import sql
 import tasks
 import server/access_test { Customer }
-import server/scenarios { anonymous, as_user, kill, start }
+import server/scenarios { TestClient, anonymous, as_user, kill, start }
 import ./scenes {
   add_coach, add_event, enter, enter_field, expect_sheet_to_match, heats_of, line_up, log_in, mark,
   named, new_coach, password_of, signed_in, with_rows, with_server,
@@ -230,6 +230,29 @@ test "clubmates with identical marks are put in different heats" {
     _ = (enter(bo, event, "C", "11.2"), enter(ann, event, "D", "11.20"))
     _ = secretary.post("{event}/seed", "")
     expect line_up(secretary, event) == "A C | B D"
+  })
+}
+
+fn names_in_each_heat(secretary: TestClient, event: Str) -> List<Int> {
+  heats_of(secretary, event).map(heat => Set.of(heat.lanes.map(lane => lane.athlete)).size)
+}
+
+// Clubmates share a name here. By lot alone, five clubs of six would fill six heats without a pair
+// twice in a million tries.
+test "a field with no times has no clubmates in a heat, even after a scratch" {
+  with_server(() => {
+    secretary = signed_in("secretary")
+    event = add_event(secretary, 5)
+    var entries = List<Text>()
+    for name in ["ann", "bo", "cy", "di", "ed"] {
+      coach = add_coach(secretary, name)
+      for _ in 0..6 { entries.push(enter(coach, event, "{name}'s athlete", "NT")) }
+    }
+
+    _ = secretary.post("{event}/seed", "")
+    expect names_in_each_heat(secretary, event) == [5, 5, 5, 5, 5, 5]
+    expect secretary.delete(entries[0]).status() == 204
+    expect names_in_each_heat(secretary, event) == [5, 5, 5, 5, 5, 4]
   })
 }
 

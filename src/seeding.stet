@@ -74,6 +74,17 @@ fn separate_clubmates(ranked: [Entrant], lane_count: LaneCount, edit rng: Rng) -
   claim result.size == ranked.size
     and every at, entrant in result { entrant.mark == ranked[at].mark }
 
+  // The search is given the real clubs, marks and heats, and its answer is the order that's used.
+  claim before clubmates.arrange(club_ids, marks, heat_count, _) {
+    club_ids == ranked.map(entrant => entrant.club_id)
+      and marks == ranked.map(entrant => entrant.mark.sort_key())
+      and heat_count == heats.count_for(ranked.size, lane_count)
+  }
+
+  claim any clubmates.arrange returned proposed {
+    every at, entrant in result { proposed.get(at) == entrant.club_id }
+  }
+
   wanted = clubmates.arrange(
     ranked.map(entrant => entrant.club_id),
     ranked.map(entrant => entrant.mark.sort_key()),
