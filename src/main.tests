@@ -5,8 +5,8 @@ import tasks
 import server/access_test { Customer }
 import server/scenarios { TestClient, anonymous, as_user, kill, start }
 import ./scenes {
-  add_coach, add_event, enter, enter_field, expect_sheet_to_match, heats_of, line_up, log_in, mark,
-  named, new_coach, password_of, signed_in, with_rows, with_server,
+  ShownHeat, add_coach, add_event, enter, enter_field, expect_sheet_to_match, heats_of, line_up,
+  log_in, mark, named, new_coach, password_of, signed_in, with_rows, with_server,
 }
 
 with scenarios
@@ -273,6 +273,41 @@ test "a late scratch reseeds the event, down to its last athlete" {
 
     expect secretary.get("{event}/heats").int_at("event.revision")
       == if is_published { 6 } else { 0 }
+  })
+}
+
+// Forty athletes with different marks, on twenty lanes, can be drawn in 37 million ways.
+const forty_entries: [Sql] = [
+  "insert into meet (name, day) values ('County Open', '2027-03-06')",
+  "insert into event (meet_id, name, lanes) values (1, '100 m', 20)",
+  "insert into club (name) values ('Harriers')",
+  "insert into athlete (club_id, name) select 1, n from generate_series(1, 40) n",
+  "insert into entry (event_id, athlete_id, club_id, mark) select 1, id, 1, id || '.00' from athlete",
+]
+
+test "the same field is drawn afresh at each seeding and each scratch, and after a restart" {
+  with_rows(forty_entries, () => {
+    secretary = signed_in("secretary")
+    expect secretary.post("/coaches", new_coach("ann", 1)).status() == 201
+    ann = signed_in("ann")
+
+    var draws = List<List<ShownHeat>>()
+    for round in 0..4 {
+      if round == 2 {
+        kill()
+        start([])
+      }
+
+      expect secretary.post("/events/1/seed", "").status() == 200
+      draws.push(heats_of(secretary, "/events/1"))
+      expect ann.delete("/events/1/entries/40").status() == 204
+      draws.push(heats_of(secretary, "/events/1"))
+
+      expect secretary.post("/events/1/reopen", "").status() == 200
+      expect ann.put("/events/1/entries/40", mark("40.00")).status() == 204
+    }
+
+    for at, draw in draws { expect not draws[..at].has(draw) }
   })
 }
 

@@ -9,6 +9,10 @@ fn athletes_in(sheet: [Seeded], heat: Int) -> List<Int> {
   sheet.filter(seeded => seeded.heat == heat).map(seeded => seeded.entrant.athlete_id)
 }
 
+fn lanes_in(sheet: [Seeded], heat: Int) -> List<Int> {
+  sheet.filter(seeded => seeded.heat == heat).map(seeded => seeded.lane)
+}
+
 expect seed([], 8, 0).is_empty()
 
 test "twenty athletes make three heats on eight lanes" (luck: u64) {
@@ -57,4 +61,17 @@ test "any field gets a lane for each athlete" (
 ) {
   sheet = seed(entrants, lane_count, luck)
   expect Set.of(sheet.map(seeded => (seeded.heat, seeded.lane))).size == entrants.size
+}
+
+// Each of three full heats can be drawn in 96 ways, so any two should agree once in 96 seedings.
+test "each heat has a lane draw of its own" {
+  (a, b) = each((1, 2), (1, 3), (2, 3))
+  var agreed = 0, draws = Set<List<Int>>()
+  for luck in 0..9600 {
+    sheet = seed(field_of(24), 8, u64(luck))
+    agreed += Int(lanes_in(sheet, a) == lanes_in(sheet, b))
+    draws.add(lanes_in(sheet, b))
+  }
+
+  expect 60 <= agreed <= 140 and draws.size == 96
 }
