@@ -1,5 +1,6 @@
 // The steps that the tests of the whole server share.
 import json { Json }
+import markup
 import sql
 import server/db { Schema }
 import server/scenarios { Reply, TestClient, anonymous, as_user }
@@ -90,7 +91,7 @@ pub fn enter_field(coach: TestClient, event: Str, size: Int) -> List<Text> {
     .reversed()
 }
 
-// Fails unless the public sheet has each athlete in the heat and the lane that were drawn.
+// Fails unless the public sheet has each athlete's whole line, in the heat and the lane drawn.
 pub fn expect_sheet_to_match(secretary: TestClient, event: Str) {
   tables = anonymous().get("{event}/sheet").body.split_text("<table>").map(part => copy part)
   heats = heats_of(secretary, event)
@@ -100,8 +101,10 @@ pub fn expect_sheet_to_match(secretary: TestClient, event: Str) {
     expect shown.contains("Heat {heat.heat} of {heats.size}")
     expect shown.count(`<td class="mark">`) == heat.lanes.size
     for lane in heat.lanes {
-      expect shown.contains(">{lane.lane}</th><td>{lane.athlete}</td>")
-      expect shown.contains(">{lane.mark}</td><td class=\"seed\">{lane.seed}<")
+      row: Html = """
+        <tr><th scope="row">{lane.lane}</th><td>{lane.athlete}</td><td>{lane.club}</td><td class="mark">{lane.mark}</td><td class="seed">{lane.seed}</td></tr>
+        """
+      expect shown.contains(row.text())
     }
   }
 }

@@ -1,0 +1,75 @@
+// What the public pages show, as the real server sends them.
+import json
+import keys { FakeKeys }
+import server/scenarios { anonymous }
+import ./scenes {
+  add_coach, add_event, enter, expect_sheet_to_match, heats_of, mark, named, new_coach, signed_in,
+  with_server,
+}
+
+with scenarios
+with Keys, KeyChecks = FakeKeys.with_keys([("DATABASE_URL", "".bytes)])
+
+test "a sheet shows each athlete with their own club, and their mark in that event" {
+  with_server(() => {
+    secretary = signed_in("secretary")
+    (ann, bo) = (add_coach(secretary, "ann"), add_coach(secretary, "bo"))
+    (short, long) = (add_event(secretary, 2), add_event(secretary, 4))
+
+    // Each club has a Sam, and no athlete has the same id as their club.
+    _ = (enter(bo, short, "Sam", "11.30"), enter(ann, short, "Sam", "11.10"))
+    _ = enter(bo, short, "Yan", "NT")
+    expect bo.put("{long}/entries/1", mark("1:58.40")).status() == 204
+    expect ann.put("{long}/entries/2", mark("2:03.05")).status() == 204
+    for event in [short, long] {
+      _ = (secretary.post("{event}/seed", ""), secretary.post("{event}/publish", ""))
+    }
+
+    expect bo.put("/athletes/3", named("Yann")).status() == 200
+    for (event, expected) in [
+      (short, "Sam, ann's club, 11.10; Sam, bo's club, 11.30; Yann, bo's club, NT"),
+      (long, "Sam, bo's club, 1:58.40; Sam, ann's club, 2:03.05"),
+    ] {
+      lines = heats_of(secretary, event)
+        .flat_map(heat => heat.lanes)
+        .sorted_by(lane => lane.seed)
+        .map(lane => "{lane.athlete}, {lane.club}, {lane.mark}")
+      expect lines.join("; ") == expected
+      expect_sheet_to_match(secretary, event)
+    }
+
+    // The two empty lanes are listed too.
+    expect anonymous().get("{long}/sheet").body.count(`<th scope="row">`) == 4
+    expect not anonymous().get("/meets/1/sheets").contains("{long}/sheet")
+  })
+}
+
+// This would end a title, a cell or an attribute that it was put in, and then run a script.
+fn hostile(label: Str) -> Text { "\"'></title></td><script>{label}</script>&amp;" }
+
+test "no name can put markup on any page" {
+  with_server(() => {
+    secretary = signed_in("secretary")
+    meet = json.object().put("name", hostile("meet")).put("day", "2027-03-06").finish()
+    _ = secretary.post("/meets", meet)
+    _ = secretary.post("/meets/1/events", named(hostile("event")))
+    _ = secretary.post("/clubs", named(hostile("club")))
+    _ = secretary.post("/coaches", new_coach("ann", 1))
+    _ = enter(signed_in("ann"), "/events/1", hostile("athlete"), "NT")
+    _ = (secretary.post("/events/1/seed", ""), secretary.post("/events/1/publish", ""))
+
+    pages: List<(Text, List<Text>)> = [
+      ("/", ["meet"]),
+      ("/meets/1/sheets", ["meet", "event"]),
+      ("/events/1/sheet", ["meet", "event", "club", "athlete"]),
+    ]
+    for (path, labels) in pages {
+      body = anonymous().get(path).body
+      expect not body.contains("<script") and not body.contains("\"'")
+      expect body.count("</title>") == 1
+      for label in labels {
+        expect body.contains("&lt;script&gt;{label}&lt;/script&gt;&amp;amp;")
+      }
+    }
+  })
+}
