@@ -1,0 +1,159 @@
+// Two requests to one event at once. The database is made slow, and one request starts a little
+// later in each round, so that it lands between each pair of the other's statements.
+import keys { FakeKeys }
+import tasks
+import server/scenarios { Reply, TestClient, anonymous, set_peer, wait }
+import ./scenes {
+  add_coach, add_event, enter_field, expect_sheet_to_match, heats_of, line_up, mark, signed_in,
+  with_server,
+}
+
+with scenarios
+with Keys, KeyChecks = FakeKeys.with_keys([("DATABASE_URL", "".bytes)])
+
+const round_trip = 10ms
+
+// Enough for either request to finish before the other starts.
+const head_starts: List<Duration> = List.filled_by(61, at => round_trip * (at - 30) / 2)
+
+fn race(
+  head_start: Duration,
+  first: concurrent fn() -> Reply,
+  second: concurrent fn() -> Reply,
+) -> (Reply, Reply) {
+  set_peer("sql", :slow(round_trip))
+  replies = tasks.all(
+    () => {
+      if head_start < 0s { wait(0s - head_start) }
+      first()
+    },
+    () => {
+      if head_start > 0s { wait(head_start) }
+      second()
+    },
+  )
+  set_peer("sql", :ok)
+  replies
+}
+
+// Ann's athletes A to E are entered in an event on two lanes. `entry` is B's.
+data Meet { secretary: TestClient, ann: TestClient, event: Text, entry: Text }
+
+fn Meet.new() -> Meet {
+  secretary = signed_in("secretary")
+  (ann, event) = (add_coach(secretary, "ann"), add_event(secretary, 2))
+  entry = enter_field(ann, event, 5)[1]
+  Meet { secretary, ann, event, entry }
+}
+
+fn Meet.post(self, step: Str) -> Reply { @secretary.post("{@event}/{step}", "") }
+
+// Puts the event back as it began, and then takes these steps.
+fn Meet.start_again(self, steps: [Str]) {
+  expect @post("reopen").status() == 200
+  expect @secretary.put(@event, `{"name":"100 m","lanes":2}`).status() == 200
+  expect @ann.put(@entry, mark("59.50")).status() == 204
+  for step in steps { expect @post(step).status() == 200 }
+}
+
+fn Meet.revision(self) -> Int { @secretary.get("{@event}/heats").int_at("event.revision") }
+
+test "a scratch that races with publishing is missing from the sheet" {
+  with_server(() => {
+    meet = Meet()
+    var sheets_published = Set<Int>()
+    for head_start in head_starts {
+      meet.start_again(["seed"])
+      before = meet.revision()
+      (scratch, publish) =
+        race(head_start, () => meet.ann.delete(meet.entry), () => meet.post("publish"))
+      expect scratch.status() == 204 and publish.text_at("status") == "published"
+      expect line_up(meet.secretary, meet.event) == "A E | C D"
+      expect_sheet_to_match(meet.secretary, meet.event)
+      sheets_published.add(meet.revision() - before)
+    }
+
+    expect sheets_published == Set.of([1, 2])
+  })
+}
+
+test "a scratch that races with reopening leaves no heats and no sheet" {
+  with_server(() => {
+    meet = Meet()
+    var sheets_published = Set<Int>()
+    for head_start in head_starts {
+      meet.start_again(["seed", "publish"])
+      before = meet.revision()
+      (scratch, reopen) =
+        race(head_start, () => meet.ann.delete(meet.entry), () => meet.post("reopen"))
+      expect scratch.status() == 204 and reopen.text_at("status") == "open"
+
+      listed = meet.ann.get("{meet.event}/entries")
+      expect listed.text_at("event.status") == "open" and listed.int_at("entries.size") == 4
+      expect heats_of(meet.secretary, meet.event).is_empty()
+      expect anonymous().get("{meet.event}/sheet").status() == 404
+      sheets_published.add(meet.revision() - before)
+    }
+
+    expect sheets_published == Set.of([0, 1])
+  })
+}
+
+test "a change of lanes that races with seeding is either used or refused" {
+  with_server(() => {
+    meet = Meet()
+    var outcomes = Set<(Int, Int, Text)>()
+    for head_start in head_starts {
+      meet.start_again([])
+      (change, seed) = race(
+        head_start,
+        () => meet.secretary.put(meet.event, `{"name":"100 m","lanes":8}`),
+        () => meet.post("seed"),
+      )
+      lanes = meet.secretary.get("{meet.event}/heats").int_at("event.lanes")
+      expect seed.int_at("lanes") == lanes
+      outcomes.add((change.status(), lanes, line_up(meet.secretary, meet.event)))
+    }
+
+    expect outcomes == Set.of([(200, 8, "A B C D E"), (409, 2, "A | B E | C D")])
+  })
+}
+
+test "a corrected mark that races with seeding is either used or refused" {
+  with_server(() => {
+    meet = Meet()
+    var outcomes = Set<(Int, Text)>()
+    for head_start in head_starts {
+      meet.start_again([])
+      (correction, seed) =
+        race(head_start, () => meet.ann.put(meet.entry, mark("50.00")), () => meet.post("seed"))
+      expect seed.status() == 200
+      outcomes.add((correction.status(), line_up(meet.secretary, meet.event)))
+    }
+
+    expect outcomes == Set.of([(204, "B | A E | C D"), (409, "A | B E | C D")])
+  })
+}
+
+test "a sheet that's read during a reseed or a reopening is wholly the old one or the new one" {
+  is_scratch = each(true, false)
+  with_server(() => {
+    meet = Meet()
+    path = "{meet.event}/sheet"
+    var was_old = Set<Bool>()
+    for head_start in head_starts {
+      meet.start_again(["seed", "publish"])
+      before = anonymous().get(path).body
+      (during, _) = race(
+        head_start,
+        () => anonymous().get(path),
+        () => if is_scratch { meet.ann.delete(meet.entry) } else { meet.post("reopen") },
+      )
+      after = anonymous().get(path).body
+      expect before != after and (during.body == before or during.body == after)
+      was_old.add(during.body == before)
+    }
+
+    expect was_old.size == 2
+  })
+}
