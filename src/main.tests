@@ -476,22 +476,29 @@ test "a scratch that's retried after a lost reply or a crash reseeds once" {
 
 // ## Every route
 
-// Both clubs enter event 1, which is left open.
+// Both clubs enter event 1, which is left open, and event 2, which is seeded but not published.
 fn set_up_club(name: Str) -> Customer {
   secretary = signed_in("secretary")
   coach = add_coach(secretary, name)
   for athlete in ["{name} one", "{name} two"] { _ = enter(coach, "/events/1", athlete, "12.40") }
+  _ = secretary.post("/events/2/reopen", "")
+  for athlete in ["{name} three", "{name} four"] { _ = enter(coach, "/events/2", athlete, "25.10") }
+  _ = secretary.post("/events/2/seed", "")
   _ = coach.get("/athletes?after={coach.get("/athletes?limit=1").text_at("next")}")
   Customer {
     people: [coach],
     staff: [secretary],
-    staff_only: ["/coaches/*", "PUT /events/:id", "/events/:id/heats", "/events/:id/reopen"],
+    staff_only: [
+      "/coaches/*", "PUT /events/:id", "/events/:id/heats", "/events/:id/reopen",
+      "/events/:id/seed", "/events/:id/publish",
+    ],
   }
 }
 
-fn with_event(scene: fn()) {
+fn with_events(scene: fn()) {
   with_server(() => {
-    _ = add_event(signed_in("secretary"))
+    secretary = signed_in("secretary")
+    _ = (add_event(secretary), add_event(secretary))
     scene()
   })
 }
@@ -499,16 +506,12 @@ fn with_event(scene: fn()) {
 // This finds each route by itself, and fails if one club can see or change another's data.
 test "each route keeps clubs apart" {
   set_time_limit(5m)
-  access_test.run(with_event, set_up_club, [
+  access_test.run(with_events, set_up_club, [
     :shared("/clubs"),
     :shared("/meets/*"),
     :shared("GET /"),
 
-    // A published sheet is for everyone. "nothing is public until…" tests the others.
+    // A published sheet is for everyone. privacy.tests covers the others.
     :untested("GET /events/:id/sheet"),
-
-    // These only work once, and the scenes above test that a coach is refused.
-    :untested("POST /events/:id/seed"),
-    :untested("POST /events/:id/publish"),
   ])
 }
