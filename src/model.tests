@@ -1,0 +1,175 @@
+// Runs long series of requests on the real server and on a plain model of NOTES.md, which shares no
+// code with it. This covers loading and saving an event, where the proofs stop.
+import json { Json }
+import keys { FakeKeys }
+import random { Rng }
+import server/scenarios { Reply, TestClient, anonymous }
+import ./scenes {
+  add_coach, add_event, expect_sheet_to_match, heats_of, mark, named, signed_in, with_server,
+}
+
+with scenarios
+with Keys, KeyChecks = FakeKeys.with_keys([("DATABASE_URL", "".bytes)])
+
+// Callers 0 and 1 are coaches, whose athletes have the even ids and the odd ones.
+const secretary = 2
+const athletes = 10
+const times: [Str] = ["9.90", "10.00", "1:00.00", "NT"]  // fastest first
+
+type Action =
+  | enter(athlete: Int, time: Int)
+  | scratch(athlete: Int)
+  | set_lanes(Int)
+  | seed
+  | publish
+  | reopen
+
+// Returns a caller and an action, which is usually one that they may take.
+fn choose(edit rng: Rng) -> (Int, Action) {
+  athlete = rng.between(1, athletes)
+  (usual, action): (Int, Action) = match rng.below(16) {
+    0..=7 => (athlete % 2, :enter(athlete, rng.below(times.size)))
+    8 | 9 => (athlete % 2, :scratch(athlete))
+    10 => (secretary, :set_lanes(rng.between(1, 4)))
+    11 => (secretary, :seed)
+    12 | 13 => (secretary, :publish)
+    else => (secretary, :reopen)
+  }
+
+  (if rng.chance(0.25) { rng.below(3) } else { usual }, action)
+}
+
+fn send(client: TestClient, event: Str, action: Action) -> Reply {
+  match action {
+    :enter(athlete, time) => client.put("{event}/entries/{athlete}", mark(times[time]))
+    :scratch(athlete) => client.delete("{event}/entries/{athlete}")
+    :set_lanes(lanes) =>
+      client.put(event, json.object().put("name", "100 m").put("lanes", lanes).finish())
+    :seed => client.post("{event}/seed", "")
+    :publish => client.post("{event}/publish", "")
+    :reopen => client.post("{event}/reopen", "")
+  }
+}
+
+type Stage = open | seeded | published
+
+data Model {
+  lanes: Int = 2,
+  stage: Stage = :open,
+  revision: Int = 0,
+  entries: Map<Int, Int> = Map(),  // each athlete's position in `times`
+}
+
+// Returns the status that the server should reply with.
+fn Model.apply(edit self, caller: Int, action: Action) -> Int {
+  match action {
+    :enter(_, _) if caller == secretary => return 403
+    :enter(athlete, _) if athlete % 2 != caller => return 404
+    :enter(athlete, time) => {
+      if @stage != :open { return 409 }
+      @entries[athlete] = time
+      return 204
+    }
+    :scratch(athlete) => {
+      if not may_see(caller, athlete) or @entries.swap_remove(athlete) is none { return 404 }
+      if @stage == :published { @revision += 1 }
+      return 204
+    }
+    _ if caller != secretary => return 403
+    :set_lanes(lanes) => {
+      if @stage != :open { return 409 }
+      @lanes = lanes
+    }
+    :seed => {
+      if @stage != :open or @entries.is_empty() { return 409 }
+      @stage = :seeded
+    }
+    :publish => {
+      if @stage == :open { return 409 }
+      if @stage == :seeded { @revision += 1 }
+      @stage = :published
+    }
+    :reopen => @stage = :open
+  }
+
+  200
+}
+
+fn may_see(caller: Int, athlete: Int) -> Bool { caller == secretary or athlete % 2 == caller }
+
+data ListedEntry is Json { athlete: Text, mark: Text }
+data EntryList is Json { entries: List<ListedEntry> }
+
+fn Model.listed_for(self, caller: Int) -> List<(Text, Text)> {
+  @entries.entry_list()
+    .filter(entry => may_see(caller, entry.key))
+    .map(entry => ("{entry.key}", copy times[entry.value]))
+    .sorted()
+}
+
+fn Model.expect_entries(self, clients: [TestClient], event: Str) {
+  for caller, client in clients {
+    reply = client.get("{event}/entries")
+    listed = json.decode<EntryList>(reply.body).entries.map(entry => (entry.athlete, entry.mark))
+    expect listed.sorted() == @listed_for(caller)
+    expect reply.text_at("event.status") == @stage.name and reply.int_at("event.lanes") == @lanes
+    expect reply.int_at("event.revision") == @revision
+  }
+}
+
+// Deals the marks out by hand, since luck only decides which of two tied athletes has a seed.
+fn Model.expect_heats(self, client: TestClient, event: Str) {
+  heats = heats_of(client, event)
+  if @stage == :open {
+    expect heats.is_empty()
+    return
+  }
+
+  starters = heats.flat_map(heat => heat.lanes.map(lane => (lane.athlete, lane.mark)))
+  expect starters.sorted() == @listed_for(secretary)
+  expect heats.size == @entries.size.ceil_div(@lanes)
+
+  var dealt = List.filled(heats.size, List<(Int, Text)>()), heat = 0, step = 1
+  for at, time in @entries.values().sorted() {
+    dealt[heat].push((at + 1, times[time]))
+    if 0 <= heat + step < heats.size { heat += step } else { step = -step }
+  }
+
+  for at, drawn in heats {
+    expect drawn.lanes.map(lane => (lane.seed, lane.mark)).sorted() == dealt[at]
+    expect drawn.lanes.all(lane => 1 <= lane.lane <= @lanes)
+  }
+}
+
+test "the server agrees with a plain model of two events" {
+  set_time_limit(5m)
+  var rng = random.new(each(0..3))
+  with_server(() => {
+    official = signed_in("secretary")
+    clients = [add_coach(official, "ann"), add_coach(official, "bo"), official]
+    events = [add_event(official, 2), add_event(official, 2)]
+    for id in 1..=athletes {
+      expect clients[id % 2].post("/athletes", named("{id}")).int_at("id") == id
+    }
+
+    var models = [Model {}, Model {}], published_reseeds = 0
+    for _ in 0..200 {
+      (at, (caller, action)) = (rng.below(2), choose(edit rng))
+      status = models[at].apply(caller, action)
+      expect send(clients[caller], events[at], action).status() == status
+      if status == 204 and models[at].stage == :published { published_reseeds += 1 }
+
+      for which, model in models {
+        model.expect_entries(clients, events[which])
+        model.expect_heats(official, events[which])
+        if model.stage == :published {
+          expect_sheet_to_match(official, events[which])
+        } else {
+          expect anonymous().get("{events[which]}/sheet").status() == 404
+        }
+      }
+    }
+
+    expect published_reseeds > 0  // The series got as far as the deepest state.
+  })
+}
