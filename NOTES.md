@@ -2,9 +2,10 @@
 
 ## Open questions
 - **Which lanes belong to which rank group?** The spec doesn't say. On eight lanes, a heat's four fastest draw lanes 3 to 6, the next two draw 2 and 7, and the last two draw 1 and 8. That's used for races round a bend too, though some rule books favour the outer lanes there.
-- **May a published heat sheet show marks?** A coach sees only their own club's entries, but a heat sheet is for everyone. It shows each athlete's name, club and mark, as printed ones do. Until it's published, nothing of one club's is shown to another.
+- **May a published heat sheet show marks?** A coach sees only their own club's entries, but a heat sheet is for everyone. It shows each athlete's name, club and mark, as printed ones do. Until it's published, nothing of one club's entries is shown to another.
 - **How much should a late scratch change?** The event is seeded afresh, with a new draw, so anyone's heat and lane may change.
 - **Who should hear that an event is too large?** Refusing its 1,001st entry would tell that coach how many the other clubs had entered. So the entry is taken, and it's the secretary who is refused, at seeding.
+- **Do two small hints about other clubs matter?** Athletes' ids come from one counter, so the gaps in a club's ids say how many athletes the others have listed, though not who they are or what they've entered. Random ids would hide that, and be harder to type. And every coach sees that an event is seeded, which means that it had 1 to 1,000 entries.
 
 ## Rules that must always hold
 1. Every entered athlete is in exactly one heat and one lane, and no lane is used twice in a heat. That's still so after a scratch, and a scratched athlete is in none.
@@ -13,6 +14,7 @@
 4. Nobody is seeded behind a slower athlete. Clubmates are separated only by exchanging athletes whose marks are identical.
 5. An athlete draws only from the lanes of their rank group, so the fastest get the centre lanes.
 6. A coach sees and changes only their own club's entries, and only the secretary seeds and publishes.
+7. Until a sheet is published, nothing that's sent to a coach or the public depends on another club's entries in it. That includes refusals and the revision number, though not whether the secretary has seeded it.
 
 ## Other rules
 - A mark is a time, to the hundredth, of under 1,000 minutes. `11.2` and `11.20` are identical. Athletes with no time are seeded last, and count as having identical marks.

@@ -64,23 +64,37 @@ Bodies are JSON. A mark is a time such as `"10.85"` or `"1:58.40"`, or `"NT"` fo
 
 ## What's proved, and what's tested
 
-**Proved,** for any field, any number of lanes and any draw:
+**Proved about seeding,** for any field, any number of lanes and any draw:
 - Seeding puts every entered athlete in exactly one heat and one lane, in the fewest heats that will hold them, and uses no lane twice in a heat.
 - Heat sizes differ by at most one.
 - An athlete's heat is the one that serpentine order gives to their seed position.
 - Nobody is seeded behind a slower athlete, and separating clubmates leaves the same mark at every seed position.
-- Each athlete's lane is one of their rank group's, and a faster group's lanes are nearer the centre than a slower one's.
-- Every change that the server makes to an event keeps those rules, so a scratch leaves a seeded event correctly seeded, without that athlete.
-- A change that's made for one club never adds, alters or removes another club's entry.
+- The search that separates clubmates is given each entry's real club and mark, and the order that it proposes is the one that's used.
+- Each athlete's lane is one of their rank group's, as NOTES.md lists them, and a faster group's lanes are nearer the centre than a slower one's.
 
-Those proofs are about an event as it's held in memory, for calls that finish. Locking, loading and saving it are only tested.
+**Proved about every change** that the server makes to an event, all of which go through src/locked_field.stet:
+- A seeded event stays correctly seeded, with each athlete who is still entered and nobody else.
+- A coach's change never adds, alters or removes another club's entry. Nor does it seed, publish or reopen the event, or alter its name or its lanes.
+- The secretary's change never adds an entry or alters a mark.
+- While an event is seeded, its name and lanes are fixed, its entries can only be scratched, and nobody's heat or lane moves without a scratch.
+- The revision number rises by one when a draw is published or a published event is reseeded, and otherwise stays as it is.
+
+**Proved about each of today's changes:**
+- An open event takes a club's entries, up to 200, and its corrections. An entry's club or the secretary can always scratch it. Neither change touches another entry.
+- The secretary can seed an open event of 1 to 1,000 entries, publish a seeded one, correct an open one and reopen any. Each of those keeps the entries, and publishing keeps the draw.
+- Whether a coach's entry or scratch is accepted, and the words of a refusal, don't depend on other clubs' entries. That takes it as given that the route has already refused to enter another club's athlete, which is tested.
+
+Those proofs are about an event as it's held in memory, for calls that finish. Locking, loading and saving it are only tested, and so is finding who the caller is.
 
 **Checked at run time.** The database refuses a lane that's used twice in a heat, and an entry of another club's athlete. After each change, the stored rows are read back, and a seeded event has to have one place for each entry.
 
 **Only tested:**
+- That no other reply gives away a club's unpublished entries. Scenes are played twice, with and without an entry or a scratch, and every route has to send another coach and the public the same bytes. They cover open, full, seeded and reopened events, and a sheet that's published after a scratch. They don't compare how long a reply takes, and NOTES.md lists two things that a coach can still learn.
 - How well clubmates are separated. It's a search, which matches an exhaustive one on a thousand fields of up to 12. On a larger field it may miss the best order, though it leaves no single exchange that would help.
-- That ties and lane draws are fair, and which lanes make up each group.
-- Sign-in, roles, finding a coach's club, and that a coach sees only their own club's entries.
-- Reading marks, and that the pages show what was drawn, and only once it's published.
-- Callers who act at the same time, and a scratch that's retried after a crash or a lost reply.
+- That ties are fair, that lane draws are fair on eight lanes and reach all of a group's lanes on any track, and that each seeding, each scratch and each heat has a draw of its own.
+- Sign-in, roles, and finding a coach's club.
+- That what's saved and read back agrees with a plain model of the rules, over hundreds of requests.
+- Reading marks. That the pages show what was drawn, with each athlete's club, only once it's published, and with no markup from a name.
+- Callers who act at the same time: scratches with each other, with publishing and with reopening; an entry, a corrected mark or a change of lanes with seeding; and reading a sheet with a reseed or a reopening. Those run on one copy of the server.
+- A scratch that's retried after a crash or a lost reply.
 - The largest event, of 1,000 entries, which test/largest_event.py runs through the built server.
