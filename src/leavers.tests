@@ -1,8 +1,10 @@
 // What's left of a coach's access once it has been taken away.
 import keys { FakeKeys }
+import sql
 import tasks
 import server/scenarios { Reply, TestClient, wait }
-import ./scenes { add_coach, named, new_coach, signed_in, with_server }
+import server/test_db
+import ./scenes { add_coach, add_event, enter, mark, named, new_coach, signed_in, with_server }
 
 with scenarios
 with Keys, KeyChecks = FakeKeys.with_keys([("DATABASE_URL", "".bytes)])
@@ -54,5 +56,60 @@ test "a new coach isn't sent the replies that were kept for a removed one of the
     second = signed_in("ann").with_header("idempotency-key", "1").post("/athletes", named("Sam"))
     expect second.int_at("id") != first.int_at("id")
     expect bo.get("/athletes").int_at("items.size") == 1
+  })
+}
+
+// Each kind of request that reaches a club's rows. Athlete 1 is Ann's, and 2 is Bo's.
+fn requests_about(athlete: Int) -> List<(Text, Text, Text)> {
+  [
+    ("GET", "/athletes", named("Ignored")),
+    ("POST", "/athletes", named("Sam")),
+    ("PUT", "/athletes/{athlete}", named("Sam")),
+    ("GET", "/events/1/entries", named("Ignored")),
+    ("PUT", "/events/1/entries/{athlete}", mark("19.99")),
+    ("DELETE", "/events/1/entries/{athlete}", named("Ignored")),
+  ]
+}
+
+data Clubs { secretary: TestClient, ann: TestClient }
+
+fn Clubs.new() -> Clubs {
+  secretary = signed_in("secretary")
+  (ann, bo, event) = (add_coach(secretary, "ann"), add_coach(secretary, "bo"), add_event(secretary))
+  _ = (enter(ann, event, "Zoe", "12.40"), enter(bo, event, "Yan", "12.90"))
+  Clubs { secretary, ann }
+}
+
+fn stored_rows() -> List<List<Text?>> {
+  test_db.rows("select * from athlete left join entry on athlete_id = id order by id")
+}
+
+test "whoever replaces a removed coach, a request that the coach had begun is refused" {
+  (name, club_id) = (each("ann", "cy"), each(1, 2))
+  (method, path, body) = requests_about(club_id)[each(0..6)]
+  with_server(() => {
+    clubs = Clubs()
+    before = stored_rows()
+    reply = held_back(
+      clubs.ann,
+      slow => slow.call(method, path, body),
+      () => replace_ann(clubs.secretary, name, club_id),
+    )
+    expect reply.status() == 401 and stored_rows() == before
+  })
+}
+
+test "whoever replaces a removed coach, their first use of a key is carried out" {
+  (name, club_id, athlete) = (each("ann", "cy"), each(1, 2), each("Sam", "Kim"))
+  with_server(() => {
+    clubs = Clubs()
+    _ = clubs.ann.with_header("idempotency-key", "1").post("/athletes", named("Sam"))
+    replace_ann(clubs.secretary, name, club_id)
+
+    successor = signed_in(name).with_header("idempotency-key", "1")
+    for _ in 0..2 {
+      reply = successor.post("/athletes", named(athlete))
+      expect reply.status() == 201 and reply.int_at("id") == 4
+    }
   })
 }
