@@ -26,7 +26,7 @@
 - A published sheet shows a reseed at once. Its revision number rises with each draw that's published, and is 0 before the first, so it gives away no earlier scratch. A reopened event has to be seeded and published again.
 - A coach learns their athletes' heats and lanes from the published sheet.
 - There's one secretary, who signs in as `secretary`, runs every meet and enters no marks. To change that password, restart with another SECRETARY_PASSWORD.
-- A club may have several coaches. For a forgotten password, the secretary removes the coach and adds them again, and the club keeps its entries.
+- A club may have several coaches. For a forgotten password, the secretary removes the coach and adds them again, and the club keeps its entries. That's a new account, which has none of the old one's sessions or idempotency keys.
 - A session lasts 30 days, or until it's been unused for 12 hours, its password changes or its coach is removed.
 - Another club's athlete or entry gets 404, as if it didn't exist.
 - A name has up to 100 characters. Two clubs can't share one, and nor can two events of a meet. Two athletes can.

@@ -49,7 +49,7 @@ pub fn User.of_secretary(_: Secretary) -> User { User { actor: :secretary } }
 fn find_actor(edit tx: Tx, caller: SignedIn<Text>) -> Actor {
   if caller.role == Int(Role.secretary) { return :secretary }
   club_id = tx.one<Int>("""
-    select club_id from {accounts()} where name = {caller.id} and club_id is not null
+    select club_id from {accounts()} where id = {caller.id} and club_id is not null
     """)
   :coach(club_id else fail error.new(401, "That account has been removed."))
 }
@@ -60,7 +60,7 @@ pub type Accounts {}
 
 Accounts is tables.Shared {
   name = "account"
-  fixed = ["name", "role", "club_id"]
+  fixed = ["name", "number", "role", "club_id"]
 }
 
 // Everyone's, with their password hashes. package.stet lets only accounts.stet call this.

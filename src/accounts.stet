@@ -28,20 +28,23 @@ pub fn add_routes(edit router: http.Router<Text>) {
   router.change("DELETE /coaches/:name", remove_coach)
 }
 
-data Account is Row { name: Text, role: Role, password_hash: Text }
+// A name is only for signing in, since a removed coach's may be given to someone else. Sessions,
+// callers and idempotency keys go by the id, which is never used again.
+data Account is Row { id: Text, role: Role, password_hash: Text }
 
-fn find_account(name: Str) -> Account? {
-  db.one<Account>("select name, role, password_hash from {access.accounts()} where name = {name}")
+fn find_by_id(id: Str) -> Account? {
+  db.one<Account>("select id, role, password_hash from {access.accounts()} where id = {id}")
 }
 
-fn find_credentials(name: Str) -> (Text, Text)? {
-  found = try find_account(name.lower_ascii())
-  (found.name, found.password_hash)
+fn find_by_name(name: Str) -> Account? {
+  db.one<Account>("select id, role, password_hash from {access.accounts()} where name = {name}")
 }
+
+fn Account.credentials(take self) -> (Text, Text) { (@id, @password_hash) }
 
 // Makes the secretary's account, or gives it a new password if the setting has changed.
 pub fn set_up_secretary() {
-  last = find_account(secretary_name)?.password_hash
+  last = find_by_name(secretary_name)?.password_hash
   hash = match last {
     some(stored) =>
       account.hash_env_password_if_changed("SECRETARY_PASSWORD", password_rules, stored) else return
@@ -57,16 +60,19 @@ pub fn set_up_secretary() {
 
 // Says whose session a request has. A session ends when its account's password changes.
 pub fn identify(request: http.SignInRequest) -> auth.SignIn<Text> {
-  session.identify(request, session_rules, name => {
-    found = find_account(name) else return session.Account<Text>.unknown
-    session.Account<Text>.found(session.Stamp { hash: found.password_hash }, name, Int(found.role))
+  session.identify(request, session_rules, id => {
+    found = find_by_id(id) else return session.Account<Text>.unknown
+    session.Account<Text>.found(session.Stamp { hash: found.password_hash }, id, Int(found.role))
   })
 }
 
 data Login is Json { name: Text, password: Password }
 
 fn log_in(_: Anyone<NoLimit>, request: Request, login: Login) -> Response {
-  user = account.authenticate(request, login.name, login.password, name => find_credentials(name))
+  user = account.authenticate(request, login.name, login.password, name => {
+    find_by_name(name.lower_ascii())?.credentials()
+  })
+
   session.begin(request, user, session_rules, http.empty(201))
 }
 
@@ -88,10 +94,10 @@ fn change_password(caller: SignedIn<Text>, request: Request, change: PasswordCha
     change.old_password,
     change.new_password,
     password_rules,
-    name => find_credentials(name),
-    (name, old_hash, new_hash) => db.transaction(tx => tx.must_change("""
+    id => find_by_id(id)?.credentials(),
+    (id, old_hash, new_hash) => db.transaction(tx => tx.must_change("""
       update {access.accounts()} set password_hash = {new_hash}
-      where name = {name} and password_hash = {old_hash}
+      where id = {id} and password_hash = {old_hash}
       """)),
   )
   session.begin(request, user, session_rules, http.empty(200))

@@ -88,5 +88,19 @@ pub Migrations is db.Schema {
           constraint lane_used_once unique (event_id, heat, lane) deferrable initially deferred)
         """,
     ),
+
+    // An id is like `7-ann`, so that the audit log says who it was. An older account has no number,
+    // and keeps its name as its id, along with its sessions. No name begins with a digit.
+    db.step(
+      "add_account_id",
+      """
+        alter table account add column number bigint;
+        create sequence account_number owned by account.number;
+        alter table account
+          alter column number set default nextval('account_number'),
+          add column id text not null unique
+            generated always as (coalesce(number::text || '-', '') || name) stored
+        """,
+    ),
   ]
 }

@@ -1,6 +1,5 @@
 // What's left of a coach's access once it has been taken away.
 import keys { FakeKeys }
-import sql
 import tasks
 import server/scenarios { Reply, TestClient, wait }
 import server/test_db
