@@ -112,3 +112,25 @@ test "whoever replaces a removed coach, their first use of a key is carried out"
     }
   })
 }
+
+test "once a session has ended, a change that it had begun isn't saved" {
+  is_new_password = each(false, true)
+  (method, path, body) = requests_about(1).filter(request => request.0 != "GET")[each(0..4)]
+  with_server(() => {
+    (clubs, elsewhere) = (Clubs(), signed_in("ann"))
+    change = `{"old_password":"the password of ann","new_password":"known only to ann"}`
+    before = stored_rows()
+    reply = held_back(
+      clubs.ann,
+      slow => slow.call(method, path, body),
+      () => {
+        if is_new_password {
+          expect elsewhere.put("/password", change).status() == 200
+        } else {
+          expect clubs.ann.delete("/session").status() == 204
+        }
+      },
+    )
+    expect reply.status() == 401 and stored_rows() == before
+  })
+}
