@@ -27,7 +27,7 @@
 - A coach learns their athletes' heats and lanes from the published sheet.
 - There's one secretary, who signs in as `secretary`, runs every meet and enters no marks. To change that password, restart with another SECRETARY_PASSWORD.
 - A club may have several coaches. For a forgotten password, the secretary removes the coach and adds them again, and the club keeps its entries. That's a new account, which has none of the old one's sessions or idempotency keys.
-- A session lasts 30 days, or until it's been unused for 12 hours, its password changes or its coach is removed.
+- A session lasts 30 days, or until it's been unused for 12 hours, its password changes or its coach is removed. A request that began a few seconds before that may still finish, but a coach's change whose body was still being sent isn't saved.
 - Another club's athlete or entry gets 404, as if it didn't exist.
 - A name has up to 100 characters. Two clubs can't share one, and nor can two events of a meet. Two athletes can.
 - A club can list 10,000 athletes, and enter 200 in an event. An event can be seeded with 1,000 entries. With more, the secretary gets 409 until enough are scratched.

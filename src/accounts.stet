@@ -100,6 +100,9 @@ fn change_password(caller: SignedIn<Text>, request: Request, change: PasswordCha
       where id = {id} and password_hash = {old_hash}
       """)),
   )
+
+  // The new hash stops their next request. This also stops a change that's already under way.
+  session.end_all(caller.id)
   session.begin(request, user, session_rules, http.empty(200))
 }
 
