@@ -31,4 +31,5 @@
 - Another club's athlete or entry gets 404, as if it didn't exist.
 - A name has up to 100 characters. Two clubs can't share one, and nor can two events of a meet. Two athletes can.
 - A club can list 10,000 athletes, and enter 200 in an event. An event can be seeded with 1,000 entries. With more, the secretary gets 409 until enough are scratched.
+- A coach can send 20,000 changes with an `idempotency-key` in any 24 hours, counting repeats and refusals. More get 429, but a change without a key is still taken. Each copy of the server counts by itself, from when it starts.
 - Clubs, athletes, meets and events are never deleted, and clubs and meets can't be renamed.

@@ -4,6 +4,7 @@ import error
 import sql { Row }
 import server/db { Tx }
 import server/http { SignedIn }
+import server/rate
 import server/row_ids
 import server/tables
 import server/verbs
@@ -25,6 +26,8 @@ pub check User { pub readonly actor: Actor }
 pub User is verbs.Caller<Text> {
   checks = ["account"]
 
+  fn enter(by: SignedIn<Text>, request: http.Request) { limit_keys(by, request) }
+
   fn admit(take by: SignedIn<Text>, _given: (), edit tx: Tx) -> User {
     User { actor: find_actor(edit tx, by) }
   }
@@ -35,6 +38,8 @@ pub check Coach { pub readonly club_id: Int }
 
 pub Coach is verbs.Caller<Text> {
   checks = ["coach"]
+
+  fn enter(by: SignedIn<Text>, request: http.Request) { limit_keys(by, request) }
 
   fn admit(take by: SignedIn<Text>, _given: (), edit tx: Tx) -> Coach {
     :coach(club_id) = find_actor(edit tx, by) else fail error.forbidden("Only a coach may do that.")
@@ -52,6 +57,15 @@ fn find_actor(edit tx: Tx, caller: SignedIn<Text>) -> Actor {
     select club_id from {accounts()} where id = {caller.id} and club_id is not null
     """)
   :coach(club_id else fail error.new(401, "That account has been removed."))
+}
+
+// A change's idempotency key is stored for a day, so without a limit one coach could fill the disk.
+// This is enough to list the largest club, and enter a full team in 50 events.
+const keyed_changes = rate.Rate { name: "keyed changes", n: 20_000, per: 24h }
+
+fn limit_keys(caller: SignedIn<Text>, request: http.Request) {
+  if caller.role == Int(Role.secretary) or request.method == "GET" { return }
+  if request.header("idempotency-key") is not none { rate.enforce(keyed_changes, caller.id) }
 }
 
 // ## Accounts and clubs
