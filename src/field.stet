@@ -231,6 +231,9 @@ fn places_for(entries: Map<Int, Entry>, lane_count: LaneCount, luck: u64) -> Map
     given_luck == luck and every entrant in given { is_entered(entrant, entries) }
   }
 
+  // Its order of ties and its lane draws are the ones that are kept.
+  claim any seeding.seed returned drawn { records(result, drawn) }
+
   entrants = entrants_of(entries)
   sheet = seeding.seed(entrants, lane_count, luck)
   spec ranked = sheet.map(seeded => seeded.entrant)

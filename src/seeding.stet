@@ -41,6 +41,12 @@ pub fn seed(entrants: [Entrant], lane_count: LaneCount, luck: u64) -> List<Seede
     every b in 1..=heat_count { heat_size(result, a) <= heat_size(result, b) + 1 }
   }
 
+  // Clubmates are separated for the real heats, and the search's order is the one that's seeded.
+  claim before clubmates.arrange(_, _, searched_heats, _) { searched_heats == heat_count }
+  claim any clubmates.arrange returned proposed {
+    every at, seeded in result { proposed.get(at) == seeded.entrant.club_id }
+  }
+
   var rng = random.new(luck)
   ranked = separate_clubmates(rank(entrants, edit rng), lane_count, edit rng)
   sheet = place(ranked, lane_count, edit rng)
