@@ -139,12 +139,13 @@ pub fn meets() -> sql.Rows<Meets> { Meets.rows().read_only() }
 
 pub fn editable_meets(_: Secretary) -> sql.Writable<Meets, sql.Everyone> { Meets.rows() }
 
-// No statement may update the columns that seeding depends on. Only locked_field.stet changes them.
+// No statement may update an event, so that every change is one that locked_field.stet's claims
+// cover.
 pub type Events {}
 
 Events is tables.Shared {
   name = "event"
-  fixed = ["meet_id", "lanes", "status", "revision"]
+  fixed = ["meet_id", "name", "lanes", "status", "revision"]
 }
 
 pub Events is row_ids.Table {
