@@ -95,7 +95,7 @@ Those proofs are about an event as it's held in memory, for calls that finish. L
 - Sign-in, roles, and finding a coach's club.
 - That what's saved and read back agrees with a plain model of the rules, over hundreds of requests.
 - Reading marks. That the pages show what was drawn, with each athlete's club, only once it's published, and with no markup from a name.
-- Callers who act at the same time: scratches with each other, with publishing and with reopening; an entry, a corrected mark or a change of lanes with seeding; and reading a sheet with a reseed or a reopening. Those run on one copy of the server.
+- Callers who act at the same time: scratches with each other, with publishing and with reopening; an entry, a corrected mark or a change of lanes with seeding; and reading a sheet with a reseed or a reopening. Those run on one copy of the server, and test/two_copies.py races entries, seeding and scratches through two.
 - A scratch that's retried after a crash or a lost reply.
 - The largest event, of 1,000 entries, which test/largest_event.py runs through the built server.
 - The limit on a coach's idempotency keys, and that the largest club fits in it, in test/idempotency_keys.py.

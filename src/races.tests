@@ -135,6 +135,24 @@ test "a corrected mark that races with seeding is either used or refused" {
   })
 }
 
+test "a new entry that races with seeding is either seeded or refused" {
+  with_server(() => {
+    meet = Meet()
+    var outcomes = Set<(Int, Int, Text)>()
+    for head_start in head_starts {
+      meet.start_again([])
+      expect meet.ann.delete(meet.entry).status() == 204
+      (entry, seed) =
+        race(head_start, () => meet.ann.put(meet.entry, mark("59.50")), () => meet.post("seed"))
+      expect seed.status() == 200
+      entered = meet.ann.get("{meet.event}/entries").int_at("entries.size")
+      outcomes.add((entry.status(), entered, line_up(meet.secretary, meet.event)))
+    }
+
+    expect outcomes == Set.of([(204, 5, "A | B E | C D"), (409, 4, "A E | C D")])
+  })
+}
+
 test "a sheet that's read during a reseed or a reopening is wholly the old one or the new one" {
   is_scratch = each(true, false)
   with_server(() => {
