@@ -43,7 +43,7 @@ The sheet is now at http://127.0.0.1:8080/events/1/sheet.
 |-|-|-|
 | Anyone | `GET /`, `/meets/:id/sheets`, `/events/:id/sheet` | Web pages of what's published |
 | Anyone | `POST /session` with `name`, `password` | Signs in, and returns a bearer `token` |
-| Anyone | `GET /healthz` | Says that the server is ready |
+| Anyone | `GET /healthz` | Says that the server is up, without asking the database |
 | Both roles | `DELETE /session` | Signs out |
 | Both roles | `GET /clubs`, `/meets`, `/meets/:id/events` | Lists them |
 | Both roles | `GET /events/:id/entries` | Lists the club's entries, or all of them for the secretary |
@@ -84,15 +84,15 @@ Bodies are JSON. A mark is a time such as `"10.85"` or `"1:58.40"`, or `"NT"` fo
 - The secretary can seed an open event of 1 to 1,000 entries, publish a seeded one, correct an open one and reopen any. Each of those keeps the entries, and publishing keeps the draw.
 - Whether a coach's entry or scratch is accepted, and the words of a refusal, don't depend on other clubs' entries. That takes it as given that the route has already refused to enter another club's athlete, which is tested.
 
-Those proofs are about an event as it's held in memory, for calls that finish. Locking, loading and saving it are only tested, and so is finding who the caller is.
+Those proofs are about an event as it's held in memory, for calls that finish. They don't cover an athlete's name, which a coach can change at any time. Locking, loading and saving an event are only tested, and so is finding who the caller is.
 
 **Checked at run time.** The database refuses a lane that's used twice in a heat, and an entry of another club's athlete. After each change, the stored rows are read back, and a seeded event has to have one place for each entry.
 
 **Only tested:**
-- That no other reply gives away a club's unpublished entries. Scenes are played twice, with and without an entry or a scratch, and every route has to send another coach and the public the same bytes. They cover open, full, seeded and reopened events, and a sheet that's published after a scratch. They don't compare how long a reply takes, and NOTES.md lists two things that a coach can still learn.
+- That no other reply gives away a club's unpublished entries. Scenes are played twice, with and without an entry or a scratch, and every route has to send another coach and the public the same bytes. They cover open, full, seeded and reopened events, and a sheet that's published after a scratch. They don't compare how long a reply takes, and NOTES.md lists what a coach can still learn.
 - How well clubmates are separated. It's a search, which matches an exhaustive one on a thousand fields of up to 12. On a larger field it may miss the best order, though it leaves no single exchange that would help.
 - That ties are fair, that lane draws are fair on eight lanes and reach all of a group's lanes on any track, and that each seeding, each scratch and each heat has a draw of its own.
-- Sign-in, roles, and finding a coach's club.
+- Sign-in, roles, and finding a coach's club. That a removed coach's unfinished request is refused, and that a new coach of the same name gets none of their access or replies.
 - That what's saved and read back agrees with a plain model of the rules, over hundreds of requests.
 - Reading marks. That the pages show what was drawn, with each athlete's club, only once it's published, and with no markup from a name.
 - Callers who act at the same time: scratches with each other, with publishing and with reopening; an entry, a corrected mark or a change of lanes with seeding; and reading a sheet with a reseed or a reopening. Those run on one copy of the server, and test/two_copies.py races entries, seeding and scratches through two.

@@ -175,7 +175,7 @@ pub fn Field.publish(edit self, actor: Actor) {
     @event == Event { ..old @event, status: :published, revision: @event.revision }
   }
 
-  // What's published is the draw that the secretary saw.
+  // Publishing doesn't draw again.
   claim @entries == old @entries and @places == old @places
 
   actor.check_secretary()

@@ -68,7 +68,7 @@ fn keep_rules(
     field.places == (old field).places or field.entries.size < (old field).entries.size
   }
 
-  // The revision rises exactly when there's a new sheet to see, so two sheets never share one.
+  // The revision rises exactly when a new draw is published, so no two of those share one.
   claim if succeeds {
     field.event.revision == (old field).event.revision + Int(has_new_sheet(old field, field))
   }
