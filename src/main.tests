@@ -407,6 +407,19 @@ test "an event's name and lanes can be changed until it's seeded" {
   })
 }
 
+test "an event can keep its own name, but can't take another's" {
+  with_server(() => {
+    secretary = signed_in("secretary")
+    _ = add_event(secretary)
+    second = "/events/{secretary.post("/meets/1/events", named("200 m")).int_at("id")}"
+    refusal = secretary.put(second, `{"name":"100 m","lanes":8}`)
+    expect refusal.status() == 409 and refusal.text_at("code") == "name_taken"
+
+    kept = secretary.put(second, `{"name":"200 m","lanes":6}`)
+    expect kept.status() == 200 and kept.int_at("lanes") == 6
+  })
+}
+
 // ## Several callers at once, and failures
 
 test "an entry that races with seeding is either seeded or refused" {
