@@ -3,7 +3,7 @@ import keys { FakeKeys }
 import sql
 import tasks
 import server/access_test { Customer }
-import server/scenarios { TestClient, anonymous, as_user, kill, start }
+import server/scenarios { Reply, TestClient, anonymous, as_user, kill, start }
 import ./scenes {
   ShownHeat, add_coach, add_event, enter, enter_field, expect_sheet_to_match, heats_of, line_up,
   log_in, mark, named, new_coach, password_of, signed_in, with_rows, with_server,
@@ -73,17 +73,21 @@ test "only the secretary manages clubs and coaches" {
   })
 }
 
+fn is_name_taken(reply: Reply) -> Bool {
+  reply.status() == 409 and reply.text_at("code") == "name_taken"
+}
+
 test "a club or a coach needs a name of their own" {
   with_server(() => {
     secretary = signed_in("secretary")
     _ = add_coach(secretary, "ann")
-    expect secretary.post("/clubs", named("ann's club")).status() == 409
+    expect is_name_taken(secretary.post("/clubs", named("ann's club")))
     for name in ["", " Harriers", "a\nb"] {
       expect secretary.post("/clubs", named(name)).status() == 400
     }
 
     for name in ["ann", "secretary"] {
-      expect secretary.post("/coaches", new_coach(name, 1)).status() == 409
+      expect is_name_taken(secretary.post("/coaches", new_coach(name, 1)))
     }
 
     for name in ["", "Bo", "..", "key:1"] {
@@ -138,7 +142,7 @@ test "the secretary adds meets and events, and coaches see them" {
 
     expect ann.post("/meets", `{"name":"Ann's Open","day":"2027-03-06"}`).status() == 403
     expect ann.post("/meets/1/events", named("400 m")).status() == 403
-    expect secretary.post("/meets/1/events", named("100 m")).status() == 409
+    expect is_name_taken(secretary.post("/meets/1/events", named("100 m")))
     expect secretary.post("/meets/2/events", named("100 m")).status() == 404
     expect secretary.post("/meets/1/events", `{"name":"400 m","lanes":0}`).status() == 400
     expect secretary.post("/meets/1/events", `{"name":"400 m","lanes":21}`).status() == 400
@@ -412,8 +416,7 @@ test "an event can keep its own name, but can't take another's" {
     secretary = signed_in("secretary")
     _ = add_event(secretary)
     second = "/events/{secretary.post("/meets/1/events", named("200 m")).int_at("id")}"
-    refusal = secretary.put(second, `{"name":"100 m","lanes":8}`)
-    expect refusal.status() == 409 and refusal.text_at("code") == "name_taken"
+    expect is_name_taken(secretary.put(second, `{"name":"100 m","lanes":8}`))
 
     kept = secretary.put(second, `{"name":"200 m","lanes":6}`)
     expect kept.status() == 200 and kept.int_at("lanes") == 6

@@ -15,11 +15,12 @@ with Keys, KeyChecks = FakeKeys.with_keys([("DATABASE_URL", "".bytes)])
 const secretary = 2
 const athletes = 10
 const times: [Str] = ["9.90", "10.00", "1:00.00", "NT"]  // fastest first
+const event_names: [Str] = ["100 m", "200 m", "400 m"]
 
 type Action =
   | enter(athlete: Int, time: Int)
   | scratch(athlete: Int)
-  | set_lanes(Int)
+  | set_details(name: Int, lanes: Int)
   | seed
   | publish
   | reopen
@@ -30,7 +31,7 @@ fn choose(edit rng: Rng) -> (Int, Action) {
   (usual, action): (Int, Action) = match rng.below(16) {
     0..=7 => (athlete % 2, :enter(athlete, rng.below(times.size)))
     8 | 9 => (athlete % 2, :scratch(athlete))
-    10 => (secretary, :set_lanes(rng.between(1, 4)))
+    10 => (secretary, :set_details(rng.below(event_names.size), rng.between(1, 4)))
     11 => (secretary, :seed)
     12 | 13 => (secretary, :publish)
     else => (secretary, :reopen)
@@ -43,56 +44,68 @@ fn send(client: TestClient, event: Str, action: Action) -> Reply {
   match action {
     :enter(athlete, time) => client.put("{event}/entries/{athlete}", mark(times[time]))
     :scratch(athlete) => client.delete("{event}/entries/{athlete}")
-    :set_lanes(lanes) =>
-      client.put(event, json.object().put("name", "100 m").put("lanes", lanes).finish())
+    :set_details(name, lanes) => client.put(event, details(name, lanes))
     :seed => client.post("{event}/seed", "")
     :publish => client.post("{event}/publish", "")
     :reopen => client.post("{event}/reopen", "")
   }
 }
 
+fn details(name: Int, lanes: Int) -> Text {
+  json.object().put("name", event_names[name]).put("lanes", lanes).finish()
+}
+
+// A conflict has to say which it is, so it's known by its code, and any other reply by its status.
+fn outcome_of(reply: Reply) -> Text {
+  if reply.status() == 409 { reply.text_at("code") } else { "{reply.status()}" }
+}
+
 type Stage = open | seeded | published
 
 data Model {
+  name: Int,  // its position in `event_names`
   lanes: Int = 2,
   stage: Stage = :open,
   revision: Int = 0,
   entries: Map<Int, Int> = Map(),  // each athlete's position in `times`
 }
 
-// Returns the status that the server should reply with.
-fn Model.apply(edit self, caller: Int, action: Action) -> Int {
+// Returns the outcome that the server's reply should have. The meet's other event has `taken_name`.
+fn Model.apply(edit self, caller: Int, action: Action, taken_name: Int) -> Text {
   match action {
-    :enter(_, _) if caller == secretary => return 403
-    :enter(athlete, _) if athlete % 2 != caller => return 404
+    :enter(_, _) if caller == secretary => return "403"
+    :enter(athlete, _) if athlete % 2 != caller => return "404"
     :enter(athlete, time) => {
-      if @stage != :open { return 409 }
+      if @stage != :open { return "seeded" }
       @entries[athlete] = time
-      return 204
+      return "204"
     }
     :scratch(athlete) => {
-      if not may_see(caller, athlete) or @entries.swap_remove(athlete) is none { return 404 }
+      if not may_see(caller, athlete) or @entries.swap_remove(athlete) is none { return "404" }
       if @stage == :published { @revision += 1 }
-      return 204
+      return "204"
     }
-    _ if caller != secretary => return 403
-    :set_lanes(lanes) => {
-      if @stage != :open { return 409 }
+    _ if caller != secretary => return "403"
+    :set_details(name, lanes) => {
+      if @stage != :open { return "seeded" }
+      if name == taken_name { return "name_taken" }
+      @name = name
       @lanes = lanes
     }
     :seed => {
-      if @stage != :open or @entries.is_empty() { return 409 }
+      if @stage != :open { return "seeded" }
+      if @entries.is_empty() { return "no_entries" }
       @stage = :seeded
     }
     :publish => {
-      if @stage == :open { return 409 }
+      if @stage == :open { return "not_seeded" }
       if @stage == :seeded { @revision += 1 }
       @stage = :published
     }
     :reopen => @stage = :open
   }
 
-  200
+  "200"
 }
 
 fn may_see(caller: Int, athlete: Int) -> Bool { caller == secretary or athlete % 2 == caller }
@@ -114,6 +127,7 @@ fn Model.expect_entries(self, clients: [TestClient], event: Str) {
     expect listed.sorted() == @listed_for(caller)
     expect reply.text_at("event.status") == @stage.name and reply.int_at("event.lanes") == @lanes
     expect reply.int_at("event.revision") == @revision
+    expect reply.text_at("event.name") == event_names[@name]
   }
 }
 
@@ -147,17 +161,19 @@ test "the server agrees with a plain model of two events" {
   with_server(() => {
     official = signed_in("secretary")
     clients = [add_coach(official, "ann"), add_coach(official, "bo"), official]
-    events = [add_event(official, 2), add_event(official, 2)]
+    events = [add_event(official, 2), "/events/2"]
+    expect official.post("/meets/1/events", details(1, 2)).int_at("id") == 2
     for id in 1..=athletes {
       expect clients[id % 2].post("/athletes", named("{id}")).int_at("id") == id
     }
 
-    var models = [Model {}, Model {}], published_reseeds = 0
+    var models = [Model { name: 0 }, Model { name: 1 }], published_reseeds = 0
     for _ in 0..200 {
       (at, (caller, action)) = (rng.below(2), choose(edit rng))
-      status = models[at].apply(caller, action)
-      expect send(clients[caller], events[at], action).status() == status
-      if status == 204 and models[at].stage == :published { published_reseeds += 1 }
+      taken_name = models[1 - at].name
+      outcome = models[at].apply(caller, action, taken_name)
+      expect outcome_of(send(clients[caller], events[at], action)) == outcome
+      if outcome == "204" and models[at].stage == :published { published_reseeds += 1 }
 
       for which, model in models {
         model.expect_entries(clients, events[which])

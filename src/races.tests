@@ -1,11 +1,12 @@
 // Two requests to one event at once. The database is made slow, and one request starts a little
 // later in each round, so that it lands between each pair of the other's statements.
+import json
 import keys { FakeKeys }
 import tasks
 import server/scenarios { Reply, TestClient, anonymous, set_peer, wait }
 import ./scenes {
-  add_coach, add_event, enter_field, expect_sheet_to_match, heats_of, line_up, mark, signed_in,
-  with_server,
+  add_coach, add_event, enter_field, expect_sheet_to_match, heats_of, line_up, mark, named,
+  signed_in, with_server,
 }
 
 with scenarios
@@ -173,5 +174,31 @@ test "a sheet that's read during a reseed or a reopening is wholly the old one o
     }
 
     expect was_old.size == 2
+  })
+}
+
+test "of two requests that race for an event's name, one is told that it's taken" {
+  is_adding = each(true, false)
+  with_server(() => {
+    meet = Meet()
+    other = "/events/{meet.secretary.post("/meets/1/events", named("200 m")).int_at("id")}"
+    var statuses = Set<Int>()
+    for at, head_start in head_starts {
+      details = json.object().put("name", "Race {at}").put("lanes", 2).finish()
+      (ours, theirs) = race(
+        head_start,
+        () => meet.secretary.put(meet.event, details),
+        () => {
+          if is_adding { return meet.secretary.post("/meets/1/events", details) }
+          meet.secretary.put(other, details)
+        },
+      )
+      (winner, loser) = if ours.status() == 409 { (theirs, ours) } else { (ours, theirs) }
+      expect winner.text_at("name") == "Race {at}"
+      expect loser.status() == 409 and loser.text_at("code") == "name_taken"
+      statuses.add(ours.status())
+    }
+
+    expect statuses == Set.of([200, 409])
   })
 }
