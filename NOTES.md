@@ -38,7 +38,7 @@ None.
 - A session lasts 30 days, or until it's been unused for 12 hours, its password changes or its coach is removed. A request that began a few seconds before that may still finish, but a coach's change whose body was still being sent isn't saved.
 - Another club's athlete or entry gets 404, as if it didn't exist.
 - A coach can get three small hints about other clubs. The gaps in their athletes' ids say how many athletes the others have listed. That an event is seeded means that it had 1 to 1,000 entries. And the time that an entry or a scratch takes says roughly how large the event is.
-- A name has up to 100 characters. Two clubs can't share one, and nor can two events of a meet. Two athletes can. Names are compared exactly, so two that differ only in capitals, spacing or how an accent was typed count as different.
+- A name has up to 100 characters. Two clubs can't share one, and nor can two events of a meet, so a taken one gets 409 `name_taken`. Two athletes can. Names are compared exactly, so two that differ only in capitals, spacing or how an accent was typed count as different.
 - A club can list 10,000 athletes, and enter 200 in an event. An event can be seeded with 1,000 entries. With more, the secretary gets 409 until enough are scratched. No coach is refused for that, since it would tell them how many the other clubs had entered.
 - A coach can send 20,000 changes with an `idempotency-key` in any 24 hours, counting repeats and refusals. More get 429, but a change without a key is still taken. Each copy of the server counts by itself, from when it starts.
 - Clubs, athletes, meets and events are never deleted, and clubs and meets can't be renamed.

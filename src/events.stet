@@ -1,4 +1,5 @@
 // The secretary seeds an event, looks over its heats, and publishes them or starts again.
+import error
 import json { Json }
 import sql { Row }
 import server/db { Tx }
@@ -44,15 +45,18 @@ fn reopen(secretary: Secretary, edit tx: Tx, id: Int) -> Event {
 
 data Details is Json { name: Name, lanes: LaneCount }
 
-// If another of the meet's events has that name, the unique key refuses it with 409.
+// The event's lock doesn't cover the meet's other events, so only the unique key can tell that one
+// of them has the name. Without the savepoint, the key's own refusal would be the reply.
 fn set_details(secretary: Secretary, edit tx: Tx, id: Int, details: Details) -> Event {
   user = User.of_secretary(secretary)
-  locked_field.update(
-    edit tx,
-    id,
-    user,
-    (field, actor) => field.set_details(actor, details.name, details.lanes),
-  )
+  tx.savepoint(nested => {
+    locked_field.update(edit nested, id, user, (field, actor) => {
+      field.set_details(actor, details.name, details.lanes)
+    })
+  }) catch error.Error { cause: :duplicate("event_meet_id_name_key"), .. } {
+    fail meets.event_name_taken()
+  }
+
   meets.find_event(edit tx, id)
 }
 

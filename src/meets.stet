@@ -62,5 +62,9 @@ fn add_event(secretary: Secretary, edit tx: Tx, id: Int, new: NewEvent) -> Creat
     values ({id}, {new.name}, {new.lanes})
     on conflict (meet_id, name) do nothing returning *
     """)
-  Created(added else fail error.conflict("The meet has an event of that name.", code: "name_taken"))
+  Created(added else fail event_name_taken())
+}
+
+pub fn event_name_taken() -> error.Error {
+  error.conflict("The meet has an event of that name.", code: "name_taken")
 }
