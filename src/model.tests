@@ -20,6 +20,7 @@ const event_names: [Str] = ["100 m", "200 m", "400 m"]
 type Action =
   | enter(athlete: Int, time: Int)
   | scratch(athlete: Int)
+  | rename(athlete: Int, spelling: Int)
   | set_details(name: Int, lanes: Int)
   | seed
   | publish
@@ -28,12 +29,13 @@ type Action =
 // Returns a caller and an action, which is usually one that they may take.
 fn choose(edit rng: Rng) -> (Int, Action) {
   athlete = rng.between(1, athletes)
-  (usual, action): (Int, Action) = match rng.below(16) {
+  (usual, action): (Int, Action) = match rng.below(18) {
     0..=7 => (athlete % 2, :enter(athlete, rng.below(times.size)))
     8 | 9 => (athlete % 2, :scratch(athlete))
     10 => (secretary, :set_details(rng.below(event_names.size), rng.between(1, 4)))
     11 => (secretary, :seed)
     12 | 13 => (secretary, :publish)
+    14 | 15 => (athlete % 2, :rename(athlete, rng.below(3)))
     else => (secretary, :reopen)
   }
 
@@ -44,12 +46,16 @@ fn send(client: TestClient, event: Str, action: Action) -> Reply {
   match action {
     :enter(athlete, time) => client.put("{event}/entries/{athlete}", mark(times[time]))
     :scratch(athlete) => client.delete("{event}/entries/{athlete}")
+    :rename(athlete, spelling) =>
+      client.put("/athletes/{athlete}", named(spelled(athlete, spelling)))
     :set_details(name, lanes) => client.put(event, details(name, lanes))
     :seed => client.post("{event}/seed", "")
     :publish => client.post("{event}/publish", "")
     :reopen => client.post("{event}/reopen", "")
   }
 }
+
+fn spelled(athlete: Int, spelling: Int) -> Text { "{athlete} {spelling}" }
 
 fn details(name: Int, lanes: Int) -> Text {
   json.object().put("name", event_names[name]).put("lanes", lanes).finish()
@@ -68,13 +74,21 @@ data Model {
   stage: Stage = :open,
   revision: Int = 0,
   entries: Map<Int, Int> = Map(),  // each athlete's position in `times`
+  seeded_names: Map<Int, Text> = Map(),
 }
 
-// Returns the outcome that the server's reply should have. The meet's other event has `taken_name`.
-fn Model.apply(edit self, caller: Int, action: Action, taken_name: Int) -> Text {
+// Returns the outcome that the server's reply should have. The meet's other event has `taken_name`,
+// and `names` are the athletes' own, which both events share.
+fn Model.apply(
+  edit self,
+  caller: Int,
+  action: Action,
+  taken_name: Int,
+  edit names: Map<Int, Text>,
+) -> Text {
   match action {
-    :enter(_, _) if caller == secretary => return "403"
-    :enter(athlete, _) if athlete % 2 != caller => return "404"
+    :enter(_, _) | :rename(_, _) if caller == secretary => return "403"
+    :enter(athlete, _) | :rename(athlete, _) if athlete % 2 != caller => return "404"
     :enter(athlete, time) => {
       if @stage != :open { return "seeded" }
       @entries[athlete] = time
@@ -85,6 +99,7 @@ fn Model.apply(edit self, caller: Int, action: Action, taken_name: Int) -> Text 
       if @stage == :published { @revision += 1 }
       return "204"
     }
+    :rename(athlete, spelling) => names[athlete] = spelled(athlete, spelling)
     _ if caller != secretary => return "403"
     :set_details(name, lanes) => {
       if @stage != :open { return "seeded" }
@@ -96,6 +111,7 @@ fn Model.apply(edit self, caller: Int, action: Action, taken_name: Int) -> Text 
       if @stage != :open { return "seeded" }
       if @entries.is_empty() { return "no_entries" }
       @stage = :seeded
+      @seeded_names = names
     }
     :publish => {
       if @stage == :open { return "not_seeded" }
@@ -113,18 +129,18 @@ fn may_see(caller: Int, athlete: Int) -> Bool { caller == secretary or athlete %
 data ListedEntry is Json { athlete: Text, mark: Text }
 data EntryList is Json { entries: List<ListedEntry> }
 
-fn Model.listed_for(self, caller: Int) -> List<(Text, Text)> {
+fn Model.listed_for(self, caller: Int, names: Map<Int, Text>) -> List<(Text, Text)> {
   @entries.entry_list()
     .filter(entry => may_see(caller, entry.key))
-    .map(entry => ("{entry.key}", copy times[entry.value]))
+    .map(entry => (copy names[entry.key], copy times[entry.value]))
     .sorted()
 }
 
-fn Model.expect_entries(self, clients: [TestClient], event: Str) {
+fn Model.expect_entries(self, clients: [TestClient], event: Str, names: Map<Int, Text>) {
   for caller, client in clients {
     reply = client.get("{event}/entries")
     listed = json.decode<EntryList>(reply.body).entries.map(entry => (entry.athlete, entry.mark))
-    expect listed.sorted() == @listed_for(caller)
+    expect listed.sorted() == @listed_for(caller, names)
     expect reply.text_at("event.status") == @stage.name and reply.int_at("event.lanes") == @lanes
     expect reply.int_at("event.revision") == @revision
     expect reply.text_at("event.name") == event_names[@name]
@@ -140,7 +156,7 @@ fn Model.expect_heats(self, client: TestClient, event: Str) {
   }
 
   starters = heats.flat_map(heat => heat.lanes.map(lane => (lane.athlete, lane.mark)))
-  expect starters.sorted() == @listed_for(secretary)
+  expect starters.sorted() == @listed_for(secretary, @seeded_names)
   expect heats.size == @entries.size.ceil_div(@lanes)
 
   var dealt = List.filled(heats.size, List<(Int, Text)>()), heat = 0, step = 1
@@ -163,26 +179,33 @@ test "the server agrees with a plain model of two events" {
     clients = [add_coach(official, "ann"), add_coach(official, "bo"), official]
     events = [add_event(official, 2), "/events/2"]
     expect official.post("/meets/1/events", details(1, 2)).int_at("id") == 2
+    var names = Map<Int, Text>()
     for id in 1..=athletes {
-      expect clients[id % 2].post("/athletes", named("{id}")).int_at("id") == id
+      names[id] = spelled(id, 0)
+      expect clients[id % 2].post("/athletes", named(names[id])).int_at("id") == id
     }
 
     var models = [Model { name: 0 }, Model { name: 1 }], published_reseeds = 0
+    var printed = Map<(Int, Int), Text>()  // each event's sheet, by its revision
     for _ in 0..200 {
       (at, (caller, action)) = (rng.below(2), choose(edit rng))
       taken_name = models[1 - at].name
-      outcome = models[at].apply(caller, action, taken_name)
+      outcome = models[at].apply(caller, action, taken_name, edit names)
       expect outcome_of(send(clients[caller], events[at], action)) == outcome
       if outcome == "204" and models[at].stage == :published { published_reseeds += 1 }
 
       for which, model in models {
-        model.expect_entries(clients, events[which])
-        model.expect_heats(official, events[which])
+        sheet = anonymous().get("{events[which]}/sheet")
         if model.stage == :published {
+          // Whatever has been asked for since, a printed sheet is right until its revision changes.
+          expect sheet.body == printed.get_or_insert((which, model.revision), sheet.body)
           expect_sheet_to_match(official, events[which])
         } else {
-          expect anonymous().get("{events[which]}/sheet").status() == 404
+          expect sheet.status() == 404
         }
+
+        model.expect_entries(clients, events[which], names)
+        model.expect_heats(official, events[which])
       }
     }
 
