@@ -9,7 +9,7 @@ Postgres 14 or later has to be installed.
     export SECRETARY_PASSWORD='choose a long password'
     stet run        # serves http://127.0.0.1:8080, on a development database
 
-`stet release` builds it for production, where DATABASE_URL names the database, HOST and PORT say where to listen, and HOSTS lists the site's names. Put it behind a proxy that does TLS, and set `STET_BEHIND_PROXY=https`. Without that, all callers count as one address, so a stranger's wrong passwords can stop the secretary from signing in. Any number of copies can share a database.
+`stet release` builds it for production, where DATABASE_URL names the database, HOST and PORT say where to listen, and HOSTS lists the site's names. Put it behind a proxy that does TLS, and set `STET_BEHIND_PROXY=https`. Without that, all callers count as one address, so a stranger's wrong passwords can stop the secretary from signing in. Any number of copies can share a database. Stop the old copies before you start a new release, since a migration can leave them unable to seed.
 
 ## A first meet
 

@@ -189,11 +189,10 @@ pub fn all_starters(_: Secretary) -> sql.Rows<Starter> { starters() }
 
 fn starters() -> sql.Rows<Starter> {
   """
-    select place.event_id, heat, lane, seed, place.athlete_id, athlete.name as athlete,
+    select place.event_id, heat, lane, seed, place.athlete_id, place.name as athlete,
       club.name as club, mark
     from {Places.rows()}
       join {Entries.rows()} using (event_id, athlete_id)
-      join {Athletes.rows()} on athlete.id = entry.athlete_id
       join {Clubs.rows()} on club.id = entry.club_id
     """
 }

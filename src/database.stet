@@ -102,5 +102,15 @@ pub Migrations is db.Schema {
             generated always as (coalesce(number::text || '-', '') || name) stored
         """,
     ),
+
+    // An older build would show a later rename on a published sheet, so it must not start.
+    db.step(
+      "add_place_name",
+      """
+        alter table place add column name text;
+        update place set name = athlete.name from athlete where athlete.id = place.athlete_id;
+        alter table place alter column name set not null
+        """,
+    ).block_rollback(),
   ]
 }

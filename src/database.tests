@@ -1,9 +1,14 @@
-// No route should be able to send these writes, so they go straight to the database.
+// The database's own rules, and its migrations.
 import keys { FakeKeys }
 import sql
+import server/db { Schema }
 import server/scenarios
 import server/test_db
-import ./scenes { with_rows }
+import ./database
+import ./main
+import ./scenes {
+  expect_sheet_to_match, line_up, named, new_coach, signed_in, test_settings, with_rows,
+}
 
 with scenarios
 with Keys, KeyChecks = FakeKeys.with_keys([("DATABASE_URL", "".bytes)])
@@ -15,9 +20,10 @@ const started: [Sql] = [
   "insert into club (name) values ('Harriers'), ('Striders')",
   "insert into athlete (club_id, name) values (1, 'Zoe'), (1, 'Mia'), (2, 'Yan')",
   "insert into entry values (1, 1, 1, 'NT'), (1, 2, 1, 'NT')",
-  "insert into place values (1, 1, 1, 1, 4)",
+  "insert into place values (1, 1, 1, 1, 4, 'Zoe')",
 ]
 
+// No route should be able to send these writes, so they go straight to the database.
 fn is_accepted(write: sql.Statement) -> Bool {
   with db.Pool = db.new_pool(), db.Db = test_db.of_scene() {
     db.transaction(tx => tx.execute(write)) catch _ { return false }
@@ -28,8 +34,8 @@ fn is_accepted(write: sql.Statement) -> Bool {
 
 test "the database refuses a lane that's used twice in a heat" {
   with_rows(started, () => {
-    expect not is_accepted("insert into place values (1, 2, 2, 1, 4)")
-    expect is_accepted("insert into place values (1, 2, 2, 2, 4)")
+    expect not is_accepted("insert into place values (1, 2, 2, 1, 4, 'Mia')")
+    expect is_accepted("insert into place values (1, 2, 2, 2, 4, 'Mia')")
   })
 }
 
@@ -38,4 +44,36 @@ test "the database refuses an entry of another club's athlete" {
     expect not is_accepted("insert into entry values (1, 3, 1, 'NT')")
     expect is_accepted("insert into entry values (1, 3, 2, 'NT')")
   })
+}
+
+// Zoe and Mia are on the published sheet of event 1, and Zoe is in event 2, which is only seeded.
+const seeded_without_names: [Sql] = [
+  "insert into meet (name, day) values ('County Open', '2027-03-06')",
+  "insert into event values (1, 1, '100 m', 8, 'published', 3), (2, 1, '200 m', 8, 'seeded', 0)",
+  "insert into club (name) values ('Harriers')",
+  "insert into athlete (club_id, name) values (1, 'Mia'), (1, 'Zoe')",
+  "insert into entry values (1, 1, 1, 'NT'), (1, 2, 1, '12.40'), (2, 2, 1, 'NT')",
+  "insert into place values (1, 1, 2, 1, 4), (1, 2, 1, 1, 6), (2, 2, 1, 1, 3)",
+]
+
+test "events that were seeded before places had names keep the names that they showed" {
+  earlier_steps = database.Migrations.steps[..11]
+  test_db.run(
+    main.main,
+    earlier_steps,
+    settings: test_settings,
+    inserts: seeded_without_names,
+    () => {
+      secretary = signed_in("secretary")
+      expect secretary.post("/coaches", new_coach("ann", 1)).status() == 201
+      expect signed_in("ann").put("/athletes/2", named("Ivy")).status() == 200
+      expect line_up(secretary, "/events/1") == "Zoe Mia"
+        and line_up(secretary, "/events/2") == "Zoe"
+      expect secretary.get("/events/1/heats").int_at("event.revision") == 3
+      expect_sheet_to_match(secretary, "/events/1")
+
+      expect secretary.delete("/events/1/entries/1").status() == 204
+      expect line_up(secretary, "/events/1") == "Zoe"
+    },
+  )
 }

@@ -27,8 +27,23 @@ pub fn add_routes(edit router: http.Router<Text>) {
 fn seed(secretary: Secretary, edit tx: Tx, id: Int) -> Event {
   luck = seeding.fresh_luck()
   user = User.of_secretary(secretary)
-  locked_field.update(edit tx, id, user, (field, actor) => field.seed(actor, luck))
+
+  // This takes the event's lock, so that nobody can be entered once the names have been read.
+  locked_field.update(edit tx, id, user, (field, actor) => field.check_seedable(actor))
+  names = entered_names(edit tx, user, id)
+  locked_field.update(edit tx, id, user, (field, actor) => field.seed(actor, names, luck))
   meets.find_event(edit tx, id)
+}
+
+data Named is Row { athlete_id: Int, name: Text }
+
+fn entered_names(edit tx: Tx, user: User, event_id: Int) -> Map<Int, Text> {
+  rows = tx.all<Named>("""
+    select athlete_id, name from {access.visible_entries(user)}
+      join {access.visible_athletes(user)} on athlete.id = entry.athlete_id
+    where event_id = {event_id}
+    """)
+  Map.of(rows, row => (row.athlete_id, copy row.name))
 }
 
 fn publish(secretary: Secretary, edit tx: Tx, id: Int) -> Event {

@@ -22,7 +22,10 @@ pub Status is Row
 // Every coach sees it, so counting the others would give away another club's scratches.
 pub data Event is Row { name: Text, lanes: LaneCount, status: Status = :open, revision: Int = 0 }
 pub data Entry is Row { club_id: Int, mark: Mark }
-pub data Place is Row { seed: Int, heat: Int, lane: Int }  // Each counts from 1.
+
+// The numbers count from 1. `name` is the one on the heat sheet, which a coach's rename leaves
+// alone.
+pub data Place is Row { seed: Int, heat: Int, lane: Int, name: Text }
 
 pub data Field {
   event: Event,
@@ -143,17 +146,29 @@ pub fn Field.scratch(edit self, actor: Actor, athlete_id: Int, luck: u64) {
   entry = @entries.get(athlete_id) else fail error.not_found()
   if actor is :coach(club_id) and entry.club_id != club_id { fail error.not_found() }
   @entries.swap_remove(athlete_id)
-  if @event.status != :open { @draw(luck) }
+  if @event.status != :open {
+    @draw(Map.of_pairs(@places.map((id, place) => (id, copy place.name))), luck)
+  }
+
   if @event.status == :published { @event.revision += 1 }
 }
 
-// Closes the entries, and gives each a heat and a lane.
-pub fn Field.seed(edit self, actor: Actor, luck: u64) {
+// Closes the entries, and gives each a heat and a lane. `names` has everyone who's entered.
+pub fn Field.seed(edit self, actor: Actor, names: Map<Int, Text>, luck: u64) {
   claim succeeds
     == (actor is :secretary and old @event.status == :open and 1 <= (old @entries).size <= 1000)
   claim if succeeds { @event == Event { ..old @event, status: :seeded } }
   claim @entries == old @entries
+  claim if succeeds {
+    every id, place in @places { names.get(id) == some(place.name) }
+  }
 
+  @check_seedable(actor)
+  @event.status = :seeded
+  @draw(names, luck)
+}
+
+pub fn Field.check_seedable(self, actor: Actor) {
   actor.check_secretary()
   @check_open()
   if @entries.is_empty() {
@@ -163,9 +178,6 @@ pub fn Field.seed(edit self, actor: Actor, luck: u64) {
   if @entries.size > max_seeded {
     fail error.conflict("An event can be seeded with {max_seeded} entries.", code: "event_full")
   }
-
-  @event.status = :seeded
-  @draw(luck)
 }
 
 // Makes the heat sheet public, along with each later reseed.
@@ -221,9 +233,16 @@ fn Field.check_open(self) {
   }
 }
 
-fn Field.draw(edit self, luck: u64) { @places = places_for(@entries, @event.lanes, luck) }
+fn Field.draw(edit self, names: Map<Int, Text>, luck: u64) {
+  @places = places_for(@entries, names, @event.lanes, luck)
+}
 
-fn places_for(entries: Map<Int, Entry>, lane_count: LaneCount, luck: u64) -> Map<Int, Place> {
+fn places_for(
+  entries: Map<Int, Entry>,
+  names: Map<Int, Text>,
+  lane_count: LaneCount,
+  luck: u64,
+) -> Map<Int, Place> {
   claim is_seeded(entries, result, lane_count)
 
   // Seeding is given each athlete's real club and mark, and the caller's luck.
@@ -241,7 +260,7 @@ fn places_for(entries: Map<Int, Entry>, lane_count: LaneCount, luck: u64) -> Map
     seeded.entrant == ranked[at] and is_entered(ranked[at], entries)
   }
 
-  places = by_athlete(sheet)
+  places = by_athlete(sheet, names)
   places
 }
 
@@ -263,13 +282,16 @@ fn entrants_of(entries: Map<Int, Entry>) -> List<Entrant> {
   })
 }
 
-fn by_athlete(sheet: [Seeded]) -> Map<Int, Place> {
+fn by_athlete(sheet: [Seeded], names: Map<Int, Text>) -> Map<Int, Place> {
   proved require sheet.all_distinct(seeded => seeded.entrant.athlete_id)
   claim records(result, sheet)
+  claim every id, place in result { names.get(id) == some(place.name) }
 
   var places = Map<Int, Place>()
   for at, seeded in sheet {
-    places[seeded.entrant.athlete_id] = Place { seed: at + 1, heat: seeded.heat, lane: seeded.lane }
+    id = seeded.entrant.athlete_id
+    name = names.get(id) else panic("everyone who's entered has a name")
+    places[id] = Place { seed: at + 1, heat: seeded.heat, lane: seeded.lane, name }
   }
 
   places

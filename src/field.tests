@@ -4,11 +4,16 @@ fn field_of(size: Int, per_club: Int) -> Field {
   field
 }
 
+fn names_for(field: Field) -> Map<Int, Text> {
+  Map.of(field.entries.keys(), id => (id, "Athlete {id}"))
+}
+
 test "an overfull event isn't seeded until someone is scratched" {
   var field = field_of(1001, 100)
-  expect field.seed(:secretary, 0) fails error.Error { status: 409, code: "event_full", .. }
+  names = names_for(field)
+  expect field.seed(:secretary, names, 0) fails error.Error { status: 409, code: "event_full", .. }
   field.scratch(:secretary, 1000, 0)
-  field.seed(:secretary, 0)
+  field.seed(:secretary, names, 0)
   expect field.places.size == 1000
 }
 

@@ -68,6 +68,9 @@ fn keep_rules(
     field.places == (old field).places or field.entries.size < (old field).entries.size
   }
 
+  // While an event is seeded, each athlete keeps the name that they were seeded with.
+  claim if succeeds and (old field).event.status != :open { keeps_names(old field, field) }
+
   // The revision rises exactly when a new draw is published, so no two of those share one.
   claim if succeeds {
     field.event.revision == (old field).event.revision + Int(has_new_sheet(old field, field))
@@ -78,6 +81,10 @@ fn keep_rules(
 
 spec fn only_scratches(before: Field, after: Field) -> Bool {
   every id, entry in after.entries { before.entries.get(id) == some(entry) }
+}
+
+spec fn keeps_names(before: Field, after: Field) -> Bool {
+  every id, place in after.places { before.places.get(id)?.name == place.name }
 }
 
 spec fn has_new_sheet(before: Field, after: Field) -> Bool {

@@ -26,16 +26,18 @@ type Action =
   | publish
   | reopen
 
-// Returns a caller and an action, which is usually one that they may take.
-fn choose(edit rng: Rng) -> (Int, Action) {
+// Returns a caller and an action, which is usually one that they may take. An open event mostly
+// gets entries, so that there's a field to seed.
+fn choose(stage: Stage, edit rng: Rng) -> (Int, Action) {
   athlete = rng.between(1, athletes)
-  (usual, action): (Int, Action) = match rng.below(18) {
-    0..=7 => (athlete % 2, :enter(athlete, rng.below(times.size)))
-    8 | 9 => (athlete % 2, :scratch(athlete))
-    10 => (secretary, :set_details(rng.below(event_names.size), rng.between(1, 4)))
-    11 => (secretary, :seed)
-    12 | 13 => (secretary, :publish)
-    14 | 15 => (athlete % 2, :rename(athlete, rng.below(3)))
+  kind = if stage == :open and rng.chance(0.5) { 0 } else { rng.below(13) }
+  (usual, action): (Int, Action) = match kind {
+    0 => (athlete % 2, :enter(athlete, rng.below(times.size)))
+    1..=3 => (athlete % 2, :scratch(athlete))
+    4 => (athlete % 2, :rename(athlete, rng.below(3)))
+    5 => (secretary, :set_details(rng.below(event_names.size), rng.between(1, 4)))
+    6..=8 => (secretary, :seed)
+    9..=11 => (secretary, :publish)
     else => (secretary, :reopen)
   }
 
@@ -188,7 +190,8 @@ test "the server agrees with a plain model of two events" {
     var models = [Model { name: 0 }, Model { name: 1 }], published_reseeds = 0
     var printed = Map<(Int, Int), Text>()  // each event's sheet, by its revision
     for _ in 0..200 {
-      (at, (caller, action)) = (rng.below(2), choose(edit rng))
+      at = rng.below(2)
+      (caller, action) = choose(models[at].stage, edit rng)
       taken_name = models[1 - at].name
       outcome = models[at].apply(caller, action, taken_name, edit names)
       expect outcome_of(send(clients[caller], events[at], action)) == outcome

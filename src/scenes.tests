@@ -10,7 +10,7 @@ import ./main
 
 pub fn password_of(name: Str) -> Text { "the password of {name}" }
 
-const test_settings: [Str] = ["SECRETARY_PASSWORD=the password of secretary"]
+pub const test_settings: [Str] = ["SECRETARY_PASSWORD=the password of secretary"]
 
 // Runs the real server, on a simulated network and clock, beside a database that starts with just
 // the rows that `inserts` add.

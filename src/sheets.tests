@@ -27,7 +27,7 @@ test "a sheet shows each athlete with their own club, and their mark in that eve
 
     expect bo.put("/athletes/3", named("Yann")).status() == 200
     for (event, expected) in [
-      (short, "Sam, ann's club, 11.10; Sam, bo's club, 11.30; Yann, bo's club, NT"),
+      (short, "Sam, ann's club, 11.10; Sam, bo's club, 11.30; Yan, bo's club, NT"),
       (long, "Sam, bo's club, 1:58.40; Sam, ann's club, 2:03.05"),
     ] {
       lines = heats_of(secretary, event)
