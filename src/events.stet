@@ -22,6 +22,7 @@ pub fn add_routes(edit router: http.Router<Text>) {
   router.change("POST /events/:id/publish", publish)
   router.change("POST /events/:id/reopen", reopen)
   router.change("PUT /events/:id", set_details)
+  router.change("PUT /events/:id/names/:athlete_id", correct_name)
 }
 
 fn seed(secretary: Secretary, edit tx: Tx, id: Int) -> Event {
@@ -71,6 +72,23 @@ fn set_details(secretary: Secretary, edit tx: Tx, id: Int, details: Details) -> 
   }) catch error.Error { cause: :duplicate("event_meet_id_name_key"), .. } {
     fail meets.event_name_taken()
   }
+
+  meets.find_event(edit tx, id)
+}
+
+data Correction is Json { name: Name }
+
+fn correct_name(
+  secretary: Secretary,
+  edit tx: Tx,
+  id: Int,
+  athlete_id: Int,
+  new: Correction,
+) -> Event {
+  user = User.of_secretary(secretary)
+  locked_field.update(edit tx, id, user, (field, actor) => {
+    field.correct_name(actor, athlete_id, new.name)
+  })
 
   meets.find_event(edit tx, id)
 }

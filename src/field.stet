@@ -191,12 +191,32 @@ pub fn Field.publish(edit self, actor: Actor) {
   claim @entries == old @entries and @places == old @places
 
   actor.check_secretary()
-  if @event.status == :open {
-    fail error.conflict("The event hasn't been seeded.", code: "not_seeded")
-  }
-
+  @check_seeded()
   if @event.status == :seeded { @event.revision += 1 }
   @event.status = :published
+}
+
+// Puts a spelling right in this event's heats and sheet.
+pub fn Field.correct_name(edit self, actor: Actor, athlete_id: Int, name: Str) {
+  claim succeeds
+    == (actor is :secretary and old @event.status != :open and (old @places).has(athlete_id))
+  claim if succeeds {
+    @places.get(athlete_id) is some(place) and place.name == name
+  }
+
+  claim @event == Event { ..old @event, revision: @event.revision }
+  claim @entries == old @entries
+
+  claim every other: Int {
+    other == athlete_id or @places.get(other) == (old @places).get(other)
+  }
+
+  actor.check_secretary()
+  @check_seeded()
+  edit place = @places.get(athlete_id) else fail error.not_found()
+  if place.name == name { return }
+  place.name = name
+  if @event.status == :published { @event.revision += 1 }
 }
 
 // Takes entries again, and withdraws the heats and their sheet.
@@ -230,6 +250,12 @@ pub fn Field.set_details(edit self, actor: Actor, name: Str, lane_count: LaneCou
 fn Field.check_open(self) {
   if @event.status != :open {
     fail error.conflict("The event has been seeded.", code: "seeded")
+  }
+}
+
+fn Field.check_seeded(self) {
+  if @event.status == :open {
+    fail error.conflict("The event hasn't been seeded.", code: "not_seeded")
   }
 }
 

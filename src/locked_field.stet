@@ -5,7 +5,7 @@ import error
 import server/db { Tx }
 import server/db_group
 import ./access { User }
-import ./field { Actor, Entry, Event, Field }
+import ./field { Actor, Entry, Event, Field, Place }
 
 fn tables(edit field: Field, edit tables: db_group.Tables) {
   tables.required_row("event (id)", edit field.event)
@@ -65,13 +65,15 @@ fn keep_rules(
 
   // It takes a scratch, or reopening the event, to change anyone's heat or lane.
   claim if succeeds and (old field).event.status != :open and field.event.status != :open {
-    field.places == (old field).places or field.entries.size < (old field).entries.size
+    moves_nobody(old field, field) or field.entries.size < (old field).entries.size
   }
 
-  // While an event is seeded, each athlete keeps the name that they were seeded with.
-  claim if succeeds and (old field).event.status != :open { keeps_names(old field, field) }
+  // Only the secretary changes a name that was seeded, and never along with a scratch.
+  claim if succeeds and (old field).event.status != :open {
+    keeps_names(old field, field) or (actor is :secretary and field.entries == (old field).entries)
+  }
 
-  // The revision rises exactly when a new draw is published, so no two of those share one.
+  // The revision rises exactly when a new sheet is published, so no two of those share one.
   claim if succeeds {
     field.event.revision == (old field).event.revision + Int(has_new_sheet(old field, field))
   }
@@ -83,13 +85,22 @@ spec fn only_scratches(before: Field, after: Field) -> Bool {
   every id, entry in after.entries { before.entries.get(id) == some(entry) }
 }
 
+// Everyone has the same seed, heat and lane, though perhaps not the same name.
+spec fn moves_nobody(before: Field, after: Field) -> Bool {
+  after.places.size == before.places.size and every id, place in after.places {
+    before.places.get(id) is some(earlier) and Place { ..earlier, name: place.name } == place
+  }
+}
+
 spec fn keeps_names(before: Field, after: Field) -> Bool {
   every id, place in after.places { before.places.get(id)?.name == place.name }
 }
 
 spec fn has_new_sheet(before: Field, after: Field) -> Bool {
   after.event.status == :published
-    and (before.event.status != :published or after.entries.size != before.entries.size)
+    and (before.event.status != :published
+      or after.entries != before.entries
+      or after.places != before.places)
 }
 
 spec fn is_own_or_absent(entry: Entry?, club_id: Int) -> Bool {

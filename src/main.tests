@@ -506,7 +506,7 @@ fn set_up_club(name: Str) -> Customer {
     staff: [secretary],
     staff_only: [
       "/coaches/*", "PUT /events/:id", "/events/:id/heats", "/events/:id/reopen",
-      "/events/:id/seed", "/events/:id/publish",
+      "/events/:id/seed", "/events/:id/publish", "/events/:id/names/:athlete_id",
     ],
   }
 }

@@ -21,6 +21,7 @@ type Action =
   | enter(athlete: Int, time: Int)
   | scratch(athlete: Int)
   | rename(athlete: Int, spelling: Int)
+  | correct_name(athlete: Int, spelling: Int)
   | set_details(name: Int, lanes: Int)
   | seed
   | publish
@@ -30,7 +31,7 @@ type Action =
 // gets entries, so that there's a field to seed.
 fn choose(stage: Stage, edit rng: Rng) -> (Int, Action) {
   athlete = rng.between(1, athletes)
-  kind = if stage == :open and rng.chance(0.5) { 0 } else { rng.below(13) }
+  kind = if stage == :open and rng.chance(0.5) { 0 } else { rng.below(15) }
   (usual, action): (Int, Action) = match kind {
     0 => (athlete % 2, :enter(athlete, rng.below(times.size)))
     1..=3 => (athlete % 2, :scratch(athlete))
@@ -38,6 +39,7 @@ fn choose(stage: Stage, edit rng: Rng) -> (Int, Action) {
     5 => (secretary, :set_details(rng.below(event_names.size), rng.between(1, 4)))
     6..=8 => (secretary, :seed)
     9..=11 => (secretary, :publish)
+    12 | 13 => (secretary, :correct_name(athlete, rng.below(3)))
     else => (secretary, :reopen)
   }
 
@@ -50,6 +52,8 @@ fn send(client: TestClient, event: Str, action: Action) -> Reply {
     :scratch(athlete) => client.delete("{event}/entries/{athlete}")
     :rename(athlete, spelling) =>
       client.put("/athletes/{athlete}", named(spelled(athlete, spelling)))
+    :correct_name(athlete, spelling) =>
+      client.put("{event}/names/{athlete}", named(spelled(athlete, spelling)))
     :set_details(name, lanes) => client.put(event, details(name, lanes))
     :seed => client.post("{event}/seed", "")
     :publish => client.post("{event}/publish", "")
@@ -103,6 +107,13 @@ fn Model.apply(
     }
     :rename(athlete, spelling) => names[athlete] = spelled(athlete, spelling)
     _ if caller != secretary => return "403"
+    :correct_name(athlete, spelling) => {
+      if @stage == :open { return "not_seeded" }
+      if not @entries.has(athlete) { return "404" }
+      name = spelled(athlete, spelling)
+      if @stage == :published and name != @seeded_names[athlete] { @revision += 1 }
+      @seeded_names[athlete] = name
+    }
     :set_details(name, lanes) => {
       if @stage != :open { return "seeded" }
       if name == taken_name { return "name_taken" }

@@ -2,7 +2,8 @@
 import keys { FakeKeys }
 import server/scenarios { TestClient, anonymous }
 import ./scenes {
-  add_coach, add_event, enter, expect_sheet_to_match, line_up, named, signed_in, with_server,
+  add_coach, add_event, enter, expect_sheet_to_match, heats_of, line_up, mark, named, signed_in,
+  with_server,
 }
 
 with scenarios
@@ -34,5 +35,60 @@ test "a sheet keeps the name that was seeded, until the event is seeded again" {
 
     for step in ["reopen", "seed", "publish"] { _ = secretary.post("{event}/{step}", "") }
     expect_published(secretary, event, "Ivy Stone Mia", 3)
+  })
+}
+
+test "the secretary puts a name right in one event, and moves nobody" {
+  with_server(() => {
+    secretary = signed_in("secretary")
+    (ann, first, second) = (add_coach(secretary, "ann"), add_event(secretary), add_event(secretary))
+    _ = (enter(ann, first, "Zoe Bud", "58.00"), enter(ann, first, "Mia", "59.00"))
+    expect ann.put("{second}/entries/1", mark("25.00")).status() == 204
+    for event in [first, second] {
+      _ = (secretary.post("{event}/seed", ""), secretary.post("{event}/publish", ""))
+    }
+
+    drawn = secretary.get("{first}/heats").json_at("heats")
+    for _ in 0..2 {
+      reply = secretary.put("{first}/names/1", named("Zoe Budd"))
+      expect reply.status() == 200 and reply.int_at("revision") == 2
+      expect secretary.get("{first}/heats").json_at("heats") == drawn.replace("Zoe Bud", "Zoe Budd")
+    }
+
+    expect_published(secretary, second, "Zoe Bud", 1)
+    expect ann.get("/athletes").text_at("items.1.name") == "Zoe Bud"
+    expect ann.put("{first}/names/1", named("Ivy Stone")).status() == 403
+    for bad in ["", " Zoe", "a\nb", "z".repeat(101)] {
+      expect secretary.put("{first}/names/1", named(bad)).status() == 400
+    }
+
+    expect_published(secretary, first, "Zoe Budd Mia", 2)
+
+    // The correction outlasts a scratch, but not a reopening.
+    expect ann.delete("{first}/entries/2").status() == 204
+    expect_published(secretary, first, "Zoe Budd", 3)
+    for step in ["reopen", "seed", "publish"] { _ = secretary.post("{first}/{step}", "") }
+    expect_published(secretary, first, "Zoe Bud", 4)
+  })
+}
+
+test "only a seeded name can be put right, and that takes no revision until it's public" {
+  with_server(() => {
+    secretary = signed_in("secretary")
+    (ann, event) = (add_coach(secretary, "ann"), add_event(secretary))
+    _ = (enter(ann, event, "Zoe Bud", "58.00"), ann.post("/athletes", named("Not Entered")))
+    for id in [1, 2] {
+      refusal = secretary.put("{event}/names/{id}", named("Zoe Budd"))
+      expect refusal.status() == 409 and refusal.text_at("code") == "not_seeded"
+    }
+
+    _ = secretary.post("{event}/seed", "")
+    for path in ["{event}/names/2", "{event}/names/99", "/events/99/names/1"] {
+      expect secretary.put(path, named("Zoe Budd")).status() == 404
+    }
+
+    expect secretary.put("{event}/names/1", named("Zoe Budd")).int_at("revision") == 0
+    _ = secretary.post("{event}/publish", "")
+    expect_published(secretary, event, "Zoe Budd", 1)
   })
 }

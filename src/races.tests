@@ -100,6 +100,27 @@ test "a scratch that races with reopening leaves no heats and no sheet" {
   })
 }
 
+test "a corrected name that races with a scratch is kept, and each has a revision" {
+  with_server(() => {
+    meet = Meet()
+    var revisions_told = Set<Int>()
+    for head_start in head_starts {
+      meet.start_again(["seed", "publish"])
+      before = meet.revision()
+      (scratch, correction) = race(
+        head_start,
+        () => meet.ann.delete(meet.entry),
+        () => meet.secretary.put("{meet.event}/names/1", named("Eve")),
+      )
+      expect scratch.status() == 204 and meet.revision() == before + 2
+      expect line_up(meet.secretary, meet.event) == "A Eve | C D"
+      revisions_told.add(correction.int_at("revision") - before)
+    }
+
+    expect revisions_told == Set.of([1, 2])
+  })
+}
+
 test "a change of lanes that races with seeding is either used or refused" {
   with_server(() => {
     meet = Meet()
