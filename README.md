@@ -59,6 +59,8 @@ The sheet is now at http://127.0.0.1:8080/events/1/sheet.
 | Secretary | `GET /events/:id/heats` | Shows the heats, published or not |
 | Secretary | `POST /events/:id/publish` | Makes the heat sheet public |
 | Secretary | `PUT /events/:id/names/:athlete_id` with `name` | Puts a name right in that event's heats and sheet |
+| Secretary | `POST /events/:id/start` | Freezes a published event's heats and lanes, as its first heat goes off |
+| Secretary | `DELETE /events/:id/start` | Undoes that |
 | Secretary | `POST /events/:id/reopen` | Withdraws the heats, and takes entries again |
 
 Bodies are JSON. A mark is a time such as `"10.85"` or `"1:58.40"`, or `"NT"` for no time. Lists of clubs, coaches, athletes, meets and events come in pages of up to 500: pass a page's `next` as `?after=`. A change to a club, an athlete, a meet, an event or an entry can be retried safely with an `idempotency-key` header. NOTES.md has the rules that the spec leaves open.

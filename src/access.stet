@@ -199,7 +199,9 @@ fn starters() -> sql.Rows<Starter> {
 
 // ## What the public sees
 
-pub fn published_events() -> sql.Rows<Events> { events().where("status = {Status.published}") }
+pub fn published_events() -> sql.Rows<Events> {
+  events().where("status in ({Status.published}, {Status.started})")
+}
 
 pub fn published_meets() -> sql.Rows<Meets> {
   meets().where("id in (select event.meet_id from {published_events()})")

@@ -112,5 +112,16 @@ pub Migrations is db.Schema {
         alter table place alter column name set not null
         """,
     ).block_rollback(),
+
+    // An older build can't read a started event.
+    db.step(
+      "add_started_status",
+      """
+        alter table event
+          drop constraint event_status_check,
+          add constraint event_status_check
+            check (status in ('open', 'seeded', 'published', 'started'))
+        """,
+    ).block_rollback(),
   ]
 }

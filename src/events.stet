@@ -1,4 +1,5 @@
-// The secretary seeds an event, looks over its heats, and publishes them or starts again.
+// The secretary seeds an event, looks over its heats, and publishes them or reopens it. A
+// published event is then started, which freezes them.
 import error
 import json { Json }
 import sql { Row }
@@ -20,6 +21,8 @@ pub fn add_routes(edit router: http.Router<Text>) {
   router.with(seeding_options, group => group.change("POST /events/:id/seed", seed))
   router.query("GET /events/:id/heats", show_heats)
   router.change("POST /events/:id/publish", publish)
+  router.change("POST /events/:id/start", start)
+  router.change("DELETE /events/:id/start", undo_start)
   router.change("POST /events/:id/reopen", reopen)
   router.change("PUT /events/:id", set_details)
   router.change("PUT /events/:id/names/:athlete_id", correct_name)
@@ -50,6 +53,18 @@ fn entered_names(edit tx: Tx, user: User, event_id: Int) -> Map<Int, Text> {
 fn publish(secretary: Secretary, edit tx: Tx, id: Int) -> Event {
   user = User.of_secretary(secretary)
   locked_field.update(edit tx, id, user, (field, actor) => field.publish(actor))
+  meets.find_event(edit tx, id)
+}
+
+fn start(secretary: Secretary, edit tx: Tx, id: Int) -> Event {
+  user = User.of_secretary(secretary)
+  locked_field.update(edit tx, id, user, (field, actor) => field.start(actor))
+  meets.find_event(edit tx, id)
+}
+
+fn undo_start(secretary: Secretary, edit tx: Tx, id: Int) -> Event {
+  user = User.of_secretary(secretary)
+  locked_field.update(edit tx, id, user, (field, actor) => field.undo_start(actor))
   meets.find_event(edit tx, id)
 }
 

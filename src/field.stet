@@ -13,12 +13,15 @@ const max_per_club = 200
 // Only seeding tests this. If an entry were refused, its coach would learn how many the others had.
 const max_seeded = 1000
 
-// Entries are taken while an event is open. After that, its field only changes by scratches.
-pub type Status = open | seeded | published
+// Entries are taken while an event is open. After that, its field only changes by scratches, and
+// not at all once it's started.
+pub type Status = open | seeded | published | started
 pub Status is Json
 pub Status is Row
 
-// `revision` counts the draws that have been published, so that officials can tell an old sheet.
+fn Status.is_public(self) -> Bool { self is :published | :started }
+
+// `revision` counts the sheets that have been published, so that officials can tell an old sheet.
 // Every coach sees it, so counting the others would give away another club's scratches.
 pub data Event is Row { name: Text, lanes: LaneCount, status: Status = :open, revision: Int = 0 }
 pub data Entry is Row { club_id: Int, mark: Mark }
@@ -131,9 +134,10 @@ pub fn Field.enter(edit self, actor: Actor, athlete_id: Int, mark: Mark) {
 // Takes an athlete out of the event, and seeds it again if it had been seeded. Another club's
 // athlete gets 404, as if they weren't entered.
 pub fn Field.scratch(edit self, actor: Actor, athlete_id: Int, luck: u64) {
-  // The entry's club and the secretary can always scratch it, and nobody else can.
+  // The entry's club and the secretary can scratch it until the start, and nobody else can.
   claim succeeds
-    == ((old @entries).get(athlete_id) is some(entry)
+    == (old @event.status != :started
+      and (old @entries).get(athlete_id) is some(entry)
       and (actor == :secretary or actor == :coach(entry.club_id)))
 
   claim if succeeds { not @entries.has(athlete_id) }
@@ -145,6 +149,7 @@ pub fn Field.scratch(edit self, actor: Actor, athlete_id: Int, luck: u64) {
 
   entry = @entries.get(athlete_id) else fail error.not_found()
   if actor is :coach(club_id) and entry.club_id != club_id { fail error.not_found() }
+  @check_not_started()
   @entries.swap_remove(athlete_id)
   if @event.status != :open {
     @draw(Map.of_pairs(@places.map((id, place) => (id, copy place.name))), luck)
@@ -184,7 +189,12 @@ pub fn Field.check_seedable(self, actor: Actor) {
 pub fn Field.publish(edit self, actor: Actor) {
   claim succeeds == (actor is :secretary and old @event.status != :open)
   claim if succeeds {
-    @event == Event { ..old @event, status: :published, revision: @event.revision }
+    @event
+      == if old @event.status == :seeded {
+        Event { ..old @event, status: :published, revision: @event.revision }
+      } else {
+        old @event
+      }
   }
 
   // Publishing doesn't draw again.
@@ -192,8 +202,41 @@ pub fn Field.publish(edit self, actor: Actor) {
 
   actor.check_secretary()
   @check_seeded()
-  if @event.status == :seeded { @event.revision += 1 }
-  @event.status = :published
+  if @event.status == :seeded {
+    @event.status = :published
+    @event.revision += 1
+  }
+}
+
+// Freezes the heats and lanes, as the first heat goes off.
+pub fn Field.start(edit self, actor: Actor) {
+  claim succeeds == (actor is :secretary and (old @event.status) is :published | :started)
+  claim if succeeds { @event == Event { ..old @event, status: :started } }
+  claim @entries == old @entries and @places == old @places
+
+  actor.check_secretary()
+  if not @event.status.is_public() {
+    fail error.conflict("The event hasn't been published.", code: "not_published")
+  }
+
+  @event.status = :started
+}
+
+pub fn Field.undo_start(edit self, actor: Actor) {
+  claim succeeds == (actor is :secretary)
+  claim if succeeds {
+    @event
+      == if old @event.status == :started {
+        Event { ..old @event, status: :published }
+      } else {
+        old @event
+      }
+  }
+
+  claim @entries == old @entries and @places == old @places
+
+  actor.check_secretary()
+  if @event.status == :started { @event.status = :published }
 }
 
 // Puts a spelling right in this event's heats and sheet.
@@ -216,12 +259,12 @@ pub fn Field.correct_name(edit self, actor: Actor, athlete_id: Int, name: Str) {
   edit place = @places.get(athlete_id) else fail error.not_found()
   if place.name == name { return }
   place.name = name
-  if @event.status == :published { @event.revision += 1 }
+  if @event.status.is_public() { @event.revision += 1 }
 }
 
 // Takes entries again, and withdraws the heats and their sheet.
 pub fn Field.reopen(edit self, actor: Actor) {
-  claim succeeds == (actor is :secretary)
+  claim succeeds == (actor is :secretary and old @event.status != :started)
   claim if succeeds {
     @event == Event { ..old @event, status: :open } and @places.is_empty()
   }
@@ -229,6 +272,7 @@ pub fn Field.reopen(edit self, actor: Actor) {
   claim @entries == old @entries
 
   actor.check_secretary()
+  @check_not_started()
   @event.status = :open
   @places = Map()
 }
@@ -256,6 +300,12 @@ fn Field.check_open(self) {
 fn Field.check_seeded(self) {
   if @event.status == :open {
     fail error.conflict("The event hasn't been seeded.", code: "not_seeded")
+  }
+}
+
+fn Field.check_not_started(self) {
+  if @event.status == :started {
+    fail error.conflict("The event has started.", code: "started")
   }
 }
 

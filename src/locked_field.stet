@@ -48,7 +48,7 @@ fn keep_rules(
     }
   }
 
-  // A coach doesn't seed, publish or reopen an event, or change its name or its lanes.
+  // A coach doesn't seed, publish, start or reopen an event, or change its name or its lanes.
   claim if succeeds and actor is :coach(_) {
     field.event == Event { ..(old field).event, revision: field.event.revision }
   }
@@ -66,6 +66,11 @@ fn keep_rules(
   // It takes a scratch, or reopening the event, to change anyone's heat or lane.
   claim if succeeds and (old field).event.status != :open and field.event.status != :open {
     moves_nobody(old field, field) or field.entries.size < (old field).entries.size
+  }
+
+  // A started event keeps its entries, its heats and lanes, and its public sheet.
+  claim if succeeds and (old field).event.status == :started {
+    field.entries == (old field).entries and moves_nobody(old field, field) and has_sheet(field)
   }
 
   // Only the secretary changes a name that was seeded, and never along with a scratch.
@@ -96,11 +101,11 @@ spec fn keeps_names(before: Field, after: Field) -> Bool {
   every id, place in after.places { before.places.get(id)?.name == place.name }
 }
 
+spec fn has_sheet(field: Field) -> Bool { field.event.status is :published | :started }
+
 spec fn has_new_sheet(before: Field, after: Field) -> Bool {
-  after.event.status == :published
-    and (before.event.status != :published
-      or after.entries != before.entries
-      or after.places != before.places)
+  has_sheet(after)
+    and (not has_sheet(before) or after.entries != before.entries or after.places != before.places)
 }
 
 spec fn is_own_or_absent(entry: Entry?, club_id: Int) -> Bool {

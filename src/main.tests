@@ -368,6 +368,67 @@ test "a name can't put markup on a sheet" {
   })
 }
 
+// ## Running the race
+
+test "a started event keeps its sheet, until the start is undone" {
+  with_server(() => {
+    secretary = signed_in("secretary")
+    (ann, bo, event) =
+      (add_coach(secretary, "ann"), add_coach(secretary, "bo"), add_event(secretary))
+    entry = enter_field(ann, event, 3)[0]
+    _ = (secretary.post("{event}/seed", ""), secretary.post("{event}/publish", ""))
+    pages: List<Text> = ["/", "/meets/1/sheets", "{event}/sheet"]
+    printed = pages.map(path => anonymous().get(path).body)
+
+    expect ann.post("{event}/start", "").status() == 403
+    for step in ["start", "start", "publish"] {
+      reply = secretary.post("{event}/{step}", "")
+      expect reply.status() == 200 and reply.text_at("status") == "started"
+    }
+
+    for refusal in [
+      ann.delete(entry),
+      secretary.delete(entry),
+      secretary.post("{event}/reopen", ""),
+    ] {
+      expect refusal.status() == 409 and refusal.text_at("code") == "started"
+    }
+
+    expect bo.delete(entry).status() == 404 and ann.delete("{event}/start").status() == 403
+    expect pages.map(path => anonymous().get(path).body) == printed
+
+    expect secretary.delete("{event}/start").text_at("status") == "published"
+    expect pages.map(path => anonymous().get(path).body) == printed
+    expect ann.delete(entry).status() == 204
+    expect anonymous().get("{event}/sheet").contains("Revision 2")
+
+    for (step, status) in [("reopen", "open"), ("seed", "seeded")] {
+      _ = secretary.post("{event}/{step}", "")
+      refusal = secretary.post("{event}/start", "")
+      expect refusal.status() == 409 and refusal.text_at("code") == "not_published"
+      expect secretary.delete("{event}/start").text_at("status") == status
+    }
+  })
+}
+
+test "a started event's names can be put right, and other changes are refused as before" {
+  with_server(() => {
+    secretary = signed_in("secretary")
+    (ann, event) = (add_coach(secretary, "ann"), add_event(secretary))
+    entry = enter(ann, event, "Zoe Bud", "58.00")
+    for step in ["seed", "publish", "start"] { _ = secretary.post("{event}/{step}", "") }
+
+    expect ann.put(entry, mark("50.00")).text_at("code") == "seeded"
+    expect secretary.post("{event}/seed", "").text_at("code") == "seeded"
+    expect secretary.put(event, `{"name":"400 m","lanes":8}`).text_at("code") == "seeded"
+    expect secretary.delete("{event}/entries/99").status() == 404
+
+    corrected = secretary.put("{event}/names/1", named("Zoe Budd"))
+    expect corrected.text_at("status") == "started" and corrected.int_at("revision") == 2
+    expect anonymous().get("{event}/sheet").contains("Zoe Budd")
+  })
+}
+
 // ## Starting again
 
 test "reopening withdraws the sheet, and lets a missed entry in" {
@@ -506,7 +567,8 @@ fn set_up_club(name: Str) -> Customer {
     staff: [secretary],
     staff_only: [
       "/coaches/*", "PUT /events/:id", "/events/:id/heats", "/events/:id/reopen",
-      "/events/:id/seed", "/events/:id/publish", "/events/:id/names/:athlete_id",
+      "/events/:id/seed", "/events/:id/publish", "/events/:id/start",
+      "/events/:id/names/:athlete_id",
     ],
   }
 }

@@ -25,13 +25,15 @@ type Action =
   | set_details(name: Int, lanes: Int)
   | seed
   | publish
+  | start
+  | undo_start
   | reopen
 
 // Returns a caller and an action, which is usually one that they may take. An open event mostly
 // gets entries, so that there's a field to seed.
 fn choose(stage: Stage, edit rng: Rng) -> (Int, Action) {
   athlete = rng.between(1, athletes)
-  kind = if stage == :open and rng.chance(0.5) { 0 } else { rng.below(15) }
+  kind = if stage == :open and rng.chance(0.5) { 0 } else { rng.below(19) }
   (usual, action): (Int, Action) = match kind {
     0 => (athlete % 2, :enter(athlete, rng.below(times.size)))
     1..=3 => (athlete % 2, :scratch(athlete))
@@ -40,6 +42,8 @@ fn choose(stage: Stage, edit rng: Rng) -> (Int, Action) {
     6..=8 => (secretary, :seed)
     9..=11 => (secretary, :publish)
     12 | 13 => (secretary, :correct_name(athlete, rng.below(3)))
+    14 | 15 => (secretary, :start)
+    16 | 17 => (secretary, :undo_start)
     else => (secretary, :reopen)
   }
 
@@ -57,6 +61,8 @@ fn send(client: TestClient, event: Str, action: Action) -> Reply {
     :set_details(name, lanes) => client.put(event, details(name, lanes))
     :seed => client.post("{event}/seed", "")
     :publish => client.post("{event}/publish", "")
+    :start => client.post("{event}/start", "")
+    :undo_start => client.delete("{event}/start")
     :reopen => client.post("{event}/reopen", "")
   }
 }
@@ -72,7 +78,7 @@ fn outcome_of(reply: Reply) -> Text {
   if reply.status() == 409 { reply.text_at("code") } else { "{reply.status()}" }
 }
 
-type Stage = open | seeded | published
+type Stage = open | seeded | published | started
 
 data Model {
   name: Int,  // its position in `event_names`
@@ -101,7 +107,9 @@ fn Model.apply(
       return "204"
     }
     :scratch(athlete) => {
-      if not may_see(caller, athlete) or @entries.swap_remove(athlete) is none { return "404" }
+      if not may_see(caller, athlete) or not @entries.has(athlete) { return "404" }
+      if @stage == :started { return "started" }
+      @entries.swap_remove(athlete)
       if @stage == :published { @revision += 1 }
       return "204"
     }
@@ -111,7 +119,7 @@ fn Model.apply(
       if @stage == :open { return "not_seeded" }
       if not @entries.has(athlete) { return "404" }
       name = spelled(athlete, spelling)
-      if @stage == :published and name != @seeded_names[athlete] { @revision += 1 }
+      if @is_public() and name != @seeded_names[athlete] { @revision += 1 }
       @seeded_names[athlete] = name
     }
     :set_details(name, lanes) => {
@@ -129,13 +137,23 @@ fn Model.apply(
     :publish => {
       if @stage == :open { return "not_seeded" }
       if @stage == :seeded { @revision += 1 }
-      @stage = :published
+      if @stage != :started { @stage = :published }
     }
-    :reopen => @stage = :open
+    :start => {
+      if not @is_public() { return "not_published" }
+      @stage = :started
+    }
+    :undo_start => if @stage == :started { @stage = :published }
+    :reopen => {
+      if @stage == :started { return "started" }
+      @stage = :open
+    }
   }
 
   "200"
 }
+
+fn Model.is_public(self) -> Bool { @stage is :published | :started }
 
 fn may_see(caller: Int, athlete: Int) -> Bool { caller == secretary or athlete % 2 == caller }
 
@@ -198,19 +216,22 @@ test "the server agrees with a plain model of two events" {
       expect clients[id % 2].post("/athletes", named(names[id])).int_at("id") == id
     }
 
-    var models = [Model { name: 0 }, Model { name: 1 }], published_reseeds = 0
+    var models = [Model { name: 0 }, Model { name: 1 }]
+    var published_reseeds = 0
+    var refused_as_started = 0
     var printed = Map<(Int, Int), Text>()  // each event's sheet, by its revision
-    for _ in 0..200 {
+    for _ in 0..300 {
       at = rng.below(2)
       (caller, action) = choose(models[at].stage, edit rng)
       taken_name = models[1 - at].name
       outcome = models[at].apply(caller, action, taken_name, edit names)
       expect outcome_of(send(clients[caller], events[at], action)) == outcome
       if outcome == "204" and models[at].stage == :published { published_reseeds += 1 }
+      if outcome == "started" { refused_as_started += 1 }
 
       for which, model in models {
         sheet = anonymous().get("{events[which]}/sheet")
-        if model.stage == :published {
+        if model.is_public() {
           // Whatever has been asked for since, a printed sheet is right until its revision changes.
           expect sheet.body == printed.get_or_insert((which, model.revision), sheet.body)
           expect_sheet_to_match(official, events[which])
@@ -223,6 +244,7 @@ test "the server agrees with a plain model of two events" {
       }
     }
 
-    expect published_reseeds > 0  // The series got as far as the deepest state.
+    // The series got as far as the deepest states.
+    expect published_reseeds > 0 and refused_as_started > 0
   })
 }

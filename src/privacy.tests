@@ -50,6 +50,7 @@ test "nobody else can tell that a club has scratched from an unpublished event" 
 // On one lane, with no ties, there's nothing for luck to decide.
 test "a published sheet has no trace of other events, or of a scratch that came before it" {
   set_time_limit(5m)
+  steps: List<Text> = each(["publish"], ["publish", "start"])
   two_worlds.run(with_server, worlds => {
     secretary = signed_in("secretary")
     (ann, bo, event) =
@@ -71,7 +72,7 @@ test "a published sheet has no trace of other events, or of a scratch that came 
     )
 
     expect secretary.post("{other}/seed", "").status() == 200
-    expect secretary.post("{event}/publish", "").status() == 200
+    for step in steps { expect secretary.post("{event}/{step}", "").status() == 200 }
     expect anonymous().get("{event}/sheet").contains("Yan")
   })
 }

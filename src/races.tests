@@ -100,6 +100,23 @@ test "a scratch that races with reopening leaves no heats and no sheet" {
   })
 }
 
+test "a scratch that races with the start is either before it or refused" {
+  with_server(() => {
+    meet = Meet()
+    var outcomes = Set<(Int, Text)>()
+    for head_start in head_starts {
+      meet.start_again(["seed", "publish"])
+      (scratch, start) =
+        race(head_start, () => meet.ann.delete(meet.entry), () => meet.post("start"))
+      expect start.text_at("status") == "started" and start.int_at("revision") == meet.revision()
+      outcomes.add((scratch.status(), line_up(meet.secretary, meet.event)))
+      expect meet.secretary.delete("{meet.event}/start").text_at("status") == "published"
+    }
+
+    expect outcomes == Set.of([(204, "A E | C D"), (409, "A | B E | C D")])
+  })
+}
+
 test "a corrected name that races with a scratch is kept, and each has a revision" {
   with_server(() => {
     meet = Meet()
