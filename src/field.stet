@@ -6,7 +6,7 @@ import sql { Row }
 import ./heats
 import ./lanes { LaneCount }
 import ./marks { Mark }
-import ./seeding { Entrant, Seeded }
+import ./seeding { Entrant, Place, Seeded }
 
 const max_per_club = 200
 
@@ -25,10 +25,6 @@ fn Status.is_public(self) -> Bool { self is :published | :started }
 // Every coach sees it, so counting the others would give away another club's scratches.
 pub data Event is Row { name: Text, lanes: LaneCount, status: Status = :open, revision: Int = 0 }
 pub data Entry is Row { club_id: Int, mark: Mark }
-
-// The numbers count from 1. `name` is the one on the heat sheet, which a coach's rename leaves
-// alone.
-pub data Place is Row { seed: Int, heat: Int, lane: Int, name: Text }
 
 pub data Field {
   event: Event,
@@ -152,7 +148,7 @@ pub fn Field.scratch(edit self, actor: Actor, athlete_id: Int, luck: u64) {
   @check_not_started()
   @entries.swap_remove(athlete_id)
   if @event.status != :open {
-    @draw(Map.of_pairs(@places.map((id, place) => (id, copy place.name))), luck)
+    @places = places_for(@entries, names_in(@places), @event.lanes, luck, @places)
   }
 
   if @event.status == :published { @event.revision += 1 }
@@ -170,7 +166,7 @@ pub fn Field.seed(edit self, actor: Actor, names: Map<Int, Text>, luck: u64) {
 
   @check_seedable(actor)
   @event.status = :seeded
-  @draw(names, luck)
+  @places = places_for(@entries, names, @event.lanes, luck, earlier: Map())
 }
 
 pub fn Field.check_seedable(self, actor: Actor) {
@@ -309,8 +305,10 @@ fn Field.check_not_started(self) {
   }
 }
 
-fn Field.draw(edit self, names: Map<Int, Text>, luck: u64) {
-  @places = places_for(@entries, names, @event.lanes, luck)
+fn names_in(places: Map<Int, Place>) -> Map<Int, Text> {
+  var names = Map<Int, Text>()
+  for id, place in places { names[id] = place.name }
+  names
 }
 
 fn places_for(
@@ -318,19 +316,22 @@ fn places_for(
   names: Map<Int, Text>,
   lane_count: LaneCount,
   luck: u64,
+  earlier: Map<Int, Place>,
 ) -> Map<Int, Place> {
   claim is_seeded(entries, result, lane_count)
 
-  // Seeding is given each athlete's real club and mark, and the caller's luck.
-  claim before seeding.seed(given, _, given_luck) {
-    given_luck == luck and every entrant in given { is_entered(entrant, entries) }
+  // Seeding is given each athlete's real club and mark, and the caller's luck and places.
+  claim before seeding.seed(given, _, given_luck, given_earlier) {
+    given_luck == luck
+      and given_earlier == earlier
+      and every entrant in given { is_entered(entrant, entries) }
   }
 
   // Its order of ties and its lane draws are the ones that are kept.
   claim any seeding.seed returned drawn { records(result, drawn) }
 
   entrants = entrants_of(entries)
-  sheet = seeding.seed(entrants, lane_count, luck)
+  sheet = seeding.seed(entrants, lane_count, luck, earlier)
   spec ranked = sheet.map(seeded => seeded.entrant)
   prove every at, seeded in sheet {
     seeded.entrant == ranked[at] and is_entered(ranked[at], entries)

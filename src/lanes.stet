@@ -74,6 +74,13 @@ pub fn draw(lanes: LaneCount, edit rng: Rng) -> List<Int> {
   drawn
 }
 
+// Gives this rank the lane that it had before, if that's one of its group's. Whoever drew the lane
+// gets this rank's instead, so the rest of a fair draw is still a fair draw of the other lanes.
+pub fn keep(edit drawn: List<Int>, rank: Int, lane: Int, lanes: LaneCount) {
+  holder = drawn.find(lane) else panic("a draw has every lane")
+  if first_in_group(holder, lanes) == first_in_group(rank, lanes) { drawn.swap(rank, holder) }
+}
+
 // Counts the lanes outward from the middle, as in 4, 5, 3, 6, 2, 7, 1, 8.
 fn from_centre(rank: Int, lanes: LaneCount) -> Int {
   middle = (lanes + 1) / 2

@@ -58,3 +58,16 @@ test "on every track, each rank draws all of its group's lanes and no others" {
     }
   }
 }
+
+// That leaves three of the centre lanes to be drawn in 6 ways, and lanes 1 and 8 in 2.
+test "when some keep their lanes, every draw of the rest is about as likely as any other" {
+  var rng = random.new(1), counts = Map<List<Int>, Int>()
+  for _ in 0..12_000 {
+    var drawn = draw(8, edit rng)
+    for (rank, lane) in [(1, 6), (3, 2), (4, 7), (6, 4)] { keep(edit drawn, rank, lane, 8) }
+    expect drawn[1] == 6 and drawn[4] == 7
+    counts.increment(drawn)
+  }
+
+  expect counts.size == 12 and counts.all((_, count) => 850 <= count <= 1150)
+}

@@ -5,7 +5,8 @@ import error
 import server/db { Tx }
 import server/db_group
 import ./access { User }
-import ./field { Actor, Entry, Event, Field, Place }
+import ./field { Actor, Entry, Event, Field }
+import ./seeding { Place }
 
 fn tables(edit field: Field, edit tables: db_group.Tables) {
   tables.required_row("event (id)", edit field.event)

@@ -289,7 +289,7 @@ const forty_entries: [Sql] = [
   "insert into entry (event_id, athlete_id, club_id, mark) select 1, id, 1, id || '.00' from athlete",
 ]
 
-test "the same field is drawn afresh at each seeding and each scratch, and after a restart" {
+test "the same field is drawn afresh at each seeding, and after a restart" {
   with_rows(forty_entries, () => {
     secretary = signed_in("secretary")
     expect secretary.post("/coaches", new_coach("ann", 1)).status() == 201
@@ -309,6 +309,40 @@ test "the same field is drawn afresh at each seeding and each scratch, and after
 
       expect secretary.post("/events/1/reopen", "").status() == 200
       expect ann.put("/events/1/entries/40", mark("40.00")).status() == 204
+    }
+
+    for at, draw in draws { expect not draws[..at].has(draw) }
+  })
+}
+
+// Six events have the same draw, with 40 athletes in 5 heats on eight lanes. Scratching the fastest
+// sends most of them to another heat.
+const same_draws: [Sql] = [
+  "insert into meet (name, day) values ('County Open', '2027-03-06')",
+  "insert into event (meet_id, name, lanes, status) select 1, n, 8, 'seeded' from generate_series(1, 6) n",
+  "insert into club (name) values ('Harriers')",
+  "insert into athlete (club_id, name) select 1, n from generate_series(1, 40) n",
+  "insert into entry select event.id, athlete.id, 1, athlete.id || '.00' from event, athlete",
+  """
+    insert into place
+    select event.id, n, n, least((n - 1) % 10 + 1, 10 - (n - 1) % 10),
+      (array[4, 5, 3, 6, 2, 7, 1, 8])[(n - 1) / 5 + 1], n
+    from event, generate_series(1, 40) n
+    """,
+]
+
+test "the same scratch gets a draw of its own each time, and after a restart" {
+  with_rows(same_draws, () => {
+    secretary = signed_in("secretary")
+    var draws = List<List<ShownHeat>>()
+    for id in 1..=6 {
+      if id == 4 {
+        kill()
+        start([])
+      }
+
+      expect secretary.delete("/events/{id}/entries/1").status() == 204
+      draws.push(heats_of(secretary, "/events/{id}"))
     }
 
     for at, draw in draws { expect not draws[..at].has(draw) }

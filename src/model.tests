@@ -5,7 +5,8 @@ import keys { FakeKeys }
 import random { Rng }
 import server/scenarios { Reply, TestClient, anonymous }
 import ./scenes {
-  add_coach, add_event, expect_sheet_to_match, heats_of, mark, named, signed_in, with_server,
+  ShownHeat, add_coach, add_event, expect_sheet_to_match, heats_of, mark, named, signed_in,
+  with_server,
 }
 
 with scenarios
@@ -202,6 +203,25 @@ fn Model.expect_heats(self, client: TestClient, event: Str) {
   }
 }
 
+// The lanes that each rank in a heat draws from, on tracks of one to four lanes.
+const lanes_by_rank: List<List<List<Int>>> = [
+  [[1]],
+  [[1, 2], [1, 2]],
+  [[2], [1, 3], [1, 3]],
+  [[2, 3], [2, 3], [1, 4], [1, 4]],
+]
+
+// Compares the heats from before a request with those after it.
+fn Model.expect_lanes_kept(self, before: [ShownHeat], after: [ShownHeat]) {
+  for at, heat in after {
+    earlier = before.get(at) else continue
+    for rank, now in heat.lanes.sorted_by(lane => lane.seed) {
+      was = earlier.lanes.first_where(lane => lane.athlete_id == now.athlete_id) else continue
+      expect (now.lane == was.lane) == lanes_by_rank[@lanes - 1][rank].has(was.lane)
+    }
+  }
+}
+
 test "the server agrees with a plain model of two events" {
   set_time_limit(5m)
   var rng = random.new(each(0..3))
@@ -225,7 +245,10 @@ test "the server agrees with a plain model of two events" {
       (caller, action) = choose(models[at].stage, edit rng)
       taken_name = models[1 - at].name
       outcome = models[at].apply(caller, action, taken_name, edit names)
+      before = heats_of(official, events[at])
       expect outcome_of(send(clients[caller], events[at], action)) == outcome
+      after = heats_of(official, events[at])
+      models[at].expect_lanes_kept(before, after)
       if outcome == "204" and models[at].stage == :published { published_reseeds += 1 }
       if outcome == "started" { refused_as_started += 1 }
 

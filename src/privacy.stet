@@ -1,8 +1,9 @@
 // Proves that entering and scratching tell a coach nothing of other clubs' entries. Nothing calls
 // this code. What the SQL reads show is only tested, in privacy.tests.
 import error
-import ./field { Entry, Field, Place }
+import ./field { Entry, Field }
 import ./marks { Mark }
+import ./seeding { Place }
 
 // Each change that a coach can ask for. Add a case for any new one.
 pub type Request = enter(athlete_id: Int, mark: Mark) | scratch(athlete_id: Int)

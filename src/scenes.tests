@@ -67,7 +67,15 @@ pub fn enter(coach: TestClient, event: Str, name: Str, time: Str) -> Text {
   entry
 }
 
-pub data ShownLane is Json { lane: Int, seed: Int, athlete: Text, club: Text, mark: Text }
+pub data ShownLane is Json {
+  lane: Int,
+  seed: Int,
+  athlete_id: Int,
+  athlete: Text,
+  club: Text,
+  mark: Text,
+}
+
 pub data ShownHeat is Json { heat: Int, lanes: List<ShownLane> }
 pub data ShownHeats is Json { heats: List<ShownHeat> }
 

@@ -1,5 +1,6 @@
 // Seeds one event: ranks its athletes, deals them into heats and draws their lanes.
 import random { Rng }
+import sql { Row }
 import ./clubmates
 import ./heats
 import ./lanes { LaneCount }
@@ -8,11 +9,21 @@ import ./marks { Mark }
 pub data Entrant { athlete_id: Int, club_id: Int, mark: Mark }
 pub data Seeded { entrant: Entrant, heat: Int, lane: Int }
 
+// The numbers count from 1. `name` is the one on the heat sheet, which a coach's rename leaves
+// alone.
+pub data Place is Row { seed: Int, heat: Int, lane: Int, name: Text }
+
 // Nobody can foresee this, so nobody can time a scratch to get the lane that they want.
 pub fn fresh_luck() -> u64 { u64(Random.below(Int.max_value())) }
 
-// Returns the athletes in seed order. `luck` decides the ties and the lane draws.
-pub fn seed(entrants: [Entrant], lane_count: LaneCount, luck: u64) -> List<Seeded> {
+// Returns the athletes in seed order. `luck` decides the ties and the lane draws. After a scratch,
+// `earlier` has each athlete's place from before it, and for a fresh draw it's empty.
+pub fn seed(
+  entrants: [Entrant],
+  lane_count: LaneCount,
+  luck: u64,
+  earlier: Map<Int, Place> = Map(),
+) -> List<Seeded> {
   spec heat_count = heats.count_for(entrants.size, lane_count)
 
   // Everyone who entered is there once, and nobody else is.
@@ -49,7 +60,7 @@ pub fn seed(entrants: [Entrant], lane_count: LaneCount, luck: u64) -> List<Seede
 
   var rng = random.new(luck)
   ranked = separate_clubmates(rank(entrants, edit rng), lane_count, edit rng)
-  sheet = place(ranked, lane_count, edit rng)
+  sheet = place(ranked, lane_count, earlier, edit rng)
   proof heat_sizes_are_even(sheet, heat_count)
   sheet
 }
@@ -109,12 +120,24 @@ fn separate_clubmates(ranked: [Entrant], lane_count: LaneCount, edit rng: Rng) -
   order
 }
 
-fn place(ranked: [Entrant], lane_count: LaneCount, edit rng: Rng) -> List<Seeded> {
+fn place(
+  ranked: [Entrant],
+  lane_count: LaneCount,
+  earlier: Map<Int, Place>,
+  edit rng: Rng,
+) -> List<Seeded> {
   claim result.map(seeded => seeded.entrant) == ranked
 
   heat_count = heats.count_for(ranked.size, lane_count)
   var draws = List<List<Int>>()
   for _ in 0..heat_count { draws.push(lanes.draw(lane_count, edit rng)) }
+
+  for at, entrant in ranked {
+    heat = heats.heat_of(at, heat_count)
+    if earlier.get(entrant.athlete_id) is some(before) and before.heat == heat {
+      lanes.keep(edit draws[heat - 1], heats.rank_in_heat(at, heat_count), before.lane, lane_count)
+    }
+  }
 
   List.filled_by(ranked.size, at => {
     heat = heats.heat_of(at, heat_count)

@@ -75,3 +75,36 @@ test "each heat has a lane draw of its own" {
 
   expect 60 <= agreed <= 140 and draws.size == 96
 }
+
+// ## After a scratch
+
+// Scratches the athlete at this position.
+fn reseed(sheet: [Seeded], scratched: Int, lane_count: LaneCount, luck: u64) -> List<Seeded> {
+  var earlier = Map<Int, Place>(), left = List<Entrant>()
+  for at, seeded in sheet {
+    earlier[seeded.entrant.athlete_id] = Place {
+      seed: at + 1,
+      heat: seeded.heat,
+      lane: seeded.lane,
+      name: "",
+    }
+
+    if at != scratched { left.push(seeded.entrant) }
+  }
+
+  seed(left.reversed(), lane_count, luck, earlier)
+}
+
+// Without the fastest of 16, seeds 3, 5, 7 and 9 are the centre group of heat 2. Seeds 3 and 7 were
+// there already, so 5 and 9 draw for the other two lanes. Without the fastest of 9 there's one
+// heat, where seeds 4 and 5 stay, and seeds 2 and 3 draw for the centre's other two.
+test "those who don't keep a lane draw fairly from the free ones" {
+  (size, heat, ways) = each((16, 2, 2), (9, 1, 2))
+  sheet = seed(field_of(size), 8, 1)
+  var counts = Map<List<Int>, Int>()
+  for luck in 0..2000 {
+    counts.increment(lanes_in(reseed(sheet, 0, 8, u64(luck)), heat)[..4])
+  }
+
+  expect counts.size == ways and counts.all((_, count) => 900 <= count <= 1100)
+}

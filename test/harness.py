@@ -78,6 +78,15 @@ class Server:
         return f"/events/{event['id']}"
 
 
+def check_lanes_kept(before, after):
+    """Compares the heats from before a scratch with those after it."""
+    for earlier, heat in zip(before, after):
+        had = {lane["athlete_id"]: lane["lane"] for lane in earlier["lanes"]}
+        for rank, lane in enumerate(sorted(heat["lanes"], key=lambda lane: lane["seed"])):
+            if had.get(lane["athlete_id"]) in LANES_BY_RANK[rank]:
+                assert lane["lane"] == had[lane["athlete_id"]]
+
+
 def check_heats(heats, marks):
     """`marks` has each entered athlete's time, in hundredths."""
     starters = sorted(

@@ -8,7 +8,7 @@ import random
 import time
 from concurrent.futures import ThreadPoolExecutor
 
-from harness import check_heats, running
+from harness import check_heats, check_lanes_kept, running
 
 CLUBS, PER_CLUB = 10, 100
 
@@ -54,6 +54,18 @@ def run_meet(server, pool):
     check_heats(call("GET", f"{path}/heats", secretary)["heats"], marks)
     sheet = timed("showing the sheet", lambda: call("GET", f"{path}/sheet"))
     assert sheet.count("<td>Athlete ") == len(marks) and "Revision 21" in sheet
+
+    before = call("GET", f"{path}/heats", secretary)["heats"]
+    entry = f"{path}/entries/{sorted(marks, key=marks.get)[len(marks) // 2]}"
+    call("POST", f"{path}/start", secretary)
+    assert call("DELETE", entry, secretary, status=409)["code"] == "started"
+    assert call("GET", f"{path}/sheet") == sheet
+    name = entry.replace("entries", "names")
+    timed("putting a name right", lambda: call("PUT", name, secretary, {"name": "Zoe"}))
+    assert "<td>Zoe</td>" in call("GET", f"{path}/sheet")
+    call("DELETE", f"{path}/start", secretary)
+    timed("one scratch", lambda: call("DELETE", entry, secretary, status=204))
+    check_lanes_kept(before, call("GET", f"{path}/heats", secretary)["heats"])
 
     call("POST", f"{path}/reopen", secretary)
     assert call("GET", f"{path}/heats", secretary)["heats"] == []
