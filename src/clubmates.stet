@@ -10,9 +10,24 @@ const least_steps = 20_000
 // The chance, at the start of the search, of accepting an exchange that adds a pair.
 const first_tolerance = 0.4
 
+// After a scratch, a chain of exchanges has this many steps in which to help, and this chance of
+// going on through one that adds a pair.
+const steps_per_chain = 200
+const chain_tolerance = 0.25
+
+// An order that was drawn by lot can be changed freely. One from before a scratch is only changed
+// where that leaves fewer pairs.
+pub type Order = by_lot | earlier
+
 // Takes the club and the mark at each seed position, with identical marks next to each other.
 // Returns the club that each position should have. No further exchange would improve on that.
-pub fn arrange(club_ids: [Int], marks: [Int], heat_count: Size, edit rng: Rng) -> List<Int> {
+pub fn arrange(
+  club_ids: [Int],
+  marks: [Int],
+  heat_count: Size,
+  order: Order,
+  edit rng: Rng,
+) -> List<Int> {
   require club_ids.size == marks.size
 
   if heat_count <= 1 { return copy club_ids }
@@ -20,8 +35,25 @@ pub fn arrange(club_ids: [Int], marks: [Int], heat_count: Size, edit rng: Rng) -
   clubs = club_ids.map(id => ids.find(id) else panic("every club is listed"))
   ties = find_ties(marks)
 
-  var best = anneal(Layout(clubs, ids.size, heat_count), ties, edit rng)
-  best.settle(ties)
+  var best = Layout(clubs, clubs, ids.size, heat_count)
+  match order {
+    :by_lot => {
+      found = anneal(best, ties, edit rng)
+      best = Layout(found, found, ids.size, heat_count)
+      best.settle(ties)
+    }
+    :earlier => {
+      best.repair(ties, edit rng)
+
+      // Annealing shuffles every tie, so it comes last, and whoever can go back then does.
+      found = anneal(best, ties, edit rng)
+      if found != best.clubs {
+        best = Layout(found, clubs, ids.size, heat_count)
+        best.repair(ties, edit rng)
+      }
+    }
+  }
+
   best.clubs.map(club => ids[club])
 }
 
@@ -46,14 +78,17 @@ fn find_ties(marks: [Int]) -> List<Tie> {
 // Clubs and heats are numbered from 0 here.
 type Layout {
   clubs: List<Int>,          // at each seed position
+  given: List<Int>,          // the clubs to stay close to
   heats: List<Int>,          // of each seed position
   members: List<List<Int>>,  // how many each club has in each heat
   pairs: Int = 0,            // of clubmates who share a heat
+  moved: Int = 0,            // positions that don't have the club that they were given
 }
 
-fn Layout.new(clubs: [Int], club_count: Size, heat_count: Size) -> Layout {
+fn Layout.new(clubs: [Int], given: [Int], club_count: Size, heat_count: Size) -> Layout {
   var layout = Layout {
     clubs,
+    given,
     heats: List.filled_by(clubs.size, at => heats.heat_of(at, heat_count) - 1),
     members: List.filled(club_count, List.filled(heat_count, 0)),
   }
@@ -66,13 +101,22 @@ fn Layout.join(edit self, at: Int) {
   edit members = @members[@clubs[at]][@heats[at]]
   @pairs += members
   members += 1
+  @moved += Int(@is_moved(at))
 }
 
 fn Layout.leave(edit self, at: Int) {
   edit members = @members[@clubs[at]][@heats[at]]
   members -= 1
   @pairs -= members
+  @moved -= Int(@is_moved(at))
 }
+
+fn Layout.is_moved(self, at: Int) -> Bool { @clubs[at] != @given[at] }
+
+fn Layout.has_clubmate(self, at: Int) -> Bool { @members[@clubs[at]][@heats[at]] > 1 }
+
+// Fewer pairs are better, and then fewer athletes out of their given order.
+fn Layout.cost(self) -> (Int, Int) { (@pairs, @moved) }
 
 // Returns how many pairs the exchange added. To undo it, make it again.
 fn Layout.exchange(edit self, a: Int, b: Int) -> Int {
@@ -86,11 +130,13 @@ fn Layout.exchange(edit self, a: Int, b: Int) -> Int {
   @pairs - before
 }
 
-// Makes random exchanges, and returns the best layout that it passed through. It keeps some that
+fn steps_for(ties: [Tie]) -> Int { max(least_steps, steps_per_tied_athlete * ties.size) }
+
+// Makes random exchanges, and returns the first order that had the fewest pairs. It keeps some that
 // make things worse, since it can take several exchanges together to part two clubmates.
-fn anneal(take layout: Layout, ties: [Tie], edit rng: Rng) -> Layout {
+fn anneal(take layout: Layout, ties: [Tie], edit rng: Rng) -> List<Int> {
   var best_clubs = copy layout.clubs, fewest = layout.pairs
-  steps = max(least_steps, steps_per_tied_athlete * ties.size)
+  steps = steps_for(ties)
   for step in 0..steps {
     if fewest == 0 { break }
     tie = rng.choice(ties) else break
@@ -106,19 +152,57 @@ fn anneal(take layout: Layout, ties: [Tie], edit rng: Rng) -> Layout {
     }
   }
 
-  Layout(best_clubs, layout.members.size, layout.members[0].size)
+  best_clubs
+}
+
+// Makes the exchanges that help, by themselves or in short chains.
+fn Layout.repair(edit self, ties: [Tie], edit rng: Rng) {
+  @settle(ties)
+  ties_by_heat = ties.group_by(tie => @heats[tie.at])
+  for _ in 0..steps_for(ties) / steps_per_chain {
+    first = rng.choice(ties) else break
+    @try_chain(first, ties_by_heat, edit rng)
+  }
+
+  @settle(ties)
+}
+
+// Makes random exchanges until they've lowered the cost, or else undoes them all.
+fn Layout.try_chain(edit self, first: Tie, ties_by_heat: Map<Int, List<Tie>>, edit rng: Rng) {
+  before = @cost()
+  var made = List<[Int; 2]>(), tie = first
+  for _ in 0..steps_per_chain {
+    if @has_clubmate(tie.at) or @is_moved(tie.at) {
+      other = rng.between(tie.start, tie.end - 1)
+      added = @exchange(tie.at, other)
+      if @cost() < before { return }
+      if added > 0 and not rng.chance(chain_tolerance.powi(added)) {
+        _ = @exchange(tie.at, other)
+      } else {
+        made.push([tie.at, other])
+      }
+    }
+
+    // The chain goes on in a heat that it has changed.
+    changed = rng.choice(made) else continue
+    tie = rng.choice(ties_by_heat[@heats[changed[rng.below(2)]]]) else panic("its heat has a tie")
+  }
+
+  for [a, b] in reverse made { _ = @exchange(a, b) }
 }
 
 // Makes every exchange that helps by itself, until there's none left.
 fn Layout.settle(edit self, ties: [Tie]) {
-  while @pairs > 0 {
-    before = @pairs
+  while @cost() > (0, 0) {
+    before = @cost()
     for tie in ties {
       for other in tie.at + 1..tie.end {
-        if @exchange(tie.at, other) >= 0 { _ = @exchange(tie.at, other) }
+        cost = @cost()
+        _ = @exchange(tie.at, other)
+        if @cost() >= cost { _ = @exchange(tie.at, other) }
       }
     }
 
-    if @pairs == before { break }
+    if @cost() == before { break }
   }
 }

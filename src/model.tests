@@ -222,6 +222,25 @@ fn Model.expect_lanes_kept(self, before: [ShownHeat], after: [ShownHeat]) {
   }
 }
 
+fn seed_order(heats: [ShownHeat]) -> List<Int> {
+  heats.flat_map(heat => heat.lanes).sorted_by(lane => lane.seed).map(lane => lane.athlete_id)
+}
+
+// Those who are left keep their order, unless that would have more pairs of clubmates in a heat.
+fn expect_order_kept(before: [ShownHeat], after: [ShownHeat]) {
+  order = seed_order(after)
+  kept = seed_order(before).filter(athlete => order.has(athlete))
+  expect order == kept or count_pairs(order, after) < count_pairs(kept, after)
+}
+
+// Counts the pairs of clubmates that these heats would have, with the athletes seeded in this
+// order.
+fn count_pairs(order: [Int], heats: [ShownHeat]) -> Int {
+  heats.sum(heat => heat.lanes.sum(first => heat.lanes.count(second => {
+    first.seed < second.seed and order[first.seed - 1] % 2 == order[second.seed - 1] % 2
+  })))
+}
+
 test "the server agrees with a plain model of two events" {
   set_time_limit(5m)
   var rng = random.new(each(0..3))
@@ -249,6 +268,7 @@ test "the server agrees with a plain model of two events" {
       expect outcome_of(send(clients[caller], events[at], action)) == outcome
       after = heats_of(official, events[at])
       models[at].expect_lanes_kept(before, after)
+      if not before.is_empty() { expect_order_kept(before, after) }
       if outcome == "204" and models[at].stage == :published { published_reseeds += 1 }
       if outcome == "started" { refused_as_started += 1 }
 

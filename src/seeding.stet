@@ -53,13 +53,17 @@ pub fn seed(
   }
 
   // Clubmates are separated for the real heats, and the search's order is the one that's seeded.
-  claim before clubmates.arrange(_, _, searched_heats, _) { searched_heats == heat_count }
+  claim before clubmates.arrange(_, _, searched_heats, order, _) {
+    searched_heats == heat_count and (order == :by_lot) == earlier.is_empty()
+  }
+
   claim any clubmates.arrange returned proposed {
     every at, seeded in result { proposed.get(at) == seeded.entrant.club_id }
   }
 
   var rng = random.new(luck)
-  ranked = separate_clubmates(rank(entrants, edit rng), lane_count, edit rng)
+  tie_order: clubmates.Order = if earlier.is_empty() { :by_lot } else { :earlier }
+  ranked = separate_clubmates(rank(entrants, earlier, edit rng), lane_count, tie_order, edit rng)
   sheet = place(ranked, lane_count, earlier, edit rng)
   proof heat_sizes_are_even(sheet, heat_count)
   sheet
@@ -73,26 +77,46 @@ pub spec fn is_in_seed_order(ranked: [Entrant]) -> Bool {
 
 spec fn heat_size(sheet: [Seeded], heat: Int) -> Int { sheet.count(seeded => seeded.heat == heat) }
 
-// The shuffle orders identical marks by lot, so that entering early is no advantage.
-fn rank(entrants: [Entrant], edit rng: Rng) -> List<Entrant> {
+// The shuffle orders identical marks by lot, so that entering early is no advantage. After a
+// scratch, their earlier seeds order them instead.
+fn rank(entrants: [Entrant], earlier: Map<Int, Place>, edit rng: Rng) -> List<Entrant> {
   claim is_permutation(result, entrants)
   claim is_in_seed_order(result)
+  claim every at, behind in result {
+    every ahead in result[..at] {
+      if ahead.mark == behind.mark
+          and earlier.get(ahead.athlete_id) is some(first)
+          and earlier.get(behind.athlete_id) is some(second) {
+        first.seed <= second.seed
+      }
+    }
+  }
 
   var ranked = copy entrants
   rng.shuffle(edit ranked)
-  ranked.sort_by(entrant => entrant.mark.sort_key())
+  ranked.sort_by(entrant => (entrant.mark.sort_key(), earlier.get(entrant.athlete_id)?.seed else 0))
   ranked
 }
 
-fn separate_clubmates(ranked: [Entrant], lane_count: LaneCount, edit rng: Rng) -> List<Entrant> {
+fn separate_clubmates(
+  ranked: [Entrant],
+  lane_count: LaneCount,
+  tie_order: clubmates.Order,
+  edit rng: Rng,
+) -> List<Entrant> {
   claim is_permutation(result, ranked)
 
   // Each seed position keeps its mark, whatever the search proposes.
   claim result.size == ranked.size
     and every at, entrant in result { entrant.mark == ranked[at].mark }
 
+  // Nobody leaves a position unless the search wants another club there.
+  claim every at, entrant in result {
+    entrant == ranked[at] or entrant.club_id != ranked[at].club_id
+  }
+
   // The search is given the real clubs, marks and heats, and its answer is the order that's used.
-  claim before clubmates.arrange(club_ids, marks, heat_count, _) {
+  claim before clubmates.arrange(club_ids, marks, heat_count, _, _) {
     club_ids == ranked.map(entrant => entrant.club_id)
       and marks == ranked.map(entrant => entrant.mark.sort_key())
       and heat_count == heats.count_for(ranked.size, lane_count)
@@ -106,18 +130,30 @@ fn separate_clubmates(ranked: [Entrant], lane_count: LaneCount, edit rng: Rng) -
     ranked.map(entrant => entrant.club_id),
     ranked.map(entrant => entrant.mark.sort_key()),
     heats.count_for(ranked.size, lane_count),
+    tie_order,
     edit rng,
   )
 
   var order = copy ranked
   for at in 0..order.size {
-    (mark, club_id) = (order[at].mark, wanted[at])
-    offset = order[at..].find_where(other => other.mark == mark and other.club_id == club_id)
-      else panic("the search only exchanges identical marks")
-    order.swap(at, at + offset)
+    if order[at].club_id != wanted[at] { order.swap(at, find_exchange(order, wanted, at)) }
   }
 
   order
+}
+
+// Finds a later athlete with this position's mark, whose club is wanted here and not where they
+// are.
+fn find_exchange(order: [Entrant], wanted: [Int], at: Int) -> Int {
+  for other in at + 1..order.size {
+    if order[other].mark == order[at].mark
+        and order[other].club_id == wanted[at]
+        and wanted[other] != wanted[at] {
+      return other
+    }
+  }
+
+  panic("the search only exchanges identical marks")
 }
 
 fn place(

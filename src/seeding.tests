@@ -108,3 +108,19 @@ test "those who don't keep a lane draw fairly from the free ones" {
 
   expect counts.size == ways and counts.all((_, count) => 900 <= count <= 1100)
 }
+
+// There are two heats, of positions 1, 4 and 5, and 2, 3, 6 and 7. Without athlete 2, athletes 1
+// and 5 of club 1 would share the first.
+test "a scratch exchanges the tie that parts clubmates, and leaves the others in order" (
+  luck: u64,
+) {
+  field = [(1, 1000), (2, 1010), (3, 1020), (4, 1030), (1, 1030), (5, 1040), (6, 1040), (7, 1040)]
+  sheet = List.filled_by(8, at => Seeded {
+    entrant: Entrant { athlete_id: at + 1, club_id: field[at].0, mark: :time(field[at].1) },
+    heat: [1, 2, 2, 1][at % 4],
+    lane: [2, 3, 1, 4][at / 2],
+  })
+
+  order = reseed(sheet, 1, 4, luck).map(seeded => seeded.entrant.athlete_id)
+  expect order == [1, 3, 5, 4, 6, 7, 8]
+}
