@@ -79,6 +79,21 @@ spec fn fits_its_seed(place: Place, athletes: Size, lane_count: LaneCount) -> Bo
       == lanes.group_of_rank(heats.dealt_to(place.heat, place.seed - 1, heat_count), lane_count)
 }
 
+// Whoever is in the same heat has the same lane, unless that isn't one of their new rank group's.
+pub spec fn keeps_lanes(
+  before: Map<Int, Place>,
+  after: Map<Int, Place>,
+  lane_count: LaneCount,
+) -> Bool {
+  heat_count = heats.count_for(after.size, lane_count)
+  every id, place in after {
+    if before.get(id) is some(earlier) and earlier.heat == place.heat {
+      rank = heats.dealt_to(place.heat, place.seed - 1, heat_count)
+      place.lane == earlier.lane or not lanes.is_for_rank(earlier.lane, rank, lane_count)
+    }
+  }
+}
+
 // The part of `keeps_rules` that's also checked on the stored rows, at each change.
 pub fn Field.has_place_for_each_entry(self) -> Bool {
   if @event.status == :open { return @places.is_empty() }
@@ -306,6 +321,8 @@ fn Field.check_not_started(self) {
 }
 
 fn names_in(places: Map<Int, Place>) -> Map<Int, Text> {
+  claim every id: Int { result.get(id) == places.get(id)?.name }
+
   var names = Map<Int, Text>()
   for id, place in places { names[id] = place.name }
   names
@@ -319,6 +336,8 @@ fn places_for(
   earlier: Map<Int, Place>,
 ) -> Map<Int, Place> {
   claim is_seeded(entries, result, lane_count)
+  claim every id, place in result { names.get(id) == some(place.name) }
+  claim if seeding.shares_no_lane(earlier) { keeps_lanes(earlier, result, lane_count) }
 
   // Seeding is given each athlete's real club and mark, and the caller's luck and places.
   claim before seeding.seed(given, _, given_luck, given_earlier) {

@@ -26,6 +26,10 @@ pub fn group_of_lane(lane: Int, lanes: LaneCount) -> Int {
   if lane <= side { side + 1 - lane } else { max(lane - (lanes - side), 0) }
 }
 
+pub spec fn is_for_rank(lane: Int, rank: Int, lanes: LaneCount) -> Bool {
+  1 <= lane <= lanes and group_of_lane(lane, lanes) == group_of_rank(rank, lanes)
+}
+
 // Twice a lane's distance from the middle of the track, which makes it a whole number.
 spec fn off_centre(lane: Int, lanes: Int) -> Int { max(2 * lane - lanes - 1, lanes + 1 - 2 * lane) }
 
@@ -77,6 +81,11 @@ pub fn draw(lanes: LaneCount, edit rng: Rng) -> List<Int> {
 // Gives this rank the lane that it had before, if that's one of its group's. Whoever drew the lane
 // gets this rank's instead, so the rest of a fair draw is still a fair draw of the other lanes.
 pub fn keep(edit drawn: List<Int>, rank: Int, lane: Int, lanes: LaneCount) {
+  proved require is_draw(drawn, lanes) and 0 <= rank < lanes
+  claim is_draw(drawn, lanes)
+  claim if is_for_rank(lane, rank, lanes) { drawn[rank] == lane }
+  claim every other, held in old drawn { other == rank or held == lane or drawn[other] == held }
+
   holder = drawn.find(lane) else panic("a draw has every lane")
   if first_in_group(holder, lanes) == first_in_group(rank, lanes) { drawn.swap(rank, holder) }
 }

@@ -5,7 +5,7 @@ import error
 import server/db { Tx }
 import server/db_group
 import ./access { User }
-import ./field { Actor, Entry, Event, Field }
+import ./field { Actor, Entry, Event, Field, keeps_lanes }
 import ./seeding { Place }
 
 fn tables(edit field: Field, edit tables: db_group.Tables) {
@@ -67,6 +67,11 @@ fn keep_rules(
   // It takes a scratch, or reopening the event, to change anyone's heat or lane.
   claim if succeeds and (old field).event.status != :open and field.event.status != :open {
     moves_nobody(old field, field) or field.entries.size < (old field).entries.size
+  }
+
+  // Even a scratch leaves an athlete their lane, if it's still in their heat and their rank group.
+  claim if succeeds and (old field).keeps_rules() {
+    keeps_lanes((old field).places, field.places, field.event.lanes)
   }
 
   // A started event keeps its entries, its heats and lanes, and its public sheet.

@@ -47,6 +47,16 @@ pub fn seed(
     every ahead in result[..at] { ahead.heat != seeded.heat or ahead.lane != seeded.lane }
   }
 
+  // Whoever stays in their heat keeps their lane, if it belongs to their new rank group.
+  claim if entrants.all_distinct(entrant => entrant.athlete_id) and shares_no_lane(earlier) {
+    every at, seeded in result {
+      if lane_to_keep(earlier, seeded.entrant.athlete_id, at, heat_count, lane_count)
+          is some(lane) {
+        seeded.lane == lane
+      }
+    }
+  }
+
   // Heat sizes differ by at most one.
   claim every a in 1..=heat_count {
     every b in 1..=heat_count { heat_size(result, a) <= heat_size(result, b) + 1 }
@@ -72,6 +82,32 @@ pub fn seed(
 pub spec fn is_in_seed_order(ranked: [Entrant]) -> Bool {
   every at in 0..ranked.size {
     every ahead in 0..at { ranked[ahead].mark.sort_key() <= ranked[at].mark.sort_key() }
+  }
+}
+
+pub spec fn shares_no_lane(places: Map<Int, Place>) -> Bool {
+  every a, first in places {
+    every b, second in places {
+      a == b or first.heat != second.heat or first.lane != second.lane
+    }
+  }
+}
+
+// The lane that an athlete had, if it's in the heat and the rank group of their new seed position.
+pub spec fn lane_to_keep(
+  earlier: Map<Int, Place>,
+  athlete_id: Int,
+  at: Int,
+  heat_count: Int,
+  lane_count: LaneCount,
+) -> Int? {
+  before = try earlier.get(athlete_id)
+  rank = heats.dealt_to(before.heat, at, heat_count)
+  if before.heat == heats.serpentine(at, heat_count)
+      and lanes.is_for_rank(before.lane, rank, lane_count) {
+    before.lane
+  } else {
+    none
   }
 }
 
@@ -136,6 +172,11 @@ fn separate_clubmates(
 
   var order = copy ranked
   for at in 0..order.size {
+    invariant every done in 0..at { order[done].club_id == wanted[done] }
+    invariant every other, entrant in order {
+      entrant == ranked[other] or wanted[other] != ranked[other].club_id
+    }
+
     if order[at].club_id != wanted[at] { order.swap(at, find_exchange(order, wanted, at)) }
   }
 
@@ -165,20 +206,54 @@ fn place(
   claim result.map(seeded => seeded.entrant) == ranked
 
   heat_count = heats.count_for(ranked.size, lane_count)
+  draws = draw_lanes(ranked, heat_count, lane_count, earlier, edit rng)
+  List.filled_by(ranked.size, at => {
+    heat = heats.heat_of(at, heat_count)
+    Seeded { entrant: ranked[at], heat, lane: draws[heat - 1][heats.rank_in_heat(at, heat_count)] }
+  })
+}
+
+// Returns each heat's lanes, by rank.
+fn draw_lanes(
+  ranked: [Entrant],
+  heat_count: Size,
+  lane_count: LaneCount,
+  earlier: Map<Int, Place>,
+  edit rng: Rng,
+) -> List<List<Int>> {
+  proved require ranked.size <= heat_count * lane_count
+  spec has_no_clash = ranked.all_distinct(entrant => entrant.athlete_id) and shares_no_lane(earlier)
+  claim result.size == heat_count and every drawn in result { lanes.is_draw(drawn, lane_count) }
+  claim if has_no_clash { keeps_lanes(result, ranked, lane_count, earlier) }
+
   var draws = List<List<Int>>()
   for _ in 0..heat_count { draws.push(lanes.draw(lane_count, edit rng)) }
 
   for at, entrant in ranked {
+    invariant draws.size == heat_count and every drawn in draws { lanes.is_draw(drawn, lane_count) }
+    invariant if has_no_clash { keeps_lanes(draws, ranked[..at], lane_count, earlier) }
+
     heat = heats.heat_of(at, heat_count)
     if earlier.get(entrant.athlete_id) is some(before) and before.heat == heat {
       lanes.keep(edit draws[heat - 1], heats.rank_in_heat(at, heat_count), before.lane, lane_count)
     }
   }
 
-  List.filled_by(ranked.size, at => {
-    heat = heats.heat_of(at, heat_count)
-    Seeded { entrant: ranked[at], heat, lane: draws[heat - 1][heats.rank_in_heat(at, heat_count)] }
-  })
+  draws
+}
+
+spec fn keeps_lanes(
+  draws: [List<Int>],
+  ranked: [Entrant],
+  lane_count: LaneCount,
+  earlier: Map<Int, Place>,
+) -> Bool {
+  every at, entrant in ranked {
+    if lane_to_keep(earlier, entrant.athlete_id, at, draws.size, lane_count) is some(lane) {
+      heat = heats.serpentine(at, draws.size)
+      draws.get(heat - 1)?.get(heats.dealt_to(heat, at, draws.size)) == lane
+    }
+  }
 }
 
 proof fn heat_sizes_are_even(sheet: [Seeded], heat_count: Int) {
