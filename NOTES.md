@@ -18,7 +18,7 @@ None.
 ## Other rules
 - A mark is a time, to the hundredth, of under 1,000 minutes. `11.2` and `11.20` are identical. Athletes with no time are seeded last, and count as having identical marks.
 - Each seeding by the secretary is a fresh draw. Identical marks are ordered by lot, and then exchanged to leave as few pairs of clubmates in a heat as the search can find.
-- After a scratch, identical marks keep their earlier order, and are exchanged only where that leaves fewer pairs of clubmates together. That can take several exchanges that only help together. Whoever doesn't keep their lane by rule 9 draws fairly from their group's free lanes.
+- After a scratch, identical marks keep their earlier order, and are exchanged only where that leaves fewer pairs of clubmates together. That can take several exchanges that only help together. Fewer pairs come before fewer moves, so in a large field that's crowded with clubmates, parting one more pair may move many. Whoever doesn't keep their lane by rule 9 draws fairly from their group's free lanes.
 - The search for clubmates may miss the best order in a large field, since an exact one could take too long for a late scratch.
 - An event has 1 to 20 lanes, and 8 unless it's given a number when it's added.
 - The fastest rank group has the middle four lanes, or the middle two on a track of six or fewer, and one fewer if the number of lanes is odd. Each later group is two athletes, who draw the next lane out on either side. A group that isn't full still draws from all of its lanes. So on eight lanes, a heat's four fastest draw lanes 3 to 6, the next two draw 2 and 7, and the last two draw 1 and 8, even in a race round a bend.

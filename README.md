@@ -1,6 +1,6 @@
 # Track Heat Seeder
 
-An HTTP service for track meets, with its data in Postgres. Coaches enter their athletes' season marks. The meet secretary seeds each event: athletes are ranked by mark and dealt serpentine into heats, lanes are drawn by rank group, and clubmates are separated where identical marks allow it. A late scratch reseeds the event, and published heat sheets are web pages that anyone can read.
+An HTTP service for track meets, with its data in Postgres. Coaches enter their athletes' season marks. The meet secretary seeds each event: athletes are ranked by mark and dealt serpentine into heats, lanes are drawn by rank group, and clubmates are separated where identical marks allow it. A late scratch reseeds the event, and athletes keep their lanes where they can. Published heat sheets are web pages that anyone can read, and once the secretary starts an event, nobody's heat or lane changes.
 
 ## Running it
 
@@ -47,7 +47,7 @@ The sheet is now at http://127.0.0.1:8080/events/1/sheet.
 | Both roles | `DELETE /session` | Signs out |
 | Both roles | `GET /clubs`, `/meets`, `/meets/:id/events` | Lists them |
 | Both roles | `GET /events/:id/entries` | Lists the club's entries, or all of them for the secretary |
-| Both roles | `DELETE /events/:id/entries/:athlete_id` | Scratches an athlete, and reseeds if the event was seeded |
+| Both roles | `DELETE /events/:id/entries/:athlete_id` | Scratches an athlete, and reseeds if the event was seeded. A started event refuses it |
 | Coach | `PUT /password` with `old_password`, `new_password` | Changes it, and returns a new `token` |
 | Coach | `GET /athletes`, `POST /athletes` and `PUT /athletes/:id` with `name` | Lists, adds and renames the club's athletes |
 | Coach | `PUT /events/:id/entries/:athlete_id` with `mark` | Enters an athlete, or corrects their mark |
@@ -61,7 +61,7 @@ The sheet is now at http://127.0.0.1:8080/events/1/sheet.
 | Secretary | `PUT /events/:id/names/:athlete_id` with `name` | Puts a name right in that event's heats and sheet |
 | Secretary | `POST /events/:id/start` | Freezes a published event's heats and lanes, as its first heat goes off |
 | Secretary | `DELETE /events/:id/start` | Undoes that |
-| Secretary | `POST /events/:id/reopen` | Withdraws the heats, and takes entries again |
+| Secretary | `POST /events/:id/reopen` | Withdraws the heats, and takes entries again. A started event refuses it |
 
 Bodies are JSON. A mark is a time such as `"10.85"` or `"1:58.40"`, or `"NT"` for no time. Lists of clubs, coaches, athletes, meets and events come in pages of up to 500: pass a page's `next` as `?after=`. A change to a club, an athlete, a meet, an event or an entry can be retried safely with an `idempotency-key` header. NOTES.md has the rules that the spec leaves open.
 
@@ -77,28 +77,34 @@ Bodies are JSON. A mark is a time such as `"10.85"` or `"1:58.40"`, or `"NT"` fo
 
 **Proved about every change** that the server makes to an event, all of which go through src/locked_field.stet:
 - A seeded event stays correctly seeded, with each athlete who is still entered and nobody else.
-- A coach's change never adds, alters or removes another club's entry. Nor does it seed, publish or reopen the event, or alter its name or its lanes.
+- A coach's change never adds, alters or removes another club's entry. Nor does it seed, publish, start or reopen the event, undo its start, or alter its name or its lanes.
 - The secretary's change never adds an entry or alters a mark.
 - While an event is seeded, its name and lanes are fixed, its entries can only be scratched, and nobody's heat or lane moves without a scratch.
-- The revision number rises by one when a draw is published or a published event is reseeded, and otherwise stays as it is.
+- An athlete who stays in their heat keeps their lane, if it belongs to their new rank group.
+- While an event is started, its entries, seeds, heats and lanes stay as they are, and it can only go back to being published.
+- Until an event is reopened, only the secretary changes a name in its heats, and a scratch changes none.
+- The revision number rises by one when a sheet becomes public, or when a public one's entries, names, heats or lanes change, and otherwise stays as it is.
 
 **Proved about each of today's changes:**
-- An open event takes a club's entries, up to 200, and its corrections. An entry's club or the secretary can always scratch it. Neither change touches another entry.
-- The secretary can seed an open event of 1 to 1,000 entries, publish a seeded one, correct an open one and reopen any. Each of those keeps the entries, and publishing keeps the draw.
+- An open event takes a club's entries, up to 200, and its corrections. An entry's club or the secretary can scratch it, until the event is started. Neither change touches another entry.
+- The secretary can seed an open event of 1 to 1,000 entries, publish a seeded one, start a published one, undo a start, correct an open one and reopen any that isn't started. Each of those keeps the entries. Publishing, starting and undoing a start keep the draw.
+- The secretary can put right the name of anyone who's seeded, and that changes no other athlete's.
 - Whether a coach's entry or scratch is accepted, and the words of a refusal, don't depend on other clubs' entries. That takes it as given that the route has already refused to enter another club's athlete, which is tested.
 
-Those proofs are about an event as it's held in memory, for calls that finish. They don't cover an athlete's name, which a coach can change at any time. Locking, loading and saving an event are only tested, and so is finding who the caller is.
+Those proofs are about an event as it's held in memory, for calls that finish. Locking, loading and saving an event are only tested. So are reading the athletes' names when it's seeded, and finding who the caller is.
 
 **Checked at run time.** The database refuses a lane that's used twice in a heat, and an entry of another club's athlete. After each change, the stored rows are read back, and a seeded event has to have one place for each entry.
 
 **Only tested:**
-- That no other reply gives away a club's unpublished entries. Scenes are played twice, with and without an entry or a scratch, and every route has to send another coach and the public the same bytes. They cover open, full, seeded and reopened events, and a sheet that's published after a scratch. They don't compare how long a reply takes, and NOTES.md lists what a coach can still learn.
+- That no other reply gives away a club's unpublished entries. Scenes are played twice, with and without an entry or a scratch, and every route has to send another coach and the public the same bytes. They cover open, full, seeded and reopened events, and a sheet that's published or started after a scratch. They don't compare how long a reply takes, and NOTES.md lists what a coach can still learn.
 - How well clubmates are separated. It's a search, which matches an exhaustive one on a thousand fields of up to 12. On a larger field it may miss the best order, though it leaves no single exchange that would help.
-- That ties are fair, that lane draws are fair on eight lanes and reach all of a group's lanes on any track, and that each seeding, each scratch and each heat has a draw of its own.
+- That a scratch exchanges identical marks only where that leaves fewer pairs. On the same thousand fields it moves the fewest athletes that any best order does. On fields of up to 120, no single exchange and no whole tie can be put back without adding a pair.
+- That ties are fair, that lane draws are fair on eight lanes, even when some athletes keep their lanes, and reach all of a group's lanes on any track, and that each seeding, each scratch and each heat has a draw of its own.
 - Sign-in, roles, and finding a coach's club. That a removed coach's unfinished request is refused, and that a new coach of the same name gets none of their access or replies.
-- That what's saved and read back agrees with a plain model of the rules, over hundreds of requests.
+- That what's saved and read back agrees with a plain model of the rules, over hundreds of requests, with the right code for each conflict. In those, a public sheet never changes under one revision, whoever is renamed.
+- That events seeded by an earlier release keep the names that they showed.
 - Reading marks. That the pages show what was drawn, with each athlete's club, only once it's published, and with no markup from a name.
-- Callers who act at the same time: scratches with each other, with publishing and with reopening; an entry, a corrected mark or a change of lanes with seeding; and reading a sheet with a reseed or a reopening. Those run on one copy of the server, and test/two_copies.py races entries, seeding and scratches through two.
+- Callers who act at the same time: scratches with each other, and with publishing, starting, reopening and a corrected name; two events that want one name; an entry, a corrected mark or a change of lanes with seeding; and reading a sheet with a reseed or a reopening. Those run on one copy of the server, and test/two_copies.py races entries, seeding and scratches through two.
 - A scratch that's retried after a crash or a lost reply.
 - The largest event, of 1,000 entries, which test/largest_event.py runs through the built server.
 - The limit on a coach's idempotency keys, and that the largest club fits in it, in test/idempotency_keys.py.

@@ -14,7 +14,7 @@ import ./meets { Event }
 import ./names { Name }
 import ./seeding
 
-// For the routes that seed. The largest field takes 60 ms, and a slow machine could pass 250.
+// For the routes that seed. A scratch from the largest field can take about 250 ms.
 pub const seeding_options = http.Options { cpu: 2s }
 
 pub fn add_routes(edit router: http.Router<Text>) {
