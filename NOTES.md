@@ -9,11 +9,14 @@ None.
 3. An athlete's heat is the one that serpentine order gives to their seed position.
 4. Nobody is seeded behind a slower athlete. Clubmates are separated only by exchanging athletes whose marks are identical.
 5. An athlete draws only from the lanes of their rank group, so the fastest get the centre lanes.
-6. A coach sees and changes only their own club's entries, and only the secretary seeds and publishes.
-7. Until a sheet is published, nothing that's sent to a coach or the public depends on another club's entries in it. That includes refusals and the revision number, though not whether the secretary has seeded it.
+6. A coach sees and changes only their own club's entries, and only the secretary seeds, publishes, changes results and advances.
+7. Until a sheet is published, nothing that's sent to a coach or the public depends on another club's entries in it. That includes refusals and the revision number, though not whether the secretary has seeded it. Who qualified for a later round is part of the earlier round's public results, but who has scratched from it isn't.
 8. Under one revision, an event's public sheet always shows the same names in the same heats and lanes.
 9. A scratch never changes the lane of an athlete who stays in their heat, if that lane belongs to their new rank group.
 10. While an event is started, nobody's heat or lane changes.
+11. A heat's results, if it has any, are for exactly its athletes.
+12. Nobody qualifies by time while a faster finisher fails to qualify.
+13. A later round holds exactly those who qualified by the earlier round's recorded results, less its own scratches, with the times that they ran.
 
 ## Other rules
 - A mark is a time, to the hundredth, of under 1,000 minutes. `11.2` and `11.20` are identical. Athletes with no time are seeded last, and count as having identical marks.
@@ -24,14 +27,23 @@ None.
 - The fastest rank group has the middle four lanes, or the middle two on a track of six or fewer, and one fewer if the number of lanes is odd. Each later group is two athletes, who draw the next lane out on either side. A group that isn't full still draws from all of its lanes. So on eight lanes, a heat's four fastest draw lanes 3 to 6, the next two draw 2 and 7, and the last two draw 1 and 8, even in a race round a bend.
 - Seeding closes an event's entries. After that a new entry, a changed mark or a second seeding gets 409, until the secretary reopens it. An event with no entries can't be seeded.
 - A coach may scratch their own club's athlete until the event is started, and the secretary anyone. A scratched entry is deleted.
-- Heats and sheets show each name as it was when the secretary seeded the event, even after a scratch. A coach may rename an athlete at any time, which shows in the lists of athletes and entries, and in any later seeding.
+- Heats and sheets show each name as it was when the secretary seeded the event, even after a scratch. A coach may rename an athlete at any time, which shows in the lists of athletes and entries, and in any later seeding of a first round.
 - The secretary can put a name right in one event's heats and sheet, until it's reopened. That moves nobody. An open event gets 409 `not_seeded`, and otherwise an athlete who isn't entered gets 404.
 - A published sheet shows each athlete's name, club and mark to everyone.
 - A published sheet shows a reseed or a corrected name at once. Its revision number rises by one with each of those and each draw that's published, though not for a correction to the same name. It's 0 before the first, so it gives away no earlier scratch. A reopened event has to be seeded and published again.
 - Publishing shows the latest draw, which a scratch may have changed since the secretary looked at it.
 - The secretary starts a published event as its first heat goes off. An open or merely seeded one gets 409 `not_published`, and a repeat changes nothing.
 - A started event's sheet stays public and listed, at the same revision. Reopening it, or a scratch that would otherwise be accepted, gets 409 `started`. Any other request is answered as for a published event, and leaves it started.
-- Undoing a start makes the event published again, with the same draw and revision. It leaves any other event as it is.
+- Undoing a start makes the event published again, with the same draw and revision. It leaves any other event as it is. While the event has any result, it gets 409 `has_results`.
+- A heat's results list each of its athletes once, in finishing order, and no time is faster than an earlier one. Any other list gets 400. Athletes with times are placed 1, 2, 3 and so on as listed, even on equal times. `DNS`, `DNF` and `DQ` may come anywhere and have no place, and the page shows them last, in lane order.
+- Putting or clearing results gets 409 `not_started` unless the event is started, then 404 for an unknown heat, and then 409 `advanced` while there's a next round. A body that can't be read, such as one with an `NT`, gets 400 before any of those. Results leave the sheet's revision as it is.
+- Results are public as soon as they're in, under the names on the sheet. Their page is 404 while there are none, and the meet's page links to it only while there are some.
+- The first `by_place` finishers of each heat qualify as `Q`, and then the `by_time` fastest other finishers as `q`. Nobody qualifies without a time, and unfilled places aren't passed on.
+- Where equal times straddle the last place by time, finishing order decides if they're all from one heat. Otherwise advancing gets 409 `tie`, unless `prefer` lists exactly enough of those tied, and passes over nobody who finished ahead in the same heat. A `prefer` that repeats an id, or has anyone who isn't tied, settles nothing. It's ignored when it isn't needed.
+- Advancing is refused with the first of these that applies: `advanced`, `results_missing`, `name_taken`, and `tie` or `no_qualifiers`. An event that isn't started gets `results_missing`.
+- A next round begins seeded, at revision 0, with the earlier round's meet and lanes. It's run like any event, but entering an athlete or changing a mark gets 409 `qualifiers_only`, even after reopening. A scratch from it alters no `Q` or `q`, and calls nobody up.
+- Each time that the secretary seeds a later round, it takes the names that the earlier round's sheet has then. So a name that's put right there after advancing doesn't reach a round that's already seeded.
+- Removing a next round takes its sheet, its scratches and the `Q` and `q` with it, and frees its name. It gets 409 `started` if that round is started. Advancing again makes a new event, with a new id.
 - A coach learns their athletes' heats and lanes from the published sheet.
 - There's one secretary, who signs in as `secretary`, runs every meet and enters no marks. To change that password, restart with another SECRETARY_PASSWORD.
 - A club may have several coaches. For a forgotten password, the secretary removes the coach and adds them again, and the club keeps its entries. That's a new account, which has none of the old one's sessions or idempotency keys.
@@ -41,4 +53,4 @@ None.
 - A name has up to 100 characters. Two clubs can't share one, and nor can two events of a meet, so a taken one gets 409 `name_taken`. Two athletes can. Names are compared exactly, so two that differ only in capitals, spacing or how an accent was typed count as different.
 - A club can list 10,000 athletes, and enter 200 in an event. An event can be seeded with 1,000 entries. With more, the secretary gets 409 until enough are scratched. No coach is refused for that, since it would tell them how many the other clubs had entered.
 - A coach can send 20,000 changes with an `idempotency-key` in any 24 hours, counting repeats and refusals. More get 429, but a change without a key is still taken. Each copy of the server counts by itself, from when it starts.
-- Clubs, athletes, meets and events are never deleted, and clubs and meets can't be renamed.
+- Clubs, athletes, meets and first rounds are never deleted, and clubs and meets can't be renamed.
