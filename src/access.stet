@@ -9,6 +9,7 @@ import server/row_ids
 import server/tables
 import server/verbs
 import ./field { Actor, Status }
+import ./finishes { Outcome }
 import ./marks { Mark }
 
 // ## Callers
@@ -173,7 +174,10 @@ pub fn visible_entries(user: User) -> sql.Rows<Entries> {
 type Places {}
 Places is tables.Shared { name = "place" }
 
-// An athlete's line on a heat sheet.
+type Finishes {}
+Finishes is tables.Shared { name = "finish" }
+
+// An athlete's line on a heat sheet, with their result once it's in.
 pub data Starter is Row {
   event_id: Int,
   heat: Int,
@@ -183,6 +187,8 @@ pub data Starter is Row {
   athlete: Text,
   club: Text,
   mark: Mark,
+  result: Outcome?,
+  place: Int?,
 }
 
 pub fn all_starters(_: Secretary) -> sql.Rows<Starter> { starters() }
@@ -190,10 +196,11 @@ pub fn all_starters(_: Secretary) -> sql.Rows<Starter> { starters() }
 fn starters() -> sql.Rows<Starter> {
   """
     select place.event_id, heat, lane, seed, place.athlete_id, place.name as athlete,
-      club.name as club, mark
+      club.name as club, mark, result, finish.place
     from {Places.rows()}
       join {Entries.rows()} using (event_id, athlete_id)
       join {Clubs.rows()} on club.id = entry.club_id
+      left join {Finishes.rows()} using (event_id, athlete_id)
     """
 }
 

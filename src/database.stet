@@ -123,5 +123,19 @@ pub Migrations is db.Schema {
             check (status in ('open', 'seeded', 'published', 'started'))
         """,
     ).block_rollback(),
+
+    // An older build would undo the start of an event that has results.
+    db.step(
+      "create_finish",
+      """
+        create table finish (
+          event_id bigint not null,
+          athlete_id bigint not null,
+          result text not null,
+          place bigint,
+          primary key (event_id, athlete_id),
+          foreign key (event_id, athlete_id) references place)
+        """,
+    ).block_rollback(),
   ]
 }

@@ -7,6 +7,7 @@ import server/db { Tx }
 import server/http
 import server/verbs { Verbs }
 import ./access { Secretary, User }
+import ./finishes { Outcome }
 import ./lanes { LaneCount }
 import ./locked_field
 import ./marks { Mark }
@@ -108,14 +109,18 @@ fn correct_name(
   meets.find_event(edit tx, id)
 }
 
-pub data Lane is Json, Row {
+pub data Lane is Row {
   lane: Int,
   seed: Int,
   athlete_id: Int,
   athlete: Text,
   club: Text,
   mark: Mark,
+  result: Outcome?,
+  place: Int?,
 }
+
+pub Lane is Json { writes_null = true }
 
 pub data Heat is Json { heat: Int, lanes: List<Lane> }
 data HeatList is Json { event: Event, heats: List<Heat> }
@@ -129,7 +134,7 @@ data Starter is Row { heat: Int, lane: Lane }
 
 pub fn read_heats(edit tx: Tx, starters: sql.Rows<access.Starter>, event_id: Int) -> List<Heat> {
   rows = tx.all<Starter>("""
-    select heat, lane, seed, athlete_id, athlete, club, mark from {starters}
+    select heat, lane, seed, athlete_id, athlete, club, mark, result, place from {starters}
     where event_id = {event_id} order by heat, lane
     """)
   rows

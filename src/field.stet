@@ -3,6 +3,7 @@
 import error
 import json { Json }
 import sql { Row }
+import ./finishes { Finish, Line }
 import ./heats
 import ./lanes { LaneCount }
 import ./marks { Mark }
@@ -28,8 +29,9 @@ pub data Entry is Row { club_id: Int, mark: Mark }
 
 pub data Field {
   event: Event,
-  entries: Map<Int, Entry> = Map(),  // by athlete
-  places: Map<Int, Place> = Map(),   // by athlete
+  entries: Map<Int, Entry> = Map(),    // by athlete
+  places: Map<Int, Place> = Map(),     // by athlete
+  finishes: Map<Int, Finish> = Map(),  // by athlete
 }
 
 // An open event has no heats, and any other has heats that keep every rule of seeding.
@@ -234,7 +236,7 @@ pub fn Field.start(edit self, actor: Actor) {
 }
 
 pub fn Field.undo_start(edit self, actor: Actor) {
-  claim succeeds == (actor is :secretary)
+  claim succeeds == (actor is :secretary and (old @finishes).is_empty())
   claim if succeeds {
     @event
       == if old @event.status == :started {
@@ -247,7 +249,35 @@ pub fn Field.undo_start(edit self, actor: Actor) {
   claim @entries == old @entries and @places == old @places
 
   actor.check_secretary()
+  if not @finishes.is_empty() {
+    fail error.conflict("The event has results.", code: "has_results")
+  }
+
   if @event.status == :started { @event.status = :published }
+}
+
+// Replaces one heat's results. `lines` are in finishing order.
+pub fn Field.record_results(edit self, actor: Actor, heat: Int, lines: [Line]) {
+  @check_results_editable(actor, heat)
+  for id, finish in finishes.place_heat(@athletes_in(heat), lines) { @finishes[id] = finish }
+}
+
+pub fn Field.clear_results(edit self, actor: Actor, heat: Int) {
+  @check_results_editable(actor, heat)
+  for id in @athletes_in(heat) { @finishes.swap_remove(id) }
+}
+
+fn Field.check_results_editable(self, actor: Actor, heat: Int) {
+  actor.check_secretary()
+  if @event.status != :started {
+    fail error.conflict("The event hasn't started.", code: "not_started")
+  }
+
+  if @athletes_in(heat).is_empty() { fail error.not_found() }
+}
+
+fn Field.athletes_in(self, heat: Int) -> List<Int> {
+  @places.keys().filter(id => @places[id].heat == heat)
 }
 
 // Puts a spelling right in this event's heats and sheet.

@@ -12,6 +12,7 @@ fn tables(edit field: Field, edit tables: db_group.Tables) {
   tables.required_row("event (id)", edit field.event)
   tables.rows("entry (event_id, athlete_id)", edit field.entries)
   tables.rows("place (event_id, athlete_id)", edit field.places)
+  tables.rows("finish (event_id, athlete_id)", edit field.finishes)
 }
 
 // Fails with 404 if there's no such event.

@@ -18,6 +18,7 @@ import ./entries
 import ./events
 import ./meets
 import ./privacy
+import ./results
 import ./sheets
 
 fn add_routes(edit router: http.Router<Text>) {
@@ -27,6 +28,7 @@ fn add_routes(edit router: http.Router<Text>) {
   meets.add_routes(edit router)
   entries.add_routes(edit router)
   events.add_routes(edit router)
+  results.add_routes(edit router)
   sheets.add_routes(edit router)
   router.health("/healthz", () => true)
 }

@@ -74,6 +74,8 @@ pub data ShownLane is Json {
   athlete: Text,
   club: Text,
   mark: Text,
+  result: Text?,
+  place: Int?,
 }
 
 pub data ShownHeat is Json { heat: Int, lanes: List<ShownLane> }

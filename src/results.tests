@@ -1,0 +1,88 @@
+// Recording results, on the real server.
+import keys { FakeKeys }
+import server/scenarios { anonymous }
+import ./scenes { with_server }
+import ./sprint { Sprint, heat_1, heat_2, id_of, is_conflict, results_body }
+
+with scenarios
+with Keys, KeyChecks = FakeKeys.with_keys([("DATABASE_URL", "".bytes)])
+
+const placed_1 = "A1 1 11.00, A2 2 11.10, A3 3 11.20, A4 4 11.30, A5 5 11.40, A6 6 11.50"
+const placed_2 = "B1 1 11.45, B2 2 11.60, B3 3 11.70, B4 4 11.80, B5 - DNF, B6 - DQ"
+
+test "a wrong list of results is refused with the reason, and changes nothing" {
+  with_server(() => {
+    sprint = Sprint()
+    wrong: List<(Text, Text)> = [
+      (heat_1.replace(", A6 11.50", ""), "Athlete {id_of("A6")} is missing"),
+      ("{heat_1}, A1 DQ", "Athlete {id_of("A1")} is listed twice"),
+      (heat_1.replace("A6", "A1"), "Athlete {id_of("A1")} is listed twice"),
+      ("{heat_1}, B1 11.60", "Athlete {id_of("B1")} isn't in this heat"),
+      (heat_1.replace("11.10", "10.90"), "Athlete {id_of("A2")}'s time is faster"),
+      (heat_1.replace("11.50", "NT"), "or DNS, DNF or DQ"),
+    ]
+    for recorded in ["", placed_1] {
+      for (lines, reason) in wrong {
+        refusal = sprint.send_heat(1, lines)
+        expect refusal.status() == 400 and refusal.text_at("error").contains(reason)
+      }
+
+      expect sprint.secretary.put("{sprint.event}/results/1", `{"results":[]}`).status() == 400
+      expect sprint.ann.put("{sprint.event}/results/1", results_body(heat_1)).status() == 403
+      expect sprint.ann.delete("{sprint.event}/results/1").status() == 403
+      for heat in [0, 3] {
+        expect sprint.send_heat(heat, heat_1).status() == 404
+        expect sprint.clear_heat(heat).status() == 404
+      }
+
+      expect sprint.recorded() == recorded
+      expect sprint.send_heat(1, heat_1).status() == 200
+    }
+  })
+}
+
+test "a heat's results are replaced and cleared by themselves, and leave the sheet as it is" {
+  with_server(() => {
+    sprint = Sprint()
+    sheet = anonymous().get("{sprint.event}/sheet").body
+    expect sprint.secretary.get("{sprint.event}/heats").body.count(`"result":null,"place":null`)
+      == 12
+
+    reply = sprint.send_heat(2, "B6 DQ, B1 11.45, B2 11.60, B5 DNF, B3 11.70, B4 11.8")
+    expect reply.text_at("status") == "started" and reply.int_at("revision") == 1
+    expect sprint.recorded() == placed_2
+
+    expect sprint.send_heat(1, "A2 11.00, A1 11.00, A3 DNS, A4 DNS, A5 DQ, A6 12.00").status()
+      == 200
+    expect sprint.recorded()
+      == "A1 2 11.00, A2 1 11.00, A3 - DNS, A4 - DNS, A5 - DQ, A6 3 12.00, {placed_2}"
+    expect sprint.send_heat(1, heat_1).status() == 200
+    expect sprint.recorded() == "{placed_1}, {placed_2}"
+
+    for _ in 0..2 {
+      expect sprint.clear_heat(2).int_at("revision") == 1 and sprint.recorded() == placed_1
+    }
+
+    expect anonymous().get("{sprint.event}/sheet").body == sheet
+  })
+}
+
+test "only a started event has results, and it stays started while it has any" {
+  with_server(() => {
+    sprint = Sprint()
+    expect sprint.send_heat(2, heat_2).status() == 200
+    expect is_conflict(sprint.secretary.delete("{sprint.event}/start"), "has_results")
+    expect sprint.clear_heat(2).text_at("status") == "started"
+    expect sprint.secretary.delete("{sprint.event}/start").text_at("status") == "published"
+
+    for step in ["publish", "reopen", "seed"] {
+      expect sprint.secretary.post("{sprint.event}/{step}", "").status() == 200
+      for heat in [2, 3] {
+        expect is_conflict(sprint.send_heat(heat, heat_2), "not_started")
+        expect is_conflict(sprint.clear_heat(heat), "not_started")
+      }
+    }
+
+    expect sprint.secretary.put("/events/99/results/2", results_body(heat_2)).status() == 404
+  })
+}

@@ -1,0 +1,61 @@
+// The event that the tests of results and later rounds begin with. It's started, at revision 1,
+// with athletes A1 to A6 in heat 1 and B1 to B6 in heat 2. Ann coaches the odd numbers, and Bo the
+// even ones.
+import json { Json }
+import server/scenarios { Reply, TestClient }
+import ./scenes { add_coach, add_event, enter, heats_of, signed_in }
+
+pub const heat_1 = "A1 11.00, A2 11.10, A3 11.20, A4 11.30, A5 11.40, A6 11.50"
+pub const heat_2 = "B1 11.45, B2 11.60, B3 11.70, B4 11.80, B5 DNF, B6 DQ"
+
+// The order of their season marks, which isn't the order that they finish in.
+const seed_order: [Str] = ["A6", "B6", "B5", "A5", "A4", "B4", "B3", "A3", "A2", "B2", "B1", "A1"]
+
+pub fn id_of(name: Str) -> Int { (seed_order.find(name) else panic("that's an athlete")) + 1 }
+
+pub data Sprint { secretary: TestClient, ann: TestClient, bo: TestClient, event: Text }
+
+pub fn Sprint.new() -> Sprint {
+  secretary = signed_in("secretary")
+  (ann, bo) = (add_coach(secretary, "ann"), add_coach(secretary, "bo"))
+  event = add_event(secretary)
+  for at, name in seed_order {
+    coach = if name[1] % 2 == 1 { ann } else { bo }
+    _ = enter(coach, event, name, "12.{at.zero_pad(2)}")
+  }
+
+  for step in ["seed", "publish", "start"] {
+    expect secretary.post("{event}/{step}", "").status() == 200
+  }
+
+  Sprint { secretary, ann, bo, event }
+}
+
+data SentLine is Json { athlete_id: Int, result: Text }
+
+// Makes a request's body from lines such as `heat_1`.
+pub fn results_body(lines: Str) -> Text {
+  sent =
+    lines.split_text(", ").map(line => SentLine { athlete_id: id_of(line[..2]), result: line[3..] })
+
+  json.object().put("results", sent).finish()
+}
+
+pub fn Sprint.send_heat(self, heat: Int, lines: Str) -> Reply {
+  @secretary.put("{@event}/results/{heat}", results_body(lines))
+}
+
+pub fn Sprint.clear_heat(self, heat: Int) -> Reply { @secretary.delete("{@event}/results/{heat}") }
+
+// The results in the secretary's heats, in order of name, as in "A1 1 11.00, B5 - DNF".
+pub fn Sprint.recorded(self) -> Text {
+  heats_of(@secretary, @event)
+    .flat_map(heat => heat.lanes)
+    .filter_map(lane => "{lane.athlete} {lane.place.map(n => "{n}") else "-"} {try lane.result}")
+    .sorted()
+    .join(", ")
+}
+
+pub fn is_conflict(reply: Reply, code: Str) -> Bool {
+  reply.status() == 409 and reply.text_at("code") == code
+}
