@@ -210,6 +210,10 @@ pub fn published_events() -> sql.Rows<Events> {
   events().where("status in ({Status.published}, {Status.started})")
 }
 
+pub fn events_with_results() -> sql.Rows<Events> {
+  published_events().where("id in (select finish.event_id from {Finishes.rows()})")
+}
+
 pub fn published_meets() -> sql.Rows<Meets> {
   meets().where("id in (select event.meet_id from {published_events()})")
 }

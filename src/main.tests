@@ -623,7 +623,8 @@ test "each route keeps clubs apart" {
     :shared("/meets/*"),
     :shared("GET /"),
 
-    // A published sheet is for everyone. privacy.tests covers the others.
+    // A published sheet and its results are for everyone. privacy.tests covers the others.
     :untested("GET /events/:id/sheet"),
+    :untested("GET /events/:id/results"),
   ])
 }

@@ -1,8 +1,8 @@
 // Recording results, on the real server.
 import keys { FakeKeys }
 import server/scenarios { anonymous }
-import ./scenes { with_server }
-import ./sprint { Sprint, heat_1, heat_2, id_of, is_conflict, results_body }
+import ./scenes { named, with_server }
+import ./sprint { Sprint, heat_1, heat_2, id_of, is_conflict, results_body, results_page }
 
 with scenarios
 with Keys, KeyChecks = FakeKeys.with_keys([("DATABASE_URL", "".bytes)])
@@ -84,5 +84,39 @@ test "only a started event has results, and it stays started while it has any" {
     }
 
     expect sprint.secretary.put("/events/99/results/2", results_body(heat_2)).status() == 404
+  })
+}
+
+test "the results page shows the heats that are in, with finishers first" {
+  with_server(() => {
+    sprint = Sprint()
+    path = "{sprint.event}/results"
+    link = "<a href=\"{path}\">Results</a>"
+    expect anonymous().get(path).status() == 404 and anonymous().get(path).contains("No results")
+    expect not anonymous().get("/meets/1/sheets").body.contains(link)
+
+    _ = sprint.send_heat(2, "B6 DQ, B1 11.45, B2 11.60, B3 11.70, B4 11.80, B5 DNF")
+    expect anonymous().get("/meets/1/sheets").body.contains(link)
+    [shown] = results_page(sprint.event) else panic("one heat is in")
+    expect shown[..5] == [
+      "Heat 2 of 2",
+      "1 | B1 | ann's club | 11.45",
+      "2 | B2 | bo's club | 11.60",
+      "3 | B3 | ann's club | 11.70",
+      "4 | B4 | bo's club | 11.80",
+    ]
+    expect shown[5..].sorted() == ["B5 | ann's club | DNF", "B6 | bo's club | DQ"]
+
+    // It has the sheet's names, and not the coach's.
+    _ = sprint.send_heat(1, heat_1)
+    _ = sprint.secretary.put("{sprint.event}/names/{id_of("A1")}", named("Zoe Budd"))
+    expect sprint.ann.put("/athletes/{id_of("A1")}", named("Ivy Stone")).status() == 200
+    tables = results_page(sprint.event)
+    expect tables[0][..2] == ["Heat 1 of 2", "1 | Zoe Budd | ann's club | 11.00"]
+    expect tables.size == 2 and tables[1] == shown
+
+    _ = (sprint.clear_heat(1), sprint.clear_heat(2))
+    expect anonymous().get(path).status() == 404
+    expect not anonymous().get("/meets/1/sheets").body.contains(link)
   })
 }

@@ -1,4 +1,5 @@
-// The public pages: the meets, each one's published events, and each event's heat sheet.
+// The public pages: the meets, each one's published events, and each event's heat sheet and
+// results.
 import error
 import markup
 import server/db { Tx }
@@ -12,22 +13,34 @@ import ./meets { Event, Meet }
 const style: Html = embed "style.html"
 
 pub fn add_routes(edit router: http.Router<Text>) {
-  router.with_errors(explain_missing, pages => {
+  router.with_errors(explain_missing_sheet, pages => {
     pages.query("GET /", show_meets)
     pages.query("GET /meets/:id/sheets", show_meet)
     pages.query("GET /events/:id/sheet", show_sheet)
   })
+
+  router.with_errors(explain_missing_results, pages => {
+    pages.query("GET /events/:id/results", show_results)
+  })
 }
 
-// A spectator may follow a link to a sheet that has since been withdrawn.
-fn explain_missing(_: http.Request, failure: error.Error) -> Response {
+fn explain_missing_sheet(_: http.Request, failure: error.Error) -> Response {
+  explain_missing(failure, "No heat sheet is published here at the moment.")
+}
+
+fn explain_missing_results(_: http.Request, failure: error.Error) -> Response {
+  explain_missing(failure, "No results are in here at the moment.")
+}
+
+// A spectator may follow a link to a page that has since been withdrawn.
+fn explain_missing(failure: error.Error, explanation: Str) -> Response {
   if failure.status != 404 { fail failure }
   respond(
     "Not published",
     """
       <p><a href="/">All meets</a></p>
       <h1>Not published</h1>
-      <p>No heat sheet is published here at the moment.</p>
+      <p>{explanation}</p>
       """,
     status: 404,
   )
@@ -53,12 +66,20 @@ fn show_meets(_: Anyone, edit tx: Tx) -> Response {
 
 fn show_meet(_: Anyone, edit tx: Tx, id: Int) -> Response {
   meet = error.found(tx.find<Meet>(access.published_meets(), id))
+  with_results =
+    Set.of(tx.all<Int>("select id from {access.events_with_results()} where meet_id = {id}"))
   var items = List<Html>()
   for event in tx.all<Event>(
     "select * from {access.published_events()} where meet_id = {id} order by id"
   ) {
+    results: Html = if with_results.has(event.id.value) {
+      " · <a href=\"/events/{event.id}/results\">Results</a>"
+    } else {
+      ""
+    }
+
     items.push("""
-      <li><a href="/events/{event.id}/sheet">{event.name}</a> <span class="quiet">Revision {event.revision}</span></li>
+      <li><a href="/events/{event.id}/sheet">{event.name}</a> <span class="quiet">Revision {event.revision}</span>{results}</li>
       """)
   }
 
@@ -107,6 +128,44 @@ fn heat_table(heat: Heat, heat_count: Int, lane_count: Int) -> Html {
     <table>
     <caption>Heat {heat.heat} of {heat_count}</caption>
     <thead><tr><th class="lane">Lane</th><th>Athlete</th><th>Club</th><th class="mark">Mark</th><th class="seed">Seed</th></tr></thead>
+    <tbody>{rows}</tbody>
+    </table>
+    """
+}
+
+fn show_results(_: Anyone, edit tx: Tx, id: Int) -> Response {
+  event = error.found(tx.find<Event>(access.events_with_results(), id))
+  meet = error.found(tx.find<Meet>(access.published_meets(), event.meet_id))
+  heats = events.read_heats(edit tx, access.published_starters(), id)
+  tables = heats
+    .filter(heat => heat.lanes.any(lane => lane.result is not none))
+    .map(heat => results_table(heat, heats.size))
+  respond(
+    "{event.name} results, {meet.name}",
+    """
+      <p><a href="/meets/{meet.id}/sheets">{meet.name}</a> · {meet.day}</p>
+      <h1>{event.name}</h1>
+      <p>Results</p>
+      {tables}
+      """,
+  )
+}
+
+// Those who have no place come last, and stay in lane order.
+fn results_table(heat: Heat, heat_count: Int) -> Html {
+  var rows = List<Html>()
+  for lane in heat.lanes.sorted_by(lane => lane.place else Int.max_value()) {
+    place = lane.place.map(number => "{number}") else ""
+    result = lane.result else panic("a heat's results are for all of its athletes")
+    rows.push("""
+      <tr><th scope="row">{place}</th><td>{lane.athlete}</td><td>{lane.club}</td><td class="mark">{result}</td></tr>
+      """)
+  }
+
+  """
+    <table>
+    <caption>Heat {heat.heat} of {heat_count}</caption>
+    <thead><tr><th class="lane">Place</th><th>Athlete</th><th>Club</th><th class="mark">Result</th></tr></thead>
     <tbody>{rows}</tbody>
     </table>
     """

@@ -57,11 +57,14 @@ test "no name can put markup on any page" {
     _ = secretary.post("/coaches", new_coach("ann", 1))
     _ = enter(signed_in("ann"), "/events/1", hostile("athlete"), "NT")
     _ = (secretary.post("/events/1/seed", ""), secretary.post("/events/1/publish", ""))
+    _ = secretary.post("/events/1/start", "")
+    _ = secretary.put("/events/1/results/1", `{"results":[{"athlete_id":1,"result":"DNS"}]}`)
 
     pages: List<(Text, List<Text>)> = [
       ("/", ["meet"]),
       ("/meets/1/sheets", ["meet", "event"]),
       ("/events/1/sheet", ["meet", "event", "club", "athlete"]),
+      ("/events/1/results", ["meet", "event", "club", "athlete"]),
     ]
     for (path, labels) in pages {
       body = anonymous().get(path).body

@@ -2,7 +2,7 @@
 // with athletes A1 to A6 in heat 1 and B1 to B6 in heat 2. Ann coaches the odd numbers, and Bo the
 // even ones.
 import json { Json }
-import server/scenarios { Reply, TestClient }
+import server/scenarios { Reply, TestClient, anonymous }
 import ./scenes { add_coach, add_event, enter, heats_of, signed_in }
 
 pub const heat_1 = "A1 11.00, A2 11.10, A3 11.20, A4 11.30, A5 11.40, A6 11.50"
@@ -54,6 +54,25 @@ pub fn Sprint.recorded(self) -> Text {
     .filter_map(lane => "{lane.athlete} {lane.place.map(n => "{n}") else "-"} {try lane.result}")
     .sorted()
     .join(", ")
+}
+
+// Each table of an event's public results page, as its caption and then each row's cells.
+pub fn results_page(event: Str) -> List<List<Text>> {
+  page = anonymous().get("{event}/results")
+  expect page.status() == 200
+  page.body.split_text("<caption>").list()[1..].map(table => {
+    (caption, _) = table.cut_text("</caption>")
+    (_, rows) = table.cut_text("<tbody>")
+    [copy caption] + (rows else "").split_text("<tr>").list()[1..].map(cells_of)
+  })
+}
+
+fn cells_of(row: Str) -> Text {
+  row.split('<')
+    .filter_map(part => part.cut('>').1)
+    .filter(text => not text.is_blank())
+    .join(" | ")
+    .replace("&#39;", "'")
 }
 
 pub fn is_conflict(reply: Reply, code: Str) -> Bool {
