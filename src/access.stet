@@ -11,6 +11,7 @@ import server/verbs
 import ./field { Actor, Status }
 import ./finishes { Outcome }
 import ./marks { Mark }
+import ./qualifying { Qualified }
 
 // ## Callers
 
@@ -146,7 +147,7 @@ pub type Events {}
 
 Events is tables.Shared {
   name = "event"
-  fixed = ["meet_id", "name", "lanes", "status", "revision"]
+  fixed = ["meet_id", "name", "lanes", "status", "revision", "previous_id"]
 }
 
 pub Events is row_ids.Table {
@@ -177,6 +178,9 @@ Places is tables.Shared { name = "place" }
 type Finishes {}
 Finishes is tables.Shared { name = "finish" }
 
+type Qualifiers {}
+Qualifiers is tables.Shared { name = "qualifier" }
+
 // An athlete's line on a heat sheet, with their result once it's in.
 pub data Starter is Row {
   event_id: Int,
@@ -189,6 +193,7 @@ pub data Starter is Row {
   mark: Mark,
   result: Outcome?,
   place: Int?,
+  qualified: Qualified?,
 }
 
 pub fn all_starters(_: Secretary) -> sql.Rows<Starter> { starters() }
@@ -196,11 +201,12 @@ pub fn all_starters(_: Secretary) -> sql.Rows<Starter> { starters() }
 fn starters() -> sql.Rows<Starter> {
   """
     select place.event_id, heat, lane, seed, place.athlete_id, place.name as athlete,
-      club.name as club, mark, result, finish.place
+      club.name as club, mark, result, finish.place, qualified
     from {Places.rows()}
       join {Entries.rows()} using (event_id, athlete_id)
       join {Clubs.rows()} on club.id = entry.club_id
       left join {Finishes.rows()} using (event_id, athlete_id)
+      left join {Qualifiers.rows()} using (event_id, athlete_id)
     """
 }
 

@@ -137,5 +137,19 @@ pub Migrations is db.Schema {
           foreign key (event_id, athlete_id) references place)
         """,
     ).block_rollback(),
+
+    // An older build would let a coach enter anyone in a later round.
+    db.step(
+      "create_qualifier",
+      """
+        alter table event add column previous_id bigint unique references event;
+        create table qualifier (
+          event_id bigint not null,
+          athlete_id bigint not null,
+          qualified text not null check (qualified in ('by_place', 'by_time')),
+          primary key (event_id, athlete_id),
+          foreign key (event_id, athlete_id) references finish)
+        """,
+    ).block_rollback(),
   ]
 }

@@ -13,6 +13,7 @@ import ./locked_field
 import ./marks { Mark }
 import ./meets { Event }
 import ./names { Name }
+import ./qualifying { Qualified }
 import ./seeding
 
 // For the routes that seed. A scratch from the largest field can take about 250 ms.
@@ -118,6 +119,7 @@ pub data Lane is Row {
   mark: Mark,
   result: Outcome?,
   place: Int?,
+  qualified: Qualified?,
 }
 
 pub Lane is Json { writes_null = true }
@@ -134,7 +136,7 @@ data Starter is Row { heat: Int, lane: Lane }
 
 pub fn read_heats(edit tx: Tx, starters: sql.Rows<access.Starter>, event_id: Int) -> List<Heat> {
   rows = tx.all<Starter>("""
-    select heat, lane, seed, athlete_id, athlete, club, mark, result, place from {starters}
+    select heat, lane, seed, athlete_id, athlete, club, mark, result, place, qualified from {starters}
     where event_id = {event_id} order by heat, lane
     """)
   rows

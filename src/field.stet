@@ -7,6 +7,7 @@ import ./finishes { Finish, Line }
 import ./heats
 import ./lanes { LaneCount }
 import ./marks { Mark }
+import ./qualifying { Qualified }
 import ./seeding { Entrant, Place, Seeded }
 
 const max_per_club = 200
@@ -24,14 +25,24 @@ fn Status.is_public(self) -> Bool { self is :published | :started }
 
 // `revision` counts the sheets that have been published, so that officials can tell an old sheet.
 // Every coach sees it, so counting the others would give away another club's scratches.
-pub data Event is Row { name: Text, lanes: LaneCount, status: Status = :open, revision: Int = 0 }
-pub data Entry is Row { club_id: Int, mark: Mark }
+pub data Event is Row {
+  name: Text,
+  lanes: LaneCount,
+  status: Status = :open,
+  revision: Int = 0,
+  previous_id: Int? = none,  // the earlier round, if this is a later one
+}
 
+pub data Entry is Row { club_id: Int, mark: Mark }
+pub data Qualifier is Row { qualified: Qualified }
+
+// Each Map is by athlete. An event has qualifiers exactly while it has a next round.
 pub data Field {
   event: Event,
-  entries: Map<Int, Entry> = Map(),    // by athlete
-  places: Map<Int, Place> = Map(),     // by athlete
-  finishes: Map<Int, Finish> = Map(),  // by athlete
+  entries: Map<Int, Entry> = Map(),
+  places: Map<Int, Place> = Map(),
+  finishes: Map<Int, Finish> = Map(),
+  qualifiers: Map<Int, Qualifier> = Map(),
 }
 
 // An open event has no heats, and any other has heats that keep every rule of seeding.
@@ -274,6 +285,15 @@ fn Field.check_results_editable(self, actor: Actor, heat: Int) {
   }
 
   if @athletes_in(heat).is_empty() { fail error.not_found() }
+  @check_not_advanced()
+}
+
+pub fn Field.check_advanceable(self, actor: Actor) {
+  actor.check_secretary()
+  @check_not_advanced()
+  if @event.status != :started or not @places.all((id, _) => @finishes.has(id)) {
+    fail error.conflict("Every heat's results have to be in first.", code: "results_missing")
+  }
 }
 
 fn Field.athletes_in(self, heat: Int) -> List<Int> {
@@ -344,13 +364,19 @@ fn Field.check_seeded(self) {
   }
 }
 
+fn Field.check_not_advanced(self) {
+  if not @qualifiers.is_empty() {
+    fail error.conflict("The event has a next round.", code: "advanced")
+  }
+}
+
 fn Field.check_not_started(self) {
   if @event.status == :started {
     fail error.conflict("The event has started.", code: "started")
   }
 }
 
-fn names_in(places: Map<Int, Place>) -> Map<Int, Text> {
+pub fn names_in(places: Map<Int, Place>) -> Map<Int, Text> {
   claim every id: Int { result.get(id) == places.get(id)?.name }
 
   var names = Map<Int, Text>()

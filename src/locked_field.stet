@@ -6,6 +6,7 @@ import server/db { Tx }
 import server/db_group
 import ./access { User }
 import ./field { Actor, Entry, Event, Field, keeps_lanes }
+import ./rounds { Rounds }
 import ./seeding { Place }
 
 fn tables(edit field: Field, edit tables: db_group.Tables) {
@@ -13,7 +14,10 @@ fn tables(edit field: Field, edit tables: db_group.Tables) {
   tables.rows("entry (event_id, athlete_id)", edit field.entries)
   tables.rows("place (event_id, athlete_id)", edit field.places)
   tables.rows("finish (event_id, athlete_id)", edit field.finishes)
+  tables.rows("qualifier (event_id, athlete_id)", edit field.qualifiers)
 }
+
+fn unloaded() -> Field { Field { event: Event { name: "", lanes: 1 } } }
 
 // Fails with 404 if there's no such event.
 pub fn update(
@@ -22,14 +26,33 @@ pub fn update(
   user: User,
   change: pure fn(edit Field, Actor) fails error.Error,
 ) {
-  unloaded = Field { event: Event { name: "", lanes: 1 } }
   _ = db_group.update(
     edit tx,
     db_group.key(["{event_id}"]),
-    unloaded,
+    unloaded(),
     tables,
     Field.has_place_for_each_entry,
     field => { keep_rules(edit field, user.actor, change) },
+  )
+}
+
+// Like `update`, for an event and its next round together.
+pub fn update_rounds(
+  edit tx: Tx,
+  earlier_id: Int,
+  later_id: Int,
+  user: User,
+  change: pure fn(edit Rounds, Actor) fails error.Error,
+) {
+  (earlier, later) = (db_group.key(["{earlier_id}"]), db_group.key(["{later_id}"]))
+  _ = db_group.update_several(
+    edit tx,
+    Rounds { earlier: unloaded(), later: unloaded() },
+    (rounds, groups) => {
+      groups.add(earlier, edit rounds.earlier, tables, Field.has_place_for_each_entry)
+      groups.add(later, edit rounds.later, tables, Field.has_place_for_each_entry)
+    },
+    rounds => change(edit rounds, user.actor),
   )
 }
 

@@ -11,6 +11,7 @@ import server/session { Sessions }
 import server/session_sql
 import ./access { Role }
 import ./accounts
+import ./advancing
 import ./athletes
 import ./clubs
 import ./database
@@ -29,6 +30,7 @@ fn add_routes(edit router: http.Router<Text>) {
   entries.add_routes(edit router)
   events.add_routes(edit router)
   results.add_routes(edit router)
+  advancing.add_routes(edit router)
   sheets.add_routes(edit router)
   router.health("/healthz", () => true)
 }

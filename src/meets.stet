@@ -35,14 +35,17 @@ fn add_meet(secretary: Secretary, edit tx: Tx, new: NewMeet) -> Created<Meet> {
     """)))
 }
 
-pub data Event is Json, Row {
+pub data Event is Row {
   id: Id<Events>,
   meet_id: Int,
   name: Text,
   lanes: Int,
   status: Status,
   revision: Int,
+  previous_id: Int?,
 }
+
+pub Event is Json { writes_null = true }
 
 pub fn find_event(edit tx: Tx, id: Int) -> Event {
   error.found(tx.find<Event>(access.events(), id))
@@ -57,12 +60,24 @@ fn list_events(_: SignedIn<Text>, edit tx: Tx, id: Int, paging: owned.Wanted<500
 
 fn add_event(secretary: Secretary, edit tx: Tx, id: Int, new: NewEvent) -> Created<Event> {
   _ = error.found(tx.find<Meet>(access.meets(), id))
+  Created(insert_event(secretary, edit tx, id, new.name, new.lanes, previous_id: none))
+}
+
+// Adds an open event with no entries.
+pub fn insert_event(
+  secretary: Secretary,
+  edit tx: Tx,
+  meet_id: Int,
+  name: Str,
+  lanes: Int,
+  previous_id: Int?,
+) -> Event {
   added = tx.execute_one<Event>("""
-    insert into {access.editable_events(secretary)} (meet_id, name, lanes)
-    values ({id}, {new.name}, {new.lanes})
+    insert into {access.editable_events(secretary)} (meet_id, name, lanes, previous_id)
+    values ({meet_id}, {name}, {lanes}, {previous_id})
     on conflict (meet_id, name) do nothing returning *
     """)
-  Created(added else fail event_name_taken())
+  added else fail event_name_taken()
 }
 
 pub fn event_name_taken() -> error.Error {

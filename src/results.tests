@@ -45,7 +45,8 @@ test "a heat's results are replaced and cleared by themselves, and leave the she
   with_server(() => {
     sprint = Sprint()
     sheet = anonymous().get("{sprint.event}/sheet").body
-    expect sprint.secretary.get("{sprint.event}/heats").body.count(`"result":null,"place":null`)
+    expect sprint.secretary.get("{sprint.event}/heats").body
+        .count(`"result":null,"place":null,"qualified":null`)
       == 12
 
     reply = sprint.send_heat(2, "B6 DQ, B1 11.45, B2 11.60, B5 DNF, B3 11.70, B4 11.8")

@@ -76,6 +76,7 @@ pub data ShownLane is Json {
   mark: Text,
   result: Text?,
   place: Int?,
+  qualified: Text?,
 }
 
 pub data ShownHeat is Json { heat: Int, lanes: List<ShownLane> }

@@ -157,15 +157,16 @@ fn results_table(heat: Heat, heat_count: Int) -> Html {
   for lane in heat.lanes.sorted_by(lane => lane.place else Int.max_value()) {
     place = lane.place.map(number => "{number}") else ""
     result = lane.result else panic("a heat's results are for all of its athletes")
+    letter = lane.qualified?.letter else ""
     rows.push("""
-      <tr><th scope="row">{place}</th><td>{lane.athlete}</td><td>{lane.club}</td><td class="mark">{result}</td></tr>
+      <tr><th scope="row">{place}</th><td>{lane.athlete}</td><td>{lane.club}</td><td class="mark">{result}</td><td>{letter}</td></tr>
       """)
   }
 
   """
     <table>
     <caption>Heat {heat.heat} of {heat_count}</caption>
-    <thead><tr><th class="lane">Place</th><th>Athlete</th><th>Club</th><th class="mark">Result</th></tr></thead>
+    <thead><tr><th class="lane">Place</th><th>Athlete</th><th>Club</th><th class="mark">Result</th><th class="qualified" aria-label="Qualified"></th></tr></thead>
     <tbody>{rows}</tbody>
     </table>
     """

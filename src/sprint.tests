@@ -31,6 +31,13 @@ pub fn Sprint.new() -> Sprint {
   Sprint { secretary, ann, bo, event }
 }
 
+// Has both heats' results in.
+pub fn Sprint.finished() -> Sprint {
+  sprint = Sprint()
+  expect sprint.send_heat(1, heat_1).status() == 200 and sprint.send_heat(2, heat_2).status() == 200
+  sprint
+}
+
 data SentLine is Json { athlete_id: Int, result: Text }
 
 // Makes a request's body from lines such as `heat_1`.
@@ -54,6 +61,34 @@ pub fn Sprint.recorded(self) -> Text {
     .filter_map(lane => "{lane.athlete} {lane.place.map(n => "{n}") else "-"} {try lane.result}")
     .sorted()
     .join(", ")
+}
+
+pub fn next_round(name: Str, by_place: Int, by_time: Int, prefer: [Str] = []) -> Text {
+  body = json.object().put("name", name).put("by_place", by_place).put("by_time", by_time)
+  if prefer.is_empty() { body.finish() } else { body.put("prefer", prefer.map(id_of)).finish() }
+}
+
+pub fn Sprint.advance(self, name: Str, by_place: Int, by_time: Int, prefer: [Str] = []) -> Reply {
+  @secretary.post("{@event}/advance", next_round(name, by_place, by_time, prefer))
+}
+
+// The qualifiers in the secretary's heats, as in "A1 Q, A3 q". The public page has to agree.
+pub fn Sprint.qualified(self) -> Text {
+  marked = heats_of(@secretary, @event)
+    .flat_map(heat => heat.lanes)
+    .filter_map(lane => "{lane.athlete} {try lane.qualified}")
+  shown = results_page(@event).flat_map(table => table).filter_map(row => {
+    cells = row.split_text(" | ").list()
+    "{try cells.get(1)} {try cells.get(4)}"
+  })
+
+  expect shown.sorted() == marked.sorted()
+  marked.sorted().join(", ")
+}
+
+pub fn Sprint.event_names(self) -> List<Text> {
+  listed = @ann.get("/meets/1/events")
+  List.filled_by(listed.int_at("items.size"), at => listed.text_at("items.{at}.name"))
 }
 
 // Each table of an event's public results page, as its caption and then each row's cells.

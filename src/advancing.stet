@@ -1,0 +1,35 @@
+// The secretary advances an event's qualifiers to a next round.
+import json { Json }
+import server/db { Tx }
+import server/http { Created }
+import server/verbs { Verbs }
+import ./access { Secretary, User }
+import ./events
+import ./locked_field
+import ./meets { Event }
+import ./names { Name }
+import ./qualifying { Quota, Rule }
+import ./seeding
+
+pub fn add_routes(edit router: http.Router<Text>) {
+  router.with(events.seeding_options, group => group.change("POST /events/:id/advance", advance))
+}
+
+data NextRound is Json { name: Name, by_place: Quota, by_time: Quota, prefer: List<Int> = [] }
+
+fn advance(secretary: Secretary, edit tx: Tx, id: Int, new: NextRound) -> Created<Event> {
+  luck = seeding.fresh_luck()
+  user = User.of_secretary(secretary)
+  rule = Rule { by_place: new.by_place, by_time: new.by_time, prefer: new.prefer }
+
+  // This takes the event's lock, so that no other request can add a next round before this one.
+  locked_field.update(edit tx, id, user, (field, actor) => field.check_advanceable(actor))
+  earlier = meets.find_event(edit tx, id)
+  later_id =
+    meets.insert_event(secretary, edit tx, earlier.meet_id, new.name, earlier.lanes, id).id.value
+  locked_field.update_rounds(edit tx, id, later_id, user, (rounds, actor) => {
+    rounds.advance(actor, rule, luck)
+  })
+
+  Created(meets.find_event(edit tx, later_id))
+}
