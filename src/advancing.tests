@@ -1,8 +1,8 @@
 // Advancing to a next round, on the real server.
 import keys { FakeKeys }
 import server/scenarios { anonymous }
-import ./scenes { expect_sheet_to_match, heats_of, line_up, with_server }
-import ./sprint { Sprint, heat_1, heat_2, is_conflict, next_round, results_page }
+import ./scenes { expect_sheet_to_match, heats_of, line_up, mark, named, with_server }
+import ./sprint { Sprint, heat_1, heat_2, id_of, is_conflict, next_round, results_page }
 
 with scenarios
 with Keys, KeyChecks = FakeKeys.with_keys([("DATABASE_URL", "".bytes)])
@@ -78,5 +78,64 @@ test "a refused advance leaves no event and no qualifiers" {
         "results_missing",
       )
     }
+  })
+}
+
+test "a later round has only its qualifiers, under the names on the earlier sheet" {
+  with_server(() => {
+    sprint = Sprint.finished()
+    (secretary, ann, bo) = (sprint.secretary, sprint.ann, sprint.bo)
+    _ = secretary.put("{sprint.event}/names/{id_of("A1")}", named("Zoe Budd"))
+    expect ann.put("/athletes/{id_of("A1")}", named("Ivy Stone")).status() == 200
+    expect sprint.advance("Final", 2, 3).status() == 201
+    expect results_page(sprint.event)[0][1] == "1 | Zoe Budd | ann's club | 11.00 | Q"
+    expect line_up(secretary, "/events/2") == "Zoe Budd A2 A3 A4 A5 B1 B2"
+
+    listed = bo.get("/events/2/entries")
+    expect listed.int_at("entries.size") == 3 and not listed.contains("ann's club")
+    expect ann.delete("/events/2/entries/{id_of("B2")}").status() == 404
+    expect bo.delete("/events/2/entries/{id_of("B2")}").status() == 204
+    expect line_up(secretary, "/events/2") == "Zoe Budd A2 A3 A4 A5 B1"
+    expect sprint.qualified() == "A2 Q, A3 q, A4 q, A5 q, B1 Q, B2 Q, Zoe Budd Q"
+
+    for step in ["publish", "reopen", "seed"] {
+      expect secretary.post("/events/2/{step}", "").status() == 200
+      for (coach, name) in [(bo, "A6"), (bo, "B2"), (ann, "A1")] {
+        expect is_conflict(
+          coach.put("/events/2/entries/{id_of(name)}", mark("9.00")),
+          "qualifiers_only",
+        )
+      }
+    }
+
+    expect line_up(secretary, "/events/2") == "Zoe Budd A2 A3 A4 A5 B1"
+
+    // A later correction of the earlier sheet waits for the next seeding.
+    _ = secretary.put("{sprint.event}/names/{id_of("A2")}", named("Mia"))
+    _ = secretary.put("/events/2/names/{id_of("A3")}", named("Yan"))
+    expect ann.delete("/events/2/entries/{id_of("B1")}").status() == 204
+    expect line_up(secretary, "/events/2") == "Zoe Budd A2 Yan A4 A5"
+    for step in ["reopen", "seed"] { _ = secretary.post("/events/2/{step}", "") }
+    expect line_up(secretary, "/events/2") == "Zoe Budd Mia A3 A4 A5"
+  })
+}
+
+test "a later round is advanced by its own results" {
+  with_server(() => {
+    first = Sprint.finished()
+    semis = Sprint {
+      ..copy first,
+      event: "/events/{first.advance("Semi-finals", 5, 0).int_at("id")}",
+    }
+
+    for step in ["publish", "start"] { _ = semis.secretary.post("{semis.event}/{step}", "") }
+    expect semis.send_heat(1, "B4 10.70, A1 10.90, A4 10.95, A5 11.05, B3 11.15").status() == 200
+    expect semis.send_heat(2, "A3 10.80, B2 11.25, A2 11.35, B1 11.55").status() == 200
+
+    expect semis.advance("Final", 2, 0).int_at("previous_id") == 2
+    drawn = heats_of(semis.secretary, "/events/3").flat_map(heat => heat.lanes)
+    expect drawn.map(lane => "{lane.athlete} {lane.mark}").sorted()
+      == ["A1 10.90", "A3 10.80", "B2 11.25", "B4 10.70"]
+    expect semis.qualified() == "A1 Q, A3 Q, B2 Q, B4 Q"
   })
 }

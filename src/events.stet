@@ -36,7 +36,11 @@ fn seed(secretary: Secretary, edit tx: Tx, id: Int) -> Event {
 
   // This takes the event's lock, so that nobody can be entered once the names have been read.
   locked_field.update(edit tx, id, user, (field, actor) => field.check_seedable(actor))
-  names = entered_names(edit tx, user, id)
+  names = match meets.find_event(edit tx, id).previous_id {
+    some(earlier_id) => names_on_sheet(edit tx, secretary, earlier_id)
+    none => entered_names(edit tx, user, id)
+  }
+
   locked_field.update(edit tx, id, user, (field, actor) => field.seed(actor, names, luck))
   meets.find_event(edit tx, id)
 }
@@ -50,6 +54,11 @@ fn entered_names(edit tx: Tx, user: User, event_id: Int) -> Map<Int, Text> {
     where event_id = {event_id}
     """)
   Map.of(rows, row => (row.athlete_id, copy row.name))
+}
+
+fn names_on_sheet(edit tx: Tx, secretary: Secretary, event_id: Int) -> Map<Int, Text> {
+  lanes = read_heats(edit tx, access.all_starters(secretary), event_id).flat_map(heat => heat.lanes)
+  Map.of(lanes, lane => (lane.athlete_id, copy lane.athlete))
 }
 
 fn publish(secretary: Secretary, edit tx: Tx, id: Int) -> Event {

@@ -126,9 +126,11 @@ pub spec fn Field.entries_for(self, club_id: Int) -> Int {
 
 // Enters an athlete for the coach's club, or corrects their mark.
 pub fn Field.enter(edit self, actor: Actor, athlete_id: Int, mark: Mark) {
-  // An open event takes any correction from the entry's club, and up to 200 entries from each.
+  // An open first round takes any correction from the entry's club, and up to 200 entries from
+  // each.
   claim succeeds
     == (old @event.status == :open
+      and (old @event.previous_id) is none
       and actor is :coach(club_id)
       and match (old @entries).get(athlete_id) {
         some(entry) => entry.club_id == club_id
@@ -145,6 +147,10 @@ pub fn Field.enter(edit self, actor: Actor, athlete_id: Int, mark: Mark) {
   }
 
   :coach(club_id) = actor else fail error.forbidden()
+  if @event.previous_id is not none {
+    fail error.conflict("This round is only for those who qualified.", code: "qualifiers_only")
+  }
+
   @check_open()
   if @entries.get(athlete_id) is some(entry) {
     if entry.club_id != club_id { fail error.not_found() }
