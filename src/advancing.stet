@@ -1,4 +1,5 @@
-// The secretary advances an event's qualifiers to a next round.
+// The secretary advances an event's qualifiers to a next round, and can remove that after a
+// protest.
 import json { Json }
 import server/db { Tx }
 import server/http { Created }
@@ -13,6 +14,7 @@ import ./seeding
 
 pub fn add_routes(edit router: http.Router<Text>) {
   router.with(events.seeding_options, group => group.change("POST /events/:id/advance", advance))
+  router.change("DELETE /events/:id/advance", withdraw)
 }
 
 data NextRound is Json { name: Name, by_place: Quota, by_time: Quota, prefer: List<Int> = [] }
@@ -32,4 +34,23 @@ fn advance(secretary: Secretary, edit tx: Tx, id: Int, new: NextRound) -> Create
   })
 
   Created(meets.find_event(edit tx, later_id))
+}
+
+fn withdraw(secretary: Secretary, edit tx: Tx, id: Int) -> Event {
+  user = User.of_secretary(secretary)
+
+  // Without the lock, another request could replace the next round once its id had been read.
+  locked_field.lock(edit tx, id, user)
+  if tx.one<Int>("select id from {access.events()} where previous_id = {id}") is some(later_id) {
+    locked_field.update_rounds(
+      edit tx,
+      id,
+      later_id,
+      user,
+      (rounds, actor) => rounds.withdraw(actor),
+    )
+    tx.must_change("delete from {access.editable_events(secretary)} where id = {later_id}")
+  }
+
+  meets.find_event(edit tx, id)
 }

@@ -137,5 +137,61 @@ test "a later round is advanced by its own results" {
     expect drawn.map(lane => "{lane.athlete} {lane.mark}").sorted()
       == ["A1 10.90", "A3 10.80", "B2 11.25", "B4 10.70"]
     expect semis.qualified() == "A1 Q, A3 Q, B2 Q, B4 Q"
+    expect is_conflict(first.withdraw(), "started")
+
+    // Removing the final leaves the rounds before it as they were.
+    expect semis.withdraw().int_at("previous_id") == 1 and semis.qualified() == ""
+    expect first.event_names() == ["100 m", "Semi-finals"] and first.qualified().count("Q") == 9
+  })
+}
+
+test "after a protest, the final is removed, and the corrected results give another" {
+  with_server(() => {
+    sprint = Sprint.finished()
+    secretary = sprint.secretary
+    corrected = heat_1.replace("11.10", "DQ")
+    expect sprint.advance("Final", 2, 3).status() == 201
+    expect sprint.ann.delete("/events/2/entries/{id_of("A1")}").status() == 204
+    for step in ["publish", "start"] { _ = secretary.post("/events/2/{step}", "") }
+    expect is_conflict(sprint.send_heat(1, corrected), "advanced")
+    expect is_conflict(sprint.withdraw(), "started")
+    expect sprint.qualified() == "A1 Q, A2 Q, A3 q, A4 q, A5 q, B1 Q, B2 Q"
+
+    expect secretary.delete("/events/2/start").status() == 200
+    expect sprint.ann.delete("{sprint.event}/advance").status() == 403
+    for _ in 0..2 {
+      reply = sprint.withdraw()
+      expect reply.status() == 200 and reply.text_at("name") == "100 m"
+      expect reply.text_at("status") == "started" and reply.int_at("revision") == 1
+    }
+
+    for part in ["sheet", "heats", "entries", "results"] {
+      expect secretary.get("/events/2/{part}").status() == 404
+    }
+
+    expect secretary.delete("/events/2/advance").status() == 404
+    expect sprint.event_names() == ["100 m"] and sprint.qualified() == ""
+    expect not anonymous().get("/meets/1/sheets").contains("Final")
+
+    // A1's scratch went with the round that it was from.
+    expect sprint.send_heat(1, corrected).status() == 200
+    final = "/events/{sprint.advance("Final", 2, 3).int_at("id")}"
+    expect sprint.qualified() == "A1 Q, A3 Q, A4 q, A5 q, A6 q, B1 Q, B2 Q"
+    expect final != "/events/2" and line_up(secretary, final) == "A1 A3 A4 A5 B1 A6 B2"
+  })
+}
+
+test "a round that everyone has scratched from still counts, until it's removed" {
+  with_server(() => {
+    first = Sprint.finished()
+    final = Sprint { ..copy first, event: "/events/{first.advance("Final", 0, 1).int_at("id")}" }
+    expect final.ann.delete("{final.event}/entries/{id_of("A1")}").status() == 204
+    for step in ["publish", "start"] { _ = final.secretary.post("{final.event}/{step}", "") }
+    expect is_conflict(final.advance("Run-off", 1, 1), "no_qualifiers")
+
+    _ = final.secretary.delete("{final.event}/start")
+    _ = final.secretary.post("{final.event}/reopen", "")
+    expect is_conflict(first.advance("Final B", 0, 1), "advanced") and first.qualified() == "A1 q"
+    expect first.withdraw().status() == 200 and first.event_names() == ["100 m"]
   })
 }

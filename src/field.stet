@@ -116,7 +116,7 @@ pub fn Field.has_place_for_each_entry(self) -> Bool {
 // A coach acts for one club, and the secretary for the whole meet.
 pub type Actor = coach(club_id: Int) | secretary
 
-fn Actor.check_secretary(self) {
+pub fn Actor.check_secretary(self) {
   if self is not :secretary { fail error.forbidden() }
 }
 

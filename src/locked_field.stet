@@ -36,6 +36,11 @@ pub fn update(
   )
 }
 
+// Takes the event's lock until the transaction ends, and changes nothing.
+pub fn lock(edit tx: Tx, event_id: Int, user: User) {
+  update(edit tx, event_id, user, (_, _) => {})
+}
+
 // Like `update`, for an event and its next round together.
 pub fn update_rounds(
   edit tx: Tx,

@@ -29,6 +29,18 @@ pub fn Rounds.advance(edit self, actor: Actor, rule: Rule, luck: u64) {
   @later.seed(actor, names_in(@earlier.places), luck)
 }
 
+// Undoes `advance`, which leaves the later round empty, so that its row can be deleted.
+pub fn Rounds.withdraw(edit self, actor: Actor) {
+  actor.check_secretary()
+  if @later.event.status == :started {
+    fail error.conflict("The next round has started.", code: "started")
+  }
+
+  @later.reopen(actor)
+  @later.entries = Map()
+  @earlier.qualifiers = Map()
+}
+
 fn finishers_of(field: Field) -> List<Finisher> {
   var finishers = List<Finisher>()
   for athlete_id, finish in field.finishes {

@@ -72,6 +72,8 @@ pub fn Sprint.advance(self, name: Str, by_place: Int, by_time: Int, prefer: [Str
   @secretary.post("{@event}/advance", next_round(name, by_place, by_time, prefer))
 }
 
+pub fn Sprint.withdraw(self) -> Reply { @secretary.delete("{@event}/advance") }
+
 // The qualifiers in the secretary's heats, as in "A1 Q, A3 q". The public page has to agree.
 pub fn Sprint.qualified(self) -> Text {
   marked = heats_of(@secretary, @event)
