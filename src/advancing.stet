@@ -1,19 +1,23 @@
 // The secretary advances an event's qualifiers to a next round, and can remove that after a
 // protest.
+import error
 import json { Json }
 import server/db { Tx }
-import server/http { Created }
+import server/http { Created, Response }
 import server/verbs { Verbs }
 import ./access { Secretary, User }
 import ./events
 import ./locked_field
 import ./meets { Event }
 import ./names { Name }
-import ./qualifying { Quota, Rule }
+import ./qualifying { Quota, Rule, Tie }
 import ./seeding
 
 pub fn add_routes(edit router: http.Router<Text>) {
-  router.with(events.seeding_options, group => group.change("POST /events/:id/advance", advance))
+  router.with(events.seeding_options, group => {
+    group.with_errors(explain_tie, routes => routes.change("POST /events/:id/advance", advance))
+  })
+
   router.change("DELETE /events/:id/advance", withdraw)
 }
 
@@ -31,9 +35,36 @@ fn advance(secretary: Secretary, edit tx: Tx, id: Int, new: NextRound) -> Create
     meets.insert_event(secretary, edit tx, earlier.meet_id, new.name, earlier.lanes, id).id.value
   locked_field.update_rounds(edit tx, id, later_id, user, (rounds, actor) => {
     rounds.advance(actor, rule, luck)
-  })
+  }) catch Tie(tie) {
+    fail tie_refusal(tie, events.names_on_sheet(edit tx, secretary, id))
+  }
 
   Created(meets.find_event(edit tx, later_id))
+}
+
+data Tied is Json { athlete_id: Int, athlete: Text, heat: Int, place: Int }
+data TieReply is Json { error: Text, code: Text = "tie", places: Int, tied: List<Tied> }
+
+// An error's own message is logged, so the reply that has the names is attached to it instead.
+fn tie_refusal(tie: Tie, names: Map<Int, Text>) -> error.Error {
+  tied = tie.tied.map(finisher => Tied {
+    athlete_id: finisher.athlete_id,
+    athlete: names[finisher.athlete_id],
+    heat: finisher.heat,
+    place: finisher.place,
+  })
+
+  who = tied.map(one => one.athlete).join(", ")
+  message = """
+    {who} are tied for {tie.places.with_noun("place", "places")}. Send that many of their ids as `prefer`, passing over nobody who finished ahead in the same heat.
+    """
+  reply = TieReply { error: message, places: tie.places, tied }
+  error.with_attachment(error.conflict(code: "tie"), "reply", json.encode(reply).into_bytes())
+}
+
+fn explain_tie(_: http.Request, failure: error.Error) -> Response {
+  [(_, reply)] = failure.attachments() else fail failure
+  http.json(409, reply.utf8() else panic("it's JSON"))
 }
 
 fn withdraw(secretary: Secretary, edit tx: Tx, id: Int) -> Event {
@@ -42,13 +73,10 @@ fn withdraw(secretary: Secretary, edit tx: Tx, id: Int) -> Event {
   // Without the lock, another request could replace the next round once its id had been read.
   locked_field.lock(edit tx, id, user)
   if tx.one<Int>("select id from {access.events()} where previous_id = {id}") is some(later_id) {
-    locked_field.update_rounds(
-      edit tx,
-      id,
-      later_id,
-      user,
-      (rounds, actor) => rounds.withdraw(actor),
-    )
+    locked_field.update_rounds(edit tx, id, later_id, user, (rounds, actor) => {
+      rounds.withdraw(actor)
+    })
+
     tx.must_change("delete from {access.editable_events(secretary)} where id = {later_id}")
   }
 

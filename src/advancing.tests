@@ -81,6 +81,35 @@ test "a refused advance leaves no event and no qualifiers" {
   })
 }
 
+test "the judges decide a tie between heats, and finishing order one within a heat" {
+  with_server(() => {
+    sprint = Sprint.finished()
+    _ = sprint.send_heat(2, "B1 11.05, B2 11.15, B3 11.20, B4 11.20, B5 DNS, B6 DNS")
+    unsettling: List<List<Str>> = [[], ["B4"], ["A3", "B3"]]
+    for prefer in unsettling {
+      refusal = sprint.advance("Final", 2, 1, prefer)
+      expect is_conflict(refusal, "tie") and refusal.int_at("places") == 1
+      expect refusal.text_at("error").starts_with("A3, B3, B4 are tied for 1 place.")
+      expect refusal.json_at("tied")
+        == `[{"athlete_id":8,"athlete":"A3","heat":1,"place":3},`
+          + `{"athlete_id":7,"athlete":"B3","heat":2,"place":3},`
+          + `{"athlete_id":6,"athlete":"B4","heat":2,"place":4}]`
+      expect sprint.event_names() == ["100 m"] and sprint.qualified() == ""
+    }
+
+    expect sprint.advance("Final", 2, 1, ["B3"]).status() == 201
+    expect sprint.qualified() == "A1 Q, A2 Q, B1 Q, B2 Q, B3 q"
+
+    expect sprint.withdraw().status() == 200 and sprint.advance("Final", 2, 3).status() == 201
+    expect sprint.qualified() == "A1 Q, A2 Q, A3 q, B1 Q, B2 Q, B3 q, B4 q"
+
+    expect sprint.withdraw().status() == 200
+    expect sprint.send_heat(1, heat_1.replace("11.20", "11.25")).status() == 200
+    expect sprint.advance("Final", 2, 1).status() == 201
+    expect sprint.qualified() == "A1 Q, A2 Q, B1 Q, B2 Q, B3 q"
+  })
+}
+
 test "a later round has only its qualifiers, under the names on the earlier sheet" {
   with_server(() => {
     sprint = Sprint.finished()

@@ -56,7 +56,7 @@ fn entered_names(edit tx: Tx, user: User, event_id: Int) -> Map<Int, Text> {
   Map.of(rows, row => (row.athlete_id, copy row.name))
 }
 
-fn names_on_sheet(edit tx: Tx, secretary: Secretary, event_id: Int) -> Map<Int, Text> {
+pub fn names_on_sheet(edit tx: Tx, secretary: Secretary, event_id: Int) -> Map<Int, Text> {
   lanes = read_heats(edit tx, access.all_starters(secretary), event_id).flat_map(heat => heat.lanes)
   Map.of(lanes, lane => (lane.athlete_id, copy lane.athlete))
 }

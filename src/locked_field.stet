@@ -42,12 +42,12 @@ pub fn lock(edit tx: Tx, event_id: Int, user: User) {
 }
 
 // Like `update`, for an event and its next round together.
-pub fn update_rounds(
+pub fn update_rounds<E>(
   edit tx: Tx,
   earlier_id: Int,
   later_id: Int,
   user: User,
-  change: pure fn(edit Rounds, Actor) fails error.Error,
+  change: pure fn(edit Rounds, Actor) fails error.Error | E,
 ) {
   (earlier, later) = (db_group.key(["{earlier_id}"]), db_group.key(["{later_id}"]))
   _ = db_group.update_several(

@@ -43,7 +43,7 @@ pub fn choose(finishers: [Finisher], rule: Rule) -> Map<Int, Qualified> {
 }
 
 fn fastest(finishers: [Finisher], wanted: Quota, prefer: [Int]) -> List<Finisher> {
-  ranked = finishers.sorted_by(finisher => (finisher.time, finisher.place))
+  ranked = finishers.sorted_by(finisher => (finisher.time, finisher.heat, finisher.place))
   first_out = ranked.get(wanted) else return ranked
   faster = ranked.filter(finisher => finisher.time < first_out.time)
   tied = ranked.filter(finisher => finisher.time == first_out.time)

@@ -11,10 +11,7 @@ pub data Rounds { earlier: Field, later: Field }
 pub fn Rounds.advance(edit self, actor: Actor, rule: Rule, luck: u64) {
   @earlier.check_advanceable(actor)
   finishers = finishers_of(@earlier)
-  chosen = qualifying.choose(finishers, rule) catch _ {
-    fail error.conflict("The last place by time is tied.", code: "tie")
-  }
-
+  chosen = qualifying.choose(finishers, rule)
   if chosen.is_empty() {
     fail error.conflict("Nobody would qualify.", code: "no_qualifiers")
   }
