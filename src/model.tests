@@ -5,9 +5,10 @@ import keys { FakeKeys }
 import random { Rng }
 import server/scenarios { Reply, TestClient, anonymous }
 import ./scenes {
-  ShownHeat, add_coach, add_event, expect_sheet_to_match, heats_of, mark, named, signed_in,
+  ShownHeat, add_coach, add_event, enter, expect_sheet_to_match, heats_of, mark, named, signed_in,
   with_server,
 }
+import ./sprint { next_round }
 
 with scenarios
 with Keys, KeyChecks = FakeKeys.with_keys([("DATABASE_URL", "".bytes)])
@@ -88,6 +89,9 @@ data Model {
   revision: Int = 0,
   entries: Map<Int, Int> = Map(),  // each athlete's position in `times`
   seeded_names: Map<Int, Text> = Map(),
+  is_later_round: Bool = false,
+  results: Map<Int, List<Run>> = Map(),  // each heat's, in finishing order
+  qualified: Map<Int, Text> = Map(),     // each qualifier's letter
 }
 
 // Returns the outcome that the server's reply should have. The meet's other event has `taken_name`,
@@ -103,6 +107,7 @@ fn Model.apply(
     :enter(_, _) | :rename(_, _) if caller == secretary => return "403"
     :enter(athlete, _) | :rename(athlete, _) if athlete % 2 != caller => return "404"
     :enter(athlete, time) => {
+      if @is_later_round { return "qualifiers_only" }
       if @stage != :open { return "seeded" }
       @entries[athlete] = time
       return "204"
@@ -144,7 +149,10 @@ fn Model.apply(
       if not @is_public() { return "not_published" }
       @stage = :started
     }
-    :undo_start => if @stage == :started { @stage = :published }
+    :undo_start => {
+      if not @results.is_empty() { return "has_results" }
+      if @stage == :started { @stage = :published }
+    }
     :reopen => {
       if @stage == :started { return "started" }
       @stage = :open
@@ -289,5 +297,235 @@ test "the server agrees with a plain model of two events" {
 
     // The series got as far as the deepest states.
     expect published_reseeds > 0 and refused_as_started > 0
+  })
+}
+
+// ## Results and later rounds
+
+const outcomes: [Str] = ["9.90", "10.00", "1:00.00", "DQ"]  // The times are those of `times`.
+const disqualified = 3
+
+data Run { athlete: Int, outcome: Int }  // a position in `outcomes`
+data SentRun is Json { athlete_id: Int, result: Text }
+
+type Step =
+  | record(heat: Int, runs: List<Run>)
+  | clear(heat: Int)
+  | advance(by_place: Int, by_time: Int)
+  | withdraw
+  | other(caller: Int, action: Action)
+
+// Half of the steps suit the round as it stands, so that the series reaches a third round and comes
+// back from it.
+fn choose_step(round: Model, heats: [ShownHeat], edit rng: Rng) -> Step {
+  if rng.chance(0.5) {
+    waiting = heats.first_where(heat => not round.results.has(heat.heat))
+    match round.stage {
+      :open => return :other(secretary, :seed)
+      :seeded | :published if round.is_later_round and rng.chance(0.6) => {
+        setback: Action = if rng.chance(0.4) { :reopen } else { :scratch(rng.between(1, athletes)) }
+        return :other(secretary, setback)
+      }
+      :seeded => return :other(secretary, :publish)
+      :published => return :other(secretary, :start)
+      :started if not round.qualified.is_empty() => return :withdraw
+      :started if round.is_later_round and rng.chance(0.3) => {
+        heat = round.results.keys().first() else return :other(secretary, :undo_start)
+        return :clear(heat)
+      }
+      :started if waiting is some(heat) => return run_heat(heat.heat, heats, edit rng)
+      :started => return :advance(rng.below(3), rng.below(5))
+    }
+  }
+
+  match rng.below(12) {
+    0 | 1 => return run_heat(rng.between(1, 3), heats, edit rng)
+    2 => return :clear(rng.between(1, 3))
+    3 => return :advance(rng.below(3), rng.below(5))
+    4 | 5 => return :withdraw
+    else => {}
+  }
+
+  match choose(round.stage, edit rng) {
+    (caller, :set_details(_, lanes)) => :other(caller, :set_details(round.name, lanes))
+    (caller, action) => :other(caller, action)
+  }
+}
+
+// Now and then the list is wrong.
+fn run_heat(heat: Int, heats: [ShownHeat], edit rng: Rng) -> Step {
+  var runs = athletes_in(heats, heat).map(athlete => Run { athlete, outcome: rng.below(4) })
+  rng.shuffle(edit runs)
+  if rng.chance(0.9) { runs.sort_by(run => run.outcome % disqualified) }
+  if rng.chance(0.1) { runs.pop() }
+  if rng.chance(0.1) {
+    runs.push(Run { athlete: rng.between(1, athletes), outcome: disqualified })
+  }
+
+  :record(heat, runs)
+}
+
+fn athletes_in(heats: [ShownHeat], heat: Int) -> List<Int> {
+  heats.filter(one => one.heat == heat).flat_map(one => one.lanes.map(lane => lane.athlete_id))
+}
+
+// A round is named by its number, so a fourth would have the first one's name.
+fn send_step(clients: [TestClient], event: Str, number: Int, step: Step) -> Reply {
+  official = clients[secretary]
+  match step {
+    :record(heat, runs) => {
+      sent = runs.map(run => SentRun { athlete_id: run.athlete, result: outcomes[run.outcome] })
+      official.put("{event}/results/{heat}", json.object().put("results", sent).finish())
+    }
+    :clear(heat) => official.delete("{event}/results/{heat}")
+    :advance(by_place, by_time) =>
+      official.post("{event}/advance", next_round(event_names[(number + 1) % 3], by_place, by_time))
+    :withdraw => official.delete("{event}/advance")
+    :other(caller, action) => send(clients[caller], event, action)
+  }
+}
+
+// Like `Model.apply`, for one of an event's rounds. Luck had a part in its `heats`, so they're the
+// server's.
+fn apply_step(
+  edit rounds: List<Model>,
+  at: Int,
+  step: Step,
+  heats: [ShownHeat],
+  edit names: Map<Int, Text>,
+) -> Text {
+  has_next = at + 1 < rounds.size
+  match step {
+    :record(_, _) | :clear(_) if rounds[at].stage != :started => return "not_started"
+    :record(heat, _) | :clear(heat) if heat > heats.size => return "404"
+    :record(_, _) | :clear(_) | :advance(_, _) if has_next => return "advanced"
+    :record(heat, runs) => {
+      if runs.map(run => run.athlete).sorted() != athletes_in(heats, heat).sorted() { return "400" }
+      if not finishers(runs).map(run => run.outcome).is_sorted() { return "400" }
+      rounds[at].results[heat] = runs
+    }
+    :clear(heat) => _ = rounds[at].results.swap_remove(heat)
+    :advance(by_place, by_time) => {
+      if rounds[at].stage != :started or rounds[at].results.size < heats.size {
+        return "results_missing"
+      }
+
+      if at == 2 { return "name_taken" }
+      qualified = rounds[at].qualifiers(by_place, by_time) else return "tie"
+      if qualified.is_empty() { return "no_qualifiers" }
+      rounds[at].qualified = qualified
+      rounds.push(rounds[at].next())
+      return "201"
+    }
+    :withdraw => {
+      if rounds.get(at + 1)?.stage == :started { return "started" }
+      rounds.truncate(at + 1)
+      rounds[at].qualified = Map()
+    }
+    :other(caller, action) => {
+      outcome = rounds[at].apply(caller, action, taken_name: -1, edit names)
+      if action is :seed and outcome == "200" and at > 0 {
+        rounds[at].seeded_names = rounds[at - 1].seeded_names
+      }
+
+      return outcome
+    }
+  }
+
+  "200"
+}
+
+fn finishers(runs: [Run]) -> List<Run> { runs.filter(run => run.outcome != disqualified) }
+
+// Takes each time in turn, fastest first. Returns none for a tie that needs the judges.
+fn Model.qualifiers(self, by_place: Int, by_time: Int) -> Map<Int, Text>? {
+  var letters = Map<Int, Text>(), left = by_time
+  for outcome in 0..disqualified {
+    var equal = List<Int>(), from_heats = Set<Int>()
+    for heat, runs in @results {
+      for ahead, run in finishers(runs) {
+        if ahead < by_place {
+          letters[run.athlete] = "Q"
+        } else if run.outcome == outcome {
+          equal.push(run.athlete)
+          from_heats.add(heat)
+        }
+      }
+    }
+
+    if 0 < left < equal.size and from_heats.size > 1 { return none }
+    for athlete in equal.first_items(left) { letters[athlete] = "q" }
+    left = max(left - equal.size, 0)
+  }
+
+  letters
+}
+
+fn Model.next(self) -> Model {
+  through = @results.values().flat_map(runs => runs).filter(run => @qualified.has(run.athlete))
+  Model {
+    name: @name + 1,
+    lanes: @lanes,
+    stage: :seeded,
+    entries: Map.of(through, run => (run.athlete, run.outcome)),
+    seeded_names: @seeded_names,
+    is_later_round: true,
+  }
+}
+
+fn Model.expect_results(self, client: TestClient, event: Str) {
+  for heat in heats_of(client, event) {
+    runs = @results.get(heat.heat) else []
+    for lane in heat.lanes {
+      own = runs.first_where(run => run.athlete == lane.athlete_id)
+      ahead = finishers(runs).find_where(run => run.athlete == lane.athlete_id)
+      expect lane.result == own.map(run => copy outcomes[run.outcome])
+      expect lane.place == ahead.map(count => count + 1)
+      expect lane.qualified == @qualified.get(lane.athlete_id)
+    }
+  }
+
+  expect anonymous().get("{event}/results").body.count("<table>") == @results.size
+}
+
+test "the server agrees with a plain model of an event's rounds" {
+  set_time_limit(5m)
+  var rng = random.new(each(0..3))
+  with_server(() => {
+    official = signed_in("secretary")
+    clients = [add_coach(official, "ann"), add_coach(official, "bo"), official]
+    var events: List<Text> = [add_event(official, 4)]
+    var rounds: List<Model> = [Model { name: 0, lanes: 4 }]
+    var names = Map<Int, Text>()
+    for id in 1..=athletes {
+      names[id] = spelled(id, 0)
+      rounds[0].entries[id] = rng.below(times.size)
+      _ = enter(clients[id % 2], events[0], names[id], times[rounds[0].entries[id]])
+    }
+
+    var most_rounds = 1, removed = 0, later_scratches = 0
+    for _ in 0..250 {
+      at = if rng.chance(0.6) { rounds.size - 1 } else { rng.below(rounds.size) }
+      heats = heats_of(official, events[at])
+      step = choose_step(rounds[at], heats, edit rng)
+      outcome = apply_step(edit rounds, at, step, heats, edit names)
+      reply = send_step(clients, events[at], at, step)
+      expect outcome_of(reply) == outcome
+      most_rounds = max(most_rounds, rounds.size)
+      if rounds.size < events.size { removed += 1 }
+      if at > 0 and outcome == "204" { later_scratches += 1 }
+      if outcome == "201" { events.push("/events/{reply.int_at("id")}") }
+      events.truncate(rounds.size)
+
+      expect official.get("/meets/1/events").int_at("items.size") == rounds.size
+      for number, round in rounds {
+        round.expect_entries(clients, events[number], names)
+        round.expect_heats(official, events[number])
+        round.expect_results(official, events[number])
+      }
+    }
+
+    // The series got as far as the deepest states.
+    expect most_rounds == 3 and removed > 0 and later_scratches > 0
   })
 }
