@@ -224,3 +224,20 @@ test "a round that everyone has scratched from still counts, until it's removed"
     expect first.withdraw().status() == 200 and first.event_names() == ["100 m"]
   })
 }
+
+test "an advance that's retried after a lost reply or a crash makes one whole final" {
+  set_time_limit(5m)
+  with_server(() => {
+    sprint = Sprint.finished()
+    retrying = Sprint {
+      ..copy sprint,
+      secretary: sprint.secretary.with_header("idempotency-key", "k"),
+    }
+
+    _ = simulate(() => retrying.advance("Final", 1, 1))
+    reply = retrying.advance("Final", 1, 1)
+    expect reply.status() == 201 and sprint.event_names() == ["100 m", "Final"]
+    expect line_up(sprint.secretary, "/events/{reply.int_at("id")}") == "A1 A2 B1"
+    expect sprint.qualified() == "A1 Q, A2 q, B1 Q"
+  })
+}

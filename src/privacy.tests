@@ -5,6 +5,7 @@ import sql
 import server/scenarios { anonymous }
 import server/two_worlds
 import ./scenes { add_coach, add_event, enter, mark, named, signed_in, with_rows, with_server }
+import ./sprint { next_round }
 
 with scenarios
 with Keys, KeyChecks = FakeKeys.with_keys([("DATABASE_URL", "".bytes)])
@@ -74,6 +75,26 @@ test "a published sheet has no trace of other events, or of a scratch that came 
     expect secretary.post("{other}/seed", "").status() == 200
     for step in steps { expect secretary.post("{event}/{step}", "").status() == 200 }
     expect anonymous().get("{event}/sheet").contains("Yan")
+  })
+}
+
+test "nobody else can tell that a qualifier has scratched from an unpublished final" {
+  set_time_limit(5m)
+  two_worlds.run(with_server, worlds => {
+    secretary = signed_in("secretary")
+    (ann, bo, event) =
+      (add_coach(secretary, "ann"), add_coach(secretary, "bo"), add_event(secretary, 2))
+    _ = (enter(ann, event, "Zoe", "11.95"), enter(bo, event, "Yan", "12.40"))
+    for step in ["seed", "publish", "start"] { _ = secretary.post("{event}/{step}", "") }
+    results = `{"results":[{"athlete_id":1,"result":"11.90"},{"athlete_id":2,"result":"12.10"}]}`
+    expect secretary.put("{event}/results/1", results).status() == 200
+    expect secretary.post("{event}/advance", next_round("Final", 1, 1)).int_at("id") == 2
+
+    zoe = "/events/2/entries/1"
+    _ = worlds.secretly(owner: ann, outsiders: [bo, anonymous()], () => ann.delete(zoe))
+    expect anonymous().get("{event}/results").contains("Zoe")
+    expect bo.put(zoe, mark("9.99")).status() == 404 and bo.delete(zoe).status() == 404
+    expect bo.put("/events/2/entries/2", mark("9.99")).status() == 409
   })
 }
 

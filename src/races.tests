@@ -8,6 +8,7 @@ import ./scenes {
   add_coach, add_event, enter_field, expect_sheet_to_match, heats_of, line_up, mark, named,
   signed_in, with_server,
 }
+import ./sprint { Sprint, heat_1, heat_2, id_of }
 
 with scenarios
 with Keys, KeyChecks = FakeKeys.with_keys([("DATABASE_URL", "".bytes)])
@@ -238,5 +239,107 @@ test "of two requests that race for an event's name, one is told that it's taken
     }
 
     expect statuses == Set.of([200, 409])
+  })
+}
+
+// ## Results and later rounds
+
+fn code_or_status(reply: Reply) -> Text {
+  if reply.status() == 409 { reply.text_at("code") } else { "{reply.status()}" }
+}
+
+test "of a result and an undone start that race, only the first is accepted" {
+  with_server(() => {
+    sprint = Sprint()
+    start = "{sprint.event}/start"
+    var outcomes = Set<(Text, Text, Bool)>()
+    for head_start in head_starts {
+      (result, undoing) =
+        race(head_start, () => sprint.send_heat(2, heat_2), () => sprint.secretary.delete(start))
+      outcomes.add((code_or_status(result), code_or_status(undoing), sprint.recorded() != ""))
+      expect sprint.secretary.post(start, "").status() == 200
+      expect sprint.clear_heat(2).status() == 200
+    }
+
+    expect outcomes == Set.of([("200", "has_results", true), ("not_started", "200", false)])
+  })
+}
+
+test "a corrected result that races with advancing is either used or refused" {
+  set_time_limit(5m)
+  with_server(() => {
+    sprint = Sprint.finished()
+    var outcomes = Set<(Text, Text)>()
+    for head_start in head_starts {
+      (correction, final) = race(
+        head_start,
+        () => sprint.send_heat(1, heat_1.replace("11.00", "DQ")),
+        () => sprint.advance("Final", 1, 0),
+      )
+      finalists = line_up(sprint.secretary, "/events/{final.int_at("id")}")
+      outcomes.add((code_or_status(correction), finalists))
+      expect sprint.withdraw().status() == 200 and sprint.send_heat(1, heat_1).status() == 200
+    }
+
+    expect outcomes == Set.of([("200", "A2 B1"), ("advanced", "A1 B1")])
+  })
+}
+
+test "of two requests that race to advance, one is told that there's a next round" {
+  set_time_limit(5m)
+  with_server(() => {
+    sprint = Sprint.finished()
+    var outcomes = Set<(Text, Text, List<Text>, Text)>()
+    for head_start in head_starts {
+      (first, second) =
+        race(head_start, () => sprint.advance("X", 1, 0), () => sprint.advance("Y", 0, 1))
+      outcomes.add(
+        (code_or_status(first), code_or_status(second), sprint.event_names(), sprint.qualified())
+      )
+      expect sprint.withdraw().status() == 200
+    }
+
+    expect outcomes == Set.of([
+      ("201", "advanced", ["100 m", "X"], "A1 Q, B1 Q"),
+      ("advanced", "201", ["100 m", "Y"], "A1 q"),
+    ])
+  })
+}
+
+type Rival = start | scratch | removal | advance
+
+test "a final that's being removed is either wholly there for another request, or gone" {
+  set_time_limit(5m)
+
+  // Each has the other request's reply, the removal's, and how many rounds are left.
+  (rival, expected): (Rival, List<Text>) = each(
+    (:start, ["200 started 2", "404 200 1"]),
+    (:scratch, ["204 200 1", "404 200 1"]),
+    (:removal, ["200 200 1"]),
+    (:advance, ["advanced 200 1", "201 200 2"]),
+  )
+  with_server(() => {
+    sprint = Sprint.finished()
+    var outcomes = Set<Text>()
+    for head_start in head_starts {
+      final = "/events/{sprint.advance("Final", 1, 0).int_at("id")}"
+      expect sprint.secretary.post("{final}/publish", "").status() == 200
+      (other, removal) = race(
+        head_start,
+        () => match rival {
+          :start => sprint.secretary.post("{final}/start", "")
+          :scratch => sprint.ann.delete("{final}/entries/{id_of("A1")}")
+          :removal => sprint.withdraw()
+          :advance => sprint.advance("Final", 1, 0)
+        },
+        () => sprint.withdraw(),
+      )
+      rounds = sprint.event_names().size
+      outcomes.add("{code_or_status(other)} {code_or_status(removal)} {rounds}")
+      expect sprint.qualified() == if rounds == 2 { "A1 Q, B1 Q" } else { "" }
+      _ = (sprint.secretary.delete("{final}/start"), sprint.withdraw())
+    }
+
+    expect outcomes == Set.of(expected)
   })
 }
