@@ -1,5 +1,6 @@
 #!/usr/bin/env python3
-"""Runs the built server through the largest event, with ten coaches working at once.
+"""Runs the built server through the largest event, with ten coaches working at once, and then
+through its results and a next round of the same size.
 
 The heats are checked against the spec's rules as they're written out here, apart from the server's
 own code.
@@ -56,7 +57,8 @@ def run_meet(server, pool):
     assert sheet.count("<td>Athlete ") == len(marks) and "Revision 21" in sheet
 
     before = call("GET", f"{path}/heats", secretary)["heats"]
-    entry = f"{path}/entries/{sorted(marks, key=marks.get)[len(marks) // 2]}"
+    middling = sorted(marks, key=marks.get)[len(marks) // 2]
+    entry = f"{path}/entries/{middling}"
     call("POST", f"{path}/start", secretary)
     assert call("DELETE", entry, secretary, status=409)["code"] == "started"
     assert call("GET", f"{path}/sheet") == sheet
@@ -65,10 +67,60 @@ def run_meet(server, pool):
     assert "<td>Zoe</td>" in call("GET", f"{path}/sheet")
     call("DELETE", f"{path}/start", secretary)
     timed("one scratch", lambda: call("DELETE", entry, secretary, status=204))
+    del marks[middling]
     check_lanes_kept(before, call("GET", f"{path}/heats", secretary)["heats"])
 
     call("POST", f"{path}/reopen", secretary)
     assert call("GET", f"{path}/heats", secretary)["heats"] == []
+
+    for coach, entries in clubs:
+        for athlete in entries:
+            if athlete not in marks:
+                call("PUT", f"{path}/entries/{athlete}", coach, {"mark": "NT"}, 204)
+    run_rounds(server, pool, secretary, path)
+
+
+def run_rounds(server, pool, secretary, path):
+    def send(method, route, body=None, status=200):
+        return server.call(method, route, secretary, body, status)
+
+    def advance(by_place, by_time, prefer=(), status=201):
+        body = {"name": "Final", "by_place": by_place, "by_time": by_time, "prefer": prefer}
+        return send("POST", f"{path}/advance", body, status)
+
+    for step in ["seed", "publish", "start"]:
+        send("POST", f"{path}/{step}")
+    heats = send("GET", f"{path}/heats")["heats"]
+    orders = [[lane["athlete_id"] for lane in heat["lanes"]] for heat in heats]
+    everyone = [athlete for order in orders for athlete in order]
+    assert len(everyone) == CLUBS * PER_CLUB
+
+    def record(at):
+        results = [{"athlete_id": athlete, "result": "11.00"} for athlete in orders[at]]
+        send("PUT", f"{path}/results/{at + 1}", {"results": results})
+
+    timed("recording every heat", lambda: list(pool.map(record, range(len(heats)))))
+    timed("recording one again", lambda: record(0))
+
+    # Everyone ran the same time, so the judges have to name all but one of them.
+    tie = timed("naming a tie", lambda: advance(0, 999, status=409))
+    assert sorted(tied["athlete_id"] for tied in tie["tied"]) == sorted(everyone)
+    assert advance(0, 999, everyone[1:], status=409)["code"] == "tie"
+    for rule, through in [((0, 999, everyone[:-1]), everyone[:-1]), ((1000, 1000), everyone)]:
+        final = f"/events/{timed('advancing', lambda: advance(*rule))['id']}"
+        marks = {athlete: 1100 for athlete in through}
+        check_heats(send("GET", f"{final}/heats")["heats"], marks)
+        page = timed("showing the results", lambda: send("GET", f"{path}/results"))
+        assert page.count("<td>Q</td>") + page.count("<td>q</td>") == len(through)
+
+        send("POST", f"{final}/reopen")
+        timed("seeding the next round again", lambda: send("POST", f"{final}/seed"))
+        check_heats(send("GET", f"{final}/heats")["heats"], marks)
+        timed("removing it", lambda: send("DELETE", f"{path}/advance"))
+        send("GET", f"{final}/heats", status=404)
+
+    timed("clearing a heat", lambda: send("DELETE", f"{path}/results/1"))
+    assert advance(1, 0, status=409)["code"] == "results_missing"
 
 
 with running() as server, ThreadPoolExecutor(CLUBS) as threads:
