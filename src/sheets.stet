@@ -166,7 +166,7 @@ fn results_table(heat: Heat, heat_count: Int) -> Html {
   """
     <table>
     <caption>Heat {heat.heat} of {heat_count}</caption>
-    <thead><tr><th class="lane">Place</th><th>Athlete</th><th>Club</th><th class="mark">Result</th><th class="qualified" aria-label="Qualified"></th></tr></thead>
+    <thead><tr><th class="place">Place</th><th>Athlete</th><th>Club</th><th class="mark">Result</th><th class="qualified" aria-label="Qualified"></th></tr></thead>
     <tbody>{rows}</tbody>
     </table>
     """

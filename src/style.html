@@ -10,6 +10,7 @@
   th, td { text-align: left; padding: .3rem .4rem; border-bottom: 1px solid #ddd; overflow-wrap: anywhere }
   thead th { font-size: .8rem; color: #555 }
   .lane, .seed { width: 2.3rem }
+  .place { width: 3rem }
   .qualified { width: 1rem }
   .mark { width: 4.6rem }
   .mark, .seed { text-align: right; font-variant-numeric: tabular-nums }
