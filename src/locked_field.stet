@@ -118,6 +118,24 @@ fn keep_rules(
     field.event.revision == (old field).event.revision + Int(has_new_sheet(old field, field))
   }
 
+  claim if succeeds and (old field).has_sound_results() { field.has_sound_results() }
+
+  // Only the secretary changes results, and not once anyone has qualified by them.
+  claim if succeeds and (actor is not :secretary or not (old field).qualifiers.is_empty()) {
+    field.finishes == (old field).finishes
+  }
+
+  // It takes a change to both rounds to alter who qualified, and none alters which round is which.
+  claim if succeeds {
+    field.qualifiers == (old field).qualifiers
+      and field.event.previous_id == (old field).event.previous_id
+  }
+
+  // Even while it's open, a later round's entries can only be scratched.
+  claim if succeeds and (old field).event.previous_id is not none {
+    only_scratches(old field, field)
+  }
+
   change(edit field, actor)
 }
 
