@@ -57,7 +57,7 @@ pub fn update_rounds<E>(
       groups.add(earlier, edit rounds.earlier, tables, Field.has_place_for_each_entry)
       groups.add(later, edit rounds.later, tables, Field.has_place_for_each_entry)
     },
-    rounds => change(edit rounds, user.actor),
+    rounds => keep_round_rules(edit rounds, user.actor, change),
   )
 }
 
@@ -137,6 +137,38 @@ fn keep_rules(
   }
 
   change(edit field, actor)
+}
+
+fn keep_round_rules<E>(
+  edit rounds: Rounds,
+  actor: Actor,
+  change: pure fn(edit Rounds, Actor) fails error.Error | E,
+) {
+  claim if succeeds {
+    actor is :secretary and (old rounds).later.event.status != :started
+  }
+
+  // Nothing of the earlier round changes, apart from who qualified.
+  claim if succeeds {
+    rounds.earlier == Field { ..(old rounds).earlier, qualifiers: rounds.earlier.qualifiers }
+  }
+
+  // The later round has exactly those who qualified, with the times that they ran.
+  claim if succeeds and (old rounds).has_only_qualifiers() {
+    rounds.has_only_qualifiers()
+      and every id, _ in rounds.earlier.qualifiers { rounds.later.entries.has(id) }
+  }
+
+  // Nobody qualifies until every heat is in, or while there's a next round already.
+  claim if succeeds and not rounds.earlier.qualifiers.is_empty() {
+    (old rounds).earlier.qualifiers.is_empty()
+      and every id, _ in rounds.earlier.places { rounds.earlier.finishes.has(id) }
+  }
+
+  claim if succeeds { rounds.later.keeps_rules() and not has_sheet(rounds.later) }
+  claim if succeeds and (old rounds).later.has_sound_results() { rounds.later.finishes.is_empty() }
+
+  change(edit rounds, actor)
 }
 
 spec fn only_scratches(before: Field, after: Field) -> Bool {

@@ -1,14 +1,64 @@
 // An event and its next round, and the changes that need both. Like field.stet, this is plain code
 // on plain values.
 import error
-import ./field { Actor, Entry, Field, Qualifier, names_in }
+import ./field { Actor, Entry, Event, Field, Qualifier, names_in }
+import ./finishes { Finish }
 import ./qualifying { Finisher, Rule }
 
 // `later` is open and empty until `earlier` is advanced.
 pub data Rounds { earlier: Field, later: Field }
 
+// Everyone in the later round qualified for it, and has their club and the time that they ran.
+pub spec fn Rounds.has_only_qualifiers(self) -> Bool {
+  every id, entry in @later.entries {
+    @earlier.qualifiers.has(id)
+      and @earlier.entries.get(id)?.club_id == entry.club_id
+      and @earlier.finishes.get(id) is some(finish)
+      and finish.result is :time(time)
+      and entry.mark == :time(time)
+  }
+}
+
 // Marks the qualifiers, enters them in the later round with the times that they ran, and seeds it.
 pub fn Rounds.advance(edit self, actor: Actor, rule: Rule, luck: u64) {
+  // The later round has every qualifier, and is seeded under the names on the earlier sheet.
+  claim if succeeds {
+    every id, _ in @earlier.qualifiers { @later.entries.has(id) }
+  }
+
+  claim if succeeds {
+    @later.event == Event { ..(old @later).event, status: :seeded }
+  }
+
+  claim if succeeds {
+    every id, place in @later.places { @earlier.places.get(id)?.name == place.name }
+  }
+
+  // The qualifiers are the ones that the secretary's rule gives, from the recorded results.
+  claim before qualifying.choose(given, given_rule) {
+    given_rule == rule and are_finishers_of(given, old @earlier)
+  }
+
+  claim if succeeds {
+    any qualifying.choose returned chosen {
+      every id: Int { @earlier.qualifiers.get(id)?.qualified == chosen.get(id) }
+    }
+  }
+
+  // Nobody qualifies by time while a faster finisher fails to qualify.
+  claim if succeeds and (old @earlier).has_sound_results() {
+    every through, qualifier in @earlier.qualifiers {
+      every other, finish in @earlier.finishes {
+        if qualifier.qualified == :by_time
+            and @earlier.finishes.get(through)?.result is some(:time(slower))
+            and finish.result is :time(faster)
+            and faster < slower {
+          @earlier.qualifiers.has(other)
+        }
+      }
+    }
+  }
+
   @earlier.check_advanceable(actor)
   finishers = finishers_of(@earlier)
   chosen = qualifying.choose(finishers, rule)
@@ -16,18 +66,29 @@ pub fn Rounds.advance(edit self, actor: Actor, rule: Rule, luck: u64) {
     fail error.conflict("Nobody would qualify.", code: "no_qualifiers")
   }
 
-  for finisher in finishers {
+  for at, finisher in finishers {
+    invariant every id, qualifier in @earlier.qualifiers { chosen.get(id) == qualifier.qualified }
+    invariant every done in finishers[..at] {
+      if chosen.has(done.athlete_id) { @earlier.qualifiers.has(done.athlete_id) }
+    }
+
     id = finisher.athlete_id
     qualified = chosen.get(id) else continue
     @earlier.qualifiers[id] = Qualifier { qualified }
     @later.entries[id] = Entry { club_id: @earlier.entries[id].club_id, mark: :time(finisher.time) }
   }
 
+  prove every id: Int { @earlier.qualifiers.get(id)?.qualified == chosen.get(id) }
   @later.seed(actor, names_in(@earlier.places), luck)
 }
 
 // Undoes `advance`, which leaves the later round empty, so that its row can be deleted.
 pub fn Rounds.withdraw(edit self, actor: Actor) {
+  claim succeeds == (actor is :secretary and (old @later).event.status != :started)
+  claim if succeeds {
+    @earlier.qualifiers.is_empty() and @later.entries.is_empty() and @later.places.is_empty()
+  }
+
   actor.check_secretary()
   if @later.event.status == :started {
     fail error.conflict("The next round has started.", code: "started")
@@ -38,7 +99,25 @@ pub fn Rounds.withdraw(edit self, actor: Actor) {
   @earlier.qualifiers = Map()
 }
 
+// Whether these are the athletes who have a time and a place, as they're recorded.
+spec fn are_finishers_of(finishers: [Finisher], field: Field) -> Bool {
+  every finisher in finishers { is_recorded(finisher, field) }
+    and every id, finish in field.finishes {
+      if finish.result is :time(_) and finish.place is not none {
+        any finisher in finishers { finisher.athlete_id == id }
+      }
+    }
+}
+
+spec fn is_recorded(finisher: Finisher, field: Field) -> Bool {
+  field.places.get(finisher.athlete_id)?.heat == finisher.heat
+    and field.finishes.get(finisher.athlete_id)
+      == some(Finish { result: :time(finisher.time), place: finisher.place })
+}
+
 fn finishers_of(field: Field) -> List<Finisher> {
+  claim are_finishers_of(result, field) and result.all_distinct(finisher => finisher.athlete_id)
+
   var finishers = List<Finisher>()
   for athlete_id, finish in field.finishes {
     if finish.result is :time(time) and finish.place is some(place) {
