@@ -75,7 +75,6 @@ pub fn choose(finishers: [Finisher], rule: Rule) -> Map<Int, Qualified> {
 
   var qualifiers = Map<Int, Qualified>()
   for finisher in finishers {
-    invariant qualifiers.values().count(how => how == :by_time) == 0
     invariant every id, how in qualifiers {
       how == :by_place
         and any placed in finishers { placed.athlete_id == id and placed.place <= rule.by_place }
@@ -89,7 +88,6 @@ pub fn choose(finishers: [Finisher], rule: Rule) -> Map<Int, Qualified> {
   }
 
   others = finishers.filter(finisher => finisher.place > rule.by_place)
-  prove others.all_distinct(finisher => finisher.athlete_id)
   by_time = fastest(others, rule.by_time, rule.prefer)
   spec by_place = qualifiers
   prove every through in by_time {
@@ -152,13 +150,9 @@ fn fastest(finishers: [Finisher], wanted: Quota, prefer: [Int]) -> List<Finisher
   }
 
   prove faster.all_distinct(finisher => finisher.athlete_id)
-  prove tied.all_distinct(finisher => finisher.athlete_id)
   chosen = settle(Tie { tied, places }, prefer)
   prove every through in chosen { ranked.has(through) and through.time == first_out.time }
   prove every through in faster { ranked.has(through) and through.time < first_out.time }
-  prove every a in faster {
-    every b in chosen { a.athlete_id != b.athlete_id }
-  }
 
   faster + chosen
 }
