@@ -46,6 +46,19 @@ test "the database refuses an entry of another club's athlete" {
   })
 }
 
+test "the database refuses a result for an athlete with no lane, and a second next round" {
+  with_rows(started, () => {
+    expect not is_accepted("insert into finish values (1, 2, 'DNS', null)")
+    expect is_accepted("insert into finish values (1, 1, 'DNS', null)")
+    expect is_accepted(
+      "insert into event (meet_id, name, lanes, previous_id) values (1, 'A', 8, 1)"
+    )
+    expect not is_accepted(
+      "insert into event (meet_id, name, lanes, previous_id) values (1, 'B', 8, 1)"
+    )
+  })
+}
+
 // Zoe and Mia are on the published sheet of event 1, and Zoe is in event 2, which is only seeded.
 const seeded_without_names: [Sql] = [
   "insert into meet (name, day) values ('County Open', '2027-03-06')",
