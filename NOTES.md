@@ -33,7 +33,7 @@ None.
 - A published sheet shows a reseed or a corrected name at once. Its revision number rises by one with each of those and each draw that's published, though not for a correction to the same name. It's 0 before the first, so it gives away no earlier scratch. A reopened event has to be seeded and published again.
 - Publishing shows the latest draw, which a scratch may have changed since the secretary looked at it.
 - The secretary starts a published event as its first heat goes off. An open or merely seeded one gets 409 `not_published`, and a repeat changes nothing.
-- A started event's sheet stays public and listed, at the same revision. Reopening it, or a scratch that would otherwise be accepted, gets 409 `started`. Any other request is answered as for a published event, and leaves it started.
+- A started event's sheet stays public and listed, at the same revision. Reopening it, or a scratch that would otherwise be accepted, gets 409 `started`. Apart from results and advancing, any other request is answered as for a published event, and leaves it started.
 - Undoing a start makes the event published again, with the same draw and revision. It leaves any other event as it is. While the event has any result, it gets 409 `has_results`.
 - A heat's results list each of its athletes once, in finishing order, and no time is faster than an earlier one. Any other list gets 400. Athletes with times are placed 1, 2, 3 and so on as listed, even on equal times. `DNS`, `DNF` and `DQ` may come anywhere and have no place, and the page shows them last, in lane order.
 - Putting or clearing results gets 409 `not_started` unless the event is started, then 404 for an unknown heat, and then 409 `advanced` while there's a next round. A body that can't be read, such as one with an `NT`, gets 400 before any of those. Results leave the sheet's revision as it is.

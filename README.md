@@ -1,6 +1,6 @@
 # Track Heat Seeder
 
-An HTTP service for track meets, with its data in Postgres. Coaches enter their athletes' season marks. The meet secretary seeds each event: athletes are ranked by mark and dealt serpentine into heats, lanes are drawn by rank group, and clubmates are separated where identical marks allow it. A late scratch reseeds the event, and athletes keep their lanes where they can. Published heat sheets are web pages that anyone can read, and once the secretary starts an event, nobody's heat or lane changes.
+An HTTP service for track meets, with its data in Postgres. Coaches enter their athletes' season marks. The meet secretary seeds each event: athletes are ranked by mark and dealt serpentine into heats, lanes are drawn by rank group, and clubmates are separated where identical marks allow it. A late scratch reseeds the event, and athletes keep their lanes where they can. Published heat sheets are web pages that anyone can read, and once the secretary starts an event, nobody's heat or lane changes. The secretary then records each heat's results, which are public too, and advances the qualifiers to a next round that's seeded from the times they ran.
 
 ## Running it
 
@@ -35,13 +35,19 @@ The secretary adds a club, its coach, a meet and an event. The coach enters two 
     as $secretary POST /events/1/publish
     as $ann DELETE /events/1/entries/2    # a late scratch
 
-The sheet is now at http://127.0.0.1:8080/events/1/sheet.
+The sheet is now at http://127.0.0.1:8080/events/1/sheet. On the day, the secretary starts the event, records its one heat and seeds a final.
+
+    as $secretary POST /events/1/start
+    as $secretary PUT /events/1/results/1 '{"results": [{"athlete_id": 1, "result": "57.90"}]}'
+    as $secretary POST /events/1/advance '{"name": "Women 400 m final", "by_place": 2, "by_time": 2}'
+
+The results are at http://127.0.0.1:8080/events/1/results, and the final is event 2, ready to publish.
 
 ## Routes
 
 | Who | Route | What it does |
 |-|-|-|
-| Anyone | `GET /`, `/meets/:id/sheets`, `/events/:id/sheet` | Web pages of what's published |
+| Anyone | `GET /`, `/meets/:id/sheets`, `/events/:id/sheet`, `/events/:id/results` | Web pages of what's published, and of the results that are in |
 | Anyone | `POST /session` with `name`, `password` | Signs in, and returns a bearer `token` |
 | Anyone | `GET /healthz` | Says that the server is up, without asking the database |
 | Both roles | `DELETE /session` | Signs out |
@@ -50,20 +56,24 @@ The sheet is now at http://127.0.0.1:8080/events/1/sheet.
 | Both roles | `DELETE /events/:id/entries/:athlete_id` | Scratches an athlete, and reseeds if the event was seeded. A started event refuses it |
 | Coach | `PUT /password` with `old_password`, `new_password` | Changes it, and returns a new `token` |
 | Coach | `GET /athletes`, `POST /athletes` and `PUT /athletes/:id` with `name` | Lists, adds and renames the club's athletes |
-| Coach | `PUT /events/:id/entries/:athlete_id` with `mark` | Enters an athlete, or corrects their mark |
+| Coach | `PUT /events/:id/entries/:athlete_id` with `mark` | Enters an athlete, or corrects their mark. A later round refuses it |
 | Secretary | `POST /clubs` with `name` | Adds a club |
 | Secretary | `GET /coaches`, `POST /coaches` with `name`, `password`, `club_id`, `DELETE /coaches/:name` | Lists, adds and removes coaches |
 | Secretary | `POST /meets` with `name`, `day` | Adds a meet |
 | Secretary | `POST /meets/:id/events` and `PUT /events/:id` with `name`, `lanes` | Adds an event, or corrects an open one |
 | Secretary | `POST /events/:id/seed` | Closes the entries, and draws the heats |
-| Secretary | `GET /events/:id/heats` | Shows the heats, published or not |
+| Secretary | `GET /events/:id/heats` | Shows the heats, published or not, with each lane's `result`, `place` and `qualified` |
 | Secretary | `POST /events/:id/publish` | Makes the heat sheet public |
 | Secretary | `PUT /events/:id/names/:athlete_id` with `name` | Puts a name right in that event's heats and sheet |
 | Secretary | `POST /events/:id/start` | Freezes a published event's heats and lanes, as its first heat goes off |
-| Secretary | `DELETE /events/:id/start` | Undoes that |
+| Secretary | `DELETE /events/:id/start` | Undoes that, unless the event has results |
 | Secretary | `POST /events/:id/reopen` | Withdraws the heats, and takes entries again. A started event refuses it |
+| Secretary | `PUT /events/:id/results/:heat` with `results` | Replaces a heat's results with a list of `athlete_id` and `result`, in finishing order |
+| Secretary | `DELETE /events/:id/results/:heat` | Clears them |
+| Secretary | `POST /events/:id/advance` with `name`, `by_place`, `by_time`, and for a tie `prefer` | Seeds a next round from the qualifiers. That's a new event, whose `previous_id` is this one's id |
+| Secretary | `DELETE /events/:id/advance` | Removes the next round, unless it's started |
 
-Bodies are JSON. A mark is a time such as `"10.85"` or `"1:58.40"`, or `"NT"` for no time. Lists of clubs, coaches, athletes, meets and events come in pages of up to 500: pass a page's `next` as `?after=`. A change to a club, an athlete, a meet, an event or an entry can be retried safely with an `idempotency-key` header. NOTES.md has the rules that the spec leaves open.
+Bodies are JSON. A mark is a time such as `"10.85"` or `"1:58.40"`, or `"NT"` for no time. A result is a time, `"DNS"`, `"DNF"` or `"DQ"`. A 409 `tie` has the number of `places` left, and lists those who are `tied`, each with an `athlete_id`, `athlete`, `heat` and `place`. Lists of clubs, coaches, athletes, meets and events come in pages of up to 500: pass a page's `next` as `?after=`. A change to a club, an athlete, a meet, an event, an entry or a result can be retried safely with an `idempotency-key` header. NOTES.md has the rules that the spec leaves open.
 
 ## What's proved, and what's tested
 
@@ -75,7 +85,7 @@ Bodies are JSON. A mark is a time such as `"10.85"` or `"1:58.40"`, or `"NT"` fo
 - The search that separates clubmates is given each entry's real club and mark, and the order that it proposes is the one that's used.
 - Each athlete's lane is one of their rank group's, as NOTES.md lists them, and a faster group's lanes are nearer the centre than a slower one's.
 
-**Proved about every change** that the server makes to an event, all of which go through src/locked_field.stet:
+**Proved about every change** that the server makes to one event, all of which go through src/locked_field.stet. Advancing and removing a round change two, and have their own list below.
 - A seeded event stays correctly seeded, with each athlete who is still entered and nobody else.
 - A coach's change never adds, alters or removes another club's entry. Nor does it seed, publish, start or reopen the event, undo its start, or alter its name or its lanes.
 - The secretary's change never adds an entry or alters a mark.
@@ -84,27 +94,41 @@ Bodies are JSON. A mark is a time such as `"10.85"` or `"1:58.40"`, or `"NT"` fo
 - While an event is started, its entries, seeds, heats and lanes stay as they are, and it can only go back to being published.
 - Until an event is reopened, only the secretary changes a name in its heats, and a scratch changes none.
 - The revision number rises by one when a sheet becomes public, or when a public one's entries, names, heats or lanes change, and otherwise stays as it is.
+- Only a started event has results, and a heat's results, if it has any, are for exactly its athletes.
+- Only the secretary changes results, and not once anyone has qualified by them. Who qualified stays as it is.
+- A later round's entries can only be scratched, even while it's open.
+
+**Proved about qualifying and the next round:**
+- Only finishers qualify. The first `by_place` of each heat do so by place, and `by_time` others by time, or all of them if there are fewer.
+- Nobody qualifies by time while a faster finisher fails to qualify, or one who finished ahead in the same heat on an equal time.
+- Only equal times in different heats can need the judges. Just when they do, and that `prefer` then decides, is only tested.
+- Advancing applies the secretary's numbers to the recorded results. It needs every heat's results, and an event that has no qualifiers yet. That it's accepted whenever it should be is only tested.
+- The new round has exactly the qualifiers, each with their club, the time that they ran and their name on the earlier sheet. It's correctly seeded, and isn't public. That takes it as given that the route hands over a new, empty event, which is tested.
+- The secretary can remove a next round exactly when it isn't started, which leaves no qualifiers, entries or heats. Deleting the emptied event is only tested.
+- Only the secretary advances or removes a round, and neither changes anything of the earlier round but who qualified.
 
 **Proved about each of today's changes:**
-- An open event takes a club's entries, up to 200, and its corrections. An entry's club or the secretary can scratch it, until the event is started. Neither change touches another entry.
-- The secretary can seed an open event of 1 to 1,000 entries, publish a seeded one, start a published one, undo a start, correct an open one and reopen any that isn't started. Each of those keeps the entries. Publishing, starting and undoing a start keep the draw.
+- An open first round takes a club's entries, up to 200, and its corrections. An entry's club or the secretary can scratch it, until the event is started. Neither change touches another entry.
+- The secretary can seed an open event of 1 to 1,000 entries, publish a seeded one, start a published one, undo the start of one that has no results, correct an open one and reopen any that isn't started. Each of those keeps the entries. Publishing, starting and undoing a start keep the draw.
 - The secretary can put right the name of anyone who's seeded, and that changes no other athlete's.
+- The secretary can record or clear any heat of a started event that has no qualifiers, and that changes nothing else. A list is accepted exactly when it has each of the heat's athletes once, nobody else, and no time faster than an earlier one. Those with times are placed as listed.
 - Whether a coach's entry or scratch is accepted, and the words of a refusal, don't depend on other clubs' entries. That takes it as given that the route has already refused to enter another club's athlete, which is tested.
 
-Those proofs are about an event as it's held in memory, for calls that finish. Locking, loading and saving an event are only tested. So are reading the athletes' names when it's seeded, and finding who the caller is.
+Those proofs are about an event as it's held in memory, for calls that finish. Locking, loading and saving an event are only tested. So are reading the names when the secretary seeds it, finding an event's next round, and finding who the caller is.
 
-**Checked at run time.** The database refuses a lane that's used twice in a heat, and an entry of another club's athlete. After each change, the stored rows are read back, and a seeded event has to have one place for each entry.
+**Checked at run time.** The database refuses a lane that's used twice in a heat, and an entry of another club's athlete. It also refuses a result for an athlete who has no lane, and a second next round. After each change, the stored rows are read back, and a seeded event has to have one place for each entry.
 
 **Only tested:**
-- That no other reply gives away a club's unpublished entries. Scenes are played twice, with and without an entry or a scratch, and every route has to send another coach and the public the same bytes. They cover open, full, seeded and reopened events, and a sheet that's published or started after a scratch. They don't compare how long a reply takes, and NOTES.md lists what a coach can still learn.
+- That no other reply gives away a club's unpublished entries. Scenes are played twice, with and without an entry or a scratch, and every route has to send another coach and the public the same bytes. They cover open, full, seeded and reopened events, a sheet that's published or started after a scratch, and a scratch from an unpublished final. They don't compare how long a reply takes, and NOTES.md lists what a coach can still learn.
 - How well clubmates are separated. It's a search, which matches an exhaustive one on a thousand fields of up to 12. On a larger field it may miss the best order, though it leaves no single exchange that would help.
 - That a scratch exchanges identical marks only where that leaves fewer pairs. On the same thousand fields it moves the fewest athletes that any best order does. On fields of up to 120, no single exchange and no whole tie can be put back without adding a pair.
 - That ties are fair, that lane draws are fair on eight lanes, even when some athletes keep their lanes, and reach all of a group's lanes on any track, and that each seeding, each scratch and each heat has a draw of its own.
 - Sign-in, roles, and finding a coach's club. That a removed coach's unfinished request is refused, and that a new coach of the same name gets none of their access or replies.
-- That what's saved and read back agrees with a plain model of the rules, over hundreds of requests, with the right code for each conflict. In those, a public sheet never changes under one revision, whoever is renamed.
+- That what's saved and read back agrees with a plain model of the rules, over hundreds of requests, with the right code for each conflict. In those, a public sheet never changes under one revision, whoever is renamed. The model also runs an event through three rounds, with their results, scratches and removals.
+- That qualifying, with its ties and the judges' decisions, agrees with a plain model on 20,000 small events.
 - That events seeded by an earlier release keep the names that they showed.
-- Reading marks. That the pages show what was drawn, with each athlete's club, only once it's published, and with no markup from a name.
-- Callers who act at the same time: scratches with each other, and with publishing, starting, reopening and a corrected name; two events that want one name; an entry, a corrected mark or a change of lanes with seeding; and reading a sheet with a reseed or a reopening. Those run on one copy of the server, and test/two_copies.py races entries, seeding and scratches through two.
-- A scratch that's retried after a crash or a lost reply.
-- The largest event, of 1,000 entries, which test/largest_event.py runs through the built server.
+- Reading marks and results. That the pages show what was drawn and run, and who qualified, with each athlete's club, only once it's published, and with no markup from a name.
+- Callers who act at the same time: scratches with each other, and with publishing, starting, reopening and a corrected name; two events that want one name; an entry, a corrected mark or a change of lanes with seeding; reading a sheet with a reseed or a reopening; a result with an undone start or with advancing; two advances; and removing a round with its start, a scratch, an advance or another removal. Those run on one copy of the server, and test/two_copies.py races entries, seeding and scratches through two.
+- A scratch or an advance that's retried after a crash or a lost reply.
+- The largest event, of 1,000 entries, which test/largest_event.py runs through the built server, along with its results and a next round of 1,000.
 - The limit on a coach's idempotency keys, and that the largest club fits in it, in test/idempotency_keys.py.
