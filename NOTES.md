@@ -1,7 +1,7 @@
 # Notes
 
 ## Open questions
-None.
+- May a reserve be called up before the round is published? The ticket doesn't refuse that, but the reserve's public `q`, and the entry that their coach sees, would tell everyone that somebody had scratched, and in a small final who. Rule 7 forbids that, so for now such a call gets 409 `not_published`, and the secretary publishes first. To allow it, rule 7 needs an exception.
 
 ## Rules that must always hold
 1. Every entered athlete is in exactly one heat and one lane, and no lane is used twice in a heat. That's still so after a scratch, and a scratched athlete is in none.
@@ -12,11 +12,13 @@ None.
 6. A coach sees and changes only their own club's entries, and only the secretary seeds, publishes, changes results and advances.
 7. Until a sheet is published, nothing that's sent to a coach or the public depends on another club's entries in it. That includes refusals and the revision number, though not whether the secretary has seeded it. Who qualified for a later round is part of the earlier round's public results, but who has scratched from it isn't.
 8. Under one revision, an event's public sheet always shows the same names in the same heats and lanes.
-9. A scratch never changes the lane of an athlete who stays in their heat, if that lane belongs to their new rank group.
+9. A scratch or a call-up never changes the lane of an athlete who stays in their heat, if that lane belongs to their new rank group.
 10. While an event is started, nobody's heat or lane changes.
 11. A heat's results, if it has any, are for exactly its athletes.
 12. Nobody qualifies by time while a faster finisher fails to qualify.
-13. A later round holds exactly those who qualified by the earlier round's recorded results, less its own scratches, with the times that they ran.
+13. A later round holds exactly those who qualified by the earlier round's recorded results, less its own scratches, with the times that they ran. A reserve counts as a qualifier by time.
+14. A later round never has more athletes than it began with.
+15. Nobody is called up while a faster finisher has neither `Q` nor `q`.
 
 ## Other rules
 - A mark is a time, to the hundredth, of under 1,000 minutes. `11.2` and `11.20` are identical. Athletes with no time are seeded last, and count as having identical marks.
@@ -30,10 +32,10 @@ None.
 - Heats and sheets show each name as it was when the secretary seeded the event, even after a scratch. A coach may rename an athlete at any time, which shows in the lists of athletes and entries, and in any later seeding of a first round.
 - The secretary can put a name right in one event's heats and sheet, until it's reopened. That moves nobody. An open event gets 409 `not_seeded`, and otherwise an athlete who isn't entered gets 404.
 - A published sheet shows each athlete's name, club and mark to everyone.
-- A published sheet shows a reseed or a corrected name at once. Its revision number rises by one with each of those and each draw that's published, though not for a correction to the same name. It's 0 before the first, so it gives away no earlier scratch. A reopened event has to be seeded and published again.
+- A published sheet shows a reseed, a reserve or a corrected name at once. Its revision number rises by one with each of those and each draw that's published, though not for a correction to the same name. It's 0 before the first, so it gives away no earlier scratch. A reopened event has to be seeded and published again.
 - Publishing shows the latest draw, which a scratch may have changed since the secretary looked at it.
 - The secretary starts a published event as its first heat goes off. An open or merely seeded one gets 409 `not_published`, and a repeat changes nothing.
-- A started event's sheet stays public and listed, at the same revision. Reopening it, or a scratch that would otherwise be accepted, gets 409 `started`. Apart from results and advancing, any other request is answered as for a published event, and leaves it started.
+- A started event's sheet stays public and listed, at the same revision. Reopening it, or a scratch that would otherwise be accepted, gets 409 `started`. Apart from results, advancing and reserves, any other request is answered as for a published event, and leaves it started.
 - Undoing a start makes the event published again, with the same draw and revision. It leaves any other event as it is. While the event has any result, it gets 409 `has_results`.
 - A heat's results list each of its athletes once, in finishing order, and no time is faster than an earlier one. Any other list gets 400. Athletes with times are placed 1, 2, 3 and so on as listed, even on equal times. `DNS`, `DNF` and `DQ` may come anywhere and have no place, and the page shows them last, in lane order.
 - Putting or clearing results gets 409 `not_started` unless the event is started, then 404 for an unknown heat, and then 409 `advanced` while there's a next round. A body that can't be read, such as one with an `NT`, gets 400 before any of those. Results leave the sheet's revision as it is.
@@ -43,7 +45,10 @@ None.
 - Advancing is refused with the first of these that applies: `advanced`, `results_missing`, `name_taken`, and `tie` or `no_qualifiers`. An event that isn't started gets `results_missing`.
 - A next round begins seeded, at revision 0, with the earlier round's meet and lanes. It's run like any event, but entering an athlete or changing a mark gets 409 `qualifiers_only`, even after reopening. A scratch from it alters no `Q` or `q`, and calls nobody up.
 - Each time that the secretary seeds a later round, it takes the names that the earlier round's sheet has then. So a name that's put right there after advancing doesn't reach a round that's already seeded.
-- Removing a next round takes its sheet, its scratches and the `Q` and `q` with it, and frees its name. It gets 409 `started` if that round is started. Advancing again makes a new event, with a new id.
+- Each call for a reserve fills one place that a scratch has left, with the fastest finisher of the earlier round who has no letter. Equal times are settled as for the last place by time. The reserve is marked `q`, and whoever scratched keeps their letter, so they're never called back.
+- A call is refused with the first of these that applies: `first_round`, `started`, `no_vacancy`, `no_reserve`, `tie` and `not_published`. An empty lane isn't a vacancy, and nor is a place that nobody qualified for.
+- A reserve has the name that the earlier sheet has when they're called up, and everyone else keeps theirs. The round is reseeded as after a scratch, with the reserve behind any identical marks unless an exchange parts clubmates.
+- Removing a next round takes its sheet, its scratches and every `Q` and `q` with it, including its reserves', and frees its name. It gets 409 `started` if that round is started. Advancing again makes a new event, with a new id.
 - A coach learns their athletes' heats and lanes from the published sheet.
 - There's one secretary, who signs in as `secretary`, runs every meet and enters no marks. To change that password, restart with another SECRETARY_PASSWORD.
 - A club may have several coaches. For a forgotten password, the secretary removes the coach and adds them again, and the club keeps its entries. That's a new account, which has none of the old one's sessions or idempotency keys.
