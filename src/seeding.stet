@@ -16,8 +16,8 @@ pub data Place is Row { seed: Int, heat: Int, lane: Int, name: Text }
 // Nobody can foresee this, so nobody can time a scratch to get the lane that they want.
 pub fn fresh_luck() -> u64 { u64(Random.below(Int.max_value())) }
 
-// Returns the athletes in seed order. `luck` decides the ties and the lane draws. After a scratch,
-// `earlier` has each athlete's place from before it, and for a fresh draw it's empty.
+// Returns the athletes in seed order. `luck` decides the ties and the lane draws. After a scratch
+// or a call-up, `earlier` has the places from before it, and for a fresh draw it's empty.
 pub fn seed(
   entrants: [Entrant],
   lane_count: LaneCount,
@@ -114,7 +114,7 @@ pub spec fn lane_to_keep(
 spec fn heat_size(sheet: [Seeded], heat: Int) -> Int { sheet.count(seeded => seeded.heat == heat) }
 
 // The shuffle orders identical marks by lot, so that entering early is no advantage. After a
-// scratch, their earlier seeds order them instead.
+// scratch or a call-up, their earlier seeds order them instead, and a reserve comes last.
 fn rank(entrants: [Entrant], earlier: Map<Int, Place>, edit rng: Rng) -> List<Entrant> {
   claim is_permutation(result, entrants)
   claim is_in_seed_order(result)
@@ -130,7 +130,10 @@ fn rank(entrants: [Entrant], earlier: Map<Int, Place>, edit rng: Rng) -> List<En
 
   var ranked = copy entrants
   rng.shuffle(edit ranked)
-  ranked.sort_by(entrant => (entrant.mark.sort_key(), earlier.get(entrant.athlete_id)?.seed else 0))
+  ranked.sort_by(entrant => {
+    (entrant.mark.sort_key(), earlier.get(entrant.athlete_id)?.seed else Int.max_value())
+  })
+
   ranked
 }
 

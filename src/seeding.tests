@@ -78,21 +78,25 @@ test "each heat has a lane draw of its own" {
 
 // ## After a scratch
 
-// Scratches the athlete at this position.
-fn reseed(sheet: [Seeded], scratched: Int, lane_count: LaneCount, luck: u64) -> List<Seeded> {
-  var earlier = Map<Int, Place>(), left = List<Entrant>()
+fn places_of(sheet: [Seeded]) -> Map<Int, Place> {
+  var places = Map<Int, Place>()
   for at, seeded in sheet {
-    earlier[seeded.entrant.athlete_id] = Place {
+    places[seeded.entrant.athlete_id] = Place {
       seed: at + 1,
       heat: seeded.heat,
       lane: seeded.lane,
       name: "",
     }
-
-    if at != scratched { left.push(seeded.entrant) }
   }
 
-  seed(left.reversed(), lane_count, luck, earlier)
+  places
+}
+
+// Scratches the athlete at this position.
+fn reseed(sheet: [Seeded], scratched: Int, lane_count: LaneCount, luck: u64) -> List<Seeded> {
+  var left = sheet.map(seeded => seeded.entrant)
+  _ = left.remove(scratched)
+  seed(left.reversed(), lane_count, luck, places_of(sheet))
 }
 
 // Without the fastest of 16, seeds 3, 5, 7 and 9 are the centre group of heat 2. Seeds 3 and 7 were
@@ -123,4 +127,14 @@ test "a scratch exchanges the tie that parts clubmates, and leaves the others in
 
   order = reseed(sheet, 1, 4, luck).map(seeded => seeded.entrant.athlete_id)
   expect order == [1, 3, 5, 4, 6, 7, 8]
+}
+
+// ## After a call-up
+
+test "a reserve goes behind identical marks, and so moves nobody" (luck: u64) {
+  size = each(4, 6, 12)
+  tied = field_of(size + 1).map(entrant => Entrant { ..entrant, mark: :time(1100) })
+  sheet = seed(tied[1..], 8, 1)
+  after = seed(tied, 8, luck, places_of(sheet))
+  expect after[..size] == sheet and after[size].entrant == tied[0]
 }
