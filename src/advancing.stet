@@ -1,5 +1,5 @@
-// The secretary advances an event's qualifiers to a next round, and can remove that after a
-// protest.
+// The secretary advances an event's qualifiers to a next round, calls up reserves for it, and can
+// remove it after a protest.
 import error
 import json { Json }
 import server/db { Tx }
@@ -15,7 +15,10 @@ import ./seeding
 
 pub fn add_routes(edit router: http.Router<Text>) {
   router.with(events.seeding_options, group => {
-    group.with_errors(explain_tie, routes => routes.change("POST /events/:id/advance", advance))
+    group.with_errors(explain_tie, routes => {
+      routes.change("POST /events/:id/advance", advance)
+      routes.change("POST /events/:id/reserve", call_up)
+    })
   })
 
   router.change("DELETE /events/:id/advance", withdraw)
@@ -40,6 +43,26 @@ fn advance(secretary: Secretary, edit tx: Tx, id: Int, new: NextRound) -> Create
   }
 
   Created(meets.find_event(edit tx, later_id))
+}
+
+data CallUp is Json { prefer: List<Int> = [] }
+
+fn call_up(secretary: Secretary, edit tx: Tx, id: Int, call: CallUp) -> Event {
+  luck = seeding.fresh_luck()
+  user = User.of_secretary(secretary)
+
+  // An event's earlier round never changes, so this needs no lock.
+  earlier_id = meets.find_event(edit tx, id).previous_id
+    else fail error.conflict("Only a later round has reserves.", code: "first_round")
+
+  locked_field.lock(edit tx, earlier_id, user)
+  locked_field.update_rounds(edit tx, earlier_id, id, user, (rounds, actor) => {
+    rounds.call_up(actor, call.prefer, luck)
+  }) catch Tie(tie) {
+    fail tie_refusal(tie, events.names_on_sheet(edit tx, secretary, earlier_id))
+  }
+
+  meets.find_event(edit tx, id)
 }
 
 data Tied is Json { athlete_id: Int, athlete: Text, heat: Int, place: Int }

@@ -151,5 +151,9 @@ pub Migrations is db.Schema {
           foreign key (event_id, athlete_id) references finish)
         """,
     ).block_rollback(),
+    db.step(
+      "add_qualifier_is_reserve",
+      "alter table qualifier add column is_reserve boolean not null default false",
+    ),
   ]
 }

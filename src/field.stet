@@ -15,8 +15,8 @@ const max_per_club = 200
 // Only seeding tests this. If an entry were refused, its coach would learn how many the others had.
 const max_seeded = 1000
 
-// Entries are taken while an event is open. After that, its field only changes by scratches, and
-// not at all once it's started.
+// Entries are taken while an event is open. After that, its field only changes by scratches and
+// reserves, and not at all once it's started.
 pub type Status = open | seeded | published | started
 pub Status is Json
 pub Status is Row
@@ -34,7 +34,9 @@ pub data Event is Row {
 }
 
 pub data Entry is Row { club_id: Int, mark: Mark }
-pub data Qualifier is Row { qualified: Qualified }
+
+// A reserve was called up after the next round began.
+pub data Qualifier is Row { qualified: Qualified, is_reserve: Bool = false }
 
 // Each Map is by athlete. An event has qualifiers exactly while it has a next round.
 pub data Field {
@@ -199,6 +201,18 @@ pub fn Field.scratch(edit self, actor: Actor, athlete_id: Int, luck: u64) {
   if @event.status == :published { @event.revision += 1 }
 }
 
+// Enters a reserve in a later round, and seeds it again as a scratch would. A reserve shows that
+// someone has scratched, which is private until the sheet is published.
+pub fn Field.add_reserve(edit self, athlete_id: Int, entry: Entry, name: Str, luck: u64) {
+  @check_not_started()
+  @check_public()
+  var names = names_in(@places)
+  names[athlete_id] = name
+  @entries[athlete_id] = entry
+  @places = places_for(@entries, names, @event.lanes, luck, @places)
+  @event.revision += 1
+}
+
 // Closes the entries, and gives each a heat and a lane. `names` has everyone who's entered.
 pub fn Field.seed(edit self, actor: Actor, names: Map<Int, Text>, luck: u64) {
   claim succeeds
@@ -256,10 +270,7 @@ pub fn Field.start(edit self, actor: Actor) {
   claim @entries == old @entries and @places == old @places
 
   actor.check_secretary()
-  if not @event.status.is_public() {
-    fail error.conflict("The event hasn't been published.", code: "not_published")
-  }
-
+  @check_public()
   @event.status = :started
 }
 
@@ -412,13 +423,19 @@ fn Field.check_seeded(self) {
   }
 }
 
+fn Field.check_public(self) {
+  if not @event.status.is_public() {
+    fail error.conflict("The event hasn't been published.", code: "not_published")
+  }
+}
+
 fn Field.check_not_advanced(self) {
   if not @qualifiers.is_empty() {
     fail error.conflict("The event has a next round.", code: "advanced")
   }
 }
 
-fn Field.check_not_started(self) {
+pub fn Field.check_not_started(self) {
   if @event.status == :started {
     fail error.conflict("The event has started.", code: "started")
   }

@@ -603,6 +603,7 @@ fn set_up_club(name: Str) -> Customer {
       "/coaches/*", "PUT /events/:id", "/events/:id/heats", "/events/:id/reopen",
       "/events/:id/seed", "/events/:id/publish", "/events/:id/start",
       "/events/:id/names/:athlete_id", "/events/:id/results/:heat", "/events/:id/advance",
+      "/events/:id/reserve",
     ],
   }
 }

@@ -98,6 +98,35 @@ test "nobody else can tell that a qualifier has scratched from an unpublished fi
   })
 }
 
+// Xi is next in line, and would only be called up in the world where Zoe has scratched.
+test "a call for a reserve doesn't give away a scratch from an unpublished final" {
+  set_time_limit(5m)
+  steps: List<Text> = each([], ["publish", "reopen"])
+  two_worlds.run(with_server, worlds => {
+    secretary = signed_in("secretary")
+    (ann, bo, event) =
+      (add_coach(secretary, "ann"), add_coach(secretary, "bo"), add_event(secretary, 2))
+    _ = (enter(ann, event, "Zoe", "11.95"), enter(bo, event, "Xi", "12.40"))
+    for step in ["seed", "publish", "start"] { _ = secretary.post("{event}/{step}", "") }
+    results = `{"results":[{"athlete_id":1,"result":"11.90"},{"athlete_id":2,"result":"12.10"}]}`
+    expect secretary.put("{event}/results/1", results).status() == 200
+    expect secretary.post("{event}/advance", next_round("Final", 1, 0)).int_at("id") == 2
+    for step in steps {
+      expect secretary.post("/events/2/{step}", "").status() == 200
+    }
+
+    _ = worlds.secretly_either(
+      owner: ann,
+      outsiders: [bo, anonymous()],
+      () => {
+        expect ann.delete("/events/2/entries/1").status() == 204
+        secretary.post("/events/2/reserve", "\{}")
+      },
+      () => secretary.post("/events/2/reserve", "\{}"),
+    )
+  })
+}
+
 // Five other clubs have 999 entries between them.
 const nearly_full: [Sql] = [
   "insert into meet (name, day) values ('County Open', '2027-03-06')",

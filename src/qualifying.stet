@@ -117,7 +117,8 @@ pub spec fn beat(ahead: Finisher, behind: Finisher) -> Bool {
     or (ahead.time == behind.time and ahead.heat == behind.heat and ahead.place < behind.place)
 }
 
-fn fastest(finishers: [Finisher], wanted: Quota, prefer: [Int]) -> List<Finisher> {
+// Fills some places by time. Fails with a Tie that `prefer` doesn't settle.
+pub fn fastest(finishers: [Finisher], wanted: Quota, prefer: [Int]) -> List<Finisher> {
   proved require finishers.all_distinct(finisher => finisher.athlete_id)
   claim if succeeds { result.size == min(wanted, finishers.size) }
   claim if succeeds { result.all_distinct(finisher => finisher.athlete_id) }

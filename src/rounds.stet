@@ -82,6 +82,26 @@ pub fn Rounds.advance(edit self, actor: Actor, rule: Rule, luck: u64) {
   @later.seed(actor, names_in(@earlier.places), luck)
 }
 
+// Fills one place that a scratch has left, with the fastest finisher who hasn't qualified.
+pub fn Rounds.call_up(edit self, actor: Actor, prefer: [Int], luck: u64) {
+  actor.check_secretary()
+  @later.check_not_started()
+  began_with = @earlier.qualifiers.count((_, qualifier) => not qualifier.is_reserve)
+  if @later.entries.size >= began_with {
+    fail error.conflict("The round has as many athletes as it began with.", code: "no_vacancy")
+  }
+
+  waiting =
+    finishers_of(@earlier).filter(finisher => not @earlier.qualifiers.has(finisher.athlete_id))
+  [reserve] = qualifying.fastest(waiting, 1, prefer)
+    else fail error.conflict("No finisher is left to call up.", code: "no_reserve")
+
+  id = reserve.athlete_id
+  entry = Entry { club_id: @earlier.entries[id].club_id, mark: :time(reserve.time) }
+  @later.add_reserve(id, entry, @earlier.places[id].name, luck)
+  @earlier.qualifiers[id] = Qualifier { qualified: :by_time, is_reserve: true }
+}
+
 // Undoes `advance`, which leaves the later round empty, so that its row can be deleted.
 pub fn Rounds.withdraw(edit self, actor: Actor) {
   claim succeeds == (actor is :secretary and (old @later).event.status != :started)

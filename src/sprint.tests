@@ -74,6 +74,30 @@ pub fn Sprint.advance(self, name: Str, by_place: Int, by_time: Int, prefer: [Str
 
 pub fn Sprint.withdraw(self) -> Reply { @secretary.delete("{@event}/advance") }
 
+// Advances the event, and returns its next round, which is published at revision 1.
+pub fn Sprint.published_final(self, by_place: Int = 2, by_time: Int = 3) -> Sprint {
+  event = "/events/{@advance("Final", by_place, by_time).int_at("id")}"
+  expect @secretary.post("{event}/publish", "").int_at("revision") == 1
+  Sprint { ..copy self, event }
+}
+
+// The athlete's own coach scratches them.
+pub fn Sprint.scratch(self, name: Str) -> Reply {
+  (if name[1] % 2 == 1 { @ann } else { @bo }).delete("{@event}/entries/{id_of(name)}")
+}
+
+pub fn Sprint.call_up(self, prefer: [Str] = []) -> Reply {
+  body = if prefer.is_empty() {
+    json.object()
+  } else {
+    json.object().put("prefer", prefer.map(id_of))
+  }
+
+  @secretary.post("{@event}/reserve", body.finish())
+}
+
+pub fn Sprint.revision(self) -> Int { @secretary.get("{@event}/heats").int_at("event.revision") }
+
 // The qualifiers in the secretary's heats, as in "A1 Q, A3 q". The public page has to agree.
 pub fn Sprint.qualified(self) -> Text {
   marked = heats_of(@secretary, @event)
