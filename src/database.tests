@@ -90,3 +90,32 @@ test "events that were seeded before places had names keep the names that they s
     },
   )
 }
+
+// Zoe and Mia qualified for event 2, and Mia has scratched from it. Yan and Xi finished behind
+// them.
+const advanced_before_reserves: [Sql] = [
+  "insert into meet (name, day) values ('County Open', '2027-03-06')",
+  "insert into event values (1, 1, '100 m', 8, 'started', 1, null), (2, 1, 'Final', 8, 'published', 2, 1)",
+  "insert into club (name) values ('Harriers')",
+  "insert into athlete (club_id, name) values (1, 'Zoe'), (1, 'Mia'), (1, 'Yan'), (1, 'Xi')",
+  "insert into entry select 1, id, 1, 'NT' from athlete union select 2, 1, 1, '11.10'",
+  "insert into place select 1, id, id, 1, id + 2, name from athlete union select 2, 1, 1, 1, 4, 'Zoe'",
+  "insert into finish select 1, id, '11.' || id || '0', id from athlete",
+  "insert into qualifier values (1, 1, 'by_place'), (1, 2, 'by_time')",
+]
+
+test "a round from before there were reserves has a place for each of its scratches" {
+  earlier_steps = database.Migrations.steps[..15]
+  test_db.run(
+    main.main,
+    earlier_steps,
+    settings: test_settings,
+    inserts: advanced_before_reserves,
+    () => {
+      secretary = signed_in("secretary")
+      expect secretary.post("/events/2/reserve", "\{}").int_at("revision") == 3
+      expect secretary.post("/events/2/reserve", "\{}").text_at("code") == "no_vacancy"
+      expect line_up(secretary, "/events/2") == "Zoe Yan"
+    },
+  )
+}
