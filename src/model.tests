@@ -90,6 +90,7 @@ data Model {
   entries: Map<Int, Int> = Map(),  // each athlete's position in `times`
   seeded_names: Map<Int, Text> = Map(),
   is_later_round: Bool = false,
+  began_with: Int = 0,                   // how many athletes a later round had at first
   results: Map<Int, List<Run>> = Map(),  // each heat's, in finishing order
   qualified: Map<Int, Text> = Map(),     // each qualifier's letter
 }
@@ -313,6 +314,7 @@ type Step =
   | clear(heat: Int)
   | advance(by_place: Int, by_time: Int)
   | withdraw
+  | call_up(prefer: List<Int>)
   | other(caller: Int, action: Action)
 
 // Half of the steps suit the round as it stands, so that the series reaches a third round and comes
@@ -352,6 +354,21 @@ fn choose_step(round: Model, heats: [ShownHeat], edit rng: Rng) -> Step {
   }
 }
 
+// Like `choose_step`, but mostly scratches from a later round and calls up reserves for it.
+fn choose_reserve_step(round: Model, heats: [ShownHeat], edit rng: Rng) -> Step {
+  call = Step.call_up(List.filled_by(rng.between(0, 1), _ => rng.between(1, athletes)))
+  if rng.chance(0.1) { return call }
+  if not round.is_later_round or round.stage == :started or rng.chance(0.2) {
+    // Few go through, so that some are left to call up.
+    step = choose_step(round, heats, edit rng)
+    return if step is :advance(_, _) { :advance(rng.below(2), rng.below(2)) } else { step }
+  }
+
+  if round.stage == :seeded and rng.chance(0.5) { return :other(secretary, :publish) }
+  if round.entries.size < round.began_with and rng.chance(0.8) { return call }
+  :other(secretary, :scratch(rng.choice(round.entries.keys()) else return call))
+}
+
 // Now and then the list is wrong.
 fn run_heat(heat: Int, heats: [ShownHeat], edit rng: Rng) -> Step {
   var runs = athletes_in(heats, heat).map(athlete => Run { athlete, outcome: rng.below(4) })
@@ -381,6 +398,8 @@ fn send_step(clients: [TestClient], event: Str, number: Int, step: Step) -> Repl
     :advance(by_place, by_time) =>
       official.post("{event}/advance", next_round(event_names[(number + 1) % 3], by_place, by_time))
     :withdraw => official.delete("{event}/advance")
+    :call_up(prefer) =>
+      official.post("{event}/reserve", json.object().put("prefer", prefer).finish())
     :other(caller, action) => send(clients[caller], event, action)
   }
 }
@@ -422,6 +441,19 @@ fn apply_step(
       rounds.truncate(at + 1)
       rounds[at].qualified = Map()
     }
+    :call_up(prefer) => {
+      if at == 0 { return "first_round" }
+      if rounds[at].stage == :started { return "started" }
+      if rounds[at].entries.size == rounds[at].began_with { return "no_vacancy" }
+      next = rounds[at - 1].next_in_line()
+      if next.is_empty() { return "no_reserve" }
+      reserve = next.first_where(run => next.size == 1 or prefer == [run.athlete]) else return "tie"
+      if rounds[at].stage != :published { return "not_published" }
+      rounds[at - 1].qualified[reserve.athlete] = "q"
+      rounds[at].entries[reserve.athlete] = reserve.outcome
+      rounds[at].seeded_names[reserve.athlete] = rounds[at - 1].seeded_names[reserve.athlete]
+      rounds[at].revision += 1
+    }
     :other(caller, action) => {
       outcome = rounds[at].apply(caller, action, taken_name: -1, edit names)
       if action is :seed and outcome == "200" and at > 0 {
@@ -461,6 +493,15 @@ fn Model.qualifiers(self, by_place: Int, by_time: Int) -> Map<Int, Text>? {
   letters
 }
 
+// Takes each heat's first finisher who has no letter, and returns those of them who were fastest.
+fn Model.next_in_line(self) -> List<Run> {
+  firsts = @results.values().flat_map(runs => {
+    copy finishers(runs).filter(run => not @qualified.has(run.athlete)).first_items(1)
+  })
+
+  firsts.filter(run => firsts.all(other => run.outcome <= other.outcome))
+}
+
 fn Model.next(self) -> Model {
   through = @results.values().flat_map(runs => runs).filter(run => @qualified.has(run.athlete))
   Model {
@@ -470,6 +511,7 @@ fn Model.next(self) -> Model {
     entries: Map.of(through, run => (run.athlete, run.outcome)),
     seeded_names: @seeded_names,
     is_later_round: true,
+    began_with: through.size,
   }
 }
 
@@ -488,44 +530,73 @@ fn Model.expect_results(self, client: TestClient, event: Str) {
   expect anonymous().get("{event}/results").body.count("<table>") == @results.size
 }
 
+// How far a series got.
+data Reach {
+  most_rounds: Int = 1,
+  removed: Int = 0,
+  later_scratches: Int = 0,
+  calls: Set<Text> = Set(),  // the outcomes of its calls for reserves
+}
+
+fn play_rounds(luck: u64, choose_next: fn(Model, [ShownHeat], edit Rng) -> Step) -> Reach {
+  var rng = random.new(luck)
+  official = signed_in("secretary")
+  clients = [add_coach(official, "ann"), add_coach(official, "bo"), official]
+  var events: List<Text> = [add_event(official, 4)]
+  var rounds: List<Model> = [Model { name: 0, lanes: 4 }]
+  var names = Map<Int, Text>()
+  for id in 1..=athletes {
+    names[id] = spelled(id, 0)
+    rounds[0].entries[id] = rng.below(times.size)
+    _ = enter(clients[id % 2], events[0], names[id], times[rounds[0].entries[id]])
+  }
+
+  var reach = Reach {}
+  for _ in 0..250 {
+    at = if rng.chance(0.6) { rounds.size - 1 } else { rng.below(rounds.size) }
+    heats = heats_of(official, events[at])
+    step = choose_next(rounds[at], heats, edit rng)
+    outcome = apply_step(edit rounds, at, step, heats, edit names)
+    reply = send_step(clients, events[at], at, step)
+    expect outcome_of(reply) == outcome
+    reach.most_rounds = max(reach.most_rounds, rounds.size)
+    if rounds.size < events.size { reach.removed += 1 }
+    if at > 0 and outcome == "204" { reach.later_scratches += 1 }
+    if step is :call_up(_) {
+      reach.calls.add(outcome)
+      rounds[at].expect_lanes_kept(heats, heats_of(official, events[at]))
+    }
+
+    if outcome == "201" { events.push("/events/{reply.int_at("id")}") }
+    events.truncate(rounds.size)
+
+    expect official.get("/meets/1/events").int_at("items.size") == rounds.size
+    for number, round in rounds {
+      round.expect_entries(clients, events[number], names)
+      round.expect_heats(official, events[number])
+      round.expect_results(official, events[number])
+    }
+  }
+
+  reach
+}
+
 test "the server agrees with a plain model of an event's rounds" {
   set_time_limit(5m)
-  var rng = random.new(each(0..3))
+  luck = u64(each(0..3))
   with_server(() => {
-    official = signed_in("secretary")
-    clients = [add_coach(official, "ann"), add_coach(official, "bo"), official]
-    var events: List<Text> = [add_event(official, 4)]
-    var rounds: List<Model> = [Model { name: 0, lanes: 4 }]
-    var names = Map<Int, Text>()
-    for id in 1..=athletes {
-      names[id] = spelled(id, 0)
-      rounds[0].entries[id] = rng.below(times.size)
-      _ = enter(clients[id % 2], events[0], names[id], times[rounds[0].entries[id]])
-    }
-
-    var most_rounds = 1, removed = 0, later_scratches = 0
-    for _ in 0..250 {
-      at = if rng.chance(0.6) { rounds.size - 1 } else { rng.below(rounds.size) }
-      heats = heats_of(official, events[at])
-      step = choose_step(rounds[at], heats, edit rng)
-      outcome = apply_step(edit rounds, at, step, heats, edit names)
-      reply = send_step(clients, events[at], at, step)
-      expect outcome_of(reply) == outcome
-      most_rounds = max(most_rounds, rounds.size)
-      if rounds.size < events.size { removed += 1 }
-      if at > 0 and outcome == "204" { later_scratches += 1 }
-      if outcome == "201" { events.push("/events/{reply.int_at("id")}") }
-      events.truncate(rounds.size)
-
-      expect official.get("/meets/1/events").int_at("items.size") == rounds.size
-      for number, round in rounds {
-        round.expect_entries(clients, events[number], names)
-        round.expect_heats(official, events[number])
-        round.expect_results(official, events[number])
-      }
-    }
-
-    // The series got as far as the deepest states.
-    expect most_rounds == 3 and removed > 0 and later_scratches > 0
+    reach = play_rounds(luck, choose_step)
+    expect reach.most_rounds == 3 and reach.removed > 0 and reach.later_scratches > 0
   })
+}
+
+test "the server agrees with a plain model of reserves" {
+  set_time_limit(5m)
+  var calls = Set<Text>()
+  for luck in 0..3 {
+    with_server(() => calls.add_all(play_rounds(u64(luck), choose_reserve_step).calls))
+  }
+
+  expect calls
+    == Set.of(["200", "first_round", "started", "no_vacancy", "no_reserve", "tie", "not_published"])
 }
