@@ -343,3 +343,45 @@ test "a final that's being removed is either wholly there for another request, o
     expect outcomes == Set.of(expected)
   })
 }
+
+// ## Reserves
+
+type CallRival = call | scratch | start | reopening | removal
+
+test "a call for a reserve comes wholly before another request, or wholly after it" {
+  set_time_limit(5m)
+
+  // Each has the call's reply, the other request's, the letters, and who's left in the final.
+  (rival, expected): (CallRival, List<Text>) = each(
+    (:call, ["200 no_vacancy; A1 Q, A2 q, B1 Q; A1 A2", "no_vacancy 200; A1 Q, A2 q, B1 Q; A1 A2"]),
+    (:scratch, ["200 204; A1 Q, A2 q, B1 Q; A1", "200 404; A1 Q, A2 q, B1 Q; A1 A2"]),
+    (:start, ["200 200; A1 Q, A2 q, B1 Q; A1 A2", "started 200; A1 Q, B1 Q; A1"]),
+    (:reopening, ["200 200; A1 Q, A2 q, B1 Q; ", "not_published 200; A1 Q, B1 Q; "]),
+    (:removal, ["200 200; ; gone", "404 200; ; gone"]),
+  )
+  with_server(() => {
+    first = Sprint.finished()
+    secretary = first.secretary
+    var outcomes = Set<Text>()
+    for head_start in head_starts {
+      final = first.published_final(1, 0)
+      expect final.scratch("B1").status() == 204
+      (call, other) = race(
+        head_start,
+        () => final.call_up(),
+        () => match rival {
+          :call => final.call_up()
+          :scratch => final.scratch("A2")
+          :start => secretary.post("{final.event}/start", "")
+          :reopening => secretary.post("{final.event}/reopen", "")
+          :removal => first.withdraw()
+        },
+      )
+      left = if first.event_names().size == 1 { "gone" } else { line_up(secretary, final.event) }
+      outcomes.add("{code_or_status(call)} {code_or_status(other)}; {first.qualified()}; {left}")
+      _ = (secretary.delete("{final.event}/start"), first.withdraw())
+    }
+
+    expect outcomes == Set.of(expected)
+  })
+}

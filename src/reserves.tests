@@ -192,3 +192,20 @@ test "a round takes no reserve until it's published, which is the last thing tha
     expect line_up(final.secretary, final.event) == "A1 A2 A3 A4 A5 B1 A6"
   })
 }
+
+test "a call that's retried after a lost reply or a crash fills one of two places" {
+  set_time_limit(5m)
+  with_server(() => {
+    first = Sprint.finished()
+    final = first.published_final(1, 0)
+    expect final.scratch("A1").status() == 204 and final.scratch("B1").status() == 204
+    retrying = Sprint {
+      ..copy final,
+      secretary: final.secretary.with_header("idempotency-key", "k"),
+    }
+
+    _ = simulate(() => retrying.call_up())
+    expect retrying.call_up().int_at("revision") == 4 and final.revision() == 4
+    expect line_up(final.secretary, final.event) == "A2" and first.qualified() == "A1 Q, A2 q, B1 Q"
+  })
+}
