@@ -1,6 +1,6 @@
 #!/usr/bin/env python3
 """Runs the built server through the largest event, with ten coaches working at once, and then
-through its results and a next round of the same size.
+through its results, a next round of the same size and its reserves.
 
 The heats are checked against the spec's rules as they're written out here, apart from the server's
 own code.
@@ -118,6 +118,24 @@ def run_rounds(server, pool, secretary, path):
         check_heats(send("GET", f"{final}/heats")["heats"], marks)
         timed("removing it", lambda: send("DELETE", f"{path}/advance"))
         send("GET", f"{final}/heats", status=404)
+
+    # The smallest round leaves the most reserves tied, and the largest has the most to seed again.
+    for through in [everyone[:1], everyone[:-1]]:
+        final = f"/events/{advance(0, len(through), through)['id']}"
+        send("POST", f"{final}/publish")
+        send("DELETE", f"{final}/entries/{through[0]}", status=204)
+        before = send("GET", f"{final}/heats")["heats"]
+        if len(through) == 1:
+            tie = timed("naming their tie", lambda: send("POST", f"{final}/reserve", {}, 409))
+            assert sorted(tied["athlete_id"] for tied in tie["tied"]) == sorted(everyone[1:])
+
+        reserve = everyone[len(through)]
+        timed("calling one up", lambda: send("POST", f"{final}/reserve", {"prefer": [reserve]}))
+        after = send("GET", f"{final}/heats")["heats"]
+        check_heats(after, {athlete: 1100 for athlete in through[1:] + [reserve]})
+        check_lanes_kept(before, after)
+        assert send("POST", f"{final}/reserve", {}, 409)["code"] == "no_vacancy"
+        send("DELETE", f"{path}/advance")
 
     timed("clearing a heat", lambda: send("DELETE", f"{path}/results/1"))
     assert advance(1, 0, status=409)["code"] == "results_missing"
