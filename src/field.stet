@@ -204,6 +204,25 @@ pub fn Field.scratch(edit self, actor: Actor, athlete_id: Int, luck: u64) {
 // Enters a reserve in a later round, and seeds it again as a scratch would. A reserve shows that
 // someone has scratched, which is private until the sheet is published.
 pub fn Field.add_reserve(edit self, athlete_id: Int, entry: Entry, name: Str, luck: u64) {
+  claim succeeds == (old @event.status == :published)
+  claim if succeeds {
+    @event == Event { ..old @event, revision: old @event.revision + 1 }
+  }
+
+  claim if succeeds {
+    @entries.get(athlete_id) == some(entry) and @places.get(athlete_id)?.name == name
+  }
+
+  claim every other: Int {
+    other == athlete_id or @entries.get(other) == (old @entries).get(other)
+  }
+
+  claim every id, place in @places {
+    id == athlete_id or (old @places).get(id)?.name == place.name
+  }
+
+  claim if succeeds and (old self).keeps_rules() { keeps_lanes(old @places, @places, @event.lanes) }
+
   @check_not_started()
   @check_public()
   var names = names_in(@places)

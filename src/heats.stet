@@ -40,6 +40,8 @@ pub fn rank_in_heat(position: Size, heats: Size) -> Size {
 
 // How many of the first `athletes` go to this heat.
 pub spec fn dealt_to(heat: Int, athletes: Int, heats: Int) -> Int {
+  claim 0 <= result <= max(athletes, 0)
+
   if athletes <= 0 { return 0 }
   dealt_to(heat, athletes - 1, heats) + Int(serpentine(athletes - 1, heats) == heat)
 }

@@ -153,22 +153,63 @@ fn keep_round_rules<E>(
     rounds.earlier == Field { ..(old rounds).earlier, qualifiers: rounds.earlier.qualifiers }
   }
 
-  // The later round has exactly those who qualified, with the times that they ran.
+  // The later round has exactly those who qualified and haven't scratched, with the times that they
+  // ran. So a scratch is never undone.
   claim if succeeds and (old rounds).has_only_qualifiers() {
-    rounds.has_only_qualifiers()
-      and every id, _ in rounds.earlier.qualifiers { rounds.later.entries.has(id) }
+    rounds.has_only_qualifiers() and every id, _ in rounds.earlier.qualifiers {
+      rounds.later.entries.has(id) == not (old rounds).has_scratched(id)
+    }
   }
 
-  // Nobody qualifies until every heat is in, or while there's a next round already.
-  claim if succeeds and not rounds.earlier.qualifiers.is_empty() {
-    (old rounds).earlier.qualifiers.is_empty()
-      and every id, _ in rounds.earlier.places { rounds.earlier.finishes.has(id) }
+  // It never has more athletes than it began with.
+  claim if succeeds and (old rounds).has_only_qualifiers() {
+    rounds.later.entries.size <= rounds.first_size()
   }
 
-  claim if succeeds { rounds.later.keeps_rules() and not has_sheet(rounds.later) }
+  // Nobody qualifies until every heat is in.
+  claim if succeeds and not has_next_round(old rounds) and has_next_round(rounds) {
+    every id, _ in rounds.earlier.places { rounds.earlier.finishes.has(id) }
+  }
+
+  // While there's a next round, the only change is that one reserve joins it.
+  claim if succeeds and has_next_round(old rounds) and has_next_round(rounds) {
+    adds_one_reserve(old rounds, rounds)
+  }
+
+  // That would give away a scratch, so it takes a published sheet, which gets a new revision. Any
+  // other change leaves no sheet.
+  claim if succeeds {
+    if has_next_round(old rounds) and has_next_round(rounds) {
+      before = (old rounds).later.event
+      before.status == :published
+        and rounds.later.event == Event { ..before, revision: rounds.later.event.revision }
+        and rounds.later.event.revision == before.revision + 1
+    } else {
+      not has_sheet(rounds.later)
+    }
+  }
+
+  claim if succeeds { rounds.later.keeps_rules() }
+
+  // An athlete keeps their lane, if it's still in their heat and their rank group.
+  claim if succeeds and (old rounds).later.keeps_rules() {
+    keeps_lanes((old rounds).later.places, rounds.later.places, rounds.later.event.lanes)
+  }
+
   claim if succeeds and (old rounds).later.has_sound_results() { rounds.later.finishes.is_empty() }
 
   change(edit rounds, actor)
+}
+
+spec fn has_next_round(rounds: Rounds) -> Bool { not rounds.earlier.qualifiers.is_empty() }
+
+// Everyone keeps their letter, and the number that the later round began with stays as it was.
+spec fn adds_one_reserve(before: Rounds, after: Rounds) -> Bool {
+  after.earlier.qualifiers.size == before.earlier.qualifiers.size + 1
+    and after.first_size() == before.first_size()
+    and every id, qualifier in before.earlier.qualifiers {
+      after.earlier.qualifiers.get(id) == some(qualifier)
+    }
 }
 
 spec fn only_scratches(before: Field, after: Field) -> Bool {

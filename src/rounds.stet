@@ -1,7 +1,7 @@
 // An event and its next round, and the changes that need both. Like field.stet, this is plain code
 // on plain values.
 import error
-import ./field { Actor, Entry, Event, Field, Qualifier, names_in }
+import ./field { Actor, Entry, Event, Field, Qualifier, keeps_lanes, names_in }
 import ./finishes { Finish }
 import ./qualifying { Finisher, Rule }
 
@@ -19,6 +19,15 @@ pub spec fn Rounds.has_only_qualifiers(self) -> Bool {
   }
 }
 
+pub spec fn Rounds.has_scratched(self, athlete_id: Int) -> Bool {
+  @earlier.qualifiers.has(athlete_id) and not @later.entries.has(athlete_id)
+}
+
+// How many athletes the later round began with.
+pub spec fn Rounds.first_size(self) -> Int {
+  @earlier.qualifiers.values().count(qualifier => not qualifier.is_reserve)
+}
+
 // Marks the qualifiers, enters them in the later round with the times that they ran, and seeds it.
 pub fn Rounds.advance(edit self, actor: Actor, rule: Rule, luck: u64) {
   // The later round has every qualifier, and is seeded under the names on the earlier sheet.
@@ -33,6 +42,8 @@ pub fn Rounds.advance(edit self, actor: Actor, rule: Rule, luck: u64) {
   claim if succeeds {
     every id, place in @later.places { @earlier.places.get(id)?.name == place.name }
   }
+
+  claim if succeeds and (old @later).entries.is_empty() { @later.entries.size == @first_size() }
 
   // The qualifiers are the ones that the secretary's rule gives, from the recorded results.
   claim before qualifying.choose(given, given_rule) {
@@ -68,6 +79,16 @@ pub fn Rounds.advance(edit self, actor: Actor, rule: Rule, luck: u64) {
 
   for at, finisher in finishers {
     invariant every id, qualifier in @earlier.qualifiers { chosen.get(id) == qualifier.qualified }
+    invariant every id, _ in @earlier.qualifiers {
+      any done in finishers[..at] { done.athlete_id == id }
+    }
+
+    invariant @first_size() == @earlier.qualifiers.size
+    invariant if (old @later).entries.is_empty() {
+      @later.entries.size == @earlier.qualifiers.size
+        and every id, _ in @later.entries { @earlier.qualifiers.has(id) }
+    }
+
     invariant every done in finishers[..at] {
       if chosen.has(done.athlete_id) { @earlier.qualifiers.has(done.athlete_id) }
     }
@@ -84,6 +105,60 @@ pub fn Rounds.advance(edit self, actor: Actor, rule: Rule, luck: u64) {
 
 // Fills one place that a scratch has left, with the fastest finisher who hasn't qualified.
 pub fn Rounds.call_up(edit self, actor: Actor, prefer: [Int], luck: u64) {
+  claim if succeeds and (old self).has_only_qualifiers() { @has_only_qualifiers() }
+  claim if succeeds and (old @later).keeps_rules() {
+    keeps_lanes((old @later).places, @later.places, @later.event.lanes)
+  }
+
+  // A published round's free place is filled, if someone is waiting and there can't be a tie.
+  claim if actor is :secretary
+      and (old @later).event.status == :published
+      and (old @later).entries.size < (old self).first_size()
+      and has_clear_reserve(old @earlier) {
+    succeeds
+  }
+
+  // The reserve is the only one who gains a letter, and is seeded under their earlier name.
+  claim if succeeds {
+    @earlier.qualifiers.size == (old @earlier).qualifiers.size + 1
+  }
+
+  claim if succeeds {
+    every id, qualifier in @earlier.qualifiers {
+      if not (old @earlier).qualifiers.has(id) {
+        qualifier == Qualifier { qualified: :by_time, is_reserve: true }
+          and @later.places.get(id) is some(place)
+          and @earlier.places.get(id)?.name == place.name
+      }
+    }
+  }
+
+  // Everyone else keeps the name that they have in the later round.
+  claim if succeeds {
+    every id, place in @later.places {
+      if (old @earlier).qualifiers.has(id) { (old @later).places.get(id)?.name == place.name }
+    }
+  }
+
+  // One place by time is filled, with the judges' decision if it's needed.
+  claim before qualifying.fastest(_, wanted, given_prefer) {
+    wanted == 1 and given_prefer == prefer
+  }
+
+  // Nobody is called up while a faster finisher has no letter.
+  claim if succeeds and (old @earlier).has_sound_results() {
+    every reserve, _ in @earlier.qualifiers {
+      every other, finish in @earlier.finishes {
+        if not (old @earlier).qualifiers.has(reserve)
+            and @earlier.finishes.get(reserve)?.result is some(:time(slower))
+            and finish.result is :time(faster)
+            and faster < slower {
+          (old @earlier).qualifiers.has(other)
+        }
+      }
+    }
+  }
+
   actor.check_secretary()
   @later.check_not_started()
   began_with = @earlier.qualifiers.count((_, qualifier) => not qualifier.is_reserve)
@@ -117,6 +192,23 @@ pub fn Rounds.withdraw(edit self, actor: Actor) {
   @later.reopen(actor)
   @later.entries = Map()
   @earlier.qualifiers = Map()
+}
+
+// Whether some finishers have no letter, and any of them with equal times are from one heat.
+spec fn has_clear_reserve(field: Field) -> Bool {
+  (any id, finish in field.finishes {
+    finish.result is :time(_) and finish.place is not none and not field.qualifiers.has(id)
+  })
+    and every a, first in field.finishes {
+      every b, second in field.finishes {
+        if first.result is :time(_)
+            and first.result == second.result
+            and not field.qualifiers.has(a)
+            and not field.qualifiers.has(b) {
+          field.places.get(a)?.heat == field.places.get(b)?.heat
+        }
+      }
+    }
 }
 
 // Whether these are the athletes who have a time and a place, as they're recorded.
