@@ -43,6 +43,7 @@ pub fn Rounds.advance(edit self, actor: Actor, rule: Rule, luck: u64) {
     every id, place in @later.places { @earlier.places.get(id)?.name == place.name }
   }
 
+  claim if succeeds and (old self).has_only_qualifiers() { @has_only_qualifiers() }
   claim if succeeds and (old @later).entries.is_empty() { @later.entries.size == @first_size() }
 
   // The qualifiers are the ones that the secretary's rule gives, from the recorded results.
@@ -83,6 +84,7 @@ pub fn Rounds.advance(edit self, actor: Actor, rule: Rule, luck: u64) {
       any done in finishers[..at] { done.athlete_id == id }
     }
 
+    invariant if (old self).has_only_qualifiers() { @has_only_qualifiers() }
     invariant @first_size() == @earlier.qualifiers.size
     invariant if (old @later).entries.is_empty() {
       @later.entries.size == @earlier.qualifiers.size
