@@ -9,7 +9,7 @@
 3. An athlete's heat is the one that serpentine order gives to their seed position.
 4. Nobody is seeded behind a slower athlete. Clubmates are separated only by exchanging athletes whose marks are identical.
 5. An athlete draws only from the lanes of their rank group, so the fastest get the centre lanes.
-6. A coach sees and changes only their own club's entries, and only the secretary seeds, publishes, changes results and advances.
+6. A coach sees and changes only their own club's entries, and only the secretary seeds, publishes, changes results, advances and calls up reserves.
 7. Until a sheet is published, nothing that's sent to a coach or the public depends on another club's entries in it. That includes refusals and the revision number, though not whether the secretary has seeded it. Who qualified for a later round is part of the earlier round's public results, but who has scratched from it isn't.
 8. Under one revision, an event's public sheet always shows the same names in the same heats and lanes.
 9. A scratch or a call-up never changes the lane of an athlete who stays in their heat, if that lane belongs to their new rank group.

@@ -1,6 +1,6 @@
 # Track Heat Seeder
 
-An HTTP service for track meets, with its data in Postgres. Coaches enter their athletes' season marks. The meet secretary seeds each event: athletes are ranked by mark and dealt serpentine into heats, lanes are drawn by rank group, and clubmates are separated where identical marks allow it. A late scratch reseeds the event, and athletes keep their lanes where they can. Published heat sheets are web pages that anyone can read, and once the secretary starts an event, nobody's heat or lane changes. The secretary then records each heat's results, which are public too, and advances the qualifiers to a next round that's seeded from the times they ran.
+An HTTP service for track meets, with its data in Postgres. Coaches enter their athletes' season marks. The meet secretary seeds each event: athletes are ranked by mark and dealt serpentine into heats, lanes are drawn by rank group, and clubmates are separated where identical marks allow it. A late scratch reseeds the event, and athletes keep their lanes where they can. Published heat sheets are web pages that anyone can read, and once the secretary starts an event, nobody's heat or lane changes. The secretary then records each heat's results, which are public too, and advances the qualifiers to a next round that's seeded from the times they ran. If one of them scratches, the secretary can call up the next fastest as a reserve.
 
 ## Running it
 
@@ -71,6 +71,7 @@ The results are at http://127.0.0.1:8080/events/1/results, and the final is even
 | Secretary | `PUT /events/:id/results/:heat` with `results` | Replaces a heat's results with a list of `athlete_id` and `result`, in finishing order |
 | Secretary | `DELETE /events/:id/results/:heat` | Clears them |
 | Secretary | `POST /events/:id/advance` with `name`, `by_place`, `by_time`, and for a tie `prefer` | Seeds a next round from the qualifiers. That's a new event, whose `previous_id` is this one's id |
+| Secretary | `POST /events/:id/reserve` with `{}`, or for a tie `prefer` | Fills one place that a scratch has left in a published later round, with the fastest finisher who hasn't qualified |
 | Secretary | `DELETE /events/:id/advance` | Removes the next round, unless it's started |
 
 Bodies are JSON. A mark is a time such as `"10.85"` or `"1:58.40"`, or `"NT"` for no time. A result is a time, `"DNS"`, `"DNF"` or `"DQ"`. A 409 `tie` has the number of `places` left, and lists those who are `tied`, each with an `athlete_id`, `athlete`, `heat` and `place`. Lists of clubs, coaches, athletes, meets and events come in pages of up to 500: pass a page's `next` as `?after=`. A change to a club, an athlete, a meet, an event, an entry or a result can be retried safely with an `idempotency-key` header. NOTES.md has the rules that the spec leaves open.
@@ -85,7 +86,7 @@ Bodies are JSON. A mark is a time such as `"10.85"` or `"1:58.40"`, or `"NT"` fo
 - The search that separates clubmates is given each entry's real club and mark, and the order that it proposes is the one that's used.
 - Each athlete's lane is one of their rank group's, as NOTES.md lists them, and a faster group's lanes are nearer the centre than a slower one's.
 
-**Proved about every change** that the server makes to one event, all of which go through src/locked_field.stet. Advancing and removing a round change two, and have their own list below.
+**Proved about every change** that the server makes to one event, all of which go through src/locked_field.stet. Advancing, calling up a reserve and removing a round change two, and have their own lists below.
 - A seeded event stays correctly seeded, with each athlete who is still entered and nobody else.
 - A coach's change never adds, alters or removes another club's entry. Nor does it seed, publish, start or reopen the event, undo its start, or alter its name or its lanes.
 - The secretary's change never adds an entry or alters a mark.
@@ -107,6 +108,14 @@ Bodies are JSON. A mark is a time such as `"10.85"` or `"1:58.40"`, or `"NT"` fo
 - The secretary can remove a next round exactly when it isn't started, which leaves no qualifiers, entries or heats. Deleting the emptied event is only tested.
 - Only the secretary advances or removes a round, and neither changes anything of the earlier round but who qualified.
 
+**Proved about reserves:**
+- A later round never has more athletes than it began with.
+- Nobody is called up while a faster finisher has neither `Q` nor `q`. How equal times are settled for a reserve is only tested.
+- A call marks one more finisher `q`, and enters them with their club, the time that they ran and their name on the earlier sheet. Everyone else keeps their letter and their name, and nobody who scratched comes back.
+- The round stays correctly seeded, and its revision rises by one. An athlete who stays in their heat keeps their lane, if it belongs to their new rank group.
+- Only the secretary calls up a reserve, and only for a round that's published and isn't started. That changes nothing of the earlier round but who qualified.
+- Such a call is accepted if there's a vacancy, some finisher has no letter, and no two such finishers from different heats have equal times. Other calls, and which refusal each gets, are only tested.
+
 **Proved about each of today's changes:**
 - An open first round takes a club's entries, up to 200, and its corrections. An entry's club or the secretary can scratch it, until the event is started. Neither change touches another entry.
 - The secretary can seed an open event of 1 to 1,000 entries, publish a seeded one, start a published one, undo the start of one that has no results, correct an open one and reopen any that isn't started. Each of those keeps the entries. Publishing, starting and undoing a start keep the draw.
@@ -114,21 +123,22 @@ Bodies are JSON. A mark is a time such as `"10.85"` or `"1:58.40"`, or `"NT"` fo
 - The secretary can record or clear any heat of a started event that has no qualifiers, and that changes nothing else. A list is accepted exactly when it has each of the heat's athletes once, nobody else, and no time faster than an earlier one. Those with times are placed as listed.
 - Whether a coach's entry or scratch is accepted, and the words of a refusal, don't depend on other clubs' entries. That takes it as given that the route has already refused to enter another club's athlete, which is tested.
 
-Those proofs are about an event as it's held in memory, for calls that finish. Locking, loading and saving an event are only tested. So are reading the names when the secretary seeds it, finding an event's next round, and finding who the caller is.
+Those proofs are about an event as it's held in memory, for calls that finish. Locking, loading and saving an event are only tested. So are reading the names when the secretary seeds it, finding an event's next or earlier round, and finding who the caller is.
 
 **Checked at run time.** The database refuses a lane that's used twice in a heat, and an entry of another club's athlete. It also refuses a result for an athlete who has no lane, and a second next round. After each change, the stored rows are read back, and a seeded event has to have one place for each entry.
 
 **Only tested:**
-- That no other reply gives away a club's unpublished entries. Scenes are played twice, with and without an entry or a scratch, and every route has to send another coach and the public the same bytes. They cover open, full, seeded and reopened events, a sheet that's published or started after a scratch, and a scratch from an unpublished final. They don't compare how long a reply takes, and NOTES.md lists what a coach can still learn.
+- That no other reply gives away a club's unpublished entries. Scenes are played twice, with and without an entry or a scratch, and every route has to send another coach and the public the same bytes. They cover open, full, seeded and reopened events, a sheet that's published or started after a scratch, and a scratch from an unpublished final, with and without a call for a reserve. They don't compare how long a reply takes, and NOTES.md lists what a coach can still learn.
 - How well clubmates are separated. It's a search, which matches an exhaustive one on a thousand fields of up to 12. On a larger field it may miss the best order, though it leaves no single exchange that would help.
 - That a scratch exchanges identical marks only where that leaves fewer pairs. On the same thousand fields it moves the fewest athletes that any best order does. On fields of up to 120, no single exchange and no whole tie can be put back without adding a pair.
 - That ties are fair, that lane draws are fair on eight lanes, even when some athletes keep their lanes, and reach all of a group's lanes on any track, and that each seeding, each scratch and each heat has a draw of its own.
 - Sign-in, roles, and finding a coach's club. That a removed coach's unfinished request is refused, and that a new coach of the same name gets none of their access or replies.
-- That what's saved and read back agrees with a plain model of the rules, over hundreds of requests, with the right code for each conflict. In those, a public sheet never changes under one revision, whoever is renamed. The model also runs an event through three rounds, with their results, scratches and removals.
+- That what's saved and read back agrees with a plain model of the rules, over hundreds of requests, with the right code for each conflict. In those, a public sheet never changes under one revision, whoever is renamed. The model also runs an event through three rounds, with their results, scratches, reserves and removals.
 - That qualifying, with its ties and the judges' decisions, agrees with a plain model on 20,000 small events.
-- That events seeded by an earlier release keep the names that they showed.
+- That a reserve is seeded behind identical marks.
+- That events seeded by an earlier release keep the names that they showed, and that its later rounds take reserves.
 - Reading marks and results. That the pages show what was drawn and run, and who qualified, with each athlete's club, only once it's published, and with no markup from a name.
-- Callers who act at the same time: scratches with each other, and with publishing, starting, reopening and a corrected name; two events that want one name; an entry, a corrected mark or a change of lanes with seeding; reading a sheet with a reseed or a reopening; a result with an undone start or with advancing; two advances; and removing a round with its start, a scratch, an advance or another removal. Those run on one copy of the server, and test/two_copies.py races entries, seeding and scratches through two.
-- A scratch or an advance that's retried after a crash or a lost reply.
-- The largest event, of 1,000 entries, which test/largest_event.py runs through the built server, along with its results and a next round of 1,000.
+- Callers who act at the same time: scratches with each other, and with publishing, starting, reopening and a corrected name; two events that want one name; an entry, a corrected mark or a change of lanes with seeding; reading a sheet with a reseed or a reopening; a result with an undone start or with advancing; two advances; removing a round with its start, a scratch, an advance or another removal; and a call for a reserve with another call, a scratch, the start, a reopening or a removal. Those run on one copy of the server, and test/two_copies.py races entries, seeding and scratches through two.
+- A scratch, an advance or a call for a reserve that's retried after a crash or a lost reply.
+- The largest event, of 1,000 entries, which test/largest_event.py runs through the built server, along with its results, a next round of 1,000 and a reserve for one of 999.
 - The limit on a coach's idempotency keys, and that the largest club fits in it, in test/idempotency_keys.py.
