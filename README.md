@@ -78,59 +78,64 @@ Bodies are JSON. A mark is a time such as `"10.85"` or `"1:58.40"`, or `"NT"` fo
 
 ## What's proved, and what's tested
 
-**Proved about seeding,** for any field, any number of lanes and any draw:
-- Seeding puts every entered athlete in exactly one heat and one lane, in the fewest heats that will hold them, and uses no lane twice in a heat.
+The proofs are about events as they're held in memory, in calls that finish. The steps around them are only tested:
+- Reading a request, finding who sent it, and refusing to enter another club's athlete.
+- Locking, loading and saving an event, and showing it in a reply or on a page.
+- Creating, finding and deleting an event's other rounds, and looking up the names when the secretary seeds.
+
+**Proved about seeding,** for any entries, any number of lanes and any draw. An event that keeps these rules is called correctly seeded below.
+- Every entered athlete is in exactly one heat and one lane, in the fewest heats that will hold them, and no lane is used twice in a heat.
 - Heat sizes differ by at most one.
 - An athlete's heat is the one that serpentine order gives to their seed position.
-- Nobody is seeded behind a slower athlete, and separating clubmates leaves the same mark at every seed position.
-- The search that separates clubmates is given each entry's real club and mark, and the order that it proposes is the one that's used.
+- Nobody is seeded behind a slower athlete, even to separate clubmates.
+- The search that separates clubmates is given each entry's real club and mark, and its answer is used. How well it separates them is only tested.
 - Each athlete's lane is one of their rank group's, as NOTES.md lists them, and a faster group's lanes are nearer the centre than a slower one's.
 
-**Proved about every change** that the server makes to one event, all of which go through src/locked_field.stet. Advancing, calling up a reserve and removing a round change two, and have their own lists below.
-- A seeded event stays correctly seeded, with each athlete who is still entered and nobody else.
-- A coach's change never adds, alters or removes another club's entry. Nor does it seed, publish, start or reopen the event, undo its start, or alter its name or its lanes.
-- The secretary's change never adds an entry or alters a mark.
-- While an event is seeded, its name and lanes are fixed, its entries can only be scratched, and nobody's heat or lane moves without a scratch.
+**Proved about every change to a single event,** all of which go through src/locked_field.stet. This list leaves out advancing, calling up a reserve and removing a round, which have their own lists below. So a reserve can join a round and move others, though nothing here can.
+- Once an event is seeded, it stays correctly seeded until it's reopened, with each athlete who is still entered and nobody else.
+- In that time its name and number of lanes are fixed, its entries can only be scratched, and nobody's heat or lane moves without a scratch.
+- In that time only the secretary changes a name in its heats, and a scratch changes none.
 - An athlete who stays in their heat keeps their lane, if it belongs to their new rank group.
 - While an event is started, its entries, seeds, heats and lanes stay as they are, and it can only go back to being published.
-- Until an event is reopened, only the secretary changes a name in its heats, and a scratch changes none.
-- The revision number rises by one when a sheet becomes public, or when a public one's entries, names, heats or lanes change, and otherwise stays as it is.
+- A coach never adds, alters or removes another club's entry. Nor can they seed, publish, start or reopen the event, undo its start, or alter its name or its lanes.
+- The secretary never adds an entry or alters a mark.
+- The revision number rises by one when a sheet becomes public, or when a public one's entries, names, heats or lanes change, and otherwise stays as it is. A round that's removed and made again is a new event, whose revisions start again.
 - Only a started event has results, and a heat's results, if it has any, are for exactly its athletes.
-- Only the secretary changes results, and not once anyone has qualified by them. Who qualified stays as it is.
-- A later round's entries can only be scratched, even while it's open.
+- Only the secretary changes results, and not once anyone has qualified by them.
+- Nobody gains or loses a `Q` or `q`.
+- A later round's entries can only be scratched, even after it's reopened.
 
-**Proved about qualifying and the next round:**
-- Only finishers qualify. The first `by_place` of each heat do so by place, and `by_time` others by time, or all of them if there are fewer.
+**Proved about entering, publishing and results:**
+- An open first round takes up to 200 entries from each club, and any corrected mark. An entry's club or the secretary can scratch it, until the event is started. None of that touches another entry.
+- Whether a coach's entry or scratch is accepted, and the words of a refusal, don't depend on other clubs' entries.
+- The secretary can seed an open event of 1 to 1,000 entries, publish a seeded one, start a published one, undo the start of one that has no results, correct an open one and reopen any that isn't started. Each of those keeps the entries. Publishing, starting and undoing a start keep the draw.
+- The secretary can put right the name of anyone who's seeded, and that changes no other athlete's.
+- The secretary can record or clear the results of any heat of a started event that has no next round, and that changes nothing else.
+- A heat's results are accepted exactly when they list each of its athletes once, nobody else, and no time faster than an earlier one. Those with times are placed as listed.
+
+**Proved about advancing and removing a round:**
+- Advancing needs every heat's results, and an event that has no next round yet. That it's accepted whenever it should be is only tested.
+- Only finishers qualify, by their recorded results. The first `by_place` of each heat do so by place, and `by_time` others by time, or all of them if there are fewer.
 - Nobody qualifies by time while a faster finisher fails to qualify, or one who finished ahead in the same heat on an equal time.
-- Only equal times in different heats can need the judges. Just when they do, and that `prefer` then decides, is only tested.
-- Advancing applies the secretary's numbers to the recorded results. It needs every heat's results, and an event that has no qualifiers yet. That it's accepted whenever it should be is only tested.
-- The new round has exactly the qualifiers, each with their club, the time that they ran and their name on the earlier sheet. It's correctly seeded, and isn't public. That takes it as given that the route hands over a new, empty event, which is tested.
-- The secretary can remove a next round exactly when it isn't started, which leaves no qualifiers, entries or heats. Deleting the emptied event is only tested.
+- The judges are asked to settle a tie only if athletes in different heats have equal times. Which ties go to them, and that their `prefer` then decides, is only tested.
+- The new round has exactly the qualifiers, each with their club, the time that they ran and their name on the earlier sheet. It's correctly seeded, and isn't public.
+- The secretary can remove a next round exactly when it isn't started. That clears its entries and heats, and every `Q` and `q` of the earlier round.
 - Only the secretary advances or removes a round, and neither changes anything of the earlier round but who qualified.
 
 **Proved about reserves:**
 - A later round never has more athletes than it began with.
 - Nobody is called up while a faster finisher has neither `Q` nor `q`. How equal times are settled for a reserve is only tested.
-- A call marks one more finisher `q`, and enters them with their club, the time that they ran and their name on the earlier sheet. Everyone else keeps their letter and their name, and nobody who scratched comes back.
+- A call marks one more finisher `q`, and enters them with their club, the time that they ran and their name on the earlier sheet. Everyone else keeps their `Q` or `q` and their name, and the call brings back nobody who scratched.
 - The round stays correctly seeded, and its revision rises by one. An athlete who stays in their heat keeps their lane, if it belongs to their new rank group.
 - Only the secretary calls up a reserve, and only for a round that's published and isn't started. That changes nothing of the earlier round but who qualified.
-- Such a call is accepted if there's a vacancy, some finisher has no letter, and no two such finishers from different heats have equal times. Other calls, and which refusal each gets, are only tested.
-
-**Proved about each of today's changes:**
-- An open first round takes a club's entries, up to 200, and its corrections. An entry's club or the secretary can scratch it, until the event is started. Neither change touches another entry.
-- The secretary can seed an open event of 1 to 1,000 entries, publish a seeded one, start a published one, undo the start of one that has no results, correct an open one and reopen any that isn't started. Each of those keeps the entries. Publishing, starting and undoing a start keep the draw.
-- The secretary can put right the name of anyone who's seeded, and that changes no other athlete's.
-- The secretary can record or clear any heat of a started event that has no qualifiers, and that changes nothing else. A list is accepted exactly when it has each of the heat's athletes once, nobody else, and no time faster than an earlier one. Those with times are placed as listed.
-- Whether a coach's entry or scratch is accepted, and the words of a refusal, don't depend on other clubs' entries. That takes it as given that the route has already refused to enter another club's athlete, which is tested.
-
-Those proofs are about an event as it's held in memory, for calls that finish. Locking, loading and saving an event are only tested. So are reading the names when the secretary seeds it, finding an event's next or earlier round, and finding who the caller is.
+- Such a call is accepted if there's a vacancy and a finisher to fill it, as long as no two of the finishers who are waiting ran equal times in different heats. Other calls, and which refusal each gets, are only tested.
 
 **Checked at run time.** The database refuses a lane that's used twice in a heat, and an entry of another club's athlete. It also refuses a result for an athlete who has no lane, and a second next round. After each change, the stored rows are read back, and a seeded event has to have one place for each entry.
 
 **Only tested:**
 - That no other reply gives away a club's unpublished entries. Scenes are played twice, with and without an entry or a scratch, and every route has to send another coach and the public the same bytes. They cover open, full, seeded and reopened events, a sheet that's published or started after a scratch, and a scratch from an unpublished final, with and without a call for a reserve. They don't compare how long a reply takes, and NOTES.md lists what a coach can still learn.
 - How well clubmates are separated. It's a search, which matches an exhaustive one on a thousand fields of up to 12. On a larger field it may miss the best order, though it leaves no single exchange that would help.
-- That a scratch exchanges identical marks only where that leaves fewer pairs. On the same thousand fields it moves the fewest athletes that any best order does. On fields of up to 120, no single exchange and no whole tie can be put back without adding a pair.
+- That a scratch exchanges identical marks only where that leaves fewer pairs. On the same thousand fields it moves the fewest athletes that any best order does. On 60 fields of 48 or 120, no single exchange and no whole tie can be put back without adding a pair. But it now and then exchanges a few athletes for no gain, which has been seen in a field of 40.
 - That ties are fair, that lane draws are fair on eight lanes, even when some athletes keep their lanes, and reach all of a group's lanes on any track, and that each seeding, each scratch and each heat has a draw of its own.
 - Sign-in, roles, and finding a coach's club. That a removed coach's unfinished request is refused, and that a new coach of the same name gets none of their access or replies.
 - That what's saved and read back agrees with a plain model of the rules, over hundreds of requests, with the right code for each conflict. In those, a public sheet never changes under one revision, whoever is renamed. The model also runs an event through three rounds, with their results, scratches, reserves and removals.
