@@ -1,7 +1,7 @@
 # Notes
 
 ## Open questions
-- May a reserve be called up before the round is published? The ticket doesn't refuse that, but the reserve's public `q`, and the entry that their coach sees, would tell everyone that somebody had scratched, and in a small final who. Rule 7 forbids that, so for now such a call gets 409 `not_published`, and the secretary publishes first. To allow it, rule 7 needs an exception.
+None.
 
 ## Rules that must always hold
 1. Every entered athlete is in exactly one heat and one lane, and no lane is used twice in a heat. That's still so after a scratch, and a scratched athlete is in none.
@@ -46,7 +46,7 @@
 - A next round begins seeded, at revision 0, with the earlier round's meet and lanes. It's run like any event, but entering an athlete or changing a mark gets 409 `qualifiers_only`, even after reopening. A scratch from it alters no `Q` or `q`, and calls nobody up.
 - Each time that the secretary seeds a later round, it takes the names that the earlier round's sheet has then. So a name that's put right there after advancing doesn't reach a round that's already seeded.
 - Each call for a reserve fills one place that a scratch has left, with the fastest finisher of the earlier round who has no letter. Equal times are settled as for the last place by time. The reserve is marked `q`, and whoever scratched keeps their letter, so they're never called back.
-- A call is refused with the first of these that applies: `first_round`, `started`, `no_vacancy`, `no_reserve`, `tie` and `not_published`. An empty lane isn't a vacancy, and nor is a place that nobody qualified for.
+- A call is refused with the first of these that applies: `first_round`, `started`, `no_vacancy`, `no_reserve`, `tie` and `not_published`. An empty lane isn't a vacancy, and nor is a place that nobody qualified for. A round has to be published first, since by rule 7 a reserve's `q` mustn't give away a scratch.
 - A reserve has the name that the earlier sheet has when they're called up, and everyone else keeps theirs. The round is reseeded as after a scratch, with the reserve behind any identical marks unless an exchange parts clubmates.
 - Removing a next round takes its sheet, its scratches and every `Q` and `q` with it, including its reserves', and frees its name. It gets 409 `started` if that round is started. Advancing again makes a new event, with a new id.
 - A coach learns their athletes' heats and lanes from the published sheet.
