@@ -58,6 +58,8 @@ pub fn add_event(secretary: TestClient, lanes: Int = 8) -> Text {
   "/events/{secretary.post("/meets/{meet}/events", details).int_at("id")}"
 }
 
+pub fn confirming(is_confirmed: Bool) -> Text { if is_confirmed { "?confirm=true" } else { "" } }
+
 pub fn mark(text: Str) -> Text { json.object().put("mark", text).finish() }
 
 // Adds an athlete and enters them. Returns their entry's path.

@@ -3,7 +3,7 @@
 // even ones.
 import json { Json }
 import server/scenarios { Reply, TestClient, anonymous }
-import ./scenes { add_coach, add_event, enter, heats_of, signed_in }
+import ./scenes { add_coach, add_event, confirming, enter, heats_of, signed_in }
 
 pub const heat_1 = "A1 11.00, A2 11.10, A3 11.20, A4 11.30, A5 11.40, A6 11.50"
 pub const heat_2 = "B1 11.45, B2 11.60, B3 11.70, B4 11.80, B5 DNF, B6 DQ"
@@ -72,7 +72,9 @@ pub fn Sprint.advance(self, name: Str, by_place: Int, by_time: Int, prefer: [Str
   @secretary.post("{@event}/advance", next_round(name, by_place, by_time, prefer))
 }
 
-pub fn Sprint.withdraw(self) -> Reply { @secretary.delete("{@event}/advance") }
+pub fn Sprint.withdraw(self, is_confirmed: Bool = false) -> Reply {
+  @secretary.delete("{@event}/advance{confirming(is_confirmed)}")
+}
 
 // Advances the event, and returns its next round, which is published at revision 1.
 pub fn Sprint.published_final(self, by_place: Int = 2, by_time: Int = 3) -> Sprint {
