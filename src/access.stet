@@ -51,10 +51,12 @@ pub Coach is verbs.Caller<Text> {
 
 pub fn User.of_coach(coach: Coach) -> User { User { actor: :coach(coach.club_id) } }
 
-pub fn User.of_secretary(_: Secretary) -> User { User { actor: :secretary } }
+pub fn User.of_secretary(_: Secretary, has_confirmed: Bool = false) -> User {
+  User { actor: :secretary(has_confirmed) }
+}
 
 fn find_actor(edit tx: Tx, caller: SignedIn<Text>) -> Actor {
-  if caller.role == Int(Role.secretary) { return :secretary }
+  if caller.role == Int(Role.secretary) { return :secretary(has_confirmed: false) }
   club_id = tx.one<Int>("""
     select club_id from {accounts()} where id = {caller.id} and club_id is not null
     """)
@@ -123,7 +125,7 @@ pub fn own_athletes(coach: Coach) -> sql.Writable<Athletes, sql.Everyone> {
 pub fn visible_athletes(user: User) -> sql.Rows<Athletes> {
   match user.actor {
     :coach(club_id) => Athletes.rows().where("club_id = {club_id}").read_only()
-    :secretary => Athletes.rows().read_only()
+    :secretary(_) => Athletes.rows().read_only()
   }
 }
 
@@ -168,7 +170,7 @@ Entries is tables.Shared { name = "entry" }
 pub fn visible_entries(user: User) -> sql.Rows<Entries> {
   match user.actor {
     :coach(club_id) => Entries.rows().where("club_id = {club_id}").read_only()
-    :secretary => Entries.rows().read_only()
+    :secretary(_) => Entries.rows().read_only()
   }
 }
 

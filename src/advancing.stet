@@ -11,6 +11,7 @@ import ./locked_field
 import ./meets { Event }
 import ./names { Name }
 import ./qualifying { Quota, Rule, Tie }
+import ./refusals { Confirmation }
 import ./seeding
 
 pub fn add_routes(edit router: http.Router<Text>) {
@@ -90,8 +91,8 @@ fn explain_tie(_: http.Request, failure: error.Error) -> Response {
   http.json(409, reply.utf8() else panic("it's JSON"))
 }
 
-fn withdraw(secretary: Secretary, edit tx: Tx, id: Int) -> Event {
-  user = User.of_secretary(secretary)
+fn withdraw(secretary: Secretary, edit tx: Tx, id: Int, query: Confirmation) -> Event {
+  user = User.of_secretary(secretary, query.confirm)
 
   // Without the lock, another request could replace the next round once its id had been read.
   locked_field.lock(edit tx, id, user)

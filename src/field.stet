@@ -126,11 +126,12 @@ pub fn Field.has_place_for_each_entry(self) -> Bool {
   @places.size == @entries.size and @entries.all((id, _) => @places.has(id))
 }
 
-// A coach acts for one club, and the secretary for the whole meet.
-pub type Actor = coach(club_id: Int) | secretary
+// A coach acts for one club, and the secretary for the whole meet. A change that may be a slip
+// takes a secretary who has confirmed it.
+pub type Actor = coach(club_id: Int) | secretary(has_confirmed: Bool)
 
 pub fn Actor.check_secretary(self) {
-  if self is not :secretary { fail error.forbidden() }
+  if self is not :secretary(_) { fail error.forbidden() }
 }
 
 pub spec fn Field.entries_for(self, club_id: Int) -> Int {
@@ -181,7 +182,7 @@ pub fn Field.scratch(edit self, actor: Actor, athlete_id: Int, luck: u64) {
   claim succeeds
     == (old @event.status != :started
       and (old @entries).get(athlete_id) is some(entry)
-      and (actor == :secretary or actor == :coach(entry.club_id)))
+      and (actor is :secretary(_) or actor == :coach(entry.club_id)))
 
   claim if succeeds { not @entries.has(athlete_id) }
   claim @event == Event { ..old @event, revision: @event.revision }
@@ -235,7 +236,7 @@ pub fn Field.add_reserve(edit self, athlete_id: Int, entry: Entry, name: Str, lu
 // Closes the entries, and gives each a heat and a lane. `names` has everyone who's entered.
 pub fn Field.seed(edit self, actor: Actor, names: Map<Int, Text>, luck: u64) {
   claim succeeds
-    == (actor is :secretary and old @event.status == :open and 1 <= (old @entries).size <= 1000)
+    == (actor is :secretary(_) and old @event.status == :open and 1 <= (old @entries).size <= 1000)
   claim if succeeds { @event == Event { ..old @event, status: :seeded } }
   claim @entries == old @entries
   claim if succeeds {
@@ -261,7 +262,7 @@ pub fn Field.check_seedable(self, actor: Actor) {
 
 // Makes the heat sheet public, along with each later reseed.
 pub fn Field.publish(edit self, actor: Actor) {
-  claim succeeds == (actor is :secretary and old @event.status != :open)
+  claim succeeds == (actor is :secretary(_) and old @event.status != :open)
   claim if succeeds {
     @event
       == if old @event.status == :seeded {
@@ -284,7 +285,7 @@ pub fn Field.publish(edit self, actor: Actor) {
 
 // Freezes the heats and lanes, as the first heat goes off.
 pub fn Field.start(edit self, actor: Actor) {
-  claim succeeds == (actor is :secretary and (old @event.status) is :published | :started)
+  claim succeeds == (actor is :secretary(_) and (old @event.status) is :published | :started)
   claim if succeeds { @event == Event { ..old @event, status: :started } }
   claim @entries == old @entries and @places == old @places
 
@@ -294,7 +295,7 @@ pub fn Field.start(edit self, actor: Actor) {
 }
 
 pub fn Field.undo_start(edit self, actor: Actor) {
-  claim succeeds == (actor is :secretary and (old @finishes).is_empty())
+  claim succeeds == (actor is :secretary(_) and (old @finishes).is_empty())
   claim if succeeds {
     @event
       == if old @event.status == :started {
@@ -341,7 +342,7 @@ pub fn Field.clear_results(edit self, actor: Actor, heat: Int) {
 }
 
 spec fn Field.takes_results(self, actor: Actor, heat: Int) -> Bool {
-  actor is :secretary
+  actor is :secretary(_)
     and @event.status == :started
     and @qualifiers.is_empty()
     and any _, place in @places { place.heat == heat }
@@ -381,7 +382,7 @@ fn Field.athletes_in(self, heat: Int) -> List<Int> {
 // Puts a spelling right in this event's heats and sheet.
 pub fn Field.correct_name(edit self, actor: Actor, athlete_id: Int, name: Str) {
   claim succeeds
-    == (actor is :secretary and old @event.status != :open and (old @places).has(athlete_id))
+    == (actor is :secretary(_) and old @event.status != :open and (old @places).has(athlete_id))
   claim if succeeds {
     @places.get(athlete_id) is some(place) and place.name == name
   }
@@ -403,7 +404,7 @@ pub fn Field.correct_name(edit self, actor: Actor, athlete_id: Int, name: Str) {
 
 // Takes entries again, and withdraws the heats and their sheet.
 pub fn Field.reopen(edit self, actor: Actor) {
-  claim succeeds == (actor is :secretary and old @event.status != :started)
+  claim succeeds == (actor is :secretary(_) and old @event.status != :started)
   claim if succeeds {
     @event == Event { ..old @event, status: :open } and @places.is_empty()
   }
@@ -417,7 +418,7 @@ pub fn Field.reopen(edit self, actor: Actor) {
 }
 
 pub fn Field.set_details(edit self, actor: Actor, name: Str, lane_count: LaneCount) {
-  claim succeeds == (actor is :secretary and old @event.status == :open)
+  claim succeeds == (actor is :secretary(_) and old @event.status == :open)
   claim if succeeds {
     @event.name == name and @event == Event { ..old @event, name: @event.name, lanes: lane_count }
   }

@@ -1,3 +1,5 @@
+const secretary = Actor.secretary(has_confirmed: false)
+
 fn field_of(size: Int, per_club: Int) -> Field {
   var field = Field { event: Event { name: "100 m", lanes: 8 } }
   for id in 0..size { field.enter(:coach(id / per_club), id, :time(1000 + id)) }
@@ -11,9 +13,9 @@ fn names_for(field: Field) -> Map<Int, Text> {
 test "an overfull event isn't seeded until someone is scratched" {
   var field = field_of(1001, 100)
   names = names_for(field)
-  expect field.seed(:secretary, names, 0) fails error.Error { status: 409, code: "event_full", .. }
-  field.scratch(:secretary, 1000, 0)
-  field.seed(:secretary, names, 0)
+  expect field.seed(secretary, names, 0) fails error.Error { status: 409, code: "event_full", .. }
+  field.scratch(secretary, 1000, 0)
+  field.seed(secretary, names, 0)
   expect field.places.size == 1000
 }
 

@@ -84,7 +84,7 @@ fn keep_rules(
   }
 
   // The secretary may scratch an entry, but adds none and changes no mark.
-  claim if succeeds and actor is :secretary { only_scratches(old field, field) }
+  claim if succeeds and actor is :secretary(_) { only_scratches(old field, field) }
 
   // Once an event is seeded, its name and lanes are fixed, and entries can only be scratched.
   claim if succeeds and (old field).event.status != :open {
@@ -110,7 +110,8 @@ fn keep_rules(
 
   // Only the secretary changes a name that was seeded, and never along with a scratch.
   claim if succeeds and (old field).event.status != :open {
-    keeps_names(old field, field) or (actor is :secretary and field.entries == (old field).entries)
+    keeps_names(old field, field)
+      or (actor is :secretary(_) and field.entries == (old field).entries)
   }
 
   // The revision rises exactly when a new sheet is published, so no two of those share one.
@@ -121,7 +122,7 @@ fn keep_rules(
   claim if succeeds and (old field).has_sound_results() { field.has_sound_results() }
 
   // Only the secretary changes results, and not once anyone has qualified by them.
-  claim if succeeds and (actor is not :secretary or not (old field).qualifiers.is_empty()) {
+  claim if succeeds and (actor is not :secretary(_) or not (old field).qualifiers.is_empty()) {
     field.finishes == (old field).finishes
   }
 
@@ -145,7 +146,7 @@ fn keep_round_rules<E>(
   change: pure fn(edit Rounds, Actor) fails error.Error | E,
 ) {
   claim if succeeds {
-    actor is :secretary and (old rounds).later.event.status != :started
+    actor is :secretary(_) and (old rounds).later.event.status != :started
   }
 
   // Nothing of the earlier round changes, apart from who qualified.
@@ -158,6 +159,13 @@ fn keep_round_rules<E>(
   claim if succeeds and (old rounds).has_only_qualifiers() {
     rounds.has_only_qualifiers() and every id, _ in rounds.earlier.qualifiers {
       rounds.later.entries.has(id) == not (old rounds).has_scratched(id)
+    }
+  }
+
+  // No scratch is forgotten, unless the secretary has confirmed.
+  claim if succeeds and actor is not :secretary(true) {
+    every id, _ in (old rounds).earlier.qualifiers {
+      if (old rounds).has_scratched(id) { rounds.has_scratched(id) }
     }
   }
 

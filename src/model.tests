@@ -5,8 +5,8 @@ import keys { FakeKeys }
 import random { Rng }
 import server/scenarios { Reply, TestClient, anonymous }
 import ./scenes {
-  ShownHeat, add_coach, add_event, enter, expect_sheet_to_match, heats_of, mark, named, signed_in,
-  with_server,
+  ShownHeat, add_coach, add_event, confirming, enter, expect_sheet_to_match, heats_of, mark, named,
+  signed_in, with_server,
 }
 import ./sprint { next_round }
 
@@ -88,6 +88,7 @@ data Model {
   stage: Stage = :open,
   revision: Int = 0,
   entries: Map<Int, Int> = Map(),  // each athlete's position in `times`
+  scratched: List<Int> = [],
   seeded_names: Map<Int, Text> = Map(),
   is_later_round: Bool = false,
   began_with: Int = 0,                   // how many athletes a later round had at first
@@ -117,6 +118,7 @@ fn Model.apply(
       if not may_see(caller, athlete) or not @entries.has(athlete) { return "404" }
       if @stage == :started { return "started" }
       @entries.swap_remove(athlete)
+      @scratched.push(athlete)
       if @stage == :published { @revision += 1 }
       return "204"
     }
@@ -313,7 +315,7 @@ type Step =
   | record(heat: Int, runs: List<Run>)
   | clear(heat: Int)
   | advance(by_place: Int, by_time: Int)
-  | withdraw
+  | withdraw(is_confirmed: Bool)
   | call_up(prefer: List<Int>)
   | other(caller: Int, action: Action)
 
@@ -330,7 +332,7 @@ fn choose_step(round: Model, heats: [ShownHeat], edit rng: Rng) -> Step {
       }
       :seeded => return :other(secretary, :publish)
       :published => return :other(secretary, :start)
-      :started if not round.qualified.is_empty() => return :withdraw
+      :started if not round.qualified.is_empty() => return :withdraw(rng.chance(0.5))
       :started if round.is_later_round and rng.chance(0.3) => {
         heat = round.results.keys().first() else return :other(secretary, :undo_start)
         return :clear(heat)
@@ -344,7 +346,7 @@ fn choose_step(round: Model, heats: [ShownHeat], edit rng: Rng) -> Step {
     0 | 1 => return run_heat(rng.between(1, 3), heats, edit rng)
     2 => return :clear(rng.between(1, 3))
     3 => return :advance(rng.below(3), rng.below(5))
-    4 | 5 => return :withdraw
+    4 | 5 => return :withdraw(rng.chance(0.5))
     else => {}
   }
 
@@ -397,7 +399,7 @@ fn send_step(clients: [TestClient], event: Str, number: Int, step: Step) -> Repl
     :clear(heat) => official.delete("{event}/results/{heat}")
     :advance(by_place, by_time) =>
       official.post("{event}/advance", next_round(event_names[(number + 1) % 3], by_place, by_time))
-    :withdraw => official.delete("{event}/advance")
+    :withdraw(is_confirmed) => official.delete("{event}/advance{confirming(is_confirmed)}")
     :call_up(prefer) =>
       official.post("{event}/reserve", json.object().put("prefer", prefer).finish())
     :other(caller, action) => send(clients[caller], event, action)
@@ -436,8 +438,12 @@ fn apply_step(
       rounds.push(rounds[at].next())
       return "201"
     }
-    :withdraw => {
+    :withdraw(is_confirmed) => {
       if rounds.get(at + 1)?.stage == :started { return "started" }
+      if has_next and not rounds[at + 1].scratched.is_empty() and not is_confirmed {
+        return "has_scratches"
+      }
+
       rounds.truncate(at + 1)
       rounds[at].qualified = Map()
     }
@@ -530,11 +536,20 @@ fn Model.expect_results(self, client: TestClient, event: Str) {
   expect anonymous().get("{event}/results").body.count("<table>") == @results.size
 }
 
+data Scratched is Json { athlete_id: Int, athlete: Text }
+
+fn expect_scratched(refusal: Reply, earlier: Model, later: Model) {
+  listed = json.decode<List<Scratched>>(refusal.json_at("scratched"))
+  expect listed.map(one => (one.athlete, one.athlete_id))
+    == later.scratched.map(id => (copy earlier.seeded_names[id], id)).sorted()
+}
+
 // How far a series got.
 data Reach {
   most_rounds: Int = 1,
   removed: Int = 0,
   later_scratches: Int = 0,
+  asked_to_confirm: Int = 0,
   calls: Set<Text> = Set(),  // the outcomes of its calls for reserves
 }
 
@@ -562,6 +577,11 @@ fn play_rounds(luck: u64, choose_next: fn(Model, [ShownHeat], edit Rng) -> Step)
     reach.most_rounds = max(reach.most_rounds, rounds.size)
     if rounds.size < events.size { reach.removed += 1 }
     if at > 0 and outcome == "204" { reach.later_scratches += 1 }
+    if outcome == "has_scratches" {
+      reach.asked_to_confirm += 1
+      expect_scratched(reply, rounds[at], rounds[at + 1])
+    }
+
     if step is :call_up(_) {
       reach.calls.add(outcome)
       rounds[at].expect_lanes_kept(heats, heats_of(official, events[at]))
@@ -587,6 +607,7 @@ test "the server agrees with a plain model of an event's rounds" {
   with_server(() => {
     reach = play_rounds(luck, choose_step)
     expect reach.most_rounds == 3 and reach.removed > 0 and reach.later_scratches > 0
+    expect reach.asked_to_confirm > 0
   })
 }
 

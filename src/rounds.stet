@@ -113,7 +113,7 @@ pub fn Rounds.call_up(edit self, actor: Actor, prefer: [Int], luck: u64) {
   }
 
   // A published round's free place is filled, if someone is waiting and there can't be a tie.
-  claim if actor is :secretary
+  claim if actor is :secretary(_)
       and (old @later).event.status == :published
       and (old @later).entries.size < (old self).first_size()
       and has_clear_reserve(old @earlier) {
@@ -181,7 +181,7 @@ pub fn Rounds.call_up(edit self, actor: Actor, prefer: [Int], luck: u64) {
 
 // Undoes `advance`, which leaves the later round empty, so that its row can be deleted.
 pub fn Rounds.withdraw(edit self, actor: Actor) {
-  claim succeeds == (actor is :secretary and (old @later).event.status != :started)
+  claim succeeds == (actor is :secretary(_) and (old @later).event.status != :started)
   claim if succeeds {
     @earlier.qualifiers.is_empty() and @later.entries.is_empty() and @later.places.is_empty()
   }

@@ -58,7 +58,9 @@ pub fn add_event(secretary: TestClient, lanes: Int = 8) -> Text {
   "/events/{secretary.post("/meets/{meet}/events", details).int_at("id")}"
 }
 
-pub fn confirming(is_confirmed: Bool) -> Text { if is_confirmed { "?confirm=true" } else { "" } }
+pub fn confirming(is_confirmed: Bool) -> Text {
+  if is_confirmed { "?confirm=true" } else { "" }
+}
 
 pub fn mark(text: Str) -> Text { json.object().put("mark", text).finish() }
 
