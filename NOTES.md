@@ -19,6 +19,7 @@ None.
 13. A later round holds exactly those who qualified by the earlier round's recorded results, less its own scratches, with the times that they ran. A reserve counts as a qualifier by time.
 14. A later round never has more athletes than it began with.
 15. Nobody is called up while a faster finisher has neither `Q` nor `q`.
+16. Unless the secretary confirms, removing a round never forgets a scratch.
 
 ## Other rules
 - A mark is a time, to the hundredth, of under 1,000 minutes. `11.2` and `11.20` are identical. Athletes with no time are seeded last, and count as having identical marks.
@@ -48,7 +49,7 @@ None.
 - Each call for a reserve fills one place that a scratch has left, with the fastest finisher of the earlier round who has no letter. Equal times are settled as for the last place by time. The reserve is marked `q`, and whoever scratched keeps their letter, so they're never called back.
 - A call is refused with the first of these that applies: `first_round`, `started`, `no_vacancy`, `no_reserve`, `tie` and `not_published`. An empty lane isn't a vacancy, and nor is a place that nobody qualified for. A round has to be published first, since by rule 7 a reserve's `q` mustn't give away a scratch.
 - A reserve has the name that the earlier sheet has when they're called up, and everyone else keeps theirs. The round is reseeded as after a scratch, with the reserve behind any identical marks unless an exchange parts clubmates.
-- Removing a next round takes its sheet, its scratches and every `Q` and `q` with it, including its reserves', and frees its name. It gets 409 `started` if that round is started. Advancing again makes a new event, with a new id.
+- Removing a next round takes its sheet, its scratches and every `Q` and `q` with it, including its reserves', and frees its name. It gets 409 `started` if that round is started, and otherwise 409 `has_scratches` if anyone has scratched from it and the secretary hasn't confirmed. That lists them in order of name, reserves included, under their names on the earlier sheet. Advancing again makes a new event, with a new id.
 - A coach learns their athletes' heats and lanes from the published sheet.
 - There's one secretary, who signs in as `secretary`, runs every meet and enters no marks. To change that password, restart with another SECRETARY_PASSWORD.
 - A club may have several coaches. For a forgotten password, the secretary removes the coach and adds them again, and the club keeps its entries. That's a new account, which has none of the old one's sessions or idempotency keys.

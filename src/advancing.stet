@@ -3,7 +3,7 @@
 import error
 import json { Json }
 import server/db { Tx }
-import server/http { Created, Response }
+import server/http { Created }
 import server/verbs { Verbs }
 import ./access { Secretary, User }
 import ./events
@@ -12,17 +12,18 @@ import ./meets { Event }
 import ./names { Name }
 import ./qualifying { Quota, Rule, Tie }
 import ./refusals { Confirmation }
+import ./rounds { Scratches }
 import ./seeding
 
 pub fn add_routes(edit router: http.Router<Text>) {
-  router.with(events.seeding_options, group => {
-    group.with_errors(explain_tie, routes => {
-      routes.change("POST /events/:id/advance", advance)
-      routes.change("POST /events/:id/reserve", call_up)
+  router.with_errors(refusals.explain, routes => {
+    routes.with(events.seeding_options, group => {
+      group.change("POST /events/:id/advance", advance)
+      group.change("POST /events/:id/reserve", call_up)
     })
-  })
 
-  router.change("DELETE /events/:id/advance", withdraw)
+    routes.change("DELETE /events/:id/advance", withdraw)
+  })
 }
 
 data NextRound is Json { name: Name, by_place: Quota, by_time: Quota, prefer: List<Int> = [] }
@@ -69,7 +70,6 @@ fn call_up(secretary: Secretary, edit tx: Tx, id: Int, call: CallUp) -> Event {
 data Tied is Json { athlete_id: Int, athlete: Text, heat: Int, place: Int }
 data TieReply is Json { error: Text, code: Text = "tie", places: Int, tied: List<Tied> }
 
-// An error's own message is logged, so the reply that has the names is attached to it instead.
 fn tie_refusal(tie: Tie, names: Map<Int, Text>) -> error.Error {
   tied = tie.tied.map(finisher => Tied {
     athlete_id: finisher.athlete_id,
@@ -82,13 +82,7 @@ fn tie_refusal(tie: Tie, names: Map<Int, Text>) -> error.Error {
   message = """
     {who} are tied for {tie.places.with_noun("place", "places")}. Send that many of their ids as `prefer`, passing over nobody who finished ahead in the same heat.
     """
-  reply = TieReply { error: message, places: tie.places, tied }
-  error.with_attachment(error.conflict(code: "tie"), "reply", json.encode(reply).into_bytes())
-}
-
-fn explain_tie(_: http.Request, failure: error.Error) -> Response {
-  [(_, reply)] = failure.attachments() else fail failure
-  http.json(409, reply.utf8() else panic("it's JSON"))
+  refusals.conflict_with("tie", TieReply { error: message, places: tie.places, tied })
 }
 
 fn withdraw(secretary: Secretary, edit tx: Tx, id: Int, query: Confirmation) -> Event {
@@ -99,10 +93,28 @@ fn withdraw(secretary: Secretary, edit tx: Tx, id: Int, query: Confirmation) -> 
   if tx.one<Int>("select id from {access.events()} where previous_id = {id}") is some(later_id) {
     locked_field.update_rounds(edit tx, id, later_id, user, (rounds, actor) => {
       rounds.withdraw(actor)
-    })
+    }) catch Scratches(scratches) {
+      fail scratches_refusal(scratches, events.names_on_sheet(edit tx, secretary, id))
+    }
 
     tx.must_change("delete from {access.editable_events(secretary)} where id = {later_id}")
   }
 
   meets.find_event(edit tx, id)
+}
+
+data Scratched is Json { athlete_id: Int, athlete: Text }
+
+data ScratchesReply is Json {
+  error: Text,
+  code: Text = "has_scratches",
+  scratched: List<Scratched>,
+}
+
+fn scratches_refusal(scratches: Scratches, names: Map<Int, Text>) -> error.Error {
+  scratched = scratches.athlete_ids
+    .map(athlete_id => Scratched { athlete_id, athlete: names[athlete_id] })
+    .sorted_by(one => (one.athlete[..], one.athlete_id))
+  message = "Removing the round forgets who scratched from it. To go ahead, add ?confirm=true."
+  refusals.conflict_with("has_scratches", ScratchesReply { error: message, scratched })
 }

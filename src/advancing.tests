@@ -189,7 +189,7 @@ test "after a protest, the final is removed, and the corrected results give anot
     expect secretary.delete("/events/2/start").status() == 200
     expect sprint.ann.delete("{sprint.event}/advance").status() == 403
     for _ in 0..2 {
-      reply = sprint.withdraw()
+      reply = sprint.withdraw(is_confirmed: true)
       expect reply.status() == 200 and reply.text_at("name") == "100 m"
       expect reply.text_at("status") == "started" and reply.int_at("revision") == 1
     }
@@ -221,7 +221,7 @@ test "a round that everyone has scratched from still counts, until it's removed"
     _ = final.secretary.delete("{final.event}/start")
     _ = final.secretary.post("{final.event}/reopen", "")
     expect is_conflict(first.advance("Final B", 0, 1), "advanced") and first.qualified() == "A1 q"
-    expect first.withdraw().status() == 200 and first.event_names() == ["100 m"]
+    expect first.withdraw(is_confirmed: true).status() == 200 and first.event_names() == ["100 m"]
   })
 }
 

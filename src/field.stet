@@ -134,6 +134,8 @@ pub fn Actor.check_secretary(self) {
   if self is not :secretary(_) { fail error.forbidden() }
 }
 
+pub fn Actor.has_confirmed(self) -> Bool { self is :secretary(true) }
+
 pub spec fn Field.entries_for(self, club_id: Int) -> Int {
   @entries.values().count(entry => entry.club_id == club_id)
 }

@@ -312,11 +312,12 @@ test "a final that's being removed is either wholly there for another request, o
   set_time_limit(5m)
 
   // Each has the other request's reply, the removal's, and how many rounds are left.
-  (rival, expected): (Rival, List<Text>) = each(
-    (:start, ["200 started 2", "404 200 1"]),
-    (:scratch, ["204 200 1", "404 200 1"]),
-    (:removal, ["200 200 1"]),
-    (:advance, ["advanced 200 1", "201 200 2"]),
+  (rival, is_confirmed, expected): (Rival, Bool, List<Text>) = each(
+    (:start, false, ["200 started 2", "404 200 1"]),
+    (:scratch, false, ["204 has_scratches 2", "404 200 1"]),
+    (:scratch, true, ["204 200 1", "404 200 1"]),
+    (:removal, false, ["200 200 1"]),
+    (:advance, false, ["advanced 200 1", "201 200 2"]),
   )
   with_server(() => {
     sprint = Sprint.finished()
@@ -332,12 +333,12 @@ test "a final that's being removed is either wholly there for another request, o
           :removal => sprint.withdraw()
           :advance => sprint.advance("Final", 1, 0)
         },
-        () => sprint.withdraw(),
+        () => sprint.withdraw(is_confirmed),
       )
       rounds = sprint.event_names().size
       outcomes.add("{code_or_status(other)} {code_or_status(removal)} {rounds}")
       expect sprint.qualified() == if rounds == 2 { "A1 Q, B1 Q" } else { "" }
-      _ = (sprint.secretary.delete("{final}/start"), sprint.withdraw())
+      _ = (sprint.secretary.delete("{final}/start"), sprint.withdraw(is_confirmed: true))
     }
 
     expect outcomes == Set.of(expected)
@@ -374,12 +375,12 @@ test "a call for a reserve comes wholly before another request, or wholly after 
           :scratch => final.scratch("A2")
           :start => secretary.post("{final.event}/start", "")
           :reopening => secretary.post("{final.event}/reopen", "")
-          :removal => first.withdraw()
+          :removal => first.withdraw(is_confirmed: true)
         },
       )
       left = if first.event_names().size == 1 { "gone" } else { line_up(secretary, final.event) }
       outcomes.add("{code_or_status(call)} {code_or_status(other)}; {first.qualified()}; {left}")
-      _ = (secretary.delete("{final.event}/start"), first.withdraw())
+      _ = (secretary.delete("{final.event}/start"), first.withdraw(is_confirmed: true))
     }
 
     expect outcomes == Set.of(expected)

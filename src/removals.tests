@@ -64,3 +64,20 @@ test "whoever scratched is listed under their name on the earlier sheet" {
     expect refusal.json_at("scratched") == `[{"athlete_id":10,"athlete":"Zoe Budd"}]`
   })
 }
+
+test "only `confirm=true` confirms, and a refusal doesn't use up an idempotency key" {
+  with_server(() => {
+    first = Sprint.finished()
+    expect first.published_final().scratch("B2").status() == 204
+    (secretary, path) =
+      (first.secretary.with_header("idempotency-key", "k"), "{first.event}/advance")
+    for query in ["", "?confirm=false", "?confirmed=true"] {
+      expect is_conflict(secretary.delete("{path}{query}"), "has_scratches")
+    }
+
+    expect secretary.delete("{path}?confirm=no%20thanks").status() == 400
+    expect first.event_names() == ["100 m", "Final"]
+    expect secretary.delete("{path}?confirm=true").status() == 200
+    expect first.event_names() == ["100 m"]
+  })
+}

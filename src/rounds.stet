@@ -179,9 +179,15 @@ pub fn Rounds.call_up(edit self, actor: Actor, prefer: [Int], luck: u64) {
   @earlier.qualifiers[id] = Qualifier { qualified: :by_time, is_reserve: true }
 }
 
+// Those who have scratched from a round, which its removal would forget.
+pub data Scratches { athlete_ids: List<Int> }
+
 // Undoes `advance`, which leaves the later round empty, so that its row can be deleted.
 pub fn Rounds.withdraw(edit self, actor: Actor) {
-  claim succeeds == (actor is :secretary(_) and (old @later).event.status != :started)
+  claim succeeds
+    == (actor is :secretary(has_confirmed)
+      and (old @later).event.status != :started
+      and (has_confirmed or every id: Int { not (old self).has_scratched(id) }))
   claim if succeeds {
     @earlier.qualifiers.is_empty() and @later.entries.is_empty() and @later.places.is_empty()
   }
@@ -189,6 +195,11 @@ pub fn Rounds.withdraw(edit self, actor: Actor) {
   actor.check_secretary()
   if @later.event.status == :started {
     fail error.conflict("The next round has started.", code: "started")
+  }
+
+  scratched = @earlier.qualifiers.keys().filter(id => not @later.entries.has(id))
+  if not scratched.is_empty() and not actor.has_confirmed() {
+    fail Scratches { athlete_ids: scratched }
   }
 
   @later.reopen(actor)

@@ -135,7 +135,9 @@ def run_rounds(server, pool, secretary, path):
         check_heats(after, {athlete: 1100 for athlete in through[1:] + [reserve]})
         check_lanes_kept(before, after)
         assert send("POST", f"{final}/reserve", {}, 409)["code"] == "no_vacancy"
-        send("DELETE", f"{path}/advance")
+        refusal = timed("asking to remove it", lambda: send("DELETE", f"{path}/advance", status=409))
+        assert [one["athlete_id"] for one in refusal["scratched"]] == through[:1]
+        send("DELETE", f"{path}/advance?confirm=true")
 
     timed("clearing a heat", lambda: send("DELETE", f"{path}/results/1"))
     assert advance(1, 0, status=409)["code"] == "results_missing"
