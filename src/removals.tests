@@ -1,11 +1,22 @@
 // What removing a round has to remember, on the real server.
 import keys { FakeKeys }
-import server/scenarios { anonymous }
-import ./scenes { line_up, named, with_server }
+import server/scenarios { anonymous, kill, start }
+import ./scenes { add_event, add_to_meet, details, line_up, mark, named, with_server }
 import ./sprint { Sprint, id_of, is_conflict }
 
 with scenarios
 with Keys, KeyChecks = FakeKeys.with_keys([("DATABASE_URL", "".bytes)])
+
+fn Sprint.next(self, name: Str) -> Sprint {
+  Sprint { ..copy self, event: "/events/{@advance(name, 2, 3).int_at("id")}" }
+}
+
+// Returns the revision, which the sheet has to show too.
+fn Sprint.publish(self) -> Int {
+  revision = @secretary.post("{@event}/publish", "").int_at("revision")
+  expect anonymous().get("{@event}/sheet").contains("Revision {revision}<")
+  revision
+}
 
 // ## Scratches
 
@@ -26,8 +37,10 @@ test "the secretary is asked before a removal forgets who scratched" {
 
     expect first.bo.delete("{first.event}/advance?confirm=true").status() == 403
     expect first.withdraw(is_confirmed: true).status() == 200
-    again = "/events/{first.advance("Final", 2, 3).int_at("id")}"
-    expect line_up(first.secretary, again) == "A1 A2 A3 A4 A5 B1 B2"
+    again = first.next("Final")
+    expect line_up(first.secretary, again.event) == "A1 A2 A3 A4 A5 B1 B2"
+    expect again.revision() == 4 and anonymous().get("{again.event}/sheet").status() == 404
+    expect again.publish() == 5
   })
 }
 
@@ -79,5 +92,86 @@ test "only `confirm=true` confirms, and a refusal doesn't use up an idempotency 
     expect first.event_names() == ["100 m", "Final"]
     expect secretary.delete("{path}?confirm=true").status() == 200
     expect first.event_names() == ["100 m"]
+  })
+}
+
+// ## Revisions
+
+test "a round that's made again carries on from the last revision of its name, in its own meet" {
+  with_server(() => {
+    first = Sprint.finished()
+    _ = first.published_final()
+    expect first.withdraw().status() == 200
+    expect first.advance("Final", 2, 3).int_at("revision") == 1 and first.withdraw().status() == 200
+    kill()
+    start([])
+
+    expect first.next("Final").publish() == 2 and first.withdraw().status() == 200
+    expect first.next("A Final").publish() == 1
+    expect first.run_alone(add_event(first.secretary)).next("Final").publish() == 1
+  })
+}
+
+test "a round carries on from its last revision, even if the round before it was made again" {
+  with_server(() => {
+    first = Sprint.finished()
+    for revision in 1..=3 {
+      semi = first.next("Semi")
+      expect semi.publish() == revision
+      expect semi.secretary.post("{semi.event}/start", "").status() == 200
+      results = "A1 11.00, A2 11.10, A3 11.20, A4 11.30, A5 11.40, B1 11.45, B2 11.60"
+      expect semi.send_heat(1, results).status() == 200
+      expect semi.next("Final").publish() == revision
+
+      expect semi.withdraw().status() == 200 and semi.clear_heat(1).status() == 200
+      expect semi.secretary.delete("{semi.event}/start").status() == 200
+      expect first.withdraw().status() == 200
+    }
+  })
+}
+
+// Reopens the round, gives it this name and seeds it again.
+fn Sprint.rename(self, name: Str) {
+  expect @secretary.post("{@event}/reopen", "").status() == 200
+  expect @secretary.put(@event, details(name)).status() == 200
+  expect @secretary.post("{@event}/seed", "").status() == 200
+}
+
+test "a round that's made again under a mistyped name carries on once that's put right" {
+  with_server(() => {
+    first = Sprint.finished()
+    expect first.next("Final").publish() == 1 and first.withdraw().status() == 200
+    again = first.next("Fnial")
+    again.rename("Final")
+    expect again.publish() == 2
+  })
+}
+
+test "a round that's renamed before it's removed leaves a last revision under each name" {
+  with_server(() => {
+    first = Sprint.finished()
+    final = first.published_final()
+    final.rename("Old Final")
+    expect final.publish() == 2 and first.withdraw().status() == 200
+    expect first.next("Final").publish() == 2 and first.withdraw().status() == 200
+    expect first.next("Old Final").publish() == 3
+  })
+}
+
+test "a first round neither carries on from a name's revisions, nor leaves any" {
+  with_server(() => {
+    first = Sprint.finished()
+    expect first.next("Final").publish() == 1 and first.withdraw().status() == 200
+    added = Sprint { ..copy first, event: add_to_meet(first.secretary, "Final") }
+    expect added.revision() == 0
+    expect added.ann.put("{added.event}/entries/{id_of("A1")}", mark("11.00")).status() == 204
+    expect added.secretary.post("{added.event}/seed", "").status() == 200 and added.publish() == 1
+
+    for (name, revision) in [("Open Race", 2), ("Fun Run", 3)] {
+      added.rename(name)
+      expect added.publish() == revision
+    }
+
+    expect first.next("Open Race").publish() == 1
   })
 }

@@ -58,6 +58,13 @@ pub fn add_event(secretary: TestClient, lanes: Int = 8) -> Text {
   "/events/{secretary.post("/meets/{meet}/events", details).int_at("id")}"
 }
 
+pub fn details(name: Str) -> Text { json.object().put("name", name).put("lanes", 8).finish() }
+
+// Adds another event to the first meet, and returns its path.
+pub fn add_to_meet(secretary: TestClient, name: Str) -> Text {
+  "/events/{secretary.post("/meets/1/events", named(name)).int_at("id")}"
+}
+
 pub fn confirming(is_confirmed: Bool) -> Text {
   if is_confirmed { "?confirm=true" } else { "" }
 }

@@ -3,7 +3,7 @@
 // even ones.
 import json { Json }
 import server/scenarios { Reply, TestClient, anonymous }
-import ./scenes { add_coach, add_event, confirming, enter, heats_of, signed_in }
+import ./scenes { add_coach, add_event, confirming, enter, heats_of, mark, signed_in }
 
 pub const heat_1 = "A1 11.00, A2 11.10, A3 11.20, A4 11.30, A5 11.40, A6 11.50"
 pub const heat_2 = "B1 11.45, B2 11.60, B3 11.70, B4 11.80, B5 DNF, B6 DQ"
@@ -50,6 +50,18 @@ pub fn results_body(lines: Str) -> Text {
 
 pub fn Sprint.send_heat(self, heat: Int, lines: Str) -> Reply {
   @secretary.put("{@event}/results/{heat}", results_body(lines))
+}
+
+// Takes another event as far as its results, with only A1 in it.
+pub fn Sprint.run_alone(self, event: Str) -> Sprint {
+  expect @ann.put("{event}/entries/{id_of("A1")}", mark("11.00")).status() == 204
+  for step in ["seed", "publish", "start"] {
+    expect @secretary.post("{event}/{step}", "").status() == 200
+  }
+
+  other = Sprint { ..copy self, event }
+  expect other.send_heat(1, "A1 11.00").status() == 200
+  other
 }
 
 pub fn Sprint.clear_heat(self, heat: Int) -> Reply { @secretary.delete("{@event}/results/{heat}") }
