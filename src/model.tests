@@ -414,6 +414,7 @@ fn apply_step(
   step: Step,
   heats: [ShownHeat],
   edit names: Map<Int, Text>,
+  edit last_revisions: Map<Int, Int>,  // of the rounds that have been removed, by name
 ) -> Text {
   has_next = at + 1 < rounds.size
   match step {
@@ -435,7 +436,8 @@ fn apply_step(
       qualified = rounds[at].qualifiers(by_place, by_time) else return "tie"
       if qualified.is_empty() { return "no_qualifiers" }
       rounds[at].qualified = qualified
-      rounds.push(rounds[at].next())
+      next = rounds[at].next()
+      rounds.push(Model { ..next, revision: last_revisions.get(next.name) else 0 })
       return "201"
     }
     :withdraw(is_confirmed) => {
@@ -444,6 +446,7 @@ fn apply_step(
         return "has_scratches"
       }
 
+      for removed in rounds[at + 1..] { last_revisions[removed.name] = removed.revision }
       rounds.truncate(at + 1)
       rounds[at].qualified = Map()
     }
@@ -566,12 +569,12 @@ fn play_rounds(luck: u64, choose_next: fn(Model, [ShownHeat], edit Rng) -> Step)
     _ = enter(clients[id % 2], events[0], names[id], times[rounds[0].entries[id]])
   }
 
-  var reach = Reach {}
+  var reach = Reach {}, last_revisions = Map<Int, Int>()
   for _ in 0..250 {
     at = if rng.chance(0.6) { rounds.size - 1 } else { rng.below(rounds.size) }
     heats = heats_of(official, events[at])
     step = choose_next(rounds[at], heats, edit rng)
-    outcome = apply_step(edit rounds, at, step, heats, edit names)
+    outcome = apply_step(edit rounds, at, step, heats, edit names, edit last_revisions)
     reply = send_step(clients, events[at], at, step)
     expect outcome_of(reply) == outcome
     reach.most_rounds = max(reach.most_rounds, rounds.size)
