@@ -1,7 +1,7 @@
 # Notes
 
 ## Open questions
-None.
+- Should first rounds carry on from a name's last revision too? The ticket only asks that of next rounds. So an event that's added by hand as "Final", after a round of that name was removed, begins at 0 and can print a second "Final, Revision 1". So can one that takes a renamed first round's name.
 
 ## Rules that must always hold
 1. Every entered athlete is in exactly one heat and one lane, and no lane is used twice in a heat. That's still so after a scratch, and a scratched athlete is in none.
@@ -20,6 +20,7 @@ None.
 14. A later round never has more athletes than it began with.
 15. Nobody is called up while a faster finisher has neither `Q` nor `q`.
 16. Unless the secretary confirms, removing a round never forgets a scratch.
+17. A round that's removed and made again under the same name never publishes a revision number twice.
 
 ## Other rules
 - A mark is a time, to the hundredth, of under 1,000 minutes. `11.2` and `11.20` are identical. Athletes with no time are seeded last, and count as having identical marks.
@@ -33,7 +34,7 @@ None.
 - Heats and sheets show each name as it was when the secretary seeded the event, even after a scratch. A coach may rename an athlete at any time, which shows in the lists of athletes and entries, and in any later seeding of a first round.
 - The secretary can put a name right in one event's heats and sheet, until it's reopened. That moves nobody. An open event gets 409 `not_seeded`, and otherwise an athlete who isn't entered gets 404.
 - A published sheet shows each athlete's name, club and mark to everyone.
-- A published sheet shows a reseed, a reserve or a corrected name at once. Its revision number rises by one with each of those and each draw that's published, though not for a correction to the same name. It's 0 before the first, so it gives away no earlier scratch. A reopened event has to be seeded and published again.
+- A published sheet shows a reseed, a reserve or a corrected name at once. Its revision number rises by one with each of those and each draw that's published, though not for a correction to the same name. Nothing that's unpublished raises it, so it gives away no earlier scratch. A reopened event has to be seeded and published again.
 - Publishing shows the latest draw, which a scratch may have changed since the secretary looked at it.
 - The secretary starts a published event as its first heat goes off. An open or merely seeded one gets 409 `not_published`, and a repeat changes nothing.
 - A started event's sheet stays public and listed, at the same revision. Reopening it, or a scratch that would otherwise be accepted, gets 409 `started`. Apart from results, advancing and reserves, any other request is answered as for a published event, and leaves it started.
@@ -44,7 +45,8 @@ None.
 - The first `by_place` finishers of each heat qualify as `Q`, and then the `by_time` fastest other finishers as `q`. Nobody qualifies without a time, and unfilled places aren't passed on.
 - Where equal times straddle the last place by time, finishing order decides if they're all from one heat. Otherwise advancing gets 409 `tie`, unless `prefer` lists exactly enough of those tied, and passes over nobody who finished ahead in the same heat. A `prefer` that repeats an id, or has anyone who isn't tied, settles nothing. It's ignored when it isn't needed.
 - Advancing is refused with the first of these that applies: `advanced`, `results_missing`, `name_taken`, and `tie` or `no_qualifiers`. An event that isn't started gets `results_missing`.
-- A next round begins seeded, at revision 0, with the earlier round's meet and lanes. It's run like any event, but entering an athlete or changing a mark gets 409 `qualifiers_only`, even after reopening. A scratch from it alters no `Q` or `q`, and calls nobody up.
+- A next round begins seeded, with the earlier round's meet and lanes. It's run like any event, but entering an athlete or changing a mark gets 409 `qualifiers_only`, even after reopening. A scratch from it alters no `Q` or `q`, and calls nobody up.
+- An event begins at revision 0. But a later round that takes a name that another of the meet's later rounds has given up carries on from that one's last revision, or from its own if that's higher. A name is taken by advancing or renaming, and given up by removing or renaming. One that was given up before revisions were remembered doesn't count.
 - Each time that the secretary seeds a later round, it takes the names that the earlier round's sheet has then. So a name that's put right there after advancing doesn't reach a round that's already seeded.
 - Each call for a reserve fills one place that a scratch has left, with the fastest finisher of the earlier round who has no letter. Equal times are settled as for the last place by time. The reserve is marked `q`, and whoever scratched keeps their letter, so they're never called back.
 - A call is refused with the first of these that applies: `first_round`, `started`, `no_vacancy`, `no_reserve`, `tie` and `not_published`. An empty lane isn't a vacancy, and nor is a place that nobody qualified for. A round has to be published first, since by rule 7 a reserve's `q` mustn't give away a scratch.

@@ -161,6 +161,17 @@ pub fn events() -> sql.Rows<Events> { Events.rows().read_only() }
 
 pub fn editable_events(_: Secretary) -> sql.Writable<Events, sql.Everyone> { Events.rows() }
 
+pub type LastRevisions {}
+
+LastRevisions is tables.Shared {
+  name = "last_revision"
+  fixed = ["meet_id", "name"]
+}
+
+pub fn last_revisions(_: Secretary) -> sql.Writable<LastRevisions, sql.Everyone> {
+  LastRevisions.rows()
+}
+
 // ## Entries
 // These are only for reading, since every change goes through locked_field.stet.
 

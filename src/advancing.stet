@@ -12,6 +12,7 @@ import ./meets { Event }
 import ./names { Name }
 import ./qualifying { Quota, Rule, Tie }
 import ./refusals { Confirmation }
+import ./revisions
 import ./rounds { Scratches }
 import ./seeding
 
@@ -38,6 +39,7 @@ fn advance(secretary: Secretary, edit tx: Tx, id: Int, new: NextRound) -> Create
   earlier = meets.find_event(edit tx, id)
   later_id =
     meets.insert_event(secretary, edit tx, earlier.meet_id, new.name, earlier.lanes, id).id.value
+  revisions.carry_on(secretary, edit tx, later_id)
   locked_field.update_rounds(edit tx, id, later_id, user, (rounds, actor) => {
     rounds.advance(actor, rule, luck)
   }) catch Tie(tie) {
@@ -97,6 +99,7 @@ fn withdraw(secretary: Secretary, edit tx: Tx, id: Int, query: Confirmation) -> 
       fail scratches_refusal(scratches, events.names_on_sheet(edit tx, secretary, id))
     }
 
+    revisions.remember(secretary, edit tx, later_id)
     tx.must_change("delete from {access.editable_events(secretary)} where id = {later_id}")
   }
 

@@ -155,5 +155,17 @@ pub Migrations is db.Schema {
       "add_qualifier_is_reserve",
       "alter table qualifier add column is_reserve boolean not null default false",
     ),
+
+    // An older build would remove a round without saving its revision, and then repeat it.
+    db.step(
+      "create_last_revision",
+      """
+        create table last_revision (
+          meet_id bigint not null references meet,
+          name text not null,
+          revision bigint not null,
+          primary key (meet_id, name))
+        """,
+    ).block_rollback(),
   ]
 }

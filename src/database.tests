@@ -9,6 +9,7 @@ import ./main
 import ./scenes {
   expect_sheet_to_match, line_up, named, new_coach, signed_in, test_settings, with_rows,
 }
+import ./sprint { next_round }
 
 with scenarios
 with Keys, KeyChecks = FakeKeys.with_keys([("DATABASE_URL", "".bytes)])
@@ -96,6 +97,7 @@ test "events that were seeded before places had names keep the names that they s
 const advanced_before_reserves: [Sql] = [
   "insert into meet (name, day) values ('County Open', '2027-03-06')",
   "insert into event values (1, 1, '100 m', 8, 'started', 1, null), (2, 1, 'Final', 8, 'published', 2, 1)",
+  "select setval('event_id_seq', 2)",
   "insert into club (name) values ('Harriers')",
   "insert into athlete (club_id, name) values (1, 'Zoe'), (1, 'Mia'), (1, 'Yan'), (1, 'Xi')",
   "insert into entry select 1, id, 1, 'NT' from athlete union select 2, 1, 1, '11.10'",
@@ -116,6 +118,22 @@ test "a round from before there were reserves has a place for each of its scratc
       expect secretary.post("/events/2/reserve", "\{}").int_at("revision") == 3
       expect secretary.post("/events/2/reserve", "\{}").text_at("code") == "no_vacancy"
       expect line_up(secretary, "/events/2") == "Zoe Yan"
+    },
+  )
+}
+
+test "a round from before revisions were remembered leaves its last one when it's removed" {
+  earlier_steps = database.Migrations.steps[..16]
+  test_db.run(
+    main.main,
+    earlier_steps,
+    settings: test_settings,
+    inserts: advanced_before_reserves,
+    () => {
+      secretary = signed_in("secretary")
+      expect secretary.delete("/events/1/advance").text_at("scratched.0.athlete") == "Mia"
+      expect secretary.delete("/events/1/advance?confirm=true").status() == 200
+      expect secretary.post("/events/1/advance", next_round("Final", 1, 1)).int_at("revision") == 2
     },
   )
 }

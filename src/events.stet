@@ -14,6 +14,7 @@ import ./marks { Mark }
 import ./meets { Event }
 import ./names { Name }
 import ./qualifying { Qualified }
+import ./revisions
 import ./seeding
 
 // For the routes that seed. A scratch from the largest field can take about 250 ms.
@@ -91,6 +92,7 @@ data Details is Json { name: Name, lanes: LaneCount }
 // of them has the name. Without the savepoint, the key's own refusal would be the reply.
 fn set_details(secretary: Secretary, edit tx: Tx, id: Int, details: Details) -> Event {
   user = User.of_secretary(secretary)
+  revisions.remember(secretary, edit tx, id)
   tx.savepoint(nested => {
     locked_field.update(edit nested, id, user, (field, actor) => {
       field.set_details(actor, details.name, details.lanes)
@@ -99,6 +101,7 @@ fn set_details(secretary: Secretary, edit tx: Tx, id: Int, details: Details) -> 
     fail meets.event_name_taken()
   }
 
+  revisions.carry_on(secretary, edit tx, id)
   meets.find_event(edit tx, id)
 }
 

@@ -433,6 +433,19 @@ pub fn Field.set_details(edit self, actor: Actor, name: Str, lane_count: LaneCou
   @event.lanes = lane_count
 }
 
+// Has a later round's next sheet come after the last one that was published under its name. A first
+// round keeps its own count.
+pub fn Field.carry_on(edit self, actor: Actor, last_revision: Int) {
+  claim succeeds == (actor is :secretary(_) and old @event.status == :open)
+  claim if succeeds and @event.previous_id is not none {
+    @event.revision == max(old @event.revision, last_revision)
+  }
+
+  actor.check_secretary()
+  @check_open()
+  if @event.previous_id is not none { @event.revision = max(@event.revision, last_revision) }
+}
+
 fn Field.check_open(self) {
   if @event.status != :open {
     fail error.conflict("The event has been seeded.", code: "seeded")

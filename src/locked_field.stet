@@ -114,9 +114,12 @@ fn keep_rules(
       or (actor is :secretary(_) and field.entries == (old field).entries)
   }
 
-  // The revision rises exactly when a new sheet is published, so no two of those share one.
+  // The revision rises by one when a new sheet is published, so no two of those share one.
+  // Otherwise it only moves when the secretary has a later round skip those that were used under
+  // its name.
   claim if succeeds {
     field.event.revision == (old field).event.revision + Int(has_new_sheet(old field, field))
+      or (actor is :secretary(_) and only_skips_revisions(old field, field))
   }
 
   claim if succeeds and (old field).has_sound_results() { field.has_sound_results() }
@@ -240,6 +243,13 @@ spec fn has_sheet(field: Field) -> Bool { field.event.status is :published | :st
 spec fn has_new_sheet(before: Field, after: Field) -> Bool {
   has_sheet(after)
     and (not has_sheet(before) or after.entries != before.entries or after.places != before.places)
+}
+
+spec fn only_skips_revisions(before: Field, after: Field) -> Bool {
+  before.event.status == :open
+    and before.event.previous_id is not none
+    and after.event.revision > before.event.revision
+    and after == Field { ..before, event: Event { ..before.event, revision: after.event.revision } }
 }
 
 spec fn is_own_or_absent(entry: Entry?, club_id: Int) -> Bool {

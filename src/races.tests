@@ -5,8 +5,8 @@ import keys { FakeKeys }
 import tasks
 import server/scenarios { Reply, TestClient, anonymous, set_peer, wait }
 import ./scenes {
-  add_coach, add_event, enter_field, expect_sheet_to_match, heats_of, line_up, mark, named,
-  signed_in, with_server,
+  add_coach, add_event, add_to_meet, details, enter_field, expect_sheet_to_match, heats_of, line_up,
+  mark, named, signed_in, with_server,
 }
 import ./sprint { Sprint, heat_1, heat_2, id_of }
 
@@ -223,13 +223,13 @@ test "of two requests that race for an event's name, one is told that it's taken
     other = "/events/{meet.secretary.post("/meets/1/events", named("200 m")).int_at("id")}"
     var statuses = Set<Int>()
     for at, head_start in head_starts {
-      details = json.object().put("name", "Race {at}").put("lanes", 2).finish()
+      wanted = json.object().put("name", "Race {at}").put("lanes", 2).finish()
       (ours, theirs) = race(
         head_start,
-        () => meet.secretary.put(meet.event, details),
+        () => meet.secretary.put(meet.event, wanted),
         () => {
-          if is_adding { return meet.secretary.post("/meets/1/events", details) }
-          meet.secretary.put(other, details)
+          if is_adding { return meet.secretary.post("/meets/1/events", wanted) }
+          meet.secretary.put(other, wanted)
         },
       )
       (winner, loser) = if ours.status() == 409 { (theirs, ours) } else { (ours, theirs) }
@@ -342,6 +342,61 @@ test "a final that's being removed is either wholly there for another request, o
     }
 
     expect outcomes == Set.of(expected)
+  })
+}
+
+test "a sheet that's published as its round is removed isn't numbered again" {
+  set_time_limit(5m)
+  with_server(() => {
+    sprint = Sprint.finished()
+    var sheets = 0, statuses = Set<Int>()
+    for head_start in head_starts {
+      final = sprint.advance("Final", 1, 0)
+      expect final.int_at("revision") == sheets
+      (publish, removal) = race(
+        head_start,
+        () => sprint.secretary.post("/events/{final.int_at("id")}/publish", ""),
+        () => sprint.withdraw(),
+      )
+      expect removal.status() == 200
+      if publish.status() == 200 { sheets += 1 }
+      statuses.add(publish.status())
+    }
+
+    expect statuses == Set.of([200, 404])
+  })
+}
+
+test "a round that takes a name as another gives it up carries on from that one's revision" {
+  set_time_limit(5m)
+  (is_removed, is_new) = (each(true, false), each(true, false))
+  with_server(() => {
+    sprint = Sprint.finished()
+    secretary = sprint.secretary
+    other = sprint.run_alone(add_to_meet(secretary, "200 m"))
+    var outcomes = Set<Text>()
+    for at, head_start in head_starts {
+      giver = sprint.published_final(1, 0).event
+      expect secretary.post("{giver}/reopen", "").int_at("revision") == at + 1
+      taker = "/events/{other.advance("Taker {at}", 1, 0).int_at("id")}"
+      expect (if is_new { other.withdraw() } else { secretary.post("{taker}/reopen", "") }).status()
+        == 200
+      (giving, taking) = race(
+        head_start,
+        () => if is_removed { sprint.withdraw() } else { secretary.put(giver, details("Giver")) },
+        () => if is_new {
+          other.advance("Final", 1, 0)
+        } else {
+          secretary.put(taker, details("Final"))
+        },
+      )
+      expect giving.status() == 200
+      expect taking.status() == 409 or taking.int_at("revision") == at + 1
+      outcomes.add(code_or_status(taking))
+      expect sprint.withdraw().status() == 200 and other.withdraw().status() == 200
+    }
+
+    expect outcomes == Set.of(["name_taken", if is_new { "201" } else { "200" }])
   })
 }
 

@@ -88,10 +88,11 @@ pub fn Sprint.withdraw(self, is_confirmed: Bool = false) -> Reply {
   @secretary.delete("{@event}/advance{confirming(is_confirmed)}")
 }
 
-// Advances the event, and returns its next round, which is published at revision 1.
+// Advances the event, and returns its next round, which is published at its next revision.
 pub fn Sprint.published_final(self, by_place: Int = 2, by_time: Int = 3) -> Sprint {
-  event = "/events/{@advance("Final", by_place, by_time).int_at("id")}"
-  expect @secretary.post("{event}/publish", "").int_at("revision") == 1
+  added = @advance("Final", by_place, by_time)
+  event = "/events/{added.int_at("id")}"
+  expect @secretary.post("{event}/publish", "").int_at("revision") == added.int_at("revision") + 1
   Sprint { ..copy self, event }
 }
 
