@@ -1,0 +1,102 @@
+// The entries that the secretary is asked about before a first round is seeded, on the real server.
+import keys { FakeKeys }
+import server/scenarios { Reply, TestClient }
+import ./scenes {
+  add_coach, add_event, confirming, enter, heats_of, line_up, mark, signed_in, with_server,
+}
+import ./sprint { Sprint, heat_1, is_conflict }
+
+with scenarios
+with Keys, KeyChecks = FakeKeys.with_keys([("DATABASE_URL", "".bytes)])
+
+fn try_seeding(caller: TestClient, event: Str, is_confirmed: Bool = false) -> Reply {
+  caller.post("{event}/seed{confirming(is_confirmed)}", "")
+}
+
+// Enters athletes named A, B, C and so on with these marks, and returns their entries' paths.
+fn enter_marks(coach: TestClient, event: Str, marks: Str) -> List<Text> {
+  times = marks.words().list()
+  List.filled_by(times.size, at => enter(coach, event, "{Char(u8(65 + at))}", times[at]))
+}
+
+// One field of each entry in one of a refusal's lists.
+fn listed(refusal: Reply, list: Str, part: Str) -> Text {
+  expect is_conflict(refusal, "doubtful")
+  List
+    .filled_by(refusal.int_at("{list}.size"), at => refusal.text_at("{list}.{at}.{part}"))
+    .join(" ")
+}
+
+// ## Odd marks
+
+test "a mistyped mark is found at seeding, while its coach can still put it right" {
+  with_server(() => {
+    secretary = signed_in("secretary")
+    (ann, event) = (add_coach(secretary, "ann"), add_event(secretary))
+    entries = enter_marks(ann, event, "2:20.00 2:30.00 2:40.00 2.45 NT")
+    before = secretary.get("{event}/entries")
+
+    refusal = try_seeding(secretary, event)
+    expect listed(refusal, "odd_marks", "mark") == "2.45"
+    expect refusal.json_at("odd_marks.0") == before.json_at("entries.3")
+    for is_confirmed in [false, true] {
+      expect try_seeding(ann, event, is_confirmed).status() == 403
+    }
+
+    expect secretary.get("{event}/entries").body == before.body
+    expect heats_of(secretary, event).is_empty()
+
+    expect ann.put(entries[3], mark("2:45")).status() == 204
+    expect try_seeding(secretary, event).status() == 200
+      and line_up(secretary, event) == "A B C D E"
+  })
+}
+
+test "a mark is odd only once it's under half, or over twice, the slower middle time" {
+  (marks, odd): (Text, Text) = each(
+    ("6.00 12.00 24.00", ""),
+    ("NT NT NT", ""),
+    ("12.00", ""),
+    ("12.00 NT NT NT", ""),
+    ("5.99 12.00 24.01", "5.99 24.01"),
+    ("10.00 20.01", "10.00"),
+    ("6.00 12.01 12.01", "6.00"),
+    ("0.01 999:59.99", "0.01"),
+  )
+  with_server(() => {
+    secretary = signed_in("secretary")
+    (ann, event) = (add_coach(secretary, "ann"), add_event(secretary))
+    _ = enter_marks(ann, event, marks)
+    if odd != "" {
+      expect listed(try_seeding(secretary, event), "odd_marks", "mark") == odd
+    }
+
+    expect try_seeding(secretary, event, is_confirmed: odd != "").status() == 200
+    drawn = heats_of(secretary, event)[0].lanes.sorted_by(lane => lane.seed)
+    expect drawn.map(lane => lane.mark).join(" ") == marks
+  })
+}
+
+test "a confirmed mark doesn't hold up a scratch, but is asked about again after a reopening" {
+  with_server(() => {
+    secretary = signed_in("secretary")
+    (ann, event) = (add_coach(secretary, "ann"), add_event(secretary))
+    entries = enter_marks(ann, event, "2.45 2:20.00 2:30.00 2:40.00")
+    expect try_seeding(secretary, event, is_confirmed: true).status() == 200
+    expect is_conflict(try_seeding(secretary, event), "seeded")
+    expect ann.delete(entries[3]).status() == 204 and line_up(secretary, event) == "A B C"
+
+    expect secretary.post("{event}/reopen", "").status() == 200
+    expect listed(try_seeding(secretary, event), "odd_marks", "mark") == "2.45"
+  })
+}
+
+test "a later round isn't checked for odd marks" {
+  with_server(() => {
+    sprint = Sprint.finished()
+    expect sprint.send_heat(1, heat_1.replace("11.00", "1.10")).status() == 200
+    final = sprint.published_final().event
+    expect sprint.secretary.post("{final}/reopen", "").status() == 200
+    expect try_seeding(sprint.secretary, final).status() == 200
+  })
+}
