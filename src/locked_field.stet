@@ -5,6 +5,7 @@ import error
 import server/db { Tx }
 import server/db_group
 import ./access { User }
+import ./doubts
 import ./field { Actor, Entry, Event, Field, keeps_lanes }
 import ./rounds { Rounds }
 import ./seeding { Place }
@@ -85,6 +86,11 @@ fn keep_rules(
 
   // The secretary may scratch an entry, but adds none and changes no mark.
   claim if succeeds and actor is :secretary(_) { only_scratches(old field, field) }
+
+  // Unless the secretary confirms, no first round is seeded with a doubtful entry.
+  claim if succeeds and seeds_first_round(old field, field) and actor is not :secretary(true) {
+    every _, entry in field.entries { not doubts.has_odd_mark(entry, field.entries) }
+  }
 
   // Once an event is seeded, its name and lanes are fixed, and entries can only be scratched.
   claim if succeeds and (old field).event.status != :open {
@@ -221,6 +227,10 @@ spec fn adds_one_reserve(before: Rounds, after: Rounds) -> Bool {
     and every id, qualifier in before.earlier.qualifiers {
       after.earlier.qualifiers.get(id) == some(qualifier)
     }
+}
+
+spec fn seeds_first_round(before: Field, after: Field) -> Bool {
+  before.event.previous_id is none and before.event.status == :open and after.event.status != :open
 }
 
 spec fn only_scratches(before: Field, after: Field) -> Bool {

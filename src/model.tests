@@ -25,7 +25,7 @@ type Action =
   | rename(athlete: Int, spelling: Int)
   | correct_name(athlete: Int, spelling: Int)
   | set_details(name: Int, lanes: Int)
-  | seed
+  | seed(is_confirmed: Bool)
   | publish
   | start
   | undo_start
@@ -41,7 +41,7 @@ fn choose(stage: Stage, edit rng: Rng) -> (Int, Action) {
     1..=3 => (athlete % 2, :scratch(athlete))
     4 => (athlete % 2, :rename(athlete, rng.below(3)))
     5 => (secretary, :set_details(rng.below(event_names.size), rng.between(1, 4)))
-    6..=8 => (secretary, :seed)
+    6..=8 => (secretary, :seed(rng.chance(0.5)))
     9..=11 => (secretary, :publish)
     12 | 13 => (secretary, :correct_name(athlete, rng.below(3)))
     14 | 15 => (secretary, :start)
@@ -61,7 +61,7 @@ fn send(client: TestClient, event: Str, action: Action) -> Reply {
     :correct_name(athlete, spelling) =>
       client.put("{event}/names/{athlete}", named(spelled(athlete, spelling)))
     :set_details(name, lanes) => client.put(event, details(name, lanes))
-    :seed => client.post("{event}/seed", "")
+    :seed(is_confirmed) => client.post("{event}/seed{confirming(is_confirmed)}", "")
     :publish => client.post("{event}/publish", "")
     :start => client.post("{event}/start", "")
     :undo_start => client.delete("{event}/start")
@@ -137,9 +137,13 @@ fn Model.apply(
       @name = name
       @lanes = lanes
     }
-    :seed => {
+    :seed(is_confirmed) => {
       if @stage != :open { return "seeded" }
       if @entries.is_empty() { return "no_entries" }
+      if not @is_later_round and not is_confirmed and not @odd_marks().is_empty() {
+        return "doubtful"
+      }
+
       @stage = :seeded
       @seeded_names = names
     }
@@ -166,6 +170,19 @@ fn Model.apply(
 }
 
 fn Model.is_public(self) -> Bool { @stage is :published | :started }
+
+// Of `times`, only a minute is over twice another.
+fn Model.odd_marks(self) -> List<Int> {
+  (sprints, minutes) =
+    (@entries.filter((_, time) => time < 2), @entries.filter((_, time) => time == 2))
+  (if sprints.size > minutes.size { minutes } else { sprints }).keys()
+}
+
+data Doubted is Json { athlete_id: Int }
+
+fn listed_ids(refusal: Reply, list: Str) -> List<Int> {
+  json.decode<List<Doubted>>(refusal.json_at(list)).map(entry => entry.athlete_id).sorted()
+}
 
 fn may_see(caller: Int, athlete: Int) -> Bool { caller == secretary or athlete % 2 == caller }
 
@@ -268,7 +285,7 @@ test "the server agrees with a plain model of two events" {
 
     var models = [Model { name: 0 }, Model { name: 1 }]
     var published_reseeds = 0
-    var refused_as_started = 0
+    var refused_as_started = 0, refused_as_doubtful = 0
     var printed = Map<(Int, Int), Text>()  // each event's sheet, by its revision
     for _ in 0..300 {
       at = rng.below(2)
@@ -276,7 +293,13 @@ test "the server agrees with a plain model of two events" {
       taken_name = models[1 - at].name
       outcome = models[at].apply(caller, action, taken_name, edit names)
       before = heats_of(official, events[at])
-      expect outcome_of(send(clients[caller], events[at], action)) == outcome
+      reply = send(clients[caller], events[at], action)
+      expect outcome_of(reply) == outcome
+      if outcome == "doubtful" {
+        expect listed_ids(reply, "odd_marks") == models[at].odd_marks().sorted()
+        refused_as_doubtful += 1
+      }
+
       after = heats_of(official, events[at])
       models[at].expect_lanes_kept(before, after)
       if not before.is_empty() { expect_order_kept(before, after) }
@@ -299,7 +322,7 @@ test "the server agrees with a plain model of two events" {
     }
 
     // The series got as far as the deepest states.
-    expect published_reseeds > 0 and refused_as_started > 0
+    expect published_reseeds > 0 and refused_as_started > 0 and refused_as_doubtful > 0
   })
 }
 
@@ -325,7 +348,7 @@ fn choose_step(round: Model, heats: [ShownHeat], edit rng: Rng) -> Step {
   if rng.chance(0.5) {
     waiting = heats.first_where(heat => not round.results.has(heat.heat))
     match round.stage {
-      :open => return :other(secretary, :seed)
+      :open => return :other(secretary, :seed(rng.chance(0.5)))
       :seeded | :published if round.is_later_round and rng.chance(0.6) => {
         setback: Action = if rng.chance(0.4) { :reopen } else { :scratch(rng.between(1, athletes)) }
         return :other(secretary, setback)
@@ -465,7 +488,7 @@ fn apply_step(
     }
     :other(caller, action) => {
       outcome = rounds[at].apply(caller, action, taken_name: -1, edit names)
-      if action is :seed and outcome == "200" and at > 0 {
+      if action is :seed(_) and outcome == "200" and at > 0 {
         rounds[at].seeded_names = rounds[at - 1].seeded_names
       }
 
