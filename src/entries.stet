@@ -20,20 +20,23 @@ pub fn add_routes(edit router: http.Router<Text>) {
   })
 }
 
-data ListedEntry is Json, Row { athlete_id: Int, athlete: Text, club: Text, mark: Mark }
+pub data ListedEntry is Json, Row { athlete_id: Int, athlete: Text, club: Text, mark: Mark }
 data EntryList is Json { event: meets.Event, entries: List<ListedEntry> }
 
 fn list_entries(user: User, edit tx: Tx, id: Int) -> EntryList {
   event = meets.find_event(edit tx, id)
-  entries = tx.all<ListedEntry>("""
+  EntryList { event, entries: read_entries(edit tx, user, id) }
+}
+
+pub fn read_entries(edit tx: Tx, user: User, event_id: Int) -> List<ListedEntry> {
+  tx.all<ListedEntry>("""
     select athlete_id, athlete.name as athlete, club.name as club, mark
     from {access.visible_entries(user)}
       join {access.visible_athletes(user)} on athlete.id = entry.athlete_id
       join {access.clubs()} on club.id = entry.club_id
-    where event_id = {id}
+    where event_id = {event_id}
     order by club.name, athlete.name, athlete_id
     """)
-  EntryList { event, entries }
 }
 
 data NewEntry is Json { mark: Mark }

@@ -7,6 +7,8 @@ import server/db { Tx }
 import server/http
 import server/verbs { Verbs }
 import ./access { Secretary, User }
+import ./doubts { Doubts }
+import ./entries { ListedEntry }
 import ./finishes { Outcome }
 import ./lanes { LaneCount }
 import ./locked_field
@@ -14,6 +16,7 @@ import ./marks { Mark }
 import ./meets { Event }
 import ./names { Name }
 import ./qualifying { Qualified }
+import ./refusals { Confirmation }
 import ./revisions
 import ./seeding
 
@@ -21,7 +24,10 @@ import ./seeding
 pub const seeding_options = http.Options { cpu: 2s }
 
 pub fn add_routes(edit router: http.Router<Text>) {
-  router.with(seeding_options, group => group.change("POST /events/:id/seed", seed))
+  router.with(seeding_options, group => {
+    group.with_errors(refusals.explain, routes => routes.change("POST /events/:id/seed", seed))
+  })
+
   router.query("GET /events/:id/heats", show_heats)
   router.change("POST /events/:id/publish", publish)
   router.change("POST /events/:id/start", start)
@@ -31,30 +37,35 @@ pub fn add_routes(edit router: http.Router<Text>) {
   router.change("PUT /events/:id/names/:athlete_id", correct_name)
 }
 
-fn seed(secretary: Secretary, edit tx: Tx, id: Int) -> Event {
+fn seed(secretary: Secretary, edit tx: Tx, id: Int, query: Confirmation) -> Event {
   luck = seeding.fresh_luck()
-  user = User.of_secretary(secretary)
+  user = User.of_secretary(secretary, query.confirm)
 
-  // This takes the event's lock, so that nobody can be entered once the names have been read.
+  // This takes the event's lock, so that nobody can be entered once the entries have been read.
   locked_field.update(edit tx, id, user, (field, actor) => field.check_seedable(actor))
+  listed = entries.read_entries(edit tx, user, id)
   names = match meets.find_event(edit tx, id).previous_id {
     some(earlier_id) => names_on_sheet(edit tx, secretary, earlier_id)
-    none => entered_names(edit tx, user, id)
+    none => Map.of(listed, entry => (entry.athlete_id, copy entry.athlete))
   }
 
-  locked_field.update(edit tx, id, user, (field, actor) => field.seed(actor, names, luck))
+  locked_field.update(edit tx, id, user, (field, actor) => {
+    doubts.check(field, actor)
+    field.seed(actor, names, luck)
+  }) catch Doubts(found) {
+    fail doubts_refusal(found, listed)
+  }
+
   meets.find_event(edit tx, id)
 }
 
-data Named is Row { athlete_id: Int, name: Text }
+data DoubtsReply is Json { error: Text, code: Text = "doubtful", odd_marks: List<ListedEntry> }
 
-fn entered_names(edit tx: Tx, user: User, event_id: Int) -> Map<Int, Text> {
-  rows = tx.all<Named>("""
-    select athlete_id, name from {access.visible_entries(user)}
-      join {access.visible_athletes(user)} on athlete.id = entry.athlete_id
-    where event_id = {event_id}
-    """)
-  Map.of(rows, row => (row.athlete_id, copy row.name))
+fn doubts_refusal(found: Doubts, listed: [ListedEntry]) -> error.Error {
+  refusals.conflict_with("doubtful", DoubtsReply {
+    error: "Some entries may be slips. To seed the event as it stands, add ?confirm=true.",
+    odd_marks: listed.filter(entry => found.odd_marks.has(entry.athlete_id)),
+  })
 }
 
 pub fn names_on_sheet(edit tx: Tx, secretary: Secretary, event_id: Int) -> Map<Int, Text> {

@@ -21,11 +21,11 @@ fn tables(edit field: Field, edit tables: db_group.Tables) {
 fn unloaded() -> Field { Field { event: Event { name: "", lanes: 1 } } }
 
 // Fails with 404 if there's no such event.
-pub fn update(
+pub fn update<E>(
   edit tx: Tx,
   event_id: Int,
   user: User,
-  change: pure fn(edit Field, Actor) fails error.Error,
+  change: pure fn(edit Field, Actor) fails error.Error | E,
 ) {
   _ = db_group.update(
     edit tx,
@@ -62,10 +62,10 @@ pub fn update_rounds<E>(
   )
 }
 
-fn keep_rules(
+fn keep_rules<E>(
   edit field: Field,
   actor: Actor,
-  change: pure fn(edit Field, Actor) fails error.Error,
+  change: pure fn(edit Field, Actor) fails error.Error | E,
 ) {
   claim if succeeds and (old field).keeps_rules() { field.keeps_rules() }
 

@@ -286,7 +286,7 @@ const forty_entries: [Sql] = [
   "insert into event (meet_id, name, lanes) values (1, '100 m', 20)",
   "insert into club (name) values ('Harriers')",
   "insert into athlete (club_id, name) select 1, n from generate_series(1, 40) n",
-  "insert into entry (event_id, athlete_id, club_id, mark) select 1, id, 1, id || '.00' from athlete",
+  "insert into entry (event_id, athlete_id, club_id, mark) select 1, id, 1, (id + 40) || '.00' from athlete",
 ]
 
 test "the same field is drawn afresh at each seeding, and after a restart" {
@@ -308,7 +308,7 @@ test "the same field is drawn afresh at each seeding, and after a restart" {
       draws.push(heats_of(secretary, "/events/1"))
 
       expect secretary.post("/events/1/reopen", "").status() == 200
-      expect ann.put("/events/1/entries/40", mark("40.00")).status() == 204
+      expect ann.put("/events/1/entries/40", mark("80.00")).status() == 204
     }
 
     for at, draw in draws { expect not draws[..at].has(draw) }

@@ -175,6 +175,23 @@ test "a corrected mark that races with seeding is either used or refused" {
   })
 }
 
+test "a mistyped mark that races with seeding is either asked about or refused" {
+  with_server(() => {
+    meet = Meet()
+    var outcomes = Set<(Text, Text, Text)>()
+    for head_start in head_starts {
+      meet.start_again([])
+      (slip, seed) =
+        race(head_start, () => meet.ann.put(meet.entry, mark("5.95")), () => meet.post("seed"))
+      outcomes.add(
+        (code_or_status(slip), code_or_status(seed), line_up(meet.secretary, meet.event))
+      )
+    }
+
+    expect outcomes == Set.of([("204", "doubtful", ""), ("seeded", "200", "A | B E | C D")])
+  })
+}
+
 test "a new entry that races with seeding is either seeded or refused" {
   with_server(() => {
     meet = Meet()
