@@ -1,10 +1,12 @@
 // The entries that the secretary is asked about before a first round is seeded, on the real server.
 import keys { FakeKeys }
+import sql
 import server/scenarios { Reply, TestClient }
 import ./scenes {
-  add_coach, add_event, confirming, enter, heats_of, line_up, mark, signed_in, with_server,
+  add_coach, add_event, confirming, enter, heats_of, line_up, mark, named, signed_in, with_rows,
+  with_server,
 }
-import ./sprint { Sprint, heat_1, is_conflict }
+import ./sprint { Sprint, heat_1, is_conflict, next_round }
 
 with scenarios
 with Keys, KeyChecks = FakeKeys.with_keys([("DATABASE_URL", "".bytes)])
@@ -39,6 +41,7 @@ test "a mistyped mark is found at seeding, while its coach can still put it righ
     refusal = try_seeding(secretary, event)
     expect listed(refusal, "odd_marks", "mark") == "2.45"
     expect refusal.json_at("odd_marks.0") == before.json_at("entries.3")
+    expect refusal.json_at("same_names") == "[]"
     for is_confirmed in [false, true] {
       expect try_seeding(ann, event, is_confirmed).status() == 403
     }
@@ -98,5 +101,91 @@ test "a later round isn't checked for odd marks" {
     final = sprint.published_final().event
     expect sprint.secretary.post("{final}/reopen", "").status() == 200
     expect try_seeding(sprint.secretary, final).status() == 200
+  })
+}
+
+// ## Same names
+
+test "a club's athlete who's listed twice is found at seeding, and the spare is scratched" {
+  with_server(() => {
+    secretary = signed_in("secretary")
+    (ann, bo, event) =
+      (add_coach(secretary, "ann"), add_coach(secretary, "bo"), add_event(secretary))
+    (_, spare) = (enter(ann, event, "Zoe Budd", "58.42"), enter(ann, event, "Zoe Budd", "58.42"))
+    _ = enter(bo, event, "Zoe Budd", "59.00")
+
+    refusal = try_seeding(secretary, event)
+    expect is_conflict(refusal, "doubtful") and refusal.json_at("odd_marks") == "[]"
+    expect refusal.json_at("same_names")
+      == `[{"athlete_id":1,"athlete":"Zoe Budd","club":"ann's club","mark":"58.42"},`
+        + `{"athlete_id":2,"athlete":"Zoe Budd","club":"ann's club","mark":"58.42"}]`
+    expect ann.delete(spare).status() == 204 and try_seeding(secretary, event).status() == 200
+  })
+}
+
+test "clubmates who really share a name are confirmed once, and go on to a final" {
+  with_server(() => {
+    secretary = signed_in("secretary")
+    (ann, bo, event) =
+      (add_coach(secretary, "ann"), add_coach(secretary, "bo"), add_event(secretary))
+    for _ in 0..2 { _ = enter(ann, event, "Zoe Budd", "58.42") }
+    rival = enter(bo, event, "Zoe Budd", "59.00")
+    expect try_seeding(secretary, event, is_confirmed: true).status() == 200
+    expect line_up(secretary, event) == "Zoe Budd Zoe Budd Zoe Budd"
+    expect bo.delete(rival).status() == 204
+
+    for step in ["publish", "start"] { expect secretary.post("{event}/{step}", "").status() == 200 }
+    results = `{"results":[{"athlete_id":1,"result":"58.00"},{"athlete_id":2,"result":"58.10"}]}`
+    expect secretary.put("{event}/results/1", results).status() == 200
+    final = "/events/{secretary.post("{event}/advance", next_round("Final", 2, 3)).int_at("id")}"
+    for step in ["reopen", "seed"] { expect secretary.post("{final}/{step}", "").status() == 200 }
+    expect line_up(secretary, final) == "Zoe Budd Zoe Budd"
+  })
+}
+
+test "names are compared exactly, as they are now, and one entry can be in both lists" {
+  with_server(() => {
+    secretary = signed_in("secretary")
+    (ann, event) = (add_coach(secretary, "ann"), add_event(secretary))
+    for (name, time) in [
+      ("Zoe", "5.84"),
+      ("Zoe", "NT"),
+      ("zoe", "58.00"),
+      ("Zoë", "59.00"),
+      ("Mia", "60.00"),
+    ] {
+      _ = enter(ann, event, name, time)
+    }
+
+    // An athlete who isn't entered doesn't count.
+    expect ann.post("/athletes", named("Mia")).status() == 201
+    refusal = try_seeding(secretary, event)
+    expect listed(refusal, "same_names", "mark") == "5.84 NT"
+    expect listed(refusal, "odd_marks", "mark") == "5.84"
+
+    expect ann.put("/athletes/3", named("Zoe")).status() == 200
+    expect listed(try_seeding(secretary, event), "same_names", "mark") == "5.84 NT 58.00"
+  })
+}
+
+// Every entry has the same name, and the first has an odd mark.
+const overfull: [Sql] = [
+  "insert into meet (name, day) values ('County Open', '2027-03-06')",
+  "insert into event (meet_id, name, lanes) values (1, '100 m', 8)",
+  "insert into club (name) select 'Club ' || n from generate_series(1, 7) n",
+  "insert into athlete (club_id, name) select n % 7 + 1, 'Zoe' from generate_series(1, 1001) n",
+  "insert into entry select 1, id, club_id, case when id = 1 then '1.20' else '12.00' end from athlete",
+]
+
+test "an overfull event is refused as that, whatever its entries are" {
+  with_rows(overfull, () => {
+    secretary = signed_in("secretary")
+    for is_confirmed in [false, true] {
+      expect is_conflict(try_seeding(secretary, "/events/1", is_confirmed), "event_full")
+    }
+
+    expect secretary.delete("/events/1/entries/1001").status() == 204
+    refusal = try_seeding(secretary, "/events/1")
+    expect refusal.int_at("odd_marks.size") == 1 and refusal.int_at("same_names.size") == 1000
   })
 }
