@@ -87,9 +87,21 @@ fn keep_rules<E>(
   // The secretary may scratch an entry, but adds none and changes no mark.
   claim if succeeds and actor is :secretary(_) { only_scratches(old field, field) }
 
-  // Unless the secretary confirms, no first round is seeded with a doubtful entry.
+  // Unless the secretary confirms, no first round is seeded with an odd mark.
   claim if succeeds and seeds_first_round(old field, field) and actor is not :secretary(true) {
     every _, entry in field.entries { not doubts.has_odd_mark(entry, field.entries) }
+  }
+
+  // Nor do two clubmates then get lanes under one name.
+  claim if succeeds and seeds_first_round(old field, field) and actor is not :secretary(true) {
+    every a, first in field.places {
+      every b, second in field.places {
+        if first.name == second.name
+            and field.entries.get(a)?.club_id == field.entries.get(b)?.club_id {
+          a == b
+        }
+      }
+    }
   }
 
   // Once an event is seeded, its name and lanes are fixed, and entries can only be scratched.

@@ -39,7 +39,7 @@ fn choose(stage: Stage, edit rng: Rng) -> (Int, Action) {
   (usual, action): (Int, Action) = match kind {
     0 => (athlete % 2, :enter(athlete, rng.below(times.size)))
     1..=3 => (athlete % 2, :scratch(athlete))
-    4 => (athlete % 2, :rename(athlete, rng.below(3)))
+    4 => (athlete % 2, :rename(athlete, rng.below(6)))
     5 => (secretary, :set_details(rng.below(event_names.size), rng.between(1, 4)))
     6..=8 => (secretary, :seed(rng.chance(0.5)))
     9..=11 => (secretary, :publish)
@@ -69,7 +69,10 @@ fn send(client: TestClient, event: Str, action: Action) -> Reply {
   }
 }
 
-fn spelled(athlete: Int, spelling: Int) -> Text { "{athlete} {spelling}" }
+// Each athlete has three spellings of their own, and the others are one name that anyone can have.
+fn spelled(athlete: Int, spelling: Int) -> Text {
+  if spelling < 3 { "{athlete} {spelling}" } else { "Zoe Budd" }
+}
 
 fn details(name: Int, lanes: Int) -> Text {
   json.object().put("name", event_names[name]).put("lanes", lanes).finish()
@@ -140,10 +143,8 @@ fn Model.apply(
     :seed(is_confirmed) => {
       if @stage != :open { return "seeded" }
       if @entries.is_empty() { return "no_entries" }
-      if not @is_later_round and not is_confirmed and not @odd_marks().is_empty() {
-        return "doubtful"
-      }
-
+      is_doubtful = not @odd_marks().is_empty() or not @same_names(names).is_empty()
+      if is_doubtful and not @is_later_round and not is_confirmed { return "doubtful" }
       @stage = :seeded
       @seeded_names = names
     }
@@ -176,6 +177,15 @@ fn Model.odd_marks(self) -> List<Int> {
   (sprints, minutes) =
     (@entries.filter((_, time) => time < 2), @entries.filter((_, time) => time == 2))
   (if sprints.size > minutes.size { minutes } else { sprints }).keys()
+}
+
+fn Model.same_names(self, names: Map<Int, Text>) -> List<Int> {
+  var by_name = Map<(Int, Text), List<Int>>()
+  for athlete, _ in @entries {
+    by_name.get_or_insert((athlete % 2, copy names[athlete]), []).push(athlete)
+  }
+
+  by_name.values().filter(sharing => sharing.size > 1).flat_map(sharing => sharing)
 }
 
 data Doubted is Json { athlete_id: Int }
@@ -285,7 +295,8 @@ test "the server agrees with a plain model of two events" {
 
     var models = [Model { name: 0 }, Model { name: 1 }]
     var published_reseeds = 0
-    var refused_as_started = 0, refused_as_doubtful = 0
+    var refused_as_started = 0
+    var doubted = Set<Text>()              // the lists that a refusal to seed has had anyone in
     var printed = Map<(Int, Int), Text>()  // each event's sheet, by its revision
     for _ in 0..300 {
       at = rng.below(2)
@@ -297,7 +308,12 @@ test "the server agrees with a plain model of two events" {
       expect outcome_of(reply) == outcome
       if outcome == "doubtful" {
         expect listed_ids(reply, "odd_marks") == models[at].odd_marks().sorted()
-        refused_as_doubtful += 1
+        expect listed_ids(reply, "same_names") == models[at].same_names(names).sorted()
+        doubted.extend(
+          ["odd_marks", "same_names"]
+            .filter(list => reply.json_at(list) != "[]")
+            .map(list => copy list)
+        )
       }
 
       after = heats_of(official, events[at])
@@ -322,7 +338,7 @@ test "the server agrees with a plain model of two events" {
     }
 
     // The series got as far as the deepest states.
-    expect published_reseeds > 0 and refused_as_started > 0 and refused_as_doubtful > 0
+    expect published_reseeds > 0 and refused_as_started > 0 and doubted.size == 2
   })
 }
 
