@@ -31,7 +31,7 @@
 - An event has 1 to 20 lanes, and 8 unless it's given a number when it's added.
 - The fastest rank group has the middle four lanes, or the middle two on a track of six or fewer, and one fewer if the number of lanes is odd. Each later group is two athletes, who draw the next lane out on either side. A group that isn't full still draws from all of its lanes. So on eight lanes, a heat's four fastest draw lanes 3 to 6, the next two draw 2 and 7, and the last two draw 1 and 8, even in a race round a bend.
 - Seeding closes an event's entries. After that a new entry, a changed mark or a second seeding gets 409, until the secretary reopens it. An event with no entries can't be seeded.
-- Seeding a first round, even after reopening it, gets 409 `doubtful` if it has an odd mark and the secretary hasn't confirmed. That comes after seeding's other refusals. A time is odd if it's under half, or over twice, the middle one of the event's times, which is the slower of two. `NT` doesn't count, and is never odd. Later rounds aren't checked, and nor is a reseed after a scratch.
+- Seeding a first round, even after reopening it, gets 409 `doubtful` if it has an odd mark, or two entries of one club with exactly the same name, and the secretary hasn't confirmed. That comes after seeding's other refusals. A time is odd if it's under half, or over twice, the middle one of the event's times, which is the slower of two. `NT` doesn't count, and is never odd. Later rounds aren't checked, and nor is a reseed after a scratch.
 - A coach may scratch their own club's athlete until the event is started, and the secretary anyone. A scratched entry is deleted.
 - Heats and sheets show each name as it was when the secretary seeded the event, even after a scratch. A coach may rename an athlete at any time, which shows in the lists of athletes and entries, and in any later seeding of a first round.
 - The secretary can put a name right in one event's heats and sheet, until it's reopened. That moves nobody. An open event gets 409 `not_seeded`, and otherwise an athlete who isn't entered gets 404.

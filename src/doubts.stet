@@ -3,18 +3,40 @@ import ./field { Actor, Entry, Field }
 import ./marks { Hundredths, Mark }
 
 // The athletes whose entries the secretary should look at.
-pub data Doubts { odd_marks: List<Int> }
+pub data Doubts { odd_marks: List<Int>, same_names: List<Int> }
 
 // Fails with the Doubts about an event that's about to be seeded, unless they've been confirmed.
-pub fn check(field: Field, actor: Actor) {
+// `names` has everyone who's entered.
+pub fn check(field: Field, actor: Actor, names: Map<Int, Text>) {
   claim succeeds
     == (field.event.previous_id is not none
       or actor is :secretary(true)
-      or every _, entry in field.entries { not has_odd_mark(entry, field.entries) })
+      or every id, entry in field.entries {
+        not has_odd_mark(entry, field.entries) and not has_namesake(id, field.entries, names)
+      })
 
   if field.event.previous_id is not none or actor.has_confirmed() { return }
-  doubts = Doubts { odd_marks: odd_marks(field.entries) }
-  if not doubts.odd_marks.is_empty() { fail doubts }
+  doubts = Doubts {
+    odd_marks: odd_marks(field.entries),
+    same_names: same_names(field.entries, names),
+  }
+
+  if not doubts.odd_marks.is_empty() or not doubts.same_names.is_empty() { fail doubts }
+}
+
+fn same_names(entries: Map<Int, Entry>, names: Map<Int, Text>) -> List<Int> {
+  claim every id: Int { result.has(id) == has_namesake(id, entries, names) }
+
+  entries.keys().filter(id => {
+    (club_id, name) = (entries[id].club_id, names[id])
+    entries.any((other, entry) => entry.club_id == club_id and other != id and names[other] == name)
+  })
+}
+
+spec fn has_namesake(id: Int, entries: Map<Int, Entry>, names: Map<Int, Text>) -> Bool {
+  any other, entry in entries {
+    other != id and entries.get(id)?.club_id == entry.club_id and names.get(id) == names.get(other)
+  }
 }
 
 fn odd_marks(entries: Map<Int, Entry>) -> List<Int> {

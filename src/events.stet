@@ -50,7 +50,7 @@ fn seed(secretary: Secretary, edit tx: Tx, id: Int, query: Confirmation) -> Even
   }
 
   locked_field.update(edit tx, id, user, (field, actor) => {
-    doubts.check(field, actor)
+    doubts.check(field, actor, names)
     field.seed(actor, names, luck)
   }) catch Doubts(found) {
     fail doubts_refusal(found, listed)
@@ -59,12 +59,18 @@ fn seed(secretary: Secretary, edit tx: Tx, id: Int, query: Confirmation) -> Even
   meets.find_event(edit tx, id)
 }
 
-data DoubtsReply is Json { error: Text, code: Text = "doubtful", odd_marks: List<ListedEntry> }
+data DoubtsReply is Json {
+  error: Text,
+  code: Text = "doubtful",
+  odd_marks: List<ListedEntry>,
+  same_names: List<ListedEntry>,
+}
 
 fn doubts_refusal(found: Doubts, listed: [ListedEntry]) -> error.Error {
   refusals.conflict_with("doubtful", DoubtsReply {
     error: "Some entries may be slips. To seed the event as it stands, add ?confirm=true.",
     odd_marks: listed.filter(entry => found.odd_marks.has(entry.athlete_id)),
+    same_names: listed.filter(entry => found.same_names.has(entry.athlete_id)),
   })
 }
 

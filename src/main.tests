@@ -253,7 +253,7 @@ test "a field with no times has no clubmates in a heat, even after a scratch" {
       for _ in 0..6 { entries.push(enter(coach, event, "{name}'s athlete", "NT")) }
     }
 
-    _ = secretary.post("{event}/seed", "")
+    _ = secretary.post("{event}/seed?confirm=true", "")
     expect names_in_each_heat(secretary, event) == [5, 5, 5, 5, 5, 5]
     expect secretary.delete(entries[0]).status() == 204
     expect names_in_each_heat(secretary, event) == [5, 5, 5, 5, 5, 4]

@@ -289,7 +289,7 @@ test "the server agrees with a plain model of two events" {
     expect official.post("/meets/1/events", details(1, 2)).int_at("id") == 2
     var names = Map<Int, Text>()
     for id in 1..=athletes {
-      names[id] = spelled(id, 0)
+      names[id] = spelled(id, if id <= 5 { 3 } else { 0 })
       expect clients[id % 2].post("/athletes", named(names[id])).int_at("id") == id
     }
 

@@ -192,6 +192,22 @@ test "a mistyped mark that races with seeding is either asked about or refused" 
   })
 }
 
+test "a rename that races with seeding never gives two clubmates one name" {
+  with_server(() => {
+    meet = Meet()
+    var outcomes = Set<(Text, Text)>()
+    for head_start in head_starts {
+      meet.start_again([])
+      (_, seed) =
+        race(head_start, () => meet.ann.put("/athletes/1", named("A")), () => meet.post("seed"))
+      outcomes.add((code_or_status(seed), line_up(meet.secretary, meet.event)))
+      expect meet.ann.put("/athletes/1", named("E")).status() == 200
+    }
+
+    expect outcomes == Set.of([("doubtful", ""), ("200", "A | B E | C D")])
+  })
+}
+
 test "a new entry that races with seeding is either seeded or refused" {
   with_server(() => {
     meet = Meet()
