@@ -1,8 +1,8 @@
 // Correcting a meet, on the real server.
 import json
 import keys { FakeKeys }
-import server/scenarios { anonymous }
-import ./scenes { with_server }
+import server/scenarios { TestClient, anonymous }
+import ./scenes { named, with_server }
 import ./sprint { Sprint }
 
 with scenarios
@@ -53,5 +53,50 @@ test "only the secretary corrects a meet, and it's checked as a new one is" {
     }
 
     expect secretary.get("/meets").body == before
+  })
+}
+
+// Every list and page of both meets, as the secretary is sent it.
+fn everything(secretary: TestClient) -> Text {
+  var paths: List<Text> = ["/", "/meets"]
+  for meet in 1..=2 {
+    for part in ["events", "sheets"] { paths.push("/meets/{meet}/{part}") }
+  }
+
+  for event in 1..=3 {
+    for part in ["entries", "heats", "sheet", "results"] { paths.push("/events/{event}/{part}") }
+  }
+
+  paths.map(path => secretary.get(path).body).join("\n")
+}
+
+// The first meet has a started event, and a final that has had a scratch and then these steps.
+test "at any stage, correcting a meet changes nothing but its name and day" {
+  steps: List<Text> = each([], ["start"], ["reopen"], ["reopen", "seed"])
+  (name, day): (Text, Text) = each(
+    ("County Open", "2027-03-13"),
+    ("County Championships", "2027-03-06"),
+    ("Club Night", "2028-02-29"),
+  )
+  with_server(() => {
+    first = Sprint.finished()
+    (final, secretary) = (first.published_final(), first.secretary)
+    expect final.scratch("B2").status() == 204
+    for step in steps {
+      expect secretary.post("{final.event}/{step}", "").status() == 200
+    }
+
+    expect secretary.post("/meets", meet_body("Club Night", "2027-02-01")).int_at("id") == 2
+    _ = first.run_alone("/events/{secretary.post("/meets/2/events", named("Mile")).int_at("id")}")
+
+    before = everything(secretary)
+    expect secretary.put("/meets/1", meet_body(name, day)).status() == 200
+    expect everything(secretary) == before.replace("County Open", name).replace("2027-03-06", day)
+
+    // The meet still remembers its rounds' revisions.
+    _ = secretary.delete("{final.event}/start")
+    expect first.withdraw(is_confirmed: true).status() == 200
+    expect secretary.put("/meets/1", meet_body("Spring Open", "2027-04-03")).status() == 200
+    expect first.advance("Final", 2, 3).int_at("revision") == 2
   })
 }
