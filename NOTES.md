@@ -22,6 +22,7 @@
 16. Unless the secretary confirms, removing a round never forgets a scratch.
 17. A round that's removed and made again under the same name never publishes a revision number twice.
 18. Unless the secretary confirms, no first round is seeded with a doubtful entry.
+19. Correcting a meet changes nothing but its name and day.
 
 ## Other rules
 - A mark is a time, to the hundredth, of under 1,000 minutes. `11.2` and `11.20` are identical. Athletes with no time are seeded last, and count as having identical marks.
@@ -63,4 +64,5 @@
 - A name has up to 100 characters. Two clubs can't share one, and nor can two events of a meet, so a taken one gets 409 `name_taken`. Two athletes can. Names are compared exactly, so two that differ only in capitals, spacing or how an accent was typed count as different.
 - A club can list 10,000 athletes, and enter 200 in an event. An event can be seeded with 1,000 entries. With more, the secretary gets 409 until enough are scratched. No coach is refused for that, since it would tell them how many the other clubs had entered.
 - A coach can send 20,000 changes with an `idempotency-key` in any 24 hours, counting repeats and refusals. More get 429, but a change without a key is still taken. Each copy of the server counts by itself, from when it starts.
-- Clubs, athletes, meets and first rounds are never deleted, and clubs and meets can't be renamed.
+- Clubs, athletes, meets and first rounds are never deleted, and clubs can't be renamed.
+- The secretary can correct a meet's name and day at any time. The lists and pages show that at once, and no revision rises.

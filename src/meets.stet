@@ -1,4 +1,4 @@
-// The meets and their events, which the secretary adds.
+// The meets and their events, which the secretary adds. A meet can be corrected at any time.
 import error
 import json { Json }
 import sql { Row }
@@ -17,6 +17,7 @@ import ./names { Name }
 pub fn add_routes(edit router: http.Router<Text>) {
   router.read("GET /meets", list_meets)
   router.change("POST /meets", add_meet)
+  router.change("PUT /meets/:id", correct_meet)
   router.query("GET /meets/:id/events", list_events)
   router.change("POST /meets/:id/events", add_event)
 }
@@ -33,6 +34,13 @@ fn add_meet(secretary: Secretary, edit tx: Tx, new: NewMeet) -> Created<Meet> {
     insert into {access.editable_meets(secretary)} (name, day) values ({new.name}, {new.day})
     returning *
     """)))
+}
+
+fn correct_meet(secretary: Secretary, edit tx: Tx, id: Int, new: NewMeet) -> Meet {
+  error.found(tx.execute_one<Meet>("""
+    update {access.editable_meets(secretary)} set name = {new.name}, day = {new.day}
+    where id = {id} returning *
+    """))
 }
 
 pub data Event is Row {
