@@ -4,7 +4,9 @@ import keys { FakeKeys }
 import sql
 import server/scenarios { anonymous }
 import server/two_worlds
-import ./scenes { add_coach, add_event, enter, mark, named, signed_in, with_rows, with_server }
+import ./scenes {
+  add_coach, add_event, add_to_meet, enter, mark, named, signed_in, with_rows, with_server,
+}
 import ./sprint { next_round }
 
 with scenarios
@@ -124,6 +126,52 @@ test "a call for a reserve doesn't give away a scratch from an unpublished final
       },
       () => secretary.post("/events/2/reserve", "\{}"),
     )
+  })
+}
+
+// Zoe scratches to run the 200 m instead, which leaves Ann something to tell the worlds apart by.
+test "a final that's made again has no trace of an unpublished scratch, or of being confirmed" {
+  set_time_limit(5m)
+  two_worlds.run(with_server, worlds => {
+    secretary = signed_in("secretary")
+    (ann, bo, event) =
+      (add_coach(secretary, "ann"), add_coach(secretary, "bo"), add_event(secretary, 1))
+    _ = enter(ann, event, "Zoe", "11.95")
+    for step in ["seed", "publish", "start"] { _ = secretary.post("{event}/{step}", "") }
+    results = `{"results":[{"athlete_id":1,"result":"11.90"}]}`
+    expect secretary.put("{event}/results/1", results).status() == 200
+    expect secretary.post("{event}/advance", next_round("Final", 1, 0)).int_at("id") == 2
+    for step in ["publish", "reopen"] { _ = secretary.post("/events/2/{step}", "") }
+    other = add_to_meet(secretary, "200 m")
+
+    _ = worlds.secretly_either(
+      owner: ann,
+      outsiders: [bo, anonymous()],
+      () => {
+        expect ann.delete("/events/2/entries/1").status() == 204
+        expect ann.put("{other}/entries/1", mark("24.20")).status() == 204
+        expect secretary.delete("{event}/advance").status() == 409
+        secretary.delete("{event}/advance?confirm=true")
+      },
+      () => secretary.delete("{event}/advance"),
+    )
+
+    expect secretary.post("{event}/advance", next_round("Final", 1, 0)).int_at("revision") == 1
+  })
+}
+
+test "nobody else can tell that the secretary was asked about a club's entry" {
+  set_time_limit(5m)
+  two_worlds.run(with_server, worlds => {
+    secretary = signed_in("secretary")
+    (ann, bo, event) =
+      (add_coach(secretary, "ann"), add_coach(secretary, "bo"), add_event(secretary, 2))
+    _ = enter(bo, event, "Yan", "12.40")
+    zoe = ann.post("/athletes", named("Zoe")).int_at("id")
+    _ = worlds.secretly(owner: ann, outsiders: [bo, anonymous()], () => {
+      expect ann.put("{event}/entries/{zoe}", mark("1.19")).status() == 204
+      secretary.post("{event}/seed", "")
+    })
   })
 }
 
