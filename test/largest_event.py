@@ -1,6 +1,6 @@
 #!/usr/bin/env python3
 """Runs the built server through the largest event, with ten coaches working at once, and then
-through its results, a next round of the same size and its reserves.
+through its results, a next round of the same size and its reserves. Last, every entry is doubtful.
 
 The heats are checked against the spec's rules as they're written out here, apart from the server's
 own code.
@@ -78,6 +78,31 @@ def run_meet(server, pool):
             if athlete not in marks:
                 call("PUT", f"{path}/entries/{athlete}", coach, {"mark": "NT"}, 204)
     run_rounds(server, pool, secretary, path)
+    ask_about_everyone(server, pool, secretary, clubs)
+
+
+def ask_about_everyone(server, pool, secretary, clubs):
+    """Everyone has the longest name, and all but the middle two of their marks are odd."""
+    path = server.add_event(secretary)
+    athletes = [(coach, athlete) for coach, entries in clubs for athlete in entries]
+    times = [100] * 500 + [1200] * 2 + [5000] * 498
+    marks = {athlete: time for (_, athlete), time in zip(athletes, times)}
+
+    def enter(entrant):
+        coach, athlete = entrant
+        server.call("PUT", f"/athletes/{athlete}", coach, {"name": "𠮷" * 100})
+        mark = {"mark": f"{marks[athlete] / 100:.2f}"}
+        server.call("PUT", f"{path}/entries/{athlete}", coach, mark, 204)
+
+    list(pool.map(enter, athletes))
+    listed = server.call("GET", f"{path}/entries", secretary)["entries"]
+    seed = f"{path}/seed"
+    refusal = timed("asking about them", lambda: server.call("POST", seed, secretary, status=409))
+    assert refusal["same_names"] == listed and len(listed) == CLUBS * PER_CLUB
+    assert refusal["odd_marks"] == [entry for entry in listed if entry["mark"] != "12.00"]
+
+    timed("seeding them anyway", lambda: server.call("POST", f"{seed}?confirm=true", secretary))
+    check_heats(server.call("GET", f"{path}/heats", secretary)["heats"], marks)
 
 
 def run_rounds(server, pool, secretary, path):
@@ -138,6 +163,16 @@ def run_rounds(server, pool, secretary, path):
         refusal = timed("asking to remove it", lambda: send("DELETE", f"{path}/advance", status=409))
         assert [one["athlete_id"] for one in refusal["scratched"]] == through[:1]
         send("DELETE", f"{path}/advance?confirm=true")
+
+    # Those two rounds had three sheets each. Everyone scratches from the next.
+    final = advance(1000, 1000)
+    assert final["revision"] == 6
+    send("POST", f"/events/{final['id']}/reopen")
+    entries = [f"/events/{final['id']}/entries/{athlete}" for athlete in everyone]
+    list(pool.map(lambda entry: send("DELETE", entry, status=204), entries))
+    refusal = timed("naming who scratched", lambda: send("DELETE", f"{path}/advance", status=409))
+    assert sorted(one["athlete_id"] for one in refusal["scratched"]) == sorted(everyone)
+    send("DELETE", f"{path}/advance?confirm=true")
 
     timed("clearing a heat", lambda: send("DELETE", f"{path}/results/1"))
     assert advance(1, 0, status=409)["code"] == "results_missing"
