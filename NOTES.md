@@ -32,7 +32,7 @@
 - An event has 1 to 20 lanes, and 8 unless it's given a number when it's added.
 - The fastest rank group has the middle four lanes, or the middle two on a track of six or fewer, and one fewer if the number of lanes is odd. Each later group is two athletes, who draw the next lane out on either side. A group that isn't full still draws from all of its lanes. So on eight lanes, a heat's four fastest draw lanes 3 to 6, the next two draw 2 and 7, and the last two draw 1 and 8, even in a race round a bend.
 - Seeding closes an event's entries. After that a new entry, a changed mark or a second seeding gets 409, until the secretary reopens it. An event with no entries can't be seeded.
-- Seeding a first round, even after reopening it, gets 409 `doubtful` if it has an odd mark, or two entries of one club with exactly the same name, and the secretary hasn't confirmed. That comes after seeding's other refusals. A time is odd if it's under half, or over twice, the middle one of the event's times, which is the slower of two. `NT` doesn't count, and is never odd. Later rounds aren't checked, and nor is a reseed after a scratch.
+- The check for doubtful entries comes after seeding's other refusals, and is made again if a first round is reopened. Of two middle times it takes the slower. `NT` doesn't count, and is never odd. It compares the names that athletes have now, and lists every entry that shares one. Later rounds aren't checked, and nor is a reseed after a scratch.
 - A coach may scratch their own club's athlete until the event is started, and the secretary anyone. A scratched entry is deleted.
 - Heats and sheets show each name as it was when the secretary seeded the event, even after a scratch. A coach may rename an athlete at any time, which shows in the lists of athletes and entries, and in any later seeding of a first round.
 - The secretary can put a name right in one event's heats and sheet, until it's reopened. That moves nobody. An open event gets 409 `not_seeded`, and otherwise an athlete who isn't entered gets 404.
@@ -65,4 +65,4 @@
 - A club can list 10,000 athletes, and enter 200 in an event. An event can be seeded with 1,000 entries. With more, the secretary gets 409 until enough are scratched. No coach is refused for that, since it would tell them how many the other clubs had entered.
 - A coach can send 20,000 changes with an `idempotency-key` in any 24 hours, counting repeats and refusals. More get 429, but a change without a key is still taken. Each copy of the server counts by itself, from when it starts.
 - Clubs, athletes, meets and first rounds are never deleted, and clubs can't be renamed.
-- The secretary can correct a meet's name and day at any time. The lists and pages show that at once, and no revision rises.
+- A meet's corrected name and day show at once in the lists and pages, and no revision rises.

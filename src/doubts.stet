@@ -60,6 +60,7 @@ fn is_far_from(mark: Mark, middle: Hundredths) -> Bool {
 }
 
 fn times_of(entries: [Entry]) -> List<Hundredths> {
+  // The counts in `has_odd_mark` are the same over these as over the entries.
   claim result.size == entries.count(entry => entry.mark is :time(_))
   claim every own: Int {
     result.count(time => time > 2 * own)
@@ -85,6 +86,7 @@ pub spec fn has_odd_mark(entry: Entry, entries: Map<Int, Entry>) -> Bool {
   2 * far_slower >= timed or 2 * far_faster > timed
 }
 
+// The middle time passes a limit exactly when all of those on its far side do too.
 proof fn middle_by_counting(times: [Hundredths], own: Int) {
   require times.is_sorted(), not times.is_empty()
   claim (times[times.size / 2] > 2 * own) == (2 * times.count(time => time > 2 * own) >= times.size)

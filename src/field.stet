@@ -24,7 +24,8 @@ pub Status is Row
 fn Status.is_public(self) -> Bool { self is :published | :started }
 
 // `revision` counts the sheets that have been published, so that officials can tell an old sheet.
-// Every coach sees it, so counting the others would give away another club's scratches.
+// Every coach sees it, so counting the others would give away another club's scratches. A later
+// round's count carries on from any earlier holder of its name, as revisions.stet describes.
 pub data Event is Row {
   name: Text,
   lanes: LaneCount,
