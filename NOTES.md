@@ -1,8 +1,5 @@
 # Notes
 
-## Open questions
-- Should first rounds carry on from a name's last revision too? The ticket only asks that of next rounds. So an event that's added by hand as "Final", after a round of that name was removed, begins at 0 and can print a second "Final, Revision 1". So can one that takes a renamed first round's name.
-
 ## Rules that must always hold
 1. Every entered athlete is in exactly one heat and one lane, and no lane is used twice in a heat. That's still so after a scratch, and a scratched athlete is in none.
 2. Heat sizes differ by at most one.
@@ -49,7 +46,7 @@
 - Where equal times straddle the last place by time, finishing order decides if they're all from one heat. Otherwise advancing gets 409 `tie`, unless `prefer` lists exactly enough of those tied, and passes over nobody who finished ahead in the same heat. A `prefer` that repeats an id, or has anyone who isn't tied, settles nothing. It's ignored when it isn't needed.
 - Advancing is refused with the first of these that applies: `advanced`, `results_missing`, `name_taken`, and `tie` or `no_qualifiers`. An event that isn't started gets `results_missing`.
 - A next round begins seeded, with the earlier round's meet and lanes. It's run like any event, but entering an athlete or changing a mark gets 409 `qualifiers_only`, even after reopening. A scratch from it alters no `Q` or `q`, and calls nobody up.
-- An event begins at revision 0. But a later round that takes a name that another of the meet's later rounds has given up carries on from that one's last revision, or from its own if that's higher. A name is taken by advancing or renaming, and given up by removing or renaming. One that was given up before revisions were remembered doesn't count.
+- An event that's added by hand begins at revision 0, so it can repeat a removed round's heading. But a later round that takes a name that another of the meet's later rounds has given up carries on from that one's last revision, or from its own if that's higher. A name is taken by advancing or renaming, and given up by removing or renaming. One that was given up before revisions were remembered doesn't count.
 - Each time that the secretary seeds a later round, it takes the names that the earlier round's sheet has then. So a name that's put right there after advancing doesn't reach a round that's already seeded.
 - Each call for a reserve fills one place that a scratch has left, with the fastest finisher of the earlier round who has no letter. Equal times are settled as for the last place by time. The reserve is marked `q`, and whoever scratched keeps their letter, so they're never called back.
 - A call is refused with the first of these that applies: `first_round`, `started`, `no_vacancy`, `no_reserve`, `tie` and `not_published`. An empty lane isn't a vacancy, and nor is a place that nobody qualified for. A round has to be published first, since by rule 7 a reserve's `q` mustn't give away a scratch.
