@@ -2,7 +2,7 @@
 import json
 import keys { FakeKeys }
 import server/scenarios { TestClient, anonymous }
-import ./scenes { named, with_server }
+import ./scenes { named, signed_in, with_server }
 import ./sprint { Sprint }
 
 with scenarios
@@ -98,5 +98,33 @@ test "at any stage, correcting a meet changes nothing but its name and day" {
     expect first.withdraw(is_confirmed: true).status() == 200
     expect secretary.put("/meets/1", meet_body("Spring Open", "2027-04-03")).status() == 200
     expect first.advance("Final", 2, 3).int_at("revision") == 2
+  })
+}
+
+// The meets in the signed-in list, as in "X Y". The front page has to have the same order.
+fn meet_order(caller: TestClient) -> Text {
+  listed = caller.get("/meets")
+  in_list = List.filled_by(listed.int_at("items.size"), at => listed.text_at("items.{at}.name"))
+  links = anonymous().get("/").body.split_text(`/sheets">`).map(part => copy part.cut('<').0)
+  expect links[1..] == in_list
+  in_list.join(" ")
+}
+
+test "meets are listed by their latest day, and then by which was added last" {
+  with_server(() => {
+    secretary = signed_in("secretary")
+    ann = scenes.add_coach(secretary, "ann")
+    for (name, day) in [("X", "2027-03-06"), ("Y", "2027-03-13"), ("Z", "2027-03-06")] {
+      meet = secretary.post("/meets", meet_body(name, day)).int_at("id")
+      event = "/events/{secretary.post("/meets/{meet}/events", named("100 m")).int_at("id")}"
+      _ = scenes.enter(ann, event, "Zoe", "12.40")
+      for step in ["seed", "publish"] {
+        expect secretary.post("{event}/{step}", "").status() == 200
+      }
+    }
+
+    expect meet_order(ann) == "Y Z X"
+    expect secretary.put("/meets/1", meet_body("X", "2027-03-20")).status() == 200
+    expect meet_order(ann) == "X Y Z"
   })
 }

@@ -1,8 +1,10 @@
 // What removing a round has to remember, on the real server.
 import keys { FakeKeys }
 import server/scenarios { anonymous, kill, start }
-import ./scenes { add_event, add_to_meet, details, line_up, mark, named, with_server }
-import ./sprint { Sprint, id_of, is_conflict }
+import ./scenes {
+  add_coach, add_event, add_to_meet, details, enter, line_up, mark, named, signed_in, with_server,
+}
+import ./sprint { Sprint, id_of, is_conflict, next_round }
 
 with scenarios
 with Keys, KeyChecks = FakeKeys.with_keys([("DATABASE_URL", "".bytes)])
@@ -95,6 +97,34 @@ test "only `confirm=true` confirms, and a refusal doesn't use up an idempotency 
   })
 }
 
+test "an emptied final can only be removed, and lists two of one name in order of id" {
+  with_server(() => {
+    secretary = signed_in("secretary")
+    (ann, event) = (add_coach(secretary, "ann"), add_event(secretary))
+    _ = (enter(ann, event, "Zoe", "12.40"), enter(ann, event, "Mia", "12.50"))
+    for step in ["seed", "publish"] { expect secretary.post("{event}/{step}", "").status() == 200 }
+    expect secretary.post("{event}/start", "").int_at("revision") == 1
+    results = `{"results":[{"athlete_id":2,"result":"12.10"},{"athlete_id":1,"result":"12.20"}]}`
+    expect secretary.put("{event}/results/1", results).status() == 200
+    final = "/events/{secretary.post("{event}/advance", next_round("Final", 2, 0)).int_at("id")}"
+    for (id, revision) in [(1, 2), (2, 3)] {
+      expect secretary.put("{event}/names/{id}", named("Zoe Budd")).int_at("revision") == revision
+    }
+
+    expect secretary.post("{final}/reopen", "").status() == 200
+    for id in [2, 1] { expect ann.delete("{final}/entries/{id}").status() == 204 }
+    expect is_conflict(secretary.post("{final}/seed", ""), "no_entries")
+    expect is_conflict(secretary.post("{final}/publish", ""), "not_seeded")
+    expect is_conflict(secretary.post("{final}/reserve", "\{}"), "no_reserve")
+
+    refusal = secretary.delete("{event}/advance")
+    expect is_conflict(refusal, "has_scratches")
+    expect refusal.json_at("scratched")
+      == `[{"athlete_id":1,"athlete":"Zoe Budd"},{"athlete_id":2,"athlete":"Zoe Budd"}]`
+    expect secretary.delete("{event}/advance?confirm=true").status() == 200
+  })
+}
+
 // ## Revisions
 
 test "a round that's made again carries on from the last revision of its name, in its own meet" {
@@ -173,5 +203,25 @@ test "a first round neither carries on from a name's revisions, nor leaves any" 
     }
 
     expect first.next("Open Race").publish() == 1
+  })
+}
+
+test "a refused rename leaves no revision behind, and a change of lanes goes with its round" {
+  with_server(() => {
+    first = Sprint.finished()
+    (final, secretary) = (first.next("Final"), first.secretary)
+    expect final.publish() == 1
+    expect is_conflict(secretary.put(final.event, details("A Final")), "seeded")
+    expect secretary.post("{final.event}/reopen", "").status() == 200
+    expect is_conflict(secretary.put(final.event, details("100 m")), "name_taken")
+
+    narrowed = secretary.put(final.event, `{"name":"Final","lanes":4}`)
+    expect narrowed.status() == 200 and narrowed.int_at("revision") == 1
+    expect secretary.post("{final.event}/seed", "").status() == 200
+    expect final.publish() == 2 and line_up(secretary, final.event) == "A1 A4 A5 | A2 A3 B1 B2"
+
+    expect first.withdraw().status() == 200
+    again = first.advance("A Final", 2, 3)
+    expect again.int_at("lanes") == 8 and again.int_at("revision") == 0
   })
 }

@@ -1,7 +1,9 @@
 // Recording results, on the real server.
 import keys { FakeKeys }
 import server/scenarios { anonymous }
-import ./scenes { named, with_server }
+import ./scenes {
+  add_coach, add_event, enter, enter_field, heats_of, named, signed_in, with_server,
+}
 import ./sprint { Sprint, heat_1, heat_2, id_of, is_conflict, results_body, results_page }
 
 with scenarios
@@ -119,5 +121,46 @@ test "the results page shows the heats that are in, with finishers first" {
     _ = (sprint.clear_heat(1), sprint.clear_heat(2))
     expect anonymous().get(path).status() == 404
     expect not anonymous().get("/meets/1/sheets").body.contains(link)
+  })
+}
+
+test "those with no time are shown in lane order, and no page is cached" {
+  with_server(() => {
+    secretary = signed_in("secretary")
+    (ann, event) = (add_coach(secretary, "ann"), add_event(secretary))
+    _ = enter_field(ann, event, 4)
+    for step in ["seed", "publish", "start"] {
+      expect secretary.post("{event}/{step}", "").status() == 200
+    }
+
+    ids = heats_of(secretary, event)[0].lanes
+      .sorted_by(lane => -lane.lane)
+      .map(lane => lane.athlete_id)
+    outcomes = ["11.00", "DQ", "DNS", "DNF"]
+    lines = List.filled_by(4, at => "\{\"athlete_id\":{ids[at]},\"result\":\"{outcomes[at]}\"}")
+    expect secretary.put("{event}/results/1", "\{\"results\":[{lines.join(",")}]}").status() == 200
+    shown = results_page(event)[0][1..].map(row => copy row.cut_last(' ').1 else "")
+    expect shown == ["11.00", "DNF", "DNS", "DQ"]
+
+    pages: List<Text> = ["{event}/results", "{event}/sheet", "/meets/1/sheets", "/"]
+    for path in pages {
+      page = anonymous().get(path)
+      expect page.status() == 200 and page.header("cache-control") == "no-cache"
+    }
+  })
+}
+
+test "a result is read first, then the event's start is checked, and then the heat" {
+  with_server(() => {
+    secretary = signed_in("secretary")
+    (ann, event) = (add_coach(secretary, "ann"), add_event(secretary))
+    _ = enter(ann, event, "Zoe", "12.40")
+    for step in ["seed", "publish"] { expect secretary.post("{event}/{step}", "").status() == 200 }
+
+    (heat, timed) = ("{event}/results/9", `{"results":[{"athlete_id":1,"result":"11.00"}]}`)
+    expect secretary.put(heat, timed.replace("11.00", "NT")).status() == 400
+    expect is_conflict(secretary.put(heat, timed), "not_started")
+    expect secretary.post("{event}/start", "").status() == 200
+    expect secretary.put(heat, timed).status() == 404
   })
 }

@@ -76,3 +76,21 @@ test "no name can put markup on any page" {
     }
   })
 }
+
+test "an emptied sheet keeps its meet on the front page, until the event is reopened" {
+  with_server(() => {
+    secretary = signed_in("secretary")
+    (ann, event) = (add_coach(secretary, "ann"), add_event(secretary))
+    entry = enter(ann, event, "Zoe", "12.40")
+    for step in ["seed", "publish"] { expect secretary.post("{event}/{step}", "").status() == 200 }
+    expect ann.delete(entry).status() == 204
+    expect anonymous().get("{event}/sheet").contains("0 athletes in 0 heats · Revision 2<")
+    expect anonymous().get("/").contains("County Open")
+
+    expect secretary.post("{event}/reopen", "").status() == 200
+    front = anonymous().get("/")
+    expect front.status() == 200 and not front.contains("County Open")
+    expect anonymous().get("/meets/1/sheets").status() == 404
+    expect ann.get("/meets").text_at("items.0.name") == "County Open"
+  })
+}
