@@ -6,7 +6,7 @@ import server/db { Tx }
 import server/http { Created }
 import server/verbs { Verbs }
 import ./access { Secretary, User }
-import ./events
+import ./draws
 import ./locked_field
 import ./meets { Event }
 import ./names { Name }
@@ -14,11 +14,11 @@ import ./qualifying { Quota, Rule, Tie }
 import ./refusals { Confirmation }
 import ./revisions
 import ./rounds { Scratches }
-import ./seeding
+import ./starters
 
 pub fn add_routes(edit router: http.Router<Text>) {
   router.with_errors(refusals.explain, routes => {
-    routes.with(events.seeding_options, group => {
+    routes.with(draws.route_options, group => {
       group.change("POST /events/:id/advance", advance)
       group.change("POST /events/:id/reserve", call_up)
     })
@@ -30,7 +30,7 @@ pub fn add_routes(edit router: http.Router<Text>) {
 data NextRound is Json { name: Name, by_place: Quota, by_time: Quota, prefer: List<Int> = [] }
 
 fn advance(secretary: Secretary, edit tx: Tx, id: Int, new: NextRound) -> Created<Event> {
-  luck = seeding.fresh_luck()
+  luck = draws.fresh_luck()
   user = User.of_secretary(secretary)
   rule = Rule { by_place: new.by_place, by_time: new.by_time, prefer: new.prefer }
 
@@ -43,7 +43,7 @@ fn advance(secretary: Secretary, edit tx: Tx, id: Int, new: NextRound) -> Create
   locked_field.update_rounds(edit tx, id, later_id, user, (rounds, actor) => {
     rounds.advance(actor, rule, luck)
   }) catch Tie(tie) {
-    fail tie_refusal(tie, events.names_on_sheet(edit tx, secretary, id))
+    fail tie_refusal(tie, starters.names_on_sheet(edit tx, secretary, id))
   }
 
   Created(meets.find_event(edit tx, later_id))
@@ -52,7 +52,7 @@ fn advance(secretary: Secretary, edit tx: Tx, id: Int, new: NextRound) -> Create
 data CallUp is Json { prefer: List<Int> = [] }
 
 fn call_up(secretary: Secretary, edit tx: Tx, id: Int, call: CallUp) -> Event {
-  luck = seeding.fresh_luck()
+  luck = draws.fresh_luck()
   user = User.of_secretary(secretary)
 
   // An event's earlier round never changes, so this needs no lock.
@@ -63,7 +63,7 @@ fn call_up(secretary: Secretary, edit tx: Tx, id: Int, call: CallUp) -> Event {
   locked_field.update_rounds(edit tx, earlier_id, id, user, (rounds, actor) => {
     rounds.call_up(actor, call.prefer, luck)
   }) catch Tie(tie) {
-    fail tie_refusal(tie, events.names_on_sheet(edit tx, secretary, earlier_id))
+    fail tie_refusal(tie, starters.names_on_sheet(edit tx, secretary, earlier_id))
   }
 
   meets.find_event(edit tx, id)
@@ -96,7 +96,7 @@ fn withdraw(secretary: Secretary, edit tx: Tx, id: Int, query: Confirmation) -> 
     locked_field.update_rounds(edit tx, id, later_id, user, (rounds, actor) => {
       rounds.withdraw(actor)
     }) catch Scratches(scratches) {
-      fail scratches_refusal(scratches, events.names_on_sheet(edit tx, secretary, id))
+      fail scratches_refusal(scratches, starters.names_on_sheet(edit tx, secretary, id))
     }
 
     revisions.remember(secretary, edit tx, later_id)

@@ -6,16 +6,15 @@ import server/db { Tx }
 import server/http
 import server/verbs { Verbs }
 import ./access { Coach, User }
-import ./events
+import ./draws
 import ./locked_field
 import ./marks { Mark }
 import ./meets
-import ./seeding
 
 pub fn add_routes(edit router: http.Router<Text>) {
   router.query("GET /events/:id/entries", list_entries)
   router.change("PUT /events/:id/entries/:athlete_id", enter)
-  router.with(events.seeding_options, group => {
+  router.with(draws.route_options, group => {
     group.change("DELETE /events/:id/entries/:athlete_id", scratch)
   })
 }
@@ -51,6 +50,6 @@ fn enter(coach: Coach, edit tx: Tx, id: Int, athlete_id: Int, new: NewEntry) {
 }
 
 fn scratch(user: User, edit tx: Tx, id: Int, athlete_id: Int) {
-  luck = seeding.fresh_luck()
+  luck = draws.fresh_luck()
   locked_field.update(edit tx, id, user, (field, actor) => field.scratch(actor, athlete_id, luck))
 }

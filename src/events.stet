@@ -1,34 +1,27 @@
-// The secretary seeds an event, looks over its heats, and publishes them or reopens it. A
-// published event is then started, which freezes them.
+// The secretary seeds an event, and publishes its heats or reopens it. A published event is then
+// started, which freezes them.
 import error
 import json { Json }
-import sql { Row }
 import server/db { Tx }
 import server/http
 import server/verbs { Verbs }
 import ./access { Secretary, User }
 import ./doubts { Doubts }
+import ./draws
 import ./entries { ListedEntry }
-import ./finishes { Outcome }
 import ./lanes { LaneCount }
 import ./locked_field
-import ./marks { Mark }
 import ./meets { Event }
 import ./names { Name }
-import ./qualifying { Qualified }
 import ./refusals { Confirmation }
 import ./revisions
-import ./seeding
-
-// For the routes that seed. A scratch from the largest field can take about 250 ms.
-pub const seeding_options = http.Options { cpu: 2s }
+import ./starters
 
 pub fn add_routes(edit router: http.Router<Text>) {
-  router.with(seeding_options, group => {
+  router.with(draws.route_options, group => {
     group.with_errors(refusals.explain, routes => routes.change("POST /events/:id/seed", seed))
   })
 
-  router.query("GET /events/:id/heats", show_heats)
   router.change("POST /events/:id/publish", publish)
   router.change("POST /events/:id/start", start)
   router.change("DELETE /events/:id/start", undo_start)
@@ -38,14 +31,14 @@ pub fn add_routes(edit router: http.Router<Text>) {
 }
 
 fn seed(secretary: Secretary, edit tx: Tx, id: Int, query: Confirmation) -> Event {
-  luck = seeding.fresh_luck()
+  luck = draws.fresh_luck()
   user = User.of_secretary(secretary, query.confirm)
 
   // This takes the event's lock, so that nobody can be entered once the entries have been read.
   locked_field.update(edit tx, id, user, (field, actor) => field.check_seedable(actor))
   listed = entries.read_entries(edit tx, user, id)
   names = match meets.find_event(edit tx, id).previous_id {
-    some(earlier_id) => names_on_sheet(edit tx, secretary, earlier_id)
+    some(earlier_id) => starters.names_on_sheet(edit tx, secretary, earlier_id)
     none => Map.of(listed, entry => (entry.athlete_id, copy entry.athlete))
   }
 
@@ -72,11 +65,6 @@ fn doubts_refusal(found: Doubts, listed: [ListedEntry]) -> error.Error {
     odd_marks: listed.filter(entry => found.odd_marks.has(entry.athlete_id)),
     same_names: listed.filter(entry => found.same_names.has(entry.athlete_id)),
   })
-}
-
-pub fn names_on_sheet(edit tx: Tx, secretary: Secretary, event_id: Int) -> Map<Int, Text> {
-  lanes = read_heats(edit tx, access.all_starters(secretary), event_id).flat_map(heat => heat.lanes)
-  Map.of(lanes, lane => (lane.athlete_id, copy lane.athlete))
 }
 
 fn publish(secretary: Secretary, edit tx: Tx, id: Int) -> Event {
@@ -137,38 +125,4 @@ fn correct_name(
   })
 
   meets.find_event(edit tx, id)
-}
-
-pub data Lane is Row {
-  lane: Int,
-  seed: Int,
-  athlete_id: Int,
-  athlete: Text,
-  club: Text,
-  mark: Mark,
-  result: Outcome?,
-  place: Int?,
-  qualified: Qualified?,
-}
-
-pub Lane is Json { writes_null = true }
-
-pub data Heat is Json { heat: Int, lanes: List<Lane> }
-data HeatList is Json { event: Event, heats: List<Heat> }
-
-fn show_heats(secretary: Secretary, edit tx: Tx, id: Int) -> HeatList {
-  event = meets.find_event(edit tx, id)
-  HeatList { event, heats: read_heats(edit tx, access.all_starters(secretary), id) }
-}
-
-data Starter is Row { heat: Int, lane: Lane }
-
-pub fn read_heats(edit tx: Tx, starters: sql.Rows<access.Starter>, event_id: Int) -> List<Heat> {
-  rows = tx.all<Starter>("""
-    select heat, lane, seed, athlete_id, athlete, club, mark, result, place, qualified from {starters}
-    where event_id = {event_id} order by heat, lane
-    """)
-  rows
-    .chunks_by(row => row.heat)
-    .map(run => Heat { heat: run[0].heat, lanes: run.map(row => row.lane) })
 }

@@ -21,6 +21,7 @@ import ./meets
 import ./privacy
 import ./results
 import ./sheets
+import ./starters
 
 fn add_routes(edit router: http.Router<Text>) {
   accounts.add_routes(edit router)
@@ -29,6 +30,7 @@ fn add_routes(edit router: http.Router<Text>) {
   meets.add_routes(edit router)
   entries.add_routes(edit router)
   events.add_routes(edit router)
+  starters.add_routes(edit router)
   results.add_routes(edit router)
   advancing.add_routes(edit router)
   sheets.add_routes(edit router)

@@ -13,9 +13,6 @@ pub data Seeded { entrant: Entrant, heat: Int, lane: Int }
 // alone.
 pub data Place is Row { seed: Int, heat: Int, lane: Int, name: Text }
 
-// Nobody can foresee this, so nobody can time a scratch to get the lane that they want.
-pub fn fresh_luck() -> u64 { u64(Random.below(Int.max_value())) }
-
 // Returns the athletes in seed order. `luck` decides the ties and the lane draws. After a scratch
 // or a call-up, `earlier` has the places from before it, and for a fresh draw it's empty.
 pub fn seed(

@@ -7,8 +7,8 @@ import server/http { Anyone, Response }
 import server/page
 import server/verbs { Verbs }
 import ./access
-import ./events { Heat }
 import ./meets { Event, Meet }
+import ./starters { Heat }
 
 const style: Html = embed "style.html"
 
@@ -94,7 +94,7 @@ fn show_meet(_: Anyone, edit tx: Tx, id: Int) -> Response {
 fn show_sheet(_: Anyone, edit tx: Tx, id: Int) -> Response {
   event = error.found(tx.find<Event>(access.published_events(), id))
   meet = error.found(tx.find<Meet>(access.published_meets(), event.meet_id))
-  heats = events.read_heats(edit tx, access.published_starters(), id)
+  heats = starters.read_heats(edit tx, access.published_starters(), id)
   athletes = heats.sum(heat => heat.lanes.size)
   tables = heats.map(heat => heat_table(heat, heats.size, event.lanes))
   respond(
@@ -136,7 +136,7 @@ fn heat_table(heat: Heat, heat_count: Int, lane_count: Int) -> Html {
 fn show_results(_: Anyone, edit tx: Tx, id: Int) -> Response {
   event = error.found(tx.find<Event>(access.events_with_results(), id))
   meet = error.found(tx.find<Meet>(access.published_meets(), event.meet_id))
-  heats = events.read_heats(edit tx, access.published_starters(), id)
+  heats = starters.read_heats(edit tx, access.published_starters(), id)
   tables = heats
     .filter(heat => heat.lanes.any(lane => lane.result is not none))
     .map(heat => results_table(heat, heats.size))
