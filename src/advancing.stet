@@ -43,7 +43,7 @@ fn advance(secretary: Secretary, edit tx: Tx, id: Int, new: NextRound) -> Create
   locked_field.update_rounds(edit tx, id, later_id, user, (rounds, actor) => {
     rounds.advance(actor, rule, luck)
   }) catch Tie(tie) {
-    fail tie_refusal(tie, starters.names_on_sheet(edit tx, secretary, id))
+    fail refusals.tie(tie, starters.names_on_sheet(edit tx, secretary, id))
   }
 
   Created(meets.find_event(edit tx, later_id))
@@ -63,28 +63,10 @@ fn call_up(secretary: Secretary, edit tx: Tx, id: Int, call: CallUp) -> Event {
   locked_field.update_rounds(edit tx, earlier_id, id, user, (rounds, actor) => {
     rounds.call_up(actor, call.prefer, luck)
   }) catch Tie(tie) {
-    fail tie_refusal(tie, starters.names_on_sheet(edit tx, secretary, earlier_id))
+    fail refusals.tie(tie, starters.names_on_sheet(edit tx, secretary, earlier_id))
   }
 
   meets.find_event(edit tx, id)
-}
-
-data Tied is Json { athlete_id: Int, athlete: Text, heat: Int, place: Int }
-data TieReply is Json { error: Text, code: Text = "tie", places: Int, tied: List<Tied> }
-
-fn tie_refusal(tie: Tie, names: Map<Int, Text>) -> error.Error {
-  tied = tie.tied.map(finisher => Tied {
-    athlete_id: finisher.athlete_id,
-    athlete: names[finisher.athlete_id],
-    heat: finisher.heat,
-    place: finisher.place,
-  })
-
-  who = tied.map(one => one.athlete).join(", ")
-  message = """
-    {who} are tied for {tie.places.with_noun("place", "places")}. Send that many of their ids as `prefer`, passing over nobody who finished ahead in the same heat.
-    """
-  refusals.conflict_with("tie", TieReply { error: message, places: tie.places, tied })
 }
 
 fn withdraw(secretary: Secretary, edit tx: Tx, id: Int, query: Confirmation) -> Event {
@@ -96,7 +78,7 @@ fn withdraw(secretary: Secretary, edit tx: Tx, id: Int, query: Confirmation) -> 
     locked_field.update_rounds(edit tx, id, later_id, user, (rounds, actor) => {
       rounds.withdraw(actor)
     }) catch Scratches(scratches) {
-      fail scratches_refusal(scratches, starters.names_on_sheet(edit tx, secretary, id))
+      fail refusals.has_scratches(scratches, starters.names_on_sheet(edit tx, secretary, id))
     }
 
     revisions.remember(secretary, edit tx, later_id)
@@ -104,20 +86,4 @@ fn withdraw(secretary: Secretary, edit tx: Tx, id: Int, query: Confirmation) -> 
   }
 
   meets.find_event(edit tx, id)
-}
-
-data Scratched is Json { athlete_id: Int, athlete: Text }
-
-data ScratchesReply is Json {
-  error: Text,
-  code: Text = "has_scratches",
-  scratched: List<Scratched>,
-}
-
-fn scratches_refusal(scratches: Scratches, names: Map<Int, Text>) -> error.Error {
-  scratched = scratches.athlete_ids
-    .map(athlete_id => Scratched { athlete_id, athlete: names[athlete_id] })
-    .sorted_by(one => (one.athlete[..], one.athlete_id))
-  message = "Removing the round forgets who scratched from it. To go ahead, add ?confirm=true."
-  refusals.conflict_with("has_scratches", ScratchesReply { error: message, scratched })
 }

@@ -8,7 +8,7 @@ import server/verbs { Verbs }
 import ./access { Secretary, User }
 import ./doubts { Doubts }
 import ./draws
-import ./entries { ListedEntry }
+import ./entries
 import ./lanes { LaneCount }
 import ./locked_field
 import ./meets { Event }
@@ -46,25 +46,10 @@ fn seed(secretary: Secretary, edit tx: Tx, id: Int, query: Confirmation) -> Even
     doubts.check(field, actor, names)
     field.seed(actor, names, luck)
   }) catch Doubts(found) {
-    fail doubts_refusal(found, listed)
+    fail refusals.doubtful(found, listed)
   }
 
   meets.find_event(edit tx, id)
-}
-
-data DoubtsReply is Json {
-  error: Text,
-  code: Text = "doubtful",
-  odd_marks: List<ListedEntry>,
-  same_names: List<ListedEntry>,
-}
-
-fn doubts_refusal(found: Doubts, listed: [ListedEntry]) -> error.Error {
-  refusals.conflict_with("doubtful", DoubtsReply {
-    error: "Some entries may be slips. To seed the event as it stands, add ?confirm=true.",
-    odd_marks: listed.filter(entry => found.odd_marks.has(entry.athlete_id)),
-    same_names: listed.filter(entry => found.same_names.has(entry.athlete_id)),
-  })
 }
 
 fn publish(secretary: Secretary, edit tx: Tx, id: Int) -> Event {
