@@ -9,6 +9,7 @@ import ./access { Secretary, User }
 import ./doubts { Doubts }
 import ./draws
 import ./entries
+import ./field { Actor, Field }
 import ./lanes { LaneCount }
 import ./locked_field
 import ./meets { Event }
@@ -28,6 +29,17 @@ pub fn add_routes(edit router: http.Router<Text>) {
   router.change("POST /events/:id/reopen", reopen)
   router.change("PUT /events/:id", set_details)
   router.change("PUT /events/:id/names/:athlete_id", correct_name)
+}
+
+// Makes one of the secretary's changes, and returns the event as that leaves it.
+pub fn update(
+  secretary: Secretary,
+  edit tx: Tx,
+  id: Int,
+  change: pure fn(edit Field, Actor) fails error.Error,
+) -> Event {
+  locked_field.update(edit tx, id, User.of_secretary(secretary), change)
+  meets.find_event(edit tx, id)
 }
 
 fn seed(secretary: Secretary, edit tx: Tx, id: Int, query: Confirmation) -> Event {
@@ -53,27 +65,19 @@ fn seed(secretary: Secretary, edit tx: Tx, id: Int, query: Confirmation) -> Even
 }
 
 fn publish(secretary: Secretary, edit tx: Tx, id: Int) -> Event {
-  user = User.of_secretary(secretary)
-  locked_field.update(edit tx, id, user, (field, actor) => field.publish(actor))
-  meets.find_event(edit tx, id)
+  update(secretary, edit tx, id, (field, actor) => field.publish(actor))
 }
 
 fn start(secretary: Secretary, edit tx: Tx, id: Int) -> Event {
-  user = User.of_secretary(secretary)
-  locked_field.update(edit tx, id, user, (field, actor) => field.start(actor))
-  meets.find_event(edit tx, id)
+  update(secretary, edit tx, id, (field, actor) => field.start(actor))
 }
 
 fn undo_start(secretary: Secretary, edit tx: Tx, id: Int) -> Event {
-  user = User.of_secretary(secretary)
-  locked_field.update(edit tx, id, user, (field, actor) => field.undo_start(actor))
-  meets.find_event(edit tx, id)
+  update(secretary, edit tx, id, (field, actor) => field.undo_start(actor))
 }
 
 fn reopen(secretary: Secretary, edit tx: Tx, id: Int) -> Event {
-  user = User.of_secretary(secretary)
-  locked_field.update(edit tx, id, user, (field, actor) => field.reopen(actor))
-  meets.find_event(edit tx, id)
+  update(secretary, edit tx, id, (field, actor) => field.reopen(actor))
 }
 
 data Details is Json { name: Name, lanes: LaneCount }
@@ -104,10 +108,5 @@ fn correct_name(
   athlete_id: Int,
   new: Correction,
 ) -> Event {
-  user = User.of_secretary(secretary)
-  locked_field.update(edit tx, id, user, (field, actor) => {
-    field.correct_name(actor, athlete_id, new.name)
-  })
-
-  meets.find_event(edit tx, id)
+  update(secretary, edit tx, id, (field, actor) => field.correct_name(actor, athlete_id, new.name))
 }

@@ -3,9 +3,9 @@ import json { Json }
 import server/db { Tx }
 import server/http
 import server/verbs { Verbs }
-import ./access { Secretary, User }
+import ./access { Secretary }
+import ./events
 import ./finishes { Line }
-import ./locked_field
 import ./meets { Event }
 
 pub fn add_routes(edit router: http.Router<Text>) {
@@ -16,16 +16,11 @@ pub fn add_routes(edit router: http.Router<Text>) {
 data HeatResults is Json { results: List<Line> }
 
 fn record(secretary: Secretary, edit tx: Tx, id: Int, heat: Int, new: HeatResults) -> Event {
-  user = User.of_secretary(secretary)
-  locked_field.update(edit tx, id, user, (field, actor) => {
+  events.update(secretary, edit tx, id, (field, actor) => {
     field.record_results(actor, heat, new.results)
   })
-
-  meets.find_event(edit tx, id)
 }
 
 fn clear(secretary: Secretary, edit tx: Tx, id: Int, heat: Int) -> Event {
-  user = User.of_secretary(secretary)
-  locked_field.update(edit tx, id, user, (field, actor) => field.clear_results(actor, heat))
-  meets.find_event(edit tx, id)
+  events.update(secretary, edit tx, id, (field, actor) => field.clear_results(actor, heat))
 }
