@@ -36,10 +36,7 @@ fn advance(secretary: Secretary, edit tx: Tx, id: Int, new: NextRound) -> Create
 
   // This takes the event's lock, so that no other request can add a next round before this one.
   locked_field.update(edit tx, id, user, (field, actor) => field.check_advanceable(actor))
-  earlier = meets.find_event(edit tx, id)
-  later_id =
-    meets.insert_event(secretary, edit tx, earlier.meet_id, new.name, earlier.lanes, id).id.value
-  revisions.carry_on(secretary, edit tx, later_id)
+  later_id = revisions.insert_round(secretary, edit tx, id, new.name)
   locked_field.update_rounds(edit tx, id, later_id, user, (rounds, actor) => {
     rounds.advance(actor, rule, luck)
   }) catch Tie(tie) {
@@ -81,8 +78,7 @@ fn withdraw(secretary: Secretary, edit tx: Tx, id: Int, query: Confirmation) -> 
       fail refusals.has_scratches(scratches, starters.names_on_sheet(edit tx, secretary, id))
     }
 
-    revisions.remember(secretary, edit tx, later_id)
-    tx.must_change("delete from {access.editable_events(secretary)} where id = {later_id}")
+    revisions.delete_round(secretary, edit tx, later_id)
   }
 
   meets.find_event(edit tx, id)

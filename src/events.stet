@@ -82,20 +82,8 @@ fn reopen(secretary: Secretary, edit tx: Tx, id: Int) -> Event {
 
 data Details is Json { name: Name, lanes: LaneCount }
 
-// The event's lock doesn't cover the meet's other events, so only the unique key can tell that one
-// of them has the name. Without the savepoint, the key's own refusal would be the reply.
 fn set_details(secretary: Secretary, edit tx: Tx, id: Int, details: Details) -> Event {
-  user = User.of_secretary(secretary)
-  revisions.remember(secretary, edit tx, id)
-  tx.savepoint(nested => {
-    locked_field.update(edit nested, id, user, (field, actor) => {
-      field.set_details(actor, details.name, details.lanes)
-    })
-  }) catch error.Error { cause: :duplicate("event_meet_id_name_key"), .. } {
-    fail meets.event_name_taken()
-  }
-
-  revisions.carry_on(secretary, edit tx, id)
+  revisions.set_details(secretary, edit tx, id, details.name, details.lanes)
   meets.find_event(edit tx, id)
 }
 
