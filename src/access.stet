@@ -8,7 +8,8 @@ import server/rate
 import server/row_ids
 import server/tables
 import server/verbs
-import ./field { Actor, Status }
+import ./actors { Actor }
+import ./field { Status }
 import ./finishes { Outcome }
 import ./marks { Mark }
 import ./qualifying { Qualified }

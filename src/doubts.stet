@@ -1,5 +1,6 @@
 // Rules of thumb for the entries of a first round that are probably slips.
-import ./field { Actor, Entry, Field }
+import ./actors { Actor }
+import ./field { Entry, Field }
 import ./marks { Hundredths, Mark }
 
 // The athletes whose entries the secretary should look at.

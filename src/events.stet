@@ -6,10 +6,11 @@ import server/db { Tx }
 import server/http
 import server/verbs { Verbs }
 import ./access { Secretary, User }
+import ./actors { Actor }
 import ./doubts { Doubts }
 import ./draws
 import ./entries
-import ./field { Actor, Field }
+import ./field { Field }
 import ./lanes { LaneCount }
 import ./locked_field
 import ./meets { Event }

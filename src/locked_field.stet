@@ -5,8 +5,9 @@ import error
 import server/db { Tx }
 import server/db_group
 import ./access { User }
+import ./actors { Actor }
 import ./doubts
-import ./field { Actor, Entry, Event, Field, keeps_lanes }
+import ./field { Entry, Event, Field, keeps_lanes }
 import ./rounds { Rounds }
 import ./seeding { Place }
 

@@ -1,7 +1,8 @@
 // An event and its next round, and the changes that need both. Like field.stet, this is plain code
 // on plain values.
 import error
-import ./field { Actor, Entry, Event, Field, Qualifier, keeps_lanes, names_in }
+import ./actors { Actor }
+import ./field { Entry, Event, Field, Qualifier, keeps_lanes, names_in }
 import ./finishes { Finish }
 import ./qualifying { Finisher, Rule }
 
