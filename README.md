@@ -67,7 +67,7 @@ The results are at http://127.0.0.1:8080/events/1/results, and the final is even
 | Secretary | `PUT /events/:id/names/:athlete_id` with `name` | Puts a name right in that event's heats and sheet |
 | Secretary | `POST /events/:id/start` | Freezes a published event's heats and lanes, as its first heat goes off |
 | Secretary | `DELETE /events/:id/start` | Undoes that, unless the event has results |
-| Secretary | `POST /events/:id/reopen` | Withdraws the heats, and takes entries again. A started event refuses it |
+| Secretary | `POST /events/:id/reopen` | Discards the heats, and takes entries again. A started event refuses it |
 | Secretary | `PUT /events/:id/results/:heat` with `results` | Replaces a heat's results with a list of `athlete_id` and `result`, in finishing order |
 | Secretary | `DELETE /events/:id/results/:heat` | Clears them |
 | Secretary | `POST /events/:id/advance` with `name`, `by_place`, `by_time`, and for a tie `prefer` | Seeds a next round from the qualifiers. That's a new event, whose `previous_id` is this one's id |

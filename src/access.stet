@@ -1,6 +1,7 @@
 // Who is calling, and which rows they may reach. A statement takes each table from one of these
 // functions, so a handler can't forget whose rows it's allowed.
 import error
+import json { Json }
 import sql { Row }
 import server/db { Tx }
 import server/http { SignedIn }
@@ -196,9 +197,7 @@ type Qualifiers {}
 Qualifiers is tables.Shared { name = "qualifier" }
 
 // An athlete's line on a heat sheet, with their result once it's in.
-pub data Starter is Row {
-  event_id: Int,
-  heat: Int,
+pub data Lane is Row {
   lane: Int,
   seed: Int,
   athlete_id: Int,
@@ -209,6 +208,10 @@ pub data Starter is Row {
   place: Int?,
   qualified: Qualified?,
 }
+
+pub Lane is Json { writes_null = true }
+
+pub data Starter is Row { event_id: Int, heat: Int, lane: Lane }
 
 pub fn all_starters(_: Secretary) -> sql.Rows<Starter> { starters() }
 

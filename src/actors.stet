@@ -9,4 +9,4 @@ pub fn Actor.check_secretary(self) {
   if self is not :secretary(_) { fail error.forbidden() }
 }
 
-pub fn Actor.has_confirmed(self) -> Bool { self is :secretary(true) }
+pub fn Actor.has_confirmed(self) -> Bool { self is :secretary(has_confirmed: true) }

@@ -23,7 +23,7 @@ pub fn add_routes(edit router: http.Router<Text>) {
       group.change("POST /events/:id/reserve", call_up)
     })
 
-    routes.change("DELETE /events/:id/advance", withdraw)
+    routes.change("DELETE /events/:id/advance", remove_round)
   })
 }
 
@@ -66,14 +66,14 @@ fn call_up(secretary: Secretary, edit tx: Tx, id: Int, call: CallUp) -> Event {
   meets.find_event(edit tx, id)
 }
 
-fn withdraw(secretary: Secretary, edit tx: Tx, id: Int, query: Confirmation) -> Event {
+fn remove_round(secretary: Secretary, edit tx: Tx, id: Int, query: Confirmation) -> Event {
   user = User.of_secretary(secretary, query.confirm)
 
   // Without the lock, another request could replace the next round once its id had been read.
   locked_field.lock(edit tx, id, user)
   if tx.one<Int>("select id from {access.events()} where previous_id = {id}") is some(later_id) {
     locked_field.update_rounds(edit tx, id, later_id, user, (rounds, actor) => {
-      rounds.withdraw(actor)
+      rounds.remove_later(actor)
     }) catch Scratches(scratches) {
       fail refusals.has_scratches(scratches, starters.names_on_sheet(edit tx, secretary, id))
     }

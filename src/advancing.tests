@@ -100,10 +100,10 @@ test "the judges decide a tie between heats, and finishing order one within a he
     expect sprint.advance("Final", 2, 1, ["B3"]).status() == 201
     expect sprint.qualified() == "A1 Q, A2 Q, B1 Q, B2 Q, B3 q"
 
-    expect sprint.withdraw().status() == 200 and sprint.advance("Final", 2, 3).status() == 201
+    expect sprint.remove_next().status() == 200 and sprint.advance("Final", 2, 3).status() == 201
     expect sprint.qualified() == "A1 Q, A2 Q, A3 q, B1 Q, B2 Q, B3 q, B4 q"
 
-    expect sprint.withdraw().status() == 200
+    expect sprint.remove_next().status() == 200
     expect sprint.send_heat(1, heat_1.replace("11.20", "11.25")).status() == 200
     expect sprint.advance("Final", 2, 1).status() == 201
     expect sprint.qualified() == "A1 Q, A2 Q, B1 Q, B2 Q, B3 q"
@@ -166,10 +166,10 @@ test "a later round is advanced by its own results" {
     expect drawn.map(lane => "{lane.athlete} {lane.mark}").sorted()
       == ["A1 10.90", "A3 10.80", "B2 11.25", "B4 10.70"]
     expect semis.qualified() == "A1 Q, A3 Q, B2 Q, B4 Q"
-    expect is_conflict(first.withdraw(), "started")
+    expect is_conflict(first.remove_next(), "started")
 
     // Removing the final leaves the rounds before it as they were.
-    expect semis.withdraw().int_at("previous_id") == 1 and semis.qualified() == ""
+    expect semis.remove_next().int_at("previous_id") == 1 and semis.qualified() == ""
     expect first.event_names() == ["100 m", "Semi-finals"] and first.qualified().count("Q") == 9
   })
 }
@@ -183,13 +183,13 @@ test "after a protest, the final is removed, and the corrected results give anot
     expect sprint.ann.delete("/events/2/entries/{id_of("A1")}").status() == 204
     for step in ["publish", "start"] { _ = secretary.post("/events/2/{step}", "") }
     expect is_conflict(sprint.send_heat(1, corrected), "advanced")
-    expect is_conflict(sprint.withdraw(), "started")
+    expect is_conflict(sprint.remove_next(), "started")
     expect sprint.qualified() == "A1 Q, A2 Q, A3 q, A4 q, A5 q, B1 Q, B2 Q"
 
     expect secretary.delete("/events/2/start").status() == 200
     expect sprint.ann.delete("{sprint.event}/advance").status() == 403
     for _ in 0..2 {
-      reply = sprint.withdraw(is_confirmed: true)
+      reply = sprint.remove_next(is_confirmed: true)
       expect reply.status() == 200 and reply.text_at("name") == "100 m"
       expect reply.text_at("status") == "started" and reply.int_at("revision") == 1
     }
@@ -221,7 +221,8 @@ test "a round that everyone has scratched from still counts, until it's removed"
     _ = final.secretary.delete("{final.event}/start")
     _ = final.secretary.post("{final.event}/reopen", "")
     expect is_conflict(first.advance("Final B", 0, 1), "advanced") and first.qualified() == "A1 q"
-    expect first.withdraw(is_confirmed: true).status() == 200 and first.event_names() == ["100 m"]
+    expect first.remove_next(is_confirmed: true).status() == 200
+      and first.event_names() == ["100 m"]
   })
 }
 

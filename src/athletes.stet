@@ -11,7 +11,7 @@ import server/verbs { Verbs }
 import ./access { Athletes, Coach }
 import ./names { Name }
 
-const max_per_club = 10_000
+const max_athletes_per_club = 10_000
 
 pub fn add_routes(edit router: http.Router<Text>) {
   router.query("GET /athletes", list_athletes)
@@ -20,17 +20,17 @@ pub fn add_routes(edit router: http.Router<Text>) {
 }
 
 data Athlete is Json, Row { id: Id<Athletes>, name: Text }
-data Details is Json { name: Name }
+data AthleteDetails is Json { name: Name }
 
 fn list_athletes(coach: Coach, edit tx: Tx, paging: owned.Wanted<500>) -> Page<Athlete> {
   tx.page<Athlete>(access.own_athletes(coach), "name, id", paging.page())
 }
 
-fn add_athlete(coach: Coach, edit tx: Tx, details: Details) -> Created<Athlete> {
+fn add_athlete(coach: Coach, edit tx: Tx, details: AthleteDetails) -> Created<Athlete> {
   access.lock_club(edit tx, coach)
   athletes = access.own_athletes(coach)
-  if row.required(tx.one<Int>("select count(*) from {athletes}")) >= max_per_club {
-    fail error.conflict("A club can list {max_per_club} athletes.", code: "club_full")
+  if row.required(tx.one<Int>("select count(*) from {athletes}")) >= max_athletes_per_club {
+    fail error.conflict("A club can list {max_athletes_per_club} athletes.", code: "club_full")
   }
 
   Created(row.required(tx.execute_one<Athlete>("""
@@ -38,7 +38,7 @@ fn add_athlete(coach: Coach, edit tx: Tx, details: Details) -> Created<Athlete> 
     """)))
 }
 
-fn rename_athlete(coach: Coach, edit tx: Tx, id: Int, details: Details) -> Athlete {
+fn rename_athlete(coach: Coach, edit tx: Tx, id: Int, details: AthleteDetails) -> Athlete {
   error.found(tx.execute_one<Athlete>("""
     update {access.own_athletes(coach)} set name = {details.name} where id = {id} returning *
     """))

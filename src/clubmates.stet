@@ -10,13 +10,13 @@ const least_steps = 20_000
 // The chance, at the start of the search, of accepting an exchange that adds a pair.
 const first_tolerance = 0.4
 
-// After a scratch, a chain of exchanges has this many steps in which to help, and this chance of
-// going on through one that adds a pair.
+// In a reseed, a chain of exchanges has this many steps in which to help, and this chance of going
+// on through one that adds a pair.
 const steps_per_chain = 200
 const chain_tolerance = 0.25
 
-// An order that was drawn by lot can be changed freely. One from before a scratch is only changed
-// where that leaves fewer pairs.
+// An order that was drawn by lot can be changed freely. A reseed, after a scratch or a call-up,
+// starts from the earlier order, and only changes it where that leaves fewer pairs.
 pub type Order = by_lot | earlier
 
 // Takes the club and the mark at each seed position, with identical marks next to each other.
@@ -33,23 +33,23 @@ pub fn arrange(
   if heat_count <= 1 { return copy club_ids }
   ids = Set.of(club_ids).keys()
   clubs = club_ids.map(id => ids.find(id) else panic("every club is listed"))
-  ties = find_ties(marks)
+  tied = find_tied_seeds(marks)
 
   var best = Layout(clubs, clubs, ids.size, heat_count)
   match order {
     :by_lot => {
-      found = anneal(best, ties, edit rng)
+      found = anneal(best, tied, edit rng)
       best = Layout(found, found, ids.size, heat_count)
-      best.settle(ties)
+      best.settle(tied)
     }
     :earlier => {
-      best.repair(ties, edit rng)
+      best.repair(tied, edit rng)
 
       // Annealing shuffles every tie, so it comes last, and whoever can go back then does.
-      found = anneal(best, ties, edit rng)
+      found = anneal(best, tied, edit rng)
       if found != best.clubs {
         best = Layout(found, clubs, ids.size, heat_count)
-        best.repair(ties, edit rng)
+        best.repair(tied, edit rng)
       }
     }
   }
@@ -58,21 +58,21 @@ pub fn arrange(
 }
 
 // A seed position, and the run of positions that have its mark.
-type Tie { at: Int, start: Int, end: Int }
+type TiedSeed { at: Int, start: Int, end: Int }
 
 // Lists each position whose mark is shared with another.
-fn find_ties(marks: [Int]) -> List<Tie> {
-  var ties = List<Tie>(), start = 0
+fn find_tied_seeds(marks: [Int]) -> List<TiedSeed> {
+  var tied = List<TiedSeed>(), start = 0
   for run in marks.chunks_by(mark => mark) {
     end = start + run.size
     if run.size > 1 {
-      for at in start..end { ties.push(Tie { at, start, end }) }
+      for at in start..end { tied.push(TiedSeed { at, start, end }) }
     }
 
     start = end
   }
 
-  ties
+  tied
 }
 
 // Clubs and heats are numbered from 0 here.
@@ -130,22 +130,22 @@ fn Layout.exchange(edit self, a: Int, b: Int) -> Int {
   @pairs - before
 }
 
-fn steps_for(ties: [Tie]) -> Int { max(least_steps, steps_per_tied_athlete * ties.size) }
+fn steps_for(tied: [TiedSeed]) -> Int { max(least_steps, steps_per_tied_athlete * tied.size) }
 
 // Makes random exchanges, and returns the first order that had the fewest pairs. It keeps some that
 // make things worse, since it can take several exchanges together to part two clubmates.
-fn anneal(take layout: Layout, ties: [Tie], edit rng: Rng) -> List<Int> {
+fn anneal(take layout: Layout, tied: [TiedSeed], edit rng: Rng) -> List<Int> {
   var best_clubs = copy layout.clubs, fewest = layout.pairs
-  steps = steps_for(ties)
+  steps = steps_for(tied)
   for step in 0..steps {
     if fewest == 0 { break }
-    tie = rng.choice(ties) else break
-    other = rng.between(tie.start, tie.end - 1)
-    added = layout.exchange(tie.at, other)
+    seed = rng.choice(tied) else break
+    other = rng.between(seed.start, seed.end - 1)
+    added = layout.exchange(seed.at, other)
 
     tolerance = first_tolerance * (F64(steps - step) / F64(steps)).powi(3)
     if added > 0 and not rng.chance(tolerance.powi(added)) {
-      _ = layout.exchange(tie.at, other)
+      _ = layout.exchange(seed.at, other)
     } else if layout.pairs < fewest {
       best_clubs = copy layout.clubs
       fewest = layout.pairs
@@ -156,50 +156,55 @@ fn anneal(take layout: Layout, ties: [Tie], edit rng: Rng) -> List<Int> {
 }
 
 // Makes the exchanges that help, by themselves or in short chains.
-fn Layout.repair(edit self, ties: [Tie], edit rng: Rng) {
-  @settle(ties)
-  ties_by_heat = ties.group_by(tie => @heats[tie.at])
-  for _ in 0..steps_for(ties) / steps_per_chain {
-    first = rng.choice(ties) else break
-    @try_chain(first, ties_by_heat, edit rng)
+fn Layout.repair(edit self, tied: [TiedSeed], edit rng: Rng) {
+  @settle(tied)
+  tied_by_heat = tied.group_by(seed => @heats[seed.at])
+  for _ in 0..steps_for(tied) / steps_per_chain {
+    first = rng.choice(tied) else break
+    @try_chain(first, tied_by_heat, edit rng)
   }
 
-  @settle(ties)
+  @settle(tied)
 }
 
 // Makes random exchanges until they've lowered the cost, or else undoes them all.
-fn Layout.try_chain(edit self, first: Tie, ties_by_heat: Map<Int, List<Tie>>, edit rng: Rng) {
+fn Layout.try_chain(
+  edit self,
+  first: TiedSeed,
+  tied_by_heat: Map<Int, List<TiedSeed>>,
+  edit rng: Rng,
+) {
   before = @cost()
-  var made = List<[Int; 2]>(), tie = first
+  var made = List<[Int; 2]>(), seed = first
   for _ in 0..steps_per_chain {
-    if @has_clubmate(tie.at) or @is_moved(tie.at) {
-      other = rng.between(tie.start, tie.end - 1)
-      added = @exchange(tie.at, other)
+    if @has_clubmate(seed.at) or @is_moved(seed.at) {
+      other = rng.between(seed.start, seed.end - 1)
+      added = @exchange(seed.at, other)
       if @cost() < before { return }
       if added > 0 and not rng.chance(chain_tolerance.powi(added)) {
-        _ = @exchange(tie.at, other)
+        _ = @exchange(seed.at, other)
       } else {
-        made.push([tie.at, other])
+        made.push([seed.at, other])
       }
     }
 
     // The chain goes on in a heat that it has changed.
     changed = rng.choice(made) else continue
-    tie = rng.choice(ties_by_heat[@heats[changed[rng.below(2)]]]) else panic("its heat has a tie")
+    seed = rng.choice(tied_by_heat[@heats[changed[rng.below(2)]]]) else panic("its heat has a tie")
   }
 
   for [a, b] in reverse made { _ = @exchange(a, b) }
 }
 
 // Makes every exchange that helps by itself, until there's none left.
-fn Layout.settle(edit self, ties: [Tie]) {
+fn Layout.settle(edit self, tied: [TiedSeed]) {
   while @cost() > (0, 0) {
     before = @cost()
-    for tie in ties {
-      for other in tie.at + 1..tie.end {
+    for seed in tied {
+      for other in seed.at + 1..seed.end {
         cost = @cost()
-        _ = @exchange(tie.at, other)
-        if @cost() >= cost { _ = @exchange(tie.at, other) }
+        _ = @exchange(seed.at, other)
+        if @cost() >= cost { _ = @exchange(seed.at, other) }
       }
     }
 

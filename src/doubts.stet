@@ -11,7 +11,7 @@ pub data Doubts { odd_marks: List<Int>, same_names: List<Int> }
 pub fn check(field: Field, actor: Actor, names: Map<Int, Text>) {
   claim succeeds
     == (field.event.previous_id is not none
-      or actor is :secretary(true)
+      or actor is :secretary(has_confirmed: true)
       or every id, entry in field.entries {
         not has_odd_mark(entry, field.entries) and not has_namesake(id, field.entries, names)
       })

@@ -81,9 +81,9 @@ fn reopen(secretary: Secretary, edit tx: Tx, id: Int) -> Event {
   update(secretary, edit tx, id, (field, actor) => field.reopen(actor))
 }
 
-data Details is Json { name: Name, lanes: LaneCount }
+data EventDetails is Json { name: Name, lanes: LaneCount }
 
-fn set_details(secretary: Secretary, edit tx: Tx, id: Int, details: Details) -> Event {
+fn set_details(secretary: Secretary, edit tx: Tx, id: Int, details: EventDetails) -> Event {
   revisions.set_details(secretary, edit tx, id, details.name, details.lanes)
   meets.find_event(edit tx, id)
 }

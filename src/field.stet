@@ -25,7 +25,7 @@ fn Status.is_public(self) -> Bool { self is :published | :started }
 // `revision` counts the sheets that have been published, so that officials can tell an old sheet.
 // Every coach sees it, so counting the others would give away another club's scratches. A later
 // round's count carries on from any earlier holder of its name, as revisions.stet describes.
-pub data Event is Row {
+pub data EventState is Row {
   name: Text,
   lanes: LaneCount,
   status: Status = :open,
@@ -40,7 +40,7 @@ pub data Qualifier is Row { qualified: Qualified, is_reserve: Bool = false }
 
 // Each Map is by athlete. An event has qualifiers exactly while it has a next round.
 pub data Field {
-  event: Event,
+  event: EventState,
   entries: Map<Int, Entry> = Map(),
   places: Map<Int, Place> = Map(),
   finishes: Map<Int, Finish> = Map(),

@@ -1,7 +1,7 @@
 const secretary = Actor.secretary(has_confirmed: false)
 
 fn field_of(size: Int, per_club: Int) -> Field {
-  var field = Field { event: Event { name: "100 m", lanes: 8 } }
+  var field = Field { event: EventState { name: "100 m", lanes: 8 } }
   for id in 0..size { field.enter(:coach(id / per_club), id, :time(1000 + id)) }
   field
 }

@@ -7,7 +7,7 @@ import server/db_group
 import ./access { User }
 import ./actors { Actor }
 import ./doubts
-import ./field { Entry, Event, Field, keeps_lanes }
+import ./field { Entry, EventState, Field, keeps_lanes }
 import ./rounds { Rounds }
 import ./seeding { Place }
 
@@ -19,7 +19,7 @@ fn tables(edit field: Field, edit tables: db_group.Tables) {
   tables.rows("qualifier (event_id, athlete_id)", edit field.qualifiers)
 }
 
-fn unloaded() -> Field { Field { event: Event { name: "", lanes: 1 } } }
+fn unloaded() -> Field { Field { event: EventState { name: "", lanes: 1 } } }
 
 // Fails with 404 if there's no such event.
 pub fn update<E>(
@@ -82,19 +82,23 @@ fn keep_rules<E>(
 
   // A coach doesn't seed, publish, start or reopen an event, or change its name or its lanes.
   claim if succeeds and actor is :coach(_) {
-    field.event == Event { ..(old field).event, revision: field.event.revision }
+    field.event == EventState { ..(old field).event, revision: field.event.revision }
   }
 
   // The secretary may scratch an entry, but adds none and changes no mark.
   claim if succeeds and actor is :secretary(_) { only_scratches(old field, field) }
 
   // Unless the secretary confirms, no first round is seeded with an odd mark.
-  claim if succeeds and seeds_first_round(old field, field) and actor is not :secretary(true) {
+  claim if succeeds
+      and seeds_first_round(old field, field)
+      and actor is not :secretary(has_confirmed: true) {
     every _, entry in field.entries { not doubts.has_odd_mark(entry, field.entries) }
   }
 
   // Nor do two clubmates then get lanes under one name.
-  claim if succeeds and seeds_first_round(old field, field) and actor is not :secretary(true) {
+  claim if succeeds
+      and seeds_first_round(old field, field)
+      and actor is not :secretary(has_confirmed: true) {
     every a, first in field.places {
       every b, second in field.places {
         if first.name == second.name
@@ -185,7 +189,7 @@ fn keep_round_rules<E>(
   }
 
   // No scratch is forgotten, unless the secretary has confirmed.
-  claim if succeeds and actor is not :secretary(true) {
+  claim if succeeds and actor is not :secretary(has_confirmed: true) {
     every id, _ in (old rounds).earlier.qualifiers {
       if (old rounds).has_scratched(id) { rounds.has_scratched(id) }
     }
@@ -212,7 +216,7 @@ fn keep_round_rules<E>(
     if has_next_round(old rounds) and has_next_round(rounds) {
       before = (old rounds).later.event
       before.status == :published
-        and rounds.later.event == Event { ..before, revision: rounds.later.event.revision }
+        and rounds.later.event == EventState { ..before, revision: rounds.later.event.revision }
         and rounds.later.event.revision == before.revision + 1
     } else {
       not has_sheet(rounds.later)
@@ -272,7 +276,8 @@ spec fn only_skips_revisions(before: Field, after: Field) -> Bool {
   before.event.status == :open
     and before.event.previous_id is not none
     and after.event.revision > before.event.revision
-    and after == Field { ..before, event: Event { ..before.event, revision: after.event.revision } }
+    and after
+      == Field { ..before, event: EventState { ..before.event, revision: after.event.revision } }
 }
 
 spec fn is_own_or_absent(entry: Entry?, club_id: Int) -> Bool {

@@ -151,7 +151,7 @@ test "the secretary adds meets and events, and coaches see them" {
 
 // ## Entries
 
-test "a coach enters a mark, corrects it and withdraws it" {
+test "a coach enters a mark, corrects it and scratches it" {
   with_server(() => {
     secretary = signed_in("secretary")
     (ann, event) = (add_coach(secretary, "ann"), add_event(secretary))
@@ -465,7 +465,7 @@ test "a started event's names can be put right, and other changes are refused as
 
 // ## Starting again
 
-test "reopening withdraws the sheet, and lets a missed entry in" {
+test "reopening takes the sheet down, and lets a missed entry in" {
   with_server(() => {
     secretary = signed_in("secretary")
     (ann, event) = (add_coach(secretary, "ann"), add_event(secretary))

@@ -23,22 +23,22 @@ pub fn add_routes(edit router: http.Router<Text>) {
 }
 
 pub data Meet is Json, Row { id: Id<Meets>, name: Text, day: Date }
-data NewMeet is Json { name: Name, day: Date }
+data MeetDetails is Json { name: Name, day: Date }
 
 fn list_meets(_: SignedIn<Text>, paging: owned.Wanted<500>) -> Page<Meet> {
   db.page<Meet>(access.meets(), "day desc, id desc", paging.page())
 }
 
-fn add_meet(secretary: Secretary, edit tx: Tx, new: NewMeet) -> Created<Meet> {
+fn add_meet(secretary: Secretary, edit tx: Tx, details: MeetDetails) -> Created<Meet> {
   Created(row.required(tx.execute_one<Meet>("""
-    insert into {access.editable_meets(secretary)} (name, day) values ({new.name}, {new.day})
+    insert into {access.editable_meets(secretary)} (name, day) values ({details.name}, {details.day})
     returning *
     """)))
 }
 
-fn correct_meet(secretary: Secretary, edit tx: Tx, id: Int, new: NewMeet) -> Meet {
+fn correct_meet(secretary: Secretary, edit tx: Tx, id: Int, details: MeetDetails) -> Meet {
   error.found(tx.execute_one<Meet>("""
-    update {access.editable_meets(secretary)} set name = {new.name}, day = {new.day}
+    update {access.editable_meets(secretary)} set name = {details.name}, day = {details.day}
     where id = {id} returning *
     """))
 }

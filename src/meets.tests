@@ -95,7 +95,7 @@ test "at any stage, correcting a meet changes nothing but its name and day" {
 
     // The meet still remembers its rounds' revisions.
     _ = secretary.delete("{final.event}/start")
-    expect first.withdraw(is_confirmed: true).status() == 200
+    expect first.remove_next(is_confirmed: true).status() == 200
     expect secretary.put("/meets/1", meet_body("Spring Open", "2027-04-03")).status() == 200
     expect first.advance("Final", 2, 3).int_at("revision") == 2
   })

@@ -354,7 +354,7 @@ type Step =
   | record(heat: Int, runs: List<Run>)
   | clear(heat: Int)
   | advance(by_place: Int, by_time: Int)
-  | withdraw(is_confirmed: Bool)
+  | remove_next(is_confirmed: Bool)
   | call_up(prefer: List<Int>)
   | other(caller: Int, action: Action)
 
@@ -371,7 +371,7 @@ fn choose_step(round: Model, heats: [ShownHeat], edit rng: Rng) -> Step {
       }
       :seeded => return :other(secretary, :publish)
       :published => return :other(secretary, :start)
-      :started if not round.qualified.is_empty() => return :withdraw(rng.chance(0.5))
+      :started if not round.qualified.is_empty() => return :remove_next(rng.chance(0.5))
       :started if round.is_later_round and rng.chance(0.3) => {
         heat = round.results.keys().first() else return :other(secretary, :undo_start)
         return :clear(heat)
@@ -385,7 +385,7 @@ fn choose_step(round: Model, heats: [ShownHeat], edit rng: Rng) -> Step {
     0 | 1 => return run_heat(rng.between(1, 3), heats, edit rng)
     2 => return :clear(rng.between(1, 3))
     3 => return :advance(rng.below(3), rng.below(5))
-    4 | 5 => return :withdraw(rng.chance(0.5))
+    4 | 5 => return :remove_next(rng.chance(0.5))
     else => {}
   }
 
@@ -438,7 +438,7 @@ fn send_step(clients: [TestClient], event: Str, number: Int, step: Step) -> Repl
     :clear(heat) => official.delete("{event}/results/{heat}")
     :advance(by_place, by_time) =>
       official.post("{event}/advance", next_round(event_names[(number + 1) % 3], by_place, by_time))
-    :withdraw(is_confirmed) => official.delete("{event}/advance{confirming(is_confirmed)}")
+    :remove_next(is_confirmed) => official.delete("{event}/advance{confirming(is_confirmed)}")
     :call_up(prefer) =>
       official.post("{event}/reserve", json.object().put("prefer", prefer).finish())
     :other(caller, action) => send(clients[caller], event, action)
@@ -479,7 +479,7 @@ fn apply_step(
       rounds.push(Model { ..next, revision: last_revisions.get(next.name) else 0 })
       return "201"
     }
-    :withdraw(is_confirmed) => {
+    :remove_next(is_confirmed) => {
       if rounds.get(at + 1)?.stage == :started { return "started" }
       if has_next and not rounds[at + 1].scratched.is_empty() and not is_confirmed {
         return "has_scratches"

@@ -311,7 +311,7 @@ test "a corrected result that races with advancing is either used or refused" {
       )
       finalists = line_up(sprint.secretary, "/events/{final.int_at("id")}")
       outcomes.add((code_or_status(correction), finalists))
-      expect sprint.withdraw().status() == 200 and sprint.send_heat(1, heat_1).status() == 200
+      expect sprint.remove_next().status() == 200 and sprint.send_heat(1, heat_1).status() == 200
     }
 
     expect outcomes == Set.of([("200", "A2 B1"), ("advanced", "A1 B1")])
@@ -329,7 +329,7 @@ test "of two requests that race to advance, one is told that there's a next roun
       outcomes.add(
         (code_or_status(first), code_or_status(second), sprint.event_names(), sprint.qualified())
       )
-      expect sprint.withdraw().status() == 200
+      expect sprint.remove_next().status() == 200
     }
 
     expect outcomes == Set.of([
@@ -363,15 +363,15 @@ test "a final that's being removed is either wholly there for another request, o
         () => match rival {
           :start => sprint.secretary.post("{final}/start", "")
           :scratch => sprint.ann.delete("{final}/entries/{id_of("A1")}")
-          :removal => sprint.withdraw()
+          :removal => sprint.remove_next()
           :advance => sprint.advance("Final", 1, 0)
         },
-        () => sprint.withdraw(is_confirmed),
+        () => sprint.remove_next(is_confirmed),
       )
       rounds = sprint.event_names().size
       outcomes.add("{code_or_status(other)} {code_or_status(removal)} {rounds}")
       expect sprint.qualified() == if rounds == 2 { "A1 Q, B1 Q" } else { "" }
-      _ = (sprint.secretary.delete("{final}/start"), sprint.withdraw(is_confirmed: true))
+      _ = (sprint.secretary.delete("{final}/start"), sprint.remove_next(is_confirmed: true))
     }
 
     expect outcomes == Set.of(expected)
@@ -389,7 +389,7 @@ test "a sheet that's published as its round is removed isn't numbered again" {
       (publish, removal) = race(
         head_start,
         () => sprint.secretary.post("/events/{final.int_at("id")}/publish", ""),
-        () => sprint.withdraw(),
+        () => sprint.remove_next(),
       )
       expect removal.status() == 200
       if publish.status() == 200 { sheets += 1 }
@@ -412,11 +412,19 @@ test "a round that takes a name as another gives it up carries on from that one'
       giver = sprint.published_final(1, 0).event
       expect secretary.post("{giver}/reopen", "").int_at("revision") == at + 1
       taker = "/events/{other.advance("Taker {at}", 1, 0).int_at("id")}"
-      expect (if is_new { other.withdraw() } else { secretary.post("{taker}/reopen", "") }).status()
-        == 200
+      expect (if is_new {
+        other.remove_next()
+      } else {
+        secretary.post("{taker}/reopen", "")
+      }).status() == 200
+
       (giving, taking) = race(
         head_start,
-        () => if is_removed { sprint.withdraw() } else { secretary.put(giver, details("Giver")) },
+        () => if is_removed {
+          sprint.remove_next()
+        } else {
+          secretary.put(giver, details("Giver"))
+        },
         () => if is_new {
           other.advance("Final", 1, 0)
         } else {
@@ -426,7 +434,7 @@ test "a round that takes a name as another gives it up carries on from that one'
       expect giving.status() == 200
       expect taking.status() == 409 or taking.int_at("revision") == at + 1
       outcomes.add(code_or_status(taking))
-      expect sprint.withdraw().status() == 200 and other.withdraw().status() == 200
+      expect sprint.remove_next().status() == 200 and other.remove_next().status() == 200
     }
 
     expect outcomes == Set.of(["name_taken", if is_new { "201" } else { "200" }])
@@ -463,12 +471,12 @@ test "a call for a reserve comes wholly before another request, or wholly after 
           :scratch => final.scratch("A2")
           :start => secretary.post("{final.event}/start", "")
           :reopening => secretary.post("{final.event}/reopen", "")
-          :removal => first.withdraw(is_confirmed: true)
+          :removal => first.remove_next(is_confirmed: true)
         },
       )
       left = if first.event_names().size == 1 { "gone" } else { line_up(secretary, final.event) }
       outcomes.add("{code_or_status(call)} {code_or_status(other)}; {first.qualified()}; {left}")
-      _ = (secretary.delete("{final.event}/start"), first.withdraw(is_confirmed: true))
+      _ = (secretary.delete("{final.event}/start"), first.remove_next(is_confirmed: true))
     }
 
     expect outcomes == Set.of(expected)

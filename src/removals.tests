@@ -30,7 +30,7 @@ test "the secretary is asked before a removal forgets who scratched" {
     expect final.scratch("A6").status() == 204
     sheet = anonymous().get("{final.event}/sheet").body
 
-    refusal = first.withdraw()
+    refusal = first.remove_next()
     expect is_conflict(refusal, "has_scratches")
     expect refusal.json_at("scratched")
       == `[{"athlete_id":1,"athlete":"A6"},{"athlete_id":10,"athlete":"B2"}]`
@@ -38,7 +38,7 @@ test "the secretary is asked before a removal forgets who scratched" {
     expect first.qualified() == "A1 Q, A2 Q, A3 q, A4 q, A5 q, A6 q, B1 Q, B2 Q"
 
     expect first.bo.delete("{first.event}/advance?confirm=true").status() == 403
-    expect first.withdraw(is_confirmed: true).status() == 200
+    expect first.remove_next(is_confirmed: true).status() == 200
     again = first.next("Final")
     expect line_up(first.secretary, again.event) == "A1 A2 A3 A4 A5 B1 B2"
     expect again.revision() == 4 and anonymous().get("{again.event}/sheet").status() == 404
@@ -53,12 +53,12 @@ test "a started round can't be removed by confirming, and a reopened one still h
     expect final.scratch("B2").status() == 204
     expect secretary.post("{final.event}/start", "").status() == 200
     for is_confirmed in [false, true] {
-      expect is_conflict(first.withdraw(is_confirmed), "started")
+      expect is_conflict(first.remove_next(is_confirmed), "started")
     }
 
     expect secretary.delete("{final.event}/start").status() == 200
     expect secretary.post("{final.event}/reopen", "").status() == 200
-    refusal = first.withdraw()
+    refusal = first.remove_next()
     expect is_conflict(refusal, "has_scratches")
     expect refusal.json_at("scratched") == `[{"athlete_id":10,"athlete":"B2"}]`
   })
@@ -74,7 +74,7 @@ test "whoever scratched is listed under their name on the earlier sheet" {
 
     expect first.bo.put("/athletes/{id_of("B2")}", named("Ivy Stone")).status() == 200
     expect final.scratch("B2").status() == 204
-    refusal = first.withdraw()
+    refusal = first.remove_next()
     expect is_conflict(refusal, "has_scratches")
     expect refusal.json_at("scratched") == `[{"athlete_id":10,"athlete":"Zoe Budd"}]`
   })
@@ -131,12 +131,13 @@ test "a round that's made again carries on from the last revision of its name, i
   with_server(() => {
     first = Sprint.finished()
     _ = first.published_final()
-    expect first.withdraw().status() == 200
-    expect first.advance("Final", 2, 3).int_at("revision") == 1 and first.withdraw().status() == 200
+    expect first.remove_next().status() == 200
+    expect first.advance("Final", 2, 3).int_at("revision") == 1
+      and first.remove_next().status() == 200
     kill()
     start([])
 
-    expect first.next("Final").publish() == 2 and first.withdraw().status() == 200
+    expect first.next("Final").publish() == 2 and first.remove_next().status() == 200
     expect first.next("A Final").publish() == 1
     expect first.run_alone(add_event(first.secretary)).next("Final").publish() == 1
   })
@@ -153,9 +154,9 @@ test "a round carries on from its last revision, even if the round before it was
       expect semi.send_heat(1, results).status() == 200
       expect semi.next("Final").publish() == revision
 
-      expect semi.withdraw().status() == 200 and semi.clear_heat(1).status() == 200
+      expect semi.remove_next().status() == 200 and semi.clear_heat(1).status() == 200
       expect semi.secretary.delete("{semi.event}/start").status() == 200
-      expect first.withdraw().status() == 200
+      expect first.remove_next().status() == 200
     }
   })
 }
@@ -170,7 +171,7 @@ fn Sprint.rename(self, name: Str) {
 test "a round that's made again under a mistyped name carries on once that's put right" {
   with_server(() => {
     first = Sprint.finished()
-    expect first.next("Final").publish() == 1 and first.withdraw().status() == 200
+    expect first.next("Final").publish() == 1 and first.remove_next().status() == 200
     again = first.next("Fnial")
     again.rename("Final")
     expect again.publish() == 2
@@ -182,8 +183,8 @@ test "a round that's renamed before it's removed leaves a last revision under ea
     first = Sprint.finished()
     final = first.published_final()
     final.rename("Old Final")
-    expect final.publish() == 2 and first.withdraw().status() == 200
-    expect first.next("Final").publish() == 2 and first.withdraw().status() == 200
+    expect final.publish() == 2 and first.remove_next().status() == 200
+    expect first.next("Final").publish() == 2 and first.remove_next().status() == 200
     expect first.next("Old Final").publish() == 3
   })
 }
@@ -191,7 +192,7 @@ test "a round that's renamed before it's removed leaves a last revision under ea
 test "a first round neither carries on from a name's revisions, nor leaves any" {
   with_server(() => {
     first = Sprint.finished()
-    expect first.next("Final").publish() == 1 and first.withdraw().status() == 200
+    expect first.next("Final").publish() == 1 and first.remove_next().status() == 200
     added = Sprint { ..copy first, event: add_to_meet(first.secretary, "Final") }
     expect added.revision() == 0
     expect added.ann.put("{added.event}/entries/{id_of("A1")}", mark("11.00")).status() == 204
@@ -220,7 +221,7 @@ test "a refused rename leaves no revision behind, and a change of lanes goes wit
     expect secretary.post("{final.event}/seed", "").status() == 200
     expect final.publish() == 2 and line_up(secretary, final.event) == "A1 A4 A5 | A2 A3 B1 B2"
 
-    expect first.withdraw().status() == 200
+    expect first.remove_next().status() == 200
     again = first.advance("A Final", 2, 3)
     expect again.int_at("lanes") == 8 and again.int_at("revision") == 0
   })

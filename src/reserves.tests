@@ -134,7 +134,7 @@ test "removing a round removes its reserves" {
     first = Sprint.finished()
     removed = first.published_final()
     expect removed.scratch("B2").status() == 204 and removed.call_up().status() == 200
-    expect first.withdraw(is_confirmed: true).status() == 200 and first.qualified() == ""
+    expect first.remove_next(is_confirmed: true).status() == 200 and first.qualified() == ""
     expect removed.call_up().status() == 404
 
     final = first.published_final()

@@ -33,7 +33,7 @@ test "no two sheets of a meet's later rounds have the same name and revision" {
         2 => _ = secretary.delete("{final}/entries/{id_of("A{rng.between(2, 5)}")}")
         3 | 4 => _ = (secretary.post("{final}/reopen", ""), secretary.put(final, details(name)))
         else => {
-          expect firsts[at].withdraw(is_confirmed: true).status() == 200
+          expect firsts[at].remove_next(is_confirmed: true).status() == 200
           finals[at] = none
           continue
         }

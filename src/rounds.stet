@@ -2,7 +2,7 @@
 // on plain values.
 import error
 import ./actors { Actor }
-import ./field { Entry, Event, Field, Qualifier, keeps_lanes, names_in }
+import ./field { Entry, EventState, Field, Qualifier, keeps_lanes, names_in }
 import ./finishes { Finish }
 import ./qualifying { Finisher, Rule }
 
@@ -37,7 +37,7 @@ pub fn Rounds.advance(edit self, actor: Actor, rule: Rule, luck: u64) {
   }
 
   claim if succeeds {
-    @later.event == Event { ..(old @later).event, status: :seeded }
+    @later.event == EventState { ..(old @later).event, status: :seeded }
   }
 
   claim if succeeds {
@@ -184,7 +184,7 @@ pub fn Rounds.call_up(edit self, actor: Actor, prefer: [Int], luck: u64) {
 pub data Scratches { athlete_ids: List<Int> }
 
 // Undoes `advance`, which leaves the later round empty, so that its row can be deleted.
-pub fn Rounds.withdraw(edit self, actor: Actor) {
+pub fn Rounds.remove_later(edit self, actor: Actor) {
   claim succeeds
     == (actor is :secretary(has_confirmed)
       and (old @later).event.status != :started

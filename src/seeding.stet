@@ -224,14 +224,14 @@ fn draw_lanes(
   proved require ranked.size <= heat_count * lane_count
   spec has_no_clash = ranked.all_distinct(entrant => entrant.athlete_id) and shares_no_lane(earlier)
   claim result.size == heat_count and every drawn in result { lanes.is_draw(drawn, lane_count) }
-  claim if has_no_clash { keeps_lanes(result, ranked, lane_count, earlier) }
+  claim if has_no_clash { draws_keep_lanes(result, ranked, lane_count, earlier) }
 
   var draws = List<List<Int>>()
   for _ in 0..heat_count { draws.push(lanes.draw(lane_count, edit rng)) }
 
   for at, entrant in ranked {
     invariant draws.size == heat_count and every drawn in draws { lanes.is_draw(drawn, lane_count) }
-    invariant if has_no_clash { keeps_lanes(draws, ranked[..at], lane_count, earlier) }
+    invariant if has_no_clash { draws_keep_lanes(draws, ranked[..at], lane_count, earlier) }
 
     heat = heats.heat_of(at, heat_count)
     if earlier.get(entrant.athlete_id) is some(before) and before.heat == heat {
@@ -242,7 +242,7 @@ fn draw_lanes(
   draws
 }
 
-spec fn keeps_lanes(
+spec fn draws_keep_lanes(
   draws: [List<Int>],
   ranked: [Entrant],
   lane_count: LaneCount,

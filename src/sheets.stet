@@ -32,7 +32,7 @@ fn explain_missing_results(_: http.Request, failure: error.Error) -> Response {
   explain_missing(failure, "No results are in here at the moment.")
 }
 
-// A spectator may follow a link to a page that has since been withdrawn.
+// A spectator may follow a link to a page that has since been taken down.
 fn explain_missing(failure: error.Error, explanation: Str) -> Response {
   if failure.status != 404 { fail failure }
   respond(

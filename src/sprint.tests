@@ -84,7 +84,7 @@ pub fn Sprint.advance(self, name: Str, by_place: Int, by_time: Int, prefer: [Str
   @secretary.post("{@event}/advance", next_round(name, by_place, by_time, prefer))
 }
 
-pub fn Sprint.withdraw(self, is_confirmed: Bool = false) -> Reply {
+pub fn Sprint.remove_next(self, is_confirmed: Bool = false) -> Reply {
   @secretary.delete("{@event}/advance{confirming(is_confirmed)}")
 }
 

@@ -9,7 +9,7 @@ pub fn Field.correct_name(edit self, actor: Actor, athlete_id: Int, name: Str) {
     @places.get(athlete_id) is some(place) and place.name == name
   }
 
-  claim @event == Event { ..old @event, revision: @event.revision }
+  claim @event == EventState { ..old @event, revision: @event.revision }
   claim @entries == old @entries
 
   claim every other: Int {
@@ -27,7 +27,8 @@ pub fn Field.correct_name(edit self, actor: Actor, athlete_id: Int, name: Str) {
 pub fn Field.set_details(edit self, actor: Actor, name: Str, lane_count: LaneCount) {
   claim succeeds == (actor is :secretary(_) and old @event.status == :open)
   claim if succeeds {
-    @event.name == name and @event == Event { ..old @event, name: @event.name, lanes: lane_count }
+    @event.name == name
+      and @event == EventState { ..old @event, name: @event.name, lanes: lane_count }
   }
 
   claim @entries == old @entries

@@ -1,7 +1,7 @@
 // Who is in an event: entries, scratches and reserves.
 part of field
 
-const max_per_club = 200
+const max_entries_per_club = 200
 
 pub spec fn Field.entries_for(self, club_id: Int) -> Int {
   @entries.values().count(entry => entry.club_id == club_id)
@@ -37,8 +37,11 @@ pub fn Field.enter(edit self, actor: Actor, athlete_id: Int, mark: Mark) {
   @check_open()
   if @entries.get(athlete_id) is some(entry) {
     if entry.club_id != club_id { fail error.not_found() }
-  } else if @entries.count((_, entry) => entry.club_id == club_id) >= max_per_club {
-    fail error.conflict("A club can have {max_per_club} entries in an event.", code: "club_full")
+  } else if @entries.count((_, entry) => entry.club_id == club_id) >= max_entries_per_club {
+    fail error.conflict(
+      "A club can have {max_entries_per_club} entries in an event.",
+      code: "club_full",
+    )
   }
 
   @entries[athlete_id] = Entry { club_id, mark }
@@ -54,7 +57,7 @@ pub fn Field.scratch(edit self, actor: Actor, athlete_id: Int, luck: u64) {
       and (actor is :secretary(_) or actor == :coach(entry.club_id)))
 
   claim if succeeds { not @entries.has(athlete_id) }
-  claim @event == Event { ..old @event, revision: @event.revision }
+  claim @event == EventState { ..old @event, revision: @event.revision }
 
   claim every other: Int {
     other == athlete_id or @entries.get(other) == (old @entries).get(other)
@@ -76,7 +79,7 @@ pub fn Field.scratch(edit self, actor: Actor, athlete_id: Int, luck: u64) {
 pub fn Field.add_reserve(edit self, athlete_id: Int, entry: Entry, name: Str, luck: u64) {
   claim succeeds == (old @event.status == :published)
   claim if succeeds {
-    @event == Event { ..old @event, revision: old @event.revision + 1 }
+    @event == EventState { ..old @event, revision: old @event.revision + 1 }
   }
 
   claim if succeeds {

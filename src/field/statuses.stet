@@ -8,7 +8,7 @@ const max_seeded = 1000
 pub fn Field.seed(edit self, actor: Actor, names: Map<Int, Text>, luck: u64) {
   claim succeeds
     == (actor is :secretary(_) and old @event.status == :open and 1 <= (old @entries).size <= 1000)
-  claim if succeeds { @event == Event { ..old @event, status: :seeded } }
+  claim if succeeds { @event == EventState { ..old @event, status: :seeded } }
   claim @entries == old @entries
   claim if succeeds {
     every id, place in @places { names.get(id) == some(place.name) }
@@ -37,7 +37,7 @@ pub fn Field.publish(edit self, actor: Actor) {
   claim if succeeds {
     @event
       == if old @event.status == :seeded {
-        Event { ..old @event, status: :published, revision: @event.revision }
+        EventState { ..old @event, status: :published, revision: @event.revision }
       } else {
         old @event
       }
@@ -57,7 +57,7 @@ pub fn Field.publish(edit self, actor: Actor) {
 // Freezes the heats and lanes, as the first heat goes off.
 pub fn Field.start(edit self, actor: Actor) {
   claim succeeds == (actor is :secretary(_) and (old @event.status) is :published | :started)
-  claim if succeeds { @event == Event { ..old @event, status: :started } }
+  claim if succeeds { @event == EventState { ..old @event, status: :started } }
   claim @entries == old @entries and @places == old @places
 
   actor.check_secretary()
@@ -70,7 +70,7 @@ pub fn Field.undo_start(edit self, actor: Actor) {
   claim if succeeds {
     @event
       == if old @event.status == :started {
-        Event { ..old @event, status: :published }
+        EventState { ..old @event, status: :published }
       } else {
         old @event
       }
@@ -86,11 +86,11 @@ pub fn Field.undo_start(edit self, actor: Actor) {
   if @event.status == :started { @event.status = :published }
 }
 
-// Takes entries again, and withdraws the heats and their sheet.
+// Takes entries again, and discards the heats and their sheet.
 pub fn Field.reopen(edit self, actor: Actor) {
   claim succeeds == (actor is :secretary(_) and old @event.status != :started)
   claim if succeeds {
-    @event == Event { ..old @event, status: :open } and @places.is_empty()
+    @event == EventState { ..old @event, status: :open } and @places.is_empty()
   }
 
   claim @entries == old @entries
