@@ -1,8 +1,10 @@
 // Advancing to a next round, on the real server.
 import keys { FakeKeys }
 import server/scenarios { anonymous }
-import ./scenes { expect_sheet_to_match, heats_of, line_up, mark, named, with_server }
-import ./sprint { Sprint, heat_1, heat_2, id_of, is_conflict, next_round, results_page }
+import ./scenes {
+  expect_sheet_to_match, heats_of, is_conflict, line_up, mark, named, take_steps, with_server,
+}
+import ./sprint { Sprint, heat_1, heat_2, id_of, next_round, results_page }
 
 with scenarios
 with Keys, KeyChecks = FakeKeys.with_keys([("DATABASE_URL", "".bytes)])
@@ -72,7 +74,7 @@ test "a refused advance leaves no event and no qualifiers" {
 
     // An event that isn't started has no results, even if it has no heats to wait for.
     for step in ["publish", "reopen"] {
-      _ = secretary.post("{semis}/{step}", "")
+      take_steps(secretary, semis, [step])
       expect is_conflict(
         secretary.post("{semis}/advance", next_round("F", 2, 3)),
         "results_missing",
@@ -128,7 +130,7 @@ test "a later round has only its qualifiers, under the names on the earlier shee
     expect sprint.qualified() == "A2 Q, A3 q, A4 q, A5 q, B1 Q, B2 Q, Zoe Budd Q"
 
     for step in ["publish", "reopen", "seed"] {
-      expect secretary.post("/events/2/{step}", "").status() == 200
+      take_steps(secretary, "/events/2", [step])
       for (coach, name) in [(bo, "A6"), (bo, "B2"), (ann, "A1")] {
         expect is_conflict(
           coach.put("/events/2/entries/{id_of(name)}", mark("9.00")),
@@ -144,7 +146,7 @@ test "a later round has only its qualifiers, under the names on the earlier shee
     _ = secretary.put("/events/2/names/{id_of("A3")}", named("Yan"))
     expect ann.delete("/events/2/entries/{id_of("B1")}").status() == 204
     expect line_up(secretary, "/events/2") == "Zoe Budd A2 Yan A4 A5"
-    for step in ["reopen", "seed"] { _ = secretary.post("/events/2/{step}", "") }
+    take_steps(secretary, "/events/2", ["reopen", "seed"])
     expect line_up(secretary, "/events/2") == "Zoe Budd Mia A3 A4 A5"
   })
 }
@@ -157,7 +159,7 @@ test "a later round is advanced by its own results" {
       event: "/events/{first.advance("Semi-finals", 5, 0).int_at("id")}",
     }
 
-    for step in ["publish", "start"] { _ = semis.secretary.post("{semis.event}/{step}", "") }
+    take_steps(semis.secretary, semis.event, ["publish", "start"])
     expect semis.send_heat(1, "B4 10.70, A1 10.90, A4 10.95, A5 11.05, B3 11.15").status() == 200
     expect semis.send_heat(2, "A3 10.80, B2 11.25, A2 11.35, B1 11.55").status() == 200
 
@@ -181,7 +183,7 @@ test "after a protest, the final is removed, and the corrected results give anot
     corrected = heat_1.replace("11.10", "DQ")
     expect sprint.advance("Final", 2, 3).status() == 201
     expect sprint.ann.delete("/events/2/entries/{id_of("A1")}").status() == 204
-    for step in ["publish", "start"] { _ = secretary.post("/events/2/{step}", "") }
+    take_steps(secretary, "/events/2", ["publish", "start"])
     expect is_conflict(sprint.send_heat(1, corrected), "advanced")
     expect is_conflict(sprint.remove_next(), "started")
     expect sprint.qualified() == "A1 Q, A2 Q, A3 q, A4 q, A5 q, B1 Q, B2 Q"
@@ -215,11 +217,11 @@ test "a round that everyone has scratched from still counts, until it's removed"
     first = Sprint.finished()
     final = Sprint { ..copy first, event: "/events/{first.advance("Final", 0, 1).int_at("id")}" }
     expect final.ann.delete("{final.event}/entries/{id_of("A1")}").status() == 204
-    for step in ["publish", "start"] { _ = final.secretary.post("{final.event}/{step}", "") }
+    take_steps(final.secretary, final.event, ["publish", "start"])
     expect is_conflict(final.advance("Run-off", 1, 1), "no_qualifiers")
 
     _ = final.secretary.delete("{final.event}/start")
-    _ = final.secretary.post("{final.event}/reopen", "")
+    take_steps(final.secretary, final.event, ["reopen"])
     expect is_conflict(first.advance("Final B", 0, 1), "advanced") and first.qualified() == "A1 q"
     expect first.remove_next(is_confirmed: true).status() == 200
       and first.event_names() == ["100 m"]

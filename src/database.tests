@@ -7,7 +7,8 @@ import server/test_db
 import ./database
 import ./main
 import ./scenes {
-  expect_sheet_to_match, line_up, named, new_coach, signed_in, test_settings, with_rows,
+  expect_sheet_to_match, is_conflict, line_up, named, new_coach, signed_in, test_settings,
+  with_rows,
 }
 import ./sprint { next_round }
 
@@ -116,7 +117,7 @@ test "a round from before there were reserves has a place for each of its scratc
     () => {
       secretary = signed_in("secretary")
       expect secretary.post("/events/2/reserve", "\{}").int_at("revision") == 3
-      expect secretary.post("/events/2/reserve", "\{}").text_at("code") == "no_vacancy"
+      expect is_conflict(secretary.post("/events/2/reserve", "\{}"), "no_vacancy")
       expect line_up(secretary, "/events/2") == "Zoe Yan"
     },
   )

@@ -3,10 +3,10 @@ import keys { FakeKeys }
 import sql
 import server/scenarios { Reply, TestClient }
 import ./scenes {
-  add_coach, add_event, confirming, enter, heats_of, line_up, mark, named, signed_in, with_rows,
-  with_server,
+  add_coach, add_event, confirming, enter, heats_of, is_conflict, line_up, mark, named, path_of,
+  results_of, signed_in, take_steps, with_rows, with_server,
 }
-import ./sprint { Sprint, heat_1, is_conflict, next_round }
+import ./sprint { Sprint, heat_1, next_round }
 
 with scenarios
 with Keys, KeyChecks = FakeKeys.with_keys([("DATABASE_URL", "".bytes)])
@@ -89,7 +89,7 @@ test "a confirmed mark doesn't hold up a scratch, but is asked about again after
     expect is_conflict(try_seeding(secretary, event), "seeded")
     expect ann.delete(entries[3]).status() == 204 and line_up(secretary, event) == "A B C"
 
-    expect secretary.post("{event}/reopen", "").status() == 200
+    take_steps(secretary, event, ["reopen"])
     expect listed(try_seeding(secretary, event), "odd_marks", "mark") == "2.45"
   })
 }
@@ -99,7 +99,7 @@ test "a later round isn't checked for odd marks" {
     sprint = Sprint.finished()
     expect sprint.send_heat(1, heat_1.replace("11.00", "1.10")).status() == 200
     final = sprint.published_final().event
-    expect sprint.secretary.post("{final}/reopen", "").status() == 200
+    take_steps(sprint.secretary, final, ["reopen"])
     expect try_seeding(sprint.secretary, final).status() == 200
   })
 }
@@ -134,11 +134,11 @@ test "clubmates who really share a name are confirmed once, and go on to a final
     expect line_up(secretary, event) == "Zoe Budd Zoe Budd Zoe Budd"
     expect bo.delete(rival).status() == 204
 
-    for step in ["publish", "start"] { expect secretary.post("{event}/{step}", "").status() == 200 }
-    results = `{"results":[{"athlete_id":1,"result":"58.00"},{"athlete_id":2,"result":"58.10"}]}`
+    take_steps(secretary, event, ["publish", "start"])
+    results = results_of([(1, "58.00"), (2, "58.10")])
     expect secretary.put("{event}/results/1", results).status() == 200
-    final = "/events/{secretary.post("{event}/advance", next_round("Final", 2, 3)).int_at("id")}"
-    for step in ["reopen", "seed"] { expect secretary.post("{final}/{step}", "").status() == 200 }
+    final = path_of(secretary.post("{event}/advance", next_round("Final", 2, 3)))
+    take_steps(secretary, final, ["reopen", "seed"])
     expect line_up(secretary, final) == "Zoe Budd Zoe Budd"
   })
 }

@@ -3,10 +3,11 @@ import keys { FakeKeys }
 import sql
 import tasks
 import server/access_test { Customer }
-import server/scenarios { Reply, TestClient, anonymous, as_user, kill, start }
+import server/scenarios { TestClient, anonymous, as_user, kill, start }
 import ./scenes {
-  ShownHeat, add_coach, add_event, enter, enter_field, expect_sheet_to_match, heats_of, line_up,
-  log_in, mark, named, new_coach, password_of, signed_in, with_rows, with_server,
+  ShownHeat, add_coach, add_event, add_to_meet, details, enter, enter_field, expect_sheet_to_match,
+  heats_of, is_conflict, line_up, log_in, mark, named, new_coach, password_of, signed_in,
+  take_steps, with_rows, with_server,
 }
 
 with scenarios
@@ -73,21 +74,17 @@ test "only the secretary manages clubs and coaches" {
   })
 }
 
-fn is_name_taken(reply: Reply) -> Bool {
-  reply.status() == 409 and reply.text_at("code") == "name_taken"
-}
-
 test "a club or a coach needs a name of their own" {
   with_server(() => {
     secretary = signed_in("secretary")
     _ = add_coach(secretary, "ann")
-    expect is_name_taken(secretary.post("/clubs", named("ann's club")))
+    expect is_conflict(secretary.post("/clubs", named("ann's club")), "name_taken")
     for name in ["", " Harriers", "a\nb"] {
       expect secretary.post("/clubs", named(name)).status() == 400
     }
 
     for name in ["ann", "secretary"] {
-      expect is_name_taken(secretary.post("/coaches", new_coach(name, 1)))
+      expect is_conflict(secretary.post("/coaches", new_coach(name, 1)), "name_taken")
     }
 
     for name in ["", "Bo", "..", "key:1"] {
@@ -142,10 +139,10 @@ test "the secretary adds meets and events, and coaches see them" {
 
     expect ann.post("/meets", `{"name":"Ann's Open","day":"2027-03-06"}`).status() == 403
     expect ann.post("/meets/1/events", named("400 m")).status() == 403
-    expect is_name_taken(secretary.post("/meets/1/events", named("100 m")))
+    expect is_conflict(secretary.post("/meets/1/events", named("100 m")), "name_taken")
     expect secretary.post("/meets/2/events", named("100 m")).status() == 404
-    expect secretary.post("/meets/1/events", `{"name":"400 m","lanes":0}`).status() == 400
-    expect secretary.post("/meets/1/events", `{"name":"400 m","lanes":21}`).status() == 400
+    expect secretary.post("/meets/1/events", details("400 m", 0)).status() == 400
+    expect secretary.post("/meets/1/events", details("400 m", 21)).status() == 400
   })
 }
 
@@ -194,7 +191,7 @@ test "seeding deals the field into heats, with the fastest in the centre" {
   with_server(() => {
     secretary = signed_in("secretary")
     (ann, event) = (add_coach(secretary, "ann"), add_event(secretary, 4))
-    expect secretary.post("{event}/seed", "").text_at("code") == "no_entries"
+    expect is_conflict(secretary.post("{event}/seed", ""), "no_entries")
     _ = enter_field(ann, event, 10)
     expect ann.post("{event}/seed", "").status() == 403 and heats_of(secretary, event).is_empty()
 
@@ -215,12 +212,12 @@ test "seeding closes the entries, and isn't drawn again by a second request" {
     (ann, event) = (add_coach(secretary, "ann"), add_event(secretary))
     entries = enter_field(ann, event, 3)
     late = ann.post("/athletes", named("Late")).int_at("id")
-    _ = secretary.post("{event}/seed", "")
+    take_steps(secretary, event, ["seed"])
     before = secretary.get("{event}/heats").body
 
-    expect ann.put("{event}/entries/{late}", mark("50.00")).text_at("code") == "seeded"
-    expect ann.put(entries[2], mark("50.00")).text_at("code") == "seeded"
-    expect secretary.post("{event}/seed", "").text_at("code") == "seeded"
+    expect is_conflict(ann.put("{event}/entries/{late}", mark("50.00")), "seeded")
+    expect is_conflict(ann.put(entries[2], mark("50.00")), "seeded")
+    expect is_conflict(secretary.post("{event}/seed", ""), "seeded")
     expect secretary.get("{event}/heats").body == before
   })
 }
@@ -232,7 +229,7 @@ test "clubmates with identical marks are put in different heats" {
       (add_coach(secretary, "ann"), add_coach(secretary, "bo"), add_event(secretary, 2))
     _ = (enter(ann, event, "A", "11.00"), enter(bo, event, "B", "11.10"))
     _ = (enter(bo, event, "C", "11.2"), enter(ann, event, "D", "11.20"))
-    _ = secretary.post("{event}/seed", "")
+    take_steps(secretary, event, ["seed"])
     expect line_up(secretary, event) == "A C | B D"
   })
 }
@@ -253,7 +250,7 @@ test "a field with no times has no clubmates in a heat, even after a scratch" {
       for _ in 0..6 { entries.push(enter(coach, event, "{name}'s athlete", "NT")) }
     }
 
-    _ = secretary.post("{event}/seed?confirm=true", "")
+    expect secretary.post("{event}/seed?confirm=true", "").status() == 200
     expect names_in_each_heat(secretary, event) == [5, 5, 5, 5, 5, 5]
     expect secretary.delete(entries[0]).status() == 204
     expect names_in_each_heat(secretary, event) == [5, 5, 5, 5, 5, 4]
@@ -266,8 +263,8 @@ test "a late scratch reseeds the event, down to its last athlete" {
     secretary = signed_in("secretary")
     (ann, event) = (add_coach(secretary, "ann"), add_event(secretary, 2))
     entries = enter_field(ann, event, 5)
-    _ = secretary.post("{event}/seed", "")
-    if is_published { _ = secretary.post("{event}/publish", "") }
+    take_steps(secretary, event, ["seed"])
+    if is_published { take_steps(secretary, event, ["publish"]) }
     expect line_up(secretary, event) == "A | B E | C D"
 
     for (at, left) in [(1, "A E | C D"), (0, "C | D E"), (4, "C D"), (2, "D"), (3, "")] {
@@ -302,12 +299,12 @@ test "the same field is drawn afresh at each seeding, and after a restart" {
         start([])
       }
 
-      expect secretary.post("/events/1/seed", "").status() == 200
+      take_steps(secretary, "/events/1", ["seed"])
       draws.push(heats_of(secretary, "/events/1"))
       expect ann.delete("/events/1/entries/40").status() == 204
       draws.push(heats_of(secretary, "/events/1"))
 
-      expect secretary.post("/events/1/reopen", "").status() == 200
+      take_steps(secretary, "/events/1", ["reopen"])
       expect ann.put("/events/1/entries/40", mark("80.00")).status() == 204
     }
 
@@ -355,10 +352,10 @@ test "nothing is public until the secretary publishes it" {
   with_server(() => {
     secretary = signed_in("secretary")
     (ann, event) = (add_coach(secretary, "ann"), add_event(secretary))
-    _ = secretary.post("/meets/1/events", named("Long Hurdles"))
+    _ = add_to_meet(secretary, "Long Hurdles")
     _ = enter(ann, event, "Zoe", "12.40")
-    expect secretary.post("{event}/publish", "").text_at("code") == "not_seeded"
-    _ = secretary.post("{event}/seed", "")
+    expect is_conflict(secretary.post("{event}/publish", ""), "not_seeded")
+    take_steps(secretary, event, ["seed"])
     expect ann.post("{event}/publish", "").status() == 403
 
     for visitor in [anonymous(), ann] {
@@ -380,7 +377,7 @@ test "a published sheet follows a late scratch" {
     secretary = signed_in("secretary")
     (ann, event) = (add_coach(secretary, "ann"), add_event(secretary))
     entries = enter_field(ann, event, 9)
-    _ = (secretary.post("{event}/seed", ""), secretary.post("{event}/publish", ""))
+    take_steps(secretary, event, ["seed", "publish"])
     expect anonymous().get("{event}/sheet").contains("9 athletes in 2 heats · Revision 1")
     expect_sheet_to_match(secretary, event)
 
@@ -396,7 +393,7 @@ test "a name can't put markup on a sheet" {
     secretary = signed_in("secretary")
     (ann, event) = (add_coach(secretary, "ann"), add_event(secretary))
     _ = enter(ann, event, "<script>alert(1)</script>", "NT")
-    _ = (secretary.post("{event}/seed", ""), secretary.post("{event}/publish", ""))
+    take_steps(secretary, event, ["seed", "publish"])
     sheet = anonymous().get("{event}/sheet").body
     expect sheet.contains("&lt;script&gt;") and not sheet.contains("<script>")
   })
@@ -410,7 +407,7 @@ test "a started event keeps its sheet, until the start is undone" {
     (ann, bo, event) =
       (add_coach(secretary, "ann"), add_coach(secretary, "bo"), add_event(secretary))
     entry = enter_field(ann, event, 3)[0]
-    _ = (secretary.post("{event}/seed", ""), secretary.post("{event}/publish", ""))
+    take_steps(secretary, event, ["seed", "publish"])
     pages: List<Text> = ["/", "/meets/1/sheets", "{event}/sheet"]
     printed = pages.map(path => anonymous().get(path).body)
 
@@ -425,7 +422,7 @@ test "a started event keeps its sheet, until the start is undone" {
       secretary.delete(entry),
       secretary.post("{event}/reopen", ""),
     ] {
-      expect refusal.status() == 409 and refusal.text_at("code") == "started"
+      expect is_conflict(refusal, "started")
     }
 
     expect bo.delete(entry).status() == 404 and ann.delete("{event}/start").status() == 403
@@ -437,9 +434,9 @@ test "a started event keeps its sheet, until the start is undone" {
     expect anonymous().get("{event}/sheet").contains("Revision 2")
 
     for (step, status) in [("reopen", "open"), ("seed", "seeded")] {
-      _ = secretary.post("{event}/{step}", "")
+      take_steps(secretary, event, [step])
       refusal = secretary.post("{event}/start", "")
-      expect refusal.status() == 409 and refusal.text_at("code") == "not_published"
+      expect is_conflict(refusal, "not_published")
       expect secretary.delete("{event}/start").text_at("status") == status
     }
   })
@@ -450,11 +447,11 @@ test "a started event's names can be put right, and other changes are refused as
     secretary = signed_in("secretary")
     (ann, event) = (add_coach(secretary, "ann"), add_event(secretary))
     entry = enter(ann, event, "Zoe Bud", "58.00")
-    for step in ["seed", "publish", "start"] { _ = secretary.post("{event}/{step}", "") }
+    take_steps(secretary, event, ["seed", "publish", "start"])
 
-    expect ann.put(entry, mark("50.00")).text_at("code") == "seeded"
-    expect secretary.post("{event}/seed", "").text_at("code") == "seeded"
-    expect secretary.put(event, `{"name":"400 m","lanes":8}`).text_at("code") == "seeded"
+    expect is_conflict(ann.put(entry, mark("50.00")), "seeded")
+    expect is_conflict(secretary.post("{event}/seed", ""), "seeded")
+    expect is_conflict(secretary.put(event, details("400 m", 8)), "seeded")
     expect secretary.delete("{event}/entries/99").status() == 404
 
     corrected = secretary.put("{event}/names/1", named("Zoe Budd"))
@@ -470,7 +467,7 @@ test "reopening takes the sheet down, and lets a missed entry in" {
     secretary = signed_in("secretary")
     (ann, event) = (add_coach(secretary, "ann"), add_event(secretary))
     _ = enter_field(ann, event, 3)
-    _ = (secretary.post("{event}/seed", ""), secretary.post("{event}/publish", ""))
+    take_steps(secretary, event, ["seed", "publish"])
     expect ann.post("{event}/reopen", "").status() == 403
     expect secretary.post("{event}/reopen", "").text_at("status") == "open"
     expect anonymous().get("{event}/sheet").status() == 404
@@ -494,15 +491,15 @@ test "an event's name and lanes can be changed until it's seeded" {
   with_server(() => {
     secretary = signed_in("secretary")
     (ann, event) = (add_coach(secretary, "ann"), add_event(secretary))
-    _ = secretary.post("/meets/1/events", named("200 m"))
+    _ = add_to_meet(secretary, "200 m")
     _ = enter_field(ann, event, 3)
-    expect ann.put(event, `{"name":"400 m","lanes":2}`).status() == 403
-    expect secretary.put(event, `{"name":"200 m","lanes":2}`).status() == 409
-    expect secretary.put(event, `{"name":"400 m","lanes":2}`).text_at("name") == "400 m"
+    expect ann.put(event, details("400 m", 2)).status() == 403
+    expect secretary.put(event, details("200 m", 2)).status() == 409
+    expect secretary.put(event, details("400 m", 2)).text_at("name") == "400 m"
 
-    _ = secretary.post("{event}/seed", "")
+    take_steps(secretary, event, ["seed"])
     expect line_up(secretary, event) == "A | B C"
-    expect secretary.put(event, `{"name":"400 m","lanes":8}`).text_at("code") == "seeded"
+    expect is_conflict(secretary.put(event, details("400 m", 8)), "seeded")
   })
 }
 
@@ -510,10 +507,10 @@ test "an event can keep its own name, but can't take another's" {
   with_server(() => {
     secretary = signed_in("secretary")
     _ = add_event(secretary)
-    second = "/events/{secretary.post("/meets/1/events", named("200 m")).int_at("id")}"
-    expect is_name_taken(secretary.put(second, `{"name":"100 m","lanes":8}`))
+    second = add_to_meet(secretary, "200 m")
+    expect is_conflict(secretary.put(second, details("100 m", 8)), "name_taken")
 
-    kept = secretary.put(second, `{"name":"200 m","lanes":6}`)
+    kept = secretary.put(second, details("200 m", 6))
     expect kept.status() == 200 and kept.int_at("lanes") == 6
   })
 }
@@ -545,7 +542,7 @@ test "scratches at the same moment are all reseeded" {
     secretary = signed_in("secretary")
     (ann, event) = (add_coach(secretary, "ann"), add_event(secretary, 2))
     entries = enter_field(ann, event, 7)
-    _ = (secretary.post("{event}/seed", ""), secretary.post("{event}/publish", ""))
+    take_steps(secretary, event, ["seed", "publish"])
 
     scratches = [(ann, 0), (secretary, 0), (ann, 2), (secretary, 5)]
     statuses = tasks.map(scratches, ((caller, at)) => caller.delete(entries[at]).status())
@@ -575,7 +572,7 @@ test "a scratch that's retried after a lost reply or a crash reseeds once" {
     secretary = signed_in("secretary")
     (ann, event) = (add_coach(secretary, "ann"), add_event(secretary, 2))
     entries = enter_field(ann, event, 4)
-    _ = (secretary.post("{event}/seed", ""), secretary.post("{event}/publish", ""))
+    take_steps(secretary, event, ["seed", "publish"])
 
     retrying = ann.with_header("idempotency-key", "k")
     _ = simulate(() => retrying.delete(entries[0]))
@@ -592,9 +589,9 @@ fn set_up_club(name: Str) -> Customer {
   secretary = signed_in("secretary")
   coach = add_coach(secretary, name)
   for athlete in ["{name} one", "{name} two"] { _ = enter(coach, "/events/1", athlete, "12.40") }
-  _ = secretary.post("/events/2/reopen", "")
+  take_steps(secretary, "/events/2", ["reopen"])
   for athlete in ["{name} three", "{name} four"] { _ = enter(coach, "/events/2", athlete, "25.10") }
-  _ = secretary.post("/events/2/seed", "")
+  take_steps(secretary, "/events/2", ["seed"])
   _ = coach.get("/athletes?after={coach.get("/athletes?limit=1").text_at("next")}")
   Customer {
     people: [coach],

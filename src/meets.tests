@@ -1,16 +1,11 @@
 // Correcting a meet, on the real server.
-import json
 import keys { FakeKeys }
 import server/scenarios { TestClient, anonymous }
-import ./scenes { named, signed_in, with_server }
+import ./scenes { add_coach, add_to_meet, enter, meet_body, signed_in, take_steps, with_server }
 import ./sprint { Sprint }
 
 with scenarios
 with Keys, KeyChecks = FakeKeys.with_keys([("DATABASE_URL", "".bytes)])
-
-fn meet_body(name: Str, day: Str) -> Text {
-  json.object().put("name", name).put("day", day).finish()
-}
 
 test "a postponed meet shows its new name and day everywhere" {
   with_server(() => {
@@ -82,12 +77,10 @@ test "at any stage, correcting a meet changes nothing but its name and day" {
     first = Sprint.finished()
     (final, secretary) = (first.published_final(), first.secretary)
     expect final.scratch("B2").status() == 204
-    for step in steps {
-      expect secretary.post("{final.event}/{step}", "").status() == 200
-    }
+    take_steps(secretary, final.event, steps)
 
     expect secretary.post("/meets", meet_body("Club Night", "2027-02-01")).int_at("id") == 2
-    _ = first.run_alone("/events/{secretary.post("/meets/2/events", named("Mile")).int_at("id")}")
+    _ = first.run_alone(add_to_meet(secretary, "Mile", meet: 2))
 
     before = everything(secretary)
     expect secretary.put("/meets/1", meet_body(name, day)).status() == 200
@@ -113,14 +106,12 @@ fn meet_order(caller: TestClient) -> Text {
 test "meets are listed by their latest day, and then by which was added last" {
   with_server(() => {
     secretary = signed_in("secretary")
-    ann = scenes.add_coach(secretary, "ann")
+    ann = add_coach(secretary, "ann")
     for (name, day) in [("X", "2027-03-06"), ("Y", "2027-03-13"), ("Z", "2027-03-06")] {
       meet = secretary.post("/meets", meet_body(name, day)).int_at("id")
-      event = "/events/{secretary.post("/meets/{meet}/events", named("100 m")).int_at("id")}"
-      _ = scenes.enter(ann, event, "Zoe", "12.40")
-      for step in ["seed", "publish"] {
-        expect secretary.post("{event}/{step}", "").status() == 200
-      }
+      event = add_to_meet(secretary, "100 m", meet)
+      _ = enter(ann, event, "Zoe", "12.40")
+      take_steps(secretary, event, ["seed", "publish"])
     }
 
     expect meet_order(ann) == "Y Z X"

@@ -5,8 +5,8 @@ import keys { FakeKeys }
 import random { Rng }
 import server/scenarios { Reply, TestClient, anonymous }
 import ./scenes {
-  ShownHeat, add_coach, add_event, confirming, enter, expect_sheet_to_match, heats_of, mark, named,
-  signed_in, with_server,
+  ShownHeat, add_coach, add_event, confirming, details, enter, expect_sheet_to_match, heats_of,
+  mark, named, outcome_of, results_of, signed_in, with_server,
 }
 import ./sprint { next_round }
 
@@ -60,7 +60,7 @@ fn send(client: TestClient, event: Str, action: Action) -> Reply {
       client.put("/athletes/{athlete}", named(spelled(athlete, spelling)))
     :correct_name(athlete, spelling) =>
       client.put("{event}/names/{athlete}", named(spelled(athlete, spelling)))
-    :set_details(name, lanes) => client.put(event, details(name, lanes))
+    :set_details(name, lanes) => client.put(event, details(event_names[name], lanes))
     :seed(is_confirmed) => client.post("{event}/seed{confirming(is_confirmed)}", "")
     :publish => client.post("{event}/publish", "")
     :start => client.post("{event}/start", "")
@@ -72,15 +72,6 @@ fn send(client: TestClient, event: Str, action: Action) -> Reply {
 // Each athlete has three spellings of their own, and the others are one name that anyone can have.
 fn spelled(athlete: Int, spelling: Int) -> Text {
   if spelling < 3 { "{athlete} {spelling}" } else { "Zoe Budd" }
-}
-
-fn details(name: Int, lanes: Int) -> Text {
-  json.object().put("name", event_names[name]).put("lanes", lanes).finish()
-}
-
-// A conflict has to say which it is, so it's known by its code, and any other reply by its status.
-fn outcome_of(reply: Reply) -> Text {
-  if reply.status() == 409 { reply.text_at("code") } else { "{reply.status()}" }
 }
 
 type Stage = open | seeded | published | started
@@ -286,7 +277,7 @@ test "the server agrees with a plain model of two events" {
     official = signed_in("secretary")
     clients = [add_coach(official, "ann"), add_coach(official, "bo"), official]
     events = [add_event(official, 2), "/events/2"]
-    expect official.post("/meets/1/events", details(1, 2)).int_at("id") == 2
+    expect official.post("/meets/1/events", details(event_names[1], 2)).int_at("id") == 2
     var names = Map<Int, Text>()
     for id in 1..=athletes {
       names[id] = spelled(id, if id <= 5 { 3 } else { 0 })
@@ -348,7 +339,6 @@ const outcomes: [Str] = ["9.90", "10.00", "1:00.00", "DQ"]  // The times are tho
 const disqualified = 3
 
 data Run { athlete: Int, outcome: Int }  // a position in `outcomes`
-data SentRun is Json { athlete_id: Int, result: Text }
 
 type Step =
   | record(heat: Int, runs: List<Run>)
@@ -432,8 +422,8 @@ fn send_step(clients: [TestClient], event: Str, number: Int, step: Step) -> Repl
   official = clients[secretary]
   match step {
     :record(heat, runs) => {
-      sent = runs.map(run => SentRun { athlete_id: run.athlete, result: outcomes[run.outcome] })
-      official.put("{event}/results/{heat}", json.object().put("results", sent).finish())
+      sent = results_of(runs.map(run => (run.athlete, outcomes[run.outcome])))
+      official.put("{event}/results/{heat}", sent)
     }
     :clear(heat) => official.delete("{event}/results/{heat}")
     :advance(by_place, by_time) =>

@@ -2,8 +2,8 @@
 import keys { FakeKeys }
 import server/scenarios { TestClient, anonymous }
 import ./scenes {
-  add_coach, add_event, enter, expect_sheet_to_match, heats_of, line_up, mark, named, signed_in,
-  with_server,
+  add_coach, add_event, enter, expect_sheet_to_match, is_conflict, line_up, mark, named, signed_in,
+  take_steps, with_server,
 }
 
 with scenarios
@@ -22,7 +22,7 @@ test "a sheet keeps the name that was seeded, until the event is seeded again" {
     (ann, event) = (add_coach(secretary, "ann"), add_event(secretary))
     _ = (enter(ann, event, "Zoe Budd", "58.00"), enter(ann, event, "Mia", "59.00"))
     yan = enter(ann, event, "Yan", "NT")
-    _ = (secretary.post("{event}/seed", ""), secretary.post("{event}/publish", ""))
+    take_steps(secretary, event, ["seed", "publish"])
 
     expect ann.put("/athletes/1", named("Ivy Stone")).status() == 200
     expect_published(secretary, event, "Zoe Budd Mia Yan", 1)
@@ -33,7 +33,7 @@ test "a sheet keeps the name that was seeded, until the event is seeded again" {
     expect ann.delete(yan).status() == 204
     expect_published(secretary, event, "Zoe Budd Mia", 2)
 
-    for step in ["reopen", "seed", "publish"] { _ = secretary.post("{event}/{step}", "") }
+    take_steps(secretary, event, ["reopen", "seed", "publish"])
     expect_published(secretary, event, "Ivy Stone Mia", 3)
   })
 }
@@ -44,9 +44,7 @@ test "the secretary puts a name right in one event, and moves nobody" {
     (ann, first, second) = (add_coach(secretary, "ann"), add_event(secretary), add_event(secretary))
     _ = (enter(ann, first, "Zoe Bud", "58.00"), enter(ann, first, "Mia", "59.00"))
     expect ann.put("{second}/entries/1", mark("25.00")).status() == 204
-    for event in [first, second] {
-      _ = (secretary.post("{event}/seed", ""), secretary.post("{event}/publish", ""))
-    }
+    for event in [first, second] { take_steps(secretary, event, ["seed", "publish"]) }
 
     drawn = secretary.get("{first}/heats").json_at("heats")
     for _ in 0..2 {
@@ -67,7 +65,7 @@ test "the secretary puts a name right in one event, and moves nobody" {
     // The correction outlasts a scratch, but not a reopening.
     expect ann.delete("{first}/entries/2").status() == 204
     expect_published(secretary, first, "Zoe Budd", 3)
-    for step in ["reopen", "seed", "publish"] { _ = secretary.post("{first}/{step}", "") }
+    take_steps(secretary, first, ["reopen", "seed", "publish"])
     expect_published(secretary, first, "Zoe Bud", 4)
   })
 }
@@ -79,16 +77,16 @@ test "only a seeded name can be put right, and that takes no revision until it's
     _ = (enter(ann, event, "Zoe Bud", "58.00"), ann.post("/athletes", named("Not Entered")))
     for id in [1, 2] {
       refusal = secretary.put("{event}/names/{id}", named("Zoe Budd"))
-      expect refusal.status() == 409 and refusal.text_at("code") == "not_seeded"
+      expect is_conflict(refusal, "not_seeded")
     }
 
-    _ = secretary.post("{event}/seed", "")
+    take_steps(secretary, event, ["seed"])
     for path in ["{event}/names/2", "{event}/names/99", "/events/99/names/1"] {
       expect secretary.put(path, named("Zoe Budd")).status() == 404
     }
 
     expect secretary.put("{event}/names/1", named("Zoe Budd")).int_at("revision") == 0
-    _ = secretary.post("{event}/publish", "")
+    take_steps(secretary, event, ["publish"])
     expect_published(secretary, event, "Zoe Budd", 1)
   })
 }

@@ -5,7 +5,8 @@ import sql
 import server/scenarios { anonymous }
 import server/two_worlds
 import ./scenes {
-  add_coach, add_event, add_to_meet, enter, mark, named, signed_in, with_rows, with_server,
+  add_coach, add_event, add_to_meet, enter, mark, named, results_of, signed_in, take_steps,
+  with_rows, with_server,
 }
 import ./sprint { next_round }
 
@@ -29,7 +30,7 @@ test "nobody else can tell what a club has entered, until it's published" {
       () => ann.put("{event}/entries/{zoe}", mark("11.95")),
     )
 
-    for step in steps { expect secretary.post("{event}/{step}", "").status() == 200 }
+    take_steps(secretary, event, steps)
     expect bo.put("{event}/entries/{zoe}", mark("19.99")).status() == 404
     expect bo.delete("{event}/entries/{zoe}").status() == 404
   })
@@ -44,9 +45,9 @@ test "nobody else can tell that a club has scratched from an unpublished event" 
     (ann, bo, event) =
       (add_coach(secretary, "ann"), add_coach(secretary, "bo"), add_event(secretary, 2))
     (zoe, _) = (enter(ann, event, "Zoe", "11.95"), enter(bo, event, "Yan", "12.40"))
-    for step in before { expect secretary.post("{event}/{step}", "").status() == 200 }
+    take_steps(secretary, event, before)
     _ = worlds.secretly(owner: ann, outsiders: [bo, anonymous()], () => ann.delete(zoe))
-    for step in after { expect secretary.post("{event}/{step}", "").status() == 200 }
+    take_steps(secretary, event, after)
   })
 }
 
@@ -58,7 +59,7 @@ test "a published sheet has no trace of other events, or of a scratch that came 
     secretary = signed_in("secretary")
     (ann, bo, event) =
       (add_coach(secretary, "ann"), add_coach(secretary, "bo"), add_event(secretary, 1))
-    other = "/events/{secretary.post("/meets/1/events", named("200 m")).int_at("id")}"
+    other = add_to_meet(secretary, "200 m")
     _ = (enter(bo, event, "Yan", "12.40"), enter(bo, other, "Xi", "25.10"))
     zoe = ann.post("/athletes", named("Zoe")).int_at("id")
 
@@ -68,14 +69,14 @@ test "a published sheet has no trace of other events, or of a scratch that came 
       () => {
         _ = ann.put("{event}/entries/{zoe}", mark("11.95"))
         _ = ann.put("{other}/entries/{zoe}", mark("24.20"))
-        _ = secretary.post("{event}/seed", "")
+        take_steps(secretary, event, ["seed"])
         ann.delete("{event}/entries/{zoe}")
       },
       () => secretary.post("{event}/seed", ""),
     )
 
-    expect secretary.post("{other}/seed", "").status() == 200
-    for step in steps { expect secretary.post("{event}/{step}", "").status() == 200 }
+    take_steps(secretary, other, ["seed"])
+    take_steps(secretary, event, steps)
     expect anonymous().get("{event}/sheet").contains("Yan")
   })
 }
@@ -87,8 +88,8 @@ test "nobody else can tell that a qualifier has scratched from an unpublished fi
     (ann, bo, event) =
       (add_coach(secretary, "ann"), add_coach(secretary, "bo"), add_event(secretary, 2))
     _ = (enter(ann, event, "Zoe", "11.95"), enter(bo, event, "Yan", "12.40"))
-    for step in ["seed", "publish", "start"] { _ = secretary.post("{event}/{step}", "") }
-    results = `{"results":[{"athlete_id":1,"result":"11.90"},{"athlete_id":2,"result":"12.10"}]}`
+    take_steps(secretary, event, ["seed", "publish", "start"])
+    results = results_of([(1, "11.90"), (2, "12.10")])
     expect secretary.put("{event}/results/1", results).status() == 200
     expect secretary.post("{event}/advance", next_round("Final", 1, 1)).int_at("id") == 2
 
@@ -109,13 +110,11 @@ test "a call for a reserve doesn't give away a scratch from an unpublished final
     (ann, bo, event) =
       (add_coach(secretary, "ann"), add_coach(secretary, "bo"), add_event(secretary, 2))
     _ = (enter(ann, event, "Zoe", "11.95"), enter(bo, event, "Xi", "12.40"))
-    for step in ["seed", "publish", "start"] { _ = secretary.post("{event}/{step}", "") }
-    results = `{"results":[{"athlete_id":1,"result":"11.90"},{"athlete_id":2,"result":"12.10"}]}`
+    take_steps(secretary, event, ["seed", "publish", "start"])
+    results = results_of([(1, "11.90"), (2, "12.10")])
     expect secretary.put("{event}/results/1", results).status() == 200
     expect secretary.post("{event}/advance", next_round("Final", 1, 0)).int_at("id") == 2
-    for step in steps {
-      expect secretary.post("/events/2/{step}", "").status() == 200
-    }
+    take_steps(secretary, "/events/2", steps)
 
     _ = worlds.secretly_either(
       owner: ann,
@@ -137,11 +136,11 @@ test "a final that's made again has no trace of an unpublished scratch, or of be
     (ann, bo, event) =
       (add_coach(secretary, "ann"), add_coach(secretary, "bo"), add_event(secretary, 1))
     _ = enter(ann, event, "Zoe", "11.95")
-    for step in ["seed", "publish", "start"] { _ = secretary.post("{event}/{step}", "") }
-    results = `{"results":[{"athlete_id":1,"result":"11.90"}]}`
+    take_steps(secretary, event, ["seed", "publish", "start"])
+    results = results_of([(1, "11.90")])
     expect secretary.put("{event}/results/1", results).status() == 200
     expect secretary.post("{event}/advance", next_round("Final", 1, 0)).int_at("id") == 2
-    for step in ["publish", "reopen"] { _ = secretary.post("/events/2/{step}", "") }
+    take_steps(secretary, "/events/2", ["publish", "reopen"])
     other = add_to_meet(secretary, "200 m")
 
     _ = worlds.secretly_either(

@@ -1,12 +1,11 @@
 // Two requests to one event at once. The database is made slow, and one request starts a little
 // later in each round, so that it lands between each pair of the other's statements.
-import json
 import keys { FakeKeys }
 import tasks
 import server/scenarios { Reply, TestClient, anonymous, set_peer, wait }
 import ./scenes {
-  add_coach, add_event, add_to_meet, details, enter_field, expect_sheet_to_match, heats_of, line_up,
-  mark, named, signed_in, with_server,
+  add_coach, add_event, add_to_meet, details, enter_field, expect_sheet_to_match, heats_of,
+  is_conflict, line_up, mark, named, outcome_of, signed_in, take_steps, with_server,
 }
 import ./sprint { Sprint, heat_1, heat_2, id_of }
 
@@ -51,11 +50,11 @@ fn Meet.new() -> Meet {
 fn Meet.post(self, step: Str) -> Reply { @secretary.post("{@event}/{step}", "") }
 
 // Puts the event back as it began, and then takes these steps.
-fn Meet.start_again(self, steps: [Str]) {
-  expect @post("reopen").status() == 200
-  expect @secretary.put(@event, `{"name":"100 m","lanes":2}`).status() == 200
+fn Meet.start_again(self, steps: [Text]) {
+  take_steps(@secretary, @event, ["reopen"])
+  expect @secretary.put(@event, details("100 m", 2)).status() == 200
   expect @ann.put(@entry, mark("59.50")).status() == 204
-  for step in steps { expect @post(step).status() == 200 }
+  take_steps(@secretary, @event, steps)
 }
 
 fn Meet.revision(self) -> Int { @secretary.get("{@event}/heats").int_at("event.revision") }
@@ -147,7 +146,7 @@ test "a change of lanes that races with seeding is either used or refused" {
       meet.start_again([])
       (change, seed) = race(
         head_start,
-        () => meet.secretary.put(meet.event, `{"name":"100 m","lanes":8}`),
+        () => meet.secretary.put(meet.event, details("100 m", 8)),
         () => meet.post("seed"),
       )
       lanes = meet.secretary.get("{meet.event}/heats").int_at("event.lanes")
@@ -183,9 +182,7 @@ test "a mistyped mark that races with seeding is either asked about or refused" 
       meet.start_again([])
       (slip, seed) =
         race(head_start, () => meet.ann.put(meet.entry, mark("5.95")), () => meet.post("seed"))
-      outcomes.add(
-        (code_or_status(slip), code_or_status(seed), line_up(meet.secretary, meet.event))
-      )
+      outcomes.add((outcome_of(slip), outcome_of(seed), line_up(meet.secretary, meet.event)))
     }
 
     expect outcomes == Set.of([("204", "doubtful", ""), ("seeded", "200", "A | B E | C D")])
@@ -200,7 +197,7 @@ test "a rename that races with seeding never gives two clubmates one name" {
       meet.start_again([])
       (_, seed) =
         race(head_start, () => meet.ann.put("/athletes/1", named("A")), () => meet.post("seed"))
-      outcomes.add((code_or_status(seed), line_up(meet.secretary, meet.event)))
+      outcomes.add((outcome_of(seed), line_up(meet.secretary, meet.event)))
       expect meet.ann.put("/athletes/1", named("E")).status() == 200
     }
 
@@ -253,10 +250,10 @@ test "of two requests that race for an event's name, one is told that it's taken
   is_adding = each(true, false)
   with_server(() => {
     meet = Meet()
-    other = "/events/{meet.secretary.post("/meets/1/events", named("200 m")).int_at("id")}"
+    other = add_to_meet(meet.secretary, "200 m")
     var statuses = Set<Int>()
     for at, head_start in head_starts {
-      wanted = json.object().put("name", "Race {at}").put("lanes", 2).finish()
+      wanted = details("Race {at}", 2)
       (ours, theirs) = race(
         head_start,
         () => meet.secretary.put(meet.event, wanted),
@@ -267,7 +264,7 @@ test "of two requests that race for an event's name, one is told that it's taken
       )
       (winner, loser) = if ours.status() == 409 { (theirs, ours) } else { (ours, theirs) }
       expect winner.text_at("name") == "Race {at}"
-      expect loser.status() == 409 and loser.text_at("code") == "name_taken"
+      expect is_conflict(loser, "name_taken")
       statuses.add(ours.status())
     }
 
@@ -277,10 +274,6 @@ test "of two requests that race for an event's name, one is told that it's taken
 
 // ## Results and later rounds
 
-fn code_or_status(reply: Reply) -> Text {
-  if reply.status() == 409 { reply.text_at("code") } else { "{reply.status()}" }
-}
-
 test "of a result and an undone start that race, only the first is accepted" {
   with_server(() => {
     sprint = Sprint()
@@ -289,7 +282,7 @@ test "of a result and an undone start that race, only the first is accepted" {
     for head_start in head_starts {
       (result, undoing) =
         race(head_start, () => sprint.send_heat(2, heat_2), () => sprint.secretary.delete(start))
-      outcomes.add((code_or_status(result), code_or_status(undoing), sprint.recorded() != ""))
+      outcomes.add((outcome_of(result), outcome_of(undoing), sprint.recorded() != ""))
       expect sprint.secretary.post(start, "").status() == 200
       expect sprint.clear_heat(2).status() == 200
     }
@@ -310,7 +303,7 @@ test "a corrected result that races with advancing is either used or refused" {
         () => sprint.advance("Final", 1, 0),
       )
       finalists = line_up(sprint.secretary, "/events/{final.int_at("id")}")
-      outcomes.add((code_or_status(correction), finalists))
+      outcomes.add((outcome_of(correction), finalists))
       expect sprint.remove_next().status() == 200 and sprint.send_heat(1, heat_1).status() == 200
     }
 
@@ -327,7 +320,7 @@ test "of two requests that race to advance, one is told that there's a next roun
       (first, second) =
         race(head_start, () => sprint.advance("X", 1, 0), () => sprint.advance("Y", 0, 1))
       outcomes.add(
-        (code_or_status(first), code_or_status(second), sprint.event_names(), sprint.qualified())
+        (outcome_of(first), outcome_of(second), sprint.event_names(), sprint.qualified())
       )
       expect sprint.remove_next().status() == 200
     }
@@ -357,7 +350,7 @@ test "a final that's being removed is either wholly there for another request, o
     var outcomes = Set<Text>()
     for head_start in head_starts {
       final = "/events/{sprint.advance("Final", 1, 0).int_at("id")}"
-      expect sprint.secretary.post("{final}/publish", "").status() == 200
+      take_steps(sprint.secretary, final, ["publish"])
       (other, removal) = race(
         head_start,
         () => match rival {
@@ -369,7 +362,7 @@ test "a final that's being removed is either wholly there for another request, o
         () => sprint.remove_next(is_confirmed),
       )
       rounds = sprint.event_names().size
-      outcomes.add("{code_or_status(other)} {code_or_status(removal)} {rounds}")
+      outcomes.add("{outcome_of(other)} {outcome_of(removal)} {rounds}")
       expect sprint.qualified() == if rounds == 2 { "A1 Q, B1 Q" } else { "" }
       _ = (sprint.secretary.delete("{final}/start"), sprint.remove_next(is_confirmed: true))
     }
@@ -433,7 +426,7 @@ test "a round that takes a name as another gives it up carries on from that one'
       )
       expect giving.status() == 200
       expect taking.status() == 409 or taking.int_at("revision") == at + 1
-      outcomes.add(code_or_status(taking))
+      outcomes.add(outcome_of(taking))
       expect sprint.remove_next().status() == 200 and other.remove_next().status() == 200
     }
 
@@ -475,7 +468,7 @@ test "a call for a reserve comes wholly before another request, or wholly after 
         },
       )
       left = if first.event_names().size == 1 { "gone" } else { line_up(secretary, final.event) }
-      outcomes.add("{code_or_status(call)} {code_or_status(other)}; {first.qualified()}; {left}")
+      outcomes.add("{outcome_of(call)} {outcome_of(other)}; {first.qualified()}; {left}")
       _ = (secretary.delete("{final.event}/start"), first.remove_next(is_confirmed: true))
     }
 

@@ -2,9 +2,10 @@
 import keys { FakeKeys }
 import server/scenarios { anonymous, kill, start }
 import ./scenes {
-  add_coach, add_event, add_to_meet, details, enter, line_up, mark, named, signed_in, with_server,
+  add_coach, add_event, add_to_meet, details, enter, is_conflict, line_up, mark, named, path_of,
+  results_of, signed_in, take_steps, with_server,
 }
-import ./sprint { Sprint, id_of, is_conflict, next_round }
+import ./sprint { Sprint, id_of, next_round }
 
 with scenarios
 with Keys, KeyChecks = FakeKeys.with_keys([("DATABASE_URL", "".bytes)])
@@ -51,13 +52,13 @@ test "a started round can't be removed by confirming, and a reopened one still h
     first = Sprint.finished()
     (final, secretary) = (first.published_final(), first.secretary)
     expect final.scratch("B2").status() == 204
-    expect secretary.post("{final.event}/start", "").status() == 200
+    take_steps(secretary, final.event, ["start"])
     for is_confirmed in [false, true] {
       expect is_conflict(first.remove_next(is_confirmed), "started")
     }
 
     expect secretary.delete("{final.event}/start").status() == 200
-    expect secretary.post("{final.event}/reopen", "").status() == 200
+    take_steps(secretary, final.event, ["reopen"])
     refusal = first.remove_next()
     expect is_conflict(refusal, "has_scratches")
     expect refusal.json_at("scratched") == `[{"athlete_id":10,"athlete":"B2"}]`
@@ -102,16 +103,16 @@ test "an emptied final can only be removed, and lists two of one name in order o
     secretary = signed_in("secretary")
     (ann, event) = (add_coach(secretary, "ann"), add_event(secretary))
     _ = (enter(ann, event, "Zoe", "12.40"), enter(ann, event, "Mia", "12.50"))
-    for step in ["seed", "publish"] { expect secretary.post("{event}/{step}", "").status() == 200 }
+    take_steps(secretary, event, ["seed", "publish"])
     expect secretary.post("{event}/start", "").int_at("revision") == 1
-    results = `{"results":[{"athlete_id":2,"result":"12.10"},{"athlete_id":1,"result":"12.20"}]}`
+    results = results_of([(2, "12.10"), (1, "12.20")])
     expect secretary.put("{event}/results/1", results).status() == 200
-    final = "/events/{secretary.post("{event}/advance", next_round("Final", 2, 0)).int_at("id")}"
+    final = path_of(secretary.post("{event}/advance", next_round("Final", 2, 0)))
     for (id, revision) in [(1, 2), (2, 3)] {
       expect secretary.put("{event}/names/{id}", named("Zoe Budd")).int_at("revision") == revision
     }
 
-    expect secretary.post("{final}/reopen", "").status() == 200
+    take_steps(secretary, final, ["reopen"])
     for id in [2, 1] { expect ann.delete("{final}/entries/{id}").status() == 204 }
     expect is_conflict(secretary.post("{final}/seed", ""), "no_entries")
     expect is_conflict(secretary.post("{final}/publish", ""), "not_seeded")
@@ -149,7 +150,7 @@ test "a round carries on from its last revision, even if the round before it was
     for revision in 1..=3 {
       semi = first.next("Semi")
       expect semi.publish() == revision
-      expect semi.secretary.post("{semi.event}/start", "").status() == 200
+      take_steps(semi.secretary, semi.event, ["start"])
       results = "A1 11.00, A2 11.10, A3 11.20, A4 11.30, A5 11.40, B1 11.45, B2 11.60"
       expect semi.send_heat(1, results).status() == 200
       expect semi.next("Final").publish() == revision
@@ -163,9 +164,9 @@ test "a round carries on from its last revision, even if the round before it was
 
 // Reopens the round, gives it this name and seeds it again.
 fn Sprint.rename(self, name: Str) {
-  expect @secretary.post("{@event}/reopen", "").status() == 200
+  take_steps(@secretary, @event, ["reopen"])
   expect @secretary.put(@event, details(name)).status() == 200
-  expect @secretary.post("{@event}/seed", "").status() == 200
+  take_steps(@secretary, @event, ["seed"])
 }
 
 test "a round that's made again under a mistyped name carries on once that's put right" {
@@ -196,7 +197,8 @@ test "a first round neither carries on from a name's revisions, nor leaves any" 
     added = Sprint { ..copy first, event: add_to_meet(first.secretary, "Final") }
     expect added.revision() == 0
     expect added.ann.put("{added.event}/entries/{id_of("A1")}", mark("11.00")).status() == 204
-    expect added.secretary.post("{added.event}/seed", "").status() == 200 and added.publish() == 1
+    take_steps(added.secretary, added.event, ["seed"])
+    expect added.publish() == 1
 
     for (name, revision) in [("Open Race", 2), ("Fun Run", 3)] {
       added.rename(name)
@@ -213,12 +215,12 @@ test "a refused rename leaves no revision behind, and a change of lanes goes wit
     (final, secretary) = (first.next("Final"), first.secretary)
     expect final.publish() == 1
     expect is_conflict(secretary.put(final.event, details("A Final")), "seeded")
-    expect secretary.post("{final.event}/reopen", "").status() == 200
+    take_steps(secretary, final.event, ["reopen"])
     expect is_conflict(secretary.put(final.event, details("100 m")), "name_taken")
 
-    narrowed = secretary.put(final.event, `{"name":"Final","lanes":4}`)
+    narrowed = secretary.put(final.event, details("Final", 4))
     expect narrowed.status() == 200 and narrowed.int_at("revision") == 1
-    expect secretary.post("{final.event}/seed", "").status() == 200
+    take_steps(secretary, final.event, ["seed"])
     expect final.publish() == 2 and line_up(secretary, final.event) == "A1 A4 A5 | A2 A3 B1 B2"
 
     expect first.remove_next().status() == 200

@@ -1,8 +1,10 @@
 // Calling up reserves, on the real server.
 import keys { FakeKeys }
 import server/scenarios
-import ./scenes { ShownLane, expect_sheet_to_match, heats_of, line_up, named, with_server }
-import ./sprint { Sprint, id_of, is_conflict }
+import ./scenes {
+  ShownLane, expect_sheet_to_match, heats_of, is_conflict, line_up, named, take_steps, with_server,
+}
+import ./sprint { Sprint, id_of }
 
 with scenarios
 with Keys, KeyChecks = FakeKeys.with_keys([("DATABASE_URL", "".bytes)])
@@ -166,7 +168,7 @@ test "a round that everyone has scratched from is filled one call at a time, and
     }
 
     for step in ["reopen", "seed", "publish"] {
-      expect final.secretary.post("{final.event}/{step}", "").status() == 200
+      take_steps(final.secretary, final.event, [step])
       expect is_conflict(final.call_up(), "no_vacancy")
     }
 
@@ -179,15 +181,14 @@ test "a round takes no reserve until it's published, which is the last thing tha
   with_server(() => {
     first = Sprint.finished()
     final = Sprint { ..copy first, event: "/events/{first.advance("Final", 2, 3).int_at("id")}" }
-    for step in steps {
-      expect final.secretary.post("{final.event}/{step}", "").status() == 200
-    }
+    take_steps(final.secretary, final.event, steps)
 
     expect is_conflict(final.call_up(), "no_vacancy")
     expect final.scratch("B2").status() == 204
     expect is_conflict(final.call_up(), "not_published") and first.qualified() == first_qualifiers
 
-    for step in ["seed", "publish"] { _ = final.secretary.post("{final.event}/{step}", "") }
+    if steps.last() == "reopen" { take_steps(final.secretary, final.event, ["seed"]) }
+    take_steps(final.secretary, final.event, ["publish"])
     expect final.call_up().status() == 200
     expect line_up(final.secretary, final.event) == "A1 A2 A3 A4 A5 B1 A6"
   })

@@ -2,9 +2,10 @@
 import keys { FakeKeys }
 import server/scenarios { anonymous }
 import ./scenes {
-  add_coach, add_event, enter, enter_field, heats_of, named, signed_in, with_server,
+  add_coach, add_event, enter, enter_field, heats_of, is_conflict, named, results_of, signed_in,
+  take_steps, with_server,
 }
-import ./sprint { Sprint, heat_1, heat_2, id_of, is_conflict, results_body, results_page }
+import ./sprint { Sprint, heat_1, heat_2, id_of, results_body, results_page }
 
 with scenarios
 with Keys, KeyChecks = FakeKeys.with_keys([("DATABASE_URL", "".bytes)])
@@ -79,7 +80,7 @@ test "only a started event has results, and it stays started while it has any" {
     expect sprint.secretary.delete("{sprint.event}/start").text_at("status") == "published"
 
     for step in ["publish", "reopen", "seed"] {
-      expect sprint.secretary.post("{sprint.event}/{step}", "").status() == 200
+      take_steps(sprint.secretary, sprint.event, [step])
       for heat in [2, 3] {
         expect is_conflict(sprint.send_heat(heat, heat_2), "not_started")
         expect is_conflict(sprint.clear_heat(heat), "not_started")
@@ -129,16 +130,14 @@ test "those with no time are shown in lane order, and no page is cached" {
     secretary = signed_in("secretary")
     (ann, event) = (add_coach(secretary, "ann"), add_event(secretary))
     _ = enter_field(ann, event, 4)
-    for step in ["seed", "publish", "start"] {
-      expect secretary.post("{event}/{step}", "").status() == 200
-    }
+    take_steps(secretary, event, ["seed", "publish", "start"])
 
     ids = heats_of(secretary, event)[0].lanes
       .sorted_by(lane => -lane.lane)
       .map(lane => lane.athlete_id)
     outcomes = ["11.00", "DQ", "DNS", "DNF"]
-    lines = List.filled_by(4, at => "\{\"athlete_id\":{ids[at]},\"result\":\"{outcomes[at]}\"}")
-    expect secretary.put("{event}/results/1", "\{\"results\":[{lines.join(",")}]}").status() == 200
+    results = results_of(List.filled_by(4, at => (ids[at], outcomes[at])))
+    expect secretary.put("{event}/results/1", results).status() == 200
     shown = results_page(event)[0][1..].map(row => copy row.cut_last(' ').1 else "")
     expect shown == ["11.00", "DNF", "DNS", "DQ"]
 
@@ -155,12 +154,12 @@ test "a result is read first, then the event's start is checked, and then the he
     secretary = signed_in("secretary")
     (ann, event) = (add_coach(secretary, "ann"), add_event(secretary))
     _ = enter(ann, event, "Zoe", "12.40")
-    for step in ["seed", "publish"] { expect secretary.post("{event}/{step}", "").status() == 200 }
+    take_steps(secretary, event, ["seed", "publish"])
 
-    (heat, timed) = ("{event}/results/9", `{"results":[{"athlete_id":1,"result":"11.00"}]}`)
-    expect secretary.put(heat, timed.replace("11.00", "NT")).status() == 400
+    (heat, timed) = ("{event}/results/9", results_of([(1, "11.00")]))
+    expect secretary.put(heat, results_of([(1, "NT")])).status() == 400
     expect is_conflict(secretary.put(heat, timed), "not_started")
-    expect secretary.post("{event}/start", "").status() == 200
+    take_steps(secretary, event, ["start"])
     expect secretary.put(heat, timed).status() == 404
   })
 }

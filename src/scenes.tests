@@ -51,19 +51,44 @@ pub fn add_coach(secretary: TestClient, name: Str) -> TestClient {
   signed_in(name)
 }
 
+pub fn meet_body(name: Str, day: Str) -> Text {
+  json.object().put("name", name).put("day", day).finish()
+}
+
+pub fn details(name: Str, lanes: Int = 8) -> Text {
+  json.object().put("name", name).put("lanes", lanes).finish()
+}
+
 // Adds a meet with one event, and returns the event's path.
 pub fn add_event(secretary: TestClient, lanes: Int = 8) -> Text {
-  meet = secretary.post("/meets", `{"name":"County Open","day":"2027-03-06"}`).int_at("id")
-  details = json.object().put("name", "100 m").put("lanes", lanes).finish()
-  "/events/{secretary.post("/meets/{meet}/events", details).int_at("id")}"
+  meet = secretary.post("/meets", meet_body("County Open", "2027-03-06")).int_at("id")
+  path_of(secretary.post("/meets/{meet}/events", details("100 m", lanes)))
 }
 
-pub fn details(name: Str) -> Text { json.object().put("name", name).put("lanes", 8).finish() }
-
-// Adds another event to the first meet, and returns its path.
-pub fn add_to_meet(secretary: TestClient, name: Str) -> Text {
-  "/events/{secretary.post("/meets/1/events", named(name)).int_at("id")}"
+// Adds another event to a meet, and returns its path.
+pub fn add_to_meet(secretary: TestClient, name: Str, meet: Int = 1) -> Text {
+  path_of(secretary.post("/meets/{meet}/events", named(name)))
 }
+
+// The path of the event that a request has just made.
+pub fn path_of(added: Reply) -> Text {
+  expect added.status() == 201
+  "/events/{added.int_at("id")}"
+}
+
+// Takes an event through steps such as "seed" and "publish", each of which has to be accepted.
+pub fn take_steps(secretary: TestClient, event: Str, steps: [Text]) {
+  for step in steps {
+    expect outcome_of(secretary.post("{event}/{step}", "")) == "200"
+  }
+}
+
+// A conflict has to say which it is, so it's known by its code, and any other reply by its status.
+pub fn outcome_of(reply: Reply) -> Text {
+  if reply.status() == 409 { reply.text_at("code") } else { "{reply.status()}" }
+}
+
+pub fn is_conflict(reply: Reply, code: Str) -> Bool { outcome_of(reply) == code }
 
 pub fn confirming(is_confirmed: Bool) -> Text {
   if is_confirmed { "?confirm=true" } else { "" }
@@ -76,6 +101,14 @@ pub fn enter(coach: TestClient, event: Str, name: Str, time: Str) -> Text {
   entry = "{event}/entries/{coach.post("/athletes", named(name)).int_at("id")}"
   expect coach.put(entry, mark(time)).status() == 204
   entry
+}
+
+data SentLine is Json { athlete_id: Int, result: Text }
+
+// Makes a request's body from each athlete's id and result, in finishing order.
+pub fn results_of(lines: [(Int, Str)]) -> Text {
+  sent = lines.map(((athlete_id, result)) => SentLine { athlete_id, result })
+  json.object().put("results", sent).finish()
 }
 
 pub data ShownLane is Json {

@@ -2,7 +2,8 @@
 import keys { FakeKeys }
 import server/scenarios { anonymous }
 import ./scenes {
-  add_coach, add_event, enter, enter_field, expect_sheet_to_match, heats_of, signed_in, with_server,
+  add_coach, add_event, enter, enter_field, expect_sheet_to_match, heats_of, signed_in, take_steps,
+  with_server,
 }
 
 with scenarios
@@ -29,7 +30,7 @@ fn with_scratch(
       for at in 0..size { _ = enter(ann, event, "Athlete {at}", "NT") }
     }
 
-    _ = (secretary.post("{event}/seed", ""), secretary.post("{event}/publish", ""))
+    take_steps(secretary, event, ["seed", "publish"])
 
     var seeds = Map<Int, Int>(), before = Map<Int, Spot>(), after = Map<Int, Spot>()
     for heat in heats_of(secretary, event) {

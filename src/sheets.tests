@@ -1,10 +1,9 @@
 // What the public pages show, as the real server sends them.
-import json
 import keys { FakeKeys }
 import server/scenarios { anonymous }
 import ./scenes {
-  add_coach, add_event, enter, expect_sheet_to_match, heats_of, mark, named, new_coach, signed_in,
-  with_server,
+  add_coach, add_event, enter, expect_sheet_to_match, heats_of, mark, meet_body, named, new_coach,
+  results_of, signed_in, take_steps, with_server,
 }
 
 with scenarios
@@ -21,9 +20,7 @@ test "a sheet shows each athlete with their own club, and their mark in that eve
     _ = enter(bo, short, "Yan", "NT")
     expect bo.put("{long}/entries/1", mark("1:58.40")).status() == 204
     expect ann.put("{long}/entries/2", mark("2:03.05")).status() == 204
-    for event in [short, long] {
-      _ = (secretary.post("{event}/seed", ""), secretary.post("{event}/publish", ""))
-    }
+    for event in [short, long] { take_steps(secretary, event, ["seed", "publish"]) }
 
     expect bo.put("/athletes/3", named("Yann")).status() == 200
     for (event, expected) in [
@@ -50,15 +47,13 @@ fn hostile(label: Str) -> Text { "\"'></title></td><script>{label}</script>&amp;
 test "no name can put markup on any page" {
   with_server(() => {
     secretary = signed_in("secretary")
-    meet = json.object().put("name", hostile("meet")).put("day", "2027-03-06").finish()
-    _ = secretary.post("/meets", meet)
+    _ = secretary.post("/meets", meet_body(hostile("meet"), "2027-03-06"))
     _ = secretary.post("/meets/1/events", named(hostile("event")))
     _ = secretary.post("/clubs", named(hostile("club")))
     _ = secretary.post("/coaches", new_coach("ann", 1))
     _ = enter(signed_in("ann"), "/events/1", hostile("athlete"), "NT")
-    _ = (secretary.post("/events/1/seed", ""), secretary.post("/events/1/publish", ""))
-    _ = secretary.post("/events/1/start", "")
-    _ = secretary.put("/events/1/results/1", `{"results":[{"athlete_id":1,"result":"DNS"}]}`)
+    take_steps(secretary, "/events/1", ["seed", "publish", "start"])
+    expect secretary.put("/events/1/results/1", results_of([(1, "DNS")])).status() == 200
 
     pages: List<(Text, List<Text>)> = [
       ("/", ["meet"]),
@@ -82,12 +77,12 @@ test "an emptied sheet keeps its meet on the front page, until the event is reop
     secretary = signed_in("secretary")
     (ann, event) = (add_coach(secretary, "ann"), add_event(secretary))
     entry = enter(ann, event, "Zoe", "12.40")
-    for step in ["seed", "publish"] { expect secretary.post("{event}/{step}", "").status() == 200 }
+    take_steps(secretary, event, ["seed", "publish"])
     expect ann.delete(entry).status() == 204
     expect anonymous().get("{event}/sheet").contains("0 athletes in 0 heats · Revision 2<")
     expect anonymous().get("/").contains("County Open")
 
-    expect secretary.post("{event}/reopen", "").status() == 200
+    take_steps(secretary, event, ["reopen"])
     front = anonymous().get("/")
     expect front.status() == 200 and not front.contains("County Open")
     expect anonymous().get("/meets/1/sheets").status() == 404

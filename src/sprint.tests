@@ -1,9 +1,11 @@
 // The event that the tests of results and later rounds begin with. It's started, at revision 1,
 // with athletes A1 to A6 in heat 1 and B1 to B6 in heat 2. Ann coaches the odd numbers, and Bo the
 // even ones.
-import json { Json }
+import json
 import server/scenarios { Reply, TestClient, anonymous }
-import ./scenes { add_coach, add_event, confirming, enter, heats_of, mark, signed_in }
+import ./scenes {
+  add_coach, add_event, confirming, enter, heats_of, mark, results_of, signed_in, take_steps,
+}
 
 pub const heat_1 = "A1 11.00, A2 11.10, A3 11.20, A4 11.30, A5 11.40, A6 11.50"
 pub const heat_2 = "B1 11.45, B2 11.60, B3 11.70, B4 11.80, B5 DNF, B6 DQ"
@@ -24,9 +26,7 @@ pub fn Sprint.new() -> Sprint {
     _ = enter(coach, event, name, "12.{at.zero_pad(2)}")
   }
 
-  for step in ["seed", "publish", "start"] {
-    expect secretary.post("{event}/{step}", "").status() == 200
-  }
+  take_steps(secretary, event, ["seed", "publish", "start"])
 
   Sprint { secretary, ann, bo, event }
 }
@@ -38,14 +38,9 @@ pub fn Sprint.finished() -> Sprint {
   sprint
 }
 
-data SentLine is Json { athlete_id: Int, result: Text }
-
 // Makes a request's body from lines such as `heat_1`.
 pub fn results_body(lines: Str) -> Text {
-  sent =
-    lines.split_text(", ").map(line => SentLine { athlete_id: id_of(line[..2]), result: line[3..] })
-
-  json.object().put("results", sent).finish()
+  results_of(lines.split_text(", ").map(line => (id_of(line[..2]), line[3..])))
 }
 
 pub fn Sprint.send_heat(self, heat: Int, lines: Str) -> Reply {
@@ -55,9 +50,7 @@ pub fn Sprint.send_heat(self, heat: Int, lines: Str) -> Reply {
 // Takes another event as far as its results, with only A1 in it.
 pub fn Sprint.run_alone(self, event: Str) -> Sprint {
   expect @ann.put("{event}/entries/{id_of("A1")}", mark("11.00")).status() == 204
-  for step in ["seed", "publish", "start"] {
-    expect @secretary.post("{event}/{step}", "").status() == 200
-  }
+  take_steps(@secretary, event, ["seed", "publish", "start"])
 
   other = Sprint { ..copy self, event }
   expect other.send_heat(1, "A1 11.00").status() == 200
@@ -149,8 +142,4 @@ fn cells_of(row: Str) -> Text {
     .filter(text => not text.is_blank())
     .join(" | ")
     .replace("&#39;", "'")
-}
-
-pub fn is_conflict(reply: Reply, code: Str) -> Bool {
-  reply.status() == 409 and reply.text_at("code") == code
 }
