@@ -2,25 +2,26 @@
 import keys { FakeKeys }
 import server/scenarios { anonymous }
 import ./scenes {
-  expect_sheet_to_match, heats_of, is_conflict, line_up, mark, named, take_steps, with_server,
+  expect_sheet_to_match, heats_of, is_conflict, line_up, mark, named, path_of, take_steps,
+  with_server,
 }
-import ./sprint { Sprint, heat_1, heat_2, id_of, next_round, results_page }
+import ./sprint { finished_sprint, heat_1, heat_2, id_of, next_round, results_page, started_sprint }
 
 with scenarios
 with Keys, KeyChecks = FakeKeys.with_keys([("DATABASE_URL", "".bytes)])
 
 test "the final is seeded from the times of those who qualify by place and by time" {
   with_server(() => {
-    sprint = Sprint.finished()
-    secretary = sprint.secretary
-    reply = sprint.advance("Final", 2, 3)
+    first = finished_sprint()
+    secretary = first.secretary
+    reply = first.advance("Final", 2, 3)
     expect reply.status() == 201
     expect reply.body
       == `{"id":2,"meet_id":1,"name":"Final","lanes":8,"status":"seeded","revision":0,"previous_id":1}`
-    expect sprint.ann.get("/meets/1/events").json_at("items.0.previous_id") == "null"
+    expect first.ann.get("/meets/1/events").json_at("items.0.previous_id") == "null"
 
-    expect sprint.qualified() == "A1 Q, A2 Q, A3 q, A4 q, A5 q, B1 Q, B2 Q"
-    expect results_page(sprint.event)[0][2..] == [
+    expect first.qualified() == "A1 Q, A2 Q, A3 q, A4 q, A5 q, B1 Q, B2 Q"
+    expect results_page(first.event)[0][2..] == [
       "2 | A2 | bo's club | 11.10 | Q",
       "3 | A3 | ann's club | 11.20 | q",
       "4 | A4 | bo's club | 11.30 | q",
@@ -39,38 +40,38 @@ test "the final is seeded from the times of those who qualify by place and by ti
     expect secretary.post("/events/2/publish", "").int_at("revision") == 1
     expect_sheet_to_match(secretary, "/events/2")
 
-    for name in ["Final B", "Final"] { expect is_conflict(sprint.advance(name, 2, 3), "advanced") }
-    expect is_conflict(sprint.send_heat(1, heat_1), "advanced")
-    expect is_conflict(sprint.clear_heat(1), "advanced") and sprint.clear_heat(3).status() == 404
-    expect is_conflict(secretary.delete("{sprint.event}/start"), "has_results")
+    for name in ["Final B", "Final"] { expect is_conflict(first.advance(name, 2, 3), "advanced") }
+    expect is_conflict(first.send_heat(1, heat_1), "advanced")
+    expect is_conflict(first.clear_heat(1), "advanced") and first.clear_heat(3).status() == 404
+    expect is_conflict(secretary.delete("{first.event}/start"), "has_results")
   })
 }
 
 test "a refused advance leaves no event and no qualifiers" {
   with_server(() => {
-    sprint = Sprint()
-    secretary = sprint.secretary
+    first = started_sprint()
+    secretary = first.secretary
     for (heat, lines) in [(2, heat_2), (1, heat_1)] {
-      expect is_conflict(sprint.advance("Final", 2, 3), "results_missing")
-      expect sprint.send_heat(heat, lines).status() == 200
+      expect is_conflict(first.advance("Final", 2, 3), "results_missing")
+      expect first.send_heat(heat, lines).status() == 200
     }
 
-    expect is_conflict(sprint.advance("Final", 0, 0), "no_qualifiers")
-    expect is_conflict(sprint.advance("100 m", 2, 3), "name_taken")
+    expect is_conflict(first.advance("Final", 0, 0), "no_qualifiers")
+    expect is_conflict(first.advance("100 m", 2, 3), "name_taken")
     for (by_place, by_time) in [(-1, 3), (2, -1), (1001, 3), (2, 1001)] {
-      expect sprint.advance("Final", by_place, by_time).status() == 400
+      expect first.advance("Final", by_place, by_time).status() == 400
     }
 
-    expect sprint.advance("", 2, 3).status() == 400
-    expect secretary.post("{sprint.event}/advance", `{"name":"Final","by_place":2}`).status() == 400
-    expect sprint.ann.post("{sprint.event}/advance", next_round("Final", 2, 3)).status() == 403
+    expect first.advance("", 2, 3).status() == 400
+    expect secretary.post("{first.event}/advance", `{"name":"Final","by_place":2}`).status() == 400
+    expect first.ann.post("{first.event}/advance", next_round("Final", 2, 3)).status() == 403
     expect secretary.post("/events/99/advance", next_round("Final", 2, 3)).status() == 404
-    expect sprint.event_names() == ["100 m"] and sprint.qualified() == ""
+    expect first.event_names() == ["100 m"] and first.qualified() == ""
 
     // Heat 2 has only four finishers, and A6 doesn't get its fifth place.
-    semis = "/events/{sprint.advance("Final", 5, 0).int_at("id")}"
+    semis = first.next("Final", 5, 0).event
     expect line_up(secretary, semis) == "A1 A4 A5 B3 B4 | A2 A3 B1 B2"
-    expect sprint.qualified() == "A1 Q, A2 Q, A3 Q, A4 Q, A5 Q, B1 Q, B2 Q, B3 Q, B4 Q"
+    expect first.qualified() == "A1 Q, A2 Q, A3 Q, A4 Q, A5 Q, B1 Q, B2 Q, B3 Q, B4 Q"
 
     // An event that isn't started has no results, even if it has no heats to wait for.
     for step in ["publish", "reopen"] {
@@ -85,41 +86,41 @@ test "a refused advance leaves no event and no qualifiers" {
 
 test "the judges decide a tie between heats, and finishing order one within a heat" {
   with_server(() => {
-    sprint = Sprint.finished()
-    _ = sprint.send_heat(2, "B1 11.05, B2 11.15, B3 11.20, B4 11.20, B5 DNS, B6 DNS")
+    first = finished_sprint()
+    _ = first.send_heat(2, "B1 11.05, B2 11.15, B3 11.20, B4 11.20, B5 DNS, B6 DNS")
     unsettling: List<List<Str>> = [[], ["B4"], ["A3", "B3"]]
     for prefer in unsettling {
-      refusal = sprint.advance("Final", 2, 1, prefer)
+      refusal = first.advance("Final", 2, 1, prefer)
       expect is_conflict(refusal, "tie") and refusal.int_at("places") == 1
       expect refusal.text_at("error").starts_with("A3, B3, B4 are tied for 1 place.")
       expect refusal.json_at("tied")
         == `[{"athlete_id":8,"athlete":"A3","heat":1,"place":3},`
           + `{"athlete_id":7,"athlete":"B3","heat":2,"place":3},`
           + `{"athlete_id":6,"athlete":"B4","heat":2,"place":4}]`
-      expect sprint.event_names() == ["100 m"] and sprint.qualified() == ""
+      expect first.event_names() == ["100 m"] and first.qualified() == ""
     }
 
-    expect sprint.advance("Final", 2, 1, ["B3"]).status() == 201
-    expect sprint.qualified() == "A1 Q, A2 Q, B1 Q, B2 Q, B3 q"
+    expect first.advance("Final", 2, 1, ["B3"]).status() == 201
+    expect first.qualified() == "A1 Q, A2 Q, B1 Q, B2 Q, B3 q"
 
-    expect sprint.remove_next().status() == 200 and sprint.advance("Final", 2, 3).status() == 201
-    expect sprint.qualified() == "A1 Q, A2 Q, A3 q, B1 Q, B2 Q, B3 q, B4 q"
+    expect first.remove_next().status() == 200 and first.advance("Final", 2, 3).status() == 201
+    expect first.qualified() == "A1 Q, A2 Q, A3 q, B1 Q, B2 Q, B3 q, B4 q"
 
-    expect sprint.remove_next().status() == 200
-    expect sprint.send_heat(1, heat_1.replace("11.20", "11.25")).status() == 200
-    expect sprint.advance("Final", 2, 1).status() == 201
-    expect sprint.qualified() == "A1 Q, A2 Q, B1 Q, B2 Q, B3 q"
+    expect first.remove_next().status() == 200
+    expect first.send_heat(1, heat_1.replace("11.20", "11.25")).status() == 200
+    expect first.advance("Final", 2, 1).status() == 201
+    expect first.qualified() == "A1 Q, A2 Q, B1 Q, B2 Q, B3 q"
   })
 }
 
 test "a later round has only its qualifiers, under the names on the earlier sheet" {
   with_server(() => {
-    sprint = Sprint.finished()
-    (secretary, ann, bo) = (sprint.secretary, sprint.ann, sprint.bo)
-    _ = secretary.put("{sprint.event}/names/{id_of("A1")}", named("Zoe Budd"))
+    first = finished_sprint()
+    (secretary, ann, bo) = (first.secretary, first.ann, first.bo)
+    _ = secretary.put("{first.event}/names/{id_of("A1")}", named("Zoe Budd"))
     expect ann.put("/athletes/{id_of("A1")}", named("Ivy Stone")).status() == 200
-    expect sprint.advance("Final", 2, 3).status() == 201
-    expect results_page(sprint.event)[0][1] == "1 | Zoe Budd | ann's club | 11.00 | Q"
+    expect first.advance("Final", 2, 3).status() == 201
+    expect results_page(first.event)[0][1] == "1 | Zoe Budd | ann's club | 11.00 | Q"
     expect line_up(secretary, "/events/2") == "Zoe Budd A2 A3 A4 A5 B1 B2"
 
     listed = bo.get("/events/2/entries")
@@ -127,7 +128,7 @@ test "a later round has only its qualifiers, under the names on the earlier shee
     expect ann.delete("/events/2/entries/{id_of("B2")}").status() == 404
     expect bo.delete("/events/2/entries/{id_of("B2")}").status() == 204
     expect line_up(secretary, "/events/2") == "Zoe Budd A2 A3 A4 A5 B1"
-    expect sprint.qualified() == "A2 Q, A3 q, A4 q, A5 q, B1 Q, B2 Q, Zoe Budd Q"
+    expect first.qualified() == "A2 Q, A3 q, A4 q, A5 q, B1 Q, B2 Q, Zoe Budd Q"
 
     for step in ["publish", "reopen", "seed"] {
       take_steps(secretary, "/events/2", [step])
@@ -142,7 +143,7 @@ test "a later round has only its qualifiers, under the names on the earlier shee
     expect line_up(secretary, "/events/2") == "Zoe Budd A2 A3 A4 A5 B1"
 
     // A later correction of the earlier sheet waits for the next seeding.
-    _ = secretary.put("{sprint.event}/names/{id_of("A2")}", named("Mia"))
+    _ = secretary.put("{first.event}/names/{id_of("A2")}", named("Mia"))
     _ = secretary.put("/events/2/names/{id_of("A3")}", named("Yan"))
     expect ann.delete("/events/2/entries/{id_of("B1")}").status() == 204
     expect line_up(secretary, "/events/2") == "Zoe Budd A2 Yan A4 A5"
@@ -153,13 +154,10 @@ test "a later round has only its qualifiers, under the names on the earlier shee
 
 test "a later round is advanced by its own results" {
   with_server(() => {
-    first = Sprint.finished()
-    semis = Sprint {
-      ..copy first,
-      event: "/events/{first.advance("Semi-finals", 5, 0).int_at("id")}",
-    }
+    first = finished_sprint()
+    semis = first.next("Semi-finals", 5, 0)
 
-    take_steps(semis.secretary, semis.event, ["publish", "start"])
+    semis.take_steps(["publish", "start"])
     expect semis.send_heat(1, "B4 10.70, A1 10.90, A4 10.95, A5 11.05, B3 11.15").status() == 200
     expect semis.send_heat(2, "A3 10.80, B2 11.25, A2 11.35, B1 11.55").status() == 200
 
@@ -178,20 +176,20 @@ test "a later round is advanced by its own results" {
 
 test "after a protest, the final is removed, and the corrected results give another" {
   with_server(() => {
-    sprint = Sprint.finished()
-    secretary = sprint.secretary
+    first = finished_sprint()
+    secretary = first.secretary
     corrected = heat_1.replace("11.10", "DQ")
-    expect sprint.advance("Final", 2, 3).status() == 201
-    expect sprint.ann.delete("/events/2/entries/{id_of("A1")}").status() == 204
+    expect first.advance("Final", 2, 3).status() == 201
+    expect first.ann.delete("/events/2/entries/{id_of("A1")}").status() == 204
     take_steps(secretary, "/events/2", ["publish", "start"])
-    expect is_conflict(sprint.send_heat(1, corrected), "advanced")
-    expect is_conflict(sprint.remove_next(), "started")
-    expect sprint.qualified() == "A1 Q, A2 Q, A3 q, A4 q, A5 q, B1 Q, B2 Q"
+    expect is_conflict(first.send_heat(1, corrected), "advanced")
+    expect is_conflict(first.remove_next(), "started")
+    expect first.qualified() == "A1 Q, A2 Q, A3 q, A4 q, A5 q, B1 Q, B2 Q"
 
     expect secretary.delete("/events/2/start").status() == 200
-    expect sprint.ann.delete("{sprint.event}/advance").status() == 403
+    expect first.ann.delete("{first.event}/advance").status() == 403
     for _ in 0..2 {
-      reply = sprint.remove_next(is_confirmed: true)
+      reply = first.remove_next(is_confirmed: true)
       expect reply.status() == 200 and reply.text_at("name") == "100 m"
       expect reply.text_at("status") == "started" and reply.int_at("revision") == 1
     }
@@ -201,27 +199,27 @@ test "after a protest, the final is removed, and the corrected results give anot
     }
 
     expect secretary.delete("/events/2/advance").status() == 404
-    expect sprint.event_names() == ["100 m"] and sprint.qualified() == ""
+    expect first.event_names() == ["100 m"] and first.qualified() == ""
     expect not anonymous().get("/meets/1/sheets").contains("Final")
 
     // A1's scratch went with the round that it was from.
-    expect sprint.send_heat(1, corrected).status() == 200
-    final = "/events/{sprint.advance("Final", 2, 3).int_at("id")}"
-    expect sprint.qualified() == "A1 Q, A3 Q, A4 q, A5 q, A6 q, B1 Q, B2 Q"
+    expect first.send_heat(1, corrected).status() == 200
+    final = first.next("Final").event
+    expect first.qualified() == "A1 Q, A3 Q, A4 q, A5 q, A6 q, B1 Q, B2 Q"
     expect final != "/events/2" and line_up(secretary, final) == "A1 A3 A4 A5 B1 A6 B2"
   })
 }
 
 test "a round that everyone has scratched from still counts, until it's removed" {
   with_server(() => {
-    first = Sprint.finished()
-    final = Sprint { ..copy first, event: "/events/{first.advance("Final", 0, 1).int_at("id")}" }
-    expect final.ann.delete("{final.event}/entries/{id_of("A1")}").status() == 204
-    take_steps(final.secretary, final.event, ["publish", "start"])
+    first = finished_sprint()
+    final = first.next("Final", 0, 1)
+    expect final.scratch("A1").status() == 204
+    final.take_steps(["publish", "start"])
     expect is_conflict(final.advance("Run-off", 1, 1), "no_qualifiers")
 
-    _ = final.secretary.delete("{final.event}/start")
-    take_steps(final.secretary, final.event, ["reopen"])
+    expect final.secretary.delete("{final.event}/start").status() == 200
+    final.take_steps(["reopen"])
     expect is_conflict(first.advance("Final B", 0, 1), "advanced") and first.qualified() == "A1 q"
     expect first.remove_next(is_confirmed: true).status() == 200
       and first.event_names() == ["100 m"]
@@ -231,16 +229,12 @@ test "a round that everyone has scratched from still counts, until it's removed"
 test "an advance that's retried after a lost reply or a crash makes one whole final" {
   set_time_limit(5m)
   with_server(() => {
-    sprint = Sprint.finished()
-    retrying = Sprint {
-      ..copy sprint,
-      secretary: sprint.secretary.with_header("idempotency-key", "k"),
-    }
-
+    first = finished_sprint()
+    retrying = first.with_key()
     _ = simulate(() => retrying.advance("Final", 1, 1))
     reply = retrying.advance("Final", 1, 1)
-    expect reply.status() == 201 and sprint.event_names() == ["100 m", "Final"]
-    expect line_up(sprint.secretary, "/events/{reply.int_at("id")}") == "A1 A2 B1"
-    expect sprint.qualified() == "A1 Q, A2 q, B1 Q"
+    expect reply.status() == 201 and first.event_names() == ["100 m", "Final"]
+    expect line_up(first.secretary, path_of(reply)) == "A1 A2 B1"
+    expect first.qualified() == "A1 Q, A2 q, B1 Q"
   })
 }

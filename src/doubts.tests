@@ -6,7 +6,7 @@ import ./scenes {
   add_coach, add_event, confirming, enter, heats_of, is_conflict, line_up, mark, named, path_of,
   results_of, signed_in, take_steps, with_rows, with_server,
 }
-import ./sprint { Sprint, heat_1, next_round }
+import ./sprint { finished_sprint, heat_1, next_round }
 
 with scenarios
 with Keys, KeyChecks = FakeKeys.with_keys([("DATABASE_URL", "".bytes)])
@@ -96,11 +96,11 @@ test "a confirmed mark doesn't hold up a scratch, but is asked about again after
 
 test "a later round isn't checked for odd marks" {
   with_server(() => {
-    sprint = Sprint.finished()
-    expect sprint.send_heat(1, heat_1.replace("11.00", "1.10")).status() == 200
-    final = sprint.published_final().event
-    take_steps(sprint.secretary, final, ["reopen"])
-    expect try_seeding(sprint.secretary, final).status() == 200
+    first = finished_sprint()
+    expect first.send_heat(1, heat_1.replace("11.00", "1.10")).status() == 200
+    final = first.published_final()
+    final.take_steps(["reopen"])
+    expect try_seeding(final.secretary, final.event).status() == 200
   })
 }
 

@@ -2,22 +2,22 @@
 import keys { FakeKeys }
 import server/scenarios { TestClient, anonymous }
 import ./scenes { add_coach, add_to_meet, enter, meet_body, signed_in, take_steps, with_server }
-import ./sprint { Sprint }
+import ./sprint { finished_sprint, started_sprint }
 
 with scenarios
 with Keys, KeyChecks = FakeKeys.with_keys([("DATABASE_URL", "".bytes)])
 
 test "a postponed meet shows its new name and day everywhere" {
   with_server(() => {
-    sprint = Sprint.finished()
-    (secretary, event) = (sprint.secretary, sprint.event)
+    first = finished_sprint()
+    (secretary, event) = (first.secretary, first.event)
     other = secretary.post("/meets", meet_body("Club Night", "2027-02-01")).body
     heats = secretary.get("{event}/heats").body
 
     reply = secretary.put("/meets/1", meet_body("County Championships", "2027-03-13"))
     expect reply.status() == 200
     expect reply.body == `{"id":1,"name":"County Championships","day":"2027-03-13"}`
-    expect sprint.ann.get("/meets").json_at("items") == "[{reply.body},{other}]"
+    expect first.ann.get("/meets").json_at("items") == "[{reply.body},{other}]"
     pages: List<Text> = ["/", "/meets/1/sheets", "{event}/sheet", "{event}/results"]
     for path in pages {
       page = anonymous().get(path)
@@ -25,17 +25,17 @@ test "a postponed meet shows its new name and day everywhere" {
       expect not page.contains("County Open") and not page.contains("2027-03-06")
     }
 
-    expect secretary.get("{event}/heats").body == heats and sprint.revision() == 1
+    expect secretary.get("{event}/heats").body == heats and first.revision() == 1
   })
 }
 
 test "only the secretary corrects a meet, and it's checked as a new one is" {
   with_server(() => {
-    sprint = Sprint()
-    secretary = sprint.secretary
+    first = started_sprint()
+    secretary = first.secretary
     before = secretary.get("/meets").body
     body = meet_body("County Championships", "2027-03-13")
-    expect sprint.ann.put("/meets/1", body).status() == 403
+    expect first.ann.put("/meets/1", body).status() == 403
     expect anonymous().put("/meets/1", body).status() == 401
     expect secretary.put("/meets/2", body).status() == 404
     for bad in [
@@ -74,10 +74,10 @@ test "at any stage, correcting a meet changes nothing but its name and day" {
     ("Club Night", "2028-02-29"),
   )
   with_server(() => {
-    first = Sprint.finished()
+    first = finished_sprint()
     (final, secretary) = (first.published_final(), first.secretary)
     expect final.scratch("B2").status() == 204
-    take_steps(secretary, final.event, steps)
+    final.take_steps(steps)
 
     expect secretary.post("/meets", meet_body("Club Night", "2027-02-01")).int_at("id") == 2
     _ = first.run_alone(add_to_meet(secretary, "Mile", meet: 2))

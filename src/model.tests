@@ -6,7 +6,7 @@ import random { Rng }
 import server/scenarios { Reply, TestClient, anonymous }
 import ./scenes {
   ShownHeat, add_coach, add_event, confirming, details, enter, expect_sheet_to_match, heats_of,
-  mark, named, outcome_of, results_of, signed_in, with_server,
+  mark, named, outcome_of, path_of, results_of, signed_in, with_server,
 }
 import ./sprint { next_round }
 
@@ -619,7 +619,7 @@ fn play_rounds(luck: u64, choose_next: fn(Model, [ShownHeat], edit Rng) -> Step)
       rounds[at].expect_lanes_kept(heats, heats_of(official, events[at]))
     }
 
-    if outcome == "201" { events.push("/events/{reply.int_at("id")}") }
+    if outcome == "201" { events.push(path_of(reply)) }
     events.truncate(rounds.size)
 
     expect official.get("/meets/1/events").int_at("items.size") == rounds.size

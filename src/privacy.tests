@@ -8,7 +8,7 @@ import ./scenes {
   add_coach, add_event, add_to_meet, enter, mark, named, results_of, signed_in, take_steps,
   with_rows, with_server,
 }
-import ./sprint { next_round }
+import ./sprint { Round, next_round, open_round }
 
 with scenarios
 with Keys, KeyChecks = FakeKeys.with_keys([("DATABASE_URL", "".bytes)])
@@ -81,17 +81,27 @@ test "a published sheet has no trace of other events, or of a scratch that came 
   })
 }
 
+// Returns a first round of one heat, whose final is event 2. Ann's Zoe won it and qualified by
+// place, and Bo's Yan came second if there's a lane for him.
+fn advanced_to_small_final(lanes: Int, by_time: Int) -> Round {
+  first = open_round(lanes)
+  var finishers: List<(Int, Str)> = [(1, "11.90")]
+  _ = enter(first.ann, first.event, "Zoe", "11.95")
+  if lanes > 1 {
+    _ = enter(first.bo, first.event, "Yan", "12.40")
+    finishers.push((2, "12.10"))
+  }
+
+  first.take_steps(["seed", "publish", "start"])
+  expect first.secretary.put("{first.event}/results/1", results_of(finishers)).status() == 200
+  expect first.next("Final", 1, by_time).event == "/events/2"
+  first
+}
+
 test "nobody else can tell that a qualifier has scratched from an unpublished final" {
   set_time_limit(5m)
   two_worlds.run(with_server, worlds => {
-    secretary = signed_in("secretary")
-    (ann, bo, event) =
-      (add_coach(secretary, "ann"), add_coach(secretary, "bo"), add_event(secretary, 2))
-    _ = (enter(ann, event, "Zoe", "11.95"), enter(bo, event, "Yan", "12.40"))
-    take_steps(secretary, event, ["seed", "publish", "start"])
-    results = results_of([(1, "11.90"), (2, "12.10")])
-    expect secretary.put("{event}/results/1", results).status() == 200
-    expect secretary.post("{event}/advance", next_round("Final", 1, 1)).int_at("id") == 2
+    Round { ann, bo, event, .. } = advanced_to_small_final(lanes: 2, by_time: 1)
 
     zoe = "/events/2/entries/1"
     _ = worlds.secretly(owner: ann, outsiders: [bo, anonymous()], () => ann.delete(zoe))
@@ -101,19 +111,12 @@ test "nobody else can tell that a qualifier has scratched from an unpublished fi
   })
 }
 
-// Xi is next in line, and would only be called up in the world where Zoe has scratched.
+// Yan is next in line, and would only be called up in the world where Zoe has scratched.
 test "a call for a reserve doesn't give away a scratch from an unpublished final" {
   set_time_limit(5m)
   steps: List<Text> = each([], ["publish", "reopen"])
   two_worlds.run(with_server, worlds => {
-    secretary = signed_in("secretary")
-    (ann, bo, event) =
-      (add_coach(secretary, "ann"), add_coach(secretary, "bo"), add_event(secretary, 2))
-    _ = (enter(ann, event, "Zoe", "11.95"), enter(bo, event, "Xi", "12.40"))
-    take_steps(secretary, event, ["seed", "publish", "start"])
-    results = results_of([(1, "11.90"), (2, "12.10")])
-    expect secretary.put("{event}/results/1", results).status() == 200
-    expect secretary.post("{event}/advance", next_round("Final", 1, 0)).int_at("id") == 2
+    Round { secretary, ann, bo, .. } = advanced_to_small_final(lanes: 2, by_time: 0)
     take_steps(secretary, "/events/2", steps)
 
     _ = worlds.secretly_either(
@@ -132,14 +135,7 @@ test "a call for a reserve doesn't give away a scratch from an unpublished final
 test "a final that's made again has no trace of an unpublished scratch, or of being confirmed" {
   set_time_limit(5m)
   two_worlds.run(with_server, worlds => {
-    secretary = signed_in("secretary")
-    (ann, bo, event) =
-      (add_coach(secretary, "ann"), add_coach(secretary, "bo"), add_event(secretary, 1))
-    _ = enter(ann, event, "Zoe", "11.95")
-    take_steps(secretary, event, ["seed", "publish", "start"])
-    results = results_of([(1, "11.90")])
-    expect secretary.put("{event}/results/1", results).status() == 200
-    expect secretary.post("{event}/advance", next_round("Final", 1, 0)).int_at("id") == 2
+    Round { secretary, ann, bo, event } = advanced_to_small_final(lanes: 1, by_time: 0)
     take_steps(secretary, "/events/2", ["publish", "reopen"])
     other = add_to_meet(secretary, "200 m")
 

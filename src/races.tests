@@ -5,9 +5,9 @@ import tasks
 import server/scenarios { Reply, TestClient, anonymous, set_peer, wait }
 import ./scenes {
   add_coach, add_event, add_to_meet, details, enter_field, expect_sheet_to_match, heats_of,
-  is_conflict, line_up, mark, named, outcome_of, signed_in, take_steps, with_server,
+  is_conflict, line_up, mark, named, outcome_of, path_of, signed_in, take_steps, with_server,
 }
-import ./sprint { Sprint, heat_1, heat_2, id_of }
+import ./sprint { finished_sprint, heat_1, heat_2, started_sprint }
 
 with scenarios
 with Keys, KeyChecks = FakeKeys.with_keys([("DATABASE_URL", "".bytes)])
@@ -276,15 +276,15 @@ test "of two requests that race for an event's name, one is told that it's taken
 
 test "of a result and an undone start that race, only the first is accepted" {
   with_server(() => {
-    sprint = Sprint()
-    start = "{sprint.event}/start"
+    first = started_sprint()
+    start = "{first.event}/start"
     var outcomes = Set<(Text, Text, Bool)>()
     for head_start in head_starts {
       (result, undoing) =
-        race(head_start, () => sprint.send_heat(2, heat_2), () => sprint.secretary.delete(start))
-      outcomes.add((outcome_of(result), outcome_of(undoing), sprint.recorded() != ""))
-      expect sprint.secretary.post(start, "").status() == 200
-      expect sprint.clear_heat(2).status() == 200
+        race(head_start, () => first.send_heat(2, heat_2), () => first.secretary.delete(start))
+      outcomes.add((outcome_of(result), outcome_of(undoing), first.recorded() != ""))
+      expect first.secretary.post(start, "").status() == 200
+      expect first.clear_heat(2).status() == 200
     }
 
     expect outcomes == Set.of([("200", "has_results", true), ("not_started", "200", false)])
@@ -294,17 +294,17 @@ test "of a result and an undone start that race, only the first is accepted" {
 test "a corrected result that races with advancing is either used or refused" {
   set_time_limit(5m)
   with_server(() => {
-    sprint = Sprint.finished()
+    first = finished_sprint()
     var outcomes = Set<(Text, Text)>()
     for head_start in head_starts {
       (correction, final) = race(
         head_start,
-        () => sprint.send_heat(1, heat_1.replace("11.00", "DQ")),
-        () => sprint.advance("Final", 1, 0),
+        () => first.send_heat(1, heat_1.replace("11.00", "DQ")),
+        () => first.advance("Final", 1, 0),
       )
-      finalists = line_up(sprint.secretary, "/events/{final.int_at("id")}")
+      finalists = line_up(first.secretary, path_of(final))
       outcomes.add((outcome_of(correction), finalists))
-      expect sprint.remove_next().status() == 200 and sprint.send_heat(1, heat_1).status() == 200
+      expect first.remove_next().status() == 200 and first.send_heat(1, heat_1).status() == 200
     }
 
     expect outcomes == Set.of([("200", "A2 B1"), ("advanced", "A1 B1")])
@@ -314,15 +314,12 @@ test "a corrected result that races with advancing is either used or refused" {
 test "of two requests that race to advance, one is told that there's a next round" {
   set_time_limit(5m)
   with_server(() => {
-    sprint = Sprint.finished()
+    first = finished_sprint()
     var outcomes = Set<(Text, Text, List<Text>, Text)>()
     for head_start in head_starts {
-      (first, second) =
-        race(head_start, () => sprint.advance("X", 1, 0), () => sprint.advance("Y", 0, 1))
-      outcomes.add(
-        (outcome_of(first), outcome_of(second), sprint.event_names(), sprint.qualified())
-      )
-      expect sprint.remove_next().status() == 200
+      (x, y) = race(head_start, () => first.advance("X", 1, 0), () => first.advance("Y", 0, 1))
+      outcomes.add((outcome_of(x), outcome_of(y), first.event_names(), first.qualified()))
+      expect first.remove_next().status() == 200
     }
 
     expect outcomes == Set.of([
@@ -346,25 +343,24 @@ test "a final that's being removed is either wholly there for another request, o
     (:advance, false, ["advanced 200 1", "201 200 2"]),
   )
   with_server(() => {
-    sprint = Sprint.finished()
+    first = finished_sprint()
     var outcomes = Set<Text>()
     for head_start in head_starts {
-      final = "/events/{sprint.advance("Final", 1, 0).int_at("id")}"
-      take_steps(sprint.secretary, final, ["publish"])
+      final = first.published_final(1, 0)
       (other, removal) = race(
         head_start,
         () => match rival {
-          :start => sprint.secretary.post("{final}/start", "")
-          :scratch => sprint.ann.delete("{final}/entries/{id_of("A1")}")
-          :removal => sprint.remove_next()
-          :advance => sprint.advance("Final", 1, 0)
+          :start => first.secretary.post("{final.event}/start", "")
+          :scratch => final.scratch("A1")
+          :removal => first.remove_next()
+          :advance => first.advance("Final", 1, 0)
         },
-        () => sprint.remove_next(is_confirmed),
+        () => first.remove_next(is_confirmed),
       )
-      rounds = sprint.event_names().size
+      rounds = first.event_names().size
       outcomes.add("{outcome_of(other)} {outcome_of(removal)} {rounds}")
-      expect sprint.qualified() == if rounds == 2 { "A1 Q, B1 Q" } else { "" }
-      _ = (sprint.secretary.delete("{final}/start"), sprint.remove_next(is_confirmed: true))
+      expect first.qualified() == if rounds == 2 { "A1 Q, B1 Q" } else { "" }
+      _ = (first.secretary.delete("{final.event}/start"), first.remove_next(is_confirmed: true))
     }
 
     expect outcomes == Set.of(expected)
@@ -374,15 +370,15 @@ test "a final that's being removed is either wholly there for another request, o
 test "a sheet that's published as its round is removed isn't numbered again" {
   set_time_limit(5m)
   with_server(() => {
-    sprint = Sprint.finished()
+    first = finished_sprint()
     var sheets = 0, statuses = Set<Int>()
     for head_start in head_starts {
-      final = sprint.advance("Final", 1, 0)
+      final = first.advance("Final", 1, 0)
       expect final.int_at("revision") == sheets
       (publish, removal) = race(
         head_start,
-        () => sprint.secretary.post("/events/{final.int_at("id")}/publish", ""),
-        () => sprint.remove_next(),
+        () => first.secretary.post("{path_of(final)}/publish", ""),
+        () => first.remove_next(),
       )
       expect removal.status() == 200
       if publish.status() == 200 { sheets += 1 }
@@ -397,14 +393,14 @@ test "a round that takes a name as another gives it up carries on from that one'
   set_time_limit(5m)
   (is_removed, is_new) = (each(true, false), each(true, false))
   with_server(() => {
-    sprint = Sprint.finished()
-    secretary = sprint.secretary
-    other = sprint.run_alone(add_to_meet(secretary, "200 m"))
+    first = finished_sprint()
+    secretary = first.secretary
+    other = first.run_alone(add_to_meet(secretary, "200 m"))
     var outcomes = Set<Text>()
     for at, head_start in head_starts {
-      giver = sprint.published_final(1, 0).event
+      giver = first.published_final(1, 0).event
       expect secretary.post("{giver}/reopen", "").int_at("revision") == at + 1
-      taker = "/events/{other.advance("Taker {at}", 1, 0).int_at("id")}"
+      taker = other.next("Taker {at}", 1, 0).event
       expect (if is_new {
         other.remove_next()
       } else {
@@ -413,11 +409,7 @@ test "a round that takes a name as another gives it up carries on from that one'
 
       (giving, taking) = race(
         head_start,
-        () => if is_removed {
-          sprint.remove_next()
-        } else {
-          secretary.put(giver, details("Giver"))
-        },
+        () => if is_removed { first.remove_next() } else { secretary.put(giver, details("Giver")) },
         () => if is_new {
           other.advance("Final", 1, 0)
         } else {
@@ -427,7 +419,7 @@ test "a round that takes a name as another gives it up carries on from that one'
       expect giving.status() == 200
       expect taking.status() == 409 or taking.int_at("revision") == at + 1
       outcomes.add(outcome_of(taking))
-      expect sprint.remove_next().status() == 200 and other.remove_next().status() == 200
+      expect first.remove_next().status() == 200 and other.remove_next().status() == 200
     }
 
     expect outcomes == Set.of(["name_taken", if is_new { "201" } else { "200" }])
@@ -450,7 +442,7 @@ test "a call for a reserve comes wholly before another request, or wholly after 
     (:removal, ["200 200; ; gone", "404 200; ; gone"]),
   )
   with_server(() => {
-    first = Sprint.finished()
+    first = finished_sprint()
     secretary = first.secretary
     var outcomes = Set<Text>()
     for head_start in head_starts {

@@ -5,27 +5,16 @@ import ./scenes {
   add_coach, add_event, add_to_meet, details, enter, is_conflict, line_up, mark, named, path_of,
   results_of, signed_in, take_steps, with_server,
 }
-import ./sprint { Sprint, id_of, next_round }
+import ./sprint { finished_sprint, id_of, next_round }
 
 with scenarios
 with Keys, KeyChecks = FakeKeys.with_keys([("DATABASE_URL", "".bytes)])
-
-fn Sprint.next(self, name: Str) -> Sprint {
-  Sprint { ..copy self, event: "/events/{@advance(name, 2, 3).int_at("id")}" }
-}
-
-// Returns the revision, which the sheet has to show too.
-fn Sprint.publish(self) -> Int {
-  revision = @secretary.post("{@event}/publish", "").int_at("revision")
-  expect anonymous().get("{@event}/sheet").contains("Revision {revision}<")
-  revision
-}
 
 // ## Scratches
 
 test "the secretary is asked before a removal forgets who scratched" {
   with_server(() => {
-    first = Sprint.finished()
+    first = finished_sprint()
     final = first.published_final()
     expect final.scratch("B2").status() == 204 and final.call_up().status() == 200
     expect final.scratch("A6").status() == 204
@@ -49,16 +38,16 @@ test "the secretary is asked before a removal forgets who scratched" {
 
 test "a started round can't be removed by confirming, and a reopened one still has its scratches" {
   with_server(() => {
-    first = Sprint.finished()
+    first = finished_sprint()
     (final, secretary) = (first.published_final(), first.secretary)
     expect final.scratch("B2").status() == 204
-    take_steps(secretary, final.event, ["start"])
+    final.take_steps(["start"])
     for is_confirmed in [false, true] {
       expect is_conflict(first.remove_next(is_confirmed), "started")
     }
 
     expect secretary.delete("{final.event}/start").status() == 200
-    take_steps(secretary, final.event, ["reopen"])
+    final.take_steps(["reopen"])
     refusal = first.remove_next()
     expect is_conflict(refusal, "has_scratches")
     expect refusal.json_at("scratched") == `[{"athlete_id":10,"athlete":"B2"}]`
@@ -67,7 +56,7 @@ test "a started round can't be removed by confirming, and a reopened one still h
 
 test "whoever scratched is listed under their name on the earlier sheet" {
   with_server(() => {
-    first = Sprint.finished()
+    first = finished_sprint()
     (final, secretary) = (first.published_final(), first.secretary)
     for (event, name) in [(first.event, "Zoe Budd"), (final.event, "Mia")] {
       expect secretary.put("{event}/names/{id_of("B2")}", named(name)).status() == 200
@@ -83,10 +72,9 @@ test "whoever scratched is listed under their name on the earlier sheet" {
 
 test "only `confirm=true` confirms, and a refusal doesn't use up an idempotency key" {
   with_server(() => {
-    first = Sprint.finished()
+    first = finished_sprint()
     expect first.published_final().scratch("B2").status() == 204
-    (secretary, path) =
-      (first.secretary.with_header("idempotency-key", "k"), "{first.event}/advance")
+    (secretary, path) = (first.with_key().secretary, "{first.event}/advance")
     for query in ["", "?confirm=false", "?confirmed=true"] {
       expect is_conflict(secretary.delete("{path}{query}"), "has_scratches")
     }
@@ -130,7 +118,7 @@ test "an emptied final can only be removed, and lists two of one name in order o
 
 test "a round that's made again carries on from the last revision of its name, in its own meet" {
   with_server(() => {
-    first = Sprint.finished()
+    first = finished_sprint()
     _ = first.published_final()
     expect first.remove_next().status() == 200
     expect first.advance("Final", 2, 3).int_at("revision") == 1
@@ -146,11 +134,11 @@ test "a round that's made again carries on from the last revision of its name, i
 
 test "a round carries on from its last revision, even if the round before it was made again" {
   with_server(() => {
-    first = Sprint.finished()
+    first = finished_sprint()
     for revision in 1..=3 {
       semi = first.next("Semi")
       expect semi.publish() == revision
-      take_steps(semi.secretary, semi.event, ["start"])
+      semi.take_steps(["start"])
       results = "A1 11.00, A2 11.10, A3 11.20, A4 11.30, A5 11.40, B1 11.45, B2 11.60"
       expect semi.send_heat(1, results).status() == 200
       expect semi.next("Final").publish() == revision
@@ -162,16 +150,9 @@ test "a round carries on from its last revision, even if the round before it was
   })
 }
 
-// Reopens the round, gives it this name and seeds it again.
-fn Sprint.rename(self, name: Str) {
-  take_steps(@secretary, @event, ["reopen"])
-  expect @secretary.put(@event, details(name)).status() == 200
-  take_steps(@secretary, @event, ["seed"])
-}
-
 test "a round that's made again under a mistyped name carries on once that's put right" {
   with_server(() => {
-    first = Sprint.finished()
+    first = finished_sprint()
     expect first.next("Final").publish() == 1 and first.remove_next().status() == 200
     again = first.next("Fnial")
     again.rename("Final")
@@ -181,7 +162,7 @@ test "a round that's made again under a mistyped name carries on once that's put
 
 test "a round that's renamed before it's removed leaves a last revision under each name" {
   with_server(() => {
-    first = Sprint.finished()
+    first = finished_sprint()
     final = first.published_final()
     final.rename("Old Final")
     expect final.publish() == 2 and first.remove_next().status() == 200
@@ -192,12 +173,12 @@ test "a round that's renamed before it's removed leaves a last revision under ea
 
 test "a first round neither carries on from a name's revisions, nor leaves any" {
   with_server(() => {
-    first = Sprint.finished()
+    first = finished_sprint()
     expect first.next("Final").publish() == 1 and first.remove_next().status() == 200
-    added = Sprint { ..copy first, event: add_to_meet(first.secretary, "Final") }
+    added = first.in_event(add_to_meet(first.secretary, "Final"))
     expect added.revision() == 0
     expect added.ann.put("{added.event}/entries/{id_of("A1")}", mark("11.00")).status() == 204
-    take_steps(added.secretary, added.event, ["seed"])
+    added.take_steps(["seed"])
     expect added.publish() == 1
 
     for (name, revision) in [("Open Race", 2), ("Fun Run", 3)] {
@@ -211,16 +192,16 @@ test "a first round neither carries on from a name's revisions, nor leaves any" 
 
 test "a refused rename leaves no revision behind, and a change of lanes goes with its round" {
   with_server(() => {
-    first = Sprint.finished()
+    first = finished_sprint()
     (final, secretary) = (first.next("Final"), first.secretary)
     expect final.publish() == 1
     expect is_conflict(secretary.put(final.event, details("A Final")), "seeded")
-    take_steps(secretary, final.event, ["reopen"])
+    final.take_steps(["reopen"])
     expect is_conflict(secretary.put(final.event, details("100 m")), "name_taken")
 
     narrowed = secretary.put(final.event, details("Final", 4))
     expect narrowed.status() == 200 and narrowed.int_at("revision") == 1
-    take_steps(secretary, final.event, ["seed"])
+    final.take_steps(["seed"])
     expect final.publish() == 2 and line_up(secretary, final.event) == "A1 A4 A5 | A2 A3 B1 B2"
 
     expect first.remove_next().status() == 200

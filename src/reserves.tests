@@ -2,9 +2,9 @@
 import keys { FakeKeys }
 import server/scenarios
 import ./scenes {
-  ShownLane, expect_sheet_to_match, heats_of, is_conflict, line_up, named, take_steps, with_server,
+  ShownLane, expect_sheet_to_match, heats_of, is_conflict, line_up, named, with_server,
 }
-import ./sprint { Sprint, id_of }
+import ./sprint { Round, finished_sprint, id_of }
 
 with scenarios
 with Keys, KeyChecks = FakeKeys.with_keys([("DATABASE_URL", "".bytes)])
@@ -12,13 +12,13 @@ with Keys, KeyChecks = FakeKeys.with_keys([("DATABASE_URL", "".bytes)])
 const first_qualifiers = "A1 Q, A2 Q, A3 q, A4 q, A5 q, B1 Q, B2 Q"
 
 // The lanes of a round that has one heat, in seed order.
-fn seeds_of(round: Sprint) -> List<ShownLane> {
+fn seeds_of(round: Round) -> List<ShownLane> {
   heats_of(round.secretary, round.event)[0].lanes.sorted_by(lane => lane.seed)
 }
 
 test "the next fastest fills the place that a scratch has left, and no other" {
   with_server(() => {
-    first = Sprint.finished()
+    first = finished_sprint()
     final = first.published_final()
     expect is_conflict(final.call_up(), "no_vacancy")
     expect is_conflict(first.call_up(), "first_round")
@@ -51,7 +51,7 @@ test "the next fastest fills the place that a scratch has left, and no other" {
 
 test "a reserve who is faster than a finalist takes their seed, and the others keep their lanes" {
   with_server(() => {
-    final = Sprint.finished().published_final()
+    final = finished_sprint().published_final()
     expect final.scratch("A1").status() == 204
     before = seeds_of(final)
     expect before[4..].map(lane => lane.lane).sorted() == [2, 7]
@@ -65,7 +65,7 @@ test "a reserve who is faster than a finalist takes their seed, and the others k
 
 test "a reserve who scratches leaves the place for the next, until no finisher is left" {
   with_server(() => {
-    first = Sprint.finished()
+    first = finished_sprint()
     final = first.published_final()
     expect final.scratch("B2").status() == 204
     for reserve in ["A6", "B3", "B4"] {
@@ -82,7 +82,7 @@ test "a reserve who scratches leaves the place for the next, until no finisher i
 
 test "the judges decide between equal reserves from two heats, and finishing order within one" {
   with_server(() => {
-    first = Sprint.finished()
+    first = finished_sprint()
     _ = first.send_heat(2, "B1 11.45, B2 11.48, B3 11.50, B4 11.50, B5 DNF, B6 DQ")
     final = first.published_final()
     expect is_conflict(final.call_up(), "no_vacancy") and final.scratch("B2").status() == 204
@@ -108,7 +108,7 @@ test "the judges decide between equal reserves from two heats, and finishing ord
 
 test "a reserve has their name on the earlier sheet, and is needed in the round's results" {
   with_server(() => {
-    first = Sprint.finished()
+    first = finished_sprint()
     (final, secretary) = (first.published_final(), first.secretary)
     _ = secretary.put("{first.event}/names/{id_of("A6")}", named("Zoe Budd"))
     expect first.bo.put("/athletes/{id_of("A6")}", named("Ivy Stone")).status() == 200
@@ -133,7 +133,7 @@ test "a reserve has their name on the earlier sheet, and is needed in the round'
 
 test "removing a round removes its reserves" {
   with_server(() => {
-    first = Sprint.finished()
+    first = finished_sprint()
     removed = first.published_final()
     expect removed.scratch("B2").status() == 204 and removed.call_up().status() == 200
     expect first.remove_next(is_confirmed: true).status() == 200 and first.qualified() == ""
@@ -147,7 +147,7 @@ test "removing a round removes its reserves" {
 
 test "a reserve can bring back a second heat" {
   with_server(() => {
-    semis = Sprint.finished().published_final(5, 0)
+    semis = finished_sprint().published_final(5, 0)
     expect is_conflict(semis.call_up(), "no_vacancy") and semis.scratch("B4").status() == 204
     expect line_up(semis.secretary, semis.event) == "A1 A2 A3 A4 A5 B1 B2 B3"
     expect semis.call_up().status() == 200
@@ -161,14 +161,14 @@ test "a reserve can bring back a second heat" {
 
 test "a round that everyone has scratched from is filled one call at a time, and then seeded again" {
   with_server(() => {
-    final = Sprint.finished().published_final(1, 0)
+    final = finished_sprint().published_final(1, 0)
     expect final.scratch("A1").status() == 204 and final.scratch("B1").status() == 204
     for filled in ["A2", "A2 A3"] {
       expect final.call_up().status() == 200 and line_up(final.secretary, final.event) == filled
     }
 
     for step in ["reopen", "seed", "publish"] {
-      take_steps(final.secretary, final.event, [step])
+      final.take_steps([step])
       expect is_conflict(final.call_up(), "no_vacancy")
     }
 
@@ -179,16 +179,16 @@ test "a round that everyone has scratched from is filled one call at a time, and
 test "a round takes no reserve until it's published, which is the last thing that's checked" {
   steps: List<Text> = each([], ["publish", "reopen"], ["publish", "reopen", "seed"])
   with_server(() => {
-    first = Sprint.finished()
-    final = Sprint { ..copy first, event: "/events/{first.advance("Final", 2, 3).int_at("id")}" }
-    take_steps(final.secretary, final.event, steps)
+    first = finished_sprint()
+    final = first.next("Final")
+    final.take_steps(steps)
 
     expect is_conflict(final.call_up(), "no_vacancy")
     expect final.scratch("B2").status() == 204
     expect is_conflict(final.call_up(), "not_published") and first.qualified() == first_qualifiers
 
-    if steps.last() == "reopen" { take_steps(final.secretary, final.event, ["seed"]) }
-    take_steps(final.secretary, final.event, ["publish"])
+    if steps.last() == "reopen" { final.take_steps(["seed"]) }
+    final.take_steps(["publish"])
     expect final.call_up().status() == 200
     expect line_up(final.secretary, final.event) == "A1 A2 A3 A4 A5 B1 A6"
   })
@@ -197,14 +197,10 @@ test "a round takes no reserve until it's published, which is the last thing tha
 test "a call that's retried after a lost reply or a crash fills one of two places" {
   set_time_limit(5m)
   with_server(() => {
-    first = Sprint.finished()
+    first = finished_sprint()
     final = first.published_final(1, 0)
     expect final.scratch("A1").status() == 204 and final.scratch("B1").status() == 204
-    retrying = Sprint {
-      ..copy final,
-      secretary: final.secretary.with_header("idempotency-key", "k"),
-    }
-
+    retrying = final.with_key()
     _ = simulate(() => retrying.call_up())
     expect retrying.call_up().int_at("revision") == 4 and final.revision() == 4
     expect line_up(final.secretary, final.event) == "A2" and first.qualified() == "A1 Q, A2 q, B1 Q"

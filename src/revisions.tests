@@ -3,8 +3,8 @@
 import keys { FakeKeys }
 import random
 import server/scenarios { anonymous }
-import ./scenes { add_to_meet, details, with_server }
-import ./sprint { Sprint, id_of }
+import ./scenes { add_to_meet, details, path_of, with_server }
+import ./sprint { finished_sprint, id_of }
 
 with scenarios
 with Keys, KeyChecks = FakeKeys.with_keys([("DATABASE_URL", "".bytes)])
@@ -15,16 +15,16 @@ test "no two sheets of a meet's later rounds have the same name and revision" {
   set_time_limit(5m)
   var rng = random.new(each(0..3))
   with_server(() => {
-    sprint = Sprint.finished()
-    secretary = sprint.secretary
-    firsts = [sprint.run_alone(add_to_meet(secretary, "200 m")), sprint]
+    first = finished_sprint()
+    secretary = first.secretary
+    firsts = [first.run_alone(add_to_meet(secretary, "200 m")), first]
     var finals: List<Text?> = [none, none]
     var printed = Map<(Text, Int), (Text, Text)>()  // each sheet's event and page
     for _ in 0..200 {
       (at, name) = (rng.below(2), round_names[rng.below(round_names.size)])
       final = finals[at] else {
         reply = firsts[at].advance(name, 2, 3)
-        if reply.status() == 201 { finals[at] = "/events/{reply.int_at("id")}" }
+        if reply.status() == 201 { finals[at] = path_of(reply) }
         continue
       }
 

@@ -1,10 +1,11 @@
-// The event that the tests of results and later rounds begin with. It's started, at revision 1,
-// with athletes A1 to A6 in heat 1 and B1 to B6 in heat 2. Ann coaches the odd numbers, and Bo the
-// even ones.
+// The sprint that the tests of results and later rounds begin with, and what they can do to any of
+// its rounds. Its first round has athletes A1 to A6 in heat 1 and B1 to B6 in heat 2. Ann coaches
+// the odd numbers, and Bo the even ones.
 import json
 import server/scenarios { Reply, TestClient, anonymous }
 import ./scenes {
-  add_coach, add_event, confirming, enter, heats_of, mark, results_of, signed_in, take_steps,
+  add_coach, add_event, confirming, details, enter, heats_of, mark, path_of, results_of, signed_in,
+  take_steps,
 }
 
 pub const heat_1 = "A1 11.00, A2 11.10, A3 11.20, A4 11.30, A5 11.40, A6 11.50"
@@ -15,27 +16,61 @@ const seed_order: [Str] = ["A6", "B6", "B5", "A5", "A4", "B4", "B3", "A3", "A2",
 
 pub fn id_of(name: Str) -> Int { (seed_order.find(name) else panic("that's an athlete")) + 1 }
 
-pub data Sprint { secretary: TestClient, ann: TestClient, bo: TestClient, event: Text }
+// One round, and the people who have a part in it.
+pub data Round { secretary: TestClient, ann: TestClient, bo: TestClient, event: Text }
 
-pub fn Sprint.new() -> Sprint {
+// Returns a first round that nobody has entered yet.
+pub fn open_round(lanes: Int = 8) -> Round {
   secretary = signed_in("secretary")
   (ann, bo) = (add_coach(secretary, "ann"), add_coach(secretary, "bo"))
-  event = add_event(secretary)
-  for at, name in seed_order {
-    coach = if name[1] % 2 == 1 { ann } else { bo }
-    _ = enter(coach, event, name, "12.{at.zero_pad(2)}")
-  }
-
-  take_steps(secretary, event, ["seed", "publish", "start"])
-
-  Sprint { secretary, ann, bo, event }
+  event = add_event(secretary, lanes)
+  Round { secretary, ann, bo, event }
 }
 
-// Has both heats' results in.
-pub fn Sprint.finished() -> Sprint {
-  sprint = Sprint()
-  expect sprint.send_heat(1, heat_1).status() == 200 and sprint.send_heat(2, heat_2).status() == 200
-  sprint
+// Returns the sprint's first round, which is started at revision 1.
+pub fn started_sprint() -> Round {
+  first = open_round()
+  for at, name in seed_order {
+    _ = enter(first.coach_of(name), first.event, name, "12.{at.zero_pad(2)}")
+  }
+
+  first.take_steps(["seed", "publish", "start"])
+  first
+}
+
+fn Round.coach_of(self, name: Str) -> TestClient {
+  if name[1] % 2 == 1 { @ann } else { @bo }
+}
+
+// Returns the sprint's first round, with both heats' results in.
+pub fn finished_sprint() -> Round {
+  first = started_sprint()
+  expect first.send_heat(1, heat_1).status() == 200 and first.send_heat(2, heat_2).status() == 200
+  first
+}
+
+// The same people, in another event.
+pub fn Round.in_event(self, event: Str) -> Round { Round { ..copy self, event } }
+
+// The same round, where each of the secretary's requests has one idempotency key.
+pub fn Round.with_key(self) -> Round {
+  Round { ..copy self, secretary: @secretary.with_header("idempotency-key", "k") }
+}
+
+pub fn Round.take_steps(self, steps: [Text]) { take_steps(@secretary, @event, steps) }
+
+// Returns the revision, which the sheet has to show too.
+pub fn Round.publish(self) -> Int {
+  revision = @secretary.post("{@event}/publish", "").int_at("revision")
+  expect anonymous().get("{@event}/sheet").contains("Revision {revision}<")
+  revision
+}
+
+// Reopens the round, gives it this name and seeds it again.
+pub fn Round.rename(self, name: Str) {
+  @take_steps(["reopen"])
+  expect @secretary.put(@event, details(name)).status() == 200
+  @take_steps(["seed"])
 }
 
 // Makes a request's body from lines such as `heat_1`.
@@ -43,24 +78,23 @@ pub fn results_body(lines: Str) -> Text {
   results_of(lines.split_text(", ").map(line => (id_of(line[..2]), line[3..])))
 }
 
-pub fn Sprint.send_heat(self, heat: Int, lines: Str) -> Reply {
+pub fn Round.send_heat(self, heat: Int, lines: Str) -> Reply {
   @secretary.put("{@event}/results/{heat}", results_body(lines))
 }
 
 // Takes another event as far as its results, with only A1 in it.
-pub fn Sprint.run_alone(self, event: Str) -> Sprint {
+pub fn Round.run_alone(self, event: Str) -> Round {
   expect @ann.put("{event}/entries/{id_of("A1")}", mark("11.00")).status() == 204
-  take_steps(@secretary, event, ["seed", "publish", "start"])
-
-  other = Sprint { ..copy self, event }
+  other = @in_event(event)
+  other.take_steps(["seed", "publish", "start"])
   expect other.send_heat(1, "A1 11.00").status() == 200
   other
 }
 
-pub fn Sprint.clear_heat(self, heat: Int) -> Reply { @secretary.delete("{@event}/results/{heat}") }
+pub fn Round.clear_heat(self, heat: Int) -> Reply { @secretary.delete("{@event}/results/{heat}") }
 
 // The results in the secretary's heats, in order of name, as in "A1 1 11.00, B5 - DNF".
-pub fn Sprint.recorded(self) -> Text {
+pub fn Round.recorded(self) -> Text {
   heats_of(@secretary, @event)
     .flat_map(heat => heat.lanes)
     .filter_map(lane => "{lane.athlete} {lane.place.map(n => "{n}") else "-"} {try lane.result}")
@@ -73,28 +107,33 @@ pub fn next_round(name: Str, by_place: Int, by_time: Int, prefer: [Str] = []) ->
   if prefer.is_empty() { body.finish() } else { body.put("prefer", prefer.map(id_of)).finish() }
 }
 
-pub fn Sprint.advance(self, name: Str, by_place: Int, by_time: Int, prefer: [Str] = []) -> Reply {
+pub fn Round.advance(self, name: Str, by_place: Int, by_time: Int, prefer: [Str] = []) -> Reply {
   @secretary.post("{@event}/advance", next_round(name, by_place, by_time, prefer))
 }
 
-pub fn Sprint.remove_next(self, is_confirmed: Bool = false) -> Reply {
+pub fn Round.remove_next(self, is_confirmed: Bool = false) -> Reply {
   @secretary.delete("{@event}/advance{confirming(is_confirmed)}")
 }
 
-// Advances the event, and returns its next round, which is published at its next revision.
-pub fn Sprint.published_final(self, by_place: Int = 2, by_time: Int = 3) -> Sprint {
+// Advances the round, and returns the next one, which is only seeded.
+pub fn Round.next(self, name: Str, by_place: Int = 2, by_time: Int = 3) -> Round {
+  @in_event(path_of(@advance(name, by_place, by_time)))
+}
+
+// Advances the round, and returns the next one, which is published at its next revision.
+pub fn Round.published_final(self, by_place: Int = 2, by_time: Int = 3) -> Round {
   added = @advance("Final", by_place, by_time)
-  event = "/events/{added.int_at("id")}"
-  expect @secretary.post("{event}/publish", "").int_at("revision") == added.int_at("revision") + 1
-  Sprint { ..copy self, event }
+  final = @in_event(path_of(added))
+  expect final.publish() == added.int_at("revision") + 1
+  final
 }
 
 // The athlete's own coach scratches them.
-pub fn Sprint.scratch(self, name: Str) -> Reply {
-  (if name[1] % 2 == 1 { @ann } else { @bo }).delete("{@event}/entries/{id_of(name)}")
+pub fn Round.scratch(self, name: Str) -> Reply {
+  @coach_of(name).delete("{@event}/entries/{id_of(name)}")
 }
 
-pub fn Sprint.call_up(self, prefer: [Str] = []) -> Reply {
+pub fn Round.call_up(self, prefer: [Str] = []) -> Reply {
   body = if prefer.is_empty() {
     json.object()
   } else {
@@ -104,10 +143,10 @@ pub fn Sprint.call_up(self, prefer: [Str] = []) -> Reply {
   @secretary.post("{@event}/reserve", body.finish())
 }
 
-pub fn Sprint.revision(self) -> Int { @secretary.get("{@event}/heats").int_at("event.revision") }
+pub fn Round.revision(self) -> Int { @secretary.get("{@event}/heats").int_at("event.revision") }
 
 // The qualifiers in the secretary's heats, as in "A1 Q, A3 q". The public page has to agree.
-pub fn Sprint.qualified(self) -> Text {
+pub fn Round.qualified(self) -> Text {
   marked = heats_of(@secretary, @event)
     .flat_map(heat => heat.lanes)
     .filter_map(lane => "{lane.athlete} {try lane.qualified}")
@@ -120,7 +159,7 @@ pub fn Sprint.qualified(self) -> Text {
   marked.sorted().join(", ")
 }
 
-pub fn Sprint.event_names(self) -> List<Text> {
+pub fn Round.event_names(self) -> List<Text> {
   listed = @ann.get("/meets/1/events")
   List.filled_by(listed.int_at("items.size"), at => listed.text_at("items.{at}.name"))
 }
