@@ -1,10 +1,26 @@
 // A club's list of athletes, on the real server.
 import keys { FakeKeys }
 import server/scenarios
-import ./scenes { add_coach, named, signed_in, with_server }
+import ./scenes { add_coach, named, new_coach, signed_in, with_server }
 
 with scenarios
 with Keys, KeyChecks = FakeKeys.with_keys([("DATABASE_URL", "".bytes)])
+
+test "a coach sees and renames only their own club's athletes" {
+  with_server(() => {
+    secretary = signed_in("secretary")
+    (ann, bo) = (add_coach(secretary, "ann"), add_coach(secretary, "bo"))
+    id = ann.post("/athletes", named("Zoe Bud")).int_at("id")
+    expect ann.put("/athletes/{id}", named("Zoë Budd")).status() == 200
+    expect bo.put("/athletes/{id}", named("Someone Else")).status() == 404
+    expect bo.get("/athletes").int_at("items.size") == 0
+    expect secretary.post("/athletes", named("No Club")).status() == 403
+
+    // A club's coaches share its athletes.
+    expect secretary.post("/coaches", new_coach("cy", 1)).status() == 201
+    expect signed_in("cy").get("/athletes").text_at("items.0.name") == "Zoë Budd"
+  })
+}
 
 test "a page of athletes can end between two who share a name" {
   with_server(() => {

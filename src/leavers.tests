@@ -29,6 +29,18 @@ fn replace_ann(secretary: TestClient, name: Str, club_id: Int) {
   expect secretary.post("/coaches", new_coach(name, club_id)).status() == 201
 }
 
+test "a removed coach stays signed out, even if their name is used again" {
+  with_server(() => {
+    secretary = signed_in("secretary")
+    (ann, spare) = (add_coach(secretary, "ann"), signed_in("ann"))
+    expect secretary.delete("/coaches/secretary").status() == 404
+    expect secretary.delete("/coaches/ann").status() == 204
+    expect ann.get("/clubs").status() == 401
+    expect secretary.post("/coaches", new_coach("ann", 1)).status() == 201
+    expect spare.get("/clubs").status() == 401
+  })
+}
+
 test "a removed coach's slow request doesn't act for another club's coach of the same name" {
   with_server(() => {
     secretary = signed_in("secretary")

@@ -1,11 +1,33 @@
-// Correcting a meet, on the real server.
+// Adding, listing and correcting meets, on the real server.
 import keys { FakeKeys }
 import server/scenarios { TestClient, anonymous }
-import ./scenes { add_coach, add_to_meet, enter, meet_body, signed_in, take_steps, with_server }
+import ./scenes {
+  add_coach, add_to_meet, details, enter, is_conflict, meet_body, named, signed_in, take_steps,
+  with_server,
+}
 import ./sprint { finished_sprint, started_sprint }
 
 with scenarios
 with Keys, KeyChecks = FakeKeys.with_keys([("DATABASE_URL", "".bytes)])
+
+test "the secretary adds meets and events, and coaches see them" {
+  with_server(() => {
+    secretary = signed_in("secretary")
+    ann = add_coach(secretary, "ann")
+    _ = scenes.add_event(secretary, 6)
+    expect secretary.post("/meets/1/events", named("200 m")).int_at("lanes") == 8
+    expect ann.get("/meets").text_at("items.0.day") == "2027-03-06"
+    expect ann.get("/meets/1/events").int_at("items.0.lanes") == 6
+    expect ann.get("/meets/2/events").status() == 404
+
+    expect ann.post("/meets", `{"name":"Ann's Open","day":"2027-03-06"}`).status() == 403
+    expect ann.post("/meets/1/events", named("400 m")).status() == 403
+    expect is_conflict(secretary.post("/meets/1/events", named("100 m")), "name_taken")
+    expect secretary.post("/meets/2/events", named("100 m")).status() == 404
+    expect secretary.post("/meets/1/events", details("400 m", 0)).status() == 400
+    expect secretary.post("/meets/1/events", details("400 m", 21)).status() == 400
+  })
+}
 
 test "a postponed meet shows its new name and day everywhere" {
   with_server(() => {

@@ -1,11 +1,12 @@
-// Two requests to one event at once. The database is made slow, and one request starts a little
-// later in each round, so that it lands between each pair of the other's statements.
+// Requests that arrive at once, on the real server.
 import keys { FakeKeys }
+import sql
 import tasks
 import server/scenarios { Reply, TestClient, anonymous, set_peer, wait }
 import ./scenes {
-  add_coach, add_event, add_to_meet, details, enter_field, expect_sheet_to_match, heats_of,
-  is_conflict, line_up, mark, named, outcome_of, path_of, signed_in, take_steps, with_server,
+  add_coach, add_event, add_to_meet, details, enter, enter_field, expect_sheet_to_match, heats_of,
+  is_conflict, line_up, mark, named, new_coach, outcome_of, path_of, signed_in, take_steps,
+  with_rows, with_server,
 }
 import ./sprint { finished_sprint, heat_1, heat_2, started_sprint }
 
@@ -17,6 +18,8 @@ const round_trip = 10ms
 // Enough for either request to finish before the other starts.
 const head_starts: List<Duration> = List.filled_by(61, at => round_trip * (at - 30) / 2)
 
+// The database is made slow, so that over all of the `head_starts`, one request lands between each
+// pair of the other's statements.
 fn race(
   head_start: Duration,
   first: concurrent fn() -> Reply,
@@ -465,5 +468,56 @@ test "a call for a reserve comes wholly before another request, or wholly after 
     }
 
     expect outcomes == Set.of(expected)
+  })
+}
+
+// ## Several callers at once
+
+test "an entry that races with seeding is either seeded or refused" {
+  with_server(() => {
+    secretary = signed_in("secretary")
+    (ann, event) = (add_coach(secretary, "ann"), add_event(secretary, 2))
+    _ = enter(ann, event, "Early", "10.00")
+    ids = List.filled_by(3, at => ann.post("/athletes", named("Late {at}")).int_at("id"))
+
+    // With no faults, this only tries other orders of the requests.
+    statuses = simulate(only: [], () => tasks.map_index(4, at => {
+      if at == 3 { return secretary.post("{event}/seed", "").status() }
+      ann.put("{event}/entries/{ids[at]}", mark("11.00")).status()
+    }))
+
+    expect statuses[3] == 200 and statuses.count(status => status is 204 | 409) == 3
+    entered = 1 + statuses.count(status => status == 204)
+    expect ann.get("{event}/entries").int_at("entries.size") == entered
+    expect heats_of(secretary, event).sum(heat => heat.lanes.size) == entered
+  })
+}
+
+test "scratches at the same moment are all reseeded" {
+  with_server(() => {
+    secretary = signed_in("secretary")
+    (ann, event) = (add_coach(secretary, "ann"), add_event(secretary, 2))
+    entries = enter_field(ann, event, 7)
+    take_steps(secretary, event, ["seed", "publish"])
+
+    scratches = [(ann, 0), (secretary, 0), (ann, 2), (secretary, 5)]
+    statuses = tasks.map(scratches, ((caller, at)) => caller.delete(entries[at]).status())
+    expect statuses.sorted() == [204, 204, 204, 404]
+    expect line_up(secretary, event) == "B G | D E"
+    expect secretary.get("{event}/heats").int_at("event.revision") == 4
+    expect_sheet_to_match(secretary, event)
+  })
+}
+
+test "a club's last free place goes to one athlete" {
+  nearly_full: [Sql] = [
+    "insert into club (name) values ('Harriers')",
+    "insert into athlete (club_id, name) select 1, n from generate_series(1, 9999) n",
+  ]
+  with_rows(nearly_full, () => {
+    expect signed_in("secretary").post("/coaches", new_coach("ann", 1)).status() == 201
+    ann = signed_in("ann")
+    statuses = tasks.map_index(3, at => ann.post("/athletes", named("Late {at}")).status())
+    expect statuses.sorted() == [201, 409, 409]
   })
 }

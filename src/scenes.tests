@@ -1,4 +1,5 @@
-// The steps that the tests of the whole server share.
+// The steps that the tests of the whole server share. Each test file that uses them also gives the
+// server an empty database password, since the test database accepts any client.
 import json { Json }
 import markup
 import sql

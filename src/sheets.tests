@@ -2,12 +2,52 @@
 import keys { FakeKeys }
 import server/scenarios { anonymous }
 import ./scenes {
-  add_coach, add_event, enter, expect_sheet_to_match, heats_of, mark, meet_body, named, new_coach,
-  results_of, signed_in, take_steps, with_server,
+  add_coach, add_event, add_to_meet, enter, enter_field, expect_sheet_to_match, heats_of,
+  is_conflict, mark, meet_body, named, new_coach, results_of, signed_in, take_steps, with_server,
 }
 
 with scenarios
 with Keys, KeyChecks = FakeKeys.with_keys([("DATABASE_URL", "".bytes)])
+
+test "nothing is public until the secretary publishes it" {
+  with_server(() => {
+    secretary = signed_in("secretary")
+    (ann, event) = (add_coach(secretary, "ann"), add_event(secretary))
+    _ = add_to_meet(secretary, "Long Hurdles")
+    _ = enter(ann, event, "Zoe", "12.40")
+    expect is_conflict(secretary.post("{event}/publish", ""), "not_seeded")
+    take_steps(secretary, event, ["seed"])
+    expect ann.post("{event}/publish", "").status() == 403
+
+    for visitor in [anonymous(), ann] {
+      expect not visitor.get("/").contains("County Open")
+      expect visitor.get("/meets/1/sheets").status() == 404
+      expect visitor.get("{event}/sheet").status() == 404
+    }
+
+    expect secretary.post("{event}/publish", "").text_at("status") == "published"
+    expect anonymous().get("/").body.contains(`<a href="/meets/1/sheets">County Open</a>`)
+    listing = anonymous().get("/meets/1/sheets")
+    expect listing.contains("{event}/sheet") and not listing.contains("Long Hurdles")
+    expect anonymous().get("{event}/sheet").contains("Zoe")
+  })
+}
+
+test "a published sheet follows a late scratch" {
+  with_server(() => {
+    secretary = signed_in("secretary")
+    (ann, event) = (add_coach(secretary, "ann"), add_event(secretary))
+    entries = enter_field(ann, event, 9)
+    take_steps(secretary, event, ["seed", "publish"])
+    expect anonymous().get("{event}/sheet").contains("9 athletes in 2 heats · Revision 1")
+    expect_sheet_to_match(secretary, event)
+
+    expect ann.delete(entries[0]).status() == 204
+    sheet = anonymous().get("{event}/sheet")
+    expect sheet.contains("8 athletes in 1 heat · Revision 2") and not sheet.contains("<td>A</td>")
+    expect_sheet_to_match(secretary, event)
+  })
+}
 
 test "a sheet shows each athlete with their own club, and their mark in that event" {
   with_server(() => {
