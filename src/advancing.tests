@@ -5,7 +5,10 @@ import ./scenes {
   expect_sheet_to_match, heats_of, is_conflict, line_up, mark, named, path_of, take_steps,
   with_server,
 }
-import ./sprint { finished_sprint, heat_1, heat_2, id_of, next_round, results_page, started_sprint }
+import ./sprint {
+  finished_sprint, first_qualifiers, heat_1, heat_2, id_of, next_round, results_page,
+  started_sprint,
+}
 
 with scenarios
 with Keys, KeyChecks = FakeKeys.with_keys([("DATABASE_URL", "".bytes)])
@@ -20,7 +23,7 @@ test "the final is seeded from the times of those who qualify by place and by ti
       == `{"id":2,"meet_id":1,"name":"Final","lanes":8,"status":"seeded","revision":0,"previous_id":1}`
     expect first.ann.get("/meets/1/events").json_at("items.0.previous_id") == "null"
 
-    expect first.qualified() == "A1 Q, A2 Q, A3 q, A4 q, A5 q, B1 Q, B2 Q"
+    expect first.qualified() == first_qualifiers
     expect results_page(first.event)[0][2..] == [
       "2 | A2 | bo's club | 11.10 | Q",
       "3 | A3 | ann's club | 11.20 | q",
@@ -166,63 +169,6 @@ test "a later round is advanced by its own results" {
     expect drawn.map(lane => "{lane.athlete} {lane.mark}").sorted()
       == ["A1 10.90", "A3 10.80", "B2 11.25", "B4 10.70"]
     expect semis.qualified() == "A1 Q, A3 Q, B2 Q, B4 Q"
-    expect is_conflict(first.remove_next(), "started")
-
-    // Removing the final leaves the rounds before it as they were.
-    expect semis.remove_next().int_at("previous_id") == 1 and semis.qualified() == ""
-    expect first.event_names() == ["100 m", "Semi-finals"] and first.qualified().count("Q") == 9
-  })
-}
-
-test "after a protest, the final is removed, and the corrected results give another" {
-  with_server(() => {
-    first = finished_sprint()
-    secretary = first.secretary
-    corrected = heat_1.replace("11.10", "DQ")
-    expect first.advance("Final", 2, 3).status() == 201
-    expect first.ann.delete("/events/2/entries/{id_of("A1")}").status() == 204
-    take_steps(secretary, "/events/2", ["publish", "start"])
-    expect is_conflict(first.send_heat(1, corrected), "advanced")
-    expect is_conflict(first.remove_next(), "started")
-    expect first.qualified() == "A1 Q, A2 Q, A3 q, A4 q, A5 q, B1 Q, B2 Q"
-
-    expect secretary.delete("/events/2/start").status() == 200
-    expect first.ann.delete("{first.event}/advance").status() == 403
-    for _ in 0..2 {
-      reply = first.remove_next(is_confirmed: true)
-      expect reply.status() == 200 and reply.text_at("name") == "100 m"
-      expect reply.text_at("status") == "started" and reply.int_at("revision") == 1
-    }
-
-    for part in ["sheet", "heats", "entries", "results"] {
-      expect secretary.get("/events/2/{part}").status() == 404
-    }
-
-    expect secretary.delete("/events/2/advance").status() == 404
-    expect first.event_names() == ["100 m"] and first.qualified() == ""
-    expect not anonymous().get("/meets/1/sheets").contains("Final")
-
-    // A1's scratch went with the round that it was from.
-    expect first.send_heat(1, corrected).status() == 200
-    final = first.next("Final").event
-    expect first.qualified() == "A1 Q, A3 Q, A4 q, A5 q, A6 q, B1 Q, B2 Q"
-    expect final != "/events/2" and line_up(secretary, final) == "A1 A3 A4 A5 B1 A6 B2"
-  })
-}
-
-test "a round that everyone has scratched from still counts, until it's removed" {
-  with_server(() => {
-    first = finished_sprint()
-    final = first.next("Final", 0, 1)
-    expect final.scratch("A1").status() == 204
-    final.take_steps(["publish", "start"])
-    expect is_conflict(final.advance("Run-off", 1, 1), "no_qualifiers")
-
-    expect final.secretary.delete("{final.event}/start").status() == 200
-    final.take_steps(["reopen"])
-    expect is_conflict(first.advance("Final B", 0, 1), "advanced") and first.qualified() == "A1 q"
-    expect first.remove_next(is_confirmed: true).status() == 200
-      and first.event_names() == ["100 m"]
   })
 }
 

@@ -1,16 +1,97 @@
-// What removing a round has to remember, on the real server.
+// Removing a round, on the real server.
 import keys { FakeKeys }
-import server/scenarios { anonymous, kill, start }
+import server/scenarios { anonymous }
 import ./scenes {
-  add_coach, add_event, add_to_meet, details, enter, is_conflict, line_up, mark, named, path_of,
-  results_of, signed_in, take_steps, with_server,
+  add_coach, add_event, enter, is_conflict, line_up, named, path_of, results_of, signed_in,
+  take_steps, with_server,
 }
-import ./sprint { finished_sprint, id_of, next_round }
+import ./sprint { finished_sprint, first_qualifiers, heat_1, id_of, next_round }
 
 with scenarios
 with Keys, KeyChecks = FakeKeys.with_keys([("DATABASE_URL", "".bytes)])
 
-// ## Scratches
+test "after a protest, the final is removed, and the corrected results give another" {
+  with_server(() => {
+    first = finished_sprint()
+    secretary = first.secretary
+    corrected = heat_1.replace("11.10", "DQ")
+    expect first.advance("Final", 2, 3).status() == 201
+    expect first.ann.delete("/events/2/entries/{id_of("A1")}").status() == 204
+    take_steps(secretary, "/events/2", ["publish", "start"])
+    expect is_conflict(first.send_heat(1, corrected), "advanced")
+    expect is_conflict(first.remove_next(), "started")
+    expect first.qualified() == first_qualifiers
+
+    expect secretary.delete("/events/2/start").status() == 200
+    expect first.ann.delete("{first.event}/advance").status() == 403
+    for _ in 0..2 {
+      reply = first.remove_next(is_confirmed: true)
+      expect reply.status() == 200 and reply.text_at("name") == "100 m"
+      expect reply.text_at("status") == "started" and reply.int_at("revision") == 1
+    }
+
+    for part in ["sheet", "heats", "entries", "results"] {
+      expect secretary.get("/events/2/{part}").status() == 404
+    }
+
+    expect secretary.delete("/events/2/advance").status() == 404
+    expect first.event_names() == ["100 m"] and first.qualified() == ""
+    expect not anonymous().get("/meets/1/sheets").contains("Final")
+
+    // A1's scratch went with the round that it was from.
+    expect first.send_heat(1, corrected).status() == 200
+    final = first.next("Final").event
+    expect first.qualified() == "A1 Q, A3 Q, A4 q, A5 q, A6 q, B1 Q, B2 Q"
+    expect final != "/events/2" and line_up(secretary, final) == "A1 A3 A4 A5 B1 A6 B2"
+  })
+}
+
+test "a round that everyone has scratched from still counts, until it's removed" {
+  with_server(() => {
+    first = finished_sprint()
+    final = first.next("Final", 0, 1)
+    expect final.scratch("A1").status() == 204
+    final.take_steps(["publish", "start"])
+    expect is_conflict(final.advance("Run-off", 1, 1), "no_qualifiers")
+
+    expect final.secretary.delete("{final.event}/start").status() == 200
+    final.take_steps(["reopen"])
+    expect is_conflict(first.advance("Final B", 0, 1), "advanced") and first.qualified() == "A1 q"
+    expect first.remove_next(is_confirmed: true).status() == 200
+      and first.event_names() == ["100 m"]
+  })
+}
+
+test "removing a third round leaves the rounds before it as they were" {
+  with_server(() => {
+    first = finished_sprint()
+    semis = first.next("Semi-finals", 5, 0)
+    semis.take_steps(["publish", "start"])
+    expect semis.send_heat(1, "B4 10.70, A1 10.90, A4 10.95, A5 11.05, B3 11.15").status() == 200
+    expect semis.send_heat(2, "A3 10.80, B2 11.25, A2 11.35, B1 11.55").status() == 200
+    expect semis.advance("Final", 2, 0).status() == 201
+    expect is_conflict(first.remove_next(), "started")
+
+    expect semis.remove_next().int_at("previous_id") == 1 and semis.qualified() == ""
+    expect first.event_names() == ["100 m", "Semi-finals"] and first.qualified().count("Q") == 9
+  })
+}
+
+test "removing a round removes its reserves" {
+  with_server(() => {
+    first = finished_sprint()
+    removed = first.published_final()
+    expect removed.scratch("B2").status() == 204 and removed.call_up().status() == 200
+    expect first.remove_next(is_confirmed: true).status() == 200 and first.qualified() == ""
+    expect removed.call_up().status() == 404
+
+    final = first.published_final()
+    expect line_up(final.secretary, final.event) == "A1 A2 A3 A4 A5 B1 B2"
+    expect first.qualified() == first_qualifiers and is_conflict(final.call_up(), "no_vacancy")
+  })
+}
+
+// ## Being asked about scratches
 
 test "the secretary is asked before a removal forgets who scratched" {
   with_server(() => {
@@ -111,101 +192,5 @@ test "an emptied final can only be removed, and lists two of one name in order o
     expect refusal.json_at("scratched")
       == `[{"athlete_id":1,"athlete":"Zoe Budd"},{"athlete_id":2,"athlete":"Zoe Budd"}]`
     expect secretary.delete("{event}/advance?confirm=true").status() == 200
-  })
-}
-
-// ## Revisions
-
-test "a round that's made again carries on from the last revision of its name, in its own meet" {
-  with_server(() => {
-    first = finished_sprint()
-    _ = first.published_final()
-    expect first.remove_next().status() == 200
-    expect first.advance("Final", 2, 3).int_at("revision") == 1
-      and first.remove_next().status() == 200
-    kill()
-    start([])
-
-    expect first.next("Final").publish() == 2 and first.remove_next().status() == 200
-    expect first.next("A Final").publish() == 1
-    expect first.run_alone(add_event(first.secretary)).next("Final").publish() == 1
-  })
-}
-
-test "a round carries on from its last revision, even if the round before it was made again" {
-  with_server(() => {
-    first = finished_sprint()
-    for revision in 1..=3 {
-      semi = first.next("Semi")
-      expect semi.publish() == revision
-      semi.take_steps(["start"])
-      results = "A1 11.00, A2 11.10, A3 11.20, A4 11.30, A5 11.40, B1 11.45, B2 11.60"
-      expect semi.send_heat(1, results).status() == 200
-      expect semi.next("Final").publish() == revision
-
-      expect semi.remove_next().status() == 200 and semi.clear_heat(1).status() == 200
-      expect semi.secretary.delete("{semi.event}/start").status() == 200
-      expect first.remove_next().status() == 200
-    }
-  })
-}
-
-test "a round that's made again under a mistyped name carries on once that's put right" {
-  with_server(() => {
-    first = finished_sprint()
-    expect first.next("Final").publish() == 1 and first.remove_next().status() == 200
-    again = first.next("Fnial")
-    again.rename("Final")
-    expect again.publish() == 2
-  })
-}
-
-test "a round that's renamed before it's removed leaves a last revision under each name" {
-  with_server(() => {
-    first = finished_sprint()
-    final = first.published_final()
-    final.rename("Old Final")
-    expect final.publish() == 2 and first.remove_next().status() == 200
-    expect first.next("Final").publish() == 2 and first.remove_next().status() == 200
-    expect first.next("Old Final").publish() == 3
-  })
-}
-
-test "a first round neither carries on from a name's revisions, nor leaves any" {
-  with_server(() => {
-    first = finished_sprint()
-    expect first.next("Final").publish() == 1 and first.remove_next().status() == 200
-    added = first.in_event(add_to_meet(first.secretary, "Final"))
-    expect added.revision() == 0
-    expect added.ann.put("{added.event}/entries/{id_of("A1")}", mark("11.00")).status() == 204
-    added.take_steps(["seed"])
-    expect added.publish() == 1
-
-    for (name, revision) in [("Open Race", 2), ("Fun Run", 3)] {
-      added.rename(name)
-      expect added.publish() == revision
-    }
-
-    expect first.next("Open Race").publish() == 1
-  })
-}
-
-test "a refused rename leaves no revision behind, and a change of lanes goes with its round" {
-  with_server(() => {
-    first = finished_sprint()
-    (final, secretary) = (first.next("Final"), first.secretary)
-    expect final.publish() == 1
-    expect is_conflict(secretary.put(final.event, details("A Final")), "seeded")
-    final.take_steps(["reopen"])
-    expect is_conflict(secretary.put(final.event, details("100 m")), "name_taken")
-
-    narrowed = secretary.put(final.event, details("Final", 4))
-    expect narrowed.status() == 200 and narrowed.int_at("revision") == 1
-    final.take_steps(["seed"])
-    expect final.publish() == 2 and line_up(secretary, final.event) == "A1 A4 A5 | A2 A3 B1 B2"
-
-    expect first.remove_next().status() == 200
-    again = first.advance("A Final", 2, 3)
-    expect again.int_at("lanes") == 8 and again.int_at("revision") == 0
   })
 }

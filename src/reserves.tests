@@ -4,12 +4,10 @@ import server/scenarios
 import ./scenes {
   ShownLane, expect_sheet_to_match, heats_of, is_conflict, line_up, named, with_server,
 }
-import ./sprint { Round, finished_sprint, id_of }
+import ./sprint { Round, finished_sprint, first_qualifiers, id_of }
 
 with scenarios
 with Keys, KeyChecks = FakeKeys.with_keys([("DATABASE_URL", "".bytes)])
-
-const first_qualifiers = "A1 Q, A2 Q, A3 q, A4 q, A5 q, B1 Q, B2 Q"
 
 // The lanes of a round that has one heat, in seed order.
 fn seeds_of(round: Round) -> List<ShownLane> {
@@ -128,20 +126,6 @@ test "a reserve has their name on the earlier sheet, and is needed in the round'
     others = "A1 11.00, A2 11.10, A3 11.20, A4 11.30, A5 11.40, B1 11.45"
     expect final.send_heat(1, others).status() == 400
     expect final.send_heat(1, "A6 10.90, {others}").status() == 200
-  })
-}
-
-test "removing a round removes its reserves" {
-  with_server(() => {
-    first = finished_sprint()
-    removed = first.published_final()
-    expect removed.scratch("B2").status() == 204 and removed.call_up().status() == 200
-    expect first.remove_next(is_confirmed: true).status() == 200 and first.qualified() == ""
-    expect removed.call_up().status() == 404
-
-    final = first.published_final()
-    expect line_up(final.secretary, final.event) == "A1 A2 A3 A4 A5 B1 B2"
-    expect first.qualified() == first_qualifiers and is_conflict(final.call_up(), "no_vacancy")
   })
 }
 

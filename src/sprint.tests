@@ -11,6 +11,9 @@ import ./scenes {
 pub const heat_1 = "A1 11.00, A2 11.10, A3 11.20, A4 11.30, A5 11.40, A6 11.50"
 pub const heat_2 = "B1 11.45, B2 11.60, B3 11.70, B4 11.80, B5 DNF, B6 DQ"
 
+// Who goes through from those heats, with two by place and three by time.
+pub const first_qualifiers = "A1 Q, A2 Q, A3 q, A4 q, A5 q, B1 Q, B2 Q"
+
 // The order of their season marks, which isn't the order that they finish in.
 const seed_order: [Str] = ["A6", "B6", "B5", "A5", "A4", "B4", "B3", "A3", "A2", "B2", "B1", "A1"]
 
