@@ -1,9 +1,8 @@
 #!/usr/bin/env python3
-"""Runs the built server through the largest event, with ten coaches working at once, and then
-through its results, a next round of the same size and its reserves. Last, every entry is doubtful.
+"""Runs the built server through the largest event, with ten coaches working at once.
 
-The heats are checked against the spec's rules as they're written out here, apart from the server's
-own code.
+Each scene is a function, and `run` has their order. The heats are checked against the spec's rules
+as they're written out in harness.py, apart from the server's own code.
 """
 import random
 import time
@@ -12,6 +11,8 @@ from concurrent.futures import ThreadPoolExecutor
 from harness import check_heats, check_lanes_kept, running
 
 CLUBS, PER_CLUB = 10, 100
+SIZE = CLUBS * PER_CLUB
+RESULT = 1100  # Everyone runs this time, in hundredths.
 
 
 def timed(label, work):
@@ -21,162 +22,246 @@ def timed(label, work):
     return result
 
 
-def run_meet(server, pool):
-    call, secretary = server.call, server.sign_in("secretary")
-    path = server.add_event(secretary)
-    marks = {}
+def written(hundredths):
+    return f"{hundredths / 100:.2f}"
+
+
+class Round:
+    """One event, and the secretary's requests about it."""
+
+    def __init__(self, server, secretary, path):
+        self.server, self.secretary, self.path = server, secretary, path
+
+    def call(self, method, route, body=None, status=200):
+        return self.server.call(method, f"{self.path}/{route}", self.secretary, body, status)
+
+    def heats(self):
+        return self.call("GET", "heats")["heats"]
+
+    def revision(self):
+        return self.call("GET", "heats")["event"]["revision"]
+
+    def sheet(self):
+        return self.server.call("GET", f"{self.path}/sheet")
+
+    def enter(self, coach, athlete, mark):
+        self.server.call("PUT", f"{self.path}/entries/{athlete}", coach, {"mark": mark}, 204)
+
+    def scratch(self, athlete, status=204):
+        return self.call("DELETE", f"entries/{athlete}", status=status)
+
+    def advance(self, name, by_place, by_time, prefer=(), status=201):
+        body = {"name": name, "by_place": by_place, "by_time": by_time, "prefer": prefer}
+        return self.call("POST", "advance", body, status)
+
+    def next(self, *rule):
+        return Round(self.server, self.secretary, f"/events/{self.advance(*rule)['id']}")
+
+
+def ids_in(listed):
+    return sorted(one["athlete_id"] for one in listed)
+
+
+# The first round. `clubs` has each coach and their athletes, and `marks` each entered athlete's.
+
+
+def enter_everyone(first, pool):
+    server, marks = first.server, {}
 
     def enter_club(number):
-        coach = server.add_coach(secretary, f"coach{number}")
-        rng, entries = random.Random(number), []
+        coach = server.add_coach(first.secretary, f"coach{number}")
+        rng, athletes = random.Random(number), []
         for at in range(PER_CLUB):
             name = f"Athlete {number}-{at} ".ljust(100, "é")
-            athlete = call("POST", "/athletes", coach, {"name": name}, 201)["id"]
+            athlete = server.call("POST", "/athletes", coach, {"name": name}, 201)["id"]
             marks[athlete] = rng.randrange(1100, 1400, 10)  # Tenths, so that everyone is tied.
-            mark = {"mark": f"{marks[athlete] / 100:.2f}"}
-            call("PUT", f"{path}/entries/{athlete}", coach, mark, 204)
-            entries.append(athlete)
-        return coach, entries
-
-    def scratch_two(club):
-        coach, entries = club
-        for athlete in entries[:2]:
-            call("DELETE", f"{path}/entries/{athlete}", coach, status=204)
-            del marks[athlete]
+            first.enter(coach, athlete, written(marks[athlete]))
+            athletes.append(athlete)
+        return coach, athletes
 
     clubs = timed("entering", lambda: list(pool.map(enter_club, range(CLUBS))))
-    assert len(call("GET", f"{path}/entries", secretary)["entries"]) == CLUBS * PER_CLUB
+    assert len(first.call("GET", "entries")["entries"]) == SIZE
+    return clubs, marks
 
-    timed("seeding", lambda: call("POST", f"{path}/seed", secretary))
-    check_heats(call("GET", f"{path}/heats", secretary)["heats"], marks)
-    call("POST", f"{path}/publish", secretary)
 
+def seed_and_publish(first, marks):
+    timed("seeding", lambda: first.call("POST", "seed"))
+    check_heats(first.heats(), marks)
+    assert first.call("POST", "publish")["revision"] == 1
+
+
+def scratch_two_from_each_club(first, pool, clubs, marks):
+    def scratch_two(club):
+        coach, athletes = club
+        for athlete in athletes[:2]:
+            first.server.call("DELETE", f"{first.path}/entries/{athlete}", coach, status=204)
+            del marks[athlete]
+
+    revision = first.revision()
     timed("scratching", lambda: list(pool.map(scratch_two, clubs)))
-    check_heats(call("GET", f"{path}/heats", secretary)["heats"], marks)
-    sheet = timed("showing the sheet", lambda: call("GET", f"{path}/sheet"))
-    assert sheet.count("<td>Athlete ") == len(marks) and "Revision 21" in sheet
+    check_heats(first.heats(), marks)
+    sheet = timed("showing the sheet", first.sheet)
+    assert sheet.count("<td>Athlete ") == len(marks)
+    assert f"Revision {revision + 2 * CLUBS}<" in sheet
 
-    before = call("GET", f"{path}/heats", secretary)["heats"]
+
+def scratch_once_the_start_is_undone(first, marks):
+    heats, sheet = first.heats(), first.sheet()
     middling = sorted(marks, key=marks.get)[len(marks) // 2]
-    entry = f"{path}/entries/{middling}"
-    call("POST", f"{path}/start", secretary)
-    assert call("DELETE", entry, secretary, status=409)["code"] == "started"
-    assert call("GET", f"{path}/sheet") == sheet
-    name = entry.replace("entries", "names")
-    timed("putting a name right", lambda: call("PUT", name, secretary, {"name": "Zoe"}))
-    assert "<td>Zoe</td>" in call("GET", f"{path}/sheet")
-    call("DELETE", f"{path}/start", secretary)
-    timed("one scratch", lambda: call("DELETE", entry, secretary, status=204))
+    first.call("POST", "start")
+    assert first.scratch(middling, status=409)["code"] == "started"
+    assert first.sheet() == sheet
+    timed("putting a name right", lambda: first.call("PUT", f"names/{middling}", {"name": "Zoe"}))
+    assert "<td>Zoe</td>" in first.sheet()
+
+    first.call("DELETE", "start")
+    timed("one scratch", lambda: first.scratch(middling))
     del marks[middling]
-    check_lanes_kept(before, call("GET", f"{path}/heats", secretary)["heats"])
+    check_lanes_kept(heats, first.heats())
 
-    call("POST", f"{path}/reopen", secretary)
-    assert call("GET", f"{path}/heats", secretary)["heats"] == []
 
-    for coach, entries in clubs:
-        for athlete in entries:
+def reopen_and_enter_again(first, clubs, marks):
+    first.call("POST", "reopen")
+    assert first.heats() == []
+    for coach, athletes in clubs:
+        for athlete in athletes:
             if athlete not in marks:
-                call("PUT", f"{path}/entries/{athlete}", coach, {"mark": "NT"}, 204)
-    run_rounds(server, pool, secretary, path)
-    ask_about_everyone(server, pool, secretary, clubs)
+                first.enter(coach, athlete, "NT")
 
 
-def ask_about_everyone(server, pool, secretary, clubs):
+def record_results(first, pool):
+    """Returns everyone, heat by heat in finishing order."""
+    for step in ["seed", "publish", "start"]:
+        first.call("POST", step)
+    orders = [[lane["athlete_id"] for lane in heat["lanes"]] for heat in first.heats()]
+
+    def record(at):
+        results = [{"athlete_id": athlete, "result": written(RESULT)} for athlete in orders[at]]
+        first.call("PUT", f"results/{at + 1}", {"results": results})
+
+    timed("recording every heat", lambda: list(pool.map(record, range(len(orders)))))
+    timed("recording one again", lambda: record(0))
+    everyone = [athlete for order in orders for athlete in order]
+    assert len(everyone) == SIZE
+    return everyone
+
+
+# Later rounds. Each scene has a name of its own for them, and removes the ones that it makes.
+
+
+def ask_the_judges(first, everyone):
+    """Everyone ran the same time, so the judges have to name all but one of them."""
+    tie = timed("naming a tie", lambda: first.advance("Tied", 0, SIZE - 1, status=409))
+    assert ids_in(tie["tied"]) == sorted(everyone)
+    assert first.advance("Tied", 0, SIZE - 1, everyone[1:], status=409)["code"] == "tie"
+
+
+def advance_and_seed_again(first, rule, through):
+    final = timed("advancing", lambda: first.next("Advanced", *rule))
+    marks = dict.fromkeys(through, RESULT)
+    check_heats(final.heats(), marks)
+    page = timed("showing the results", lambda: first.call("GET", "results"))
+    assert page.count("<td>Q</td>") + page.count("<td>q</td>") == len(through)
+
+    final.call("POST", "reopen")
+    timed("seeding the next round again", lambda: final.call("POST", "seed"))
+    check_heats(final.heats(), marks)
+    timed("removing it", lambda: first.call("DELETE", "advance"))
+    final.call("GET", "heats", status=404)
+    check_carries_on(first, "Advanced", 0)
+
+
+def call_up_a_reserve(first, everyone, size):
+    through, reserve = everyone[:size], everyone[size]
+    final = first.next("Reserves", 0, size, through)
+    revision = final.revision()
+    final.call("POST", "publish")
+    final.scratch(through[0])
+    before = final.heats()
+    if size == 1:
+        tie = timed("naming their tie", lambda: final.call("POST", "reserve", {}, 409))
+        assert ids_in(tie["tied"]) == sorted(everyone[1:])
+
+    timed("calling one up", lambda: final.call("POST", "reserve", {"prefer": [reserve]}))
+    after = final.heats()
+    check_heats(after, dict.fromkeys(through[1:] + [reserve], RESULT))
+    check_lanes_kept(before, after)
+    assert final.call("POST", "reserve", {}, 409)["code"] == "no_vacancy"
+
+    remove_once_asked(first, scratched=through[:1])
+    check_carries_on(first, "Reserves", revision + 3)  # Publishing, the scratch and the call.
+
+
+def remove_an_emptied_round(first, pool, everyone):
+    final = first.next("Emptied", SIZE, SIZE)
+    final.call("POST", "reopen")
+    list(pool.map(final.scratch, everyone))
+    remove_once_asked(first, scratched=everyone)
+
+
+def remove_once_asked(first, scratched):
+    label = f"naming the {len(scratched)} who scratched"
+    refusal = timed(label, lambda: first.call("DELETE", "advance", status=409))
+    assert ids_in(refusal["scratched"]) == sorted(scratched)
+    first.call("DELETE", "advance?confirm=true")
+
+
+def check_carries_on(first, name, last_revision):
+    assert first.advance(name, SIZE, SIZE)["revision"] == last_revision
+    first.call("DELETE", "advance")
+
+
+def clear_a_heat(first):
+    timed("clearing a heat", lambda: first.call("DELETE", "results/1"))
+    assert first.advance("Too Early", 1, 0, status=409)["code"] == "results_missing"
+
+
+# Another event, of the same athletes.
+
+
+def ask_about_everyone(event, pool, clubs):
     """Everyone has the longest name, and all but the middle two of their marks are odd."""
-    path = server.add_event(secretary)
-    athletes = [(coach, athlete) for coach, entries in clubs for athlete in entries]
+    entrants = [(coach, athlete) for coach, athletes in clubs for athlete in athletes]
     times = [100] * 500 + [1200] * 2 + [5000] * 498
-    marks = {athlete: time for (_, athlete), time in zip(athletes, times)}
+    marks = {athlete: time for (_, athlete), time in zip(entrants, times)}
 
     def enter(entrant):
         coach, athlete = entrant
-        server.call("PUT", f"/athletes/{athlete}", coach, {"name": "𠮷" * 100})
-        mark = {"mark": f"{marks[athlete] / 100:.2f}"}
-        server.call("PUT", f"{path}/entries/{athlete}", coach, mark, 204)
+        event.server.call("PUT", f"/athletes/{athlete}", coach, {"name": "𠮷" * 100})
+        event.enter(coach, athlete, written(marks[athlete]))
 
-    list(pool.map(enter, athletes))
-    listed = server.call("GET", f"{path}/entries", secretary)["entries"]
-    seed = f"{path}/seed"
-    refusal = timed("asking about them", lambda: server.call("POST", seed, secretary, status=409))
-    assert refusal["same_names"] == listed and len(listed) == CLUBS * PER_CLUB
+    list(pool.map(enter, entrants))
+    listed = event.call("GET", "entries")["entries"]
+    refusal = timed("asking about them", lambda: event.call("POST", "seed", status=409))
+    assert refusal["same_names"] == listed and len(listed) == SIZE
     assert refusal["odd_marks"] == [entry for entry in listed if entry["mark"] != "12.00"]
 
-    timed("seeding them anyway", lambda: server.call("POST", f"{seed}?confirm=true", secretary))
-    check_heats(server.call("GET", f"{path}/heats", secretary)["heats"], marks)
+    timed("seeding them anyway", lambda: event.call("POST", "seed?confirm=true"))
+    check_heats(event.heats(), marks)
 
 
-def run_rounds(server, pool, secretary, path):
-    def send(method, route, body=None, status=200):
-        return server.call(method, route, secretary, body, status)
+def run(server, pool):
+    secretary = server.sign_in("secretary")
+    first = Round(server, secretary, server.add_event(secretary))
+    clubs, marks = enter_everyone(first, pool)
+    seed_and_publish(first, marks)
+    scratch_two_from_each_club(first, pool, clubs, marks)
+    scratch_once_the_start_is_undone(first, marks)
+    reopen_and_enter_again(first, clubs, marks)
 
-    def advance(by_place, by_time, prefer=(), status=201):
-        body = {"name": "Final", "by_place": by_place, "by_time": by_time, "prefer": prefer}
-        return send("POST", f"{path}/advance", body, status)
-
-    for step in ["seed", "publish", "start"]:
-        send("POST", f"{path}/{step}")
-    heats = send("GET", f"{path}/heats")["heats"]
-    orders = [[lane["athlete_id"] for lane in heat["lanes"]] for heat in heats]
-    everyone = [athlete for order in orders for athlete in order]
-    assert len(everyone) == CLUBS * PER_CLUB
-
-    def record(at):
-        results = [{"athlete_id": athlete, "result": "11.00"} for athlete in orders[at]]
-        send("PUT", f"{path}/results/{at + 1}", {"results": results})
-
-    timed("recording every heat", lambda: list(pool.map(record, range(len(heats)))))
-    timed("recording one again", lambda: record(0))
-
-    # Everyone ran the same time, so the judges have to name all but one of them.
-    tie = timed("naming a tie", lambda: advance(0, 999, status=409))
-    assert sorted(tied["athlete_id"] for tied in tie["tied"]) == sorted(everyone)
-    assert advance(0, 999, everyone[1:], status=409)["code"] == "tie"
-    for rule, through in [((0, 999, everyone[:-1]), everyone[:-1]), ((1000, 1000), everyone)]:
-        final = f"/events/{timed('advancing', lambda: advance(*rule))['id']}"
-        marks = {athlete: 1100 for athlete in through}
-        check_heats(send("GET", f"{final}/heats")["heats"], marks)
-        page = timed("showing the results", lambda: send("GET", f"{path}/results"))
-        assert page.count("<td>Q</td>") + page.count("<td>q</td>") == len(through)
-
-        send("POST", f"{final}/reopen")
-        timed("seeding the next round again", lambda: send("POST", f"{final}/seed"))
-        check_heats(send("GET", f"{final}/heats")["heats"], marks)
-        timed("removing it", lambda: send("DELETE", f"{path}/advance"))
-        send("GET", f"{final}/heats", status=404)
+    everyone = record_results(first, pool)
+    ask_the_judges(first, everyone)
+    advance_and_seed_again(first, (0, SIZE - 1, everyone[:-1]), through=everyone[:-1])
+    advance_and_seed_again(first, (SIZE, SIZE), through=everyone)
 
     # The smallest round leaves the most reserves tied, and the largest has the most to seed again.
-    for through in [everyone[:1], everyone[:-1]]:
-        final = f"/events/{advance(0, len(through), through)['id']}"
-        send("POST", f"{final}/publish")
-        send("DELETE", f"{final}/entries/{through[0]}", status=204)
-        before = send("GET", f"{final}/heats")["heats"]
-        if len(through) == 1:
-            tie = timed("naming their tie", lambda: send("POST", f"{final}/reserve", {}, 409))
-            assert sorted(tied["athlete_id"] for tied in tie["tied"]) == sorted(everyone[1:])
+    call_up_a_reserve(first, everyone, size=1)
+    call_up_a_reserve(first, everyone, size=SIZE - 1)
+    remove_an_emptied_round(first, pool, everyone)
+    clear_a_heat(first)
 
-        reserve = everyone[len(through)]
-        timed("calling one up", lambda: send("POST", f"{final}/reserve", {"prefer": [reserve]}))
-        after = send("GET", f"{final}/heats")["heats"]
-        check_heats(after, {athlete: 1100 for athlete in through[1:] + [reserve]})
-        check_lanes_kept(before, after)
-        assert send("POST", f"{final}/reserve", {}, 409)["code"] == "no_vacancy"
-        refusal = timed("asking to remove it", lambda: send("DELETE", f"{path}/advance", status=409))
-        assert [one["athlete_id"] for one in refusal["scratched"]] == through[:1]
-        send("DELETE", f"{path}/advance?confirm=true")
-
-    # Those two rounds had three sheets each. Everyone scratches from the next.
-    final = advance(1000, 1000)
-    assert final["revision"] == 6
-    send("POST", f"/events/{final['id']}/reopen")
-    entries = [f"/events/{final['id']}/entries/{athlete}" for athlete in everyone]
-    list(pool.map(lambda entry: send("DELETE", entry, status=204), entries))
-    refusal = timed("naming who scratched", lambda: send("DELETE", f"{path}/advance", status=409))
-    assert sorted(one["athlete_id"] for one in refusal["scratched"]) == sorted(everyone)
-    send("DELETE", f"{path}/advance?confirm=true")
-
-    timed("clearing a heat", lambda: send("DELETE", f"{path}/results/1"))
-    assert advance(1, 0, status=409)["code"] == "results_missing"
+    ask_about_everyone(Round(server, secretary, server.add_event(secretary)), pool, clubs)
 
 
 with running() as server, ThreadPoolExecutor(CLUBS) as threads:
-    run_meet(server, threads)
+    run(server, threads)
