@@ -1,5 +1,5 @@
 // Seeds the events of a track meet into heats and lanes. NOTES.md has the rules that must always
-// hold, and README.md says what checks each one. Any number of copies can share the database.
+// hold, and README.md says what's proved. Any number of copies can share the database.
 import cores
 import settings
 import system

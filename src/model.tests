@@ -1,5 +1,5 @@
-// Runs long series of requests on the real server and on a plain model of NOTES.md, which shares no
-// code with it. This covers loading and saving an event, where the proofs stop.
+// Runs long series of requests on the real server and on a plain model of its rules, which shares
+// no code with it. This covers loading and saving an event, where the proofs stop.
 import json { Json }
 import keys { FakeKeys }
 import random { Rng }
