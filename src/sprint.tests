@@ -126,9 +126,9 @@ pub fn Round.next(self, name: Str, by_place: Int = 2, by_time: Int = 3) -> Round
 // Advances the round, and returns the next one, which is published at its next revision.
 pub fn Round.published_final(self, by_place: Int = 2, by_time: Int = 3) -> Round {
   added = @advance("Final", by_place, by_time)
-  final = @in_event(path_of(added))
-  expect final.publish() == added.int_at("revision") + 1
-  final
+  event = path_of(added)
+  expect @secretary.post("{event}/publish", "").int_at("revision") == added.int_at("revision") + 1
+  @in_event(event)
 }
 
 // The athlete's own coach scratches them.
